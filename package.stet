@@ -1,0 +1,8 @@
+stet 55 sha384:26ddffcae810c9e652173bd82c143449b901fbec22662ef3d37be99e9c436ea6b13803723d2f2c6d0cbd96cded67af8a
+
+// A sandboxed library can't look at other processes' descriptors.
+foreign src/linux trusted
+
+// All that this program may access, apart from what it does through src/linux.
+limits src/main.stet
+  may read /proc

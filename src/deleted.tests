@@ -1,0 +1,36 @@
+type Small = Int where 0 <= it <= 2
+
+fn opening(number: Int, path: Str, device: Int, inode: Int) -> Opening {
+  status = Status {
+    identity: Identity { device, inode },
+    is_regular: true,
+    links: 0,
+    size: 0,
+    stored: 0,
+  }
+
+  Opening { number, path: copy path.bytes, status }
+}
+
+test "descriptors are grouped by file, whatever its name" {
+  files = group([
+    opening(3, "/take.wav", 1, 10),
+    opening(4, "/take.wav", 1, 11),
+    opening(5, "/other-name.wav", 1, 10),
+    opening(6, "/take.wav", 2, 10),
+  ])
+
+  expect files.map(file => file.numbers) == [[3, 5], [4], [6]]
+}
+
+test "two descriptors share a rescue just when they share a file" (ids: List<(Small, Small)>) {
+  var openings = List<Opening>()
+  for number, (device, inode) in ids { openings.push(opening(number, "/same", device, inode)) }
+  files = group(openings)
+  for first in 0..ids.size {
+    for second in 0..ids.size {
+      together = files.count(file => file.numbers.has(first) and file.numbers.has(second))
+      expect together == if ids[first] == ids[second] { 1 } else { 0 }
+    }
+  }
+}

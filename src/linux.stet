@@ -1,0 +1,40 @@
+// The system calls that std doesn't have. linux.c answers the port, and makes no decisions.
+
+import system
+import unix
+
+// What tells one file from another. It can't be reused while anyone has the file open.
+pub data Identity { device: Int, inode: Int }
+
+// A place in a file, or a file's size. A sparse file can be larger than a Size.
+pub type Offset = Int where 0 <= it
+
+pub data Status {
+  identity: Identity,
+  is_regular: Bool,
+  links: Int,  // how many names the file has
+  size: Offset,
+  stored: Offset,  // the bytes that it takes on the disk
+}
+
+// `number` is the errno.
+pub data Error { number: Int }
+
+pub Error is Shown {
+  fn text(self) -> LogLine {
+    system.unquoted_line(unix.SystemError { number: @number }.text())
+  }
+}
+
+// Whether the process or the file isn't there any more: ENOENT, ESRCH or ESTALE.
+pub fn Error.is_gone(self) -> Bool { @number is 2 | 3 | 116 }
+
+pub port Linux {
+  // Returns none if the target is too long for the kernel to spell out.
+  read_link(path: [u8]) readonly -> List<u8>? fails Error
+    require not path.has(0)
+
+  // Follows links.
+  status_at(path: [u8]) readonly -> Status fails Error
+    require not path.has(0)
+}
