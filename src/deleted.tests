@@ -1,3 +1,9 @@
+import system { FakeDisk }
+import ./linux { Linux }
+import ./machine { FakeLinux, close_deleted, open_deleted }
+
+with Fs, Disk, FileInfo, FileControl = FakeDisk.new(), Linux = FakeLinux.new()
+
 type Small = Int where 0 <= it <= 2
 
 fn opening(number: Int, path: Str, device: Int, inode: Int) -> Opening {
@@ -33,4 +39,21 @@ test "two descriptors share a rescue just when they share a file" (ids: List<(Sm
       expect together == if ids[first] == ids[second] { 1 } else { 0 }
     }
   }
+}
+
+test "a hold is on the listed file, or on none" {
+  for number in [3, 4, 5] { open_deleted(42, number, 10, "/take.wav") }
+  process = processes.find(42) else panic("it's running")
+  file = group(process.descriptors().deleted)[0]
+
+  close_deleted(42, 3)
+  open_deleted(42, 4, 11, "/take.wav")
+  {
+    held = file.hold(process)
+    expect Linux.status(held.number).identity == machine.identity(10)
+  }
+
+  expect not Linux.is_held(10)
+  close_deleted(42, 5)
+  expect file.hold(process) fails linux.Error { number: 2 }
 }

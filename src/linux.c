@@ -1,7 +1,9 @@
 // The C side of linux.stet.
 // cc: -D_GNU_SOURCE -D_FILE_OFFSET_BITS=64
 #include <errno.h>
+#include <fcntl.h>
 #include <limits.h>
+#include <stdio.h>
 #include <sys/stat.h>
 #include <unistd.h>
 #include "stet.h"
@@ -37,4 +39,47 @@ static StetOutcome linux_status_at(Bytes path, StetOutcome ok(Status result)) {
   struct stat info;
   if (stat(c_string(path), &info) != 0) return fail_with_errno(errno);
   return ok(status_from(&info));
+}
+
+// O_PATH pins the file without opening it, so its identity can be checked first. The file is then
+// opened afresh, and shares no position or flags with the program that's writing it.
+static StetOutcome linux_open(Bytes path, Identity expected, Access access, StetOutcome ok(int64_t result)) {
+  int pinned = open(c_string(path), O_PATH | O_CLOEXEC);
+  if (pinned < 0) return fail_with_errno(errno);
+
+  struct stat info;
+  int descriptor = -1;
+  if (fstat(pinned, &info) == 0) {
+    if ((int64_t)info.st_dev == expected.device && (int64_t)info.st_ino == expected.inode && S_ISREG(info.st_mode)) {
+      char link[64];
+      snprintf(link, sizeof link, "/proc/self/fd/%d", pinned);
+      descriptor = open(link, (access == Access_read_write ? O_RDWR : O_RDONLY) | O_CLOEXEC);
+    } else {
+      errno = ENOENT;
+    }
+  }
+
+  int failure = errno;
+  close(pinned);
+  return descriptor < 0 ? fail_with_errno(failure) : ok(descriptor);
+}
+
+static void linux_close(int64_t descriptor) { close(descriptor); }
+
+static StetOutcome linux_status(int64_t descriptor, StetOutcome ok(Status result)) {
+  struct stat info;
+  if (fstat(descriptor, &info) != 0) return fail_with_errno(errno);
+  return ok(status_from(&info));
+}
+
+static StetOutcome linux_read(int64_t descriptor, int64_t at, int64_t count, StetOutcome ok(Bytes result)) {
+  uint8_t *bytes = stet_allocate(count);
+  int64_t done = 0;
+  while (done < count) {
+    ssize_t size = pread(descriptor, bytes + done, count - done, at + done);
+    if (size == 0) break;
+    if (size > 0) done += size;
+    else if (errno != EINTR) return fail_with_errno(errno);
+  }
+  return ok((Bytes){.data = bytes, .size = done});
 }

@@ -26,8 +26,20 @@ pub Error is Shown {
   }
 }
 
+pub const gone = Error { number: 2 }
+
 // Whether the process or the file isn't there any more: ENOENT, ESRCH or ESTALE.
 pub fn Error.is_gone(self) -> Bool { @number is 2 | 3 | 116 }
+
+pub type Access = read_only | read_write
+
+// A descriptor of our own, which is closed when this is dropped.
+pub unique type File { pub readonly number: Int } cleanup Linux.close(number)
+
+// Fails as if the file were gone when `path` has come to lead to another one.
+pub fn File.open(path: [u8], expected: Identity, access: Access) -> File {
+  File { number: Linux.open(path, expected, access) }
+}
 
 pub port Linux {
   // Returns none if the target is too long for the kernel to spell out.
@@ -37,4 +49,15 @@ pub port Linux {
   // Follows links.
   status_at(path: [u8]) readonly -> Status fails Error
     require not path.has(0)
+
+  // Never opens any file but the expected one, since just opening a pipe or a device has effects.
+  open(path: [u8], expected: Identity, access: Access) -> Int fails Error
+    require not path.has(0)
+
+  close(descriptor: Int)
+  status(descriptor: Int) readonly -> Status fails Error
+
+  // Returns fewer bytes than `count` only at the end of the file.
+  read(descriptor: Int, at: Offset, count: Size) readonly -> List<u8> fails Error
+    guarded claim if succeeds { result.size <= count }
 }

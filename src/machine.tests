@@ -1,0 +1,109 @@
+// A pretend Linux for the other tests. Deleted files are kept here, and the folders of /proc and
+// the copies are on the FakeDisk.
+
+import io
+import system { FakeDisk }
+import ./linux { Access, Identity, Linux, Offset, Status }
+
+with Fs, Disk, FileInfo, FileControl = FakeDisk.new(), Linux = FakeLinux.new()
+
+const deleted_device = 2049
+
+pub data FakeLink { target: Text, inode: Int }
+pub data FakeFile { contents: List<u8> }
+
+type Opened = deleted(inode: Int) | on_disk(io.File)
+
+pub shared type FakeLinux {
+  pub files: Map<Int, FakeFile> = Map(),   // by inode
+  pub links: Map<Text, FakeLink> = Map(),  // by their path in /proc
+  opened: Map<Int, Opened> = Map(),
+  last_descriptor: Int = 2,
+}
+
+pub fn FakeLinux.new() -> FakeLinux { FakeLinux {} }
+
+pub fn identity(inode: Int) -> Identity { Identity { device: deleted_device, inode } }
+
+// Gives a process a descriptor for a deleted file, which is empty if it's new.
+pub fn open_deleted(pid: Int, number: Int, inode: Int, path: Str) {
+  link = "/proc/{pid}/fd/{number}"
+  Fs.files["/proc/{pid}/stat"] = copy "{pid} (a) Z) S 1".bytes
+  Fs.files[link] = []
+  Linux.links[link] = FakeLink { target: "{path} (deleted)", inode }
+  if not Linux.files.has(inode) { Linux.files[inode] = FakeFile { contents: [] } }
+}
+
+pub fn close_deleted(pid: Int, number: Int) {
+  _ = Linux.links.swap_remove("/proc/{pid}/fd/{number}")
+}
+
+// Whether the tool has a descriptor for this deleted file.
+pub fn FakeLinux.is_held(self, inode: Int) -> Bool {
+  @opened.any((_, opened) => opened is :deleted(each) and each == inode)
+}
+
+fn FakeLinux.link(self, path: [u8]) -> FakeLink {
+  @links.get(path.utf8_lossy()) else fail linux.gone
+}
+
+fn FakeLinux.status_of(self, inode: Int) -> Status {
+  size = @files[inode].contents.size
+  Status { identity: identity(inode), is_regular: true, links: 0, size, stored: size }
+}
+
+fn FakeLinux.contents(self, descriptor: Int) -> List<u8> {
+  match @opened[descriptor] {
+    :deleted(inode) => @files[inode].contents
+    :on_disk(file) => (file.read_exact(0, file.size()) else panic("it shrank")) catch _ {
+      fail disk_error
+    }
+  }
+}
+
+const disk_error = linux.Error { number: 5 }
+
+pub FakeLinux is Linux {
+  fn read_link(edit self, path: [u8]) -> List<u8>? fails linux.Error {
+    copy @link(path).target.bytes
+  }
+
+  fn status_at(edit self, path: [u8]) -> Status fails linux.Error { @status_of(@link(path).inode) }
+
+  fn open(edit self, path: [u8], expected: Identity, access: Access) -> Int fails linux.Error {
+    opened: Opened = if path.starts_with("/proc/") {
+      if access is not :read_only { panic("the original was opened for writing") }
+      inode = @link(path).inode
+      if identity(inode) != expected { fail linux.gone }
+      :deleted(inode)
+    } else {
+      name = system.any_path(system.decode_file_name(path))
+      :ok(handle) = Disk.open(:path(name), :write, :default) else fail disk_error
+      :on_disk(io.File.of(handle, name.display()))
+    }
+
+    @last_descriptor += 1
+    @opened[@last_descriptor] = opened
+    @last_descriptor
+  }
+
+  fn close(edit self, descriptor: Int) {
+    _ = @opened.swap_remove(descriptor) else panic("it was closed twice")
+  }
+
+  fn status(edit self, descriptor: Int) -> Status fails linux.Error {
+    match @opened[descriptor] {
+      :deleted(inode) => @status_of(inode)
+      :on_disk(file) => {
+        stat = file.stat() catch _ { fail disk_error }
+        identity = Identity { device: stat.device, inode: stat.inode }
+        Status { identity, is_regular: true, links: 1, size: stat.size, stored: stat.size }
+      }
+    }
+  }
+
+  fn read(edit self, descriptor: Int, at: Offset, count: Size) -> List<u8> fails linux.Error {
+    contents = @contents(descriptor)
+    copy contents[min(at, contents.size)..].first_items(count)
+  }
+}
