@@ -1,0 +1,103 @@
+// A copy in the rescue folder, from its creation until it gets its finished name. This is the only
+// module that changes files, and it only writes to those that it has just created.
+
+import io
+import system
+import tasks
+import ./linux { Identity, Linux, Offset }
+import ./names { Names }
+
+// `writer` and `file` are the same file. The second is for the calls that std doesn't have.
+pub type Draft {
+  folder: Path,
+  names: Names,
+  attempt: Int,
+  writer: io.File,
+  pub readonly file: linux.File,
+  has_failed_sync: Bool = false,
+}
+
+// Makes an empty draft, with the first of `names` that's free in both its forms.
+pub fn Draft.create(folder: Path, names: Names) -> Draft {
+  io.make_folders(folder)
+
+  // Some disks refuse names that others allow, as FAT does one with a colon.
+  create_named(folder, names) catch io.Error { reason: :invalid, .. } {
+    create_named(folder, Names.plain())
+  }
+}
+
+fn create_named(folder: Path, names: Names) -> Draft {
+  var attempt = 0
+  loop {
+    attempt += 1
+    if is_taken(inside(folder, names.finished(attempt))) { continue }
+    path = inside(folder, names.unfinished(attempt))
+    writer = io.create_new(path, none) catch io.Error { reason: :exists, .. } { continue }
+    stat = writer.stat()
+    identity = Identity { device: stat.device, inode: stat.inode }
+    file = linux.File.open(system.raw_name_bytes(path.display()), identity, :read_write)
+    return Draft { folder, names, attempt, writer, file }
+  }
+}
+
+fn inside(folder: Path, name: [u8]) -> Path { "{folder}/{system.decode_file_name(name)}" }
+fn is_taken(path: Path) -> Bool { io.stat_no_follow(path) is not none }
+
+pub fn Draft.path(self) -> Path { inside(@folder, @names.unfinished(@attempt)) }
+pub fn Draft.size(self) -> Offset { Linux.status(@file.number).size }
+
+// False if someone has removed, moved or replaced the draft.
+pub fn Draft.is_in_place(self) -> Bool {
+  io.stat_no_follow(@path()) is some(found) and found.is_same_file(@writer.stat())
+}
+
+// Starts again from nothing if what was written so far can't be relied on. After a failed sync the
+// bytes still read back, so a comparison would pass, but they may never reach the disk.
+pub fn Draft.restart_if_lost(edit self) {
+  if not @is_in_place() {
+    self = Draft.create(@folder, @names)
+  } else if @has_failed_sync {
+    @writer = match Disk.truncate_and_reopen(@writer.handle, 0) {
+      :ok(handle) => io.File.of(handle, @writer.name)
+      :failed(reason) => fail @writer.error(reason)
+    }
+
+    @has_failed_sync = false
+  }
+}
+
+pub fn Draft.write(self, at: Offset, bytes: [u8]) { @writer.write_at(at, bytes) }
+
+pub fn Draft.resize(self, size: Offset) {
+  if @size() != size { @writer.resize(size) }
+}
+
+pub fn Draft.sync(edit self) {
+  // Ctrl-C mustn't look like a failing disk.
+  tasks.uncanceled(forever, () => @writer.sync()) catch e {
+    @has_failed_sync = true
+    fail e
+  }
+}
+
+// Gives the draft its finished name, or a later one if something has taken that meanwhile.
+pub fn Draft.publish(self) -> Path {
+  if not @is_in_place() { fail @writer.error(:missing) }
+  var attempt = @attempt
+  loop {
+    finished = inside(@folder, @names.finished(attempt))
+    tasks.uncanceled(
+      forever,
+      () => io.rename_new(@path(), finished),
+    ) catch io.Error { reason: :exists, .. } {
+      attempt += 1
+
+      // Another copy's draft has a claim on the name that goes with it.
+      while is_taken(inside(@folder, @names.unfinished(attempt))) { attempt += 1 }
+      continue
+    }
+
+    return finished
+  }
+}

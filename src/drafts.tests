@@ -1,0 +1,68 @@
+import file_details
+import system { FakeDisk }
+import ./machine { FakeLinux }
+
+with Fs, Disk, FileInfo, FileControl = FakeDisk.new(), Linux = FakeLinux.new()
+
+fn draft_of(text: Str) -> Draft {
+  draft = Draft.create("out", Names.of("/home/take.wav"))
+  draft.write(0, text)
+  draft
+}
+
+fn text_of(path: Str) -> Text { Fs.files[path].utf8_lossy() }
+
+test "a draft is marked as unfinished until it's published" {
+  draft = draft_of("new")
+  expect Fs.files.keys() == ["out/take.wav.partial"]
+  expect draft.publish().display() == "out/take.wav"
+  expect Fs.files.keys() == ["out/take.wav"] and text_of("out/take.wav") == "new"
+}
+
+test "names that are taken are passed over, even by a link that leads nowhere" {
+  Fs.files["out/take.wav"] = copy "one".bytes
+  Fs.files["out/take-2.wav.partial"] = copy "two".bytes
+  file_details.make_symlink("out/nowhere", "out/take-3.wav")
+  file_details.make_symlink("out/nowhere", "out/take-4.wav.partial")
+  expect draft_of("new").publish().display() == "out/take-5.wav"
+  expect text_of("out/take.wav") == "one" and text_of("out/take-2.wav.partial") == "two"
+  expect not Fs.files.has("out/nowhere")
+}
+
+test "a name that's taken during the rescue is left alone, and so is another draft's" {
+  Fs.supports_new_renames = each(true, false)
+  first = draft_of("first")
+  second = draft_of("second")
+  Fs.files["out/take.wav"] = copy "theirs".bytes
+  expect first.publish().display() == "out/take-3.wav"
+  expect second.publish().display() == "out/take-2.wav"
+  expect text_of("out/take.wav") == "theirs" and text_of("out/take-3.wav") == "first"
+}
+
+test "a name that the disk refuses is replaced by a plain one" {
+  Fs.stat_path.answer_next(:failed(:invalid))
+  expect draft_of("new").path().display() == "out/rescued.partial"
+}
+
+test "a file that has replaced the draft is neither published nor written" {
+  var draft = draft_of("ours")
+  io.save("out/take.wav.partial", "theirs")
+  expect draft.publish() fails io.Error { reason: :missing, .. }
+  draft.restart_if_lost()
+  draft.write(0, "again")
+  expect draft.publish().display() == "out/take-2.wav"
+  expect text_of("out/take.wav.partial") == "theirs"
+}
+
+test "a draft is emptied after a failed sync, and only then" {
+  var draft = draft_of("new")
+  draft.restart_if_lost()
+  expect draft.size() == 3
+
+  Fs.failing_syncs = 1
+  expect draft.sync() fails io.Error { .. }
+  draft.restart_if_lost()
+  expect draft.size() == 0
+  draft.write(0, "again")
+  expect draft.sync() succeeds
+}
