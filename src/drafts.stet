@@ -69,6 +69,11 @@ pub fn Draft.restart_if_lost(edit self) {
 
 pub fn Draft.write(self, at: Offset, bytes: [u8]) { @writer.write_at(at, bytes) }
 
+// Makes a range read as zeros, and frees its space if the disk can.
+pub fn Draft.clear(self, at: Offset, count: Size) {
+  if not Linux.punch_hole(@file.number, at, count) { @write(at, List.filled(count, u8(0))) }
+}
+
 pub fn Draft.resize(self, size: Offset) {
   if @size() != size { @writer.resize(size) }
 }

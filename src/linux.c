@@ -83,3 +83,18 @@ static StetOutcome linux_read(int64_t descriptor, int64_t at, int64_t count, Ste
   }
   return ok((Bytes){.data = bytes, .size = done});
 }
+
+static StetOutcome linux_next_data(int64_t descriptor, int64_t at, StetOutcome ok(IntOrNone result)) {
+  off_t found = lseek(descriptor, at, SEEK_DATA);
+  if (found >= 0) return ok((IntOrNone){.is_some = true, .value = found});
+  if (errno == ENXIO) return ok((IntOrNone){.is_some = false});
+
+  // This disk doesn't say where its holes are, so all of the file has to be read.
+  if (errno == EINVAL || errno == EOPNOTSUPP) return ok((IntOrNone){.is_some = true, .value = at});
+  return fail_with_errno(errno);
+}
+
+static StetOutcome linux_punch_hole(int64_t descriptor, int64_t at, int64_t count, StetOutcome ok(bool result)) {
+  if (fallocate(descriptor, FALLOC_FL_PUNCH_HOLE | FALLOC_FL_KEEP_SIZE, at, count) == 0) return ok(true);
+  return errno == EOPNOTSUPP || errno == ENOSYS ? ok(false) : fail_with_errno(errno);
+}

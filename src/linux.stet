@@ -60,4 +60,11 @@ pub port Linux {
   // Returns fewer bytes than `count` only at the end of the file.
   read(descriptor: Int, at: Offset, count: Size) readonly -> List<u8> fails Error
     guarded claim if succeeds { result.size <= count }
+
+  // Returns the first place from `at` on that isn't in a hole, or none if there's no such place.
+  next_data(descriptor: Int, at: Offset) readonly -> Offset? fails Error
+    guarded claim if succeeds and result is some(found) { at <= found }
+
+  // Turns a range into a hole, and keeps the file's size. Returns false if the disk can't do that.
+  punch_hole(descriptor: Int, at: Offset, count: Size) -> Bool fails Error
 }

@@ -17,6 +17,8 @@ type Opened = deleted(inode: Int) | on_disk(io.File)
 pub shared type FakeLinux {
   pub files: Map<Int, FakeFile> = Map(),   // by inode
   pub links: Map<Text, FakeLink> = Map(),  // by their path in /proc
+  pub can_punch_holes: Bool = true,
+  pub bytes_read: Int = 0,
   opened: Map<Int, Opened> = Map(),
   last_descriptor: Int = 2,
 }
@@ -38,6 +40,13 @@ pub fn close_deleted(pid: Int, number: Int) {
   _ = Linux.links.swap_remove("/proc/{pid}/fd/{number}")
 }
 
+// Makes a deleted file with these contents, and opens it as the tool would.
+pub fn held_file(inode: Int, contents: [u8]) -> linux.File {
+  open_deleted(42, inode, inode, "/take.wav")
+  Linux.files[inode].contents = contents
+  linux.File.open("/proc/42/fd/{inode}", identity(inode), :read_only)
+}
+
 // Whether the tool has a descriptor for this deleted file.
 pub fn FakeLinux.is_held(self, inode: Int) -> Bool {
   @opened.any((_, opened) => opened is :deleted(each) and each == inode)
@@ -52,10 +61,15 @@ fn FakeLinux.status_of(self, inode: Int) -> Status {
   Status { identity: identity(inode), is_regular: true, links: 0, size, stored: size }
 }
 
-fn FakeLinux.contents(self, descriptor: Int) -> List<u8> {
+fn FakeLinux.bytes_in(self, descriptor: Int, at: Offset, count: Size) -> List<u8> {
   match @opened[descriptor] {
-    :deleted(inode) => @files[inode].contents
-    :on_disk(file) => (file.read_exact(0, file.size()) else panic("it shrank")) catch _ {
+    :deleted(inode) => {
+      contents = @files[inode].contents
+      copy contents[min(at, contents.size)..].first_items(count)
+    }
+    :on_disk(file) => {
+      file.read_exact(at, (file.size() - at).clamp(0, count)) else panic("it shrank")
+    } catch _ {
       fail disk_error
     }
   }
@@ -103,7 +117,47 @@ pub FakeLinux is Linux {
   }
 
   fn read(edit self, descriptor: Int, at: Offset, count: Size) -> List<u8> fails linux.Error {
-    contents = @contents(descriptor)
-    copy contents[min(at, contents.size)..].first_items(count)
+    bytes = @bytes_in(descriptor, at, count)
+    @bytes_read += bytes.size
+    bytes
   }
+
+  // Every block of zeros counts as a hole. These blocks are smaller than the tool's.
+  fn next_data(edit self, descriptor: Int, at: Offset) -> Offset? fails linux.Error {
+    found = at + try @bytes_in(descriptor, at, system.no_limit).find_where(byte => byte != 0)
+    max(at, found - found % 1024)
+  }
+
+  fn punch_hole(edit self, descriptor: Int, at: Offset, count: Size) -> Bool fails linux.Error {
+    :on_disk(file) = @opened[descriptor] else panic("a hole was punched in the original")
+    if not @can_punch_holes { return false }
+    zeros = List.filled(@bytes_in(descriptor, at, count).size, u8(0))
+    file.write_at(at, zeros) catch _ { fail disk_error }
+    true
+  }
+}
+
+// Places at and beside the edges of blocks and pieces.
+pub table Place | at: Size {
+  start         | 0
+  second_byte   | 1
+  mid_block     | 1500
+  end_of_block  | 4095
+  second_block  | 4096
+  third_block   | 9000
+  end_of_piece  | 131_071
+  second_piece  | 131_072
+  far           | 140_001
+}
+
+// A file of zeros with a few other bytes in it, for generated tests.
+pub data Contents { size: Place, marks: List<(Place, u8)> }
+
+pub fn Contents.bytes(self) -> List<u8> {
+  var bytes = List.filled(@size.at, u8(0))
+  for (place, byte) in @marks {
+    if place.at < bytes.size { bytes[place.at] = byte }
+  }
+
+  bytes
 }

@@ -1,0 +1,78 @@
+// Brings a draft up to date with an original that may be changing. Nothing here can say that the
+// two are equal, since the original may change again behind it.
+
+import ./drafts { Draft }
+import ./linux { File, Linux, Offset }
+import ./pieces { Piece, block_size }
+
+// Copies what the original has gained at its end, or cuts off what it has lost.
+pub fn catch_up(original: File, draft: Draft) {
+  size = Linux.status(original.number).size
+  copied = draft.size()
+  if copied < size { _ = mend(original, draft, pieces.block_start(copied), size) }
+  draft.resize(size)
+}
+
+// Goes over the whole file.
+pub fn mend_all(original: File, draft: Draft) {
+  size = Linux.status(original.number).size
+  _ = mend(original, draft, 0, size)
+  draft.resize(size)
+}
+
+// Rewrites the blocks that differ between `from` and `end`, and returns where it stopped.
+pub fn mend(
+  original: File,
+  draft: Draft,
+  from: Offset,
+  end: Offset,
+  max_pieces: Int? = none,
+) -> Offset {
+  var at = from, count = 0
+  while count != max_pieces {
+    piece = pieces.next(original, draft.file, at, end) else return end
+    mend_piece(original, draft, piece)
+    at = piece.at + piece.size
+    count += 1
+  }
+
+  at
+}
+
+fn mend_piece(original: File, draft: Draft, piece: Piece) {
+  wanted = Linux.read(original.number, piece.at, piece.size)
+  var found = Linux.read(draft.file.number, piece.at, wanted.size)
+
+  // The draft will be lengthened with a hole.
+  found.grow_to(wanted.size, 0)
+  for patch in patches(wanted, found) {
+    match patch.kind {
+      :data => draft.write(piece.at + patch.from, wanted[patch.from..patch.to])
+      :hole => draft.clear(piece.at + patch.from, patch.to - patch.from)
+    }
+  }
+}
+
+type Kind = data | hole
+data Patch { kind: Kind, from: Size, to: Size }
+
+const empty_block: [u8; block_size] = [0; block_size]
+
+// Lists the runs of blocks that differ. A block of zeros is never written, so it stays a hole.
+fn patches(wanted: [u8], found: [u8]) -> List<Patch> {
+  require wanted.size == found.size
+
+  var list = List<Patch>()
+  for from in 0..wanted.size by block_size {
+    to = min(from + block_size, wanted.size)
+    if wanted[from..to] == found[from..to] { continue }
+    kind: Kind = if wanted[from..to] == empty_block[..to - from] { :hole } else { :data }
+    if list.last() is some(last) and last.kind == kind and last.to == from {
+      list[list.size - 1].to = to
+    } else {
+      list.push(Patch { kind, from, to })
+    }
+  }
+
+  list
+}

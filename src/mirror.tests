@@ -1,0 +1,66 @@
+import system { FakeDisk }
+import ./machine { Contents, FakeLinux, held_file }
+import ./names { Names }
+import ./pieces { piece_size }
+
+with Fs, Disk, FileInfo, FileControl = FakeDisk.new(), Linux = FakeLinux.new()
+
+fn new_draft() -> Draft { Draft.create("out", Names.plain()) }
+fn copied() -> List<u8> { Fs.files["out/rescued.partial"] }
+
+// Each letter is a block that's full of it, and a dot is a block of zeros.
+fn blocks(letters: Str) -> List<u8> {
+  letters.bytes.flat_map(letter => List.filled(block_size, if letter == '.' { 0 } else { letter }))
+}
+
+test "only the blocks that differ are patched, and zeros become holes" {
+  expect patches(blocks("abc..d.e"), blocks("a..xx..e")) == [
+    Patch { kind: :data, from: 1 * block_size, to: 3 * block_size },
+    Patch { kind: :hole, from: 3 * block_size, to: 5 * block_size },
+    Patch { kind: :data, from: 5 * block_size, to: 6 * block_size },
+  ]
+}
+
+test "one pass turns any draft into the original" (
+  before: Contents,
+  after: Contents,
+  can_punch: Bool,
+) {
+  Linux.can_punch_holes = can_punch
+  original = held_file(10, before.bytes())
+  draft = new_draft()
+  catch_up(original, draft)
+  expect copied() == before.bytes()
+
+  Linux.files[10].contents = after.bytes()
+  mend_all(original, draft)
+  expect copied() == after.bytes()
+}
+
+test "holes are neither read nor written" {
+  original = held_file(10, blocks("{".".repeat(100)}a{".".repeat(100)}"))
+  catch_up(original, new_draft())
+  expect Linux.bytes_read == piece_size
+  expect Disk.write_at.calls.map(call => (call.args.at, call.args.data.size))
+    == [(100 * block_size, block_size)]
+  expect copied().size == 201 * block_size
+}
+
+test "growth is copied without reading the start again" {
+  original = held_file(10, blocks("a".repeat(40)))
+  draft = new_draft()
+  catch_up(original, draft)
+
+  Linux.files[10].contents.extend("more")
+  Linux.bytes_read = 0
+  catch_up(original, draft)
+  expect Linux.bytes_read == 4 and copied() == Linux.files[10].contents
+}
+
+test "a limited pass says where to go on" {
+  original = held_file(10, blocks("a".repeat(40)))
+  draft = new_draft()
+  expect mend(original, draft, 0, 40 * block_size, 1) == piece_size
+  expect copied().size == piece_size
+  expect mend(original, draft, piece_size, 40 * block_size, 5) == 40 * block_size
+}

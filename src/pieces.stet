@@ -1,0 +1,31 @@
+// Walks through two files side by side, and steps over the holes that they share.
+
+import tasks
+import ./linux { File, Linux, Offset }
+
+// The smallest hole that's kept, which is the block of most Linux disks.
+pub const block_size = 4096
+
+// How much is read at once. It's small enough to stay in the processor's cache.
+pub const piece_size = 32 * block_size
+
+pub data Piece { at: Offset, size: Size }
+
+// The user has asked the tool to stop.
+pub data Interrupted {}
+
+// Returns the next piece between `from` and `end` in which either file may have data. It begins at
+// the edge of a block, if `from` does.
+pub fn next(first: File, second: File, from: Offset, end: Offset) -> Piece? {
+  if not tasks.yield_now() { fail Interrupted {} }
+  var found = min(Linux.next_data(first.number, from) else end, end)
+  if found > from {
+    found = min(Linux.next_data(second.number, from) else end, found)
+  }
+
+  if found == end { return none }
+  at = max(from, block_start(found))
+  Piece { at, size: min(end - at, piece_size) }
+}
+
+pub fn block_start(at: Offset) -> Offset { at - at % block_size }
