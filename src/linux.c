@@ -24,6 +24,7 @@ static Status status_from(const struct stat *info) {
       .links = info->st_nlink,
       .size = info->st_size,
       .stored = info->st_blocks * 512,
+      .changed = {.seconds = info->st_ctim.tv_sec, .nanos = info->st_ctim.tv_nsec},
   };
 }
 

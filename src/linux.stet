@@ -9,12 +9,21 @@ pub data Identity { device: Int, inode: Int }
 // A place in a file, or a file's size. A sparse file can be larger than a Size.
 pub type Offset = Int where 0 <= it
 
+pub data Instant { seconds: Int = 0, nanos: Int = 0 }
+
 pub data Status {
   identity: Identity,
   is_regular: Bool,
   links: Int,  // how many names the file has
   size: Offset,
   stored: Offset,  // the bytes that it takes on the disk
+
+  // The ctime. Every write moves it, apart from some through a mapping.
+  changed: Instant = Instant {},
+}
+
+pub fn Status.is_unchanged_from(self, earlier: Status) -> Bool {
+  @size == earlier.size and @changed == earlier.changed
 }
 
 // `number` is the errno.
@@ -67,4 +76,23 @@ pub port Linux {
 
   // Turns a range into a hole, and keeps the file's size. Returns false if the disk can't do that.
   punch_hole(descriptor: Int, at: Offset, count: Size) -> Bool fails Error
+}
+
+// Whether every answer that the kernel has given about this file agrees with `contents`.
+pub spec fn holds(file: Int, contents: [u8]) -> Bool {
+  sizes = every Linux.status(each) returned status {
+    if each == file { status.size == contents.size }
+  }
+
+  reads = every Linux.read(each, at, count) returned bytes {
+    if each == file and at + count <= contents.size { bytes == contents[at..at + count] }
+  }
+
+  holes = every Linux.next_data(each, at) returned found {
+    if each == file {
+      every place in at..min(found else contents.size, contents.size) { contents[place] == 0 }
+    }
+  }
+
+  sizes and reads and holes
 }

@@ -10,13 +10,20 @@ with Fs, Disk, FileInfo, FileControl = FakeDisk.new(), Linux = FakeLinux.new()
 const deleted_device = 2049
 
 pub data FakeLink { target: Text, inode: Int }
-pub data FakeFile { contents: List<u8> }
+pub data FakeFile { contents: List<u8>, changes: Int = 0 }
+
+// What a writer does. A write through a mapping leaves the file's times as they were.
+pub type Edit = write(Place, u8) | write_mapped(Place, u8) | resize(Place)
+
+// An edit that happens once the tool has made `wait` more system calls.
+pub data Step { wait: Size, inode: Int, action: Edit }
 
 type Opened = deleted(inode: Int) | on_disk(io.File)
 
 pub shared type FakeLinux {
   pub files: Map<Int, FakeFile> = Map(),   // by inode
   pub links: Map<Text, FakeLink> = Map(),  // by their path in /proc
+  pub steps: List<Step> = [],
   pub can_punch_holes: Bool = true,
   pub bytes_read: Int = 0,
   opened: Map<Int, Opened> = Map(),
@@ -58,7 +65,37 @@ fn FakeLinux.link(self, path: [u8]) -> FakeLink {
 
 fn FakeLinux.status_of(self, inode: Int) -> Status {
   size = @files[inode].contents.size
-  Status { identity: identity(inode), is_regular: true, links: 0, size, stored: size }
+  changed = linux.Instant { nanos: @files[inode].changes }
+  Status { identity: identity(inode), is_regular: true, links: 0, size, stored: size, changed }
+}
+
+pub fn FakeFile.apply(edit self, action: Edit) {
+  match action {
+    :write(place, byte) => {
+      @contents.grow_to(place.at + 1, 0)
+      @contents[place.at] = byte
+    }
+    :write_mapped(place, byte) => {
+      if place.at < @contents.size { @contents[place.at] = byte }
+      return
+    }
+    :resize(place) => {
+      @contents.grow_to(place.at, 0)
+      @contents.truncate(place.at)
+    }
+  }
+
+  @changes += 1
+}
+
+// Lets the writer act between any two of the tool's system calls.
+fn FakeLinux.tick(edit self) {
+  while @steps.first() is some(step) and step.wait == 0 {
+    @files[step.inode].apply(step.action)
+    @steps.remove(0)
+  }
+
+  if not @steps.is_empty() { @steps[0].wait -= 1 }
 }
 
 fn FakeLinux.bytes_in(self, descriptor: Int, at: Offset, count: Size) -> List<u8> {
@@ -79,10 +116,14 @@ const disk_error = linux.Error { number: 5 }
 
 pub FakeLinux is Linux {
   fn read_link(edit self, path: [u8]) -> List<u8>? fails linux.Error {
+    @tick()
     copy @link(path).target.bytes
   }
 
-  fn status_at(edit self, path: [u8]) -> Status fails linux.Error { @status_of(@link(path).inode) }
+  fn status_at(edit self, path: [u8]) -> Status fails linux.Error {
+    @tick()
+    @status_of(@link(path).inode)
+  }
 
   fn open(edit self, path: [u8], expected: Identity, access: Access) -> Int fails linux.Error {
     opened: Opened = if path.starts_with("/proc/") {
@@ -106,6 +147,7 @@ pub FakeLinux is Linux {
   }
 
   fn status(edit self, descriptor: Int) -> Status fails linux.Error {
+    @tick()
     match @opened[descriptor] {
       :deleted(inode) => @status_of(inode)
       :on_disk(file) => {
@@ -117,6 +159,7 @@ pub FakeLinux is Linux {
   }
 
   fn read(edit self, descriptor: Int, at: Offset, count: Size) -> List<u8> fails linux.Error {
+    @tick()
     bytes = @bytes_in(descriptor, at, count)
     @bytes_read += bytes.size
     bytes
@@ -124,6 +167,7 @@ pub FakeLinux is Linux {
 
   // Every block of zeros counts as a hole. These blocks are smaller than the tool's.
   fn next_data(edit self, descriptor: Int, at: Offset) -> Offset? fails linux.Error {
+    @tick()
     found = at + try @bytes_in(descriptor, at, system.no_limit).find_where(byte => byte != 0)
     max(at, found - found % 1024)
   }
