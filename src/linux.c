@@ -3,8 +3,11 @@
 #include <errno.h>
 #include <fcntl.h>
 #include <limits.h>
+#include <linux/magic.h>
+#include <signal.h>
 #include <stdio.h>
 #include <sys/stat.h>
+#include <sys/vfs.h>
 #include <unistd.h>
 #include "stet.h"
 
@@ -40,6 +43,12 @@ static StetOutcome linux_status_at(Bytes path, StetOutcome ok(Status result)) {
   struct stat info;
   if (stat(c_string(path), &info) != 0) return fail_with_errno(errno);
   return ok(status_from(&info));
+}
+
+static StetOutcome linux_is_writable_link(Bytes path, StetOutcome ok(bool result)) {
+  struct stat info;
+  if (lstat(c_string(path), &info) != 0) return fail_with_errno(errno);
+  return ok((info.st_mode & S_IWUSR) != 0);
 }
 
 // O_PATH pins the file without opening it, so its identity can be checked first. The file is then
@@ -98,4 +107,27 @@ static StetOutcome linux_next_data(int64_t descriptor, int64_t at, StetOutcome o
 static StetOutcome linux_punch_hole(int64_t descriptor, int64_t at, int64_t count, StetOutcome ok(bool result)) {
   if (fallocate(descriptor, FALLOC_FL_PUNCH_HOLE | FALLOC_FL_KEEP_SIZE, at, count) == 0) return ok(true);
   return errno == EOPNOTSUPP || errno == ENOSYS ? ok(false) : fail_with_errno(errno);
+}
+
+// These refuse a lease for reasons of their own, with the same error as when there's a writer.
+static bool is_on_network_disk(int descriptor) {
+  enum { cifs = 0xff534d42, smb2 = 0xfe534d42 };  // Older headers don't have them.
+  struct statfs disk;
+  if (fstatfs(descriptor, &disk) != 0) return true;
+  uint32_t kind = disk.f_type;
+  return kind == NFS_SUPER_MAGIC || kind == cifs || kind == smb2;
+}
+
+// A read lease is granted only while nobody has the file open for writing. It's given back at once,
+// so that it holds nobody up. If someone opens the file in that instant, the kernel signals us, and
+// the usual SIGIO would be fatal, so we ask for a signal that's ignored.
+static BoolOrNone linux_has_writer(int64_t descriptor) {
+  BoolOrNone unknown = {.is_some = false};
+  if (is_on_network_disk(descriptor) || fcntl(descriptor, F_SETSIG, SIGWINCH) != 0) return unknown;
+  if (fcntl(descriptor, F_SETLEASE, F_RDLCK) != 0) {
+    return errno == EAGAIN ? (BoolOrNone){.is_some = true, .value = true} : unknown;
+  }
+
+  fcntl(descriptor, F_SETLEASE, F_UNLCK);
+  return (BoolOrNone){.is_some = true, .value = false};
 }

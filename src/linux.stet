@@ -59,6 +59,10 @@ pub port Linux {
   status_at(path: [u8]) readonly -> Status fails Error
     require not path.has(0)
 
+  // Whether a link in /proc/PID/fd stands for a descriptor that can write.
+  is_writable_link(path: [u8]) readonly -> Bool fails Error
+    require not path.has(0)
+
   // Never opens any file but the expected one, since just opening a pipe or a device has effects.
   open(path: [u8], expected: Identity, access: Access) -> Int fails Error
     require not path.has(0)
@@ -76,6 +80,10 @@ pub port Linux {
 
   // Turns a range into a hole, and keeps the file's size. Returns false if the disk can't do that.
   punch_hole(descriptor: Int, at: Offset, count: Size) -> Bool fails Error
+
+  // Asks the kernel whether anyone has the file open for writing. That covers processes that we
+  // can't see, but it only tells the file's owner and root, and only on a local disk.
+  has_writer(descriptor: Int) readonly -> Bool?
 }
 
 // Whether every answer that the kernel has given about this file agrees with `contents`.

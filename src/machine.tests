@@ -9,7 +9,7 @@ with Fs, Disk, FileInfo, FileControl = FakeDisk.new(), Linux = FakeLinux.new()
 
 const deleted_device = 2049
 
-pub data FakeLink { target: Text, inode: Int }
+pub data FakeLink { target: Text, inode: Int, can_write: Bool }
 pub data FakeFile { contents: List<u8>, changes: Int = 0 }
 
 // What a writer does. A write through a mapping leaves the file's times as they were.
@@ -24,6 +24,7 @@ pub shared type FakeLinux {
   pub files: Map<Int, FakeFile> = Map(),   // by inode
   pub links: Map<Text, FakeLink> = Map(),  // by their path in /proc
   pub steps: List<Step> = [],
+  pub tells_of_writers: Bool = true,
   pub can_punch_holes: Bool = true,
   pub bytes_read: Int = 0,
   opened: Map<Int, Opened> = Map(),
@@ -35,11 +36,12 @@ pub fn FakeLinux.new() -> FakeLinux { FakeLinux {} }
 pub fn identity(inode: Int) -> Identity { Identity { device: deleted_device, inode } }
 
 // Gives a process a descriptor for a deleted file, which is empty if it's new.
-pub fn open_deleted(pid: Int, number: Int, inode: Int, path: Str) {
+pub fn open_deleted(pid: Int, number: Int, inode: Int, path: Str, can_write: Bool = true) {
   link = "/proc/{pid}/fd/{number}"
   Fs.files["/proc/{pid}/stat"] = copy "{pid} (a) Z) S 1".bytes
+  Fs.files["/proc/{pid}/maps"] = []
   Fs.files[link] = []
-  Linux.links[link] = FakeLink { target: "{path} (deleted)", inode }
+  Linux.links[link] = FakeLink { target: "{path} (deleted)", inode, can_write }
   if not Linux.files.has(inode) { Linux.files[inode] = FakeFile { contents: [] } }
 }
 
@@ -123,6 +125,18 @@ pub FakeLinux is Linux {
   fn status_at(edit self, path: [u8]) -> Status fails linux.Error {
     @tick()
     @status_of(@link(path).inode)
+  }
+
+  fn is_writable_link(edit self, path: [u8]) -> Bool fails linux.Error { @link(path).can_write }
+
+  fn has_writer(edit self, descriptor: Int) -> Bool? {
+    @tick()
+    :deleted(inode) = @opened[descriptor] else panic("it isn't an original")
+    if @tells_of_writers {
+      @links.any((_, link) => link.inode == inode and link.can_write)
+    } else {
+      none
+    }
   }
 
   fn open(edit self, path: [u8], expected: Identity, access: Access) -> Int fails linux.Error {

@@ -1,7 +1,7 @@
-// Reads from /proc which deleted files a process has open.
+// Reads from /proc which deleted files a process has open or mapped.
 
 import io
-import ./linux { Linux, Status }
+import ./linux { Identity, Linux, Status }
 
 pub type Pid = Int where 1 <= it
 
@@ -9,10 +9,15 @@ pub type Pid = Int where 1 <= it
 pub type Process { thread: Pid }
 
 // One descriptor of a deleted file. `path` is the name that the file had, or empty if unknown.
-pub data Opening { number: Int, path: List<u8>, status: Status }
+pub data Opening { number: Int, path: List<u8>, status: Status, can_write: Bool = false }
 
 pub data Unreadable { number: Int, error: linux.Error }
 pub data Descriptors { deleted: List<Opening> = [], unreadable: List<Unreadable> = [] }
+
+// A mapping through which a process can change a deleted file, even with no descriptor for it.
+pub data Mapping { identity: Identity, path: List<u8> }
+
+pub fn all() -> List<Pid> { numbers_in("/proc").filter_map(number => Pid.of(number)) }
 
 // Returns none if there's no such process, or it has exited. A process can outlive its first
 // thread, and then /proc/PID shows no descriptors, so another thread stands in for it.
@@ -63,11 +68,38 @@ fn Process.deleted_opening(self, number: Int) -> Opening? {
   status = Linux.status_at(link)
 
   // The link alone can't be trusted: a file may be named "x (deleted)", or have a second name.
-  if status.is_regular and status.links == 0 { Opening { number, path, status } } else { none }
+  if not status.is_regular or status.links > 0 { return none }
+  Opening { number, path, status, can_write: Linux.is_writable_link(link) }
 }
 
 // Returns the name that a file had, if this is how the kernel shows a deleted one. Shared memory
 // from memfd_create is shown that way too, but it never was a file that anyone could delete.
 fn former_path(target: [u8]) -> [u8]? {
   if target.starts_with("/memfd:") { none } else { target.strip_suffix(" (deleted)") }
+}
+
+pub fn Process.writable_mappings(self) -> List<Mapping> {
+  io.read("/proc/{@thread}/maps").split('\n').filter_map(line => writable_mapping(line))
+}
+
+// Reads a line such as "7f00-7f10 rw-s 00000000 fd:01 1234     /home/ann/take.wav (deleted)".
+fn writable_mapping(line: [u8]) -> Mapping? {
+  (head, some(rest)) = line.cut('/') else return none
+  path = try former_path(line[line.size - rest.size - 1..])
+  [_, [_, 'w', _, 's'], _, device, inode] = head.words().list() else return none
+  (major, some(minor)) = device.cut(':') else return none
+  identity = Identity {
+    device: device_number(
+      try u16.of(try major.parse_digits(16)),
+      try u32.of(try minor.parse_digits(16)),
+    ),
+    inode: Int.wrap(try inode.to_u64()),  // The same bits as linux.c gives.
+  }
+
+  Mapping { identity, path: path.replace(`\012`, "\n") }
+}
+
+// As the kernel packs them in st_dev.
+fn device_number(major: Int, minor: Int) -> Int {
+  minor % 256 + major * 256 + minor / 256 * 1_048_576
 }

@@ -1,0 +1,72 @@
+// Finds out who can still change a deleted file. There are two witnesses, and each sees what the
+// other misses. /proc names the processes that we may look at, and the kernel may say if there's
+// any writer at all.
+
+import tasks
+import ./deleted { DeletedFile }
+import ./linux { File, Identity, Linux }
+import ./processes { Mapping, Pid }
+
+// The deleted files that one process can write, as far as we were allowed to see.
+data Reach { open: Set<Identity> = Set(), mapped: List<Mapping> = [], is_whole: Bool }
+
+// Returns none if we can't tell.
+fn Reach.has(self, file: DeletedFile) -> Bool? {
+  if @open.has(file.status.identity) or @mapped.any(mapping => is_of(mapping, file)) { return true }
+  if @is_whole { false } else { none }
+}
+
+// On Btrfs and overlays a mapping shows another device than stat does, so its name may stand in.
+fn is_of(mapping: Mapping, file: DeletedFile) -> Bool {
+  identity = file.status.identity
+  mapping.identity.inode == identity.inode
+    and (mapping.identity.device == identity.device or mapping.path == file.path)
+}
+
+fn reach_of(pid: Pid) -> Reach {
+  {
+    process = processes.find(pid) else return Reach { is_whole: true }
+    descriptors = process.descriptors()
+    writable = descriptors.deleted.filter(opening => opening.can_write)
+    Reach {
+      open: Set.of(writable.map(opening => opening.status.identity)),
+      mapped: process.writable_mappings(),
+      is_whole: descriptors.unreadable.is_empty(),
+    }
+  } catch e {
+    Reach { is_whole: e.reason is :missing }
+  }
+}
+
+// One look at the machine. Each process is read at most once, however many files are asked about.
+pub type Survey { reaches: Map<Pid, Reach> = Map(), everyone: List<Pid>? = none }
+
+pub fn Survey.new() -> Survey { Survey {} }
+
+// Returns some of the file's writers, if any can be found. `known` is the last answer, and the
+// whole machine is only searched once those have all closed the file.
+pub fn Survey.writers_of(edit self, file: DeletedFile, held: File, known: [Pid]) -> List<Pid> {
+  // After Ctrl-C every read would fail, and that mustn't look like processes that are hidden.
+  tasks.uncanceled(forever, () => {
+    // A writer that we can no longer look at counts until the kernel says that there's none.
+    remaining =
+      known.filter(pid => @can_write(pid, file) else Linux.has_writer(held.number) else true)
+    if not remaining.is_empty() { return remaining }
+
+    everyone = @everyone else processes.all()
+    @everyone = everyone
+    everyone.filter(pid => @can_write(pid, file) == true)
+  })
+}
+
+fn Survey.can_write(edit self, pid: Pid, file: DeletedFile) -> Bool? {
+  if not @reaches.has(pid) { @reaches[pid] = reach_of(pid) }
+  @reaches[pid].has(file)
+}
+
+// Asks again at this moment, about a file in which a survey has found no writer.
+pub fn has_writer_now(file: DeletedFile, held: File) -> Bool {
+  if Linux.has_writer(held.number) is some(answer) { return answer }
+  var survey = Survey.new()
+  not survey.writers_of(file, held, []).is_empty()
+}

@@ -1,0 +1,76 @@
+import system { FakeDisk }
+import ./machine { FakeLinux, close_deleted, open_deleted }
+
+with Fs, Disk, FileInfo, FileControl = FakeDisk.new(), Linux = FakeLinux.new()
+
+// Process 42 only reads the file.
+fn recording() -> (DeletedFile, File) {
+  open_deleted(42, 3, 10, "/a\nb.wav", can_write: false)
+  process = processes.find(42) else panic("it's running")
+  file = deleted.group(process.descriptors().deleted)[0]
+  (file, file.hold(process))
+}
+
+fn writers_of(file: DeletedFile, held: File, known: [Pid] = []) -> List<Pid> {
+  var survey = Survey.new()
+  survey.writers_of(file, held, known)
+}
+
+test "a writer is found in any process, and a reader or a namesake's writer isn't one" {
+  (file, held) = recording()
+  open_deleted(43, 3, 11, "/a\nb.wav")
+  expect writers_of(file, held) == []
+
+  open_deleted(44, 7, 10, "/a\nb.wav")
+  expect writers_of(file, held) == [44]
+
+  // It hands the file to a child, and closes it.
+  open_deleted(45, 7, 10, "/a\nb.wav")
+  close_deleted(44, 7)
+  expect writers_of(file, held, [44]) == [45]
+}
+
+fn is_written_through(mapping: Str) -> Bool {
+  (file, held) = recording()
+  Fs.files["/proc/42/maps"] = copy "1000-2000 rw-p 00000000 00:00 0 \n3000-4000 {mapping}\n".bytes
+  writers_of(file, held) == [42]
+}
+
+test is_written_through {
+  "rw-s 00000000 08:01 10     /another name (deleted)" => true
+  `rw-s 00000000 00:2f 10     /a\012b.wav (deleted)`   => true
+  `rw-s 00000000 08:01 11     /a\012b.wav (deleted)`   => false
+  "rw-s 00000000 08:02 10     /another name (deleted)" => false
+  `r--s 00000000 08:01 10     /a\012b.wav (deleted)`   => false
+  `rw-p 00000000 08:01 10     /a\012b.wav (deleted)`   => false
+}
+
+test "a known writer that becomes hidden still counts, until it exits" {
+  Linux.tells_of_writers = false
+  (file, held) = recording()
+  open_deleted(44, 7, 10, "/a\nb.wav")
+  Fs.denied = ["/proc/44/fd"]
+  expect writers_of(file, held) == [] and writers_of(file, held, [44]) == [44]
+
+  Fs.files["/proc/44/stat"] = copy "44 (a) Z 1".bytes
+  expect writers_of(file, held, [44]) == []
+}
+
+test "or until the kernel says that there's no writer" {
+  (file, held) = recording()
+  open_deleted(44, 7, 10, "/a\nb.wav")
+  Fs.denied = ["/proc/44/fd"]
+  expect writers_of(file, held, [44]) == [44]
+  close_deleted(44, 7)
+  expect writers_of(file, held, [44]) == []
+}
+
+test "the kernel tells of a writer that /proc hides, and /proc of one that the kernel won't" {
+  (file, held) = recording()
+  Linux.tells_of_writers = each(true, false)
+  expect not has_writer_now(file, held)
+
+  open_deleted(44, 7, 10, "/a\nb.wav")
+  if Linux.tells_of_writers { Fs.denied = ["/proc/44/fd"] }
+  expect has_writer_now(file, held)
+}
