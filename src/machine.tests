@@ -13,7 +13,7 @@ pub data FakeLink { target: Text, inode: Int, can_write: Bool }
 pub data FakeFile { contents: List<u8>, changes: Int = 0 }
 
 // What a writer does. A write through a mapping leaves the file's times as they were.
-pub type Edit = write(Place, u8) | write_mapped(Place, u8) | resize(Place)
+pub type Edit = write(Place, u8) | write_mapped(Place, u8) | resize(Place) | close
 
 // An edit that happens once the tool has made `wait` more system calls.
 pub data Step { wait: Size, inode: Int, action: Edit }
@@ -73,6 +73,7 @@ fn FakeLinux.status_of(self, inode: Int) -> Status {
 
 pub fn FakeFile.apply(edit self, action: Edit) {
   match action {
+    :close => return
     :write(place, byte) => {
       @contents.grow_to(place.at + 1, 0)
       @contents[place.at] = byte
@@ -94,6 +95,10 @@ pub fn FakeFile.apply(edit self, action: Edit) {
 fn FakeLinux.tick(edit self) {
   while @steps.first() is some(step) and step.wait == 0 {
     @files[step.inode].apply(step.action)
+    if step.action is :close {
+      @links.retain((_, link) => link.inode != step.inode or not link.can_write)
+    }
+
     @steps.remove(0)
   }
 

@@ -1,0 +1,65 @@
+// The rescue of one file, a turn at a time.
+
+import ./compare
+import ./deleted { DeletedFile }
+import ./drafts { Draft }
+import ./linux { File, Linux }
+import ./mirror
+import ./names { Names }
+import ./processes { Pid }
+import ./sweep { Sweep }
+import ./writers { Survey }
+
+// Dropping a Rescue lets go of the original. The draft comes later than the hold, and is made again
+// on any turn that finds it missing, so that a full disk at the start loses nothing.
+pub type Rescue {
+  pub readonly file: DeletedFile,
+  original: File,
+  folder: Path,
+  draft: Draft? = none,
+  known_writers: List<Pid> = [],
+  sweep: Sweep,
+}
+
+pub type Progress =
+  | written_by(List<Pid>)  // The list is empty if the writer is one that we can't see.
+  | still_changing
+  | complete(Path)
+
+pub fn Rescue.new(take file: DeletedFile, take original: File, take folder: Path) -> Rescue {
+  Rescue { file, original, folder, sweep: Sweep.new() }
+}
+
+// Follows the file while it has a writer, and tries to finish once it has none. After a failure,
+// it's safe to take another turn.
+pub fn Rescue.take_turn(edit self, edit survey: Survey) -> Progress {
+  @known_writers = survey.writers_of(@file, @original, @known_writers)
+  @prepare_draft()
+  edit draft = @draft else panic("the draft has just been prepared")
+
+  if not @known_writers.is_empty() or writers.has_writer_now(@file, @original) {
+    follow(@original, draft, edit @sweep)
+    return :written_by(@known_writers)
+  }
+
+  mirror.mend_all(@original, draft)
+  draft.sync()
+  if not compare.are_identical(@original, draft.file) { return :still_changing }
+  if writers.has_writer_now(@file, @original) { return :still_changing }
+  :complete(draft.publish())
+}
+
+fn Rescue.prepare_draft(edit self) {
+  if edit @draft is some(draft) {
+    draft.restart_if_lost()
+  } else {
+    @draft = Draft.create(@folder, Names.of(@file.path))
+  }
+}
+
+fn follow(original: File, draft: Draft, edit sweep: Sweep) {
+  mirror.catch_up(original, draft)
+  stretch = sweep.plan(Linux.status(original.number))
+  size = draft.size()
+  sweep.move_to(mirror.mend(original, draft, min(sweep.at, size), size, stretch), size)
+}

@@ -1,0 +1,96 @@
+import io
+import system { FakeDisk }
+import ./machine { Contents, Edit, FakeLinux, Step, close_deleted, open_deleted }
+
+with Fs, Disk, FileInfo, FileControl = FakeDisk.new(), Linux = FakeLinux.new()
+
+const partial = "out/take.wav.partial"
+
+// Process 42 is writing the file, through descriptor 3.
+fn start(contents: [u8]) -> Rescue {
+  open_deleted(42, 3, 10, "/take.wav")
+  Linux.files[10].contents = contents
+  process = processes.find(42) else panic("it's running")
+  file = deleted.group(process.descriptors().deleted)[0]
+  Rescue.new(file, file.hold(process), "out")
+}
+
+fn Rescue.turn(edit self) -> Progress {
+  var survey = Survey.new()
+  @take_turn(edit survey)
+}
+
+test "a recording is followed, and is complete once it's closed" {
+  var rescue = start("head")
+  expect rescue.turn() is :written_by([42]) and Fs.files[partial] == "head".bytes
+
+  Linux.files[10].contents = copy "HEAD and more".bytes
+  expect rescue.turn() is :written_by([42]) and Fs.files[partial] == "HEAD and more".bytes
+
+  Linux.files[10].contents = copy "short".bytes
+  close_deleted(42, 3)
+  expect rescue.turn() is :complete(path) and path.display() == "out/take.wav"
+  expect Fs.files["out/take.wav"] == "short".bytes and not Fs.files.has(partial)
+}
+
+test "a change deep in a long file is found while it's still open" {
+  var rescue = start(List.filled(2_500_000, u8(1)))
+  _ = rescue.turn()
+  Linux.files[10].contents[2_400_000] = 2
+  for _ in 0..3 { _ = rescue.turn() }
+  expect Fs.files[partial][2_400_000] == 2
+}
+
+test "a writer that only the kernel knows of is waited for" {
+  var rescue = start("head")
+  Fs.denied = ["/proc/42/fd"]
+  expect rescue.turn() is :written_by([]) and Fs.files[partial] == "head".bytes
+}
+
+test "a writer that turns up during the comparison is waited for" {
+  var rescue = start("head")
+  close_deleted(42, 3)
+  Linux.has_writer.answer_next(false)
+  Linux.has_writer.answer_next(true)
+  expect rescue.turn() is :still_changing and Fs.files.has(partial)
+}
+
+test "a disk that drops a write gives no complete copy until it's been mended" {
+  var rescue = start("head")
+  close_deleted(42, 3)
+  Disk.write_at.answer_next(:done)
+  expect rescue.turn() is :still_changing
+  expect rescue.turn() is :complete(_) and Fs.files["out/take.wav"] == "head".bytes
+}
+
+test "a draft that's removed along with its folder is made again" {
+  var rescue = start("head")
+  _ = rescue.turn()
+  io.remove_tree("out")
+  close_deleted(42, 3)
+  expect rescue.turn() is :complete(_) and Fs.files["out/take.wav"] == "head".bytes
+}
+
+type Edits = List<(Pause, Edit)> where it.size <= 8
+type Pause = Int where 0 <= it <= 25
+
+// The writer acts between the tool's system calls, and so in the middle of its passes.
+test "whatever the writer does meanwhile, the complete copy is what it left" (
+  contents: Contents,
+  edits: Edits,
+  last_pause: Pause,
+  kernel_tells: Bool,
+) {
+  var rescue = start(contents.bytes())
+  Linux.tells_of_writers = kernel_tells
+  var expected = copy Linux.files[10]
+  for (wait, action) in edits {
+    if action is :close { break }
+    Linux.steps.push(Step { wait, inode: 10, action })
+    expected.apply(action)
+  }
+
+  Linux.steps.push(Step { wait: last_pause, inode: 10, action: :close })
+  while rescue.turn() is not :complete(_) { expect not Fs.files.has("out/take.wav") }
+  expect Linux.steps.is_empty() and Fs.files["out/take.wav"] == expected.contents
+}
