@@ -6,3 +6,4 @@ foreign src/linux trusted
 // All that this program may access, apart from what it does through src/linux.
 limits src/main.stet
   may read /proc
+  may edit args

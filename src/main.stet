@@ -1,14 +1,21 @@
 // rescue list PID
+// rescue save PID FOLDER [FD...]
 import cli
 import io
 import system
 import ./deleted
 import ./display
 import ./processes { Descriptors, Pid, Process }
+import ./report
+import ./session { Session }
 
 // Recovers files that were deleted while a program still has them open.
 type Command =
   | list(pid: Pid)  // show the deleted files that a process has open
+  // copy them into a folder, or just those with these descriptors, until their writers close them
+  | save(pid: Pid, folder: cli.File, fd: List<DescriptorNumber>)
+
+type DescriptorNumber = Int where 0 <= it
 
 Command is cli.Cli
 
@@ -41,10 +48,39 @@ fn list(pid: Pid) -> u8 {
   if descriptors.unreadable.is_empty() { 0 } else { 1 }
 }
 
+// A mistyped folder is refused at the start, while it's still quick to run the tool again. A full
+// disk isn't, since the rescue can hold the files until there's room.
+fn check_folder(folder: Path) {
+  {
+    io.make_folders(folder)
+    if FileInfo.check_access(folder, :write) is :failed(reason) { fail io.error(folder, reason) }
+  } catch e {
+    if e.reason is not :full { fail CannotStart { message: "can't save in {e.unquoted()}" } }
+  }
+}
+
+fn save(pid: Pid, folder: Path, chosen: [Int]) -> u8 {
+  (process, descriptors) = inspect(pid)
+  session = Session.hold(process, descriptors, chosen, folder)
+  if session.is_holding_any() { check_folder(folder) }
+
+  outcomes = session.run()
+  if outcomes.is_empty() {
+    fail CannotStart { message: "found no deleted files open in process {pid}" }
+  }
+
+  io.write_stdout(report.text(outcomes))
+  report.exit_code(outcomes)
+}
+
 fn main() -> u8 {
+  // We can't tell who was able to reach a file before it was deleted.
+  system.private_file_modes()
+
   command = cli.read<Command>("rescue") catch e { return cli.report(e) }
   match command {
     :list(pid) => list(pid)
+    :save(pid, folder, chosen) => save(pid, folder.path(), chosen.map(number => Int(number)))
   } catch e {
     match e {
       CannotStart(why) => io.report(2, "rescue: {system.unquoted_line(why.message)}")

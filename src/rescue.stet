@@ -1,5 +1,6 @@
 // The rescue of one file, a turn at a time.
 
+import unix
 import ./compare
 import ./deleted { DeletedFile }
 import ./drafts { Draft }
@@ -29,6 +30,11 @@ pub type Progress =
 pub fn Rescue.new(take file: DeletedFile, take original: File, take folder: Path) -> Rescue {
   Rescue { file, original, folder, sweep: Sweep.new() }
 }
+
+// Where other programs can read the original, for as long as we hold it.
+pub fn Rescue.held_path(self) -> Text { "/proc/{unix.Process.pid()}/fd/{@original.number}" }
+
+pub fn Rescue.draft_path(self) -> Path? { @draft?.path() }
 
 // Follows the file while it has a writer, and tries to finish once it has none. After a failure,
 // it's safe to take another turn.

@@ -1,6 +1,7 @@
 """What the scripts share. Each runs in an empty folder, and plays the writing program itself."""
 import os
 import subprocess
+import tempfile
 import time
 
 PROGRAM = os.environ["PROGRAM"]
@@ -28,6 +29,46 @@ def wait_until(condition, what):
     while not condition():
         assert time.monotonic() < deadline, f"gave up waiting until {what}"
         time.sleep(0.02)
+
+
+def read(name):
+    """Returns a file's bytes, or None if it isn't there."""
+    try:
+        with open(name, "rb") as file:
+            return file.read()
+    except FileNotFoundError:
+        return None
+
+
+def table(text):
+    """Returns each line below the heading, with single spaces and without this folder's path."""
+    return [" ".join(line.split()) for line in text.replace(os.getcwd() + "/", "").splitlines()[1:]]
+
+
+class Saving:
+    """A run of `save` in the background, for use in a `with`."""
+
+    def __init__(self, *arguments, **options):
+        with tempfile.NamedTemporaryFile(dir=".", delete=False) as log:
+            self.log = log.name
+            command = [PROGRAM, "save", *map(str, arguments)]
+            self.process = subprocess.Popen(command, stdout=subprocess.PIPE, stderr=log, text=True, **options)
+
+    def __enter__(self):
+        return self
+
+    def __exit__(self, *_):
+        self.process.kill()
+        self.process.communicate()
+
+    def wait_for(self, news):
+        wait_until(lambda: news.encode() in read(self.log), f"it says {news!r}")
+
+    def finish(self, code=0):
+        """Waits for the end, checks the exit code, and returns the report's rows."""
+        report, _ = self.process.communicate(timeout=120)
+        assert self.process.returncode == code, (self.process.returncode, report, read(self.log))
+        return table(report)
 
 
 def run_all(namespace):

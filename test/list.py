@@ -3,13 +3,11 @@
 import os
 import subprocess
 import sys
-from helpers import ME, deleted, run, run_all, wait_until
+from helpers import ME, deleted, run, run_all, table, wait_until
 
 
 def rows(pid):
-    """Returns each line of the listing, with single spaces and without this folder's path."""
-    lines = run("list", pid).stdout.replace(os.getcwd() + "/", "").splitlines()
-    return [" ".join(line.split()) for line in lines]
+    return table(run("list", pid).stdout)
 
 
 def test_one_row_for_each_file():
@@ -17,7 +15,8 @@ def test_one_row_for_each_file():
     second = deleted("take.wav")
     again = os.dup(first)
     os.ftruncate(second, 3 << 30)
-    assert rows(ME) == ["FD SIZE ON DISK WAS", f"{first},{again} 0 B 0 B take.wav", f"{second} 3.0 GiB 0 B take.wav"]
+    assert rows(ME) == [f"{first},{again} 0 B 0 B take.wav", f"{second} 3.0 GiB 0 B take.wav"]
+    assert run("list", ME).stdout.split()[:5] == ["FD", "SIZE", "ON", "DISK", "WAS"]
 
 
 def test_lookalikes_are_left_out():
@@ -38,7 +37,7 @@ def test_lookalikes_are_left_out():
 
 def test_names_are_safe_to_print():
     descriptor = deleted(b"a\n\x1b[2J\xff (deleted)")
-    assert rows(ME)[1:] == [f"{descriptor} 0 B 0 B a\ufffd\ufffd[2J\ufffd (deleted)"]
+    assert rows(ME) == [f"{descriptor} 0 B 0 B a\ufffd\ufffd[2J\ufffd (deleted)"]
 
 
 def test_a_path_too_long_to_show():
@@ -49,7 +48,7 @@ def test_a_path_too_long_to_show():
     for _ in range(20):
         os.chdir("..")
         os.rmdir("d" * 250)
-    assert rows(ME)[1:] == [f"{descriptor} 0 B 0 B (unknown name)"]
+    assert rows(ME) == [f"{descriptor} 0 B 0 B (unknown name)"]
 
 
 def test_a_process_whose_first_thread_has_ended():
@@ -57,7 +56,7 @@ def test_a_process_whose_first_thread_has_ended():
     script = "import ctypes, os, threading; threading.Thread(target=os.read, args=(0, 1)).start(); ctypes.CDLL(None).pthread_exit(0)"
     with subprocess.Popen([sys.executable, "-c", script], stdin=subprocess.PIPE, pass_fds=[descriptor]) as child:
         wait_until(lambda: ") Z" in open(f"/proc/{child.pid}/stat").read(), "the thread ends")
-        assert rows(child.pid)[1:] == [f"{descriptor} 0 B 0 B log"]
+        assert rows(child.pid) == [f"{descriptor} 0 B 0 B log"]
         child.kill()
 
 

@@ -1,0 +1,139 @@
+#!/usr/bin/env python3
+"""Rescues real deleted files from real writers."""
+import ctypes
+import mmap
+import os
+import socket
+import subprocess
+from helpers import ME, Saving, deleted, read, run, run_all, table, wait_until
+
+
+def test_a_recording_is_followed_to_its_end():
+    recording = deleted("take.wav", b"....first")
+    with Saving(ME, "out") as saving:
+        saving.wait_for(f"waiting for process {ME}")
+        os.pwrite(recording, b" second", 9)
+        os.pwrite(recording, b"head", 0)
+        wait_until(lambda: read("out/take.wav.partial") == b"headfirst second", "it catches up")
+
+        os.pwrite(recording, b"HEAD", 0)
+        os.pwrite(recording, b" last", 16)
+        os.close(recording)
+        assert saving.finish() == [f"{recording} complete out/take.wav take.wav"]
+    assert os.listdir("out") == ["take.wav"] and read("out/take.wav") == b"HEADfirst second last"
+    assert os.stat("out/take.wav").st_mode & 0o777 == 0o600
+
+
+def test_namesakes_stay_apart_and_nothing_is_overwritten():
+    os.mkdir("out")
+    with open("out/log", "wb") as file:
+        file.write(b"mine")
+    first = deleted("log", b"first", os.O_RDONLY)
+    second = deleted("log", b"second", os.O_RDONLY)
+    again = os.open(f"/proc/self/fd/{first}", os.O_RDONLY)
+    assert table(run("save", ME, "out").stdout) == [f"{first},{again} complete out/log-2 log", f"{second} complete out/log-3 log"]
+    assert [read(f"out/{name}") for name in sorted(os.listdir("out"))] == [b"mine", b"first", b"second"]
+
+
+def test_only_the_chosen_files_are_rescued():
+    deleted("busy")
+    chosen = deleted("chosen", b"", os.O_RDONLY)
+    done = run("save", ME, "out", 999, chosen, chosen, code=1)
+    assert table(done.stdout) == [f"{chosen} complete out/chosen chosen", "999 not rescued - -"]
+    assert "fd 999: can't be rescued: it isn't an open, deleted file" in done.stderr
+    assert os.listdir("out") == ["chosen"]
+
+
+def test_awkward_names():
+    names = [b"-\n\xff (deleted)", b"n" * 251 + b".wav"]
+    for name in names:
+        deleted(name, name, os.O_RDONLY)
+    run("save", ME, os.fsdecode(b"out\xfe"))
+    assert read(b"out\xfe/" + names[0]) == names[0] and read(b"out\xfe/" + b"n" * 243 + b".wav") == names[1]
+
+
+def test_holes_stay_empty():
+    image = deleted("image", b"x" * (4 << 20))
+    os.pwrite(image, b"middle", 1 << 39)
+    os.ftruncate(image, 1 << 40)
+    with Saving(ME, "out") as saving:
+        saving.wait_for("waiting")
+        punch_and_keep_size = 3
+        assert ctypes.CDLL(None).fallocate(image, punch_and_keep_size, ctypes.c_int64(4096), ctypes.c_int64(4 << 20)) == 0
+        os.close(image)
+        saving.finish()
+    with open("out/image", "rb") as copy:
+        status = os.fstat(copy.fileno())
+        assert status.st_size == 1 << 40 and status.st_blocks * 512 <= 64 << 10, status
+        assert copy.read(4 << 20) == b"x" * 4096 + bytes((4 << 20) - 4096)
+        assert os.pread(copy.fileno(), 8, (1 << 39) - 1) == b"\0middle\0"
+    os.unlink("out/image")
+
+
+def test_a_child_that_goes_on_writing():
+    log = deleted("log", b"parent ", os.O_WRONLY | os.O_APPEND)
+    with Saving(ME, "out") as saving:
+        saving.wait_for(f"waiting for process {ME}")
+        with subprocess.Popen(["cat"], stdin=subprocess.PIPE, stdout=log) as child:
+            os.close(log)
+            saving.wait_for(f"waiting for process {child.pid} ")
+            child.stdin.write(b"child")
+            child.stdin.close()
+
+            # The child isn't reaped yet, and a zombie is no writer.
+            saving.finish()
+    assert read("out/log") == b"parent child"
+
+
+def test_a_writer_that_only_has_a_mapping():
+    descriptor = deleted("table", b"." * 8192)
+    reader = os.open(f"/proc/self/fd/{descriptor}", os.O_RDONLY)
+
+    # Python's own mmap would keep a descriptor.
+    libc = ctypes.CDLL(None)
+    libc.mmap.restype = ctypes.c_void_p
+    address = libc.mmap(None, ctypes.c_size_t(8192), mmap.PROT_READ | mmap.PROT_WRITE, mmap.MAP_SHARED, descriptor, ctypes.c_int64(0))
+    os.close(descriptor)
+    with Saving(ME, "out", reader) as saving:
+        saving.wait_for(f"waiting for process {ME}")
+        ctypes.memmove(address + 8188, b"last", 4)
+        libc.munmap(ctypes.c_void_p(address), ctypes.c_size_t(8192))
+        saving.finish()
+    assert read("out/table") == b"." * 8188 + b"last"
+
+
+def test_a_writer_that_is_in_no_process():
+    descriptor = deleted("log", b"sent ", os.O_WRONLY | os.O_APPEND)
+    sender, receiver = socket.socketpair()
+    with sender, receiver, Saving(ME, "out") as saving:
+        saving.wait_for(f"waiting for process {ME}")
+        socket.send_fds(sender, [b"."], [descriptor])
+        os.close(descriptor)
+        saving.wait_for("a writer that can't be seen")
+        _, [descriptor], _, _ = socket.recv_fds(receiver, 1, 1)
+        os.write(descriptor, b"received")
+        os.close(descriptor)
+        saving.finish()
+    assert read("out/log") == b"sent received"
+
+
+def test_two_rescues_at_once_into_one_folder():
+    log = deleted("log", b"text")
+    with Saving(ME, "out", log) as first, Saving(ME, "out", log) as second:
+        first.wait_for("waiting")
+        second.wait_for("waiting")
+        os.close(log)
+        assert sorted(first.finish() + second.finish()) == [f"{log} complete out/log log", f"{log} complete out/log-2 log"]
+    assert read("out/log") == read("out/log-2") == b"text"
+
+
+def test_what_is_refused_at_the_start():
+    assert run("save", ME, "out", code=2).stderr == f"rescue: found no deleted files open in process {ME}\n"
+    assert os.listdir(".") == []
+
+    deleted("log")
+    open("file", "w").close()
+    assert run("save", ME, "file/out", code=2).stderr.startswith("rescue: can't save in file/out")
+
+
+run_all(globals())
