@@ -2,6 +2,7 @@
 // rescue save PID FOLDER [FD...]
 import cli
 import io
+import sockets
 import system
 import ./deleted
 import ./display
@@ -61,15 +62,20 @@ fn check_folder(folder: Path) {
 
 fn save(pid: Pid, folder: Path, chosen: [Int]) -> u8 {
   (process, descriptors) = inspect(pid)
-  session = Session.hold(process, descriptors, chosen, folder)
+  var session = Session.hold(process, descriptors, chosen, folder)
   if session.is_holding_any() { check_folder(folder) }
 
-  outcomes = session.run()
+  // A lost terminal is no reason to let go of the files.
+  (outcomes, signal) = sockets.ignore_signals([:hup], () => {
+    sockets.until_signal([:int, :term], forever, () => session.run())
+  })
+
   if outcomes.is_empty() {
     fail CannotStart { message: "found no deleted files open in process {pid}" }
   }
 
   io.write_stdout(report.text(outcomes))
+  if signal is some(received) { Signals.exit_with_signal(received) }
   report.exit_code(outcomes)
 }
 

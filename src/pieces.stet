@@ -14,6 +14,10 @@ pub data Piece { at: Offset, size: Size }
 // The user has asked the tool to stop.
 pub data Interrupted {}
 
+pub Interrupted is Shown {
+  fn text(self) -> LogLine { "it was interrupted" }
+}
+
 // Returns the next piece between `from` and `end` in which either file may have data. It begins at
 // the edge of a block, if `from` does.
 pub fn next(first: File, second: File, from: Offset, end: Offset) -> Piece? {

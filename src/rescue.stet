@@ -55,6 +55,14 @@ pub fn Rescue.take_turn(edit self, edit survey: Survey) -> Progress {
   :complete(draft.publish())
 }
 
+// Brings the draft up to date one last time, when the rescue is stopped before it can finish.
+pub fn Rescue.salvage(edit self) {
+  @prepare_draft()
+  edit draft = @draft else panic("the draft has just been prepared")
+  mirror.mend_all(@original, draft)
+  draft.sync()
+}
+
 fn Rescue.prepare_draft(edit self) {
   if edit @draft is some(draft) {
     draft.restart_if_lost()

@@ -1,12 +1,9 @@
 // Rescues several files side by side, and keeps track of how each one ends.
 
-import io
 import system
 import tasks
 import ./deleted { DeletedFile }
 import ./display
-import ./linux
-import ./pieces { Interrupted }
 import ./processes { Descriptors, Process }
 import ./report { Outcome }
 import ./rescue { Progress, Rescue }
@@ -66,45 +63,41 @@ fn Session.miss(edit self, numbers: [Int], take was: List<u8>?, reason: Str) {
 pub fn Session.is_holding_any(self) -> Bool { not @jobs.is_empty() }
 
 // Runs until every copy is complete, or the task is canceled. The outcomes are in descriptor order.
-pub fn Session.run(take self) -> List<Outcome> {
-  var Session { jobs, outcomes } = take self
-  for outcome in outcomes {
+pub fn Session.run(edit self) -> List<Outcome> {
+  for outcome in @outcomes {
     if outcome.verdict is :not_rescued(reason) {
       say(outcome.numbers, "can't be rescued: {reason}")
     }
   }
 
-  for edit job in jobs { job.tell("holding {display.path(job.rescue.file.path)}") }
+  for edit job in @jobs { job.tell("holding {display.path(job.rescue.file.path)}") }
 
-  loop {
-    var survey = Survey.new(), remaining = List<Job>()
-    for each in take jobs {
-      var job = each
-      if job.take_turn(edit survey) is some(path) {
-        outcomes.push(job.outcome(:complete(path)))
-      } else {
-        remaining.push(job)
-      }
+  @take_turns()
+  while not @jobs.is_empty() and tasks.sleep(pause) is :woke { @take_turns() }
+  if not @jobs.is_empty() { @stop() }
+  @outcomes.sorted_by(outcome => outcome.numbers[..])
+}
+
+// A job whose copy is complete is dropped at once, so that the original's space is freed.
+fn Session.take_turns(edit self) {
+  var survey = Survey.new()
+  jobs = replace(edit @jobs, [])
+  for each in take jobs {
+    var job = each
+    if job.take_turn(edit survey) is some(path) {
+      @outcomes.push(job.outcome(:complete(path)))
+    } else {
+      @jobs.push(job)
     }
-
-    jobs = remaining
-    if jobs.is_empty() or tasks.sleep(pause) is not :woke { break }
   }
+}
 
-  for job in jobs {
-    outcomes.push(
-      job.outcome(
-        if job.rescue.draft_path() is some(path) {
-          :unfinished(path)
-        } else {
-          :not_rescued("no copy could be made")
-        }
-      )
-    )
+fn Session.stop(edit self) {
+  Log.line("rescue: stopping, after one last pass. Press Ctrl-C again to quit at once")
+  for edit job in @jobs {
+    verdict = job.stop()
+    @outcomes.push(job.outcome(verdict))
   }
-
-  outcomes.sort_by(outcome => outcome.numbers[..])
-  outcomes
 }
 
 // Returns the copy's path once it's complete. No failure ends a job, since our hold may be all
@@ -112,10 +105,8 @@ pub fn Session.run(take self) -> List<Outcome> {
 fn Job.take_turn(edit self, edit survey: Survey) -> Path? {
   if tasks.is_canceled() { return none }
   progress = @rescue.take_turn(edit survey) catch e {
-    match e {
-      Interrupted(_) | io.Error { reason: :canceled, .. } => {}
-      io.Error(error) => @tell_trouble(error.unquoted())
-      linux.Error(error) => @tell_trouble("the copying failed: {error}")
+    if not tasks.is_canceled() {
+      @tell("{e}. Trying again. While this runs, the file is safe as {@rescue.held_path()}")
     }
 
     return none
@@ -134,8 +125,13 @@ fn news_of(progress: Progress) -> Text {
   }
 }
 
-fn Job.tell_trouble(edit self, trouble: Str) {
-  @tell("{trouble}. Trying again. The file is safe while this runs, as {@rescue.held_path()}")
+fn Job.stop(edit self) -> report.Verdict {
+  tasks.uncanceled(forever, () => @rescue.salvage()) catch e { @tell("the last pass failed: {e}") }
+  if @rescue.draft_path() is some(path) {
+    :unfinished(path)
+  } else {
+    :not_rescued("no copy was made")
+  }
 }
 
 fn Job.tell(edit self, news: Str) {
