@@ -2,6 +2,7 @@
 // the copies are on the FakeDisk.
 
 import io
+import sim
 import system { FakeDisk }
 import ./linux { Access, Identity, Linux, Offset, Status }
 
@@ -179,6 +180,7 @@ pub FakeLinux is Linux {
 
   fn read(edit self, descriptor: Int, at: Offset, count: Size) -> List<u8> fails linux.Error {
     @tick()
+    if sim.should_fail("read") { fail disk_error }
     bytes = @bytes_in(descriptor, at, count)
     @bytes_read += bytes.size
     bytes
@@ -187,6 +189,7 @@ pub FakeLinux is Linux {
   // Every block of zeros counts as a hole. These blocks are smaller than the tool's.
   fn next_data(edit self, descriptor: Int, at: Offset) -> Offset? fails linux.Error {
     @tick()
+    if sim.should_fail("next_data") { fail disk_error }
     found = at + try @bytes_in(descriptor, at, system.no_limit).find_where(byte => byte != 0)
     max(at, found - found % 1024)
   }

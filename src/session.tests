@@ -1,0 +1,148 @@
+import io
+import sim
+import system { FakeDisk, FakeLog }
+import unix { FakeProcess }
+import ./linux { Linux }
+import ./machine { FakeLinux, Step, close_deleted, open_deleted }
+
+with Fs, Disk, FileInfo, FileControl = FakeDisk.new(), Linux = FakeLinux.new(), Log = FakeLog.new()
+
+with unix.Process = FakeProcess.new()
+
+const first_text = "first ".repeat(1000)
+const second_text = "second ".repeat(1000)
+
+// Process 42 is writing two files of the same name, and a third of that name is in the folder.
+fn two_recordings(chosen: [Int] = []) -> Session {
+  io.make_folders("out")
+  io.save("out/take.wav", "mine")
+  open_deleted(42, 3, 10, "/take.wav")
+  open_deleted(42, 4, 11, "/take.wav")
+  open_deleted(42, 5, 10, "/take.wav")
+  Linux.files[10].contents = copy first_text.bytes
+  Linux.files[11].contents = copy second_text.bytes
+  process = processes.find(42) else panic("it's running")
+  Session.hold(process, process.descriptors(), chosen, "out")
+}
+
+fn close_all() {
+  for number in [3, 4, 5] { close_deleted(42, number) }
+}
+
+// Runs until the end, or presses Ctrl-C after a minute.
+fn Session.run_a_while(edit self) -> List<Outcome> {
+  tasks.race(() => @run(), () => tasks.sleep(1m)).0
+}
+
+fn rows(outcomes: [Outcome]) -> List<Text> {
+  report.text(outcomes).lines()[1..].map(line => line.words().list().join(" "))
+}
+
+fn expect_complete_copies_are_right(outcomes: [Outcome]) {
+  expect outcomes.map(outcome => outcome.numbers) == [[3, 5], [4]]
+  for index, text in [first_text, second_text] {
+    if outcomes[index].verdict is :complete(path) { expect Fs.files[path.display()] == text.bytes }
+  }
+}
+
+// True if nothing in the folder could be taken for a finished copy without being one.
+fn is_folder_honest() -> Bool {
+  Fs.files["out/take.wav"] == "mine".bytes and Fs.files.all((path, contents) => {
+    not path.starts_with("out/take-")
+      or path.ends_with(".partial")
+      or contents == first_text.bytes
+      or contents == second_text.bytes
+  })
+}
+
+test "one file's end doesn't wait for another's, and a stop is reported" {
+  var session = two_recordings()
+  Linux.steps = [Step { wait: 100, inode: 11, action: :close }]
+  outcomes = session.run_a_while()
+  expect rows(outcomes)
+    == ["3,5 unfinished out/take-2.wav.partial /take.wav", "4 complete out/take-3.wav /take.wav"]
+
+  expect report.exit_code(outcomes) == 1 and not Linux.is_held(11)
+  expect Log.lines == [
+    "rescue: fd 3,5: holding /take.wav",
+    "rescue: fd 4: holding /take.wav",
+    "rescue: fd 3,5: copied so far, and waiting for process 42 to close it",
+    "rescue: fd 4: copied so far, and waiting for process 42 to close it",
+    "rescue: fd 4: complete, in out/take-3.wav",
+    "rescue: stopping, after one last pass. Press Ctrl-C again to quit at once",
+  ]
+}
+
+test "choosing both descriptors of one file gives one rescue" {
+  var session = two_recordings([5, 3, 9, 9])
+  close_all()
+  expect rows(session.run()) == ["3,5 complete out/take-2.wav /take.wav", "9 not rescued - -"]
+}
+
+test "a file that can't be held is reported, and the others are still rescued" {
+  Linux.open.answer_next(linux.Error { number: 13 })
+  Linux.open.answer_next(linux.gone)
+  var session = two_recordings()
+  close_all()
+  expect rows(session.run())
+    == ["3,5 not rescued - /take.wav", "4 complete out/take-2.wav /take.wav"]
+  expect Log.lines[0] == "rescue: fd 3,5: can't be rescued: permission denied"
+}
+
+test "files are held through a full disk, long after their writer has gone" {
+  var session = two_recordings()
+  close_all()
+  Fs.free_bytes = each(0, 5000)
+  (outcomes, _) = tasks.all(
+    () => session.run(),
+    () => {
+      _ = tasks.sleep(1m)
+      expect Linux.is_held(10) and Linux.is_held(11)
+      Fs.free_bytes = 1_000_000
+    },
+  )
+
+  expect report.exit_code(outcomes) == 0
+  expect_complete_copies_are_right(outcomes)
+}
+
+const max_changes = 20
+
+test "the next two tests reach every change that a rescue makes" {
+  var session = two_recordings()
+  close_all()
+  before = Fs.changes_tried
+  _ = session.run()
+  expect Fs.changes_tried - before < max_changes
+}
+
+test "after any one failure of the disk, the copies are completed, and survive a power cut" {
+  var session = two_recordings()
+  close_all()
+  Fs.failing_changes = [each(0..max_changes)]
+  outcomes = session.run_a_while()
+  expect report.exit_code(outcomes) == 0
+
+  Disk.restart(each(0..4))
+  expect_complete_copies_are_right(outcomes)
+  expect is_folder_honest()
+}
+
+test "a power cut at any point leaves no wrong copy under a finished name" {
+  var session = two_recordings()
+  close_all()
+  Disk.power_loss_after = each(0..max_changes)
+  outcomes = session.run_a_while()
+  Disk.restart(each(0..6))
+  expect_complete_copies_are_right(outcomes)
+  expect is_folder_honest()
+}
+
+test "whatever the disk does, a copy that's called complete is" {
+  var session = two_recordings()
+  close_all()
+  outcomes = simulate(() => session.run_a_while())
+  Disk.restart(Sim.below(9))
+  expect_complete_copies_are_right(outcomes)
+  expect is_folder_honest()
+}
