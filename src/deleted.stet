@@ -1,6 +1,6 @@
 // Turns a process's descriptors into the files that they stand for, and takes hold of them.
 
-import ./linux { Identity, Status }
+import ./linux { Identity, Linux, Status }
 import ./processes { Opening, Process }
 
 // `numbers` are the descriptors that the process has for it.
@@ -8,8 +8,33 @@ pub data DeletedFile { path: List<u8>, status: Status, numbers: List<Int> }
 
 // Files are told apart by their identity, and never by their name.
 pub fn group(openings: [Opening]) -> List<DeletedFile> {
+  // No file is rescued twice.
+  claim every first in 0..result.size, second in 0..first {
+    result[first].status.identity != result[second].status.identity
+  }
+
+  // No file is left out, or taken for a namesake.
+  claim every opening in openings {
+    any file in result {
+      file.status.identity == opening.status.identity and file.numbers.has(opening.number)
+    }
+  }
+
   var files = List<DeletedFile>(), positions = Map<Identity, Size>()
-  for opening in openings {
+  for at, opening in openings {
+    invariant every identity, position in positions {
+      position < files.size and files[position].status.identity == identity
+    }
+
+    invariant every position in 0..files.size {
+      positions.get(files[position].status.identity) == position
+    }
+
+    invariant every done in openings[..at] {
+      positions.get(done.status.identity) is some(position)
+        and files[position].numbers.has(done.number)
+    }
+
     if positions.get(opening.status.identity) is some(position) {
       files[position].numbers.push(opening.number)
     } else {
@@ -28,6 +53,10 @@ pub fn group(openings: [Opening]) -> List<DeletedFile> {
 // Opens the file, which keeps it alive whatever the process does next. Any of its descriptors may
 // have been closed or reused since they were listed, so each is tried in turn.
 pub fn DeletedFile.hold(self, process: Process) -> linux.File {
+  claim before Linux.open(_, expected, access) {
+    expected == @status.identity and access is :read_only
+  }
+
   var failure = linux.gone
   for number in @numbers {
     held = linux.File.open(process.descriptor_path(number), @status.identity, :read_only) catch e {

@@ -6,9 +6,33 @@ import sockets
 import system
 import ./deleted
 import ./display
+import ./drafts
+import ./linux { Linux }
 import ./processes { Descriptors, Pid, Process }
 import ./report
+import ./rescue
 import ./session { Session }
+
+// Nothing is overwritten or removed. Files are only changed by these calls, which make new names or
+// act on a file that's open already, and create_new is the only way that one is opened for writing.
+claim never uses files except [
+  files.read,
+  io.make_folders,
+  io.create_new,
+  io.rename_new,
+  io.File.write_at,
+  io.File.resize,
+  io.File.sync,
+  Disk.truncate_and_reopen,
+  Linux,
+]
+
+// The C code changes a file in one way, and that's only done to a draft.
+claim never uses Linux.punch_hole except [drafts.Draft.clear]
+
+// There's no way to a finished name but through the checks in take_turn.
+claim never uses io.rename_new except [drafts.Draft.publish]
+claim never uses drafts.Draft.publish except [rescue.Rescue.take_turn]
 
 // Recovers files that were deleted while a program still has them open.
 type Command =

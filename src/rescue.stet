@@ -39,6 +39,33 @@ pub fn Rescue.draft_path(self) -> Path? { @draft?.path() }
 // Follows the file while it has a writer, and tries to finish once it has none. After a failure,
 // it's safe to take another turn.
 pub fn Rescue.take_turn(edit self, edit survey: Survey) -> Progress {
+  // The final comparison only begins once no writer can be found.
+  claim before compare.are_identical(_, _) {
+    last Survey.writers_of returned found
+      and found.is_empty()
+      and last writers.has_writer_now returned false
+  }
+
+  // A draft only gets its finished name if it's the one that has just matched the original, it has
+  // been synced, and there's still no writer.
+  claim before Draft.publish(published) {
+    any compare.are_identical(first, second) returned true {
+      first.number == (old self).original.number and second.number == published.file.number
+    }
+      and Draft.sync returned _
+      and after compare.are_identical(_, _) returned _ { writers.has_writer_now returned false }
+  }
+
+  // Nothing is copied after that sync or that comparison.
+  claim before Draft.write(_, _, _) { not Draft.sync called and not compare.are_identical called }
+  claim before Draft.clear(_, _, _) { not Draft.sync called and not compare.are_identical called }
+  claim before Draft.resize(_, _) { not Draft.sync called and not compare.are_identical called }
+
+  // The file that's called complete is the one that was published.
+  claim if succeeds and result is :complete(path) {
+    last Draft.publish returned published and identical(published, path)
+  }
+
   @known_writers = survey.writers_of(@file, @original, @known_writers)
   @prepare_draft()
   edit draft = @draft else panic("the draft has just been prepared")
