@@ -1,0 +1,50 @@
+#!/usr/bin/env python3
+"""Large files, many files, and a writer that never rests."""
+import hashlib
+import os
+import random
+import resource
+import time
+from helpers import ME, Saving, deleted, read, run, run_all, table
+
+
+def digest(descriptor):
+    total = hashlib.sha256()
+    for at in range(0, os.fstat(descriptor).st_size, 1 << 20):
+        total.update(os.pread(descriptor, 1 << 20, at))
+    return total.digest()
+
+
+def test_a_large_file_that_changes_all_over():
+    chance = random.Random(1)
+    noise = chance.randbytes(1 << 20)
+    recording = deleted("video")
+    for _ in range(256):
+        os.write(recording, noise)
+
+    with Saving(ME, "out") as saving:
+        saving.wait_for("holding")
+        end = time.monotonic() + 3
+        while time.monotonic() < end:
+            size = os.fstat(recording).st_size
+            os.pwrite(recording, noise[: chance.randrange(20_000)], size + chance.choice([0, 0, 50_000]))
+            os.pwrite(recording, chance.choice([noise[:9000], bytes(9000)]), chance.randrange(size))
+            if chance.randrange(100) == 0:
+                os.ftruncate(recording, size - chance.randrange(1 << 20))
+            time.sleep(0.001)
+        expected = digest(recording)
+        os.close(recording)
+        saving.finish()
+    assert digest(os.open("out/video", os.O_RDONLY)) == expected
+    assert resource.getrusage(resource.RUSAGE_CHILDREN).ru_maxrss < 100_000, "it took over 100 MB"
+    os.unlink("out/video")
+
+
+def test_many_files_of_one_name():
+    for number in range(300):
+        deleted("log", b"%d" % number, os.O_RDONLY)
+    rows = table(run("save", ME, "out").stdout)
+    assert [read(row.split()[2]) for row in rows] == [b"%d" % number for number in range(300)]
+
+
+run_all(globals())
