@@ -17,7 +17,7 @@ pub type Draft {
   has_failed_sync: Bool = false,
 }
 
-// Makes an empty draft, with the first of `names` that's free in both its forms.
+// Makes an empty draft, with one of `names` that's free in both its forms.
 pub fn Draft.create(folder: Path, names: Names) -> Draft {
   io.make_folders(folder)
 
@@ -30,8 +30,7 @@ pub fn Draft.create(folder: Path, names: Names) -> Draft {
 fn create_named(folder: Path, names: Names) -> Draft {
   var attempt = 0
   loop {
-    attempt += 1
-    if is_taken(inside(folder, names.finished(attempt))) { continue }
+    attempt = free_attempt_after(attempt, folder, names)
     path = inside(folder, names.unfinished(attempt))
     writer = io.create_new(path, none) catch io.Error { reason: :exists, .. } { continue }
     stat = writer.stat()
@@ -39,6 +38,24 @@ fn create_named(folder: Path, names: Names) -> Draft {
     file = linux.File.open(system.raw_name_bytes(path.display()), identity, :read_write)
     return Draft { folder, names, attempt, writer, file }
   }
+}
+
+// Finds the end of the numbers that are in use by doubling and then halving, since a program that
+// leaks its rotated logs can have thousands of files with one name.
+fn free_attempt_after(start: Int, folder: Path, names: Names) -> Int {
+  var used = start, free = start + 1
+  while is_in_use(folder, names, free) { (used, free) = (free, free + (free - start)) }
+  while free - used > 1 {
+    middle = used + (free - used) / 2
+    if is_in_use(folder, names, middle) { used = middle } else { free = middle }
+  }
+
+  free
+}
+
+fn is_in_use(folder: Path, names: Names, attempt: Int) -> Bool {
+  is_taken(inside(folder, names.finished(attempt)))
+    or is_taken(inside(folder, names.unfinished(attempt)))
 }
 
 fn inside(folder: Path, name: [u8]) -> Path { "{folder}/{system.decode_file_name(name)}" }
@@ -96,10 +113,7 @@ pub fn Draft.publish(self) -> Path {
       forever,
       () => io.rename_new(@path(), finished),
     ) catch io.Error { reason: :exists, .. } {
-      attempt += 1
-
-      // Another copy's draft has a claim on the name that goes with it.
-      while is_taken(inside(@folder, @names.unfinished(attempt))) { attempt += 1 }
+      attempt = free_attempt_after(attempt, @folder, @names)
       continue
     }
 

@@ -66,3 +66,17 @@ test "a draft is emptied after a failed sync, and only then" {
   draft.write(0, "again")
   expect draft.sync() succeeds
 }
+
+test "the next number is found in a few looks, however many are in use" {
+  Fs.files["out/take.wav"] = []
+  for number in 2..=200 { Fs.files["out/take-{number}.wav"] = [] }
+  expect draft_of("new").path().display() == "out/take-201.wav.partial"
+  expect Fs.stat_path.calls.size < 40
+}
+
+test "a name that's taken between the look and the creation is passed over" {
+  Fs.files["out/take.wav.partial"] = copy "theirs".bytes
+  for _ in 0..2 { Fs.stat_path.answer_next(:failed(:missing)) }
+  expect draft_of("new").path().display() == "out/take-2.wav.partial"
+  expect text_of("out/take.wav.partial") == "theirs"
+}
