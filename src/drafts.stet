@@ -84,7 +84,13 @@ pub fn Draft.restart_if_lost(edit self) {
   }
 }
 
-pub fn Draft.write(self, at: Offset, bytes: [u8]) { @writer.write_at(at, bytes) }
+// A sparse file in memory can be twice as large as std can write.
+const max_size = 1 << 62
+
+pub fn Draft.write(self, at: Offset, bytes: [u8]) {
+  if at > max_size - bytes.size { fail @writer.error(:too_large) }
+  @writer.write_at(at, bytes)
+}
 
 // Makes a range read as zeros, and frees its space if the disk can.
 pub fn Draft.clear(self, at: Offset, count: Size) {
@@ -92,6 +98,7 @@ pub fn Draft.clear(self, at: Offset, count: Size) {
 }
 
 pub fn Draft.resize(self, size: Offset) {
+  if size > max_size { fail @writer.error(:too_large) }
   if @size() != size { @writer.resize(size) }
 }
 

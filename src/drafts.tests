@@ -80,3 +80,9 @@ test "a name that's taken between the look and the creation is passed over" {
   expect draft_of("new").path().display() == "out/take-2.wav.partial"
   expect text_of("out/take.wav.partial") == "theirs"
 }
+
+test "the largest file that Linux allows is a failure, and not a panic that drops every hold" {
+  draft = draft_of("new")
+  expect draft.write(Int.max_value() - 3, "end") fails io.Error { reason: :too_large, .. }
+  expect draft.resize(Int.max_value()) fails io.Error { reason: :too_large, .. }
+}
