@@ -33,11 +33,20 @@ fn create_named(folder: Path, names: Names) -> Draft {
     attempt = free_attempt_after(attempt, folder, names)
     path = inside(folder, names.unfinished(attempt))
     writer = io.create_new(path, none) catch io.Error { reason: :exists, .. } { continue }
-    stat = writer.stat()
-    identity = Identity { device: stat.device, inode: stat.inode }
-    file = linux.File.open(system.raw_name_bytes(path.display()), identity, :read_write)
+    file = open_again(writer, path) catch e {
+      // Otherwise every retry would leave another empty file. This only removes our own.
+      _ = Disk.unlink(writer.handle)
+      fail e
+    }
+
     return Draft { folder, names, attempt, writer, file }
   }
+}
+
+fn open_again(writer: io.File, path: Path) -> linux.File {
+  stat = writer.stat()
+  identity = Identity { device: stat.device, inode: stat.inode }
+  linux.File.open(system.raw_name_bytes(path.display()), identity, :read_write)
 }
 
 // Finds the end of the numbers that are in use by doubling and then halving, since a program that

@@ -86,3 +86,9 @@ test "the largest file that Linux allows is a failure, and not a panic that drop
   expect draft.write(Int.max_value() - 3, "end") fails io.Error { reason: :too_large, .. }
   expect draft.resize(Int.max_value()) fails io.Error { reason: :too_large, .. }
 }
+
+test "a draft that can't be set up leaves nothing behind" {
+  Linux.open.answer_next(linux.Error { number: 24 })
+  expect draft_of("new") fails linux.Error { number: 24 }
+  expect io.list_names("out").is_empty() and Fs.open_count() == 0
+}

@@ -13,7 +13,7 @@ import ./report
 import ./rescue
 import ./session { Session }
 
-// Nothing is overwritten or removed. Files are only changed by these calls, which make new names or
+// Nothing is overwritten. Files are only changed by these calls, which make new names or
 // act on a file that's open already, and create_new is the only way that one is opened for writing.
 claim never uses files except [
   files.read,
@@ -24,8 +24,12 @@ claim never uses files except [
   io.File.resize,
   io.File.sync,
   Disk.truncate_and_reopen,
+  Disk.unlink,
   Linux,
 ]
+
+// The only file that's ever removed is a draft that has just been created.
+claim never uses Disk.unlink except [drafts.Draft.create]
 
 // The C code changes a file in one way, and that's only done to a draft.
 claim never uses Linux.punch_hole except [drafts.Draft.clear]

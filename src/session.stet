@@ -2,6 +2,7 @@
 
 import system
 import tasks
+import unix
 import ./deleted { DeletedFile }
 import ./display
 import ./processes { Descriptors, Process }
@@ -25,8 +26,14 @@ pub fn Session.hold(
   folder: Path,
 ) -> Session {
   var session = Session {}
+  room = max_jobs()
   for file in deleted.group(descriptors.deleted) {
     if not chosen.is_empty() and not file.numbers.any(number => chosen.has(number)) { continue }
+    if room is some(most) and session.jobs.size >= most {
+      session.miss(file.numbers, file.path, "too many files at once. Choose it in another run")
+      continue
+    }
+
     original = file.hold(process) catch e {
       session.miss(
         file.numbers,
@@ -54,6 +61,13 @@ pub fn Session.hold(
   }
 
   session
+}
+
+// A job needs three descriptors, and some have to be left for /proc and for renames. If the holds
+// took them all, no job could ever finish.
+fn max_jobs() -> Int? {
+  :ok(limit, _) = unix.Process.resource_limit(:files) else return none
+  (limit - 32) / 3
 }
 
 fn Session.miss(edit self, numbers: [Int], take was: List<u8>?, reason: Str) {

@@ -47,4 +47,13 @@ def test_many_files_of_one_name():
     assert [read(row.split()[2]) for row in rows] == [b"%d" % number for number in range(300)]
 
 
+def test_more_files_than_there_are_descriptors_for():
+    logs = [deleted("log", b"text") for _ in range(70)]
+    with Saving(ME, "out", preexec_fn=lambda: resource.setrlimit(resource.RLIMIT_NOFILE, (62, 62))) as saving:
+        saving.wait_for(f"fd {logs[9]}: copied so far")
+        for log in logs:
+            os.close(log)
+        assert [row.split()[1] for row in saving.finish(code=1)] == ["complete"] * 10 + ["not"] * 60
+
+
 run_all(globals())
