@@ -72,11 +72,11 @@ class Saving:
 
 
 def run_all(namespace):
-    """Runs each function named test_…, in a folder of its own, and closes what it left open."""
+    """Runs each function named test_…, in a folder of its own and with no files left open."""
     top = os.getcwd()
     for name, test in list(namespace.items()):
         if name.startswith("test_"):
             os.mkdir(f"{top}/{name}")
             os.chdir(f"{top}/{name}")
-            test()
             os.closerange(3, 4096)
+            test()
