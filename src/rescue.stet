@@ -31,7 +31,7 @@ pub fn Rescue.new(take file: DeletedFile, take original: File, take folder: Path
   Rescue { file, original, folder, sweep: Sweep.new() }
 }
 
-// Where other programs can read the original, for as long as we hold it.
+// Where root can read the original while we hold it. The runtime hides /proc/self from other users.
 pub fn Rescue.held_path(self) -> Text { "/proc/{unix.Process.pid()}/fd/{@original.number}" }
 
 pub fn Rescue.draft_path(self) -> Path? { @draft?.path() }

@@ -120,7 +120,7 @@ fn Job.take_turn(edit self, edit survey: Survey) -> Path? {
   if tasks.is_canceled() { return none }
   progress = @rescue.take_turn(edit survey) catch e {
     if not tasks.is_canceled() {
-      @tell("{e}. Trying again. While this runs, the file is safe as {@rescue.held_path()}")
+      @tell("{e}. Still holding it, and trying again. Root can read it as {@rescue.held_path()}")
     }
 
     return none
