@@ -56,10 +56,13 @@ pub fn Rescue.take_turn(edit self, edit survey: Survey) -> Progress {
       and after compare.are_identical(_, _) returned _ { writers.has_writer_now returned false }
   }
 
-  // Nothing is copied after that sync or that comparison.
+  // The draft isn't changed after that sync or that comparison.
   claim before Draft.write(_, _, _) { not Draft.sync called and not compare.are_identical called }
   claim before Draft.clear(_, _, _) { not Draft.sync called and not compare.are_identical called }
   claim before Draft.resize(_, _) { not Draft.sync called and not compare.are_identical called }
+  claim before Draft.restart_if_lost(_) {
+    not Draft.sync called and not compare.are_identical called
+  }
 
   // The file that's called complete is the one that was published.
   claim if succeeds and result is :complete(path) {
