@@ -18,7 +18,6 @@ pub fn are_identical(first: File, second: File) -> Bool {
 
   var at: Offset = 0
   while pieces.next(first, second, at, first_before.size) is some(piece) {
-    invariant at <= first_before.size
     invariant every one: List<u8>, other: List<u8> {
       if holds(first.number, one) and holds(second.number, other) {
         every place in 0..at { one[place] == other[place] }

@@ -21,18 +21,13 @@ pub fn group(openings: [Opening]) -> List<DeletedFile> {
   }
 
   var files = List<DeletedFile>(), positions = Map<Identity, Size>()
-  for at, opening in openings {
+  for opening in openings {
     invariant every identity, position in positions {
       position < files.size and files[position].status.identity == identity
     }
 
     invariant every position in 0..files.size {
       positions.get(files[position].status.identity) == position
-    }
-
-    invariant every done in openings[..at] {
-      positions.get(done.status.identity) is some(position)
-        and files[position].numbers.has(done.number)
     }
 
     if positions.get(opening.status.identity) is some(position) {

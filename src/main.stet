@@ -13,8 +13,8 @@ import ./report
 import ./rescue
 import ./session { Session }
 
-// Nothing is overwritten. Files are only changed by these calls, which make new names or
-// act on a file that's open already, and create_new is the only way that one is opened for writing.
+// Nothing is overwritten. Files are only changed by these calls, each of which makes a new name or
+// acts on a draft that's open already.
 claim never uses files except [
   files.read,
   io.make_folders,
