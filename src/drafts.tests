@@ -19,6 +19,14 @@ test "a draft is marked as unfinished until it's published" {
   expect Fs.files.keys() == ["out/take.wav"] and text_of("out/take.wav") == "new"
 }
 
+test "so is the draft of a file with any name" (was: List<u8>, padding: u8, is_second: Bool) {
+  names = Names.of(concat([was.filter(byte => byte != 0), "x".repeat(Int(padding))]))
+  if is_second { _ = Draft.create("out", names) }
+  _ = Draft.create("out", names)
+  expect Fs.files.size == if is_second { 2 } else { 1 }
+  expect Fs.files.all((path, _) => path.starts_with("out/") and path.ends_with(".partial"))
+}
+
 test "names that are taken are passed over, even by a link that leads nowhere" {
   Fs.files["out/take.wav"] = copy "one".bytes
   Fs.files["out/take-2.wav.partial"] = copy "two".bytes

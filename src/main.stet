@@ -34,6 +34,14 @@ claim never uses Disk.unlink except [drafts.Draft.create]
 // The C code changes a file in one way, and that's only done to a draft.
 claim never uses Linux.punch_hole except [drafts.Draft.clear]
 
+// A file is only ever created under a name that ends in .partial. That `inside` keeps the name as
+// it is, when it joins it to the folder, is only tested.
+claim before io.create_new(path, _) {
+  last drafts.inside(_, name) returned joined
+    and identical(joined, path)
+    and name.ends_with(".partial")
+}
+
 // There's no way to a finished name but through the checks in take_turn.
 claim never uses io.rename_new except [drafts.Draft.publish]
 claim never uses drafts.Draft.publish except [rescue.Rescue.take_turn]

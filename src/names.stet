@@ -34,5 +34,7 @@ pub fn Names.finished(self, attempt: Int) -> List<u8> {
 }
 
 pub fn Names.unfinished(self, attempt: Int) -> List<u8> {
+  claim result.ends_with(".partial")
+
   concat([@finished(attempt), unfinished_suffix])
 }
