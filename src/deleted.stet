@@ -20,8 +20,22 @@ pub fn group(openings: [Opening]) -> List<DeletedFile> {
     }
   }
 
+  // An entry has all of its own file's descriptors, in order, and no other file's.
+  claim every file in result { file.numbers == numbers_of(file.status.identity, openings) }
+
+  // Its path and its status are that file's too.
+  claim every file in result {
+    any opening in openings { opening.path == file.path and opening.status == file.status }
+  }
+
   var files = List<DeletedFile>(), positions = Map<Identity, Size>()
-  for opening in openings {
+  for at, opening in openings {
+    invariant every file in files {
+      file.numbers == numbers_of(file.status.identity, openings[..at])
+    }
+
+    invariant every earlier in openings[..at] { positions.has(earlier.status.identity) }
+
     invariant every identity, position in positions {
       position < files.size and files[position].status.identity == identity
     }
@@ -43,6 +57,10 @@ pub fn group(openings: [Opening]) -> List<DeletedFile> {
   }
 
   files
+}
+
+spec fn numbers_of(identity: Identity, openings: [Opening]) -> [Int] {
+  openings.filter(opening => opening.status.identity == identity).map(opening => opening.number)
 }
 
 // Opens the file, which keeps it alive whatever the process does next. Any of its descriptors may
