@@ -1,12 +1,26 @@
 // What became of each file.
 
 import unicode
+import ./deleted { DeletedFile }
 import ./display
 
 pub type Verdict = complete(Path) | unfinished(Path) | not_rescued(reason: Text)
 
-// `was` is the path that the file had, or none if there's no file to speak of.
-pub type Outcome { pub numbers: List<Int>, pub was: List<u8>?, pub verdict: Verdict }
+// A descriptor stands alone if there's no file to speak of.
+pub type Subject = file(DeletedFile) | descriptor(Int)
+
+pub type Outcome { pub subject: Subject, pub verdict: Verdict }
+
+pub fn Outcome.missed(take subject: Subject, reason: Str) -> Outcome {
+  Outcome { subject, verdict: :not_rescued(reason) }
+}
+
+pub fn Outcome.numbers(self) -> List<Int> {
+  match @subject {
+    :file(file) => file.numbers
+    :descriptor(number) => [number]
+  }
+}
 
 pub fn text(outcomes: [Outcome]) -> Text {
   var rows: List<List<Text>> = [["FD", "RESULT", "COPY", "WAS"]]
@@ -17,8 +31,8 @@ pub fn text(outcomes: [Outcome]) -> Text {
       :not_rescued(_) => ("not rescued", "-")
     }
 
-    was = if outcome.was is some(path) { display.path(path) } else { "-" }
-    rows.push([display.numbers(outcome.numbers), word, place, was])
+    was = if outcome.subject is :file(file) { display.path(file.path) } else { "-" }
+    rows.push([display.numbers(outcome.numbers()), word, place, was])
   }
 
   unicode.format_table(rows, [])

@@ -15,7 +15,7 @@ import ./writers { Survey }
 // on any turn that finds it missing, so that a full disk at the start loses nothing.
 pub type Rescue {
   pub readonly file: DeletedFile,
-  original: File,
+  pub readonly original: File,
   folder: Path,
   draft: Draft? = none,
   known_writers: List<Pid> = [],

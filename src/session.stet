@@ -6,7 +6,7 @@ import unix
 import ./deleted { DeletedFile }
 import ./display
 import ./processes { Descriptors, Process }
-import ./report { Outcome }
+import ./report { Outcome, Subject }
 import ./rescue { Progress, Rescue }
 import ./writers { Survey }
 
@@ -17,6 +17,23 @@ type Job { rescue: Rescue, last_news: Text = "" }
 
 pub type Session { jobs: List<Job> = [], outcomes: List<Outcome> = [] }
 
+// How many jobs and outcomes are about this subject.
+spec fn Session.entries_for(self, subject: Subject) -> Int {
+  @jobs.count(job => subject is :file(file) and file == job.rescue.file)
+    + @outcomes.count(outcome => outcome.subject == subject)
+}
+
+// Whether a job has this file open, by this descriptor of our own.
+spec fn Session.holds(self, file: DeletedFile, held: Int) -> Bool {
+  any job in @jobs {
+    job.rescue.file == file and job.rescue.original.number == held
+  }
+}
+
+pub spec fn is_wanted(file: DeletedFile, chosen: [Int]) -> Bool {
+  chosen.is_empty() or any number in chosen { file.numbers.has(number) }
+}
+
 // Takes hold of the files that have one of the `chosen` descriptors, or of all if none is chosen.
 // This is a race with the process, so it doesn't print or touch the rescue folder.
 pub fn Session.hold(
@@ -25,42 +42,108 @@ pub fn Session.hold(
   chosen: [Int],
   folder: Path,
 ) -> Session {
+  // Each chosen file gets exactly one job or one reported miss, and no other file gets either.
+  claim every file: DeletedFile {
+    is_listed = deleted.group(descriptors.deleted).has(file)
+    result.entries_for(:file(file)) == if is_listed and is_wanted(file, chosen) { 1 } else { 0 }
+  }
+
+  // A descriptor that was asked for, and stands for none of those files, is reported by itself.
+  claim every number in chosen {
+    descriptors.deleted.any(each => each.number == number)
+      or result.entries_for(:descriptor(number)) > 0
+  }
+
+  claim every each in descriptors.unreadable {
+    if chosen.is_empty() { result.entries_for(:descriptor(each.number)) > 0 }
+  }
+
+  // Every hold that was taken is kept, and each job has the hold on its own file.
+  claim every DeletedFile.hold(file, _) returned held { result.holds(file, held.number) }
+  claim every job in result.jobs {
+    any DeletedFile.hold(file, _) returned held {
+      file == job.rescue.file and held.number == job.rescue.original.number
+    }
+  }
+
+  claim every outcome in result.outcomes { outcome.verdict is :not_rescued(_) }
+
   var session = Session {}
   room = max_jobs()
-  for file in deleted.group(descriptors.deleted) {
+  files = deleted.group(descriptors.deleted)
+  for at, file in files {
+    invariant every other: DeletedFile {
+      session.entries_for(:file(other))
+        == if files[..at].has(other) and is_wanted(other, chosen) { 1 } else { 0 }
+    }
+
+    invariant every outcome in session.outcomes { outcome.verdict is :not_rescued(_) }
+
+    prove not files[..at].has(file)
     if not chosen.is_empty() and not file.numbers.any(number => chosen.has(number)) { continue }
     if room is some(most) and session.jobs.size >= most {
-      session.miss(file.numbers, file.path, "too many files at once. Choose it in another run")
+      session.miss(file, "too many files at once. Choose it in another run")
       continue
     }
 
     original = file.hold(process) catch e {
-      session.miss(
-        file.numbers,
-        file.path,
-        if e.is_gone() { "it was closed too soon" } else { "{e}" },
-      )
+      session.miss(file, if e.is_gone() { "it was closed too soon" } else { "{e}" })
       continue
     }
 
     session.jobs.push(Job { rescue: Rescue.new(file, original, folder) })
   }
 
-  for each in descriptors.unreadable {
+  session.outcomes.append(lone_descriptors(descriptors, chosen))
+  session
+}
+
+// Reports the descriptors that were asked for, but that lead to no deleted file.
+fn lone_descriptors(descriptors: Descriptors, chosen: [Int]) -> List<Outcome> {
+  claim every outcome in result {
+    outcome.subject is :descriptor(_) and outcome.verdict is :not_rescued(_)
+  }
+
+  claim every number in chosen {
+    descriptors.deleted.any(each => each.number == number)
+      or result.any(outcome => outcome.subject == :descriptor(number))
+  }
+
+  claim every each in descriptors.unreadable {
     if chosen.is_empty() or chosen.has(each.number) {
-      session.miss([each.number], none, "{each.error}")
+      result.any(outcome => outcome.subject == :descriptor(each.number))
     }
   }
 
-  for number in Set.of(chosen) {
+  var outcomes = List<Outcome>()
+  for each in descriptors.unreadable {
+    if chosen.is_empty() or chosen.has(each.number) {
+      outcomes.push(Outcome.missed(:descriptor(each.number), "{each.error}"))
+    }
+  }
+
+  numbers = Set.of(chosen)
+  for number in numbers {
+    invariant every each in descriptors.unreadable {
+      if chosen.is_empty() or chosen.has(each.number) {
+        outcomes.any(outcome => outcome.subject == :descriptor(each.number))
+      }
+    }
+
+    invariant every done in chosen {
+      _rest.has(done)
+        or descriptors.deleted.any(each => each.number == done)
+        or outcomes.any(outcome => outcome.subject == :descriptor(done))
+    }
+
     is_listed = descriptors.deleted.any(each => each.number == number)
       or descriptors.unreadable.any(each => each.number == number)
     if not is_listed {
-      session.miss([number], none, "it isn't an open, deleted file")
+      outcomes.push(Outcome.missed(:descriptor(number), "it isn't an open, deleted file"))
     }
   }
 
-  session
+  outcomes
 }
 
 // A job needs three descriptors, and some have to be left for /proc and for renames. If the holds
@@ -70,8 +153,8 @@ fn max_jobs() -> Int? {
   (limit - 32) / 3
 }
 
-fn Session.miss(edit self, numbers: [Int], take was: List<u8>?, reason: Str) {
-  @outcomes.push(Outcome { numbers, was, verdict: :not_rescued(reason) })
+fn Session.miss(edit self, file: DeletedFile, reason: Str) {
+  @outcomes.push(Outcome.missed(:file(file), reason))
 }
 
 pub fn Session.is_holding_any(self) -> Bool { not @jobs.is_empty() }
@@ -80,7 +163,7 @@ pub fn Session.is_holding_any(self) -> Bool { not @jobs.is_empty() }
 pub fn Session.run(edit self) -> List<Outcome> {
   for outcome in @outcomes {
     if outcome.verdict is :not_rescued(reason) {
-      say(outcome.numbers, "can't be rescued: {reason}")
+      say(outcome.numbers(), "can't be rescued: {reason}")
     }
   }
 
@@ -89,7 +172,7 @@ pub fn Session.run(edit self) -> List<Outcome> {
   @take_turns()
   while not @jobs.is_empty() and tasks.sleep(pause) is :woke { @take_turns() }
   if not @jobs.is_empty() { @stop() }
-  @outcomes.sorted_by(outcome => outcome.numbers[..])
+  @outcomes.sorted_by(outcome => outcome.numbers())
 }
 
 // A job whose copy is complete is dropped at once, so that the original's space is freed.
@@ -158,5 +241,5 @@ fn say(numbers: [Int], news: Str) {
 }
 
 fn Job.outcome(self, take verdict: report.Verdict) -> Outcome {
-  Outcome { numbers: @rescue.file.numbers, was: @rescue.file.path, verdict }
+  Outcome { subject: :file(@rescue.file), verdict }
 }

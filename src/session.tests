@@ -39,7 +39,7 @@ fn rows(outcomes: [Outcome]) -> List<Text> {
 }
 
 fn expect_complete_copies_are_right(outcomes: [Outcome]) {
-  expect outcomes.map(outcome => outcome.numbers) == [[3, 5], [4]]
+  expect outcomes.map(outcome => outcome.numbers()) == [[3, 5], [4]]
   for index, text in [first_text, second_text] {
     if outcomes[index].verdict is :complete(path) { expect Fs.files[path.display()] == text.bytes }
   }
@@ -87,6 +87,28 @@ test "a file that can't be held is reported, and the others are still rescued" {
   expect rows(session.run())
     == ["3,5 not rescued - /take.wav", "4 complete out/take-2.wav /take.wav"]
   expect Log.lines[0] == "rescue: fd 3,5: can't be rescued: permission denied"
+}
+
+test "a descriptor that can't be looked at is reported once, if it was asked for" {
+  for number in [3, 4] {
+    open_deleted(42, number, number, "/take.wav", can_write: false)
+  }
+
+  Linux.status_at.answer_next(linux.Error { number: 5 })
+  process = processes.find(42) else panic("it's running")
+  chosen: List<Int> = each([], [3, 4, 3], [4])
+  var session = Session.hold(process, process.descriptors(), chosen, "out")
+  missed: List<Text> = if chosen == [4] { [] } else { ["3 not rescued - -"] }
+  expect rows(session.run()) == missed + ["4 complete out/take.wav /take.wav"]
+}
+
+test "files beyond a third of the limit on open files are reported, and not held" {
+  unix.Process.resource_limit.answer_next(:ok(32 + 3, 1000))
+  var session = two_recordings()
+  expect Linux.is_held(10) and not Linux.is_held(11)
+  close_all()
+  expect rows(session.run())
+    == ["3,5 complete out/take-2.wav /take.wav", "4 not rescued - /take.wav"]
 }
 
 test "files are held through a full disk, long after their writer has gone" {
