@@ -97,6 +97,15 @@ fn check_folder(folder: Path) {
 }
 
 fn save(pid: Pid, folder: Path, chosen: [Int]) -> u8 {
+  // Once the files are held, only a bad folder keeps the rescue from running to its end.
+  claim after Session.hold returned _ { Session.run returned _ or check_folder failed _ }
+  claim before Signals.exit_with_signal(_) { Session.run returned _ }
+
+  // The session that's run has all the holds that were taken.
+  claim before Session.run(running) {
+    any Session.hold returned held { identical(held, running) }
+  }
+
   (process, descriptors) = inspect(pid)
   var session = Session.hold(process, descriptors, chosen, folder)
   if session.is_holding_any() { check_folder(folder) }

@@ -69,6 +69,9 @@ pub fn Rescue.take_turn(edit self, edit survey: Survey) -> Progress {
     last Draft.publish returned published and identical(published, path)
   }
 
+  // However the turn ends, the rescue still has the same hold on the same file.
+  claim @file == old @file and @original.number == old @original.number
+
   @known_writers = survey.writers_of(@file, @original, @known_writers)
   @prepare_draft()
   edit draft = @draft else panic("the draft has just been prepared")

@@ -30,6 +30,11 @@ spec fn Session.holds(self, file: DeletedFile, held: Int) -> Bool {
   }
 }
 
+// Whether a turn has completed this file's copy.
+spec fn is_finished(file: DeletedFile) -> Bool {
+  any Rescue.take_turn(rescue, _) returned :complete(_) { rescue.file == file }
+}
+
 pub spec fn is_wanted(file: DeletedFile, chosen: [Int]) -> Bool {
   chosen.is_empty() or any number in chosen { file.numbers.has(number) }
 }
@@ -161,6 +166,15 @@ pub fn Session.is_holding_any(self) -> Bool { not @jobs.is_empty() }
 
 // Runs until every copy is complete, or the task is canceled. The outcomes are in descriptor order.
 pub fn Session.run(edit self) -> List<Outcome> {
+  // A hold is only given up once a turn has completed that file's copy.
+  claim every job in old @jobs {
+    @holds(job.rescue.file, job.rescue.original.number) or is_finished(job.rescue.file)
+  }
+
+  // While any file is still held, nothing but a cancel ends the run. No failure does.
+  claim never fails
+  claim @jobs.is_empty() or last wait_for_next_turn returned false
+
   for outcome in @outcomes {
     if outcome.verdict is :not_rescued(reason) {
       say(outcome.numbers(), "can't be rescued: {reason}")
@@ -170,16 +184,35 @@ pub fn Session.run(edit self) -> List<Outcome> {
   for edit job in @jobs { job.tell("holding {display.path(job.rescue.file.path)}") }
 
   @take_turns()
-  while not @jobs.is_empty() and tasks.sleep(pause) is :woke { @take_turns() }
+  while not @jobs.is_empty() and wait_for_next_turn() {
+    invariant every job in old @jobs {
+      @holds(job.rescue.file, job.rescue.original.number) or is_finished(job.rescue.file)
+    }
+
+    @take_turns()
+  }
+
   if not @jobs.is_empty() { @stop() }
   @outcomes.sorted_by(outcome => outcome.numbers())
 }
 
+// Returns false if the user has asked us to stop.
+fn wait_for_next_turn() -> Bool { tasks.sleep(pause) is :woke }
+
 // A job whose copy is complete is dropped at once, so that the original's space is freed.
 fn Session.take_turns(edit self) {
+  claim every job in old @jobs {
+    @holds(job.rescue.file, job.rescue.original.number) or is_finished(job.rescue.file)
+  }
+
   var survey = Survey.new()
   jobs = replace(edit @jobs, [])
-  for each in take jobs {
+  for at, each in take jobs {
+    invariant every earlier in (old @jobs)[..at] {
+      @holds(earlier.rescue.file, earlier.rescue.original.number)
+        or is_finished(earlier.rescue.file)
+    }
+
     var job = each
     if job.take_turn(edit survey) is some(path) {
       @outcomes.push(job.outcome(:complete(path)))
