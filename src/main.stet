@@ -11,7 +11,7 @@ import ./linux { Linux }
 import ./processes { Descriptors, Pid, Process }
 import ./report
 import ./rescue
-import ./session { Session }
+import ./session { Session, is_earned, is_finished, is_wanted }
 
 // Nothing is overwritten. Files are only changed by these calls, each of which makes a new name or
 // acts on a draft that's open already.
@@ -106,6 +106,34 @@ fn save(pid: Pid, folder: Path, chosen: [Int]) -> u8 {
     any Session.hold returned held { identical(held, running) }
   }
 
+  // What's printed is the report. It has one row for each chosen file, and only says "complete" of
+  // a copy that a turn has published.
+  claim before io.write_stdout(printed) { last report.text returned text and printed == text.bytes }
+  claim before report.text(outcomes) {
+    every outcome in outcomes { is_earned(outcome) }
+  }
+
+  claim before report.text(outcomes) {
+    last inspect(pid) returned found and every file in deleted.group(found.1.deleted) {
+      outcomes.count(outcome => outcome.subject == :file(file))
+        == if is_wanted(file, chosen) { 1 } else { 0 }
+    }
+  }
+
+  // The exit code is only 0 if every chosen file's copy was completed.
+  claim if succeeds and result == 0 {
+    last inspect(pid) returned found and every file in deleted.group(found.1.deleted) {
+      if is_wanted(file, chosen) { is_finished(file) }
+    }
+  }
+
+  // Nor is it 0 if a descriptor was asked for that leads to no deleted file, or can't be looked at.
+  claim if succeeds and result == 0 {
+    last inspect(pid) returned found
+      and every number in chosen { found.1.deleted.any(each => each.number == number) }
+      and (found.1.unreadable.is_empty() or not chosen.is_empty())
+  }
+
   (process, descriptors) = inspect(pid)
   var session = Session.hold(process, descriptors, chosen, folder)
   if session.is_holding_any() { check_folder(folder) }
@@ -119,12 +147,28 @@ fn save(pid: Pid, folder: Path, chosen: [Int]) -> u8 {
     fail CannotStart { message: "found no deleted files open in process {pid}" }
   }
 
+  prove every file in deleted.group(descriptors.deleted) {
+    if is_wanted(file, chosen) {
+      any outcome in outcomes { outcome.subject == :file(file) }
+    }
+  } by {
+    prove outcomes.count(outcome => outcome.subject == :file(file)) == 1
+  }
+
+  prove if chosen.is_empty() and descriptors.unreadable.first() is some(each) {
+    outcomes.count(outcome => outcome.subject == :descriptor(each.number)) > 0
+  }
+
   io.write_stdout(report.text(outcomes))
   if signal is some(received) { Signals.exit_with_signal(received) }
   report.exit_code(outcomes)
 }
 
 fn main() -> u8 {
+  // A rescue that fails never exits with 0.
+  claim every save returned code { result == code }
+  claim if save failed _ { result != 0 }
+
   // We can't tell who was able to reach a file before it was deleted.
   system.private_file_modes()
 

@@ -23,21 +23,34 @@ pub fn Outcome.numbers(self) -> List<Int> {
 }
 
 pub fn text(outcomes: [Outcome]) -> Text {
+  // Below the heading, the table has each outcome's row and nothing else.
+  claim last unicode.format_table(rows, _) returned table_text
+    and result == table_text
+    and rows.size == outcomes.size + 1
+    and every at, outcome in outcomes { rows[at + 1] == row(outcome) }
+
   var rows: List<List<Text>> = [["FD", "RESULT", "COPY", "WAS"]]
-  for outcome in outcomes {
-    (word, place): (Text, Text) = match outcome.verdict {
-      :complete(path) => ("complete", path.display())
-      :unfinished(path) => ("unfinished", path.display())
-      :not_rescued(_) => ("not rescued", "-")
-    }
-
-    was = if outcome.subject is :file(file) { display.path(file.path) } else { "-" }
-    rows.push([display.numbers(outcome.numbers()), word, place, was])
-  }
-
+  for outcome in outcomes { rows.push(row(outcome)) }
   unicode.format_table(rows, [])
 }
 
+fn row(outcome: Outcome) -> List<Text> {
+  // A row says "complete" just when its verdict does, and then gives that verdict's path.
+  claim result.size == 4 and (result[1] == "complete") == (outcome.verdict is :complete(_))
+  claim if outcome.verdict is :complete(path) { result[2] == path.display() }
+
+  (word, place): (Text, Text) = match outcome.verdict {
+    :complete(path) => ("complete", path.display())
+    :unfinished(path) => ("unfinished", path.display())
+    :not_rescued(_) => ("not rescued", "-")
+  }
+
+  was = if outcome.subject is :file(file) { display.path(file.path) } else { "-" }
+  [display.numbers(outcome.numbers()), word, place, was]
+}
+
 pub fn exit_code(outcomes: [Outcome]) -> u8 {
+  claim (result == 0) == every outcome in outcomes { outcome.verdict is :complete(_) }
+
   if outcomes.all(outcome => outcome.verdict is :complete(_)) { 0 } else { 1 }
 }

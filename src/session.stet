@@ -19,8 +19,11 @@ pub type Session { jobs: List<Job> = [], outcomes: List<Outcome> = [] }
 
 // How many jobs and outcomes are about this subject.
 spec fn Session.entries_for(self, subject: Subject) -> Int {
-  @jobs.count(job => subject is :file(file) and file == job.rescue.file)
-    + @outcomes.count(outcome => outcome.subject == subject)
+  jobs_for(subject, @jobs) + @outcomes.count(outcome => outcome.subject == subject)
+}
+
+spec fn jobs_for(subject: Subject, jobs: [Job]) -> Int {
+  jobs.count(job => subject is :file(file) and file == job.rescue.file)
 }
 
 // Whether a job has this file open, by this descriptor of our own.
@@ -31,8 +34,21 @@ spec fn Session.holds(self, file: DeletedFile, held: Int) -> Bool {
 }
 
 // Whether a turn has completed this file's copy.
-spec fn is_finished(file: DeletedFile) -> Bool {
+pub spec fn is_finished(file: DeletedFile) -> Bool {
   any Rescue.take_turn(rescue, _) returned :complete(_) { rescue.file == file }
+}
+
+// False if the outcome says "complete" without a turn that completed its file, at its path.
+pub spec fn is_earned(outcome: Outcome) -> Bool {
+  if outcome.verdict is :complete(path) {
+    any Rescue.take_turn(rescue, _) returned :complete(published) {
+      outcome.subject is :file(file) and file == rescue.file and identical(published, path)
+    }
+  }
+}
+
+spec fn Session.has_only_misses(self) -> Bool {
+  every outcome in @outcomes { outcome.verdict is :not_rescued(_) }
 }
 
 pub spec fn is_wanted(file: DeletedFile, chosen: [Int]) -> Bool {
@@ -71,7 +87,7 @@ pub fn Session.hold(
     }
   }
 
-  claim every outcome in result.outcomes { outcome.verdict is :not_rescued(_) }
+  claim result.has_only_misses()
 
   var session = Session {}
   room = max_jobs()
@@ -175,6 +191,16 @@ pub fn Session.run(edit self) -> List<Outcome> {
   claim never fails
   claim @jobs.is_empty() or last wait_for_next_turn returned false
 
+  // Each job and each miss gives exactly one outcome.
+  claim every subject: Subject {
+    result.count(outcome => outcome.subject == subject) == (old self).entries_for(subject)
+  }
+
+  // An outcome only says "complete" if a turn has published that file's copy, at that path.
+  claim if (old self).has_only_misses() {
+    every outcome in result { is_earned(outcome) }
+  }
+
   for outcome in @outcomes {
     if outcome.verdict is :not_rescued(reason) {
       say(outcome.numbers(), "can't be rescued: {reason}")
@@ -187,6 +213,11 @@ pub fn Session.run(edit self) -> List<Outcome> {
   while not @jobs.is_empty() and wait_for_next_turn() {
     invariant every job in old @jobs {
       @holds(job.rescue.file, job.rescue.original.number) or is_finished(job.rescue.file)
+    }
+
+    invariant every subject: Subject { @entries_for(subject) == (old self).entries_for(subject) }
+    invariant if (old self).has_only_misses() {
+      every outcome in @outcomes { is_earned(outcome) }
     }
 
     @take_turns()
@@ -205,12 +236,22 @@ fn Session.take_turns(edit self) {
     @holds(job.rescue.file, job.rescue.original.number) or is_finished(job.rescue.file)
   }
 
+  claim every subject: Subject { @entries_for(subject) == (old self).entries_for(subject) }
+  claim every outcome in @outcomes {
+    is_earned(outcome) or any earlier in old @outcomes { identical(earlier, outcome) }
+  }
+
   var survey = Survey.new()
   jobs = replace(edit @jobs, [])
   for at, each in take jobs {
     invariant every earlier in (old @jobs)[..at] {
       @holds(earlier.rescue.file, earlier.rescue.original.number)
         or is_finished(earlier.rescue.file)
+    }
+
+    invariant every subject: Subject {
+      @entries_for(subject) + jobs_for(subject, (old @jobs)[at..])
+        == (old self).entries_for(subject)
     }
 
     var job = each
@@ -222,9 +263,25 @@ fn Session.take_turns(edit self) {
   }
 }
 
+// Gives each job an outcome. The files are still held, until the session is dropped.
 fn Session.stop(edit self) {
+  claim every job in old @jobs { @holds(job.rescue.file, job.rescue.original.number) }
+  claim every subject: Subject {
+    @outcomes.count(outcome => outcome.subject == subject) == (old self).entries_for(subject)
+  }
+
+  claim every outcome in @outcomes {
+    outcome.verdict is not :complete(_)
+      or any earlier in old @outcomes { identical(earlier, outcome) }
+  }
+
   Log.line("rescue: stopping, after one last pass. Press Ctrl-C again to quit at once")
-  for edit job in @jobs {
+  for at, edit job in @jobs {
+    invariant every subject: Subject {
+      @outcomes.count(outcome => outcome.subject == subject) + jobs_for(subject, (old @jobs)[at..])
+        == (old self).entries_for(subject)
+    }
+
     verdict = job.stop()
     @outcomes.push(job.outcome(verdict))
   }
