@@ -1,0 +1,55 @@
+import sockets { FakeSignals }
+import system { FakeDisk, FakeLog, FakeStdout }
+import tasks
+import unix { FakeProcess }
+import ./machine { FakeLinux, close_deleted, open_deleted }
+
+with Fs, Disk, FileInfo, FileControl = FakeDisk.new(), Linux = FakeLinux.new(), Log = FakeLog.new()
+
+with unix.Process = FakeProcess.new(), Signals = FakeSignals.new(), Stdout = FakeStdout.new()
+
+fn recording(can_write: Bool) {
+  open_deleted(42, 3, 10, "/take.wav", can_write)
+  Linux.files[10].contents = copy "sound".bytes
+}
+
+fn printed() -> Text { Stdout.out.utf8_lossy() }
+
+test "a complete copy is reported, and the exit code is 0" {
+  recording(can_write: false)
+  expect save(42, "out", []) == 0 and Fs.files["out/take.wav"] == "sound".bytes
+  expect printed() == "FD  RESULT    COPY          WAS\n3   complete  out/take.wav  /take.wav\n"
+}
+
+test "one miss beside a complete copy makes it 1" {
+  recording(can_write: false)
+  expect save(42, "out", [3, 9]) == 1 and Fs.files["out/take.wav"] == "sound".bytes
+}
+
+test "a writer is waited for, and a hangup doesn't end that" {
+  recording(can_write: true)
+  Signals.after(1m, :hup)
+  (code, _) = tasks.all(
+    () => save(42, "out", []),
+    () => {
+      _ = tasks.sleep(10m)
+      expect Linux.is_held(10) and not Fs.files.has("out/take.wav")
+      close_deleted(42, 3)
+    },
+  )
+
+  expect code == 0
+}
+
+test "a disk that's too full for the folder at the start doesn't end the hold" {
+  recording(can_write: false)
+  Fs.mkdir_above.answer_next(:failed(:full))
+  expect save(42, "out", []) == 0 and Fs.files["out/take.wav"] == "sound".bytes
+}
+
+test "any other trouble with the folder does, before anything is promised" {
+  recording(can_write: true)
+  Fs.denied = ["out"]
+  expect save(42, "out", []) fails CannotStart { .. }
+  expect Log.lines.is_empty() and printed() == ""
+}
