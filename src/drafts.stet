@@ -6,6 +6,7 @@ import system
 import tasks
 import ./linux { Identity, Linux, Offset }
 import ./names { Names }
+import ./pieces { block_size }
 
 // `writer` and `file` are the same file. The second is for the calls that std doesn't have.
 pub type Draft {
@@ -101,9 +102,12 @@ pub fn Draft.write(self, at: Offset, bytes: [u8]) {
   @writer.write_at(at, bytes)
 }
 
-// Makes a range read as zeros, and frees its space if the disk can.
+// Makes a range read as zeros, and frees its space if the disk can. Only whole blocks can be freed,
+// so a range that ends inside one has to be the end of the file, and may take the rest of it too.
 pub fn Draft.clear(self, at: Offset, count: Size) {
-  if not Linux.punch_hole(@file.number, at, count) { @write(at, List.filled(count, u8(0))) }
+  if not Linux.punch_hole(@file.number, at, count.round_up(block_size)) {
+    @write(at, List.filled(count, u8(0)))
+  }
 }
 
 pub fn Draft.resize(self, size: Offset) {

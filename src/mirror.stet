@@ -10,13 +10,26 @@ pub fn catch_up(original: File, draft: Draft) {
   size = Linux.status(original.number).size
   copied = draft.size()
   if copied < size { _ = mend(original, draft, pieces.block_start(copied), size) }
-  draft.resize(size)
+  set_size(draft, size)
 }
 
 // Goes over the whole file.
 pub fn mend_all(original: File, draft: Draft) {
   size = Linux.status(original.number).size
   _ = mend(original, draft, 0, size)
+  set_size(draft, size)
+}
+
+// A cut that leaves only zeros in a block doesn't free it, and no later pass would find a
+// difference there. So that block is cleared first.
+fn set_size(draft: Draft, size: Offset) {
+  start = pieces.block_start(size)
+  if start < size < draft.size() {
+    block = Linux.read(draft.file.number, start, block_size)
+    kept = block.first_items(size - start)
+    if is_zeros(kept) and not is_zeros(block) { draft.clear(start, kept.size) }
+  }
+
   draft.resize(size)
 }
 
@@ -58,6 +71,12 @@ data Patch { kind: Kind, from: Size, to: Size }
 
 const empty_block: [u8; block_size] = [0; block_size]
 
+fn is_zeros(block: [u8]) -> Bool {
+  require block.size <= block_size
+
+  block == empty_block[..block.size]
+}
+
 // Lists the runs of blocks that differ. A block of zeros is never written, so it stays a hole.
 fn patches(wanted: [u8], found: [u8]) -> List<Patch> {
   require wanted.size == found.size
@@ -66,7 +85,7 @@ fn patches(wanted: [u8], found: [u8]) -> List<Patch> {
   for from in 0..wanted.size by block_size {
     to = min(from + block_size, wanted.size)
     if wanted[from..to] == found[from..to] { continue }
-    kind: Kind = if wanted[from..to] == empty_block[..to - from] { :hole } else { :data }
+    kind: Kind = if is_zeros(wanted[from..to]) { :hole } else { :data }
     if list.last() is some(last) and last.kind == kind and last.to == from {
       list[list.size - 1].to = to
     } else {

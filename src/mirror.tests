@@ -46,6 +46,22 @@ test "holes are neither read nor written" {
   expect copied().size == 201 * block_size
 }
 
+test "a last block that's cut down to zeros is freed, all of it" {
+  // The data that has to go is either before the cut or after it.
+  var contents = blocks("a.")
+  contents[block_size + each(0, 2000)] = 1
+  original = held_file(10, contents)
+  draft = new_draft()
+  catch_up(original, draft)
+
+  Linux.files[10].contents = copy blocks("a.")[..block_size + 1000]
+  if each(true, false) { catch_up(original, draft) }
+  mend_all(original, draft)
+  expect copied() == Linux.files[10].contents
+  expect Linux.punch_hole.calls.map(call => (call.args.at, call.args.count))
+    == [(block_size, block_size)]
+}
+
 test "growth is copied without reading the start again" {
   original = held_file(10, blocks("a".repeat(40)))
   draft = new_draft()

@@ -40,6 +40,15 @@ def read(name):
         return None
 
 
+def stored_zeros(name):
+    """Returns where a file has a 4 KiB block of zeros that isn't a hole."""
+    with open(name, "rb") as file:
+        descriptor = file.fileno()
+        blocks = range(0, os.fstat(descriptor).st_size, 4096)
+        zeros = [at for at in blocks if not any(os.pread(descriptor, 4096, at))]
+        return [at for at in zeros if os.lseek(descriptor, at, os.SEEK_HOLE) != at]
+
+
 def table(text):
     """Returns each line below the heading, with single spaces and without this folder's path."""
     return [" ".join(line.split()) for line in text.replace(os.getcwd() + "/", "").splitlines()[1:]]

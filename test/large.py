@@ -5,7 +5,7 @@ import os
 import random
 import resource
 import time
-from helpers import ME, Saving, deleted, read, run, run_all, table
+from helpers import ME, Saving, deleted, read, run, run_all, stored_zeros, table
 
 
 def digest(descriptor):
@@ -36,6 +36,7 @@ def test_a_large_file_that_changes_all_over():
         os.close(recording)
         saving.finish()
     assert digest(os.open("out/video", os.O_RDONLY)) == expected
+    assert stored_zeros("out/video") == []
     assert resource.getrusage(resource.RUSAGE_CHILDREN).ru_maxrss < 100_000, "it took over 100 MB"
     os.unlink("out/video")
 

@@ -3,9 +3,10 @@
 import ctypes
 import mmap
 import os
+import signal
 import socket
 import subprocess
-from helpers import ME, Saving, deleted, read, run, run_all, table, wait_until
+from helpers import ME, Saving, deleted, read, run, run_all, stored_zeros, table, wait_until
 
 
 def test_a_recording_is_followed_to_its_end():
@@ -68,6 +69,22 @@ def test_holes_stay_empty():
         assert copy.read(4 << 20) == b"x" * 4096 + bytes((4 << 20) - 4096)
         assert os.pread(copy.fileno(), 8, (1 << 39) - 1) == b"\0middle\0"
     os.unlink("out/image")
+
+
+def test_a_file_that_is_cut_and_becomes_all_hole():
+    for number, contents in enumerate([b"x" * 8192, bytes(6000) + b"x"]):
+        image = deleted("image", contents)
+        with Saving(ME, number) as saving:
+            saving.wait_for("waiting")
+
+            # The tool sees just the new size, and not the empty file in between.
+            saving.process.send_signal(signal.SIGSTOP)
+            os.ftruncate(image, 0)
+            os.ftruncate(image, 5000)
+            os.close(image)
+            saving.process.send_signal(signal.SIGCONT)
+            saving.finish()
+        assert read(f"{number}/image") == bytes(5000) and stored_zeros(f"{number}/image") == []
 
 
 def test_a_child_that_goes_on_writing():
