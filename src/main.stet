@@ -8,6 +8,7 @@ import ./deleted
 import ./display
 import ./drafts
 import ./linux { Linux }
+import ./mirror
 import ./processes { Descriptors, Pid, Process }
 import ./report
 import ./rescue
@@ -40,6 +41,11 @@ claim before io.create_new(path, _) {
   last drafts.inside(_, name) returned joined
     and identical(joined, path)
     and name.ends_with(".partial")
+}
+
+// A block of zeros is never written as data, unless the disk has just refused to make it a hole.
+claim before io.File.write_at(_, at, bytes) {
+  mirror.spares_holes(at, bytes) or last Linux.punch_hole returned false
 }
 
 // There's no way to a finished name but through the checks in take_turn.

@@ -1,9 +1,25 @@
 // Brings a draft up to date with an original that may be changing. Nothing here can say that the
 // two are equal, since the original may change again behind it.
 
+import io
 import ./drafts { Draft }
 import ./linux { File, Linux, Offset }
 import ./pieces { Piece, block_size }
+
+// Whether a write begins at the edge of a 4 KiB block, and puts more than zeros in each block.
+pub spec fn spares_holes(at: Int, bytes: [u8]) -> Bool {
+  at % 4096 == 0 and has_no_empty_block(bytes, 0, bytes.size)
+}
+
+spec fn has_no_empty_block(bytes: [u8], from: Int, to: Int) -> Bool {
+  every start in from..to {
+    if start % 4096 == 0 { has_data(bytes, start, min(start + 4096, to)) }
+  }
+}
+
+spec fn has_data(bytes: [u8], from: Int, to: Int) -> Bool {
+  any place in from..to { 0 <= place < bytes.size and bytes[place] != 0 }
+}
 
 // Copies what the original has gained at its end, or cuts off what it has lost.
 pub fn catch_up(original: File, draft: Draft) {
@@ -41,8 +57,13 @@ pub fn mend(
   end: Offset,
   max_pieces: Int? = none,
 ) -> Offset {
+  proved require from >= end or from % block_size == 0
+  claim if succeeds { result >= end or result % block_size == 0 }
+
   var at = from, count = 0
   while count != max_pieces {
+    invariant at >= end or at % block_size == 0
+
     piece = pieces.next(original, draft.file, at, end) else return end
     mend_piece(original, draft, piece)
     at = piece.at + piece.size
@@ -53,6 +74,11 @@ pub fn mend(
 }
 
 fn mend_piece(original: File, draft: Draft, piece: Piece) {
+  proved require piece.at % block_size == 0
+  claim before io.File.write_at(_, at, bytes) {
+    spares_holes(at, bytes) or last Linux.punch_hole returned false
+  }
+
   wanted = Linux.read(original.number, piece.at, piece.size)
   var found = Linux.read(draft.file.number, piece.at, wanted.size)
 
@@ -60,7 +86,10 @@ fn mend_piece(original: File, draft: Draft, piece: Piece) {
   found.grow_to(wanted.size, 0)
   for patch in patches(wanted, found) {
     match patch.kind {
-      :data => draft.write(piece.at + patch.from, wanted[patch.from..patch.to])
+      :data => {
+        proof patch_spares_holes(patch, wanted, piece.at)
+        draft.write(piece.at + patch.from, wanted[patch.from..patch.to])
+      }
       :hole => draft.clear(piece.at + patch.from, patch.to - patch.from)
     }
   }
@@ -69,10 +98,31 @@ fn mend_piece(original: File, draft: Draft, piece: Piece) {
 type Kind = data | hole
 data Patch { kind: Kind, from: Size, to: Size }
 
+// Whether it's a run of whole blocks, none of which is empty if they're to be written.
+spec fn Patch.fits(self, wanted: [u8]) -> Bool {
+  @from < @to <= wanted.size
+    and @from % block_size == 0
+    and (@to % block_size == 0 or @to == wanted.size)
+    and (@kind is :hole or has_no_empty_block(wanted, @from, @to))
+}
+
+proof fn patch_spares_holes(patch: Patch, wanted: [u8], at: Int) {
+  require patch.fits(wanted), patch.kind is :data, at % block_size == 0
+  claim spares_holes(at + patch.from, wanted[patch.from..patch.to])
+
+  bytes = wanted[patch.from..patch.to]
+  prove every start in 0..bytes.size {
+    if start % 4096 == 0 { has_data(bytes, start, min(start + 4096, bytes.size)) }
+  } by {
+    prove has_data(wanted, patch.from + start, min(patch.from + start + 4096, patch.to))
+  }
+}
+
 const empty_block: [u8; block_size] = [0; block_size]
 
 fn is_zeros(block: [u8]) -> Bool {
   require block.size <= block_size
+  claim result == every byte in block { byte == 0 }
 
   block == empty_block[..block.size]
 }
@@ -80,13 +130,20 @@ fn is_zeros(block: [u8]) -> Bool {
 // Lists the runs of blocks that differ. A block of zeros is never written, so it stays a hole.
 fn patches(wanted: [u8], found: [u8]) -> List<Patch> {
   require wanted.size == found.size
+  claim every patch in result { patch.fits(wanted) }
 
   var list = List<Patch>()
   for from in 0..wanted.size by block_size {
+    invariant every patch in list { patch.fits(wanted) }
+
     to = min(from + block_size, wanted.size)
     if wanted[from..to] == found[from..to] { continue }
     kind: Kind = if is_zeros(wanted[from..to]) { :hole } else { :data }
+    prove from % block_size == 0
+    prove kind is :hole or has_data(wanted, from, to)
+    prove Patch { kind, from, to }.fits(wanted)
     if list.last() is some(last) and last.kind == kind and last.to == from {
+      prove Patch { ..last, to }.fits(wanted)
       list[list.size - 1].to = to
     } else {
       list.push(Patch { kind, from, to })

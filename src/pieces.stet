@@ -21,6 +21,12 @@ pub Interrupted is Shown {
 // Returns the next piece between `from` and `end` in which either file may have data. It begins at
 // the edge of a block, if `from` does.
 pub fn next(first: File, second: File, from: Offset, end: Offset) -> Piece? {
+  claim if succeeds and result is some(piece) {
+    from <= piece.at < piece.at + piece.size <= end
+      and (piece.size == piece_size or piece.at + piece.size == end)
+      and (piece.at % block_size == 0 or from % block_size != 0)
+  }
+
   if not tasks.yield_now() { fail Interrupted {} }
   var found = min(Linux.next_data(first.number, from) else end, end)
   if found > from {

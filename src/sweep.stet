@@ -2,6 +2,7 @@
 // changed, so a sweep goes round and round it, a stretch at a time.
 
 import ./linux { Offset, Status }
+import ./pieces { block_size }
 
 // How many pieces a stretch has: 32 MiB after a change, and 1 MiB otherwise. A quiet file is still
 // swept, since a write through a mapping needn't show in its status.
@@ -11,6 +12,7 @@ const quiet_pieces = 8
 type Laps = Int where 0 <= it <= 2
 
 pub type Sweep { pub readonly at: Offset = 0, seen: Status? = none, busy_laps: Laps = 0 }
+  claim @at % block_size == 0
 
 pub fn Sweep.new() -> Sweep { Sweep {} }
 
@@ -23,6 +25,8 @@ pub fn Sweep.plan(edit self, status: Status) -> Int {
 }
 
 pub fn Sweep.move_to(edit self, reached: Offset, size: Offset) {
+  proved require reached >= size or reached % block_size == 0
+
   @at = if reached < size { reached } else { 0 }
   if reached >= size and @busy_laps > 0 { @busy_laps -= 1 }
 }
