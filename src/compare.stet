@@ -1,5 +1,7 @@
 // The final comparison. It only reads, and shares nothing with the copying but the walk.
 
+must only panic explicitly
+
 import ./linux { File, Linux, Offset, holds }
 import ./pieces
 

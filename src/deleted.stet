@@ -1,5 +1,7 @@
 // Turns a process's descriptors into the files that they stand for, and takes hold of them.
 
+must only panic explicitly
+
 import ./linux { Identity, Linux, Status }
 import ./processes { Opening, Process }
 

@@ -1,5 +1,7 @@
 // Words what the user sees.
 
+must only panic explicitly
+
 import printf
 import system
 import unicode

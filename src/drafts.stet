@@ -1,6 +1,8 @@
 // A copy in the rescue folder, from its creation until it gets its finished name. This is the only
 // module that changes files, and it only writes to those that it has just created.
 
+must only panic explicitly
+
 import io
 import system
 import tasks
@@ -12,7 +14,7 @@ import ./pieces { block_size }
 pub type Draft {
   folder: Path,
   names: Names,
-  attempt: Int,
+  attempt: Size,
   writer: io.File,
   pub readonly file: linux.File,
   has_failed_sync: Bool = false,
@@ -29,7 +31,7 @@ pub fn Draft.create(folder: Path, names: Names) -> Draft {
 }
 
 fn create_named(folder: Path, names: Names) -> Draft {
-  var attempt = 0
+  var attempt: Size = 0
   loop {
     attempt = free_attempt_after(attempt, folder, names)
     path = inside(folder, names.unfinished(attempt))
@@ -52,15 +54,27 @@ fn open_again(writer: io.File, path: Path) -> linux.File {
 
 // Finds the end of the numbers that are in use by doubling and then halving, since a program that
 // leaks its rotated logs can have thousands of files with one name.
-fn free_attempt_after(start: Int, folder: Path, names: Names) -> Int {
-  var used = start, free = start + 1
-  while is_in_use(folder, names, free) { (used, free) = (free, free + (free - start)) }
+fn free_attempt_after(start: Size, folder: Path, names: Names) -> Size {
+  var used = start, free = advance(start, 1)
+  while is_in_use(folder, names, free) {
+    (used, free) = (free, advance(free, min(free - start, max_stride)))
+  }
+
   while free - used > 1 {
     middle = used + (free - used) / 2
     if is_in_use(folder, names, middle) { used = middle } else { free = middle }
   }
 
   free
+}
+
+// With no limit, a few dozen well-chosen names would make the number overflow.
+const max_stride = 1 << 16
+
+fn advance(attempt: Size, stride: Int) -> Size {
+  require 0 < stride <= max_stride
+
+  Size.of(attempt + stride) else panic("no folder has a trillion files")
 }
 
 fn is_in_use(folder: Path, names: Names, attempt: Int) -> Bool {

@@ -82,6 +82,12 @@ test "the next number is found in a few looks, however many are in use" {
   expect Fs.stat_path.calls.size < 40
 }
 
+test "a folder that has every doubled number is no cause for a panic either" {
+  Fs.files["out/take.wav"] = []
+  for power in 1..=62 { Fs.files["out/take-{1 << power}.wav"] = [] }
+  expect draft_of("new").publish() succeeds
+}
+
 test "a name that's taken between the look and the creation is passed over" {
   Fs.files["out/take.wav.partial"] = copy "theirs".bytes
   for _ in 0..2 { Fs.stat_path.answer_next(:failed(:missing)) }

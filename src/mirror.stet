@@ -1,6 +1,8 @@
 // Brings a draft up to date with an original that may be changing. Nothing here can say that the
 // two are equal, since the original may change again behind it.
 
+must only panic explicitly
+
 import io
 import ./drafts { Draft }
 import ./linux { File, Linux, Offset }
@@ -74,7 +76,7 @@ pub fn mend(
 }
 
 fn mend_piece(original: File, draft: Draft, piece: Piece) {
-  proved require piece.at % block_size == 0
+  proved require piece.at % block_size == 0 and piece.at + piece.size <= Int.max_value()
   claim before io.File.write_at(_, at, bytes) {
     spares_holes(at, bytes) or last Linux.punch_hole returned false
   }

@@ -1,5 +1,7 @@
 // Chooses the names of copies.
 
+must only panic explicitly
+
 // Linux's limit on one name, in bytes.
 const max_name_bytes = 255
 

@@ -1,5 +1,7 @@
 // Walks through two files side by side, and steps over the holes that they share.
 
+must only panic explicitly
+
 import tasks
 import ./linux { File, Linux, Offset }
 

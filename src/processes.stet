@@ -1,5 +1,7 @@
 // Reads from /proc which deleted files a process has open or mapped.
 
+must only panic explicitly
+
 import io
 import ./linux { Identity, Linux, Status }
 
@@ -100,6 +102,6 @@ fn writable_mapping(line: [u8]) -> Mapping? {
 }
 
 // As the kernel packs them in st_dev.
-fn device_number(major: Int, minor: Int) -> Int {
-  minor % 256 + major * 256 + minor / 256 * 1_048_576
+fn device_number(major: u16, minor: u32) -> Int {
+  Int(minor) % 256 + Int(major) * 256 + Int(minor) / 256 * 1_048_576
 }

@@ -1,5 +1,7 @@
 // What became of each file.
 
+must only panic explicitly
+
 import unicode
 import ./deleted { DeletedFile }
 import ./display

@@ -1,5 +1,7 @@
 // The rescue of one file, a turn at a time.
 
+must only panic explicitly
+
 import unix
 import ./compare
 import ./deleted { DeletedFile }

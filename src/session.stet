@@ -1,5 +1,7 @@
 // Rescues several files side by side, and keeps track of how each one ends.
 
+must only panic explicitly
+
 import system
 import tasks
 import unix
@@ -171,7 +173,7 @@ fn lone_descriptors(descriptors: Descriptors, chosen: [Int]) -> List<Outcome> {
 // took them all, no job could ever finish.
 fn max_jobs() -> Int? {
   :ok(limit, _) = unix.Process.resource_limit(:files) else return none
-  (limit - 32) / 3
+  (max(limit, 32) - 32) / 3
 }
 
 fn Session.miss(edit self, file: DeletedFile, reason: Str) {

@@ -1,6 +1,8 @@
 // Decides which old parts of a growing file to look at again. Linux doesn't say where a file has
 // changed, so a sweep goes round and round it, a stretch at a time.
 
+must only panic explicitly
+
 import ./linux { Offset, Status }
 import ./pieces { block_size }
 

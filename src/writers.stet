@@ -2,6 +2,8 @@
 // other misses. /proc names the processes that we may look at, and the kernel may say if there's
 // any writer at all.
 
+must only panic explicitly
+
 import tasks
 import ./deleted { DeletedFile }
 import ./linux { File, Identity, Linux }
