@@ -89,8 +89,10 @@ pub fn Draft.path(self) -> Path { inside(@folder, @names.unfinished(@attempt)) }
 pub fn Draft.size(self) -> Offset { Linux.status(@file.number).size }
 
 // False if someone has removed, moved or replaced the draft.
-pub fn Draft.is_in_place(self) -> Bool {
-  io.stat_no_follow(@path()) is some(found) and found.is_same_file(@writer.stat())
+pub fn Draft.is_in_place(self) -> Bool { @is_at(@path()) }
+
+fn Draft.is_at(self, path: Path) -> Bool {
+  io.stat_no_follow(path) is some(found) and found.is_same_file(@writer.stat())
 }
 
 // Starts again from nothing if what was written so far can't be relied on. After a failed sync the
@@ -143,14 +145,24 @@ pub fn Draft.publish(self) -> Path {
   var attempt = @attempt
   loop {
     finished = inside(@folder, @names.finished(attempt))
-    tasks.uncanceled(
-      forever,
-      () => io.rename_new(@path(), finished),
-    ) catch io.Error { reason: :exists, .. } {
+    tasks.uncanceled(forever, () => io.rename_new(@path(), finished)) catch e {
+      if e.reason is not :exists {
+        @take_back(finished)
+        fail e
+      }
+
       attempt = free_attempt_after(attempt, @folder, @names)
       continue
     }
 
     return finished
+  }
+}
+
+// A rename that fails may have moved the draft, and only failed to sync the folder. If it stayed
+// there, the next turn would find it missing, and every retry would leave another whole copy.
+fn Draft.take_back(self, finished: Path) {
+  if @is_at(finished) {
+    tasks.uncanceled(forever, () => io.rename_new(finished, @path(), durable: false))
   }
 }

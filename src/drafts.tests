@@ -47,6 +47,18 @@ test "a name that's taken during the rescue is left alone, and so is another dra
   expect text_of("out/take.wav") == "theirs" and text_of("out/take-3.wav") == "first"
 }
 
+test "a rename that can't be synced is taken back, so that a retry leaves just one copy" {
+  var draft = draft_of("new")
+  draft.sync()
+  Fs.syncs_before_failure = each(0, 1)
+  expect draft.publish() fails io.Error { .. }
+
+  Fs.syncs_before_failure = none
+  draft.restart_if_lost()
+  expect draft.publish().display() == "out/take.wav"
+  expect Fs.files.keys() == ["out/take.wav"] and text_of("out/take.wav") == "new"
+}
+
 test "a name that the disk refuses is replaced by a plain one" {
   Fs.stat_path.answer_next(:failed(:invalid))
   expect draft_of("new").path().display() == "out/rescued.partial"

@@ -28,6 +28,8 @@ pub shared type FakeLinux {
   pub tells_of_writers: Bool = true,
   pub can_punch_holes: Bool = true,
   pub bytes_read: Int = 0,
+  pub calls_tried: Int = 0,       // counts the calls that can fail
+  pub failing_call: Int? = none,  // the call that finds `calls_tried` at this fails
   opened: Map<Int, Opened> = Map(),
   last_descriptor: Int = 2,
 }
@@ -106,6 +108,12 @@ fn FakeLinux.tick(edit self) {
   if not @steps.is_empty() { @steps[0].wait -= 1 }
 }
 
+fn FakeLinux.may_fail(edit self, call: Str) fails linux.Error {
+  is_due = @failing_call == @calls_tried
+  @calls_tried += 1
+  if is_due or sim.should_fail(call) { fail disk_error }
+}
+
 fn FakeLinux.bytes_in(self, descriptor: Int, at: Offset, count: Size) -> List<u8> {
   match @opened[descriptor] {
     :deleted(inode) => {
@@ -125,15 +133,20 @@ const disk_error = linux.Error { number: 5 }
 pub FakeLinux is Linux {
   fn read_link(edit self, path: [u8]) -> List<u8>? fails linux.Error {
     @tick()
+    @may_fail("read_link")
     copy @link(path).target.bytes
   }
 
   fn status_at(edit self, path: [u8]) -> Status fails linux.Error {
     @tick()
+    @may_fail("status_at")
     @status_of(@link(path).inode)
   }
 
-  fn is_writable_link(edit self, path: [u8]) -> Bool fails linux.Error { @link(path).can_write }
+  fn is_writable_link(edit self, path: [u8]) -> Bool fails linux.Error {
+    @may_fail("is_writable_link")
+    @link(path).can_write
+  }
 
   fn has_writer(edit self, descriptor: Int) -> Bool? {
     @tick()
@@ -146,6 +159,7 @@ pub FakeLinux is Linux {
   }
 
   fn open(edit self, path: [u8], expected: Identity, access: Access) -> Int fails linux.Error {
+    @may_fail("open")
     opened: Opened = if path.starts_with("/proc/") {
       if access is not :read_only { panic("the original was opened for writing") }
       inode = @link(path).inode
@@ -168,6 +182,7 @@ pub FakeLinux is Linux {
 
   fn status(edit self, descriptor: Int) -> Status fails linux.Error {
     @tick()
+    @may_fail("status")
     match @opened[descriptor] {
       :deleted(inode) => @status_of(inode)
       :on_disk(file) => {
@@ -180,7 +195,7 @@ pub FakeLinux is Linux {
 
   fn read(edit self, descriptor: Int, at: Offset, count: Size) -> List<u8> fails linux.Error {
     @tick()
-    if sim.should_fail("read") { fail disk_error }
+    @may_fail("read")
     bytes = @bytes_in(descriptor, at, count)
     @bytes_read += bytes.size
     bytes
@@ -189,12 +204,13 @@ pub FakeLinux is Linux {
   // Every block of zeros counts as a hole. These blocks are smaller than the tool's.
   fn next_data(edit self, descriptor: Int, at: Offset) -> Offset? fails linux.Error {
     @tick()
-    if sim.should_fail("next_data") { fail disk_error }
+    @may_fail("next_data")
     found = at + try @bytes_in(descriptor, at, system.no_limit).find_where(byte => byte != 0)
     max(at, found - found % 1024)
   }
 
   fn punch_hole(edit self, descriptor: Int, at: Offset, count: Size) -> Bool fails linux.Error {
+    @may_fail("punch_hole")
     :on_disk(file) = @opened[descriptor] else panic("a hole was punched in the original")
     if not @can_punch_holes { return false }
     zeros = List.filled(@bytes_in(descriptor, at, count).size, u8(0))

@@ -160,11 +160,58 @@ test "a power cut at any point leaves no wrong copy under a finished name" {
   expect is_folder_honest()
 }
 
+const max_disk_calls = 80
+const max_linux_calls = 50
+
+test "the next test reaches every call that a rescue makes" {
+  var session = two_recordings()
+  close_all()
+  Fs.failing_calls = [max_disk_calls - 1]
+  before = Linux.calls_tried
+  _ = session.run()
+  expect not Fs.failing_calls.is_empty() and Linux.calls_tried - before < max_linux_calls
+}
+
+test "whichever call fails, even one that only looks, both copies are completed" {
+  var session = two_recordings()
+  close_all()
+  if each(true, false) {
+    Fs.failing_calls = [each(0..max_disk_calls)]
+  } else {
+    Linux.failing_call = Linux.calls_tried + each(0..max_linux_calls)
+  }
+
+  outcomes = session.run_a_while()
+  expect report.exit_code(outcomes) == 0
+
+  Fs.failing_calls = []
+  Disk.restart(0)
+  expect_complete_copies_are_right(outcomes)
+  expect is_folder_honest()
+  expect Fs.files.count(
+    (path, _) => path.starts_with("out/take-") and not path.ends_with(".partial")
+  ) == 2
+}
+
+// A simulation only tries all of its faults if it's short. So errors are left to the tests on
+// either side of this one.
 test "whatever the disk does, a copy that's called complete is" {
   var session = two_recordings()
   close_all()
-  outcomes = simulate(() => session.run_a_while())
+  outcomes = simulate(except: [:error], () => session.run_a_while())
   Disk.restart(Sim.below(9))
   expect_complete_copies_are_right(outcomes)
+  expect is_folder_honest()
+}
+
+test "whatever has failed, the copy is completed once the trouble is over" {
+  var session = two_recordings([4])
+  close_all()
+  simulate(() => for _ in 0..3 { session.take_turns() })
+  expect is_folder_honest()
+
+  [outcome] = session.run_a_while() else panic("one file was chosen")
+  Disk.restart(Sim.below(9))
+  expect outcome.verdict is :complete(path) and Fs.files[path.display()] == second_text.bytes
   expect is_folder_honest()
 }
