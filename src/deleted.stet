@@ -5,8 +5,9 @@ must only panic explicitly
 import ./linux { Identity, Linux, Status }
 import ./processes { Opening, Process }
 
-// `numbers` are the descriptors that the process has for it.
-pub data DeletedFile { path: List<u8>, status: Status, numbers: List<Int> }
+// `numbers` are the descriptors that the process has for it, and `can_write` is whether any of them
+// can.
+pub data DeletedFile { path: List<u8>, status: Status, numbers: List<Int>, can_write: Bool }
 
 // Files are told apart by their identity, and never by their name.
 pub fn group(openings: [Opening]) -> List<DeletedFile> {
@@ -48,12 +49,14 @@ pub fn group(openings: [Opening]) -> List<DeletedFile> {
 
     if positions.get(opening.status.identity) is some(position) {
       files[position].numbers.push(opening.number)
+      if opening.can_write { files[position].can_write = true }
     } else {
       positions[opening.status.identity] = files.size
       files.push(DeletedFile {
         path: opening.path,
         status: opening.status,
         numbers: [opening.number],
+        can_write: opening.can_write,
       })
     }
   }

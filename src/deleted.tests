@@ -41,6 +41,16 @@ test "two descriptors share a rescue just when they share a file" (ids: List<(Sm
   }
 }
 
+test "a file can be written if any one of its descriptors can" {
+  var openings: List<Opening> = [
+    opening(3, "/a", 1, 10),
+    opening(4, "/a", 1, 10),
+    opening(5, "/a", 1, 11),
+  ]
+  openings[each(0, 1)].can_write = true
+  expect group(openings).map(file => file.can_write) == [true, false]
+}
+
 test "a hold is on the listed file, or on none" {
   for number in [3, 4, 5] { open_deleted(42, number, 10, "/take.wav") }
   process = processes.find(42) else panic("it's running")

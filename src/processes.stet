@@ -8,7 +8,7 @@ import ./linux { Identity, Linux, Status }
 pub type Pid = Int where 1 <= it
 
 // A process, as seen through one of its threads that's still running.
-pub type Process { thread: Pid }
+pub type Process { pub readonly pid: Pid, thread: Pid }
 
 // One descriptor of a deleted file. `path` is the name that the file had, or empty if unknown.
 pub data Opening { number: Int, path: List<u8>, status: Status, can_write: Bool = false }
@@ -24,10 +24,10 @@ pub fn all() -> List<Pid> { numbers_in("/proc").filter_map(number => Pid.of(numb
 // Returns none if there's no such process, or it has exited. A process can outlive its first
 // thread, and then /proc/PID shows no descriptors, so another thread stands in for it.
 pub fn find(pid: Pid) -> Process? {
-  if is_running(pid) { return Process { thread: pid } }
+  if is_running(pid) { return Process { pid, thread: pid } }
   threads = numbers_in("/proc/{pid}/task") catch io.Error { reason: :missing, .. } { return none }
   for thread in threads.filter_map(number => Pid.of(number)) {
-    if is_running(thread) { return Process { thread } }
+    if is_running(thread) { return Process { pid, thread } }
   }
 
   none

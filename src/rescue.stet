@@ -20,7 +20,8 @@ pub type Rescue {
   pub readonly original: File,
   folder: Path,
   draft: Draft? = none,
-  known_writers: List<Pid> = [],
+  known_writers: List<Pid>,
+  has_searched: Bool = false,  // whether the whole machine has been searched for writers yet
   sweep: Sweep,
 }
 
@@ -29,8 +30,16 @@ pub type Progress =
   | still_changing
   | complete(Path)
 
-pub fn Rescue.new(take file: DeletedFile, take original: File, take folder: Path) -> Rescue {
-  Rescue { file, original, folder, sweep: Sweep.new() }
+// `source` is the process that the file was found in. If it could write then, it's a known writer
+// from the start, so it counts even if we never get another look at it.
+pub fn Rescue.new(
+  take file: DeletedFile,
+  take original: File,
+  take folder: Path,
+  source: Pid,
+) -> Rescue {
+  known_writers: List<Pid> = if file.can_write { [source] } else { [] }
+  Rescue { file, original, folder, known_writers, sweep: Sweep.new() }
 }
 
 // Where root can read the original while we hold it. The runtime hides /proc/self from other users.
@@ -74,7 +83,9 @@ pub fn Rescue.take_turn(edit self, edit survey: Survey) -> Progress {
   // However the turn ends, the rescue still has the same hold on the same file.
   claim @file == old @file and @original.number == old @original.number
 
-  @known_writers = survey.writers_of(@file, @original, @known_writers)
+  @known_writers =
+    survey.writers_of(@file, @original, @known_writers, must_search: not @has_searched)
+  @has_searched = true
   @prepare_draft()
   edit draft = @draft else panic("the draft has just been prepared")
 

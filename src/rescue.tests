@@ -12,7 +12,7 @@ fn start(contents: [u8]) -> Rescue {
   Linux.files[10].contents = contents
   process = processes.find(42) else panic("it's running")
   file = deleted.group(process.descriptors().deleted)[0]
-  Rescue.new(file, file.hold(process), "out")
+  Rescue.new(file, file.hold(process), "out", 42)
 }
 
 fn Rescue.turn(edit self) -> Progress {
@@ -41,9 +41,22 @@ test "a change deep in a long file is found while it's still open" {
   expect Fs.files[partial][2_400_000] == 2
 }
 
+test "every writer is known after the first turn, and counts if it's hidden later" {
+  Linux.tells_of_writers = false
+  var rescue = start("head")
+  open_deleted(43, 3, 10, "/take.wav")
+  expect rescue.turn() is :written_by([42, 43])
+
+  close_deleted(42, 3)
+  Fs.denied = ["/proc/43/fd"]
+  expect rescue.turn() is :written_by([43])
+}
+
 test "a writer that only the kernel knows of is waited for" {
   var rescue = start("head")
-  Fs.denied = ["/proc/42/fd"]
+  close_deleted(42, 3)
+  open_deleted(43, 3, 10, "/take.wav")
+  Fs.denied = ["/proc/43/fd"]
   expect rescue.turn() is :written_by([]) and Fs.files[partial] == "head".bytes
 }
 

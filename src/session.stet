@@ -114,7 +114,7 @@ pub fn Session.hold(
       continue
     }
 
-    session.jobs.push(Job { rescue: Rescue.new(file, original, folder) })
+    session.jobs.push(Job { rescue: Rescue.new(file, original, folder, process.pid) })
   }
 
   session.outcomes.append(lone_descriptors(descriptors, chosen))

@@ -215,3 +215,18 @@ test "whatever has failed, the copy is completed once the trouble is over" {
   expect outcome.verdict is :complete(path) and Fs.files[path.display()] == second_text.bytes
   expect is_folder_honest()
 }
+
+test "a writer that was seen in the listing is waited for, even if it's hidden from then on" {
+  Linux.tells_of_writers = false
+  var session = two_recordings([4])
+  Fs.denied = ["/proc/42/fd"]
+  expect rows(session.run_a_while()) == ["4 unfinished out/take-2.wav.partial /take.wav"]
+}
+
+test "whatever fails, a file that's still being written stays held, and isn't called complete" {
+  Linux.tells_of_writers = false
+  var session = two_recordings([4])
+  simulate(() => session.take_turns())
+  expect Linux.is_held(11) and session.outcomes.is_empty()
+  expect not Fs.files.has("out/take-2.wav")
+}

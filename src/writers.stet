@@ -46,18 +46,24 @@ pub type Survey { reaches: Map<Pid, Reach> = Map(), everyone: List<Pid>? = none 
 pub fn Survey.new() -> Survey { Survey {} }
 
 // Returns some of the file's writers, if any can be found. `known` is the last answer, and the
-// whole machine is only searched once those have all closed the file.
-pub fn Survey.writers_of(edit self, file: DeletedFile, held: File, known: [Pid]) -> List<Pid> {
+// whole machine is only searched once those have all closed the file, unless it `must_search`.
+pub fn Survey.writers_of(
+  edit self,
+  file: DeletedFile,
+  held: File,
+  known: [Pid],
+  must_search: Bool = false,
+) -> List<Pid> {
   // After Ctrl-C every read would fail, and that mustn't look like processes that are hidden.
   tasks.uncanceled(forever, () => {
     // A writer that we can no longer look at counts until the kernel says that there's none.
     remaining =
       known.filter(pid => @can_write(pid, file) else Linux.has_writer(held.number) else true)
-    if not remaining.is_empty() { return remaining }
+    if not remaining.is_empty() and not must_search { return remaining }
 
     everyone = @everyone else processes.all()
     @everyone = everyone
-    everyone.filter(pid => @can_write(pid, file) == true)
+    remaining + everyone.filter(pid => not remaining.has(pid) and @can_write(pid, file) == true)
   })
 }
 
