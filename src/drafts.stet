@@ -132,6 +132,13 @@ pub fn Draft.resize(self, size: Offset) {
 }
 
 pub fn Draft.sync(edit self) {
+  // It only succeeds if the disk said so, and a failure is remembered for restart_if_lost.
+  claim if succeeds {
+    any io.File.sync(synced) returned _ { identical(synced, @writer) }
+  }
+
+  claim if fails { @has_failed_sync }
+
   // Ctrl-C mustn't look like a failing disk.
   tasks.uncanceled(forever, () => @writer.sync()) catch e {
     @has_failed_sync = true
@@ -141,6 +148,16 @@ pub fn Draft.sync(edit self) {
 
 // Gives the draft its finished name, or a later one if something has taken that meanwhile.
 pub fn Draft.publish(self) -> Path {
+  // The path that's returned is the one that this draft was durably renamed to.
+  claim if succeeds {
+    last io.rename_new(from, to, durable) returned _
+      and durable
+      and identical(to, result)
+      and identical(from, @path())
+  }
+
+  claim before io.rename_new(_, _, _) { Draft.is_in_place returned true }
+
   if not @is_in_place() { fail @writer.error(:missing) }
   var attempt = @attempt
   loop {

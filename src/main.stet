@@ -32,6 +32,9 @@ claim never uses files except [
 // The only file that's ever removed is a draft that has just been created.
 claim never uses Disk.unlink except [drafts.Draft.create]
 
+// Only the read-only hold and a new draft are opened through the C code.
+claim never uses Linux.open except [deleted.DeletedFile.hold, drafts.Draft.create]
+
 // The C code changes a file in one way, and that's only done to a draft.
 claim never uses Linux.punch_hole except [drafts.Draft.clear]
 

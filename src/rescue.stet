@@ -57,13 +57,26 @@ pub fn Rescue.take_turn(edit self, edit survey: Survey) -> Progress {
       and last writers.has_writer_now returned false
   }
 
+  // It's this file's writers that are looked for, and those that were known aren't forgotten.
+  claim before Survey.writers_of(_, file, held, _, _) {
+    file == (old self).file and held.number == (old self).original.number
+  }
+
+  claim before writers.has_writer_now(file, held) {
+    file == (old self).file and held.number == (old self).original.number
+  }
+
+  claim before Survey.writers_of(_, _, _, known, _) {
+    Survey.writers_of called or known == (old self).known_writers
+  }
+
   // A draft only gets its finished name if it's the one that has just matched the original, it has
   // been synced, and there's still no writer.
   claim before Draft.publish(published) {
     any compare.are_identical(first, second) returned true {
       first.number == (old self).original.number and second.number == published.file.number
     }
-      and Draft.sync returned _
+      and any Draft.sync(synced) returned _ { synced.file.number == published.file.number }
       and after compare.are_identical(_, _) returned _ { writers.has_writer_now returned false }
   }
 

@@ -74,6 +74,14 @@ fn Survey.can_write(edit self, pid: Pid, file: DeletedFile) -> Bool? {
 
 // Asks again at this moment, about a file in which a survey has found no writer.
 pub fn has_writer_now(file: DeletedFile, held: File) -> Bool {
+  // The answer is only no if the kernel says so, or if it won't say and a new survey finds nobody.
+  claim if succeeds and not result {
+    Linux.has_writer(held.number) returned false
+      or (Linux.has_writer(held.number) returned none
+        and last Survey.writers_of returned found
+        and found.is_empty())
+  }
+
   if Linux.has_writer(held.number) is some(answer) { return answer }
   var survey = Survey.new()
   not survey.writers_of(file, held, []).is_empty()
