@@ -77,7 +77,7 @@ pub fn DeletedFile.hold(self, process: Process) -> linux.File {
 
   var failure = linux.gone
   for number in @numbers {
-    held = linux.File.open(process.descriptor_path(number), @status.identity, :read_only) catch e {
+    held = @open(process.descriptor_path(number)) catch e {
       if not e.is_gone() { failure = e }
       continue
     }
@@ -86,4 +86,13 @@ pub fn DeletedFile.hold(self, process: Process) -> linux.File {
   }
 
   fail failure
+}
+
+fn DeletedFile.open(self, link: Str) -> linux.File {
+  held = linux.File.open(link, @status.identity, :read_only)
+
+  // A program that closes its old log and makes a new one often gets the same descriptor and the
+  // same inode number again. Only the new file has a name.
+  if Linux.status(held.number).links > 0 { fail linux.gone }
+  held
 }

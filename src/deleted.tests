@@ -67,3 +67,13 @@ test "a hold is on the listed file, or on none" {
   close_deleted(42, 5)
   expect file.hold(process) fails linux.Error { number: 2 }
 }
+
+test "a live file that has taken over both the descriptor and the inode number isn't held" {
+  open_deleted(42, 3, 10, "/log")
+  process = processes.find(42) else panic("it's running")
+  file = group(process.descriptors().deleted)[0]
+
+  Linux.status.answer_next(Status { ..file.status, links: 1 })
+  expect file.hold(process) fails linux.Error { number: 2 }
+  expect not Linux.is_held(10)
+}
