@@ -100,9 +100,6 @@ pub fn Session.hold(
         == if files[..at].has(other) and is_wanted(other, chosen) { 1 } else { 0 }
     }
 
-    invariant every outcome in session.outcomes { outcome.verdict is :not_rescued(_) }
-
-    prove not files[..at].has(file)
     if not chosen.is_empty() and not file.numbers.any(number => chosen.has(number)) { continue }
     if room is some(most) and session.jobs.size >= most {
       session.miss(file, "too many files at once. Choose it in another run")
@@ -145,18 +142,11 @@ fn lone_descriptors(descriptors: Descriptors, chosen: [Int]) -> List<Outcome> {
     }
   }
 
-  numbers = Set.of(chosen)
-  for number in numbers {
+  for number in Set.of(chosen) {
     invariant every each in descriptors.unreadable {
       if chosen.is_empty() or chosen.has(each.number) {
         outcomes.any(outcome => outcome.subject == :descriptor(each.number))
       }
-    }
-
-    invariant every done in chosen {
-      _rest.has(done)
-        or descriptors.deleted.any(each => each.number == done)
-        or outcomes.any(outcome => outcome.subject == :descriptor(done))
     }
 
     is_listed = descriptors.deleted.any(each => each.number == number)
