@@ -1,4 +1,5 @@
 """What the scripts share. Each runs in an empty folder, and plays the writing program itself."""
+import contextlib
 import os
 import subprocess
 import tempfile
@@ -52,6 +53,18 @@ def stored_zeros(name):
 def table(text):
     """Returns each line below the heading, with single spaces and without this folder's path."""
     return [" ".join(line.split()) for line in text.replace(os.getcwd() + "/", "").splitlines()[1:]]
+
+
+@contextlib.contextmanager
+def busy_shell(setup, command):
+    """Gives the process number of a shell that has run `setup`, and now repeats `command`."""
+    script = f"{setup}; : > ready; while [ -e /proc/{ME} ]; do {command}; {command}; {command}; done"
+    with subprocess.Popen(["sh", "-c", script]) as shell:
+        try:
+            wait_until(lambda: os.path.exists("ready"), "the shell is ready")
+            yield shell.pid
+        finally:
+            shell.kill()
 
 
 class Saving:
