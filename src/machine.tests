@@ -19,12 +19,27 @@ pub type Edit = write(Place, u8) | write_mapped(Place, u8) | resize(Place) | clo
 // An edit that happens once the tool has made `wait` more system calls.
 pub data Step { wait: Size, inode: Int, action: Edit }
 
+// Two of process 42's descriptors change places, once the tool has made `wait` more system calls.
+// Either may be closed, so this is also how one moves.
+pub data Swap { wait: Wait, first: Slot, second: Slot }
+
+pub type Swaps = List<Swap> where it.size <= 8
+type Wait = Int where 0 <= it <= 4
+
+// The descriptors that a shell uses for `command >&3`.
+pub table Slot | number: Int {
+  output       | 1
+  other        | 3
+  put_aside    | 10
+}
+
 type Opened = deleted(inode: Int) | on_disk(io.File)
 
 pub shared type FakeLinux {
   pub files: Map<Int, FakeFile> = Map(),   // by inode
   pub links: Map<Text, FakeLink> = Map(),  // by their path in /proc
   pub steps: List<Step> = [],
+  pub swaps: List<Swap> = [],
   pub tells_of_writers: Bool = true,
   pub can_punch_holes: Bool = true,
   pub bytes_read: Int = 0,
@@ -106,6 +121,19 @@ fn FakeLinux.tick(edit self) {
   }
 
   if not @steps.is_empty() { @steps[0].wait -= 1 }
+
+  while @swaps.first() is some(due) and due.wait == 0 {
+    @swap_links("/proc/42/fd/{due.first.number}", "/proc/42/fd/{due.second.number}")
+    @swaps.remove(0)
+  }
+
+  if not @swaps.is_empty() { @swaps[0].wait -= 1 }
+}
+
+fn FakeLinux.swap_links(edit self, first: Str, second: Str) {
+  (one, other) = (@links.swap_remove(first), @links.swap_remove(second))
+  if one is some(link) { @links[second] = link }
+  if other is some(link) { @links[first] = link }
 }
 
 fn FakeLinux.may_fail(edit self, call: Str) fails linux.Error {
@@ -144,6 +172,7 @@ pub FakeLinux is Linux {
   }
 
   fn is_writable_link(edit self, path: [u8]) -> Bool fails linux.Error {
+    @tick()
     @may_fail("is_writable_link")
     @link(path).can_write
   }
@@ -159,6 +188,7 @@ pub FakeLinux is Linux {
   }
 
   fn open(edit self, path: [u8], expected: Identity, access: Access) -> Int fails linux.Error {
+    @tick()
     @may_fail("open")
     opened: Opened = if path.starts_with("/proc/") {
       if access is not :read_only { panic("the original was opened for writing") }
