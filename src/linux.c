@@ -39,10 +39,9 @@ static StetOutcome linux_read_link(Bytes path, StetOutcome ok(BytesOrNone result
   return ok((BytesOrNone){.is_some = true, .value = stet_bytes(target, size)});
 }
 
-static StetOutcome linux_status_at(Bytes path, StetOutcome ok(Status result)) {
-  struct stat info;
-  if (stat(c_string(path), &info) != 0) return fail_with_errno(errno);
-  return ok(status_from(&info));
+static StetOutcome linux_pin(Bytes path, StetOutcome ok(int64_t result)) {
+  int pinned = open(c_string(path), O_PATH | O_CLOEXEC);
+  return pinned < 0 ? fail_with_errno(errno) : ok(pinned);
 }
 
 static StetOutcome linux_is_writable_link(Bytes path, StetOutcome ok(bool result)) {

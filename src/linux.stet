@@ -50,13 +50,16 @@ pub fn File.open(path: [u8], expected: Identity, access: Access) -> File {
   File { number: Linux.open(path, expected, access) }
 }
 
+// Keeps to the file that `path` leads to now, without opening it.
+pub fn File.pin(path: [u8]) -> File { File { number: Linux.pin(path) } }
+
 pub port Linux {
   // Returns none if the target is too long for the kernel to spell out.
   read_link(path: [u8]) readonly -> List<u8>? fails Error
     require not path.has(0)
 
-  // Follows links.
-  status_at(path: [u8]) readonly -> Status fails Error
+  // Returns a descriptor that can't read or write, for what `path` leads to.
+  pin(path: [u8]) -> Int fails Error
     require not path.has(0)
 
   // Whether a link in /proc/PID/fd stands for a descriptor that can write.

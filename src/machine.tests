@@ -83,6 +83,18 @@ fn FakeLinux.link(self, path: [u8]) -> FakeLink {
   @links.get(path.utf8_lossy()) else fail linux.gone
 }
 
+fn FakeLinux.add_descriptor(edit self, take opened: Opened) -> Int {
+  @last_descriptor += 1
+  @opened[@last_descriptor] = opened
+  @last_descriptor
+}
+
+fn FakeLinux.open_link(edit self, link: FakeLink) -> Int {
+  descriptor = @add_descriptor(:deleted(link.inode))
+  @links["/proc/self/fd/{descriptor}"] = FakeLink { ..link, can_write: false }
+  descriptor
+}
+
 fn FakeLinux.status_of(self, inode: Int) -> Status {
   size = @files[inode].contents.size
   changed = linux.Instant { nanos: @files[inode].changes }
@@ -165,10 +177,10 @@ pub FakeLinux is Linux {
     copy @link(path).target.bytes
   }
 
-  fn status_at(edit self, path: [u8]) -> Status fails linux.Error {
+  fn pin(edit self, path: [u8]) -> Int fails linux.Error {
     @tick()
-    @may_fail("status_at")
-    @status_of(@link(path).inode)
+    @may_fail("pin")
+    @open_link(@link(path))
   }
 
   fn is_writable_link(edit self, path: [u8]) -> Bool fails linux.Error {
@@ -190,24 +202,21 @@ pub FakeLinux is Linux {
   fn open(edit self, path: [u8], expected: Identity, access: Access) -> Int fails linux.Error {
     @tick()
     @may_fail("open")
-    opened: Opened = if path.starts_with("/proc/") {
+    if path.starts_with("/proc/") {
       if access is not :read_only { panic("the original was opened for writing") }
-      inode = @link(path).inode
-      if identity(inode) != expected { fail linux.gone }
-      :deleted(inode)
-    } else {
-      name = system.any_path(system.decode_file_name(path))
-      :ok(handle) = Disk.open(:path(name), :write, :default) else fail disk_error
-      :on_disk(io.File.of(handle, name.display()))
+      link = @link(path)
+      if identity(link.inode) != expected { fail linux.gone }
+      return @open_link(link)
     }
 
-    @last_descriptor += 1
-    @opened[@last_descriptor] = opened
-    @last_descriptor
+    name = system.any_path(system.decode_file_name(path))
+    :ok(handle) = Disk.open(:path(name), :write, :default) else fail disk_error
+    @add_descriptor(:on_disk(io.File.of(handle, name.display())))
   }
 
   fn close(edit self, descriptor: Int) {
     _ = @opened.swap_remove(descriptor) else panic("it was closed twice")
+    _ = @links.swap_remove("/proc/self/fd/{descriptor}")
   }
 
   fn status(edit self, descriptor: Int) -> Status fails linux.Error {

@@ -65,13 +65,26 @@ pub fn Process.descriptors(self) -> Descriptors {
 fn Process.deleted_opening(self, number: Int) -> Opening? {
   link = @descriptor_path(number)
 
-  // The link is read first, since asking for a status can hang on a dead network disk.
-  path = if Linux.read_link(link) is some(target) { copy try former_path(target) } else { [] }
-  status = Linux.status_at(link)
+  // The link is read first, since following it can hang on a dead network disk.
+  if former_path_at(link) is none { return none }
+
+  // The process may put another file there at any moment, so both facts come from our own pin.
+  pinned = linux.File.pin(link)
+  path = try former_path_of(pinned)
+  status = Linux.status(pinned.number)
 
   // The link alone can't be trusted: a file may be named "x (deleted)", or have a second name.
   if not status.is_regular or status.links > 0 { return none }
   Opening { number, path, status, can_write: Linux.is_writable_link(link) }
+}
+
+fn former_path_of(file: linux.File) -> List<u8>? { former_path_at("/proc/self/fd/{file.number}") }
+
+// A path that's too long for the kernel to spell out may be a deleted file's, and is given as
+// empty.
+fn former_path_at(link: Str) -> List<u8>? {
+  target = Linux.read_link(link) else return []
+  copy try former_path(target)
 }
 
 // Returns the name that a file had, if this is how the kernel shows a deleted one. Shared memory

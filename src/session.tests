@@ -94,7 +94,7 @@ test "a descriptor that can't be looked at is reported once, if it was asked for
     open_deleted(42, number, number, "/take.wav", can_write: false)
   }
 
-  Linux.status_at.answer_next(linux.Error { number: 5 })
+  Linux.pin.answer_next(linux.Error { number: 5 })
   process = processes.find(42) else panic("it's running")
   chosen: List<Int> = each([], [3, 4, 3], [4])
   var session = Session.hold(process, process.descriptors(), chosen, "out")
