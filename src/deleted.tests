@@ -77,3 +77,12 @@ test "a live file that has taken over both the descriptor and the inode number i
   expect file.hold(process) fails linux.Error { number: 2 }
   expect not Linux.is_held(10)
 }
+
+test "nor is the next temporary file, which has taken them over and been deleted too" {
+  open_deleted(42, 3, 10, "/part-1")
+  process = processes.find(42) else panic("it's running")
+  file = group(process.descriptors().deleted)[0]
+
+  open_deleted(42, 3, 10, "/part-2")
+  expect file.hold(process) fails linux.Error { number: 2 }
+}
