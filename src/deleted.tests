@@ -68,21 +68,20 @@ test "a hold is on the listed file, or on none" {
   expect file.hold(process) fails linux.Error { number: 2 }
 }
 
-test "a live file that has taken over both the descriptor and the inode number isn't held" {
-  open_deleted(42, 3, 10, "/log")
+// A closed file's descriptor and inode number may both go to the next file that's made.
+test "whatever is at the descriptor by then, it's held just if it's what was listed" {
+  open_deleted(42, 3, 10, "/a/part-1")
   process = processes.find(42) else panic("it's running")
   file = group(process.descriptors().deleted)[0]
 
-  Linux.status.answer_next(Status { ..file.status, links: 1 })
-  expect file.hold(process) fails linux.Error { number: 2 }
-  expect not Linux.is_held(10)
-}
+  (inode, path, links) = (each(10, 11), each("/a/part-1", "/a/part-2", "/b/part-1"), each(0, 1))
+  open_deleted(42, 3, inode, path)
+  Linux.files[inode].links = links
+  if inode == 10 and path == "/a/part-1" and links == 0 {
+    expect file.hold(process) succeeds
+  } else {
+    expect file.hold(process) fails linux.Error { number: 2 }
+  }
 
-test "nor is the next temporary file, which has taken them over and been deleted too" {
-  open_deleted(42, 3, 10, "/part-1")
-  process = processes.find(42) else panic("it's running")
-  file = group(process.descriptors().deleted)[0]
-
-  open_deleted(42, 3, 10, "/part-2")
-  expect file.hold(process) fails linux.Error { number: 2 }
+  expect not Linux.is_held(inode)
 }

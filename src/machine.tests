@@ -11,7 +11,7 @@ with Fs, Disk, FileInfo, FileControl = FakeDisk.new(), Linux = FakeLinux.new()
 const deleted_device = 2049
 
 pub data FakeLink { target: Text, inode: Int, can_write: Bool }
-pub data FakeFile { contents: List<u8>, changes: Int = 0 }
+pub data FakeFile { contents: List<u8>, changes: Int = 0, links: Int = 0 }
 
 // What a writer does. A write through a mapping leaves the file's times as they were.
 pub type Edit = write(Place, u8) | write_mapped(Place, u8) | resize(Place) | close
@@ -98,7 +98,8 @@ fn FakeLinux.open_link(edit self, link: FakeLink) -> Int {
 fn FakeLinux.status_of(self, inode: Int) -> Status {
   size = @files[inode].contents.size
   changed = linux.Instant { nanos: @files[inode].changes }
-  Status { identity: identity(inode), is_regular: true, links: 0, size, stored: size, changed }
+  links = @files[inode].links
+  Status { identity: identity(inode), is_regular: true, links, size, stored: size, changed }
 }
 
 pub fn FakeFile.apply(edit self, action: Edit) {
