@@ -91,8 +91,11 @@ pub fn DeletedFile.hold(self, process: Process) -> linux.File {
 fn DeletedFile.open(self, link: Str) -> linux.File {
   held = linux.File.open(link, @status.identity, :read_only)
 
-  // A program that closes its old log and makes a new one often gets the same descriptor and the
-  // same inode number again. Only the new file has a name.
-  if Linux.status(held.number).links > 0 { fail linux.gone }
+  // A program that closes one file and makes another often gets the same descriptor and the same
+  // inode number again. The new file either still has its name, or had another.
+  if Linux.status(held.number).links > 0 or processes.former_path_of(held) != @path {
+    fail linux.gone
+  }
+
   held
 }

@@ -78,7 +78,10 @@ fn Process.deleted_opening(self, number: Int) -> Opening? {
   Opening { number, path, status, can_write: Linux.is_writable_link(link) }
 }
 
-fn former_path_of(file: linux.File) -> List<u8>? { former_path_at("/proc/self/fd/{file.number}") }
+// The name that a file of our own had, if it has been deleted.
+pub fn former_path_of(file: linux.File) -> List<u8>? {
+  former_path_at("/proc/self/fd/{file.number}")
+}
 
 // A path that's too long for the kernel to spell out may be a deleted file's, and is given as
 // empty.
