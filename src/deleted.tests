@@ -1,6 +1,6 @@
 import system { FakeDisk }
 import ./linux { Linux }
-import ./machine { FakeLinux, close_deleted, open_deleted }
+import ./machine { FakeLinux, Swaps, close_deleted, open_deleted }
 
 with Fs, Disk, FileInfo, FileControl = FakeDisk.new(), Linux = FakeLinux.new()
 
@@ -84,4 +84,22 @@ test "whatever is at the descriptor by then, it's held just if it's what was lis
   }
 
   expect not Linux.is_held(inode)
+}
+
+test "a file that stays open is found and held, however its descriptor moves" (
+  while_listing: Swaps,
+  while_holding: Swaps,
+) {
+  open_deleted(42, 1, 10, "/log")
+  open_deleted(42, 3, 11, "/scratch")
+  process = processes.find(42) else panic("it's running")
+  Linux.swaps = while_listing
+  files = group(process.descriptors().deleted)
+  expect files.map(file => file.status.identity.inode).sorted() == [10, 11]
+
+  Linux.swaps = while_holding
+  for file in files {
+    held = file.hold(process)
+    expect Linux.status(held.number).identity == file.status.identity
+  }
 }
