@@ -85,7 +85,26 @@ pub fn DeletedFile.hold(self, process: Process) -> linux.File {
     return held
   }
 
+  // It may only have moved. A real error would just come up again, and other files are waiting.
+  if failure.is_gone() and @numbers.any(number => number < processes.low_numbers) {
+    if @chase(process) is some(held) { return held }
+  }
+
   fail failure
+}
+
+fn DeletedFile.chase(self, process: Process) -> linux.File? {
+  for _ in 0..processes.extra_looks {
+    for opening in process.low_openings() {
+      if opening.status.identity != @status.identity { continue }
+      return @open(process.descriptor_path(opening.number)) catch e {
+        if e.is_gone() { continue }
+        fail e
+      }
+    }
+  }
+
+  none
 }
 
 fn DeletedFile.open(self, link: Str) -> linux.File {

@@ -47,8 +47,51 @@ fn numbers_in(folder: Path) -> List<Int> {
 
 pub fn Process.descriptor_path(self, number: Int) -> Text { "/proc/{@thread}/fd/{number}" }
 
-// The process goes on opening and closing files meanwhile, so one that vanishes isn't an error.
+// /proc can only be read a descriptor at a time, so a file that's on the move can be missed. A
+// shell puts descriptor 1 aside as 10, and then back, for every command that it redirects. Such
+// moves are among the low numbers, so those are looked at many times, which takes a few
+// milliseconds.
+pub const low_numbers = 32
+pub const extra_looks = 32
+
+// In order of their numbers. A number comes up twice if two files were seen to take turns at it.
 pub fn Process.descriptors(self) -> Descriptors {
+  var found = @glance()
+  for _ in 0..extra_looks {
+    for opening in @low_openings() { found.add(opening) }
+  }
+
+  found.deleted.sort_by(opening => opening.number)
+  found
+}
+
+fn Descriptors.add(edit self, opening: Opening) {
+  if @unreadable.any(each => each.number == opening.number) { return }
+  seen = @deleted.find_where(
+    each => each.number == opening.number and each.status.identity == opening.status.identity
+  )
+
+  if seen is some(at) {
+    if opening.can_write { @deleted[at].can_write = true }
+  } else {
+    @deleted.push(opening)
+  }
+}
+
+// One extra look. Most of these numbers aren't in use, so it's left to `glance` to report errors.
+pub fn Process.low_openings(self) -> List<Opening> {
+  var found = List<Opening>()
+  for number in 0..low_numbers {
+    opening = @deleted_opening(number) catch _ { continue }
+    if opening is some(deleted) { found.push(deleted) }
+  }
+
+  found
+}
+
+// Looks at each descriptor once. The process goes on opening and closing files meanwhile, so one
+// that vanishes isn't an error.
+pub fn Process.glance(self) -> Descriptors {
   var found = Descriptors {}
   for number in numbers_in("/proc/{@thread}/fd") {
     opening = @deleted_opening(number) catch error {

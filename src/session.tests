@@ -22,7 +22,7 @@ fn two_recordings(chosen: [Int] = []) -> Session {
   Linux.files[10].contents = copy first_text.bytes
   Linux.files[11].contents = copy second_text.bytes
   process = processes.find(42) else panic("it's running")
-  Session.hold(process, process.descriptors(), chosen, "out")
+  Session.hold(process, process.glance(), chosen, "out")
 }
 
 fn close_all() {

@@ -28,7 +28,7 @@ fn is_of(mapping: Mapping, file: DeletedFile) -> Bool {
 fn reach_of(pid: Pid) -> Reach {
   {
     process = processes.find(pid) else return Reach { is_whole: true }
-    descriptors = process.descriptors()
+    descriptors = process.glance()
     writable = descriptors.deleted.filter(opening => opening.can_write)
     Reach {
       open: Set.of(writable.map(opening => opening.status.identity)),
