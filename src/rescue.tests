@@ -1,6 +1,6 @@
 import io
 import system { FakeDisk }
-import ./machine { Contents, Edit, FakeLinux, Step, close_deleted, open_deleted }
+import ./machine { Contents, Edit, FakeLinux, Step, Swap, close_deleted, open_deleted }
 
 with Fs, Disk, FileInfo, FileControl = FakeDisk.new(), Linux = FakeLinux.new()
 
@@ -58,6 +58,13 @@ test "a writer that only the kernel knows of is waited for" {
   open_deleted(43, 3, 10, "/take.wav")
   Fs.denied = ["/proc/43/fd"]
   expect rescue.turn() is :written_by([]) and Fs.files[partial] == "head".bytes
+}
+
+test "a writer whose descriptor has moved since its /proc folder was read is waited for" {
+  Linux.tells_of_writers = false
+  var rescue = start("head")
+  Linux.swaps = [Swap { wait: 0, first: :other, second: :put_aside }]
+  expect rescue.turn() is :written_by([42])
 }
 
 test "a writer that turns up during the comparison is waited for" {
