@@ -1,6 +1,6 @@
 import io
 import system { FakeDisk }
-import ./machine { Contents, Edit, FakeLinux, Step, Swap, close_deleted, open_deleted }
+import ./machine { Contents, Edit, FakeLinux, Step, Swap, Swaps, close_deleted, open_deleted }
 
 with Fs, Disk, FileInfo, FileControl = FakeDisk.new(), Linux = FakeLinux.new()
 
@@ -113,4 +113,19 @@ test "whatever the writer does meanwhile, the complete copy is what it left" (
   Linux.steps.push(Step { wait: last_pause, inode: 10, action: :close })
   while rescue.turn() is not :complete(_) { expect not Fs.files.has("out/take.wav") }
   expect Linux.steps.is_empty() and Fs.files["out/take.wav"] == expected.contents
+}
+
+test "a known writer is waited for until it closes the file, whatever else it does" (
+  turns: [Swaps; 3],
+  kernel_tells: Bool,
+) {
+  var rescue = start("head")
+  Linux.tells_of_writers = kernel_tells
+  for swaps in turns {
+    Linux.swaps = swaps
+    expect rescue.turn() is :written_by([42])
+  }
+
+  Linux.steps = [Step { wait: 0, inode: 10, action: :close }]
+  expect rescue.turn() is :complete(_)
 }
