@@ -70,8 +70,9 @@ test "a writer whose descriptor has moved since its /proc folder was read is wai
 test "a writer that turns up during the comparison is waited for" {
   var rescue = start("head")
   close_deleted(42, 3)
-  Linux.has_writer.answer_next(false)
-  Linux.has_writer.answer_next(true)
+
+  // The kernel is asked about process 42, before the comparison, and after it.
+  for answer in [false, false, true] { Linux.has_writer.answer_next(answer) }
   expect rescue.turn() is :still_changing and Fs.files.has(partial)
 }
 

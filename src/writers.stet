@@ -10,7 +10,13 @@ import ./linux { File, Identity, Linux }
 import ./processes { Mapping, Pid }
 
 // The deleted files that one process can write, as far as we were allowed to see.
-data Reach { open: Set<Identity> = Set(), mapped: List<Mapping> = [], is_whole: Bool }
+// Unless it `is_thorough`, a descriptor that was on the move may have been missed.
+data Reach {
+  open: Set<Identity> = Set(),
+  mapped: List<Mapping> = [],
+  is_whole: Bool,
+  is_thorough: Bool,
+}
 
 // Returns none if we can't tell.
 fn Reach.has(self, file: DeletedFile) -> Bool? {
@@ -25,22 +31,23 @@ fn is_of(mapping: Mapping, file: DeletedFile) -> Bool {
     and (mapping.identity.device == identity.device or mapping.path == file.path)
 }
 
-fn reach_of(pid: Pid) -> Reach {
+fn reach_of(pid: Pid, is_thorough: Bool) -> Reach {
   {
-    process = processes.find(pid) else return Reach { is_whole: true }
-    descriptors = process.glance()
+    process = processes.find(pid) else return Reach { is_whole: true, is_thorough }
+    descriptors = if is_thorough { process.descriptors() } else { process.glance() }
     writable = descriptors.deleted.filter(opening => opening.can_write)
     Reach {
       open: Set.of(writable.map(opening => opening.status.identity)),
       mapped: process.writable_mappings(),
       is_whole: descriptors.unreadable.is_empty(),
+      is_thorough,
     }
   } catch e {
-    Reach { is_whole: e.reason is :missing }
+    Reach { is_whole: e.reason is :missing, is_thorough }
   }
 }
 
-// One look at the machine. Each process is read at most once, however many files are asked about.
+// One look at the machine. Each process is read at most twice, however many files are asked about.
 pub type Survey { reaches: Map<Pid, Reach> = Map(), everyone: List<Pid>? = none }
 
 pub fn Survey.new() -> Survey { Survey {} }
@@ -56,9 +63,7 @@ pub fn Survey.writers_of(
 ) -> List<Pid> {
   // After Ctrl-C every read would fail, and that mustn't look like processes that are hidden.
   tasks.uncanceled(forever, () => {
-    // A writer that we can no longer look at counts until the kernel says that there's none.
-    remaining =
-      known.filter(pid => @can_write(pid, file) else Linux.has_writer(held.number) else true)
+    remaining = known.filter(pid => @is_still_writing(pid, file, held))
     if not remaining.is_empty() and not must_search { return remaining }
 
     everyone = @everyone else processes.all()
@@ -67,8 +72,17 @@ pub fn Survey.writers_of(
   })
 }
 
+// A known writer is only let off on the kernel's word, or after a thorough look. So one that we can
+// no longer look at counts until the kernel says that there's none.
+fn Survey.is_still_writing(edit self, pid: Pid, file: DeletedFile, held: File) -> Bool {
+  if @can_write(pid, file) == true { return true }
+  if Linux.has_writer(held.number) == false { return false }
+  if @reaches.get(pid)?.is_thorough != true { @reaches[pid] = reach_of(pid, is_thorough: true) }
+  @can_write(pid, file) else true
+}
+
 fn Survey.can_write(edit self, pid: Pid, file: DeletedFile) -> Bool? {
-  if not @reaches.has(pid) { @reaches[pid] = reach_of(pid) }
+  if not @reaches.has(pid) { @reaches[pid] = reach_of(pid, is_thorough: false) }
   @reaches[pid].has(file)
 }
 
