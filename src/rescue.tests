@@ -67,6 +67,13 @@ test "a writer whose descriptor has moved since its /proc folder was read is wai
   expect rescue.turn() is :written_by([42])
 }
 
+test "so is one that has given its file a name, as is done after O_TMPFILE" {
+  Linux.tells_of_writers = false
+  var rescue = start("head")
+  Linux.files[10].links = 1
+  expect rescue.turn() is :written_by([42])
+}
+
 test "a writer that turns up during the comparison is waited for" {
   var rescue = start("head")
   close_deleted(42, 3)
