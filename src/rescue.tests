@@ -124,13 +124,14 @@ test "whatever the writer does meanwhile, the complete copy is what it left" (
 }
 
 test "a known writer is waited for until it closes the file, whatever else it does" (
-  turns: [Swaps; 3],
+  turns: [(Swaps, Bool); 3],
   kernel_tells: Bool,
 ) {
   var rescue = start("head")
   Linux.tells_of_writers = kernel_tells
-  for swaps in turns {
+  for (swaps, has_name) in turns {
     Linux.swaps = swaps
+    Linux.files[10].links = if has_name { 1 } else { 0 }
     expect rescue.turn() is :written_by([42])
   }
 
