@@ -10,7 +10,7 @@ pub type Pid = Int where 1 <= it
 // A process, as seen through one of its threads that's still running.
 pub type Process { pub readonly pid: Pid, thread: Pid }
 
-// One descriptor of a deleted file. `path` is the name that the file had, or empty if unknown.
+// One descriptor that /proc shows as deleted. `path` is the name that it had, or empty if unknown.
 pub data Opening { number: Int, path: List<u8>, status: Status, can_write: Bool = false }
 
 pub data Unreadable { number: Int, error: linux.Error }
@@ -54,8 +54,16 @@ pub fn Process.descriptor_path(self, number: Int) -> Text { "/proc/{@thread}/fd/
 pub const low_numbers = 32
 pub const extra_looks = 32
 
-// In order of their numbers. A number comes up twice if two files were seen to take turns at it.
+// Those of the files that have no name left. The link alone can't be trusted for that: a file may
+// be named "x (deleted)", or have a second name.
 pub fn Process.descriptors(self) -> Descriptors {
+  var found = @look_thoroughly()
+  found.deleted.retain(opening => opening.status.links <= 0)
+  found
+}
+
+// In order of their numbers. A number comes up twice if two files were seen to take turns at it.
+pub fn Process.look_thoroughly(self) -> Descriptors {
   var found = @glance()
   for _ in 0..extra_looks {
     for opening in @low_openings() { found.add(opening) }
@@ -115,9 +123,7 @@ fn Process.deleted_opening(self, number: Int) -> Opening? {
   pinned = linux.File.pin(link)
   path = try former_path_of(pinned)
   status = Linux.status(pinned.number)
-
-  // The link alone can't be trusted: a file may be named "x (deleted)", or have a second name.
-  if not status.is_regular or status.links > 0 { return none }
+  if not status.is_regular { return none }
   Opening { number, path, status, can_write: Linux.is_writable_link(link) }
 }
 

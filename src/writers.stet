@@ -34,7 +34,9 @@ fn is_of(mapping: Mapping, file: DeletedFile) -> Bool {
 fn reach_of(pid: Pid, is_thorough: Bool) -> Reach {
   {
     process = processes.find(pid) else return Reach { is_whole: true, is_thorough }
-    descriptors = if is_thorough { process.descriptors() } else { process.glance() }
+
+    // These include a file that has been given a name since we took hold of it.
+    descriptors = if is_thorough { process.look_thoroughly() } else { process.glance() }
     writable = descriptors.deleted.filter(opening => opening.can_write)
     Reach {
       open: Set.of(writable.map(opening => opening.status.identity)),
