@@ -6,7 +6,7 @@ import os
 import signal
 import socket
 import subprocess
-from helpers import ME, Saving, deleted, read, run, run_all, stored_zeros, table, wait_until
+from helpers import ME, PROGRAM, Saving, deleted, read, run, run_all, stored_zeros, table, wait_until
 
 
 def test_a_recording_is_followed_to_its_end():
@@ -132,6 +132,28 @@ def test_a_writer_that_is_in_no_process():
         os.close(descriptor)
         saving.finish()
     assert read("out/log") == b"sent received"
+
+
+def test_a_rescue_that_is_started_by_the_writer():
+    log = deleted("log", b"text")
+    with Saving(ME, "out", pass_fds=[log]) as saving:
+        saving.wait_for("waiting")
+        os.close(log)
+        wait_until(lambda: read("out/log") == b"text", "it's complete")
+        saving.finish()
+
+
+def test_a_rescue_whose_own_output_is_the_deleted_file():
+    log = deleted("log", b"text", os.O_RDWR | os.O_APPEND)
+    with subprocess.Popen([PROGRAM, "save", str(ME), "out"], stdout=log, stderr=log) as tool:
+        try:
+            wait_until(lambda: read("out/log.partial"), "it has been copied")
+            reader = os.open(f"/proc/self/fd/{log}", os.O_RDONLY)
+            os.close(log)
+            assert tool.wait(60) == 3, "the report had nowhere to go"
+        finally:
+            tool.kill()
+    assert read("out/log") == os.read(reader, 1000) == b"text"
 
 
 def test_two_rescues_at_once_into_one_folder():
