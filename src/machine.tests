@@ -46,7 +46,7 @@ pub shared type FakeLinux {
   pub calls_tried: Int = 0,       // counts the calls that can fail
   pub failing_call: Int? = none,  // the call that finds `calls_tried` at this fails
   opened: Map<Int, Opened> = Map(),
-  last_descriptor: Int = 2,
+  last_descriptor: Int = 99,
 }
 
 pub fn FakeLinux.new() -> FakeLinux { FakeLinux {} }
@@ -61,6 +61,13 @@ pub fn open_deleted(pid: Int, number: Int, inode: Int, path: Str, can_write: Boo
   Fs.files[link] = []
   Linux.links[link] = FakeLink { target: "{path} (deleted)", inode, can_write }
   if not Linux.files.has(inode) { Linux.files[inode] = FakeFile { contents: [] } }
+}
+
+// Starts the tool with a descriptor that can write one of those files.
+pub fn inherit(number: Int, inode: Int) {
+  link = "/proc/self/fd/{number}"
+  Fs.files[link] = []
+  Linux.links[link] = FakeLink { target: "/inherited (deleted)", inode, can_write: true }
 }
 
 pub fn close_deleted(pid: Int, number: Int) {

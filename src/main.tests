@@ -2,13 +2,14 @@ import sockets { FakeSignals }
 import system { FakeDisk, FakeLog, FakeStdout }
 import tasks
 import unix { FakeProcess }
-import ./machine { FakeLinux, close_deleted, open_deleted }
+import ./machine { FakeLinux, close_deleted, inherit, open_deleted }
 
 with Fs, Disk, FileInfo, FileControl = FakeDisk.new(), Linux = FakeLinux.new(), Log = FakeLog.new()
 
 with unix.Process = FakeProcess.new(), Signals = FakeSignals.new(), Stdout = FakeStdout.new()
 
 fn recording(can_write: Bool) {
+  Fs.files["/proc/self/fd/0"] = []
   open_deleted(42, 3, 10, "/take.wav", can_write)
   Linux.files[10].contents = copy "sound".bytes
 }
@@ -52,4 +53,22 @@ test "any other trouble with the folder does, before anything is promised" {
   Fs.denied = ["out"]
   expect save(42, "out", []) fails CannotStart { .. }
   expect Log.lines.is_empty() and printed() == ""
+}
+
+// Two rescues that each kept the other's file open would wait for each other for ever.
+test "whatever it was started with, it's no writer, unless that's where its own output goes" {
+  recording(can_write: true)
+  open_deleted(42, 4, 11, "/unchosen")
+  (number, inode) = (each(0, 1, 2, 3, 50), each(10, 11))
+  inherit(number, inode)
+  (code, _) = tasks.all(
+    () => save(42, "out", [3]),
+    () => {
+      _ = tasks.sleep(1m)
+      expect Linux.links.has("/proc/self/fd/{number}") == (inode == 11 and number is 1 | 2)
+      close_deleted(42, 3)
+    },
+  )
+
+  expect code == 0
 }
