@@ -75,6 +75,19 @@ static StetOutcome linux_open(Bytes path, Identity expected, Access access, Stet
 
 static void linux_close(int64_t descriptor) { close(descriptor); }
 
+// If there's no descriptor to spare, closing this one first makes one.
+static void linux_disable(int64_t descriptor) {
+  int stand_in = open("/", O_PATH | O_CLOEXEC);
+  if (stand_in < 0) {
+    close(descriptor);
+    stand_in = open("/", O_PATH | O_CLOEXEC);
+  }
+
+  if (stand_in < 0 || stand_in == descriptor) return;
+  dup2(stand_in, descriptor);
+  close(stand_in);
+}
+
 static StetOutcome linux_status(int64_t descriptor, StetOutcome ok(Status result)) {
   struct stat info;
   if (fstat(descriptor, &info) != 0) return fail_with_errno(errno);

@@ -71,6 +71,11 @@ pub port Linux {
     require not path.has(0)
 
   close(descriptor: Int)
+
+  // Closes a descriptor that we were started with. Its number stays taken, so that what's meant for
+  // a standard stream can't reach a copy, and reading or writing it fails.
+  disable(descriptor: Int)
+
   status(descriptor: Int) readonly -> Status fails Error
 
   // Returns fewer bytes than `count` only at the end of the file.

@@ -227,6 +227,11 @@ pub FakeLinux is Linux {
     _ = @links.swap_remove("/proc/self/fd/{descriptor}")
   }
 
+  fn disable(edit self, descriptor: Int) {
+    if @opened.has(descriptor) { panic("it wasn't inherited") }
+    _ = @links.swap_remove("/proc/self/fd/{descriptor}")
+  }
+
   fn status(edit self, descriptor: Int) -> Status fails linux.Error {
     @tick()
     @may_fail("status")

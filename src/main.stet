@@ -7,6 +7,7 @@ import system
 import ./deleted
 import ./display
 import ./drafts
+import ./inherited { Inherited }
 import ./linux { Linux }
 import ./mirror
 import ./processes { Descriptors, Pid, Process }
@@ -34,6 +35,9 @@ claim never uses Disk.unlink except [drafts.Draft.create]
 
 // Only the read-only hold and a new draft are opened through the C code.
 claim never uses Linux.open except [deleted.DeletedFile.hold, drafts.Draft.create]
+
+// No descriptor is closed behind its owner's back, but for those that the tool was started with.
+claim never uses Linux.disable except [Inherited.give_up]
 
 // The C code changes a file in one way, and that's only done to a draft.
 claim never uses Linux.punch_hole except [drafts.Draft.clear]
@@ -143,8 +147,13 @@ fn save(pid: Pid, folder: Path, chosen: [Int]) -> u8 {
       and (found.1.unreadable.is_empty() or not chosen.is_empty())
   }
 
+  inherited = Inherited.find() catch e {
+    fail CannotStart { message: "can't look at its own descriptors: {e.reason}" }
+  }
+
   (process, descriptors) = inspect(pid)
   var session = Session.hold(process, descriptors, chosen, folder)
+  inherited.give_up(session)
   if session.is_holding_any() { check_folder(folder) }
 
   // A lost terminal is no reason to let go of the files.

@@ -3,12 +3,13 @@
 must only panic explicitly
 
 import io
+import unix
 import ./linux { Identity, Linux, Status }
 
 pub type Pid = Int where 1 <= it
 
-// A process, as seen through one of its threads that's still running.
-pub type Process { pub readonly pid: Pid, thread: Pid }
+// A process, as seen through one of its threads that's still running. `entry` is its name in /proc.
+pub type Process { pub readonly pid: Pid, entry: Text }
 
 // One descriptor that /proc shows as deleted. `path` is the name that it had, or empty if unknown.
 pub data Opening { number: Int, path: List<u8>, status: Status, can_write: Bool = false }
@@ -24,14 +25,16 @@ pub fn all() -> List<Pid> { numbers_in("/proc").filter_map(number => Pid.of(numb
 // Returns none if there's no such process, or it has exited. A process can outlive its first
 // thread, and then /proc/PID shows no descriptors, so another thread stands in for it.
 pub fn find(pid: Pid) -> Process? {
-  if is_running(pid) { return Process { pid, thread: pid } }
+  if is_running(pid) { return Process { pid, entry: "{pid}" } }
   threads = numbers_in("/proc/{pid}/task") catch io.Error { reason: :missing, .. } { return none }
   for thread in threads.filter_map(number => Pid.of(number)) {
-    if is_running(thread) { return Process { pid, thread } }
+    if is_running(thread) { return Process { pid, entry: "{thread}" } }
   }
 
   none
 }
+
+pub fn own() -> Process { Process { pid: unix.Process.pid(), entry: "self" } }
 
 fn is_running(thread: Pid) -> Bool {
   stat = io.read("/proc/{thread}/stat") catch io.Error { reason: :missing, .. } { return false }
@@ -45,7 +48,7 @@ fn numbers_in(folder: Path) -> List<Int> {
   io.list_names(folder).filter_map(name => name.parse_digits(10)).sorted()
 }
 
-pub fn Process.descriptor_path(self, number: Int) -> Text { "/proc/{@thread}/fd/{number}" }
+pub fn Process.descriptor_path(self, number: Int) -> Text { "/proc/{@entry}/fd/{number}" }
 
 // /proc can only be read a descriptor at a time, so a file that's on the move can be missed. A
 // shell puts descriptor 1 aside as 10, and then back, for every command that it redirects. Such
@@ -101,7 +104,7 @@ pub fn Process.low_openings(self) -> List<Opening> {
 // that vanishes isn't an error.
 pub fn Process.glance(self) -> Descriptors {
   var found = Descriptors {}
-  for number in numbers_in("/proc/{@thread}/fd") {
+  for number in numbers_in("/proc/{@entry}/fd") {
     opening = @deleted_opening(number) catch error {
       if not error.is_gone() { found.unreadable.push(Unreadable { number, error }) }
       continue
@@ -146,7 +149,7 @@ fn former_path(target: [u8]) -> [u8]? {
 }
 
 pub fn Process.writable_mappings(self) -> List<Mapping> {
-  io.read("/proc/{@thread}/maps").split('\n').filter_map(line => writable_mapping(line))
+  io.read("/proc/{@entry}/maps").split('\n').filter_map(line => writable_mapping(line))
 }
 
 // Reads a line such as "7f00-7f10 rw-s 00000000 fd:01 1234     /home/ann/take.wav (deleted)".

@@ -7,6 +7,7 @@ import tasks
 import unix
 import ./deleted { DeletedFile }
 import ./display
+import ./linux { Identity }
 import ./processes { Descriptors, Process }
 import ./report { Outcome, Subject }
 import ./rescue { Progress, Rescue }
@@ -171,6 +172,10 @@ fn Session.miss(edit self, file: DeletedFile, reason: Str) {
 }
 
 pub fn Session.is_holding_any(self) -> Bool { not @jobs.is_empty() }
+
+pub fn Session.is_holding(self, identity: Identity) -> Bool {
+  @jobs.any(job => job.rescue.file.status.identity == identity)
+}
 
 // Runs until every copy is complete, or the task is canceled. The outcomes are in descriptor order.
 pub fn Session.run(edit self) -> List<Outcome> {

@@ -1,0 +1,25 @@
+// The descriptors that the tool was started with. If the program that writes the file has started
+// us, we may be one of its writers, and would wait for ourselves.
+
+must only panic explicitly
+
+import ./linux { Linux }
+import ./processes { Opening }
+import ./session { Session }
+
+pub type Inherited { writable: List<Opening> }
+
+// This has to come before the tool opens any file of its own.
+pub fn Inherited.find() -> Inherited {
+  Inherited { writable: processes.own().glance().deleted.filter(opening => opening.can_write) }
+}
+
+// Gives up those that can write a deleted file, even one that we don't hold, since another rescue
+// may be waiting for that. Our output is left where it is, unless it would change an original.
+pub fn Inherited.give_up(self, session: Session) {
+  for opening in @writable {
+    if opening.number is not 1 | 2 or session.is_holding(opening.status.identity) {
+      Linux.disable(opening.number)
+    }
+  }
+}
