@@ -57,4 +57,14 @@ def test_more_files_than_there_are_descriptors_for():
         assert [row.split()[1] for row in saving.finish(code=1)] == ["complete"] * 10 + ["not"] * 60
 
 
+def test_descriptors_that_it_is_started_with_leave_fewer():
+    for _ in range(40):
+        deleted("log", b"text", os.O_RDONLY)
+    inherited = [os.open("/dev/null", os.O_RDONLY) for _ in range(100)]
+    limit = lambda: resource.setrlimit(resource.RLIMIT_NOFILE, (135, 135))
+    with Saving(ME, "out", pass_fds=inherited, preexec_fn=limit) as saving:
+        saving.wait_for("complete")
+        saving.finish(code=1)
+
+
 run_all(globals())
