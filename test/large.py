@@ -5,7 +5,7 @@ import os
 import random
 import resource
 import time
-from helpers import ME, Saving, deleted, read, run, run_all, stored_zeros, table
+from helpers import ME, Saving, deleted, read, run, run_all, stored_zeros, table, wait_until
 
 
 def digest(descriptor):
@@ -55,6 +55,20 @@ def test_more_files_than_there_are_descriptors_for():
         for log in logs:
             os.close(log)
         assert [row.split()[1] for row in saving.finish(code=1)] == ["complete"] * 10 + ["not"] * 60
+
+
+def test_whatever_it_is_started_with_it_can_finish_all_that_it_holds():
+    for _ in range(40):
+        deleted("log", b"text", os.O_RDONLY)
+    spare = [os.open("/dev/null", os.O_RDONLY) for _ in range(100)]
+    limit = lambda: resource.setrlimit(resource.RLIMIT_NOFILE, (150, 150))
+    for count in range(0, 101, 5):
+        with Saving(ME, count, pass_fds=spare[:count], preexec_fn=limit) as saving:
+            wait_until(lambda: saving.process.poll() is not None or b"trying again" in read(saving.log), "it ends")
+            assert b"trying again" not in read(saving.log), f"it ran out, with {count} inherited"
+            copies = [row.split()[2] for row in saving.finish(code=1) if row.split()[1] == "complete"]
+        assert len(copies) >= (150 - 32 - count) // 3
+        assert sorted(copies) == sorted(f"{count}/{name}" for name in os.listdir(str(count)))
 
 
 def test_descriptors_that_it_is_started_with_leave_fewer():
