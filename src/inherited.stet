@@ -7,11 +7,16 @@ import ./linux { Linux }
 import ./processes { Opening }
 import ./session { Session }
 
-pub type Inherited { writable: List<Opening> }
+// `count` includes those that the runtime has opened.
+pub type Inherited { pub readonly count: Size, writable: List<Opening> }
 
 // This has to come before the tool opens any file of its own.
 pub fn Inherited.find() -> Inherited {
-  Inherited { writable: processes.own().glance().deleted.filter(opening => opening.can_write) }
+  own = processes.own()
+  Inherited {
+    count: own.descriptor_numbers().size,
+    writable: own.glance().deleted.filter(opening => opening.can_write),
+  }
 }
 
 // Gives up those that can write a deleted file, even one that we don't hold, since another rescue

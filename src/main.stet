@@ -152,7 +152,7 @@ fn save(pid: Pid, folder: Path, chosen: [Int]) -> u8 {
   }
 
   (process, descriptors) = inspect(pid)
-  var session = Session.hold(process, descriptors, chosen, folder)
+  var session = Session.hold(process, descriptors, chosen, folder, inherited.count)
   inherited.give_up(session)
   if session.is_holding_any() { check_folder(folder) }
 

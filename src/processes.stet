@@ -48,6 +48,7 @@ fn numbers_in(folder: Path) -> List<Int> {
   io.list_names(folder).filter_map(name => name.parse_digits(10)).sorted()
 }
 
+pub fn Process.descriptor_numbers(self) -> List<Int> { numbers_in("/proc/{@entry}/fd") }
 pub fn Process.descriptor_path(self, number: Int) -> Text { "/proc/{@entry}/fd/{number}" }
 
 // /proc can only be read a descriptor at a time, so a file that's on the move can be missed. A
@@ -104,7 +105,7 @@ pub fn Process.low_openings(self) -> List<Opening> {
 // that vanishes isn't an error.
 pub fn Process.glance(self) -> Descriptors {
   var found = Descriptors {}
-  for number in numbers_in("/proc/{@entry}/fd") {
+  for number in @descriptor_numbers() {
     opening = @deleted_opening(number) catch error {
       if not error.is_gone() { found.unreadable.push(Unreadable { number, error }) }
       continue

@@ -65,6 +65,7 @@ pub fn Session.hold(
   descriptors: Descriptors,
   chosen: [Int],
   folder: Path,
+  descriptors_in_use: Size = 0,
 ) -> Session {
   // Each chosen file gets exactly one job or one reported miss, and no other file gets either.
   claim every file: DeletedFile {
@@ -93,7 +94,7 @@ pub fn Session.hold(
   claim result.has_only_misses()
 
   var session = Session {}
-  room = max_jobs()
+  room = max_jobs(descriptors_in_use)
   files = deleted.group(descriptors.deleted)
   for at, file in files {
     invariant every other: DeletedFile {
@@ -162,9 +163,10 @@ fn lone_descriptors(descriptors: Descriptors, chosen: [Int]) -> List<Outcome> {
 
 // A job needs three descriptors, and some have to be left for /proc and for renames. If the holds
 // took them all, no job could ever finish.
-fn max_jobs() -> Int? {
+fn max_jobs(in_use: Size) -> Int? {
   :ok(limit, _) = unix.Process.resource_limit(:files) else return none
-  (max(limit, 32) - 32) / 3
+  reserved = max(32, in_use + 16)
+  (max(limit, reserved) - reserved) / 3
 }
 
 fn Session.miss(edit self, file: DeletedFile, reason: Str) {
