@@ -230,3 +230,24 @@ test "whatever fails, a file that's still being written stays held, and isn't ca
   expect Linux.is_held(11) and session.outcomes.is_empty()
   expect not Fs.files.has("out/take-2.wav")
 }
+
+// Runs for a minute, and then lets `trouble` happen just before Ctrl-C.
+fn Session.stop_after<E>(edit self, trouble: fn() fails E) -> List<Outcome> {
+  tasks.race(
+    () => @run(),
+    () => {
+      _ = tasks.sleep(1m + 100ms)
+      trouble()
+    },
+  ).0
+}
+
+test "a stop doesn't report a copy that has been removed, and can't be made again" {
+  var session = two_recordings([4])
+  outcomes = session.stop_after(() => {
+    io.remove_tree("out")
+    io.save("out", "a file")
+  })
+
+  expect rows(outcomes) == ["4 not rescued - /take.wav"]
+}
