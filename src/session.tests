@@ -251,3 +251,27 @@ test "a stop doesn't report a copy that has been removed, and can't be made agai
 
   expect rows(outcomes) == ["4 not rescued - /take.wav"]
 }
+
+type Mishap = nothing | removed | replaced | folder_moved
+
+test "whatever has become of the copy, a stop calls it unfinished just if it's there" {
+  var session = two_recordings([4])
+  partial = "out/take-2.wav.partial"
+  outcomes = session.stop_after(() => {
+    match each(Mishap.all) {
+      :nothing => {}
+      :removed => io.remove("out/take-2.wav.partial")
+      :replaced => io.save("out/take-2.wav.partial", "theirs")
+      :folder_moved => io.rename("out", "elsewhere")
+    }
+
+    Linux.files[11].contents.extend("more")
+    Fs.failing_changes = [each(0..6)]
+  })
+
+  if outcomes[0].verdict is :unfinished(path) {
+    expect Fs.files.get(path.display()) is some(kept) and Linux.files[11].contents.starts_with(kept)
+  } else {
+    expect not Fs.files.has(partial) or Fs.files[partial] == "theirs".bytes
+  }
+}
