@@ -45,7 +45,12 @@ pub fn Rescue.new(
 // Where root can read the original while we hold it. The runtime hides /proc/self from other users.
 pub fn Rescue.held_path(self) -> Text { "/proc/{unix.Process.pid()}/fd/{@original.number}" }
 
-pub fn Rescue.draft_path(self) -> Path? { @draft?.path() }
+// Returns none if there's no draft at its path any more. If we can't look, it may well be there.
+pub fn Rescue.draft_path(self) -> Path? {
+  draft = try @draft
+  is_there = draft.is_in_place() catch e { e.reason is not :not_folder }
+  if is_there { draft.path() } else { none }
+}
 
 // Follows the file while it has a writer, and tries to finish once it has none. After a failure,
 // it's safe to take another turn.

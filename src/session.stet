@@ -313,10 +313,10 @@ fn news_of(progress: Progress) -> Text {
 
 fn Job.stop(edit self) -> report.Verdict {
   tasks.uncanceled(forever, () => @rescue.salvage()) catch e { @tell("the last pass failed: {e}") }
-  if @rescue.draft_path() is some(path) {
+  if tasks.uncanceled(forever, () => @rescue.draft_path()) is some(path) {
     :unfinished(path)
   } else {
-    :not_rescued("no copy was made")
+    :not_rescued("there's no copy")
   }
 }
 
