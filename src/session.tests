@@ -275,3 +275,10 @@ test "whatever has become of the copy, a stop calls it unfinished just if it's t
     expect not Fs.files.has(partial) or Fs.files[partial] == "theirs".bytes
   }
 }
+
+test "an unfinished copy survives a power cut after the stop" {
+  var session = two_recordings([4])
+  expect rows(session.run_a_while()) == ["4 unfinished out/take-2.wav.partial /take.wav"]
+  Disk.restart(0)
+  expect Fs.files.get("out/take-2.wav.partial") is some(kept) and kept == second_text.bytes
+}
