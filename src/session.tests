@@ -276,9 +276,18 @@ test "whatever has become of the copy, a stop calls it unfinished just if it's t
   }
 }
 
-test "an unfinished copy survives a power cut after the stop" {
+test "an unfinished copy survives a power cut after the stop, even if the last pass failed" {
   var session = two_recordings([4])
-  expect rows(session.run_a_while()) == ["4 unfinished out/take-2.wav.partial /take.wav"]
-  Disk.restart(0)
-  expect Fs.files.get("out/take-2.wav.partial") is some(kept) and kept == second_text.bytes
+  outcomes = session.stop_after(() => {
+    growth = "more".repeat(each(0, 5000))
+    Linux.files[11].contents.extend(growth)
+    if each(false, true) { Fs.free_bytes = 0 }
+    Linux.failing_call = Linux.calls_tried + each(0..12)
+  })
+
+  expect rows(outcomes) == ["4 unfinished out/take-2.wav.partial /take.wav"]
+  left = copy Fs.files["out/take-2.wav.partial"]
+  expect left.starts_with(second_text)
+  Disk.restart(each(0..3))
+  expect Fs.files.get("out/take-2.wav.partial") == left
 }
