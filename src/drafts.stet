@@ -146,6 +146,12 @@ pub fn Draft.sync(edit self) {
   }
 }
 
+// For a draft that's left unfinished, since no rename will make its name durable.
+pub fn Draft.sync_with_name(edit self) {
+  @sync()
+  io.sync_parent(@path())
+}
+
 // Gives the draft its finished name, or a later one if something has taken that meanwhile.
 pub fn Draft.publish(self) -> Path {
   // The path that's returned is the one that this draft was durably renamed to.

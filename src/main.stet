@@ -15,8 +15,8 @@ import ./report
 import ./rescue
 import ./session { Session, is_earned, is_finished, is_wanted }
 
-// Nothing is overwritten. Files are only changed by these calls, each of which makes a new name or
-// acts on a draft that's open already.
+// Nothing is overwritten. Files are only changed by these calls, each of which makes a new name,
+// acts on a draft that's open already, or just syncs.
 claim never uses files except [
   files.read,
   io.make_folders,
@@ -25,6 +25,7 @@ claim never uses files except [
   io.File.write_at,
   io.File.resize,
   io.File.sync,
+  io.sync_parent,
   Disk.truncate_and_reopen,
   Disk.unlink,
   Linux,

@@ -123,8 +123,13 @@ pub fn Rescue.take_turn(edit self, edit survey: Survey) -> Progress {
 pub fn Rescue.salvage(edit self) {
   @prepare_draft()
   edit draft = @draft else panic("the draft has just been prepared")
-  mirror.mend_all(@original, draft)
-  draft.sync()
+  mirror.mend_all(@original, draft) catch e {
+    // What was copied before may be all that's left of the file.
+    draft.sync_with_name()
+    fail e
+  }
+
+  draft.sync_with_name()
 }
 
 fn Rescue.prepare_draft(edit self) {
