@@ -175,4 +175,14 @@ def test_what_is_refused_at_the_start():
     assert run("save", ME, "file/out", code=2).stderr.startswith("rescue: can't save in file/out")
 
 
+def test_a_folder_that_was_deleted_along_with_the_file():
+    os.mkdir("project")
+    os.chdir("project")
+    deleted("log", b"text", os.O_RDONLY)
+    os.rmdir("../project")
+    for folder in [".", "./", "out", "out/more"]:
+        tool = subprocess.run([PROGRAM, "save", str(ME), folder], capture_output=True, text=True, timeout=30)
+        assert tool.returncode == 2 and tool.stderr.startswith("rescue: can't save in "), tool
+
+
 run_all(globals())
