@@ -4,6 +4,7 @@ import cli
 import io
 import sockets
 import system
+import unix
 import ./deleted
 import ./display
 import ./drafts
@@ -104,7 +105,15 @@ fn list(pid: Pid) -> u8 {
 fn check_folder(folder: Path) {
   {
     io.make_folders(folder)
-    if FileInfo.check_access(folder, :write) is :failed(reason) { fail io.error(folder, reason) }
+    for access in [unix.Access.write, unix.Access.execute] {
+      if FileInfo.check_access(folder, access) is :failed(reason) { fail io.error(folder, reason) }
+    }
+
+    // A working folder that has been deleted passes those checks, but has no path. Other reasons
+    // for having none, such as a private folder above it, don't keep us from saving there.
+    _ = io.real_path(folder) catch e {
+      if e.reason is :missing { fail e }
+    }
   } catch e {
     if e.reason is not :full { fail CannotStart { message: "can't save in {e.unquoted()}" } }
   }
