@@ -9,7 +9,7 @@ import ./linux { Identity, Linux, Status }
 pub type Pid = Int where 1 <= it
 
 // A process, as seen through one of its threads that's still running. `entry` is its name in /proc.
-pub type Process { pub readonly pid: Pid, entry: Text }
+pub type Process { pub readonly pid: Pid, entry: Text } where not entry.has(0)
 
 // One descriptor that /proc shows as deleted. `path` is the name that it had, or empty if unknown.
 pub data Opening { number: Int, path: List<u8>, status: Status, can_write: Bool = false }
@@ -139,6 +139,8 @@ pub fn former_path_of(file: linux.File) -> List<u8>? {
 // A path that's too long for the kernel to spell out may be a deleted file's, and is given as
 // empty.
 fn former_path_at(link: Str) -> List<u8>? {
+  require not link.has(0)
+
   target = Linux.read_link(link) else return []
   copy try former_path(target)
 }
