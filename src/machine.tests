@@ -63,6 +63,15 @@ pub fn open_deleted(pid: Int, number: Int, inode: Int, path: Str, can_write: Boo
   if not Linux.files.has(inode) { Linux.files[inode] = FakeFile { contents: [] } }
 }
 
+// Gives process 42 a shared mapping of a file that it opened for writing, and no other mapping.
+// `rights` are those that the mapping has just now, such as "r--".
+pub fn map_deleted(inode: Int, rights: Str) {
+  target = "/take.wav (deleted)"
+  line = "00003000-00004000 {rights}s 00000000 08:01 {inode}     {target}\n"
+  Fs.files["/proc/42/maps"] = copy line.bytes
+  Linux.links["/proc/42/map_files/3000-4000"] = FakeLink { target, inode, can_write: true }
+}
+
 // Starts the tool with a descriptor that can write one of those files.
 pub fn inherit(number: Int, inode: Int) {
   link = "/proc/self/fd/{number}"

@@ -1,6 +1,8 @@
 import io
 import system { FakeDisk }
-import ./machine { Contents, Edit, FakeLinux, Step, Swap, Swaps, close_deleted, open_deleted }
+import ./machine {
+  Contents, Edit, FakeLinux, Step, Swap, Swaps, close_deleted, map_deleted, open_deleted,
+}
 
 with Fs, Disk, FileInfo, FileControl = FakeDisk.new(), Linux = FakeLinux.new()
 
@@ -71,6 +73,14 @@ test "so is one that has given its file a name, as is done after O_TMPFILE" {
   Linux.tells_of_writers = false
   var rescue = start("head")
   Linux.files[10].links = 1
+  expect rescue.turn() is :written_by([42])
+}
+
+test "so is one that only has a mapping, and keeps that read-only between its writes" {
+  Linux.tells_of_writers = false
+  var rescue = start("head")
+  map_deleted(10, "r--")
+  close_deleted(42, 3)
   expect rescue.turn() is :written_by([42])
 }
 
