@@ -133,18 +133,32 @@ test "whatever the writer does meanwhile, the complete copy is what it left" (
   expect Linux.steps.is_empty() and Fs.files["out/take.wav"] == expected.contents
 }
 
+// What a writer may keep in place of its descriptor.
+table Protection | rights: Str {
+  writable       | "rw-"
+  read_only      | "r--"
+  executable     | "r-x"
+  inaccessible   | "---"
+}
+
 test "a known writer is waited for until it closes the file, whatever else it does" (
-  turns: [(Swaps, Bool); 3],
+  turns: [(Swaps, Bool, Protection?); 3],
   kernel_tells: Bool,
 ) {
   var rescue = start("head")
   Linux.tells_of_writers = kernel_tells
-  for (swaps, has_name) in turns {
+  for (swaps, has_name, mapping) in turns {
+    if mapping is some(protection) {
+      map_deleted(10, protection.rights)
+      for slot in machine.Slot.all { close_deleted(42, slot.number) }
+    }
+
     Linux.swaps = swaps
     Linux.files[10].links = if has_name { 1 } else { 0 }
     expect rescue.turn() is :written_by([42])
   }
 
+  Fs.files["/proc/42/maps"] = []
   Linux.steps = [Step { wait: 0, inode: 10, action: :close }]
   expect rescue.turn() is :complete(_)
 }
