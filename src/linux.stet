@@ -62,7 +62,8 @@ pub port Linux {
   pin(path: [u8]) -> Int fails Error
     require not path.has(0)
 
-  // Whether a link in /proc/PID/fd stands for a descriptor that can write.
+  // Whether a link in /proc/PID/fd or /proc/PID/map_files stands for a file that's open for
+  // writing.
   is_writable_link(path: [u8]) readonly -> Bool fails Error
     require not path.has(0)
 

@@ -17,8 +17,9 @@ pub data Opening { number: Int, path: List<u8>, status: Status, can_write: Bool 
 pub data Unreadable { number: Int, error: linux.Error }
 pub data Descriptors { deleted: List<Opening> = [], unreadable: List<Unreadable> = [] }
 
-// A mapping through which a process can change a deleted file, even with no descriptor for it.
-pub data Mapping { identity: Identity, path: List<u8> }
+// A shared mapping of a deleted file, through which a process may be able to change it even with no
+// descriptor. `can_write` is none if we can't tell.
+pub data Mapping { identity: Identity, path: List<u8>, can_write: Bool? }
 
 pub fn all() -> List<Pid> { numbers_in("/proc").filter_map(number => Pid.of(number)) }
 
@@ -151,15 +152,15 @@ fn former_path(target: [u8]) -> [u8]? {
   if target.starts_with("/memfd:") { none } else { target.strip_suffix(" (deleted)") }
 }
 
-pub fn Process.writable_mappings(self) -> List<Mapping> {
-  io.read("/proc/{@entry}/maps").split('\n').filter_map(line => writable_mapping(line))
+pub fn Process.shared_mappings(self) -> List<Mapping> {
+  io.read("/proc/{@entry}/maps").split('\n').filter_map(line => @shared_mapping(line))
 }
 
 // Reads a line such as "7f00-7f10 rw-s 00000000 fd:01 1234     /home/ann/take.wav (deleted)".
-fn writable_mapping(line: [u8]) -> Mapping? {
+fn Process.shared_mapping(self, line: [u8]) -> Mapping? {
   (head, some(rest)) = line.cut('/') else return none
   path = try former_path(line[line.size - rest.size - 1..])
-  [_, [_, 'w', _, 's'], _, device, inode] = head.words().list() else return none
+  [addresses, [_, write, _, 's'], _, device, inode] = head.words().list() else return none
   (major, some(minor)) = device.cut(':') else return none
   identity = Identity {
     device: device_number(
@@ -169,7 +170,16 @@ fn writable_mapping(line: [u8]) -> Mapping? {
     inode: Int.wrap(try inode.to_u64()),  // The same bits as linux.c gives.
   }
 
-  Mapping { identity, path: path.replace(`\012`, "\n") }
+  can_write = if write == 'w' { true } else { @may_unprotect(addresses) }
+  Mapping { identity, path: path.replace(`\012`, "\n"), can_write }
+}
+
+// A mapping that's read-only now can be made writable at any time, if its file was opened for
+// writing. Its link says so, and is named by its addresses with no leading zeros.
+fn Process.may_unprotect(self, addresses: [u8]) -> Bool? {
+  (start, some(end)) = addresses.cut('-') else return none
+  (from, to) = (try start.parse_digits(16), try end.parse_digits(16))
+  Linux.is_writable_link("/proc/{@entry}/map_files/{from.hex(1)}-{to.hex(1)}") catch _ { none }
 }
 
 // As the kernel packs them in st_dev.

@@ -20,8 +20,9 @@ data Reach {
 
 // Returns none if we can't tell.
 fn Reach.has(self, file: DeletedFile) -> Bool? {
-  if @open.has(file.status.identity) or @mapped.any(mapping => is_of(mapping, file)) { return true }
-  if @is_whole { false } else { none }
+  mappings = @mapped.filter(mapping => is_of(mapping, file))
+  if @open.has(file.status.identity) or mappings.any(each => each.can_write == true) { return true }
+  if @is_whole and mappings.all(each => each.can_write == false) { false } else { none }
 }
 
 // On Btrfs and overlays a mapping shows another device than stat does, so its name may stand in.
@@ -40,7 +41,7 @@ fn reach_of(pid: Pid, is_thorough: Bool) -> Reach {
     writable = descriptors.deleted.filter(opening => opening.can_write)
     Reach {
       open: Set.of(writable.map(opening => opening.status.identity)),
-      mapped: process.writable_mappings(),
+      mapped: process.shared_mappings(),
       is_whole: descriptors.unreadable.is_empty(),
       is_thorough,
     }

@@ -1,5 +1,5 @@
 import system { FakeDisk }
-import ./machine { FakeLinux, close_deleted, open_deleted }
+import ./machine { FakeLinux, close_deleted, map_deleted, open_deleted }
 
 with Fs, Disk, FileInfo, FileControl = FakeDisk.new(), Linux = FakeLinux.new()
 
@@ -43,6 +43,17 @@ test is_written_through {
   "rw-s 00000000 08:02 10     /another name (deleted)" => false
   `r--s 00000000 08:01 10     /a\012b.wav (deleted)`   => false
   `rw-p 00000000 08:01 10     /a\012b.wav (deleted)`   => false
+}
+
+test "a read-only mapping only lets a known writer off if it's known to stay read-only" {
+  Linux.tells_of_writers = false
+  (file, held) = recording()
+  map_deleted(10, "r--")
+  Linux.links["/proc/42/map_files/3000-4000"].can_write = false
+  expect writers_of(file, held, [42]) == []
+
+  _ = Linux.links.swap_remove("/proc/42/map_files/3000-4000")
+  expect writers_of(file, held, [42]) == [42] and writers_of(file, held) == []
 }
 
 test "a known writer that becomes hidden still counts, until it exits" {

@@ -119,6 +119,24 @@ def test_a_writer_that_only_has_a_mapping():
     assert read("out/table") == b"." * 8188 + b"last"
 
 
+def test_a_mapping_that_is_read_only_between_writes():
+    descriptor = deleted("table", b"." * 4096)
+    reader = os.open(f"/proc/self/fd/{descriptor}", os.O_RDONLY)
+    libc, size = ctypes.CDLL(None), ctypes.c_size_t(4096)
+    libc.mmap.restype = ctypes.c_void_p
+    address = ctypes.c_void_p(libc.mmap(None, size, mmap.PROT_READ, mmap.MAP_SHARED, descriptor, ctypes.c_int64(0)))
+    os.close(descriptor)
+
+    # A reader's mapping looks just the same in /proc/PID/maps, and isn't waited for.
+    with mmap.mmap(reader, 4096, prot=mmap.PROT_READ), Saving(ME, "out", reader) as saving:
+        saving.wait_for(f"waiting for process {ME}")
+        assert libc.mprotect(address, size, mmap.PROT_READ | mmap.PROT_WRITE) == 0
+        ctypes.memmove(address, b"last", 4)
+        libc.munmap(address, size)
+        saving.finish()
+    assert read("out/table") == b"last" + b"." * 4092
+
+
 def test_a_writer_that_is_in_no_process():
     descriptor = deleted("log", b"sent ", os.O_WRONLY | os.O_APPEND)
     sender, receiver = socket.socketpair()
