@@ -193,6 +193,16 @@ def test_what_is_refused_at_the_start():
     assert run("save", ME, "file/out", code=2).stderr.startswith("rescue: can't save in file/out")
 
 
+def test_a_folder_that_seems_writable_but_takes_no_file():
+    deleted("log", b"text", os.O_RDONLY)
+    no_room_for_a_name = "/".join(["d" * 200] * 20 + ["d" * 70])
+    for folder in ["/proc", no_room_for_a_name]:
+        with Saving(ME, folder) as saving:
+            wait_until(lambda: read(saving.log), "it says something")
+            assert read(saving.log).startswith(b"rescue: can't save in "), read(saving.log)
+            saving.finish(code=2)
+
+
 def test_a_folder_that_was_deleted_along_with_the_file():
     os.mkdir("project")
     os.chdir("project")
