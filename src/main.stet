@@ -124,6 +124,13 @@ fn save(pid: Pid, folder: Path, chosen: [Int]) -> u8 {
   claim after Session.hold returned _ { Session.run returned _ or check_folder failed _ }
   claim before Signals.exit_with_signal(_) { Session.run returned _ }
 
+  // Nothing is promised until a draft has really been made in the folder, unless the disk is full.
+  claim before Session.run(running) {
+    not running.is_holding_any()
+      or drafts.Draft.create(folder, _) returned _
+      or drafts.Draft.create(folder, _) failed io.Error { reason: :full, .. }
+  }
+
   // The session that's run has all the holds that were taken.
   claim before Session.run(running) {
     any Session.hold returned held { identical(held, running) }
