@@ -30,6 +30,12 @@ pub fn Draft.create(folder: Path, names: Names) -> Draft {
   }
 }
 
+// Makes a draft and removes it again. A folder's rights don't tell whether that will work.
+pub fn try_folder(folder: Path) {
+  draft = Draft.create(folder, Names.plain())
+  _ = Disk.unlink(draft.writer.handle)
+}
+
 fn create_named(folder: Path, names: Names) -> Draft {
   var attempt: Size = 0
   loop {

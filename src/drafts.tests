@@ -113,6 +113,13 @@ test "the largest file that Linux allows is a failure, and not a panic that drop
   expect draft.resize(Int.max_value()) fails io.Error { reason: :too_large, .. }
 }
 
+test "trying a folder leaves it as it was" {
+  Fs.files["out/rescued.partial"] = copy "theirs".bytes
+  try_folder("out")
+  expect io.list_names("out") == ["rescued.partial"] and Fs.open_count() == 0
+  expect text_of("out/rescued.partial") == "theirs"
+}
+
 test "a draft that can't be set up leaves nothing behind" {
   Linux.open.answer_next(linux.Error { number: 24 })
   expect draft_of("new") fails linux.Error { number: 24 }

@@ -4,7 +4,6 @@ import cli
 import io
 import sockets
 import system
-import unix
 import ./deleted
 import ./display
 import ./drafts
@@ -33,7 +32,7 @@ claim never uses files except [
 ]
 
 // The only file that's ever removed is a draft that has just been created.
-claim never uses Disk.unlink except [drafts.Draft.create]
+claim never uses Disk.unlink except [drafts.Draft.create, drafts.try_folder]
 
 // Only the read-only hold and a new draft are opened through the C code.
 claim never uses Linux.open except [deleted.DeletedFile.hold, drafts.Draft.create]
@@ -103,19 +102,14 @@ fn list(pid: Pid) -> u8 {
 // A mistyped folder is refused at the start, while it's still quick to run the tool again. A full
 // disk isn't, since the rescue can hold the files until there's room.
 fn check_folder(folder: Path) {
-  {
-    io.make_folders(folder)
-    for access in [unix.Access.write, unix.Access.execute] {
-      if FileInfo.check_access(folder, access) is :failed(reason) { fail io.error(folder, reason) }
+  drafts.try_folder(folder) catch e {
+    reason = match e {
+      io.Error { reason: :full, .. } => return
+      io.Error(error) => "{error.reason}"
+      linux.Error(error) => "{error}"
     }
 
-    // A working folder that has been deleted passes those checks, but has no path. Other reasons
-    // for having none, such as a private folder above it, don't keep us from saving there.
-    _ = io.real_path(folder) catch e {
-      if e.reason is :missing { fail e }
-    }
-  } catch e {
-    if e.reason is not :full { fail CannotStart { message: "can't save in {e.unquoted()}" } }
+    fail CannotStart { message: "can't save in {folder.display()}: {reason}" }
   }
 }
 

@@ -48,6 +48,14 @@ test "a disk that's too full for the folder at the start doesn't end the hold" {
   expect save(42, "out", []) == 0 and Fs.files["out/take.wav"] == "sound".bytes
 }
 
+test "nor does one that's too full for a file" {
+  recording(can_write: false)
+  io.make_folders("out")
+  Disk.open.answer_next(:failed(:full))
+  expect save(42, "out", []) == 0 and Fs.files["out/take.wav"] == "sound".bytes
+  expect not Log.lines.any(line => line.contains("trying again"))
+}
+
 test "any other trouble with the folder does, before anything is promised" {
   recording(can_write: true)
   Fs.denied = ["out"]
