@@ -40,8 +40,12 @@ claim never uses Linux.open except [deleted.DeletedFile.hold, drafts.Draft.creat
 // No descriptor is closed behind its owner's back, but for those that the tool was started with.
 claim never uses Linux.disable except [Inherited.give_up]
 
-// The C code changes a file in one way, and that's only done to a draft.
+// A file's bytes are only changed by these four methods, which take_turn may not call once it has
+// synced or compared the draft.
+claim never uses io.File.write_at except [drafts.Draft.write]
+claim never uses io.File.resize except [drafts.Draft.resize]
 claim never uses Linux.punch_hole except [drafts.Draft.clear]
+claim never uses Disk.truncate_and_reopen except [drafts.Draft.restart_if_lost]
 
 // A file is only ever created under a name that ends in .partial. That `inside` keeps the name as
 // it is, when it joins it to the folder, is only tested.
