@@ -22,6 +22,10 @@ pub fn Inherited.find() -> Inherited {
 // Gives up those that can write a deleted file, even one that we don't hold, since another rescue
 // may be waiting for that. Our output is left where it is, unless it would change an original.
 pub fn Inherited.give_up(self, session: Session) {
+  claim before Linux.disable(number) {
+    any opening in @writable { opening.number == number }
+  }
+
   for opening in @writable {
     if opening.number is not 1 | 2 or session.is_holding(opening.status.identity) {
       Linux.disable(opening.number)

@@ -122,6 +122,9 @@ fn save(pid: Pid, folder: Path, chosen: [Int]) -> u8 {
   claim after Session.hold returned _ { Session.run returned _ or check_folder failed _ }
   claim before Signals.exit_with_signal(_) { Session.run returned _ }
 
+  // The descriptors that are given up were ours before any hold was, so none of them is one.
+  claim before Inherited.find() { Session.hold never called }
+
   // Nothing is promised until a draft has really been made in the folder, unless the disk is full.
   claim before Session.run(running) {
     not running.is_holding_any()
