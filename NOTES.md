@@ -1,22 +1,10 @@
 # Notes
 
 ## Open questions about the spec
-- **Does a reader delay the end?** The summary says "until the last holder lets go", and the rest
-  says "after the writers close them". We wait for writers alone. A reader can't change the file,
-  and waiting for a `tail -f`, or for a second rescue, would never end.
-- **What happens when the rescue folder is full or failing?** Our hold may be all that keeps the
-  file alive, so we keep it, say what's wrong, and try again until it works or we're told to stop.
-  An unattended run can therefore wait for ever.
-- **Should a copy leave room for the writer?** On the original's disk the copy can use up the space
-  that the recording needs. We don't warn of that. We could, or pause below some reserve.
-- **What if the writer empties the file before it closes it?** The copy has to match, so it's
-  emptied too, and what had been rescued is lost. We could keep the longer version beside it.
-- **Should the report say when the kernel wouldn't vouch for "complete"?** Then a writer that we
-  never saw is missed. The spec only asks for the known writers, so the row looks like any other.
-- **Should a block that can't be read be skipped?** We stop there and try again, so nothing after it
-  is copied. Skipping it would save more, in a copy that could never be called complete.
-- **Which files count as deleted, and may we change a mode to read one?** One that's only mapped, or
-  has another hard link, isn't listed. One that its owner may not read is reported as missed.
+- **Which number does a kept copy get when its rescue is take-2.wav?** The first that's free, so it
+  may be take.wav.before-cut.partial. The report says whose it is. We could start at the rescue's.
+- **Is "leaving room" said again if room runs out a second time?** It's said once in a run, since
+  the free space can hover at the reserve.
 
 ## Rules that must always hold
 1. A copy that is called complete is my file, byte for byte, as it was after its writers closed it.
@@ -26,8 +14,17 @@
 4. Once the tool has hold of my file, it doesn't let go until the copy is complete or I stop it.
 5. An unfinished copy never looks like a finished one, even after a crash.
 6. A hole in my file takes no space in the copy.
+7. A copy that was kept from before a cut is never changed or removed, and never looks like a
+   finished one. A crash while it's being kept loses nothing that was already synced.
+8. While the reserve applies, the tool makes no write that would take the free space below it, going
+   by its latest look and its own writes since.
+9. A copy with a skipped block is never called complete.
 
 ## Other rules
+- Only writers delay the end. A reader doesn't.
+- A full or failing folder is tried again, with the hold kept, until it works or the tool is stopped.
+- `complete` speaks of the known writers, so its row is the same when the kernel won't vouch for it.
+- An original's mode is never changed, even to read it.
 - A deleted file is a regular file with no name left. One that still has another hard link isn't
   listed, nor is an NFS `.nfsXXXX` file (both can simply be copied), nor memory from `memfd_create`.
 - A file is listed only if the process has a descriptor for it. A mapping alone counts as a writer,
@@ -59,6 +56,11 @@
 - A name is shortened to fit 255 bytes with its suffix. One that's unknown, or that the disk
   refuses, becomes `rescued`.
 - If a .partial copy is removed or moved during a rescue, or its sync fails, it's started again.
+- A copy is kept before it follows a cut to less than half its length, if it's longer than every one
+  already kept for that file. Until that works it stays as it is, even if the original grows again.
+- While the folder shares a file system with a held file that has a writer, every copy leaves a
+  reserve free: 1 GiB, or half of what was free at the start if that's less.
+- A 4 KiB block of the original that gives an input/output error is skipped, and tried on each turn.
 - If the rename of a complete copy can't be synced, it's taken back and tried again. If the disk
   refuses that too, or fails halfway through a rename by hard link, a spare copy is left under a
   finished name that the report doesn't mention.
