@@ -11,7 +11,14 @@ with Fs, Disk, FileInfo, FileControl = FakeDisk.new(), Linux = FakeLinux.new()
 const deleted_device = 2049
 
 pub data FakeLink { target: Text, inode: Int, can_write: Bool }
-pub data FakeFile { contents: List<u8>, changes: Int = 0, links: Int = 0 }
+
+// A read fails if it touches one of the `bad_blocks`, which are numbered in steps of 4 KiB.
+pub data FakeFile {
+  contents: List<u8>,
+  changes: Int = 0,
+  links: Int = 0,
+  bad_blocks: List<Int> = [],
+}
 
 // What a writer does. A write through a mapping leaves the file's times as they were.
 pub type Edit = write(Place, u8) | write_mapped(Place, u8) | resize(Place) | close
@@ -258,6 +265,12 @@ pub FakeLinux is Linux {
     @tick()
     @may_fail("read")
     bytes = @bytes_in(descriptor, at, count)
+    if @opened[descriptor] is :deleted(inode) {
+      for block in @files[inode].bad_blocks {
+        if max(at, block * 4096) < min(at + bytes.size, (block + 1) * 4096) { fail disk_error }
+      }
+    }
+
     @bytes_read += bytes.size
     bytes
   }

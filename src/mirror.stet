@@ -7,6 +7,7 @@ import io
 import ./drafts { Draft }
 import ./linux { File, Linux, Offset }
 import ./pieces { Piece, block_size }
+import ./skips { Run, Skips }
 
 // Whether a write begins at the edge of a 4 KiB block, and puts more than zeros in each block.
 pub spec fn spares_holes(at: Int, bytes: [u8]) -> Bool {
@@ -24,23 +25,33 @@ spec fn has_data(bytes: [u8], from: Int, to: Int) -> Bool {
 }
 
 // Copies what the original has gained at its end, or cuts off what it has lost.
-pub fn catch_up(original: File, draft: Draft) {
+pub fn catch_up(original: File, draft: Draft, edit skipped: Skips) {
   size = Linux.status(original.number).size
   copied = draft.size()
-  if copied < size { _ = mend(original, draft, pieces.block_start(copied), size) }
-  set_size(draft, size)
+  if copied < size {
+    _ = mend(original, draft, edit skipped, pieces.block_start(copied), size)
+  }
+
+  set_size(draft, edit skipped, size)
 }
 
 // Goes over the whole file.
-pub fn mend_all(original: File, draft: Draft) {
+pub fn mend_all(original: File, draft: Draft, edit skipped: Skips) {
   size = Linux.status(original.number).size
-  _ = mend(original, draft, 0, size)
-  set_size(draft, size)
+  _ = mend(original, draft, edit skipped, 0, size)
+  set_size(draft, edit skipped, size)
+}
+
+// Tries the skipped blocks again.
+pub fn retry(original: File, draft: Draft, edit skipped: Skips) {
+  for run in copy skipped.runs {
+    _ = mend(original, draft, edit skipped, pieces.block_start(run.from), run.to)
+  }
 }
 
 // A cut that leaves only zeros in a block doesn't free it, and no later pass would find a
 // difference there. So that block is cleared first.
-fn set_size(draft: Draft, size: Offset) {
+fn set_size(draft: Draft, edit skipped: Skips, size: Offset) {
   start = pieces.block_start(size)
   if start < size < draft.size() {
     block = Linux.read(draft.file.number, start, block_size)
@@ -49,12 +60,14 @@ fn set_size(draft: Draft, size: Offset) {
   }
 
   draft.resize(size)
+  skipped.update(size, Int.max_value(), [])
 }
 
 // Rewrites the blocks that differ between `from` and `end`, and returns where it stopped.
 pub fn mend(
   original: File,
   draft: Draft,
+  edit skipped: Skips,
   from: Offset,
   end: Offset,
   max_pieces: Int? = none,
@@ -64,8 +77,13 @@ pub fn mend(
 
   var at = from, count = 0
   while count != max_pieces {
-    piece = pieces.next(original, draft.file, at, end) else return end
-    mend_piece(original, draft, piece)
+    piece = pieces.next(original, draft.file, at, end) else {
+      skipped.update(at, end, [])
+      return end
+    }
+
+    failed = mend_piece(original, draft, piece)
+    skipped.update(at, piece.at + piece.size, failed)
     at = piece.at + piece.size
     count += 1
   }
@@ -73,13 +91,19 @@ pub fn mend(
   at
 }
 
-fn mend_piece(original: File, draft: Draft, piece: Piece) {
+// Returns the blocks that it had to skip.
+fn mend_piece(original: File, draft: Draft, piece: Piece) -> List<Run> {
   proved require piece.at % block_size == 0 and piece.at + piece.size <= Int.max_value()
   claim before io.File.write_at(_, at, bytes) {
     spares_holes(at, bytes) or last Linux.punch_hole returned false
   }
 
-  wanted = Linux.read(original.number, piece.at, piece.size)
+  var failed = List<Run>()
+  wanted = Linux.read(original.number, piece.at, piece.size) catch e {
+    if not e.is_io_error() { fail e }
+    read_by_blocks(original, draft, piece, edit failed)
+  }
+
   var found = Linux.read(draft.file.number, piece.at, wanted.size)
 
   // The draft will be lengthened with a hole.
@@ -93,6 +117,31 @@ fn mend_piece(original: File, draft: Draft, piece: Piece) {
       :hole => draft.clear(piece.at + patch.from, patch.to - patch.from)
     }
   }
+
+  failed
+}
+
+// A block that can't be read is given as the draft has it, so that it's left as it is.
+fn read_by_blocks(original: File, draft: Draft, piece: Piece, edit failed: List<Run>) -> List<u8> {
+  proved require piece.at + piece.size <= Int.max_value()
+  claim if succeeds { result.size <= piece.size }
+
+  var bytes = List<u8>()
+  while bytes.size < piece.size {
+    (at, count) = (piece.at + bytes.size, min(block_size, piece.size - bytes.size))
+    block = Linux.read(original.number, at, count) catch e {
+      if not e.is_io_error() { fail e }
+      failed.push(Run { from: at, to: at + count })
+      var copied = Linux.read(draft.file.number, at, count)
+      copied.grow_to(count, 0)
+      copied
+    }
+
+    bytes.extend(block)
+    if block.size < count { break }
+  }
+
+  bytes
 }
 
 type Kind = data | hole

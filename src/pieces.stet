@@ -30,7 +30,13 @@ pub fn next(first: File, second: File, from: Offset, end: Offset) -> Piece? {
   }
 
   if not tasks.yield_now() { fail Interrupted {} }
-  var found = min(Linux.next_data(first.number, from) else end, end)
+
+  // If a damaged disk can't say where the data is, it may be right here.
+  in_first = Linux.next_data(first.number, from) catch e {
+    if e.is_io_error() { from } else { fail e }
+  }
+
+  var found = min(in_first else end, end)
   if found > from {
     found = min(Linux.next_data(second.number, from) else end, found)
   }

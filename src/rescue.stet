@@ -10,6 +10,7 @@ import ./linux { File, Linux }
 import ./mirror
 import ./names { Names }
 import ./processes { Pid }
+import ./skips { Skips }
 import ./sweep { Sweep }
 import ./writers { Survey }
 
@@ -23,10 +24,12 @@ pub type Rescue {
   known_writers: List<Pid>,
   has_searched: Bool = false,  // whether the whole machine has been searched for writers yet
   sweep: Sweep,
+  pub readonly skipped: Skips,
 }
 
 pub type Progress =
   | written_by(List<Pid>)  // The list is empty if the writer is one that we can't see.
+  | damaged                // There's no writer, but some blocks can't be read.
   | still_changing
   | complete(Path)
 
@@ -39,7 +42,7 @@ pub fn Rescue.new(
   source: Pid,
 ) -> Rescue {
   known_writers: List<Pid> = if file.can_write { [source] } else { [] }
-  Rescue { file, original, folder, known_writers, sweep: Sweep.new() }
+  Rescue { file, original, folder, known_writers, sweep: Sweep.new(), skipped: Skips.new() }
 }
 
 // Where root can read the original while we hold it. The runtime hides /proc/self from other users.
@@ -108,11 +111,15 @@ pub fn Rescue.take_turn(edit self, edit survey: Survey) -> Progress {
   edit draft = @draft else panic("the draft has just been prepared")
 
   if not @known_writers.is_empty() or writers.has_writer_now(@file, @original) {
-    follow(@original, draft, edit @sweep)
+    follow(@original, draft, edit @skipped, edit @sweep)
     return :written_by(@known_writers)
   }
 
-  mirror.mend_all(@original, draft)
+  // A block may never come back, so the whole file isn't read again on each turn until it does.
+  if not @skipped.is_empty() { follow(@original, draft, edit @skipped, edit @sweep) }
+  if @skipped.is_empty() { mirror.mend_all(@original, draft, edit @skipped) }
+  if not @skipped.is_empty() { return :damaged }
+
   draft.sync()
   if not compare.are_identical(@original, draft.file) { return :still_changing }
   if writers.has_writer_now(@file, @original) { return :still_changing }
@@ -123,7 +130,7 @@ pub fn Rescue.take_turn(edit self, edit survey: Survey) -> Progress {
 pub fn Rescue.salvage(edit self) {
   @prepare_draft()
   edit draft = @draft else panic("the draft has just been prepared")
-  mirror.mend_all(@original, draft) catch e {
+  mirror.mend_all(@original, draft, edit @skipped) catch e {
     // What was copied before may be all that's left of the file.
     draft.sync_with_name()
     fail e
@@ -140,9 +147,11 @@ fn Rescue.prepare_draft(edit self) {
   }
 }
 
-fn follow(original: File, draft: Draft, edit sweep: Sweep) {
-  mirror.catch_up(original, draft)
+fn follow(original: File, draft: Draft, edit skipped: Skips, edit sweep: Sweep) {
+  mirror.catch_up(original, draft, edit skipped)
+  mirror.retry(original, draft, edit skipped)
   stretch = sweep.plan(Linux.status(original.number))
   size = draft.size()
-  sweep.move_to(mirror.mend(original, draft, min(sweep.at, size), size, stretch), size)
+  reached = mirror.mend(original, draft, edit skipped, min(sweep.at, size), size, stretch)
+  sweep.move_to(reached, size)
 }

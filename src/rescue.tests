@@ -43,6 +43,18 @@ test "a change deep in a long file is found while it's still open" {
   expect Fs.files[partial][2_400_000] == 2
 }
 
+test "a skipped block is tried on every turn, without reading the whole file again" {
+  var rescue = start(List.filled(2_500_000, u8(1)))
+  Linux.files[10].bad_blocks = [600]
+  close_deleted(42, 3)
+  expect rescue.turn() is :damaged
+
+  Linux.bytes_read = 0
+  expect rescue.turn() is :damaged and Linux.bytes_read < 2_500_000
+  Linux.files[10].bad_blocks = []
+  expect rescue.turn() is :complete(_)
+}
+
 test "every writer is known after the first turn, and counts if it's hidden later" {
   Linux.tells_of_writers = false
   var rescue = start("head")

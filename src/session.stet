@@ -11,12 +11,13 @@ import ./linux { Identity }
 import ./processes { Descriptors, Process }
 import ./report { Outcome, Subject }
 import ./rescue { Progress, Rescue }
+import ./skips { Damage }
 import ./writers { Survey }
 
 const pause = 500ms
 
-// `last_news` is kept so that the same thing isn't said on every turn.
-type Job { rescue: Rescue, last_news: Text = "" }
+// `last_news` and `last_damage` are kept so that the same thing isn't said on every turn.
+type Job { rescue: Rescue, last_news: Text = "", last_damage: Damage? = none }
 
 pub type Session { jobs: List<Job> = [], outcomes: List<Outcome> = [] }
 
@@ -292,12 +293,14 @@ fn Job.take_turn(edit self, edit survey: Survey) -> Path? {
   if tasks.is_canceled() { return none }
   progress = @rescue.take_turn(edit survey) catch e {
     if not tasks.is_canceled() {
+      @tell_of_damage()
       @tell("{e}. Still holding it, and trying again. Root can read it as {@rescue.held_path()}")
     }
 
     return none
   }
 
+  @tell_of_damage()
   @tell(news_of(progress))
   if progress is :complete(path) { path } else { none }
 }
@@ -306,6 +309,7 @@ fn news_of(progress: Progress) -> Text {
   match progress {
     :written_by([]) => "copied so far, and waiting for a writer that can't be seen from here"
     :written_by(pids) => "copied so far, and waiting for process {display.numbers(pids.map(pid => Int(pid)))} to close it"
+    :damaged => "copied but for the skipped blocks, and waiting until those can be read"
     :still_changing => "the final comparison didn't settle it, so it will be done again"
     :complete(path) => "complete, in {path.display()}"
   }
@@ -313,6 +317,7 @@ fn news_of(progress: Progress) -> Text {
 
 fn Job.stop(edit self) -> report.Verdict {
   tasks.uncanceled(forever, () => @rescue.salvage()) catch e { @tell("the last pass failed: {e}") }
+  @tell_of_damage()
   if tasks.uncanceled(forever, () => @rescue.draft_path()) is some(path) {
     :unfinished(path)
   } else {
@@ -323,6 +328,16 @@ fn Job.stop(edit self) -> report.Verdict {
 fn Job.tell(edit self, news: Str) {
   if news != @last_news { say(@rescue.file.numbers, news) }
   @last_news = news
+}
+
+fn Job.tell_of_damage(edit self) {
+  damage = @rescue.skipped.damage()
+  if damage == @last_damage { return }
+  @last_damage = damage
+  say(@rescue.file.numbers, match damage {
+    some(found) => "{found.bytes} bytes can't be read, from offset {found.first}"
+    none => "no block is skipped any more"
+  })
 }
 
 fn say(numbers: [Int], news: Str) {

@@ -1,0 +1,55 @@
+// Helpers for tests that run a whole session, and read what it says and leaves.
+
+import io
+import system { FakeDisk, FakeLog }
+import tasks
+import unix { FakeProcess }
+import ./linux { Linux }
+import ./machine { FakeLinux, open_deleted }
+import ./processes
+import ./report
+import ./session { Session }
+
+with Fs, Disk, FileInfo, FileControl = FakeDisk.new(), Linux = FakeLinux.new(), Log = FakeLog.new()
+
+with unix.Process = FakeProcess.new()
+
+// Bytes that aren't zeros, and differ from block to block and from seed to seed.
+pub fn sound(size: Size, seed: Size = 0) -> List<u8> {
+  List.filled_by(size, at => u8(1 + (at + seed) % 251))
+}
+
+// Process 42 has take.wav open for writing at descriptor 3, and this is what's in it now.
+pub fn record(contents: [u8]) {
+  if not Linux.files.has(10) {
+    io.make_folders("out")
+    open_deleted(42, 3, 10, "/take.wav")
+  }
+
+  Linux.files[10].contents = contents
+  Linux.files[10].changes += 1
+}
+
+// Lets the tool take a few turns, and returns between two of them.
+pub fn wait() { _ = tasks.sleep(2s + 1ms) }
+
+// `lines` are those of the report below its heading, with single spaces.
+pub data Ending { lines: List<Text>, code: u8 }
+
+// Rescues process 42's files while `writer` runs, and stops at once if it's not done by then.
+pub fn rescue_during<E>(writer: fn() fails E) -> Ending {
+  process = processes.find(42) else panic("it's running")
+  var session = Session.hold(process, process.glance(), [], "out")
+  (outcomes, _) = tasks.race(
+    () => session.run(),
+    () => {
+      wait()
+      writer()
+    },
+  )
+
+  lines = report.text(outcomes).lines()[1..].map(line => line.words().list().join(" "))
+  Ending { lines, code: report.exit_code(outcomes) }
+}
+
+pub fn said(words: Str) -> List<Text> { Log.lines.filter(line => line.contains(words)) }
