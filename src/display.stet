@@ -13,7 +13,7 @@ pub fn path(bytes: [u8]) -> Text {
   if bytes.is_empty() { "(unknown name)" } else { system.decode_file_name(bytes) }
 }
 
-fn size(bytes: Int) -> Text { printf.format_size(bytes, :binary) }
+pub fn size(bytes: Int) -> Text { printf.format_size(bytes, :binary) }
 
 pub fn listing(files: [DeletedFile]) -> Text {
   var rows: List<List<Text>> = [["FD", "SIZE", "ON DISK", "WAS"]]

@@ -119,16 +119,24 @@ pub fn Draft.restart_if_lost(edit self) {
 // A sparse file in memory can be twice as large as std can write.
 const max_size = 1 << 62
 
-pub fn Draft.write(self, at: Offset, bytes: [u8]) {
+// A write would have taken the free space below the reserve.
+pub data NoRoom {}
+
+// The free space is looked at for each write, since the original's writer is using it up too.
+pub fn Draft.write(self, at: Offset, bytes: [u8], reserve: Offset? = none) {
   if at > max_size - bytes.size { fail @writer.error(:too_large) }
+  if reserve is some(least) and Disk.free_space(@writer.handle) is :ok(free) {
+    if free - bytes.size.round_up(block_size) < least { fail NoRoom {} }
+  }
+
   @writer.write_at(at, bytes)
 }
 
 // Makes a range read as zeros, and frees its space if the disk can. Only whole blocks can be freed,
 // so a range that ends inside one has to be the end of the file, and may take the rest of it too.
-pub fn Draft.clear(self, at: Offset, count: Size) {
+pub fn Draft.clear(self, at: Offset, count: Size, reserve: Offset?) {
   if not Linux.punch_hole(@file.number, at, count.round_up(block_size)) {
-    @write(at, List.filled(count, u8(0)))
+    @write(at, List.filled(count, u8(0)), reserve)
   }
 }
 

@@ -125,3 +125,11 @@ test "a draft that can't be set up leaves nothing behind" {
   expect draft_of("new") fails linux.Error { number: 24 }
   expect io.list_names("out").is_empty() and Fs.open_count() == 0
 }
+
+test "zeros that have to be written leave the reserve too, and a hole needs no room" {
+  draft = draft_of("new")
+  Fs.free_bytes = 5000
+  expect draft.clear(0, 3, 5000) succeeds
+  Linux.can_punch_holes = false
+  expect draft.clear(0, 3, 5000) fails NoRoom {}
+}

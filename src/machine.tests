@@ -17,6 +17,7 @@ pub data FakeFile {
   contents: List<u8>,
   changes: Int = 0,
   links: Int = 0,
+  device: Int = deleted_device,
   bad_blocks: List<Int> = [],
 }
 
@@ -122,7 +123,8 @@ fn FakeLinux.status_of(self, inode: Int) -> Status {
   size = @files[inode].contents.size
   changed = linux.Instant { nanos: @files[inode].changes }
   links = @files[inode].links
-  Status { identity: identity(inode), is_regular: true, links, size, stored: size, changed }
+  identity = Identity { device: @files[inode].device, inode }
+  Status { identity, is_regular: true, links, size, stored: size, changed }
 }
 
 pub fn FakeFile.apply(edit self, action: Edit) {
@@ -229,7 +231,7 @@ pub FakeLinux is Linux {
     if path.starts_with("/proc/") {
       if access is not :read_only { panic("the original was opened for writing") }
       link = @link(path)
-      if identity(link.inode) != expected { fail linux.gone }
+      if @status_of(link.inode).identity != expected { fail linux.gone }
       return @open_link(link)
     }
 

@@ -25,38 +25,38 @@ spec fn has_data(bytes: [u8], from: Int, to: Int) -> Bool {
 }
 
 // Copies what the original has gained at its end, or cuts off what it has lost.
-pub fn catch_up(original: File, draft: Draft, edit skipped: Skips) {
+pub fn catch_up(original: File, draft: Draft, edit skipped: Skips, reserve: Offset?) {
   size = Linux.status(original.number).size
   copied = draft.size()
   if copied < size {
-    _ = mend(original, draft, edit skipped, pieces.block_start(copied), size)
+    _ = mend(original, draft, edit skipped, reserve, pieces.block_start(copied), size)
   }
 
-  set_size(draft, edit skipped, size)
+  set_size(draft, edit skipped, reserve, size)
 }
 
 // Goes over the whole file.
-pub fn mend_all(original: File, draft: Draft, edit skipped: Skips) {
+pub fn mend_all(original: File, draft: Draft, edit skipped: Skips, reserve: Offset?) {
   size = Linux.status(original.number).size
-  _ = mend(original, draft, edit skipped, 0, size)
-  set_size(draft, edit skipped, size)
+  _ = mend(original, draft, edit skipped, reserve, 0, size)
+  set_size(draft, edit skipped, reserve, size)
 }
 
 // Tries the skipped blocks again.
-pub fn retry(original: File, draft: Draft, edit skipped: Skips) {
+pub fn retry(original: File, draft: Draft, edit skipped: Skips, reserve: Offset?) {
   for run in copy skipped.runs {
-    _ = mend(original, draft, edit skipped, pieces.block_start(run.from), run.to)
+    _ = mend(original, draft, edit skipped, reserve, pieces.block_start(run.from), run.to)
   }
 }
 
 // A cut that leaves only zeros in a block doesn't free it, and no later pass would find a
 // difference there. So that block is cleared first.
-fn set_size(draft: Draft, edit skipped: Skips, size: Offset) {
+fn set_size(draft: Draft, edit skipped: Skips, reserve: Offset?, size: Offset) {
   start = pieces.block_start(size)
   if start < size < draft.size() {
     block = Linux.read(draft.file.number, start, block_size)
     kept = block.first_items(size - start)
-    if is_zeros(kept) and not is_zeros(block) { draft.clear(start, kept.size) }
+    if is_zeros(kept) and not is_zeros(block) { draft.clear(start, kept.size, reserve) }
   }
 
   draft.resize(size)
@@ -68,6 +68,7 @@ pub fn mend(
   original: File,
   draft: Draft,
   edit skipped: Skips,
+  reserve: Offset?,
   from: Offset,
   end: Offset,
   max_pieces: Int? = none,
@@ -82,7 +83,7 @@ pub fn mend(
       return end
     }
 
-    failed = mend_piece(original, draft, piece)
+    failed = mend_piece(original, draft, piece, reserve)
     skipped.update(at, piece.at + piece.size, failed)
     at = piece.at + piece.size
     count += 1
@@ -92,7 +93,7 @@ pub fn mend(
 }
 
 // Returns the blocks that it had to skip.
-fn mend_piece(original: File, draft: Draft, piece: Piece) -> List<Run> {
+fn mend_piece(original: File, draft: Draft, piece: Piece, reserve: Offset?) -> List<Run> {
   proved require piece.at % block_size == 0 and piece.at + piece.size <= Int.max_value()
   claim before io.File.write_at(_, at, bytes) {
     spares_holes(at, bytes) or last Linux.punch_hole returned false
@@ -112,9 +113,9 @@ fn mend_piece(original: File, draft: Draft, piece: Piece) -> List<Run> {
     match patch.kind {
       :data => {
         proof patch_spares_holes(patch, wanted, piece.at)
-        draft.write(piece.at + patch.from, wanted[patch.from..patch.to])
+        draft.write(piece.at + patch.from, wanted[patch.from..patch.to], reserve)
       }
-      :hole => draft.clear(piece.at + patch.from, patch.to - patch.from)
+      :hole => draft.clear(piece.at + patch.from, patch.to - patch.from, reserve)
     }
   }
 

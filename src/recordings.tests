@@ -30,6 +30,12 @@ pub fn record(contents: [u8]) {
   Linux.files[10].changes += 1
 }
 
+// Puts a deleted file on the folder's disk.
+pub fn share_disk(inode: Int) {
+  folder = io.stat("out") else panic("`record` has made it")
+  Linux.files[inode].device = folder.device
+}
+
 // Lets the tool take a few turns, and returns between two of them.
 pub fn wait() { _ = tasks.sleep(2s + 1ms) }
 

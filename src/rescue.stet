@@ -6,7 +6,7 @@ import unix
 import ./compare
 import ./deleted { DeletedFile }
 import ./drafts { Draft }
-import ./linux { File, Linux }
+import ./linux { File, Linux, Offset }
 import ./mirror
 import ./names { Names }
 import ./processes { Pid }
@@ -55,9 +55,15 @@ pub fn Rescue.draft_path(self) -> Path? {
   if is_there { draft.path() } else { none }
 }
 
+// If we can't look, there may well be one.
+pub fn Rescue.has_writer(self, edit survey: Survey) -> Bool {
+  found = survey.writers_of(@file, @original, @known_writers) catch _ { return true }
+  not found.is_empty() or Linux.has_writer(@original.number) == true
+}
+
 // Follows the file while it has a writer, and tries to finish once it has none. After a failure,
 // it's safe to take another turn.
-pub fn Rescue.take_turn(edit self, edit survey: Survey) -> Progress {
+pub fn Rescue.take_turn(edit self, edit survey: Survey, reserve: Offset?) -> Progress {
   // The final comparison only begins once no writer can be found.
   claim before compare.are_identical(_, _) {
     last Survey.writers_of returned found
@@ -89,8 +95,14 @@ pub fn Rescue.take_turn(edit self, edit survey: Survey) -> Progress {
   }
 
   // The draft isn't changed after that sync or that comparison.
-  claim before Draft.write(_, _, _) { not Draft.sync called and not compare.are_identical called }
-  claim before Draft.clear(_, _, _) { not Draft.sync called and not compare.are_identical called }
+  claim before Draft.write(_, _, _, _) {
+    not Draft.sync called and not compare.are_identical called
+  }
+
+  claim before Draft.clear(_, _, _, _) {
+    not Draft.sync called and not compare.are_identical called
+  }
+
   claim before Draft.resize(_, _) { not Draft.sync called and not compare.are_identical called }
   claim before Draft.restart_if_lost(_) {
     not Draft.sync called and not compare.are_identical called
@@ -111,13 +123,16 @@ pub fn Rescue.take_turn(edit self, edit survey: Survey) -> Progress {
   edit draft = @draft else panic("the draft has just been prepared")
 
   if not @known_writers.is_empty() or writers.has_writer_now(@file, @original) {
-    follow(@original, draft, edit @skipped, edit @sweep)
+    follow(@original, draft, edit @skipped, reserve, edit @sweep)
     return :written_by(@known_writers)
   }
 
   // A block may never come back, so the whole file isn't read again on each turn until it does.
-  if not @skipped.is_empty() { follow(@original, draft, edit @skipped, edit @sweep) }
-  if @skipped.is_empty() { mirror.mend_all(@original, draft, edit @skipped) }
+  if not @skipped.is_empty() {
+    follow(@original, draft, edit @skipped, reserve, edit @sweep)
+  }
+
+  if @skipped.is_empty() { mirror.mend_all(@original, draft, edit @skipped, reserve) }
   if not @skipped.is_empty() { return :damaged }
 
   draft.sync()
@@ -130,7 +145,7 @@ pub fn Rescue.take_turn(edit self, edit survey: Survey) -> Progress {
 pub fn Rescue.salvage(edit self) {
   @prepare_draft()
   edit draft = @draft else panic("the draft has just been prepared")
-  mirror.mend_all(@original, draft, edit @skipped) catch e {
+  mirror.mend_all(@original, draft, edit @skipped, none) catch e {
     // What was copied before may be all that's left of the file.
     draft.sync_with_name()
     fail e
@@ -147,11 +162,11 @@ fn Rescue.prepare_draft(edit self) {
   }
 }
 
-fn follow(original: File, draft: Draft, edit skipped: Skips, edit sweep: Sweep) {
-  mirror.catch_up(original, draft, edit skipped)
-  mirror.retry(original, draft, edit skipped)
+fn follow(original: File, draft: Draft, edit skipped: Skips, reserve: Offset?, edit sweep: Sweep) {
+  mirror.catch_up(original, draft, edit skipped, reserve)
+  mirror.retry(original, draft, edit skipped, reserve)
   stretch = sweep.plan(Linux.status(original.number))
   size = draft.size()
-  reached = mirror.mend(original, draft, edit skipped, min(sweep.at, size), size, stretch)
+  reached = mirror.mend(original, draft, edit skipped, reserve, min(sweep.at, size), size, stretch)
   sweep.move_to(reached, size)
 }

@@ -19,7 +19,7 @@ fn start(contents: [u8]) -> Rescue {
 
 fn Rescue.turn(edit self) -> Progress {
   var survey = Survey.new()
-  @take_turn(edit survey)
+  @take_turn(edit survey, none)
 }
 
 test "a recording is followed, and is complete once it's closed" {

@@ -7,10 +7,12 @@ import tasks
 import unix
 import ./deleted { DeletedFile }
 import ./display
-import ./linux { Identity }
+import ./drafts { NoRoom }
+import ./linux { Identity, Offset }
 import ./processes { Descriptors, Process }
 import ./report { Outcome, Subject }
 import ./rescue { Progress, Rescue }
+import ./room { Room }
 import ./skips { Damage }
 import ./writers { Survey }
 
@@ -19,7 +21,7 @@ const pause = 500ms
 // `last_news` and `last_damage` are kept so that the same thing isn't said on every turn.
 type Job { rescue: Rescue, last_news: Text = "", last_damage: Damage? = none }
 
-pub type Session { jobs: List<Job> = [], outcomes: List<Outcome> = [] }
+pub type Session { jobs: List<Job> = [], outcomes: List<Outcome> = [], room: Room }
 
 // How many jobs and outcomes are about this subject.
 spec fn Session.entries_for(self, subject: Subject) -> Int {
@@ -94,8 +96,8 @@ pub fn Session.hold(
 
   claim result.has_only_misses()
 
-  var session = Session {}
-  room = max_jobs(descriptors_in_use)
+  var session = Session { room: Room.new(folder) }
+  capacity = max_jobs(descriptors_in_use)
   files = deleted.group(descriptors.deleted)
   for at, file in files {
     invariant every other: DeletedFile {
@@ -104,7 +106,7 @@ pub fn Session.hold(
     }
 
     if not chosen.is_empty() and not file.numbers.any(number => chosen.has(number)) { continue }
-    if room is some(most) and session.jobs.size >= most {
+    if capacity is some(most) and session.jobs.size >= most {
       session.miss(file, "too many files at once. Choose it in another run")
       continue
     }
@@ -242,6 +244,7 @@ fn Session.take_turns(edit self) {
   }
 
   var survey = Survey.new()
+  reserve = reserve_for(@jobs, edit @room, edit survey)
   jobs = replace(edit @jobs, [])
   for at, each in take jobs {
     invariant every earlier in (old @jobs)[..at] {
@@ -255,12 +258,26 @@ fn Session.take_turns(edit self) {
     }
 
     var job = each
-    if job.take_turn(edit survey) is some(path) {
+    if job.take_turn(edit survey, edit @room, reserve) is some(path) {
       @outcomes.push(job.outcome(:complete(path)))
     } else {
       @jobs.push(job)
     }
   }
+}
+
+// One file's writer needs room from every copy, so this is settled before any job takes its turn.
+fn reserve_for(jobs: [Job], edit room: Room, edit survey: Survey) -> Offset? {
+  room.look()
+  for job in jobs {
+    if job.rescue.file.status.identity.device == room.device
+        and job.rescue.has_writer(edit survey) {
+      room.say_same_disk()
+      return room.reserve()
+    }
+  }
+
+  none
 }
 
 // Gives each job an outcome. The files are still held, until the session is dropped.
@@ -289,11 +306,14 @@ fn Session.stop(edit self) {
 
 // Returns the copy's path once it's complete. No failure ends a job, since our hold may be all
 // that's keeping the file alive, and the user may yet free some space.
-fn Job.take_turn(edit self, edit survey: Survey) -> Path? {
+fn Job.take_turn(edit self, edit survey: Survey, edit room: Room, reserve: Offset?) -> Path? {
   if tasks.is_canceled() { return none }
-  progress = @rescue.take_turn(edit survey) catch e {
-    if not tasks.is_canceled() {
-      @tell_of_damage()
+  progress = @rescue.take_turn(edit survey, reserve) catch e {
+    if tasks.is_canceled() { return none }
+    @tell_of_damage()
+    if e is NoRoom(_) {
+      room.say_leaving_room()
+    } else {
       @tell("{e}. Still holding it, and trying again. Root can read it as {@rescue.held_path()}")
     }
 

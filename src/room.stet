@@ -1,0 +1,58 @@
+// Decides how much space the copies have to leave for a writer on the rescue folder's disk.
+
+must only panic explicitly
+
+import io
+import system
+import unix { FileInfo }
+import ./display
+import ./linux { Offset }
+
+const max_reserve = 1 << 30
+
+pub type Room {
+  folder: Path,
+  pub readonly device: Int? = none,
+  free_at_start: Offset? = none,  // from the first look that could tell
+  has_said_same_disk: Bool = false,
+  has_said_leaving_room: Bool = false,
+}
+
+pub fn Room.new(take folder: Path) -> Room { Room { folder } }
+
+// If the folder can't be looked at just now, it's taken to be where it was.
+pub fn Room.look(edit self) {
+  @device = (device_of(@folder) catch _ { none }) else @device
+  if @free_at_start is none { @free_at_start = free_space(@folder) }
+}
+
+// A missing folder is made here, or the turn that made it would copy with no reserve.
+fn device_of(folder: Path) -> Int? {
+  if io.stat(folder) is some(found) { return found.device }
+  io.make_folders(folder)
+  io.stat(folder)?.device
+}
+
+// What an ordinary user may still use, if the disk says.
+fn free_space(folder: Path) -> Offset? {
+  :ok(space) = FileInfo.disk_space(folder) else return none
+  if space.total == 0 { none } else { Offset.of(space.available) }
+}
+
+// What has to stay free while the disk is shared with a writer.
+pub fn Room.reserve(self) -> Offset? { min(max_reserve, (try @free_at_start) / 2) }
+
+pub fn Room.say_same_disk(edit self) {
+  if replace(edit @has_said_same_disk, true) { return }
+  free = if free_space(@folder) is some(bytes) { display.size(bytes) } else { "an unknown amount" }
+  Log.line(
+    "rescue: the folder is on the same disk as a file that's being written, with {system.unquoted_line(free)} free"
+  )
+}
+
+pub fn Room.say_leaving_room(edit self) {
+  if replace(edit @has_said_leaving_room, true) { return }
+  Log.line(
+    "rescue: leaving room for the writer. Copying goes on once there's more space, or it has closed its file"
+  )
+}
