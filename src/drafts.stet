@@ -18,11 +18,20 @@ pub type Draft {
   writer: io.File,
   pub readonly file: linux.File,
   has_failed_sync: Bool = false,
+  pub readonly kept: List<Kept> = [],  // all that were kept for this original, oldest first
+  pub readonly is_kept: Bool = false,  // If so, it's never changed again.
 }
 
-// Makes an empty draft, with one of `names` that's free in both its forms.
-pub fn Draft.create(folder: Path, names: Names) -> Draft {
+// A copy from before its original was cut.
+pub data Kept { path: Path, size: Offset }
+
+type Purpose = rescue | keeping
+
+// Makes an empty draft, with one of `names` that's free in both its forms. A rescue that has
+// an `attempt` already stays with that, if it can.
+pub fn Draft.create(folder: Path, names: Names, attempt: Size? = none) -> Draft {
   io.make_folders(folder)
+  if attempt is some(own) and create_at(folder, names, own) is some(draft) { return draft }
 
   // Some disks refuse names that others allow, as FAT does one with a colon.
   create_named(folder, names) catch io.Error { reason: :invalid, .. } {
@@ -39,17 +48,22 @@ pub fn try_folder(folder: Path) {
 fn create_named(folder: Path, names: Names) -> Draft {
   var attempt: Size = 0
   loop {
-    attempt = free_attempt_after(attempt, folder, names)
-    path = inside(folder, names.unfinished(attempt))
-    writer = io.create_new(path, none) catch io.Error { reason: :exists, .. } { continue }
-    file = open_again(writer, path) catch e {
-      // Otherwise every retry would leave another empty file. This only removes our own.
-      _ = Disk.unlink(writer.handle)
-      fail e
-    }
-
-    return Draft { folder, names, attempt, writer, file }
+    attempt = free_attempt_after(attempt, folder, names, :rescue)
+    if create_at(folder, names, attempt) is some(draft) { return draft }
   }
+}
+
+// Returns none if the name is taken.
+fn create_at(folder: Path, names: Names, attempt: Size) -> Draft? {
+  path = inside(folder, names.unfinished(attempt))
+  writer = io.create_new(path, none) catch io.Error { reason: :exists, .. } { return none }
+  file = open_again(writer, path) catch e {
+    // Otherwise every retry would leave another empty file. This only removes our own.
+    _ = Disk.unlink(writer.handle)
+    fail e
+  }
+
+  Draft { folder, names, attempt, writer, file }
 }
 
 fn open_again(writer: io.File, path: Path) -> linux.File {
@@ -60,15 +74,15 @@ fn open_again(writer: io.File, path: Path) -> linux.File {
 
 // Finds the end of the numbers that are in use by doubling and then halving, since a program that
 // leaks its rotated logs can have thousands of files with one name.
-fn free_attempt_after(start: Size, folder: Path, names: Names) -> Size {
+fn free_attempt_after(start: Size, folder: Path, names: Names, purpose: Purpose) -> Size {
   var used = start, free = advance(start, 1)
-  while is_in_use(folder, names, free) {
+  while is_in_use(folder, names, free, purpose) {
     (used, free) = (free, advance(free, min(free - start, max_stride)))
   }
 
   while free - used > 1 {
     middle = used + (free - used) / 2
-    if is_in_use(folder, names, middle) { used = middle } else { free = middle }
+    if is_in_use(folder, names, middle, purpose) { used = middle } else { free = middle }
   }
 
   free
@@ -83,7 +97,8 @@ fn advance(attempt: Size, stride: Int) -> Size {
   Size.of(attempt + stride) else panic("no folder has a trillion files")
 }
 
-fn is_in_use(folder: Path, names: Names, attempt: Int) -> Bool {
+fn is_in_use(folder: Path, names: Names, attempt: Int, purpose: Purpose) -> Bool {
+  if purpose is :keeping { return is_taken(inside(folder, names.kept(attempt))) }
   is_taken(inside(folder, names.finished(attempt)))
     or is_taken(inside(folder, names.unfinished(attempt)))
 }
@@ -105,7 +120,7 @@ fn Draft.is_at(self, path: Path) -> Bool {
 // bytes still read back, so a comparison would pass, but they may never reach the disk.
 pub fn Draft.restart_if_lost(edit self) {
   if not @is_in_place() {
-    self = Draft.create(@folder, @names)
+    self = Draft { ..Draft.create(@folder, @names), kept: copy @kept }
   } else if @has_failed_sync {
     @writer = match Disk.truncate_and_reopen(@writer.handle, 0) {
       :ok(handle) => io.File.of(handle, @writer.name)
@@ -188,7 +203,7 @@ pub fn Draft.publish(self) -> Path {
         fail e
       }
 
-      attempt = free_attempt_after(attempt, @folder, @names)
+      attempt = free_attempt_after(attempt, @folder, @names, :rescue)
       continue
     }
 
@@ -202,4 +217,48 @@ fn Draft.take_back(self, finished: Path) {
   if @is_at(finished) {
     tasks.uncanceled(forever, () => io.rename_new(finished, @path(), durable: false))
   }
+}
+
+// Whether the draft has to be kept before it follows an original of this size.
+pub fn Draft.must_keep_before(self, size: Offset) -> Bool {
+  copied = @size()
+  size < copied - size and @kept.all(earlier => earlier.size < copied)
+}
+
+// Keeps the draft as it stands. A rename needs no room, and a crash leaves one name or the other.
+pub fn Draft.keep(edit self) {
+  size = @size()
+  @sync()
+  path = tasks.uncanceled(forever, () => {
+    @move_aside(@names) catch io.Error { reason: :invalid, .. } { @move_aside(Names.plain()) }
+  })
+
+  @kept.push(Kept { path, size })
+  @is_kept = true
+}
+
+// Syncing the new name is left to `successor`, so that a failure of that needs no taking back.
+fn Draft.move_aside(self, names: Names) -> Path {
+  // A kept copy never looks like a finished one.
+  claim before io.rename_new(_, to, _) {
+    last inside(_, name) returned joined
+      and identical(joined, to)
+      and name.ends_with(".before-cut.partial")
+  }
+
+  if not @is_in_place() { fail @writer.error(:missing) }
+  var attempt: Size = 0
+  loop {
+    attempt = free_attempt_after(attempt, @folder, names, :keeping)
+    (from, to) = (@path(), inside(@folder, names.kept(attempt)))
+    io.rename_new(from, to, durable: false) catch io.Error { reason: :exists, .. } { continue }
+    return to
+  }
+}
+
+// Makes the empty draft that takes the place of one that has been kept.
+pub fn Draft.successor(self) -> Draft {
+  io.make_folders(@folder)
+  io.sync_parent(@path())
+  Draft { ..Draft.create(@folder, @names, @attempt), kept: @kept }
 }

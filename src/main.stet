@@ -60,8 +60,9 @@ claim before io.File.write_at(_, at, bytes) {
   mirror.spares_holes(at, bytes) or last Linux.punch_hole returned false
 }
 
-// There's no way to a finished name but through the checks in take_turn.
-claim never uses io.rename_new except [drafts.Draft.publish]
+// There's no way to a finished name but through the checks in take_turn. move_aside claims that
+// the names that it gives end in .before-cut.partial.
+claim never uses io.rename_new except [drafts.Draft.publish, drafts.Draft.move_aside]
 claim never uses drafts.Draft.publish except [rescue.Rescue.take_turn]
 
 // Recovers files that were deleted while a program still has them open.
@@ -128,8 +129,8 @@ fn save(pid: Pid, folder: Path, chosen: [Int]) -> u8 {
   // Nothing is promised until a draft has really been made in the folder, unless the disk is full.
   claim before Session.run(running) {
     not running.is_holding_any()
-      or drafts.Draft.create(folder, _) returned _
-      or drafts.Draft.create(folder, _) failed io.Error { reason: :full, .. }
+      or drafts.Draft.create(folder, _, _) returned _
+      or drafts.Draft.create(folder, _, _) failed io.Error { reason: :full, .. }
   }
 
   // The session that's run has all the holds that were taken.

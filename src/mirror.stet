@@ -24,22 +24,32 @@ spec fn has_data(bytes: [u8], from: Int, to: Int) -> Bool {
   any place in from..to { 0 <= place < bytes.size and bytes[place] != 0 }
 }
 
+// The original has been cut to this size, and the draft has to be kept before it follows.
+pub data Cut { size: Offset }
+
+// Returns the original's size, or fails with Cut.
+pub fn size_to_follow(original: File, draft: Draft) -> Offset {
+  size = Linux.status(original.number).size
+  if draft.must_keep_before(size) { fail Cut { size } }
+  size
+}
+
 // Copies what the original has gained at its end, or cuts off what it has lost.
 pub fn catch_up(original: File, draft: Draft, edit skipped: Skips, reserve: Offset?) {
-  size = Linux.status(original.number).size
+  size = size_to_follow(original, draft)
   copied = draft.size()
   if copied < size {
     _ = mend(original, draft, edit skipped, reserve, pieces.block_start(copied), size)
   }
 
-  set_size(draft, edit skipped, reserve, size)
+  set_size(original, draft, edit skipped, reserve, size)
 }
 
 // Goes over the whole file.
 pub fn mend_all(original: File, draft: Draft, edit skipped: Skips, reserve: Offset?) {
-  size = Linux.status(original.number).size
+  size = size_to_follow(original, draft)
   _ = mend(original, draft, edit skipped, reserve, 0, size)
-  set_size(draft, edit skipped, reserve, size)
+  set_size(original, draft, edit skipped, reserve, size)
 }
 
 // Tries the skipped blocks again.
@@ -49,9 +59,12 @@ pub fn retry(original: File, draft: Draft, edit skipped: Skips, reserve: Offset?
   }
 }
 
-// A cut that leaves only zeros in a block doesn't free it, and no later pass would find a
-// difference there. So that block is cleared first.
-fn set_size(draft: Draft, edit skipped: Skips, reserve: Offset?, size: Offset) {
+fn set_size(original: File, draft: Draft, edit skipped: Skips, reserve: Offset?, reached: Offset) {
+  // The original may have been cut during the pass.
+  size = min(reached, size_to_follow(original, draft))
+
+  // A cut that leaves only zeros in a block doesn't free it, and no later pass would find a
+  // difference there. So that block is cleared first.
   start = pieces.block_start(size)
   if start < size < draft.size() {
     block = Linux.read(draft.file.number, start, block_size)
@@ -109,7 +122,11 @@ fn mend_piece(original: File, draft: Draft, piece: Piece, reserve: Offset?) -> L
 
   // The draft will be lengthened with a hole.
   found.grow_to(wanted.size, 0)
-  for patch in patches(wanted, found) {
+  needed = patches(wanted, found)
+
+  // What was written after a cut mustn't get into the copy that's to be kept.
+  if not needed.is_empty() { _ = size_to_follow(original, draft) }
+  for patch in needed {
     match patch.kind {
       :data => {
         proof patch_spares_holes(patch, wanted, piece.at)

@@ -29,11 +29,21 @@ test "one pass turns any draft into the original" (
   Linux.can_punch_holes = can_punch
   var skipped = Skips.new()
   original = held_file(10, before.bytes())
-  draft = new_draft()
+  var draft = new_draft()
   catch_up(original, draft, edit skipped, none)
   expect copied() == before.bytes()
 
   Linux.files[10].contents = after.bytes()
+  if 2 * after.size.at < before.size.at {
+    expect mend_all(original, draft, edit skipped, none) fails Cut { .. }
+    expect copied() == before.bytes()
+
+    // Once a copy of that length has been kept, the next one follows the cut.
+    draft.keep()
+    draft = draft.successor()
+    draft.write(0, before.bytes())
+  }
+
   mend_all(original, draft, edit skipped, none)
   expect copied() == after.bytes()
 }

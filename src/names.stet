@@ -6,6 +6,7 @@ must only panic explicitly
 const max_name_bytes = 255
 
 const unfinished_suffix = ".partial"
+const kept_suffix = ".before-cut.partial"
 
 // A longer ending than this is just a part of the name that happens to follow a dot.
 const max_extension_bytes = 16
@@ -28,9 +29,13 @@ pub fn Names.of(path: [u8]) -> Names {
 // For a file whose own name is unknown, or can't be used on the rescue folder's disk.
 pub fn Names.plain() -> Names { Names { stem: copy "rescued".bytes, extension: [] } }
 
-pub fn Names.finished(self, attempt: Int) -> List<u8> {
+pub fn Names.finished(self, attempt: Int) -> List<u8> { @numbered(attempt, unfinished_suffix.size) }
+
+fn Names.numbered(self, attempt: Int, suffix_bytes: Size) -> List<u8> {
+  require suffix_bytes <= kept_suffix.size
+
   ending = concat([if attempt == 1 { "" } else { "-{attempt}" }, @extension])
-  room = max_name_bytes - unfinished_suffix.size - ending.size
+  room = max_name_bytes - suffix_bytes - ending.size
   stem = if @stem.size <= room { @stem[..] } else { @stem[..room].trim_partial_char() }
   concat([stem, ending])
 }
@@ -39,4 +44,11 @@ pub fn Names.unfinished(self, attempt: Int) -> List<u8> {
   claim result.ends_with(".partial")
 
   concat([@finished(attempt), unfinished_suffix])
+}
+
+// For a copy that's kept from before its original was cut.
+pub fn Names.kept(self, attempt: Int) -> List<u8> {
+  claim result.ends_with(".before-cut.partial")
+
+  concat([@numbered(attempt, kept_suffix.size), kept_suffix])
 }

@@ -25,4 +25,7 @@ test "every name is one legal name, and each attempt has its own" (
   name = names.unfinished(Int(attempt) + 1)
   expect name.size <= 255 and not name.has('/') and name.ends_with(".partial")
   expect names.finished(Int(attempt) + 1) != names.finished(Int(attempt) + 2)
+
+  kept = names.kept(Int(attempt) + 1)
+  expect kept.size <= 255 and not kept.has('/') and kept != names.kept(Int(attempt) + 2)
 }

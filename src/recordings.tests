@@ -36,8 +36,8 @@ pub fn share_disk(inode: Int) {
   Linux.files[inode].device = folder.device
 }
 
-// Lets the tool take a few turns, and returns between two of them.
-pub fn wait() { _ = tasks.sleep(2s + 1ms) }
+// Lets the tool take a few turns.
+pub fn wait() { _ = tasks.sleep(2s) }
 
 // `lines` are those of the report below its heading, with single spaces.
 pub data Ending { lines: List<Text>, code: u8 }
@@ -49,7 +49,7 @@ pub fn rescue_during<E>(writer: fn() fails E) -> Ending {
   (outcomes, _) = tasks.race(
     () => session.run(),
     () => {
-      wait()
+      _ = tasks.sleep(2s + 250ms)  // so that the writer acts between two turns
       writer()
     },
   )

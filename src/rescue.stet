@@ -5,9 +5,9 @@ must only panic explicitly
 import unix
 import ./compare
 import ./deleted { DeletedFile }
-import ./drafts { Draft }
+import ./drafts { Draft, Kept }
 import ./linux { File, Linux, Offset }
-import ./mirror
+import ./mirror { Cut }
 import ./names { Names }
 import ./processes { Pid }
 import ./skips { Skips }
@@ -21,6 +21,7 @@ pub type Rescue {
   pub readonly original: File,
   folder: Path,
   draft: Draft? = none,
+  cut: Cut? = none,  // one that was found, and that the draft has yet to be kept and replaced for
   known_writers: List<Pid>,
   has_searched: Bool = false,  // whether the whole machine has been searched for writers yet
   sweep: Sweep,
@@ -61,9 +62,22 @@ pub fn Rescue.has_writer(self, edit survey: Survey) -> Bool {
   not found.is_empty() or Linux.has_writer(@original.number) == true
 }
 
+pub fn Rescue.kept(self) -> List<Kept> { @draft?.kept else [] }
+
+// Takes a turn. If that finds a cut, it keeps the copy and starts the turn again.
+pub fn Rescue.advance(edit self, edit survey: Survey, reserve: Offset?) -> Progress {
+  loop {
+    @settle_cut(reserve)
+    return @take_turn(edit survey, reserve) catch Cut(cut) {
+      @cut = cut
+      continue
+    }
+  }
+}
+
 // Follows the file while it has a writer, and tries to finish once it has none. After a failure,
 // it's safe to take another turn.
-pub fn Rescue.take_turn(edit self, edit survey: Survey, reserve: Offset?) -> Progress {
+fn Rescue.take_turn(edit self, edit survey: Survey, reserve: Offset?) -> Progress {
   // The final comparison only begins once no writer can be found.
   claim before compare.are_identical(_, _) {
     last Survey.writers_of returned found
@@ -143,19 +157,50 @@ pub fn Rescue.take_turn(edit self, edit survey: Survey, reserve: Offset?) -> Pro
 
 // Brings the draft up to date one last time, when the rescue is stopped before it can finish.
 pub fn Rescue.salvage(edit self) {
-  @prepare_draft()
-  edit draft = @draft else panic("the draft has just been prepared")
-  mirror.mend_all(@original, draft, edit @skipped, none) catch e {
+  @make_last_pass() catch e {
     // What was copied before may be all that's left of the file.
-    draft.sync_with_name()
+    @sync_draft()
     fail e
   }
 
-  draft.sync_with_name()
+  @sync_draft()
+}
+
+fn Rescue.make_last_pass(edit self) {
+  loop {
+    @settle_cut(none)
+    {
+      @prepare_draft()
+      draft = @draft else panic("the draft has just been prepared")
+      mirror.mend_all(@original, draft, edit @skipped, none)
+      return
+    } catch Cut(cut) {
+      @cut = cut
+    }
+  }
+}
+
+fn Rescue.sync_draft(edit self) {
+  if edit @draft is some(draft) { draft.sync_with_name() }
+}
+
+// Keeps the draft if a cut was found, even if the original has grown again since.
+fn Rescue.settle_cut(edit self, reserve: Offset?) {
+  cut = @cut else return
+  edit draft = @draft else panic("a cut is found by comparing with the draft")
+  if not draft.is_kept { draft.keep() }
+  successor = draft.successor()
+  earlier = replace(edit draft, successor)
+  @cut = none
+
+  // The part before the cut is carried over, since the original may no longer give all of it.
+  var unread = Skips.new()
+  _ = mirror.mend(earlier.file, draft, edit unread, reserve, 0, cut.size)
 }
 
 fn Rescue.prepare_draft(edit self) {
   if edit @draft is some(draft) {
+    _ = mirror.size_to_follow(@original, draft)  // Starting again would lose what was cut off.
     draft.restart_if_lost()
   } else {
     @draft = Draft.create(@folder, Names.of(@file.path))

@@ -19,7 +19,7 @@ fn start(contents: [u8]) -> Rescue {
 
 fn Rescue.turn(edit self) -> Progress {
   var survey = Survey.new()
-  @take_turn(edit survey, none)
+  @advance(edit survey, none)
 }
 
 test "a recording is followed, and is complete once it's closed" {

@@ -308,7 +308,7 @@ fn Session.stop(edit self) {
 // that's keeping the file alive, and the user may yet free some space.
 fn Job.take_turn(edit self, edit survey: Survey, edit room: Room, reserve: Offset?) -> Path? {
   if tasks.is_canceled() { return none }
-  progress = @rescue.take_turn(edit survey, reserve) catch e {
+  progress = @rescue.advance(edit survey, reserve) catch e {
     if tasks.is_canceled() { return none }
     @tell_of_damage()
     if e is NoRoom(_) {
@@ -365,5 +365,5 @@ fn say(numbers: [Int], news: Str) {
 }
 
 fn Job.outcome(self, take verdict: report.Verdict) -> Outcome {
-  Outcome { subject: :file(@rescue.file), verdict }
+  Outcome { subject: :file(@rescue.file), verdict, kept: @rescue.kept() }
 }

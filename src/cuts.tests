@@ -1,0 +1,124 @@
+// A writer that cuts its file, from the first look to the report.
+
+import io
+import system { FakeDisk, FakeLog }
+import unix { FakeProcess }
+import ./linux { Linux }
+import ./machine { FakeLinux, close_deleted, open_deleted }
+import ./recordings { record, rescue_during, sound, wait }
+
+with Fs, Disk, FileInfo, FileControl = FakeDisk.new(), Linux = FakeLinux.new(), Log = FakeLog.new()
+
+with unix.Process = FakeProcess.new()
+
+const partial = "out/take.wav.partial"
+const first_kept = "out/take.wav.before-cut.partial"
+const second_kept = "out/take-2.wav.before-cut.partial"
+const complete_row = "3 complete out/take.wav /take.wav"
+const unfinished_row = "3 unfinished out/take.wav.partial /take.wav"
+
+fn line_for(size: Int, path: Str) -> Text {
+  "fd 3: kept {size} bytes from before it was cut, in {path}"
+}
+
+fn end_with(contents: [u8]) {
+  record(contents)
+  close_deleted(42, 3)
+  wait()
+}
+
+test "a file that's emptied and closed leaves an empty copy, and all that it had" {
+  record(sound(1_000_000))
+  ending = rescue_during(() => end_with([]))
+  expect ending.code == 0
+    and ending.lines == [
+      complete_row,
+      "fd 3: kept 1000000 bytes from before it was cut, in out/take.wav.before-cut.partial",
+    ]
+
+  expect Fs.files["out/take.wav"].is_empty() and Fs.files[first_kept] == sound(1_000_000)
+}
+
+test "a cut to half keeps nothing" {
+  record(sound(1_000_000))
+  ending = rescue_during(() => end_with(sound(500_000)))
+  expect ending.lines == [complete_row] and io.list_names("out") == ["take.wav"]
+}
+
+test "a cut to just under half does" {
+  (before, after) = each((1_000_000, 499_999), (8001, 4000), (1, 0))
+  record(sound(before))
+  ending = rescue_during(() => end_with(sound(after)))
+  expect ending.lines == [complete_row, line_for(before, first_kept)]
+  expect Fs.files["out/take.wav"] == sound(after) and Fs.files[first_kept] == sound(before)
+}
+
+test "after a later cut, only a longer copy is kept" {
+  record([])
+  ending = rescue_during(() => {
+    for contents in [sound(8000, 1), sound(8000, 2), sound(9000, 3)] {
+      if each(false, true) { io.remove("out/take.wav.partial") }
+      record(contents)
+      wait()
+      record([])
+      wait()
+    }
+
+    end_with(sound(10))
+  })
+
+  expect ending.lines == [complete_row, line_for(8000, first_kept), line_for(9000, second_kept)]
+  expect io.list_names("out").size == 3 and Fs.files["out/take.wav"] == sound(10)
+  expect Fs.files[first_kept] == sound(8000, 1) and Fs.files[second_kept] == sound(9000, 3)
+}
+
+test "a cut that's found at a stop is kept too, under a name that's free" {
+  record(sound(8000))
+  io.save("out/take.wav.before-cut.partial", "mine")
+  ending = rescue_during(() => record(sound(44, 1)))
+  expect ending.lines == [unfinished_row, line_for(8000, second_kept)]
+
+  Disk.restart(each(0..4))
+  expect Fs.files[first_kept] == "mine".bytes and Fs.files[second_kept] == sound(8000)
+  expect Fs.files[partial] == sound(44, 1)
+}
+
+test "the rescue keeps its name, whichever others have come or gone" {
+  record(sound(8000))
+  io.save("out/take.wav", "mine")
+  ending = rescue_during(() => {
+    io.rename("out/take.wav", "out/take-2.wav")
+    record([])
+  })
+
+  expect ending.lines
+    == ["3 unfinished out/take-2.wav.partial /take.wav", line_for(8000, first_kept)]
+}
+
+test "the lines are in the order of the rows, and one file's copies don't count for another" {
+  record(sound(8000))
+  for number in [4, 5] { open_deleted(42, number, 11, "/take.wav") }
+  Linux.files[11].contents = sound(9000)
+  ending = rescue_during(() => {
+    Linux.files[11].contents = []
+    for number in [4, 5] { close_deleted(42, number) }
+    wait()
+    end_with([])
+  })
+
+  expect ending.lines[2..] == [
+    line_for(8000, second_kept),
+    "fd 4,5: kept 9000 bytes from before it was cut, in {first_kept}",
+  ]
+}
+
+test "a skipped block before the cut still has what was copied earlier" {
+  record(sound(30_000))
+  ending = rescue_during(() => {
+    Linux.files[10].bad_blocks = [1]
+    end_with(sound(10_000))
+  })
+
+  expect ending.lines == [unfinished_row, line_for(30_000, first_kept)]
+  expect Fs.files[partial] == sound(10_000)
+}
