@@ -268,6 +268,7 @@ fn Session.take_turns(edit self) {
 
 // One file's writer needs room from every copy, so this is settled before any job takes its turn.
 fn reserve_for(jobs: [Job], edit room: Room, edit survey: Survey) -> Offset? {
+  if jobs.is_empty() { return none }  // A look would make the folder.
   room.look()
   for job in jobs {
     if job.rescue.file.status.identity.device == room.device
