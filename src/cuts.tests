@@ -1,11 +1,16 @@
 // A writer that cuts its file, from the first look to the report.
 
 import io
+import sim
 import system { FakeDisk, FakeLog }
 import unix { FakeProcess }
+import ./deleted
 import ./linux { Linux }
-import ./machine { FakeLinux, close_deleted, open_deleted }
-import ./recordings { record, rescue_during, sound, wait }
+import ./machine { FakeLinux, Step, close_deleted, open_deleted }
+import ./processes
+import ./recordings { record, rescue_during, said, sound, wait }
+import ./rescue { Rescue }
+import ./writers { Survey }
 
 with Fs, Disk, FileInfo, FileControl = FakeDisk.new(), Linux = FakeLinux.new(), Log = FakeLog.new()
 
@@ -121,4 +126,142 @@ test "a skipped block before the cut still has what was copied earlier" {
 
   expect ending.lines == [unfinished_row, line_for(30_000, first_kept)]
   expect Fs.files[partial] == sound(10_000)
+}
+
+test "between whichever two calls the cut comes, nothing from after it gets into the kept copy" {
+  record(sound(8000))
+  ending = rescue_during(() => {
+    cut = Step { wait: each(0..40), inode: 10, action: :resize(:start) }
+    Linux.steps = [cut, Step { wait: 0, inode: 10, action: :write(:mid_block, 7) }]
+    wait()
+  })
+
+  expect ending.lines == [unfinished_row, line_for(8000, first_kept)]
+  expect Fs.files[first_kept] == sound(8000) and Fs.files[partial] == Linux.files[10].contents
+}
+
+test "a cut while growth is being copied keeps just what had been copied" {
+  record(sound(8000))
+  _ = rescue_during(() => {
+    record(sound(300_000))
+    cut = Step { wait: each(0..50), inode: 10, action: :resize(:start) }
+    Linux.steps = [cut]
+    wait()
+  })
+
+  expect Fs.files[first_kept].size >= 8000 and sound(300_000).starts_with(Fs.files[first_kept])
+}
+
+test "a copy is kept on a full disk" {
+  record(sound(8000))
+  ending = rescue_during(() => {
+    Fs.free_bytes = 0
+    end_with([])
+  })
+
+  expect ending.lines == [complete_row, line_for(8000, first_kept)]
+}
+
+test "a copy that can't be kept yet stays as it is, even if the original grows again" {
+  record(sound(8000))
+  ending = rescue_during(() => {
+    Fs.failing_syncs = 1000
+    record([])
+    wait()
+    record(sound(9000, 1))
+    wait()
+    expect io.list_names("out") == ["take.wav.partial"] and Fs.files[partial] == sound(8000)
+    Fs.failing_syncs = 0
+    end_with(sound(9000, 1))
+  })
+
+  Disk.restart(0)
+  expect ending.lines == [complete_row, line_for(8000, first_kept)]
+  expect Fs.files[first_kept] == sound(8000) and Fs.files["out/take.wav"] == sound(9000, 1)
+}
+
+test "a copy that has just been removed is still kept" {
+  record(sound(8000))
+  ending = rescue_during(() => {
+    io.remove_tree("out")
+    end_with([])
+  })
+
+  expect ending.lines == [complete_row, line_for(8000, first_kept)]
+  expect Fs.files[first_kept] == sound(8000)
+}
+
+const max_calls = 150
+
+test "whichever call fails, the copy is kept once, and the rescue ends as it would have" {
+  Fs.supports_new_renames = each(true, false)
+  record(sound(8000))
+  ending = rescue_during(() => {
+    (call, before) = (each(0..max_calls), Linux.calls_tried)
+    if each(true, false) { Fs.failing_calls = [call] } else { Linux.failing_call = before + call }
+    record(sound(44, 1))
+    wait()
+    Fs.failing_calls = []
+    end_with(sound(44, 1))
+  })
+
+  Disk.restart(0)
+  expect ending.lines == [complete_row, line_for(8000, first_kept)]
+  expect Fs.files[first_kept] == sound(8000) and Fs.files["out/take.wav"] == sound(44, 1)
+  expect io.list_names("out").size == 2
+}
+
+const max_changes = 20
+
+test "so it is at a stop, after any one failure of the disk" {
+  record(sound(8000))
+  ending = rescue_during(() => {
+    record(sound(44, 1))
+    Fs.failing_changes = [each(0..max_changes)]
+  })
+
+  Disk.restart(0)
+  expect ending.lines == [unfinished_row, line_for(8000, first_kept)]
+  expect Fs.files[first_kept] == sound(8000)
+}
+
+test "a power cut while a copy is being kept loses nothing that was synced" {
+  Fs.supports_new_renames = each(true, false)
+  record(sound(8000))
+  _ = rescue_during(() => {
+    io.sync_tree("out")
+    (change, before) = (each(0..=max_changes), Fs.changes_tried)
+    Disk.power_loss_after = change
+    end_with(sound(44, 1))
+    if change == max_changes { expect Fs.changes_tried - before < max_changes }
+  })
+
+  Disk.restart(each(0..6))
+  expect (Fs.files.get(first_kept) else Fs.files[partial]) == sound(8000)
+  if Fs.files.get("out/take.wav") is some(finished) { expect finished == sound(44, 1) }
+}
+
+test "whatever has failed, the copy is kept once the trouble is over" {
+  record(sound(8000))
+  process = processes.find(42) else panic("it's running")
+  file = deleted.group(process.glance().deleted)[0]
+  var rescue = Rescue.new(file, file.hold(process), "out", 42), survey = Survey.new()
+  _ = rescue.advance(edit survey, none)
+  watched = io.open("out/take.wav.partial")
+  record(sound(44, 1))
+  simulate(
+    () => for _ in 0..2 {
+      _ = rescue.advance(edit survey, none) catch _ {}
+    }
+  )
+  _ = rescue.advance(edit survey, none)
+
+  left = watched.read_all()
+  Disk.restart(Sim.below(9))
+  [kept] = rescue.kept() else panic("it was cut once")
+  saved = copy Fs.files[kept.path.display()]
+  expect Fs.files.all((path, bytes) => not path.contains("before-cut") or bytes == saved)
+
+  // After a failed sync the kernel may drop what it couldn't write, and then we can only warn.
+  if saved != sound(8000) { expect saved == left and said("may have gaps").size == 1 }
 }

@@ -17,7 +17,7 @@ pub type Draft {
   attempt: Size,
   writer: io.File,
   pub readonly file: linux.File,
-  has_failed_sync: Bool = false,
+  pub readonly has_failed_sync: Bool = false,
   pub readonly kept: List<Kept> = [],  // all that were kept for this original, oldest first
   pub readonly is_kept: Bool = false,  // If so, it's never changed again.
 }
@@ -251,14 +251,37 @@ fn Draft.move_aside(self, names: Names) -> Path {
   loop {
     attempt = free_attempt_after(attempt, @folder, names, :keeping)
     (from, to) = (@path(), inside(@folder, names.kept(attempt)))
-    io.rename_new(from, to, durable: false) catch io.Error { reason: :exists, .. } { continue }
+    io.rename_new(from, to, durable: false) catch e {
+      if @is_at(to) { return to }
+      if e.reason is :exists { continue }
+      fail e
+    }
+
     return to
   }
 }
+
+// Whether a sync and a rename can no longer make its bytes safe.
+pub fn Draft.is_lost(self) -> Bool { @has_failed_sync or not @is_in_place() }
+
+pub fn Draft.namesake(self) -> Draft { Draft.create(@folder, @names) }
+
+pub fn Draft.mark_kept_as(edit self, duplicate: Draft) {
+  proved require duplicate.is_kept
+
+  @kept.extend(duplicate.kept)
+  @is_kept = true
+}
+
+// Removes the name that it was created with, if that still leads to it, and so never a kept name.
+pub fn Draft.remove_name(self) { _ = Disk.unlink(@writer.handle) }
 
 // Makes the empty draft that takes the place of one that has been kept.
 pub fn Draft.successor(self) -> Draft {
   io.make_folders(@folder)
   io.sync_parent(@path())
+
+  // It's still here if a duplicate was kept, or a rename by hard link stopped halfway.
+  if @is_in_place() { @remove_name() }
   Draft { ..Draft.create(@folder, @names, @attempt), kept: @kept }
 }

@@ -133,3 +133,11 @@ test "zeros that have to be written leave the reserve too, and a hole needs no r
   Linux.can_punch_holes = false
   expect draft.clear(0, 3, 5000) fails NoRoom {}
 }
+
+test "a kept name that the disk refuses is replaced by a plain one, but the rescue's isn't" {
+  var draft = draft_of("new")
+  Fs.stat_path.answer_next(:failed(:invalid))
+  draft.keep()
+  expect text_of("out/rescued.before-cut.partial") == "new"
+  expect draft.successor().path().display() == "out/take.wav.partial"
+}

@@ -36,12 +36,10 @@ pub Error is Shown {
 }
 
 pub const gone = Error { number: 2 }
+pub const io_error = Error { number: 5 }
 
 // Whether the process or the file isn't there any more: ENOENT, ESRCH or ESTALE.
 pub fn Error.is_gone(self) -> Bool { @number is 2 | 3 | 116 }
-
-// Whether the disk failed: EIO.
-pub fn Error.is_io_error(self) -> Bool { @number == 5 }
 
 pub type Access = read_only | read_write
 

@@ -4,6 +4,7 @@ import cli
 import io
 import sockets
 import system
+import ./cuts
 import ./deleted
 import ./display
 import ./drafts
@@ -31,8 +32,15 @@ claim never uses files except [
   Linux,
 ]
 
-// The only file that's ever removed is a draft that has just been created.
-claim never uses Disk.unlink except [drafts.Draft.create, drafts.try_folder]
+// The only file that's ever removed is a draft that has just been created, or has been kept under
+// another name.
+claim never uses Disk.unlink except [
+  drafts.Draft.create,
+  drafts.try_folder,
+  drafts.Draft.remove_name,
+]
+
+claim never uses drafts.Draft.remove_name except [cuts.keep_duplicate, drafts.Draft.successor]
 
 // Only the read-only hold and a new draft are opened through the C code.
 claim never uses Linux.open except [deleted.DeletedFile.hold, drafts.Draft.create]

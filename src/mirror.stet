@@ -114,7 +114,7 @@ fn mend_piece(original: File, draft: Draft, piece: Piece, reserve: Offset?) -> L
 
   var failed = List<Run>()
   wanted = Linux.read(original.number, piece.at, piece.size) catch e {
-    if not e.is_io_error() { fail e }
+    if e != linux.io_error { fail e }
     read_by_blocks(original, draft, piece, edit failed)
   }
 
@@ -148,7 +148,7 @@ fn read_by_blocks(original: File, draft: Draft, piece: Piece, edit failed: List<
   while bytes.size < piece.size {
     (at, count) = (piece.at + bytes.size, min(block_size, piece.size - bytes.size))
     block = Linux.read(original.number, at, count) catch e {
-      if not e.is_io_error() { fail e }
+      if e != linux.io_error { fail e }
       failed.push(Run { from: at, to: at + count })
       var copied = Linux.read(draft.file.number, at, count)
       copied.grow_to(count, 0)

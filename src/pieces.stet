@@ -33,7 +33,7 @@ pub fn next(first: File, second: File, from: Offset, end: Offset) -> Piece? {
 
   // If a damaged disk can't say where the data is, it may be right here.
   in_first = Linux.next_data(first.number, from) catch e {
-    if e.is_io_error() { from } else { fail e }
+    if e == linux.io_error { from } else { fail e }
   }
 
   var found = min(in_first else end, end)

@@ -4,6 +4,7 @@ must only panic explicitly
 
 import unix
 import ./compare
+import ./cuts
 import ./deleted { DeletedFile }
 import ./drafts { Draft, Kept }
 import ./linux { File, Linux, Offset }
@@ -168,7 +169,8 @@ pub fn Rescue.salvage(edit self) {
 
 fn Rescue.make_last_pass(edit self) {
   loop {
-    @settle_cut(none)
+    // There's no next turn, and after a failed sync only a second try can save the bytes.
+    @settle_cut(none) catch _ { @settle_cut(none) }
     {
       @prepare_draft()
       draft = @draft else panic("the draft has just been prepared")
@@ -188,14 +190,9 @@ fn Rescue.sync_draft(edit self) {
 fn Rescue.settle_cut(edit self, reserve: Offset?) {
   cut = @cut else return
   edit draft = @draft else panic("a cut is found by comparing with the draft")
-  if not draft.is_kept { draft.keep() }
-  successor = draft.successor()
-  earlier = replace(edit draft, successor)
+  earlier = cuts.keep_and_replace(edit draft, reserve)
   @cut = none
-
-  // The part before the cut is carried over, since the original may no longer give all of it.
-  var unread = Skips.new()
-  _ = mirror.mend(earlier.file, draft, edit unread, reserve, 0, cut.size)
+  cuts.carry_over(earlier, draft, cut.size, reserve)
 }
 
 fn Rescue.prepare_draft(edit self) {
