@@ -14,6 +14,9 @@ pub fn are_identical(first: File, second: File) -> Bool {
     }
   }
 
+  // It skips nothing, so a block that can't be read never passes.
+  claim if succeeds { Linux.read never failed }
+
   first_before = Linux.status(first.number)
   second_before = Linux.status(second.number)
   if first_before.size != second_before.size { return false }

@@ -10,6 +10,8 @@ import ./skips { Skips }
 // Returns the draft that was kept. After a failure `draft` still has its bytes, and it's safe to
 // try again.
 pub fn keep_and_replace(edit draft: Draft, reserve: Offset?) -> Draft {
+  claim if succeeds { not draft.is_kept }
+
   if not draft.is_kept {
     if draft.is_lost() { keep_duplicate(edit draft, reserve) } else { draft.keep() }
   }
@@ -41,6 +43,8 @@ fn keep_duplicate(edit draft: Draft, reserve: Offset?) {
 
 // Carries over the part before the cut, since the original may no longer give all of it.
 pub fn carry_over(earlier: Draft, draft: Draft, size: Offset, reserve: Offset?) {
+  proved require not draft.is_kept
+
   var unread = Skips.new()
   _ = mirror.mend(earlier.file, draft, edit unread, reserve, 0, size)
 }

@@ -30,6 +30,8 @@ type Purpose = rescue | keeping
 // Makes an empty draft, with one of `names` that's free in both its forms. A rescue that has
 // an `attempt` already stays with that, if it can.
 pub fn Draft.create(folder: Path, names: Names, attempt: Size? = none) -> Draft {
+  claim if succeeds { not result.is_kept }
+
   io.make_folders(folder)
   if attempt is some(own) and create_at(folder, names, own) is some(draft) { return draft }
 
@@ -119,6 +121,8 @@ fn Draft.is_at(self, path: Path) -> Bool {
 // Starts again from nothing if what was written so far can't be relied on. After a failed sync the
 // bytes still read back, so a comparison would pass, but they may never reach the disk.
 pub fn Draft.restart_if_lost(edit self) {
+  proved require not @is_kept
+
   if not @is_in_place() {
     self = Draft { ..Draft.create(@folder, @names), kept: copy @kept }
   } else if @has_failed_sync {
@@ -139,6 +143,16 @@ pub data NoRoom {}
 
 // The free space is looked at for each write, since the original's writer is using it up too.
 pub fn Draft.write(self, at: Offset, bytes: [u8], reserve: Offset? = none) {
+  proved require not @is_kept
+
+  // There's at most one write, and by the look just before it, that leaves the reserve.
+  claim io.File.write_at.calls.size <= 1
+  claim before io.File.write_at(_, _, written) {
+    if reserve is some(least) {
+      last Disk.free_space returned look and if look is :ok(free) { free - written.size >= least }
+    }
+  }
+
   if at > max_size - bytes.size { fail @writer.error(:too_large) }
   if reserve is some(least) and Disk.free_space(@writer.handle) is :ok(free) {
     if free - bytes.size.round_up(block_size) < least { fail NoRoom {} }
@@ -150,12 +164,16 @@ pub fn Draft.write(self, at: Offset, bytes: [u8], reserve: Offset? = none) {
 // Makes a range read as zeros, and frees its space if the disk can. Only whole blocks can be freed,
 // so a range that ends inside one has to be the end of the file, and may take the rest of it too.
 pub fn Draft.clear(self, at: Offset, count: Size, reserve: Offset?) {
+  proved require not @is_kept
+
   if not Linux.punch_hole(@file.number, at, count.round_up(block_size)) {
     @write(at, List.filled(count, u8(0)), reserve)
   }
 }
 
 pub fn Draft.resize(self, size: Offset) {
+  proved require not @is_kept
+
   if size > max_size { fail @writer.error(:too_large) }
   if @size() != size { @writer.resize(size) }
 }
@@ -183,6 +201,8 @@ pub fn Draft.sync_with_name(edit self) {
 
 // Gives the draft its finished name, or a later one if something has taken that meanwhile.
 pub fn Draft.publish(self) -> Path {
+  proved require not @is_kept
+
   // The path that's returned is the one that this draft was durably renamed to.
   claim if succeeds {
     last io.rename_new(from, to, durable) returned _
@@ -221,12 +241,22 @@ fn Draft.take_back(self, finished: Path) {
 
 // Whether the draft has to be kept before it follows an original of this size.
 pub fn Draft.must_keep_before(self, size: Offset) -> Bool {
+  claim if succeeds {
+    last Draft.size returned had
+      and result == (2 * size < had and every earlier in @kept { had > earlier.size })
+  }
+
   copied = @size()
   size < copied - size and @kept.all(earlier => earlier.size < copied)
 }
 
 // Keeps the draft as it stands. A rename needs no room, and a crash leaves one name or the other.
 pub fn Draft.keep(edit self) {
+  proved require not @is_kept
+  claim before io.rename_new(_, _, _) {
+    any io.File.sync(synced) returned _ { identical(synced, (old self).writer) }
+  }
+
   size = @size()
   @sync()
   path = tasks.uncanceled(forever, () => {

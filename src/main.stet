@@ -49,11 +49,19 @@ claim never uses Linux.open except [deleted.DeletedFile.hold, drafts.Draft.creat
 claim never uses Linux.disable except [Inherited.give_up]
 
 // A file's bytes are only changed by these four methods, which take_turn may not call once it has
-// synced or compared the draft.
+// synced or compared the draft. Each requires a draft that hasn't been kept.
 claim never uses io.File.write_at except [drafts.Draft.write]
 claim never uses io.File.resize except [drafts.Draft.resize]
 claim never uses Linux.punch_hole except [drafts.Draft.clear]
 claim never uses Disk.truncate_and_reopen except [drafts.Draft.restart_if_lost]
+
+// A draft is never cut to under half of its length, unless a copy that's as long has been kept.
+claim before drafts.Draft.resize(draft, size) inside mirror.catch_up, mirror.mend_all {
+  any drafts.Draft.size(measured) returned had {
+    measured.file.number == draft.file.number
+      and (2 * size >= had or any earlier in draft.kept { earlier.size >= had })
+  }
+}
 
 // A file is only ever created under a name that ends in .partial. That `inside` keeps the name as
 // it is, when it joins it to the folder, is only tested.

@@ -36,6 +36,8 @@ pub fn size_to_follow(original: File, draft: Draft) -> Offset {
 
 // Copies what the original has gained at its end, or cuts off what it has lost.
 pub fn catch_up(original: File, draft: Draft, edit skipped: Skips, reserve: Offset?) {
+  proved require not draft.is_kept
+
   size = size_to_follow(original, draft)
   copied = draft.size()
   if copied < size {
@@ -47,6 +49,8 @@ pub fn catch_up(original: File, draft: Draft, edit skipped: Skips, reserve: Offs
 
 // Goes over the whole file.
 pub fn mend_all(original: File, draft: Draft, edit skipped: Skips, reserve: Offset?) {
+  proved require not draft.is_kept
+
   size = size_to_follow(original, draft)
   _ = mend(original, draft, edit skipped, reserve, 0, size)
   set_size(original, draft, edit skipped, reserve, size)
@@ -54,12 +58,16 @@ pub fn mend_all(original: File, draft: Draft, edit skipped: Skips, reserve: Offs
 
 // Tries the skipped blocks again.
 pub fn retry(original: File, draft: Draft, edit skipped: Skips, reserve: Offset?) {
+  proved require not draft.is_kept
+
   for run in copy skipped.runs {
     _ = mend(original, draft, edit skipped, reserve, pieces.block_start(run.from), run.to)
   }
 }
 
 fn set_size(original: File, draft: Draft, edit skipped: Skips, reserve: Offset?, reached: Offset) {
+  proved require not draft.is_kept
+
   // The original may have been cut during the pass.
   size = min(reached, size_to_follow(original, draft))
 
@@ -86,6 +94,7 @@ pub fn mend(
   end: Offset,
   max_pieces: Int? = none,
 ) -> Offset {
+  proved require not draft.is_kept
   proved require from >= end or from % block_size == 0
   claim if succeeds { result >= end or result % block_size == 0 }
 
@@ -107,6 +116,7 @@ pub fn mend(
 
 // Returns the blocks that it had to skip.
 fn mend_piece(original: File, draft: Draft, piece: Piece, reserve: Offset?) -> List<Run> {
+  proved require not draft.is_kept
   proved require piece.at % block_size == 0 and piece.at + piece.size <= Int.max_value()
   claim before io.File.write_at(_, at, bytes) {
     spares_holes(at, bytes) or last Linux.punch_hole returned false

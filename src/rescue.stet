@@ -28,6 +28,7 @@ pub type Rescue {
   sweep: Sweep,
   pub readonly skipped: Skips,
 }
+  claim if @draft is some(draft) and draft.is_kept { @cut is not none }
 
 pub type Progress =
   | written_by(List<Pid>)  // The list is empty if the writer is one that we can't see.
@@ -67,6 +68,16 @@ pub fn Rescue.kept(self) -> List<Kept> { @draft?.kept else [] }
 
 // Takes a turn. If that finds a cut, it keeps the copy and starts the turn again.
 pub fn Rescue.advance(edit self, edit survey: Survey, reserve: Offset?) -> Progress {
+  // Every write leaves the reserve, even one that's made for keeping a copy.
+  claim before Draft.write(_, _, _, least) { least == reserve }
+
+  claim @file == old @file and @original.number == old @original.number
+  claim if succeeds and result is :complete(path) {
+    any Rescue.take_turn(rescue, _, _) returned :complete(published) {
+      rescue.file == @file and identical(published, path)
+    }
+  }
+
   loop {
     @settle_cut(reserve)
     return @take_turn(edit survey, reserve) catch Cut(cut) {
@@ -79,6 +90,8 @@ pub fn Rescue.advance(edit self, edit survey: Survey, reserve: Offset?) -> Progr
 // Follows the file while it has a writer, and tries to finish once it has none. After a failure,
 // it's safe to take another turn.
 fn Rescue.take_turn(edit self, edit survey: Survey, reserve: Offset?) -> Progress {
+  proved require @cut is none
+
   // The final comparison only begins once no writer can be found.
   claim before compare.are_identical(_, _) {
     last Survey.writers_of returned found
@@ -127,6 +140,10 @@ fn Rescue.take_turn(edit self, edit survey: Survey, reserve: Offset?) -> Progres
   claim if succeeds and result is :complete(path) {
     last Draft.publish returned published and identical(published, path)
   }
+
+  claim if succeeds and result is :complete(_) { @skipped.is_empty() }
+
+  claim before Draft.write(_, _, _, least) { least == reserve }
 
   // However the turn ends, the rescue still has the same hold on the same file.
   claim @file == old @file and @original.number == old @original.number
@@ -188,6 +205,9 @@ fn Rescue.sync_draft(edit self) {
 
 // Keeps the draft if a cut was found, even if the original has grown again since.
 fn Rescue.settle_cut(edit self, reserve: Offset?) {
+  claim if succeeds { @cut is none }
+  claim before Draft.write(_, _, _, least) { least == reserve }
+
   cut = @cut else return
   edit draft = @draft else panic("a cut is found by comparing with the draft")
   earlier = cuts.keep_and_replace(edit draft, reserve)
@@ -196,6 +216,8 @@ fn Rescue.settle_cut(edit self, reserve: Offset?) {
 }
 
 fn Rescue.prepare_draft(edit self) {
+  proved require @cut is none
+
   if edit @draft is some(draft) {
     _ = mirror.size_to_follow(@original, draft)  // Starting again would lose what was cut off.
     draft.restart_if_lost()
@@ -205,6 +227,8 @@ fn Rescue.prepare_draft(edit self) {
 }
 
 fn follow(original: File, draft: Draft, edit skipped: Skips, reserve: Offset?, edit sweep: Sweep) {
+  proved require not draft.is_kept
+
   mirror.catch_up(original, draft, edit skipped, reserve)
   mirror.retry(original, draft, edit skipped, reserve)
   stretch = sweep.plan(Linux.status(original.number))
