@@ -58,9 +58,18 @@
 - If a .partial copy is removed or moved during a rescue, or its sync fails, it's started again.
 - A copy is kept before it follows a cut to less than half its length, if it's longer than every one
   already kept for that file. Until that works it stays as it is, even if the original grows again.
+- A copy is kept by renaming it. One that has been removed, or whose sync has failed, is duplicated
+  instead, which needs room. After a failed sync the tool warns that the kept copy "may have gaps".
+- A kept copy's line gives the name that it was kept under, even if the user has moved it since.
+- The part before a cut is carried over to the new copy. If that's cut short, by a stop or for lack
+  of room, a block that the original no longer gives is only in the kept copy.
 - While the folder shares a file system with a held file that has a writer, every copy leaves a
   reserve free: 1 GiB, or half of what was free at the start if that's less.
+- The same file system means the same device number, so two Btrfs subvolumes count as two disks.
+- Every write counts against the reserve, even over old data. Names and holes don't, though on a
+  disk with no holes, such as FAT, a run of zeros does take space.
 - A 4 KiB block of the original that gives an input/output error is skipped, and tried on each turn.
+  Once none is left, the tool says so.
 - If the rename of a complete copy can't be synced, it's taken back and tried again. If the disk
   refuses that too, or fails halfway through a rename by hard link, a spare copy is left under a
   finished name that the report doesn't mention.
