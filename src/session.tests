@@ -277,12 +277,13 @@ test "whatever has become of the copy, a stop calls it unfinished just if it's t
 }
 
 test "an unfinished copy survives a power cut after the stop, even if the last pass failed" {
+  set_time_limit(120s)
   var session = two_recordings([4])
   outcomes = session.stop_after(() => {
     growth = "more".repeat(each(0, 5000))
     Linux.files[11].contents.extend(growth)
     if each(false, true) { Fs.free_bytes = 0 }
-    Linux.failing_call = Linux.calls_tried + each(0..12)
+    Linux.failing_call = Linux.calls_tried + each(0..20)
   })
 
   expect rows(outcomes) == ["4 unfinished out/take-2.wav.partial /take.wav"]
