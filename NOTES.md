@@ -1,16 +1,16 @@
 # Notes
 
 ## Open questions about the spec
-- **Which number does a kept copy get when its rescue is take-2.wav?** The first that's free, so it
-  may be take.wav.before-cut.partial. The report says whose it is. We could start at the rescue's.
-- **Is "leaving room" said again if room runs out a second time?** It's said once in a run, since
-  the free space can hover at the reserve.
+- **If out/logs is a link and out/logs-2 is a folder already, does `recover` use that?** No, it
+  counts as taken, so that rescued files aren't mixed with strangers. A second run makes logs-3.
+- **Where does a folder's number go if its name has a dot?** At the end, as in conf.d-2, since a
+  folder has no extension.
 
 ## Rules that must always hold
 1. A copy that is called complete is my file, byte for byte, as it was after its writers closed it.
 2. Nothing that I already have is overwritten, and the original is never changed.
-3. Each deleted file is rescued once, however many descriptors it has, and two files are never
-   mixed up because they had the same name.
+3. Each deleted file is rescued once, however many descriptors and processes hold it, and two files
+   are never mixed up because they had the same name.
 4. Once the tool has hold of my file, it doesn't let go until the copy is complete or I stop it.
 5. An unfinished copy never looks like a finished one, even after a crash.
 6. A hole in my file takes no space in the copy.
@@ -19,6 +19,9 @@
 8. While the reserve applies, the tool makes no write that would take the free space below it, going
    by its latest look and its own writes since.
 9. A copy with a skipped block is never called complete.
+10. `recover` rescues no file from outside PATH.
+11. Apart from making FOLDER, nothing is made or changed outside it, whatever the files were named
+    and whatever links it contains.
 
 ## Other rules
 - Only writers delay the end. A reader doesn't.
@@ -60,11 +63,13 @@
   already kept for that file. Until that works it stays as it is, even if the original grows again.
 - A copy is kept by renaming it. One that has been removed, or whose sync has failed, is duplicated
   instead, which needs room. After a failed sync the tool warns that the kept copy "may have gaps".
+- A kept copy gets the first number that's free, so take-2.wav's may be take.wav.before-cut.partial.
 - A kept copy's line gives the name that it was kept under, even if the user has moved it since.
 - The part before a cut is carried over to the new copy. If that's cut short, by a stop or for lack
   of room, a block that the original no longer gives is only in the kept copy.
 - While the folder shares a file system with a held file that has a writer, every copy leaves a
   reserve free: 1 GiB, or half of what was free at the start if that's less.
+- "Leaving room" is said once in a run, even if room runs out again.
 - The same file system means the same device number, so two Btrfs subvolumes count as two disks.
 - Every write counts against the reserve, even over old data. Names and holes don't, though on a
   disk with no holes, such as FAT, a run of zeros does take space.
@@ -77,3 +82,27 @@
 - A stop syncs each unfinished copy and its name. A copy that's gone is reported as not rescued.
 - A later run never resumes an earlier run's .partial copy.
 - SIGHUP is ignored, and so is a closed standard error.
+
+### `find` and `recover`
+- They search every other process once, lowest first. `recover` takes hold of a process's files
+  before it looks at the next. A file that's deleted later isn't found.
+- A file matches if its old path is PATH or below it, by whole names. An unknown one matches only /.
+- In PATH, links that exist are followed, even dangling ones. A name that's gone, or that we may not
+  look at, is taken as written. A loop of links exits with 2.
+- Rows are in byte order of old path, and then by first holder. A file goes by its first holder's
+  name for it. A process that has it only by a name outside PATH isn't a holder, but can be a writer.
+- Every holder that can write is a known writer from the start. One that closed the file before it
+  could be held is left out, if another still has it.
+- A process counts under "couldn't look at" if any of its links can't be read. One that /proc
+  doesn't list, as under hidepid, isn't counted. A matching descriptor whose file can't be looked at
+  is reported, and makes the exit code 1.
+- A folder whose name is taken by anything but a folder on FOLDER's file system gets the first number
+  that's neither taken nor wanted by another folder. No copy takes a name that a folder wants.
+- A file's folders are checked before each of its turns, and made or numbered again if need be.
+- A folder that can't be made or used because of its name, its path's length or its rights is given
+  up for the rest of the run, provided that FOLDER itself works. Its unfinished copies start again
+  in FOLDER, and a .partial that was in it stays. A path is too long if it leaves no room for one of
+  its files' names with .before-cut.partial.
+- A new folder counts as 4 KiB against the reserve.
+- At a stop, a file with no copy, whose folder can't be made for any reason, goes directly in FOLDER.
+- FOLDER is taken as `save` takes it, so unlike PATH it can't be a dangling link.
