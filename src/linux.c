@@ -6,6 +6,8 @@
 #include <linux/magic.h>
 #include <signal.h>
 #include <stdio.h>
+#include <stdlib.h>
+#include <string.h>
 #include <sys/stat.h>
 #include <sys/vfs.h>
 #include <unistd.h>
@@ -29,6 +31,14 @@ static Status status_from(const struct stat *info) {
       .stored = info->st_blocks * 512,
       .changed = {.seconds = info->st_ctim.tv_sec, .nanos = info->st_ctim.tv_nsec},
   };
+}
+
+static StetOutcome linux_current_folder(StetOutcome ok(BytesOrNone result)) {
+  char *path = getcwd(NULL, 0);
+  if (!path) return errno == ENOENT ? ok((BytesOrNone){.is_some = false}) : fail_with_errno(errno);
+  Bytes bytes = stet_bytes(path, strlen(path));
+  free(path);
+  return ok((BytesOrNone){.is_some = true, .value = bytes});
 }
 
 static StetOutcome linux_read_link(Bytes path, StetOutcome ok(BytesOrNone result)) {

@@ -37,6 +37,9 @@ pub Error is Shown {
 
 pub const gone = Error { number: 2 }
 pub const io_error = Error { number: 5 }
+pub const denied = Error { number: 13 }
+pub const not_folder = Error { number: 20 }
+pub const not_link = Error { number: 22 }
 
 // Whether the process or the file isn't there any more: ENOENT, ESRCH or ESTALE.
 pub fn Error.is_gone(self) -> Bool { @number is 2 | 3 | 116 }
@@ -55,6 +58,9 @@ pub fn File.open(path: [u8], expected: Identity, access: Access) -> File {
 pub fn File.pin(path: [u8]) -> File { File { number: Linux.pin(path) } }
 
 pub port Linux {
+  // Returns none if it has been removed.
+  current_folder() readonly -> List<u8>? fails Error
+
   // Returns none if the target is too long for the kernel to spell out.
   read_link(path: [u8]) readonly -> List<u8>? fails Error
     require not path.has(0)

@@ -46,6 +46,7 @@ type Opened = deleted(inode: Int) | on_disk(io.File)
 pub shared type FakeLinux {
   pub files: Map<Int, FakeFile> = Map(),   // by inode
   pub links: Map<Text, FakeLink> = Map(),  // by their path in /proc
+  pub working_folder: Text? = "/w",
   pub steps: List<Step> = [],
   pub swaps: List<Swap> = [],
   pub tells_of_writers: Bool = true,
@@ -85,6 +86,11 @@ pub fn inherit(number: Int, inode: Int) {
   link = "/proc/self/fd/{number}"
   Fs.files[link] = []
   Linux.links[link] = FakeLink { target: "/inherited (deleted)", inode, can_write: true }
+}
+
+// Makes a symbolic link that a PATH may lead through.
+pub fn link_to(target: Str, at: Str) {
+  Linux.links[at] = FakeLink { target, inode: 0, can_write: false }
 }
 
 pub fn close_deleted(pid: Int, number: Int) {
@@ -197,6 +203,8 @@ fn FakeLinux.bytes_in(self, descriptor: Int, at: Offset, count: Size) -> List<u8
 const disk_error = linux.Error { number: 5 }
 
 pub FakeLinux is Linux {
+  fn current_folder(self) -> List<u8>? fails linux.Error { copy (try @working_folder).bytes }
+
   fn read_link(edit self, path: [u8]) -> List<u8>? fails linux.Error {
     @tick()
     @may_fail("read_link")
