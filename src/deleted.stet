@@ -3,11 +3,20 @@
 must only panic explicitly
 
 import ./linux { Identity, Linux, Status }
-import ./processes { Opening, Process }
+import ./processes { Opening, Pid, Process }
 
 // `numbers` are the descriptors that the process has for it, and `can_write` is whether any of them
-// can.
-pub data DeletedFile { path: List<u8>, status: Status, numbers: List<Int>, can_write: Bool }
+// can. A file only has `holders` if it was found by its path, and "the process" is then the first.
+pub data DeletedFile {
+  path: List<u8>,
+  status: Status,
+  numbers: List<Int>,
+  can_write: Bool,
+  holders: List<Holder> = [],
+}
+
+// A process that has a file open, and its lowest descriptor for it.
+pub data Holder { pid: Pid, number: Int, can_write: Bool }
 
 // Files are told apart by their identity, and never by their name.
 pub fn group(openings: [Opening]) -> List<DeletedFile> {

@@ -47,6 +47,7 @@ pub shared type FakeLinux {
   pub files: Map<Int, FakeFile> = Map(),   // by inode
   pub links: Map<Text, FakeLink> = Map(),  // by their path in /proc
   pub working_folder: Text? = "/w",
+  pub denied: List<Text> = [],  // the links that we may not look at
   pub steps: List<Step> = [],
   pub swaps: List<Swap> = [],
   pub tells_of_writers: Bool = true,
@@ -110,6 +111,7 @@ pub fn FakeLinux.is_held(self, inode: Int) -> Bool {
 }
 
 fn FakeLinux.link(self, path: [u8]) -> FakeLink {
+  if @denied.has(path.utf8_lossy()) { fail linux.denied }
   @links.get(path.utf8_lossy()) else fail linux.gone
 }
 

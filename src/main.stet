@@ -1,3 +1,5 @@
+// rescue find PATH
+// rescue recover PATH FOLDER
 // rescue list PID
 // rescue save PID FOLDER [FD...]
 import cli
@@ -14,6 +16,8 @@ import ./mirror
 import ./processes { Descriptors, Pid, Process }
 import ./report
 import ./rescue
+import ./scope { Scope, Unresolved }
+import ./search
 import ./session { Session, is_earned, is_finished, is_wanted }
 
 // Nothing is overwritten. Files are only changed by these calls, each of which makes a new name,
@@ -83,7 +87,8 @@ claim never uses drafts.Draft.publish except [rescue.Rescue.take_turn]
 
 // Recovers files that were deleted while a program still has them open.
 type Command =
-  | list(pid: Pid)  // show the deleted files that a process has open
+  | find(path: cli.File)  // show the deleted open files that were at or below a path
+  | list(pid: Pid)        // show the deleted files that a process has open
   // copy them into a folder, or just those with these descriptors, until their writers close them
   | save(pid: Pid, folder: cli.File, fd: List<DescriptorNumber>)
 
@@ -118,6 +123,43 @@ fn list(pid: Pid) -> u8 {
   }
 
   if descriptors.unreadable.is_empty() { 0 } else { 1 }
+}
+
+fn resolve(path: Str) -> Scope {
+  Scope.resolve(system.raw_name_bytes(path)) catch e {
+    reason = match e {
+      Unresolved(:no_current_folder) => "the current folder has been removed, so give a full path"
+      Unresolved(:link_loop) => "it leads through too many symbolic links"
+      linux.Error(error) => "{error}"
+    }
+
+    fail CannotStart { message: "can't tell where {path} is: {reason}" }
+  }
+}
+
+fn cannot_search(error: io.Error) -> CannotStart {
+  CannotStart { message: "can't list the processes: {error.reason}" }
+}
+
+fn nothing_in(scope: Scope) -> Text {
+  "found no deleted files open at or below {display.path(scope.path)}"
+}
+
+fn find(path: Str) -> u8 {
+  scope = resolve(path)
+  found = search.everywhere(scope, (_, _) => true) catch e { fail cannot_search(e) }
+  found.say_hidden()
+  for each in found.obscured {
+    Log.line("rescue: can't look at descriptor {each.number} of process {each.pid}: {each.error}")
+  }
+
+  if found.files.is_empty() {
+    Log.line("rescue: {system.unquoted_line(nothing_in(scope))}")
+  } else {
+    io.write_stdout(display.listing(found.files, "HOLDERS"))
+  }
+
+  if found.obscured.is_empty() { 0 } else { 1 }
 }
 
 // A mistyped folder is refused at the start, while it's still quick to run the tool again. A full
@@ -227,6 +269,7 @@ fn main() -> u8 {
 
   command = cli.read<Command>("rescue") catch e { return cli.report(e) }
   match command {
+    :find(path) => find(path.text())
     :list(pid) => list(pid)
     :save(pid, folder, chosen) => save(pid, folder.path(), chosen.map(number => Int(number)))
   } catch e {

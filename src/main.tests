@@ -80,3 +80,24 @@ test "whatever it was started with, it's no writer, unless that's where its own 
 
   expect code == 0
 }
+
+test "find shows three of a file's holders, and counts the rest and the hidden processes" {
+  for (pid, number) in [(41, 3), (41, 4), (57, 5), (60, 3), (61, 3), (62, 3), (70, 3), (71, 3)] {
+    open_deleted(pid, number, 10, "/w/site/take.wav")
+  }
+
+  Fs.denied = ["/proc/70/fd", "/proc/71/fd"]
+  expect find("site") == 0
+  expect printed().lines() == [
+    "HOLDERS            SIZE  ON DISK  WAS",
+    "41:3,57:5,60:3,+2   0 B      0 B  /w/site/take.wav",
+  ]
+
+  expect Log.lines == ["rescue: couldn't look at 2 processes, but root can"]
+}
+
+test "find exits with 1 if a matching descriptor can't be looked at" {
+  recording(can_write: true)
+  Linux.pin.answer_next(linux.io_error)
+  expect find("/take.wav") == 1 and Log.lines[0].contains("descriptor 3 of process 42")
+}

@@ -132,6 +132,11 @@ fn Process.deleted_opening(self, number: Int) -> Opening? {
   Opening { number, path, status, can_write: Linux.is_writable_link(link) }
 }
 
+// The name that the file at a descriptor had, if it has been deleted.
+pub fn Process.former_path(self, number: Int) -> List<u8>? {
+  former_path_at(@descriptor_path(number))
+}
+
 // The name that a file of our own had, if it has been deleted.
 pub fn former_path_of(file: linux.File) -> List<u8>? {
   former_path_at("/proc/self/fd/{file.number}")

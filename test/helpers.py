@@ -18,6 +18,7 @@ def run(*arguments, code=0):
 
 def deleted(name, contents=b"", flags=os.O_RDWR):
     """Makes a file, deletes it, and returns a descriptor for it."""
+    os.makedirs(os.path.dirname(name) or ".", exist_ok=True)
     with open(name, "xb") as file:
         file.write(contents)
     descriptor = os.open(name, flags)
@@ -65,6 +66,23 @@ def busy_shell(setup, command):
             yield shell.pid
         finally:
             shell.kill()
+
+
+class Holder(subprocess.Popen):
+    """A process that takes over some of our descriptors, for use in a `with`."""
+
+    def __init__(self, *descriptors):
+        super().__init__(["cat"], stdin=subprocess.PIPE, stdout=subprocess.PIPE, pass_fds=descriptors)
+        for descriptor in descriptors:
+            os.close(descriptor)
+
+        # Until it's running, it may still have our other descriptors too.
+        os.write(self.stdin.fileno(), b".")
+        self.stdout.read(1)
+
+    def exit(self):
+        self.stdin.close()
+        self.wait()
 
 
 class Saving:

@@ -1,0 +1,99 @@
+// Looks through every other process for the deleted files in a scope.
+
+must only panic explicitly
+
+import system
+import ./deleted { DeletedFile, Holder }
+import ./linux { Identity }
+import ./processes { Descriptors, Pid, Process }
+import ./scope { Scope }
+
+// A descriptor whose link shows a path in the scope, but whose file can't be looked at.
+pub data Obscured { pid: Pid, number: Int, path: List<u8>, error: linux.Error }
+
+pub data Findings {
+  files: List<DeletedFile> = [],  // by their old paths, and then their first holders
+  obscured: List<Obscured> = [],
+  hidden: Set<Pid> = Set(),  // the processes that we couldn't look at
+}
+
+// `on_sight` gets each of a process's files before the next process is looked at. It returns false
+// if that process turns out to have closed the file.
+pub fn everywhere(scope: Scope, on_sight: fn(DeletedFile, Process) -> Bool) -> Findings {
+  var findings = Findings {}, open = List<DeletedFile>(), closed = List<DeletedFile>()
+  own = processes.own()
+  for pid in processes.all() {
+    if pid == own.pid { continue }
+    (process, descriptors) = findings.look_at(pid, scope) else continue
+    for file in files_of(pid, descriptors, scope) {
+      if on_sight(file, process) { open.push(file) } else { closed.push(file) }
+    }
+  }
+
+  // A closed file's inode number may have gone to another file, which mustn't get its name too.
+  still_open = Set.of(open.map(file => file.status.identity))
+  closed.retain(file => not still_open.has(file.status.identity))
+
+  // The sort is stable, and the holders were found in order.
+  findings.files = merge(open + closed).sorted_by(file => file.path[..])
+  findings
+}
+
+fn Findings.look_at(edit self, pid: Pid, scope: Scope) -> (Process, Descriptors)? {
+  (process, descriptors) = {
+    running = try processes.find(pid)
+    (running, running.descriptors())
+  } catch _ {
+    // One that's exiting can fail in several ways.
+    has_exited = (processes.find(pid) is none) catch _ { false }
+    if not has_exited { @hidden.add(pid) }
+    return none
+  }
+
+  for each in descriptors.unreadable {
+    was = process.former_path(each.number) catch e {
+      if not e.is_gone() { @hidden.add(pid) }
+      continue
+    }
+
+    if was is some(path) and scope.has(path) {
+      @obscured.push(Obscured { pid, number: each.number, path, error: each.error })
+    }
+  }
+
+  (process, descriptors)
+}
+
+// The files that one process has open in the scope, each with that process as its holder.
+fn files_of(pid: Pid, descriptors: Descriptors, scope: Scope) -> List<DeletedFile> {
+  // It may be writing one through another of its names.
+  writable = Set.of(
+    descriptors.deleted.filter(opening => opening.can_write).map(opening => opening.status.identity)
+  )
+
+  deleted.group(descriptors.deleted.filter(opening => scope.has(opening.path))).map(file => {
+    holder = Holder { pid, number: file.numbers[0], can_write: writable.has(file.status.identity) }
+    DeletedFile { ..file, holders: [holder] }
+  })
+}
+
+// Makes one entry for each file. That's its first sighting, with the holders of them all.
+fn merge(sightings: [DeletedFile]) -> List<DeletedFile> {
+  var files = List<DeletedFile>(), positions = Map<Identity, Size>()
+  for sighting in sightings {
+    if positions.get(sighting.status.identity) is some(position) {
+      files[position].holders.extend(sighting.holders)
+    } else {
+      positions[sighting.status.identity] = files.size
+      files.push(sighting)
+    }
+  }
+
+  files
+}
+
+pub fn Findings.say_hidden(self) {
+  if @hidden.is_empty() { return }
+  count = @hidden.size.with_noun("process", "processes")
+  Log.line("rescue: couldn't look at {system.unquoted_line(count)}, but root can")
+}
