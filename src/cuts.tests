@@ -245,7 +245,7 @@ test "whatever has failed, the copy is kept once the trouble is over" {
   record(sound(8000))
   process = processes.find(42) else panic("it's running")
   file = deleted.group(process.glance().deleted)[0]
-  var rescue = Rescue.new(file, file.hold(process), "out", 42), survey = Survey.new()
+  var rescue = Rescue.new(file, file.hold(process), "out", [42]), survey = Survey.new()
   _ = rescue.advance(edit survey, none)
   watched = io.open("out/take.wav.partial")
   record(sound(44, 1))

@@ -6,6 +6,7 @@ import cli
 import io
 import sockets
 import system
+import unix
 import ./cuts
 import ./deleted
 import ./display
@@ -14,7 +15,7 @@ import ./inherited { Inherited }
 import ./linux { Linux }
 import ./mirror
 import ./processes { Descriptors, Pid, Process }
-import ./report
+import ./report { Outcome }
 import ./rescue
 import ./scope { Scope, Unresolved }
 import ./search
@@ -88,7 +89,8 @@ claim never uses drafts.Draft.publish except [rescue.Rescue.take_turn]
 // Recovers files that were deleted while a program still has them open.
 type Command =
   | find(path: cli.File)  // show the deleted open files that were at or below a path
-  | list(pid: Pid)        // show the deleted files that a process has open
+  | recover(path: cli.File, folder: cli.File)  // rescue them all, laid out as they were
+  | list(pid: Pid)  // show the deleted files that a process has open
   // copy them into a folder, or just those with these descriptors, until their writers close them
   | save(pid: Pid, folder: cli.File, fd: List<DescriptorNumber>)
 
@@ -176,6 +178,22 @@ fn check_folder(folder: Path) {
   }
 }
 
+fn find_inherited() -> Inherited {
+  Inherited.find() catch e {
+    fail CannotStart { message: "can't look at its own descriptors: {e.reason}" }
+  }
+}
+
+// Returns the signal too, if one stopped it.
+fn run_to_end(edit session: Session, folder: Path) -> (List<Outcome>, unix.SignalKind?) {
+  if session.is_holding_any() { check_folder(folder) }
+
+  // A lost terminal is no reason to let go of the files.
+  sockets.ignore_signals([:hup], () => {
+    sockets.until_signal([:int, :term], forever, () => session.run())
+  })
+}
+
 fn save(pid: Pid, folder: Path, chosen: [Int]) -> u8 {
   // Once the files are held, only a bad folder keeps the rescue from running to its end.
   claim after Session.hold returned _ { Session.run returned _ or check_folder failed _ }
@@ -224,20 +242,11 @@ fn save(pid: Pid, folder: Path, chosen: [Int]) -> u8 {
       and (found.1.unreadable.is_empty() or not chosen.is_empty())
   }
 
-  inherited = Inherited.find() catch e {
-    fail CannotStart { message: "can't look at its own descriptors: {e.reason}" }
-  }
-
+  inherited = find_inherited()
   (process, descriptors) = inspect(pid)
   var session = Session.hold(process, descriptors, chosen, folder, inherited.count)
   inherited.give_up(session)
-  if session.is_holding_any() { check_folder(folder) }
-
-  // A lost terminal is no reason to let go of the files.
-  (outcomes, signal) = sockets.ignore_signals([:hup], () => {
-    sockets.until_signal([:int, :term], forever, () => session.run())
-  })
-
+  (outcomes, signal) = run_to_end(edit session, folder)
   if outcomes.is_empty() {
     fail CannotStart { message: "found no deleted files open in process {pid}" }
   }
@@ -259,6 +268,24 @@ fn save(pid: Pid, folder: Path, chosen: [Int]) -> u8 {
   report.exit_code(outcomes)
 }
 
+fn recover(path: Str, folder: Path) -> u8 {
+  inherited = find_inherited()
+  scope = resolve(path)
+  var (session, found) = Session.gather(scope, folder, inherited.count) catch e {
+    fail cannot_search(e)
+  }
+
+  // Until this is done, standard error may be one of the originals.
+  inherited.give_up(session)
+  found.say_hidden()
+  (outcomes, signal) = run_to_end(edit session, folder)
+  if outcomes.is_empty() { fail CannotStart { message: nothing_in(scope) } }
+
+  io.write_stdout(report.text(outcomes, "HOLDERS"))
+  if signal is some(received) { Signals.exit_with_signal(received) }
+  report.exit_code(outcomes)
+}
+
 fn main() -> u8 {
   // A rescue that fails never exits with 0.
   claim every save returned code { result == code }
@@ -270,6 +297,7 @@ fn main() -> u8 {
   command = cli.read<Command>("rescue") catch e { return cli.report(e) }
   match command {
     :find(path) => find(path.text())
+    :recover(path, folder) => recover(path.text(), folder.path())
     :list(pid) => list(pid)
     :save(pid, folder, chosen) => save(pid, folder.path(), chosen.map(number => Int(number)))
   } catch e {

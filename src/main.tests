@@ -101,3 +101,13 @@ test "find exits with 1 if a matching descriptor can't be looked at" {
   Linux.pin.answer_next(linux.io_error)
   expect find("/take.wav") == 1 and Log.lines[0].contains("descriptor 3 of process 42")
 }
+
+test "a process that recover can't look at is mentioned, and doesn't change the exit code" {
+  recording(can_write: false)
+  open_deleted(43, 3, 11, "/other")
+  Fs.denied = ["/proc/43/fd"]
+  expect recover("/", "out") == 0 and Fs.files["out/take.wav"] == "sound".bytes
+  expect Log.lines[0] == "rescue: couldn't look at 1 process, but root can"
+  expect printed().lines()
+    == ["HOLDERS  RESULT    COPY          WAS", "42:3     complete  out/take.wav  /take.wav"]
+}

@@ -5,11 +5,12 @@ must only panic explicitly
 import io
 import unix
 import ./linux { Identity, Linux, Status }
+import ./scope { Scope }
 
 pub type Pid = Int where 1 <= it
 
 // A process, as seen through one of its threads that's still running. `entry` is its name in /proc.
-pub type Process { pub readonly pid: Pid, entry: Text } where not entry.has(0)
+pub type Process { pub readonly pid: Pid, entry: Text, scope: Scope? = none } where not entry.has(0)
 
 // One descriptor that /proc shows as deleted. `path` is the name that it had, or empty if unknown.
 pub data Opening { number: Int, path: List<u8>, status: Status, can_write: Bool = false }
@@ -48,6 +49,10 @@ fn is_running(thread: Pid) -> Bool {
 fn numbers_in(folder: Path) -> List<Int> {
   io.list_names(folder).filter_map(name => name.parse_digits(10)).sorted()
 }
+
+// The same process, but for the descriptors whose links lead outside the scope. Those files aren't
+// pinned, which would make us one of their holders in the eyes of another search.
+pub fn Process.within(self, scope: Scope) -> Process { Process { ..self, scope } }
 
 pub fn Process.descriptor_numbers(self) -> List<Int> { numbers_in("/proc/{@entry}/fd") }
 pub fn Process.descriptor_path(self, number: Int) -> Text { "/proc/{@entry}/fd/{number}" }
@@ -122,7 +127,8 @@ fn Process.deleted_opening(self, number: Int) -> Opening? {
   link = @descriptor_path(number)
 
   // The link is read first, since following it can hang on a dead network disk.
-  if former_path_at(link) is none { return none }
+  shown = try former_path_at(link)
+  if @scope is some(scope) and not scope.has(shown) { return none }
 
   // The process may put another file there at any moment, so both facts come from our own pin.
   pinned = linux.File.pin(link)

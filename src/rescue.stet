@@ -36,15 +36,14 @@ pub type Progress =
   | still_changing
   | complete(Path)
 
-// `source` is the process that the file was found in. If it could write then, it's a known writer
-// from the start, so it counts even if we never get another look at it.
+// `known_writers` are the processes that could write the file when it was found. They count even if
+// we never get another look at them.
 pub fn Rescue.new(
   take file: DeletedFile,
   take original: File,
   take folder: Path,
-  source: Pid,
+  take known_writers: List<Pid>,
 ) -> Rescue {
-  known_writers: List<Pid> = if file.can_write { [source] } else { [] }
   Rescue { file, original, folder, known_writers, sweep: Sweep.new(), skipped: Skips.new() }
 }
 

@@ -14,7 +14,7 @@ fn start(contents: [u8]) -> Rescue {
   Linux.files[10].contents = contents
   process = processes.find(42) else panic("it's running")
   file = deleted.group(process.descriptors().deleted)[0]
-  Rescue.new(file, file.hold(process), "out", 42)
+  Rescue.new(file, file.hold(process), "out", [42])
 }
 
 fn Rescue.turn(edit self) -> Progress {

@@ -25,7 +25,7 @@ pub fn everywhere(scope: Scope, on_sight: fn(DeletedFile, Process) -> Bool) -> F
   for pid in processes.all() {
     if pid == own.pid { continue }
     (process, descriptors) = findings.look_at(pid, scope) else continue
-    for file in files_of(pid, descriptors, scope) {
+    for file in files_of(process, descriptors, scope) {
       if on_sight(file, process) { open.push(file) } else { closed.push(file) }
     }
   }
@@ -42,7 +42,10 @@ pub fn everywhere(scope: Scope, on_sight: fn(DeletedFile, Process) -> Bool) -> F
 fn Findings.look_at(edit self, pid: Pid, scope: Scope) -> (Process, Descriptors)? {
   (process, descriptors) = {
     running = try processes.find(pid)
-    (running, running.descriptors())
+
+    // Most processes are often the kernel's own, and a thorough look at those only loses time.
+    if running.descriptor_numbers().is_empty() { return none }
+    (running, running.within(scope).descriptors())
   } catch _ {
     // One that's exiting can fail in several ways.
     has_exited = (processes.find(pid) is none) catch _ { false }
@@ -65,16 +68,27 @@ fn Findings.look_at(edit self, pid: Pid, scope: Scope) -> (Process, Descriptors)
 }
 
 // The files that one process has open in the scope, each with that process as its holder.
-fn files_of(pid: Pid, descriptors: Descriptors, scope: Scope) -> List<DeletedFile> {
-  // It may be writing one through another of its names.
-  writable = Set.of(
-    descriptors.deleted.filter(opening => opening.can_write).map(opening => opening.status.identity)
-  )
+fn files_of(process: Process, descriptors: Descriptors, scope: Scope) -> List<DeletedFile> {
+  // A descriptor may have gone to another file since its link was read.
+  matching = descriptors.deleted.filter(opening => scope.has(opening.path))
 
-  deleted.group(descriptors.deleted.filter(opening => scope.has(opening.path))).map(file => {
-    holder = Holder { pid, number: file.numbers[0], can_write: writable.has(file.status.identity) }
-    DeletedFile { ..file, holders: [holder] }
+  // What it only reads by one name, it may be writing by another that's outside the scope.
+  is_reading = matching.any(opening => not opening.can_write)
+  writable = if is_reading { written_by(process) } else { Set<Identity>() }
+  deleted.group(matching).map(file => {
+    can_write = file.can_write or writable.has(file.status.identity)
+    DeletedFile {
+      ..file,
+      holders: [Holder { pid: process.pid, number: file.numbers[0], can_write }],
+    }
   })
+}
+
+// If this look fails, it's left to the rescue's first search for writers.
+fn written_by(process: Process) -> Set<Identity> {
+  descriptors = process.glance() catch _ { return Set() }
+  writable = descriptors.deleted.filter(opening => opening.can_write)
+  Set.of(writable.map(opening => opening.status.identity))
 }
 
 // Makes one entry for each file. That's its first sighting, with the holders of them all.

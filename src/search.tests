@@ -69,10 +69,11 @@ test "one that exits during the look isn't" {
   expect search_site() == Findings {}
 }
 
-test "a file that can't be looked at is only reported if it's in the scope" {
+test "a file that can't be looked at is reported, and one outside the scope isn't even pinned" {
   open_deleted(41, 40, 10, "/site/log")
   open_deleted(41, 41, 11, "/site2/log")
-  for _ in 0..2 { Linux.pin.answer_next(linux.io_error) }
+  Linux.pin.answer_next(linux.io_error)
   found = search_site()
   expect found.obscured.map(each => each.number) == [40] and found.hidden.is_empty()
+  expect Linux.pin.calls.size == 1
 }

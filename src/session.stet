@@ -8,15 +8,18 @@ import unix
 import ./deleted { DeletedFile }
 import ./display
 import ./drafts { NoRoom }
-import ./linux { Identity, Offset }
-import ./processes { Descriptors, Process }
+import ./linux { File, Identity, Offset }
+import ./processes { Descriptors, Pid, Process }
 import ./report { Outcome, Subject }
 import ./rescue { Progress, Rescue }
 import ./room { Room }
+import ./scope { Scope }
+import ./search { Findings }
 import ./skips { Damage }
 import ./writers { Survey }
 
 const pause = 500ms
+const too_many_files = "too many files at once. Choose it in another run"
 
 // `last_news` and `last_damage` are kept so that the same thing isn't said on every turn.
 type Job { rescue: Rescue, last_news: Text = "", last_damage: Damage? = none }
@@ -107,20 +110,64 @@ pub fn Session.hold(
 
     if not chosen.is_empty() and not file.numbers.any(number => chosen.has(number)) { continue }
     if capacity is some(most) and session.jobs.size >= most {
-      session.miss(file, "too many files at once. Choose it in another run")
+      session.miss(file, too_many_files)
       continue
     }
 
     original = file.hold(process) catch e {
-      session.miss(file, if e.is_gone() { "it was closed too soon" } else { "{e}" })
+      session.miss(file, why_not_held(e))
       continue
     }
 
-    session.jobs.push(Job { rescue: Rescue.new(file, original, folder, process.pid) })
+    known_writers: List<Pid> = if file.can_write { [process.pid] } else { [] }
+    session.jobs.push(Job { rescue: Rescue.new(file, original, folder, known_writers) })
   }
 
   session.outcomes.append(lone_descriptors(descriptors, chosen))
   session
+}
+
+fn why_not_held(error: linux.Error) -> Text {
+  if error.is_gone() { "it was closed too soon" } else { "{error}" }
+}
+
+// Takes hold of each file in the scope as soon as the search comes to it. Like `hold`, it doesn't
+// print or touch the rescue folder.
+pub fn Session.gather(
+  scope: Scope,
+  folder: Path,
+  descriptors_in_use: Size = 0,
+) -> (Session, Findings) {
+  capacity = max_jobs(descriptors_in_use)
+  var held = Map<Identity, File>(), failures = Map<Identity, linux.Error>()
+  found = search.everywhere(scope, (file, process) => {
+    identity = file.status.identity
+    if held.has(identity) or (capacity is some(most) and held.size >= most) { return true }
+    held[identity] = file.hold(process) catch e {
+      if not e.is_gone() or not failures.has(identity) { failures[identity] = e }
+      return not e.is_gone()
+    }
+
+    true
+  })
+
+  var session = Session { room: Room.new(folder) }
+  for file in found.files {
+    original = held.swap_remove(file.status.identity) else {
+      failure = failures.get(file.status.identity)
+      session.miss(file, if failure is some(error) { why_not_held(error) } else { too_many_files })
+      continue
+    }
+
+    known_writers = file.holders.filter(holder => holder.can_write).map(holder => holder.pid)
+    session.jobs.push(Job { rescue: Rescue.new(file, original, folder, known_writers) })
+  }
+
+  for each in found.obscured {
+    session.outcomes.push(Outcome.missed(:obscured(each), "{each.error}"))
+  }
+
+  (session, found)
 }
 
 // Reports the descriptors that were asked for, but that lead to no deleted file.
@@ -182,7 +229,8 @@ pub fn Session.is_holding(self, identity: Identity) -> Bool {
   @jobs.any(job => job.rescue.file.status.identity == identity)
 }
 
-// Runs until every copy is complete, or the task is canceled. The outcomes are in descriptor order.
+// Runs until every copy is complete, or the task is canceled. The outcomes are in the report's
+// order.
 pub fn Session.run(edit self) -> List<Outcome> {
   // A hold is only given up once a turn has completed that file's copy.
   claim every job in old @jobs {
@@ -205,7 +253,7 @@ pub fn Session.run(edit self) -> List<Outcome> {
 
   for outcome in @outcomes {
     if outcome.verdict is :not_rescued(reason) {
-      say(outcome.numbers(), "can't be rescued: {reason}")
+      say(outcome.subject, "can't be rescued: {reason}")
     }
   }
 
@@ -226,7 +274,7 @@ pub fn Session.run(edit self) -> List<Outcome> {
   }
 
   if not @jobs.is_empty() { @stop() }
-  @outcomes.sorted_by(outcome => outcome.numbers())
+  @outcomes.sorted_by(outcome => outcome.rank())
 }
 
 // Returns false if the user has asked us to stop.
@@ -347,7 +395,7 @@ fn Job.stop(edit self) -> report.Verdict {
 }
 
 fn Job.tell(edit self, news: Str) {
-  if news != @last_news { say(@rescue.file.numbers, news) }
+  if news != @last_news { say(:file(@rescue.file), news) }
   @last_news = news
 }
 
@@ -355,14 +403,14 @@ fn Job.tell_of_damage(edit self) {
   damage = @rescue.skipped.damage()
   if damage == @last_damage { return }
   @last_damage = damage
-  say(@rescue.file.numbers, match damage {
+  say(:file(@rescue.file), match damage {
     some(found) => "{found.bytes} bytes can't be read, from offset {found.first}"
     none => "no block is skipped any more"
   })
 }
 
-fn say(numbers: [Int], news: Str) {
-  Log.line("rescue: {system.unquoted_line("fd {display.numbers(numbers)}: {news}")}")
+fn say(subject: Subject, news: Str) {
+  Log.line("rescue: {system.unquoted_line("{subject.label()}: {news}")}")
 }
 
 fn Job.outcome(self, take verdict: report.Verdict) -> Outcome {

@@ -292,3 +292,63 @@ test "an unfinished copy survives a power cut after the stop, even if the last p
   Disk.restart(each(0..3))
   expect Fs.files.get("out/take-2.wav.partial") == left
 }
+
+fn gather_site() -> Session { Session.gather(Scope { path: copy "/site".bytes }, "out").0 }
+
+// Looking at one process takes about 1,000 calls.
+test "a file is held before the next process is looked at" {
+  open_deleted(41, 3, 10, "/site/log")
+  open_deleted(57, 3, 11, "/elsewhere")
+  Linux.steps = [Step { wait: 1200, inode: 10, action: :close }]
+  var session = gather_site()
+  expect Linux.steps.is_empty() and not Linux.is_held(11)
+  expect rows(session.run()) == ["41:3 complete out/log /site/log"]
+}
+
+test "if a file can't be held through one process, another serves" {
+  open_deleted(41, 40, 10, "/site/first", can_write: false)
+  open_deleted(57, 40, 10, "/site/second", can_write: false)
+  has_gone = each(true, false)
+  Linux.open.answer_next(if has_gone { linux.gone } else { linux.denied })
+  var session = gather_site()
+  row = if has_gone {
+    "57:40 complete out/second /site/second"
+  } else {
+    "41:40,57:40 complete out/first /site/first"
+  }
+
+  expect rows(session.run()) == [row]
+}
+
+test "if none does, it's reported once, for the reason that says most" {
+  for pid in [41, 57] { open_deleted(pid, 40, 10, "/site/log") }
+  (error, news) = each((linux.gone, "it was closed too soon"), (linux.denied, "permission denied"))
+
+  Linux.open.answer_next(error)
+  Linux.open.answer_next(linux.gone)
+  var session = gather_site()
+  expect session.run().size == 1 and not io.exists("out")
+  expect Log.lines == ["rescue: pid 41 fd 40: can't be rescued: {news}"]
+}
+
+test "what the search can't hold or look at has its row among the others" {
+  unix.Process.resource_limit.answer_next(:ok(32 + 3, 1000))
+  for (pid, name) in [(41, "b"), (57, "c"), (60, "a")] {
+    open_deleted(pid, 3, pid, "/site/{name}", can_write: false)
+  }
+
+  Linux.pin.answer_next(linux.io_error)
+  var session = gather_site()
+  expect rows(session.run())
+    == ["60:3 not rescued - /site/a", "41:3 not rescued - /site/b", "57:3 complete out/c /site/c"]
+  expect Log.lines[0].contains("pid 60 fd 3: can't be rescued: too many files")
+}
+
+test "every holder that can write is waited for, even if it's hidden before the first turn" {
+  Linux.tells_of_writers = false
+  open_deleted(41, 3, 10, "/site/log", can_write: false)
+  open_deleted(57, 5, 10, "/site/log")
+  var session = gather_site()
+  Fs.denied = ["/proc/57/fd"]
+  expect rows(session.run_a_while()) == ["41:3,57:5 unfinished out/log.partial /site/log"]
+}

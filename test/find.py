@@ -52,4 +52,4 @@ def test_wrong_arguments():
     run("find", "", code=2)
 
 
-run_all(globals())
+run_all(globals(), alone=True)

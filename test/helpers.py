@@ -1,5 +1,6 @@
 """What the scripts share. Each runs in an empty folder, and plays the writing program itself."""
 import contextlib
+import fcntl
 import os
 import subprocess
 import tempfile
@@ -88,10 +89,12 @@ class Holder(subprocess.Popen):
 class Saving:
     """A run of `save` in the background, for use in a `with`."""
 
+    subcommand = "save"
+
     def __init__(self, *arguments, **options):
         with tempfile.NamedTemporaryFile(dir=".", delete=False) as log:
             self.log = log.name
-            command = [PROGRAM, "save", *map(str, arguments)]
+            command = [PROGRAM, self.subcommand, *map(str, arguments)]
             self.process = subprocess.Popen(command, stdout=subprocess.PIPE, stderr=log, text=True, **options)
 
     def __enter__(self):
@@ -111,12 +114,21 @@ class Saving:
         return table(report)
 
 
-def run_all(namespace):
-    """Runs each function named test_…, in a folder of its own and with no files left open."""
+class Recovering(Saving):
+    subcommand = "recover"
+
+
+def run_all(namespace, alone=False):
+    """Runs each function named test_…, in a folder of its own and with no files left open.
+
+    A rescue that looks for writers pins every deleted file for a moment, and root's search would
+    rightly count it as a holder. So tests that expect exact holders have to run `alone`.
+    """
     top = os.getcwd()
     for name, test in list(namespace.items()):
         if name.startswith("test_"):
             os.mkdir(f"{top}/{name}")
             os.chdir(f"{top}/{name}")
             os.closerange(3, 4096)
+            fcntl.flock(os.open(PROGRAM, os.O_RDONLY), fcntl.LOCK_EX if alone else fcntl.LOCK_SH)
             test()
