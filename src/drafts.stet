@@ -6,6 +6,7 @@ must only panic explicitly
 import io
 import system
 import tasks
+import ./layout { Place }
 import ./linux { Identity, Linux, Offset }
 import ./names { Names }
 import ./pieces { block_size }
@@ -37,7 +38,7 @@ pub fn Draft.create(folder: Path, names: Names, attempt: Size? = none) -> Draft 
 
   // Some disks refuse names that others allow, as FAT does one with a colon.
   create_named(folder, names) catch io.Error { reason: :invalid, .. } {
-    create_named(folder, Names.plain())
+    create_named(folder, names.as_plain())
   }
 }
 
@@ -100,13 +101,22 @@ fn advance(attempt: Size, stride: Int) -> Size {
 }
 
 fn is_in_use(folder: Path, names: Names, attempt: Int, purpose: Purpose) -> Bool {
-  if purpose is :keeping { return is_taken(inside(folder, names.kept(attempt))) }
-  is_taken(inside(folder, names.finished(attempt)))
-    or is_taken(inside(folder, names.unfinished(attempt)))
+  if purpose is :keeping { return is_taken(folder, names, names.kept(attempt)) }
+  is_taken(folder, names, names.finished(attempt))
+    or is_taken(folder, names, names.unfinished(attempt))
 }
 
 fn inside(folder: Path, name: [u8]) -> Path { "{folder}/{system.decode_file_name(name)}" }
-fn is_taken(path: Path) -> Bool { io.stat_no_follow(path) is not none }
+
+fn is_taken(folder: Path, names: Names, name: [u8]) -> Bool {
+  names.reserved.has(name) or io.stat_no_follow(inside(folder, name)) is not none
+}
+
+// Nothing is moved. If the draft isn't there, it counts as lost, and is started again there.
+pub fn Draft.assign(edit self, place: Place) {
+  @folder = place.folder
+  @names.reserved = place.reserved
+}
 
 pub fn Draft.path(self) -> Path { inside(@folder, @names.unfinished(@attempt)) }
 pub fn Draft.size(self) -> Offset { Linux.status(@file.number).size }
@@ -260,7 +270,7 @@ pub fn Draft.keep(edit self) {
   size = @size()
   @sync()
   path = tasks.uncanceled(forever, () => {
-    @move_aside(@names) catch io.Error { reason: :invalid, .. } { @move_aside(Names.plain()) }
+    @move_aside(@names) catch io.Error { reason: :invalid, .. } { @move_aside(@names.as_plain()) }
   })
 
   @kept.push(Kept { path, size })

@@ -11,9 +11,13 @@ const kept_suffix = ".before-cut.partial"
 // A longer ending than this is just a part of the name that happens to follow a dot.
 const max_extension_bytes = 16
 
+// Names that are kept for folders, even while those aren't there.
+pub type Reserved = Frozen<Set<List<u8>>>
+
 // The names that one copy may take: take.wav, then take-2.wav, and so on. Each leaves room for the
 // suffix that marks a copy as unfinished.
-pub type Names { stem: List<u8>, extension: List<u8> } where extension.size <= max_extension_bytes
+pub type Names { stem: List<u8>, extension: List<u8>, pub reserved: Reserved = Frozen.of(Set()) }
+  where extension.size <= max_extension_bytes
 
 // `path` is where the file was before it was deleted.
 pub fn Names.of(path: [u8]) -> Names {
@@ -28,6 +32,13 @@ pub fn Names.of(path: [u8]) -> Names {
 
 // For a file whose own name is unknown, or can't be used on the rescue folder's disk.
 pub fn Names.plain() -> Names { Names { stem: copy "rescued".bytes, extension: [] } }
+
+pub fn Names.as_plain(self) -> Names { Names { ..Names.plain(), reserved: @reserved } }
+
+// A folder has no extension, and needs no room for a suffix.
+pub fn numbered_folder(name: [u8], number: Int) -> List<u8> {
+  Names { stem: name, extension: [] }.numbered(number, 0)
+}
 
 pub fn Names.finished(self, attempt: Int) -> List<u8> { @numbered(attempt, unfinished_suffix.size) }
 

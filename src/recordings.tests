@@ -8,6 +8,7 @@ import ./linux { Linux }
 import ./machine { FakeLinux, open_deleted }
 import ./processes
 import ./report
+import ./scope { Scope }
 import ./session { Session }
 
 with Fs, Disk, FileInfo, FileControl = FakeDisk.new(), Linux = FakeLinux.new(), Log = FakeLog.new()
@@ -46,6 +47,16 @@ pub data Ending { lines: List<Text>, code: u8 }
 pub fn rescue_during<E>(writer: fn() fails E) -> Ending {
   process = processes.find(42) else panic("it's running")
   var session = Session.hold(process, process.glance(), [], "out")
+  run_during(edit session, writer)
+}
+
+// The same, for all the files below /site.
+pub fn recover_during<E>(writer: fn() fails E) -> Ending {
+  var session = Session.gather(Scope { path: copy "/site".bytes }, "out").0
+  run_during(edit session, writer)
+}
+
+fn run_during<E>(edit session: Session, writer: fn() fails E) -> Ending {
   (outcomes, _) = tasks.race(
     () => session.run(),
     () => {

@@ -7,6 +7,7 @@ import ./compare
 import ./cuts
 import ./deleted { DeletedFile }
 import ./drafts { Draft, Kept }
+import ./layout { Place }
 import ./linux { File, Linux, Offset }
 import ./mirror { Cut }
 import ./names { Names }
@@ -21,6 +22,7 @@ pub type Rescue {
   pub readonly file: DeletedFile,
   pub readonly original: File,
   folder: Path,
+  names: Names,
   draft: Draft? = none,
   cut: Cut? = none,  // one that was found, and that the draft has yet to be kept and replaced for
   known_writers: List<Pid>,
@@ -44,7 +46,15 @@ pub fn Rescue.new(
   take folder: Path,
   take known_writers: List<Pid>,
 ) -> Rescue {
-  Rescue { file, original, folder, known_writers, sweep: Sweep.new(), skipped: Skips.new() }
+  names = Names.of(file.path)
+  Rescue { file, original, folder, names, known_writers, sweep: Sweep.new(), skipped: Skips.new() }
+}
+
+// Says where the copy belongs from now on.
+pub fn Rescue.assign(edit self, place: Place) {
+  @folder = place.folder
+  @names.reserved = place.reserved
+  if edit @draft is some(draft) { draft.assign(place) }
 }
 
 // Where root can read the original while we hold it. The runtime hides /proc/self from other users.
@@ -221,7 +231,7 @@ fn Rescue.prepare_draft(edit self) {
     _ = mirror.size_to_follow(@original, draft)  // Starting again would lose what was cut off.
     draft.restart_if_lost()
   } else {
-    @draft = Draft.create(@folder, Names.of(@file.path))
+    @draft = Draft.create(@folder, @names)
   }
 }
 

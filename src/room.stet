@@ -27,7 +27,7 @@ pub fn Room.look(edit self) {
 }
 
 // A missing folder is made here, or the turn that made it would copy with no reserve.
-fn device_of(folder: Path) -> Int? {
+pub fn device_of(folder: Path) -> Int? {
   if io.stat(folder) is some(found) { return found.device }
   io.make_folders(folder)
   io.stat(folder)?.device

@@ -71,3 +71,10 @@ pub fn Scope.has(self, was: [u8]) -> Bool {
   if @path == "/".bytes { return true }
   was.strip_prefix(@path) is some(rest) and (rest.is_empty() or rest[0] == '/')
 }
+
+// The folders between the scope and a file in it, such as db/logs. It's empty if there are none.
+pub fn Scope.route_to(self, was: [u8]) -> List<u8> {
+  below = was.strip_prefix(@path) else return []
+  (folders, some(_)) = below.cut_last('/') else return []
+  copy folders.trim_chars("/")
+}

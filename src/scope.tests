@@ -53,3 +53,14 @@ test takes_in {
   "/", "/w"                 => true
   "/", ""                   => true
 }
+
+fn route(path: Str, was: Str) -> Text { Scope.resolve(path).route_to(was).utf8_lossy() }
+
+test route {
+  "/w/site", "/w/site/db/old/x" => "db/old"
+  "/w/site", "/w/site/x"        => ""
+  "/w/site", "/w/site"          => ""
+  "/", "/w/site/x"              => "w/site"
+  "/", "/x"                     => ""
+  "/", ""                       => ""
+}

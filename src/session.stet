@@ -8,6 +8,7 @@ import unix
 import ./deleted { DeletedFile }
 import ./display
 import ./drafts { NoRoom }
+import ./layout { Layout }
 import ./linux { File, Identity, Offset }
 import ./processes { Descriptors, Pid, Process }
 import ./report { Outcome, Subject }
@@ -22,9 +23,13 @@ const pause = 500ms
 const too_many_files = "too many files at once. Choose it in another run"
 
 // `last_news` and `last_damage` are kept so that the same thing isn't said on every turn.
-type Job { rescue: Rescue, last_news: Text = "", last_damage: Damage? = none }
+type Job { rescue: Rescue, route: List<u8> = [], last_news: Text = "", last_damage: Damage? = none }
 
-pub type Session { jobs: List<Job> = [], outcomes: List<Outcome> = [], room: Room }
+pub type Session { jobs: List<Job> = [], outcomes: List<Outcome> = [], room: Room, layout: Layout }
+
+fn Session.new(folder: Path) -> Session {
+  Session { room: Room.new(folder), layout: Layout.new(folder) }
+}
 
 // How many jobs and outcomes are about this subject.
 spec fn Session.entries_for(self, subject: Subject) -> Int {
@@ -99,7 +104,7 @@ pub fn Session.hold(
 
   claim result.has_only_misses()
 
-  var session = Session { room: Room.new(folder) }
+  var session = Session.new(folder)
   capacity = max_jobs(descriptors_in_use)
   files = deleted.group(descriptors.deleted)
   for at, file in files {
@@ -151,7 +156,7 @@ pub fn Session.gather(
     true
   })
 
-  var session = Session { room: Room.new(folder) }
+  var session = Session.new(folder)
   for file in found.files {
     original = held.swap_remove(file.status.identity) else {
       failure = failures.get(file.status.identity)
@@ -160,7 +165,9 @@ pub fn Session.gather(
     }
 
     known_writers = file.holders.filter(holder => holder.can_write).map(holder => holder.pid)
-    session.jobs.push(Job { rescue: Rescue.new(file, original, folder, known_writers) })
+    route = scope.route_to(file.path)
+    session.layout.add(route)
+    session.jobs.push(Job { rescue: Rescue.new(file, original, folder, known_writers), route })
   }
 
   for each in found.obscured {
@@ -293,6 +300,7 @@ fn Session.take_turns(edit self) {
 
   var survey = Survey.new()
   reserve = reserve_for(@jobs, edit @room, edit survey)
+  @layout.make_added()
   jobs = replace(edit @jobs, [])
   for at, each in take jobs {
     invariant every earlier in (old @jobs)[..at] {
@@ -306,7 +314,7 @@ fn Session.take_turns(edit self) {
     }
 
     var job = each
-    if job.take_turn(edit survey, edit @room, reserve) is some(path) {
+    if job.take_turn(edit survey, edit @room, edit @layout, reserve) is some(path) {
       @outcomes.push(job.outcome(:complete(path)))
     } else {
       @jobs.push(job)
@@ -348,16 +356,22 @@ fn Session.stop(edit self) {
         == (old self).entries_for(subject)
     }
 
-    verdict = job.stop()
+    verdict = job.stop(edit @layout)
     @outcomes.push(job.outcome(verdict))
   }
 }
 
 // Returns the copy's path once it's complete. No failure ends a job, since our hold may be all
 // that's keeping the file alive, and the user may yet free some space.
-fn Job.take_turn(edit self, edit survey: Survey, edit room: Room, reserve: Offset?) -> Path? {
+fn Job.take_turn(
+  edit self,
+  edit survey: Survey,
+  edit room: Room,
+  edit layout: Layout,
+  reserve: Offset?,
+) -> Path? {
   if tasks.is_canceled() { return none }
-  progress = @rescue.advance(edit survey, reserve) catch e {
+  progress = @advance(edit survey, edit layout, reserve) catch e {
     if tasks.is_canceled() { return none }
     @tell_of_damage()
     if e is NoRoom(_) {
@@ -374,6 +388,16 @@ fn Job.take_turn(edit self, edit survey: Survey, edit room: Room, reserve: Offse
   if progress is :complete(path) { path } else { none }
 }
 
+fn Job.advance(edit self, edit survey: Survey, edit layout: Layout, reserve: Offset?) -> Progress {
+  @rescue.assign(layout.place(@route))
+  @rescue.advance(edit survey, reserve)
+}
+
+fn Job.salvage(edit self, edit layout: Layout) {
+  @rescue.assign(layout.place(@route))
+  @rescue.salvage()
+}
+
 fn news_of(progress: Progress) -> Text {
   match progress {
     :written_by([]) => "copied so far, and waiting for a writer that can't be seen from here"
@@ -384,8 +408,11 @@ fn news_of(progress: Progress) -> Text {
   }
 }
 
-fn Job.stop(edit self) -> report.Verdict {
-  tasks.uncanceled(forever, () => @rescue.salvage()) catch e { @tell("the last pass failed: {e}") }
+fn Job.stop(edit self, edit layout: Layout) -> report.Verdict {
+  tasks.uncanceled(forever, () => @salvage(edit layout)) catch e {
+    @tell("the last pass failed: {e}")
+  }
+
   @tell_of_damage()
   if tasks.uncanceled(forever, () => @rescue.draft_path()) is some(path) {
     :unfinished(path)

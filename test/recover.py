@@ -1,7 +1,60 @@
 #!/usr/bin/env python3
 """Rescues real deleted files by where they were."""
 import os
+import shutil
+import signal
 from helpers import Holder, Recovering, deleted, read, run, run_all
+
+
+def files_in(top):
+    return {f"{folder}/{name}": read(f"{folder}/{name}") for folder, _, names in os.walk(top) for name in names}
+
+
+def test_a_removed_tree_is_laid_out_as_it_was():
+    log, database, other = deleted("site/logs/app.log", b"log"), deleted("site/db/app.log", b"db"), deleted("site2/x")
+    shutil.rmtree("site")
+    shutil.rmtree("site2")
+    with Holder(log) as first, Holder(database) as second, Holder(other), Recovering("site", "out") as saving:
+        saving.wait_for("holding")
+        first.exit()
+        second.exit()
+        assert saving.finish() == [
+            f"{second.pid}:{database} complete out/db/app.log site/db/app.log",
+            f"{first.pid}:{log} complete out/logs/app.log site/logs/app.log",
+        ]
+    assert files_in("out") == {"out/db/app.log": b"db", "out/logs/app.log": b"log"}
+
+
+def test_a_tree_is_put_back_where_it_was():
+    tree = {name: name.encode() for name in ["data/a/app.db", "data/b/app.db", "data/b/app.db-wal"]}
+    for name, contents in tree.items():
+        deleted(name, contents, os.O_RDONLY)
+    shutil.rmtree("data")
+    run("recover", "data/b/app.db", "one")
+    assert files_in("one") == {"one/app.db": b"data/b/app.db"}
+    run("recover", "data", "data")
+    assert files_in("data") == tree
+    assert {os.stat(folder).st_mode & 0o777 for folder, _, _ in os.walk("data")} == {0o700}
+
+
+def test_a_link_is_not_followed_whenever_it_is_planted():
+    odd = os.fsdecode(b"\n\xff" + b"n" * 253)
+    logs = [deleted("site/logs/a.log", b"a"), deleted(f"site/{odd}/b.log", b"b")]
+    os.mkdir("out")
+    os.mkdir("elsewhere")
+    os.symlink("../elsewhere", f"out/{odd}")
+    with Recovering("site", "out") as saving:
+        saving.wait_for(f"fd {logs[0]}: copied so far")
+        saving.process.send_signal(signal.SIGSTOP)
+        os.waitpid(saving.process.pid, os.WUNTRACED)
+        shutil.rmtree("out/logs")
+        os.symlink("../elsewhere", "out/logs")
+        saving.process.send_signal(signal.SIGCONT)
+        for log in logs:
+            os.close(log)
+        saving.finish()
+    assert files_in("out") == {"out/logs-2/a.log": b"a", f"out/{odd[:-2]}-2/b.log": b"b"}
+    assert os.listdir("elsewhere") == []
 
 
 def test_a_file_with_many_holders_is_rescued_once():

@@ -1,0 +1,158 @@
+// Where the copies of a removed tree go, from the search to the report.
+
+import file_details
+import system { FakeDisk, FakeLog }
+import unix { FakeProcess }
+import ./linux { Linux }
+import ./machine { FakeLinux, open_deleted }
+import ./recordings { Ending, recover_during, said, sound, wait }
+
+with Fs, Disk, FileInfo, FileControl = FakeDisk.new(), Linux = FakeLinux.new(), Log = FakeLog.new()
+
+with unix.Process = FakeProcess.new()
+
+// Process 41 is writing these files below /site. Each holds its own name, and its descriptor and
+// inode are numbered from 40.
+fn write_site(paths: [Str]) {
+  io.make_folders("out")
+  io.make_folders("elsewhere")
+  for at, path in paths {
+    open_deleted(41, 40 + at, 40 + at, "/site/{path}")
+    Linux.files[40 + at].contents = copy path.bytes
+  }
+}
+
+fn close_site() {
+  Linux.links.retain((link, _) => not link.starts_with("/proc/41/"))
+}
+
+// Lets `trouble` happen before the files are closed. Returns the paths of the complete copies.
+fn copies_after<E>(trouble: fn() fails E) -> List<Text> {
+  ending = recover_during(() => {
+    trouble()
+    close_site()
+    wait()
+  })
+
+  expect ending.code == 0
+  ending.lines.map(line => {
+    [_, _, path, was] = line.words().list() else panic("it's a row")
+    expect Fs.files[path] == was.trim_prefix("/site/").bytes
+    copy path
+  })
+}
+
+fn copies() -> List<Text> {
+  copies_after(() => {})
+}
+
+fn laid_out(paths: Str) -> Text {
+  write_site(paths.words().list())
+  copies().join(" ")
+}
+
+test laid_out {
+  "b/app.db a/app.db b/app.db-wal" => "out/a/app.db out/b/app.db out/b/app.db-wal"
+  "a/x a"                          => "out/a-2 out/a/x"
+  "a a.partial/x"                  => "out/a-2 out/a.partial/x"
+  "a/b/c/x a/b/c/x"                => "out/a/b/c/x out/a/b/c/x-2"
+}
+
+type Squatter = file | link_out | link_in | dangling_link | mount
+
+fn squat(squatter: Squatter, at: Path) {
+  match squatter {
+    :file => io.save(at, "mine")
+    :link_out => file_details.make_symlink("/here/elsewhere", at)
+    :link_in => file_details.make_symlink("/here/out", at)
+    :dangling_link => file_details.make_symlink("/here/elsewhere/new", at)
+    :mount => {
+      io.make_folders(at)
+      Fs.mount(at.display())
+    }
+  }
+}
+
+test "a folder whose name is taken gets a number that no other folder wants" {
+  write_site(["logs/a.log", "logs/old/b.log", "logs-2/c.log", "db/app.log", "logs-3"])
+  squat(each(Squatter.all), "out/logs")
+  Fs.files["out/db/app.log"] = copy "old".bytes
+  expect copies() == [
+    "out/db/app-2.log", "out/logs-2/c.log", "out/logs-3-2", "out/logs-3/a.log",
+    "out/logs-3/old/b.log",
+  ]
+
+  expect io.list_names("elsewhere").is_empty() and Fs.files["out/db/app.log"] == "old".bytes
+}
+
+test "a number that's taken is passed over, even by a folder" {
+  write_site(["conf.d/x"])
+  squat(:file, "out/conf.d")
+  io.make_folders("out/conf.d-2")
+  expect copies() == ["out/conf.d-3/x"]
+}
+
+test "a folder that's removed during the rescue is made again" {
+  write_site(["a", "a/x"])
+  is_all = each(true, false)
+  expect copies_after(() => io.remove_tree(if is_all { "out" } else { "out/a" }))
+    == ["out/a-2", "out/a/x"]
+}
+
+test "one that's replaced gets a number, and what was moved out is left as it was" {
+  write_site(["a/x", "a/y"])
+  Linux.files[40].contents = copy "a/".bytes
+  expect copies_after(() => {
+    io.remove("elsewhere")
+    io.rename("out/a", "elsewhere")
+    squat(each(Squatter.all), "out/a")
+    Linux.files[40].contents.extend("x")
+  }) == ["out/a-2/x", "out/a-2/y"]
+
+  expect io.list_names("elsewhere") == ["x.partial", "y.partial"]
+  expect Fs.files["elsewhere/x.partial"] == "a/".bytes
+}
+
+test "a copy from before a cut is kept in its own folder" {
+  open_deleted(41, 3, 10, "/site/rec/take.wav")
+  Linux.files[10].contents = sound(8000)
+  expect recover_during(() => Linux.files[10].contents.truncate(44)).lines == [
+    "41:3 unfinished out/rec/take.wav.partial /site/rec/take.wav",
+    "pid 41 fd 3: kept 8000 bytes from before it was cut, in out/rec/take.wav.before-cut.partial",
+  ]
+
+  expect Fs.files["out/rec/take.wav.partial"] == sound(44)
+  expect Fs.files["out/rec/take.wav.before-cut.partial"] == sound(8000)
+}
+
+table Name   | text: Str {
+  plain      | "a"
+  second     | "a-2"
+  third      | "a-3"
+  unfinished | "a.partial"
+}
+
+type OldPath = List<Name> where 1 <= it.size <= 3
+type Tree = List<OldPath> where 1 <= it.size <= 6
+
+fn folder_of(path: Str) -> Str { path[..path.find_last('/') else 0] }
+
+test "whatever is in the way, two copies share a folder just if their originals did" (
+  tree: Tree,
+  squatters: Map<Name, Squatter>,
+) {
+  paths = tree.map(path => path.map(name => name.text).join("/")).sorted()
+  write_site(paths.map(path => path[..]))
+  for name, squatter in squatters { squat(squatter, "out/{name.text}") }
+  made = copies()
+  for first, one in paths {
+    for second, other in paths {
+      expect (folder_of(made[first]) == folder_of(made[second]))
+        == (folder_of(one) == folder_of(other))
+    }
+
+    for name, _ in squatters { expect made[first].split('/').get(1) != name.text }
+  }
+
+  expect Set.of(made).size == paths.size and io.list_names("elsewhere").is_empty()
+}
