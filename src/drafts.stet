@@ -6,9 +6,8 @@ must only panic explicitly
 import io
 import system
 import tasks
-import ./layout { Place }
 import ./linux { Identity, Linux, Offset }
-import ./names { Names }
+import ./names { Names, Reserved }
 import ./pieces { block_size }
 
 // `writer` and `file` are the same file. The second is for the calls that std doesn't have.
@@ -25,6 +24,9 @@ pub type Draft {
 
 // A copy from before its original was cut.
 pub data Kept { path: Path, size: Offset }
+
+// Where a copy goes, and the names that it has to leave for the folders there.
+pub data Place { folder: Path, reserved: Reserved }
 
 type Purpose = rescue | keeping
 

@@ -6,16 +6,19 @@ must only panic explicitly
 
 import io
 import system
-import ./names { Reserved }
+import ./drafts { Place }
+import ./names { Names, Reserved }
 import ./room
 
-// Where a copy goes, and the names that it has to leave for the folders there.
-pub data Place { folder: Path, reserved: Reserved }
+// Linux's limit on a path, in bytes.
+const max_path_bytes = 4095
 
 type Folder {
   numbered: List<u8>? = none,          // the name that it has instead, if its own was taken
   inner: Reserved = Frozen.of(Set()),  // the names that the folders in it want, or have been given
+  longest_name: Size = 0,              // of those that its files may need
   is_durable: Bool = false,
+  is_given_up: Bool = false,  // If so, its files go in the top. Its folders may still work.
 }
 
 pub type Layout {
@@ -26,10 +29,12 @@ pub type Layout {
 
 pub fn Layout.new(take top: Path) -> Layout { Layout { top } }
 
-// Every route has to be added before any folder is made. This doesn't touch the disk.
-pub fn Layout.add(edit self, route: [u8]) {
+// Every file has to be added before any folder is made. This doesn't touch the disk.
+pub fn Layout.add(edit self, route: [u8], file: Names) {
   if route.is_empty() { return }
   @untried.add(route)
+  edit folder = @at(route)
+  folder.longest_name = max(folder.longest_name, file.kept(1).size)
   var parent = List<u8>()
   for name in route.split('/') {
     @reserve_name(parent, name)
@@ -61,7 +66,8 @@ pub fn Layout.top_place(edit self) -> Place { Place { folder: copy @top, reserve
 
 // Checks each folder on the route, and makes those that are missing.
 pub fn Layout.place(edit self, route: [u8]) -> Place {
-  if route.is_empty() { return @top_place() }
+  if @is_in_top(route) { return @top_place() }
+  @check_length(route, route)
   device = room.device_of(@top) else fail io.error(@top, :missing)
   var wanted = List<u8>(), reached = List<u8>()
   for name in route.split('/') {
@@ -69,7 +75,38 @@ pub fn Layout.place(edit self, route: [u8]) -> Place {
     wanted = join(wanted, name)
   }
 
+  @check_length(route, reached)  // A number may have made it longer.
   Place { folder: @path(reached), reserved: @at(route).inner }
+}
+
+pub fn Layout.is_in_top(edit self, route: [u8]) -> Bool {
+  route.is_empty() or @at(route).is_given_up
+}
+
+// Otherwise a file with a long name would lose it, or be parted from those with shorter ones.
+fn Layout.check_length(edit self, route: [u8], reached: [u8]) {
+  folder = @path(reached)
+  longest: Path = "{folder}/{"x".repeat(@at(route).longest_name)}"
+  if system.raw_name_bytes(longest.encoded()).size > max_path_bytes {
+    fail io.error(folder, :invalid)
+  }
+}
+
+// Whether it's down to a name, a path's length or rights, and not to a full or failing disk.
+pub fn is_refusal(error: io.Error) -> Bool { error.reason is :denied | :invalid | :read_only }
+
+pub fn Layout.try_top(self) { drafts.try_folder(@top) }
+
+// Deals with a failure to make or use a route's folder. It returns if that's worth another try at
+// once, and otherwise fails. The first refusal may only mean that a link has just been planted,
+// which `place` will go round, so the folder is given up at the second.
+pub fn Layout.handle_failure(edit self, error: io.Error, route: [u8], is_repeated: Bool) {
+  if @is_in_top(route) or not is_refusal(error) { fail error }
+  if not is_repeated { return }
+
+  // Trouble with the top itself is waited out, and mustn't flatten the tree.
+  @try_top()
+  @at(route).is_given_up = true
 }
 
 // Goes one level down from `parent`, which is really at `above`, and returns where that leads.

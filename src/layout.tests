@@ -6,6 +6,8 @@ import unix { FakeProcess }
 import ./linux { Linux }
 import ./machine { FakeLinux, open_deleted }
 import ./recordings { Ending, recover_during, said, sound, wait }
+import ./scope { Scope }
+import ./session { Session }
 
 with Fs, Disk, FileInfo, FileControl = FakeDisk.new(), Linux = FakeLinux.new(), Log = FakeLog.new()
 
@@ -35,7 +37,7 @@ fn copies_after<E>(trouble: fn() fails E) -> List<Text> {
   })
 
   expect ending.code == 0
-  ending.lines.map(line => {
+  ending.lines.filter(line => not line.contains(": kept ")).map(line => {
     [_, _, path, was] = line.words().list() else panic("it's a row")
     expect Fs.files[path] == was.trim_prefix("/site/").bytes
     copy path
@@ -155,4 +157,108 @@ test "whatever is in the way, two copies share a folder just if their originals 
   }
 
   expect Set.of(made).size == paths.size and io.list_names("elsewhere").is_empty()
+}
+
+test "a folder that we may not write sends its files to the top, but not those of one below it" {
+  write_site(["a/new/z", "a/old/y", "a/x", "x/w"])
+  io.make_folders("out/a/old")
+  file_details.chmod("out/a", 0o500)
+  expect copies() == ["out/z", "out/a/old/y", "out/x-2", "out/x/w"]
+    and said("trying again").is_empty()
+}
+
+test "so does one that loses its rights during the rescue, and a cut is still kept" {
+  write_site(["a/x"])
+  Linux.files[40].contents.extend(sound(100))
+  expect copies_after(() => {
+    file_details.chmod("out/a", each(0, 0o500))
+    Linux.files[40].contents.truncate(3)
+  }) == ["out/x"]
+
+  expect Fs.files["out/x.before-cut.partial"] == concat(["a/x", sound(100)])
+}
+
+test "so does one whose name the disk refuses" {
+  write_site(["{"n".repeat(256)}/b/x"])
+  expect copies() == ["out/x"]
+}
+
+test "so does one whose path is too long for any one of its files" {
+  deep = "{"d".repeat(199)}/".repeat(20)
+  long = "y".repeat(80)
+  write_site(["{deep}x", "{deep}{long}"])
+  expect copies() == ["out/x", "out/{long}"] and io.list_names("out").size == 2
+}
+
+test "trouble with the top itself is waited out" {
+  write_site(["a/x"])
+  expect copies_after(() => {
+    file_details.chmod("out", 0)
+    wait()
+    file_details.chmod("out", 0o700)
+  }) == ["out/a/x"]
+
+  expect said("trying again").size == 1
+}
+
+test "so is a disk that's too full for a folder, whose name no file takes meanwhile" {
+  write_site(["a", "a/x"])
+  Linux.links["/proc/41/fd/40"].can_write = false
+
+  // The second answer is for the top, when the first file's draft is made.
+  Fs.mkdir_above.answer_next(:failed(:full))
+  Fs.mkdir_above.answer_next(:done)
+  Fs.mkdir_above.answer_next(:failed(:full))
+  expect copies() == ["out/a-2", "out/a/x"] and said("trying again").size == 1
+}
+
+test "a cut is noticed while the folder can't be made" {
+  write_site(["a/x"])
+  Linux.files[40].contents = copy "old".bytes
+  _ = copies_after(() => {
+    io.remove_tree("out")
+    io.save("out", "a file")
+    Linux.files[40].contents = []
+    wait()
+    Linux.files[40].contents = copy "a/x".bytes
+    io.remove("out")
+  })
+
+  expect Fs.files["out/a/x.before-cut.partial"] == "old".bytes
+}
+
+test "a stop puts a copy in the top sooner than lose it" {
+  write_site(["a/x"])
+  ending = recover_during(() => {
+    io.remove("out/a/x.partial")
+    if each(true, false) {
+      file_details.chmod("out/a", each(0, 0o500))
+    } else {
+      io.remove("out/a")
+      Fs.mkdir_above.answer_next(:failed(:full))
+    }
+  })
+
+  expect ending.lines == ["41:40 unfinished out/x.partial /site/a/x"]
+  expect Fs.files["out/x.partial"] == "a/x".bytes
+}
+
+const max_disk_calls = 130
+
+test "whichever call fails, each copy ends in its own folder, and survives a power cut" {
+  write_site(["a/b/x", "a/y"])
+  for _, edit link in Linux.links { link.can_write = false }
+  squat(:file, "out/a")
+  var session = Session.gather(Scope { path: copy "/site".bytes }, "out").0
+  failing = each(0..=max_disk_calls)
+  Fs.failing_calls = [failing]
+  outcomes = session.run()
+  if failing == max_disk_calls { expect not Fs.failing_calls.is_empty() }
+
+  Fs.failing_calls = []
+  Disk.restart(0)
+  for at, (folder, contents) in [("out/a-2/b", "a/b/x"), ("out/a-2", "a/y")] {
+    :complete(path) = outcomes[at].verdict else panic("nothing stopped it")
+    expect folder_of(path.display()) == folder and Fs.files[path.display()] == contents.bytes
+  }
 }

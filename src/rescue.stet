@@ -6,8 +6,7 @@ import unix
 import ./compare
 import ./cuts
 import ./deleted { DeletedFile }
-import ./drafts { Draft, Kept }
-import ./layout { Place }
+import ./drafts { Draft, Kept, Place }
 import ./linux { File, Linux, Offset }
 import ./mirror { Cut }
 import ./names { Names }
@@ -67,6 +66,11 @@ pub fn Rescue.draft_path(self) -> Path? {
   if is_there { draft.path() } else { none }
 }
 
+pub fn Rescue.can_see_draft(self) -> Bool {
+  draft = @draft else return false
+  draft.is_in_place() catch _ { false }
+}
+
 // If we can't look, there may well be one.
 pub fn Rescue.has_writer(self, edit survey: Survey) -> Bool {
   found = survey.writers_of(@file, @original, @known_writers) catch _ { return true }
@@ -74,6 +78,13 @@ pub fn Rescue.has_writer(self, edit survey: Survey) -> Bool {
 }
 
 pub fn Rescue.kept(self) -> List<Kept> { @draft?.kept else [] }
+
+// For a turn that can't be taken, since the original may have grown again by the next.
+pub fn Rescue.look_for_cut(edit self) {
+  if @cut is none and @draft is some(draft) {
+    _ = mirror.size_to_follow(@original, draft) catch Cut(cut) { @cut = cut }
+  }
+}
 
 // Takes a turn. If that finds a cut, it keeps the copy and starts the turn again.
 pub fn Rescue.advance(edit self, edit survey: Survey, reserve: Offset?) -> Progress {

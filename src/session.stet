@@ -2,14 +2,16 @@
 
 must only panic explicitly
 
+import io
 import system
 import tasks
 import unix
 import ./deleted { DeletedFile }
 import ./display
 import ./drafts { NoRoom }
-import ./layout { Layout }
+import ./layout { Layout, is_refusal }
 import ./linux { File, Identity, Offset }
+import ./names { Names }
 import ./processes { Descriptors, Pid, Process }
 import ./report { Outcome, Subject }
 import ./rescue { Progress, Rescue }
@@ -166,7 +168,7 @@ pub fn Session.gather(
 
     known_writers = file.holders.filter(holder => holder.can_write).map(holder => holder.pid)
     route = scope.route_to(file.path)
-    session.layout.add(route)
+    session.layout.add(route, Names.of(file.path))
     session.jobs.push(Job { rescue: Rescue.new(file, original, folder, known_writers), route })
   }
 
@@ -389,13 +391,35 @@ fn Job.take_turn(
 }
 
 fn Job.advance(edit self, edit survey: Survey, edit layout: Layout, reserve: Offset?) -> Progress {
-  @rescue.assign(layout.place(@route))
-  @rescue.advance(edit survey, reserve)
+  var has_failed = false
+  loop {
+    {
+      place = layout.place(@route) catch e {
+        @rescue.look_for_cut()
+        fail e
+      }
+
+      @rescue.assign(place)
+      return @rescue.advance(edit survey, reserve)
+    } catch io.Error(e) {
+      layout.handle_failure(e, @route, has_failed)
+      has_failed = true
+    }
+  }
 }
 
+// There's no next turn, and a copy that's directly in the rescue folder is better than none.
 fn Job.salvage(edit self, edit layout: Layout) {
-  @rescue.assign(layout.place(@route))
-  @rescue.salvage()
+  @rescue.assign(layout.place(@route)) catch _ {
+    if @rescue.draft_path() is none { @rescue.assign(layout.top_place()) }
+  }
+
+  @rescue.salvage() catch io.Error(e) {
+    if layout.is_in_top(@route) or (not is_refusal(e) and @rescue.can_see_draft()) { fail e }
+    layout.try_top()
+    @rescue.assign(layout.top_place())
+    @rescue.salvage()
+  }
 }
 
 fn news_of(progress: Progress) -> Text {

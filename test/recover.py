@@ -77,6 +77,15 @@ def test_a_file_with_many_holders_is_rescued_once():
     assert read(saving.log).count(b"holding") == 1 and b"pid %d fd %d: holding" % holders[0] in read(saving.log)
 
 
+def test_paths_near_the_limit():
+    top = "/".join(["o" * 200] * 19)
+    for size in range(200, 256):
+        deleted(f"site/{'d' * size}/{size}-recording.wav", b"%d" % size, os.O_RDONLY)
+    assert "trying again" not in run("recover", "site", top).stderr
+    folders = {size: f"{top}/{'d' * size}" if size <= 235 else top for size in range(200, 256)}
+    assert files_in(top) == {f"{folder}/{size}-recording.wav": b"%d" % size for size, folder in folders.items()}
+
+
 def test_nothing_is_made_if_nothing_matches():
     deleted("site/log")
     assert run("recover", "sit", "none", code=2).stderr.endswith(f"found no deleted files open at or below {os.getcwd()}/sit\n")
