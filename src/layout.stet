@@ -6,7 +6,8 @@ must only panic explicitly
 
 import io
 import system
-import ./drafts { Place }
+import ./drafts { NoRoom, Place }
+import ./linux { Offset }
 import ./names { Names, Reserved }
 import ./room
 
@@ -56,22 +57,22 @@ fn join(route: [u8], name: [u8]) -> List<u8> {
 
 // This comes before any copy is made, so that none takes a number that a folder will need. After a
 // failure, that folder is tried again when one of its files asks for its place.
-pub fn Layout.make_added(edit self) {
+pub fn Layout.make_added(edit self, reserve: Offset?) {
   for route in replace(edit @untried, Set()) {
-    _ = @place(route) catch _ { continue }
+    _ = @place(route, reserve) catch _ { continue }
   }
 }
 
 pub fn Layout.top_place(edit self) -> Place { Place { folder: copy @top, reserved: @at([]).inner } }
 
 // Checks each folder on the route, and makes those that are missing.
-pub fn Layout.place(edit self, route: [u8]) -> Place {
+pub fn Layout.place(edit self, route: [u8], reserve: Offset?) -> Place {
   if @is_in_top(route) { return @top_place() }
   @check_length(route, route)
   device = room.device_of(@top) else fail io.error(@top, :missing)
   var wanted = List<u8>(), reached = List<u8>()
   for name in route.split('/') {
-    reached = @enter(wanted, reached, name, device)
+    reached = @enter(wanted, reached, name, device, reserve)
     wanted = join(wanted, name)
   }
 
@@ -110,7 +111,14 @@ pub fn Layout.handle_failure(edit self, error: io.Error, route: [u8], is_repeate
 }
 
 // Goes one level down from `parent`, which is really at `above`, and returns where that leads.
-fn Layout.enter(edit self, parent: [u8], above: [u8], name: [u8], device: Int) -> List<u8> {
+fn Layout.enter(
+  edit self,
+  parent: [u8],
+  above: [u8],
+  name: [u8],
+  device: Int,
+  reserve: Offset?,
+) -> List<u8> {
   route = join(parent, name)
   var reached = join(above, @at(route).numbered else name)
   found = io.stat_no_follow(@path(reached))
@@ -123,6 +131,8 @@ fn Layout.enter(edit self, parent: [u8], above: [u8], name: [u8], device: Int) -
       reached = join(above, numbered)
       @at(route).numbered = numbered
     }
+
+    if not room.fits_folder(@top, reserve) { fail NoRoom {} }
   }
 
   // After a failure the folder may be there, with a name that a power cut would lose.

@@ -5,7 +5,7 @@ import system { FakeDisk, FakeLog }
 import unix { FakeProcess }
 import ./linux { Linux }
 import ./machine { FakeLinux, open_deleted }
-import ./recordings { Ending, recover_during, said, sound, wait }
+import ./recordings { Ending, recover_during, said, share_disk, sound, wait }
 import ./scope { Scope }
 import ./session { Session }
 
@@ -261,4 +261,12 @@ test "whichever call fails, each copy ends in its own folder, and survives a pow
     :complete(path) = outcomes[at].verdict else panic("nothing stopped it")
     expect folder_of(path.display()) == folder and Fs.files[path.display()] == contents.bytes
   }
+}
+
+test "new folders leave the reserve too" {
+  write_site(["a/x"])
+  share_disk(40)
+  Fs.free_bytes = 8000
+  expect copies_after(() => { expect io.list_names("out").is_empty() }) == ["out/a/x"]
+  expect said("leaving room").size == 1 and said("trying again").is_empty()
 }

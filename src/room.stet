@@ -7,6 +7,7 @@ import system
 import unix { FileInfo }
 import ./display
 import ./linux { Offset }
+import ./pieces { block_size }
 
 const max_reserve = 1 << 30
 
@@ -37,6 +38,13 @@ pub fn device_of(folder: Path) -> Int? {
 fn free_space(folder: Path) -> Offset? {
   :ok(space) = FileInfo.disk_space(folder) else return none
   if space.total == 0 { none } else { Offset.of(space.available) }
+}
+
+// Whether a new folder, which takes a block on most disks, would leave the reserve below `top`.
+pub fn fits_folder(top: Path, reserve: Offset?) -> Bool {
+  least = reserve else return true
+  free = free_space(top) else return true
+  free - block_size >= least
 }
 
 // What has to stay free while the disk is shared with a writer.

@@ -302,7 +302,7 @@ fn Session.take_turns(edit self) {
 
   var survey = Survey.new()
   reserve = reserve_for(@jobs, edit @room, edit survey)
-  @layout.make_added()
+  @layout.make_added(reserve)
   jobs = replace(edit @jobs, [])
   for at, each in take jobs {
     invariant every earlier in (old @jobs)[..at] {
@@ -394,7 +394,7 @@ fn Job.advance(edit self, edit survey: Survey, edit layout: Layout, reserve: Off
   var has_failed = false
   loop {
     {
-      place = layout.place(@route) catch e {
+      place = layout.place(@route, reserve) catch e {
         @rescue.look_for_cut()
         fail e
       }
@@ -410,7 +410,7 @@ fn Job.advance(edit self, edit survey: Survey, edit layout: Layout, reserve: Off
 
 // There's no next turn, and a copy that's directly in the rescue folder is better than none.
 fn Job.salvage(edit self, edit layout: Layout) {
-  @rescue.assign(layout.place(@route)) catch _ {
+  @rescue.assign(layout.place(@route, none)) catch _ {
     if @rescue.draft_path() is none { @rescue.assign(layout.top_place()) }
   }
 
