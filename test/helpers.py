@@ -72,8 +72,8 @@ def busy_shell(setup, command):
 class Holder(subprocess.Popen):
     """A process that takes over some of our descriptors, for use in a `with`."""
 
-    def __init__(self, *descriptors):
-        super().__init__(["cat"], stdin=subprocess.PIPE, stdout=subprocess.PIPE, pass_fds=descriptors)
+    def __init__(self, *descriptors, **options):
+        super().__init__(["cat"], stdin=subprocess.PIPE, stdout=subprocess.PIPE, pass_fds=descriptors, **options)
         for descriptor in descriptors:
             os.close(descriptor)
 

@@ -1,9 +1,13 @@
 #!/usr/bin/env python3
 """Rescues real deleted files by where they were."""
+import contextlib
+import ctypes
 import os
+import resource
 import shutil
 import signal
-from helpers import Holder, Recovering, deleted, read, run, run_all
+import subprocess
+from helpers import PROGRAM, Holder, Recovering, deleted, read, run, run_all
 
 
 def files_in(top):
@@ -99,6 +103,53 @@ def test_a_folder_that_is_reached_by_a_link_inside_the_path():
     for folder in ["site/link", "site/link/out"]:
         run("recover", "site", folder)
         assert read(f"{folder}/log") == b"text"
+
+
+def test_two_at_once_into_one_folder():
+    logs = [deleted(f"site/{number}/deep/log", b"%d" % number) for number in range(20)]
+    with Recovering("site", "out") as first, Recovering("site", "out") as second:
+        first.wait_for("waiting")
+        second.wait_for("waiting")
+        for log in logs:
+            os.close(log)
+        assert len(first.finish()) == len(second.finish()) == 20
+    assert files_in("out") == {f"out/{number}/deep/{name}": b"%d" % number for number in range(20) for name in ["log", "log-2"]}
+
+
+def limit_like_an_ordinary_user():
+    """Without CAP_SYS_PTRACE, even root can't look at a process that has it, as we then do."""
+    drop_capability, sys_ptrace = 24, 19
+    ctypes.CDLL(None).prctl(drop_capability, sys_ptrace, 0, 0, 0)
+    resource.setrlimit(resource.RLIMIT_NOFILE, (1024, 1024))
+
+
+def test_many_processes_and_some_that_are_hidden():
+    names = [[f"{process}/{number}/log" for number in range(10)] for process in range(30)]
+    with contextlib.ExitStack() as stack:
+        holders = []
+        for own in names:
+            descriptors = [deleted(f"site/{name}", name.encode()) for name in own]
+            holders.append(stack.enter_context(Holder(*descriptors, preexec_fn=limit_like_an_ordinary_user)))
+        with Recovering("site", "out", preexec_fn=limit_like_an_ordinary_user) as saving:
+            saving.wait_for("holding")
+            for holder in holders:
+                holder.exit()
+            assert [row.split()[1] for row in saving.finish()] == ["complete"] * 300
+    assert read(saving.log).count(b"couldn't look at") == 1
+    assert files_in("out") == {f"out/{name}": name.encode() for own in names for name in own}
+
+
+def test_no_message_gets_into_an_original():
+    log = deleted("site/log", b"text", os.O_RDWR | os.O_APPEND)
+    with Holder(os.open(f"/proc/self/fd/{log}", os.O_RDONLY), preexec_fn=limit_like_an_ordinary_user):
+        command = [PROGRAM, "recover", "site", "out"]
+        with subprocess.Popen(command, stdout=subprocess.DEVNULL, stderr=log, preexec_fn=limit_like_an_ordinary_user) as tool:
+            try:
+                os.close(log)
+                assert tool.wait(60) == 0
+            finally:
+                tool.kill()
+    assert read("out/log") == b"text"
 
 
 run_all(globals(), alone=True)
