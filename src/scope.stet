@@ -52,6 +52,7 @@ fn names_last_first(path: [u8]) -> List<List<u8>> {
 // A name that we may not look at is taken as written, since our own processes can still have files
 // open below it.
 fn link_target(path: [u8]) -> List<u8>? {
+  if path.has(0) { panic("no argument, link or folder's name has a zero byte") }
   Linux.read_link(path) catch e {
     if e.is_gone() or e == linux.not_link or e == linux.not_folder or e == linux.denied {
       return none

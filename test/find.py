@@ -46,6 +46,14 @@ def test_a_folder_whose_name_has_gone_to_a_file():
     assert rows("site/db") == [f"{ME}:{descriptor} 0 B 0 B site/db/log"]
 
 
+def test_a_path_is_taken_byte_for_byte():
+    # The first is how Stet would escape a zero byte, and the second how it escapes the third.
+    names = ["\U0010fe00", "\U0010feff", os.fsdecode(b"\xff")]
+    descriptors = [deleted(f"{name}/log") for name in names]
+    for name, descriptor in zip(names, descriptors):
+        assert [row.split()[0] for row in rows(name)] == [f"{ME}:{descriptor}"]
+
+
 def test_wrong_arguments():
     os.symlink("circle", "circle")
     assert "too many symbolic links" in run("find", "circle", code=2).stderr
