@@ -20,12 +20,43 @@ pub data Findings {
 // `on_sight` gets each of a process's files before the next process is looked at. It returns false
 // if that process turns out to have closed the file.
 pub fn everywhere(scope: Scope, on_sight: fn(DeletedFile, Process) -> Bool) -> Findings {
+  // No file is from outside the scope, and none comes up twice, however many processes hold it.
+  claim if succeeds { are_in(scope, result.files) }
+  claim if succeeds {
+    every identity: Identity { times_in(result.files, identity) <= 1 }
+  }
+
+  // Nor is one that was seen left out.
+  claim if succeeds {
+    every files_of returned seen {
+      every file in seen { is_among(result.files, file.status.identity) }
+    }
+  }
+
   var findings = Findings {}, open = List<DeletedFile>(), closed = List<DeletedFile>()
   own = processes.own()
   for pid in processes.all() {
+    invariant are_in(scope, open) and are_in(scope, closed)
+    invariant every files_of returned seen {
+      every file in seen {
+        is_among(open, file.status.identity) or is_among(closed, file.status.identity)
+      }
+    }
+
     if pid == own.pid { continue }
     (process, descriptors) = findings.look_at(pid, scope) else continue
-    for file in files_of(process, descriptors, scope) {
+    spec (was_open, was_closed) = (open, closed)
+    sighted = files_of(process, descriptors, scope)
+    for at, file in sighted {
+      invariant are_in(scope, open) and are_in(scope, closed)
+      invariant every identity: Identity {
+        if is_among(was_open, identity)
+            or is_among(was_closed, identity)
+            or is_among(sighted[..at], identity) {
+          is_among(open, identity) or is_among(closed, identity)
+        }
+      }
+
       if on_sight(file, process) { open.push(file) } else { closed.push(file) }
     }
   }
@@ -35,7 +66,11 @@ pub fn everywhere(scope: Scope, on_sight: fn(DeletedFile, Process) -> Bool) -> F
   closed.retain(file => not still_open.has(file.status.identity))
 
   // The sort is stable, and the holders were found in order.
-  findings.files = merge(open + closed).sorted_by(file => file.path[..])
+  prove are_in(scope, closed)
+  prove are_in(scope, open + closed)
+  files = merge(open + closed)
+  prove are_in(scope, files)
+  findings.files = files.sorted_by(file => file.path[..])
   findings
 }
 
@@ -69,6 +104,13 @@ fn Findings.look_at(edit self, pid: Pid, scope: Scope) -> (Process, Descriptors)
 
 // The files that one process has open in the scope, each with that process as its holder.
 fn files_of(process: Process, descriptors: Descriptors, scope: Scope) -> List<DeletedFile> {
+  claim are_in(scope, result)
+  claim every opening in descriptors.deleted {
+    if scope.has(opening.path) {
+      any file in result { file.status.identity == opening.status.identity }
+    }
+  }
+
   // A descriptor may have gone to another file since its link was read.
   matching = descriptors.deleted.filter(opening => scope.has(opening.path))
 
@@ -91,10 +133,40 @@ fn written_by(process: Process) -> Set<Identity> {
   Set.of(writable.map(opening => opening.status.identity))
 }
 
+pub spec fn are_in(scope: Scope, files: [DeletedFile]) -> Bool {
+  every file in files { scope.has(file.path) }
+}
+
+pub spec fn is_among(files: [DeletedFile], identity: Identity) -> Bool {
+  any file in files { file.status.identity == identity }
+}
+
+pub spec fn times_in(files: [DeletedFile], identity: Identity) -> Int {
+  files.count(file => file.status.identity == identity)
+}
+
 // Makes one entry for each file. That's its first sighting, with the holders of them all.
 fn merge(sightings: [DeletedFile]) -> List<DeletedFile> {
+  claim every identity: Identity {
+    times_in(result, identity) == min(times_in(sightings, identity), 1)
+  }
+
+  claim every sighting in sightings { is_among(result, sighting.status.identity) }
+  claim every file in result {
+    any sighting in sightings {
+      sighting.path == file.path and sighting.status == file.status
+    }
+  }
+
   var files = List<DeletedFile>(), positions = Map<Identity, Size>()
-  for sighting in sightings {
+  for at, sighting in sightings {
+    invariant every identity: Identity {
+      times_in(files, identity) == min(times_in(sightings[..at], identity), 1)
+        and positions.has(identity) == (times_in(files, identity) > 0)
+    }
+
+    invariant every _, position in positions { position < files.size }
+
     if positions.get(sighting.status.identity) is some(position) {
       files[position].holders.extend(sighting.holders)
     } else {
