@@ -269,6 +269,45 @@ fn save(pid: Pid, folder: Path, chosen: [Int]) -> u8 {
 }
 
 fn recover(path: Str, folder: Path) -> u8 {
+  // These are as for `save`.
+  claim after Session.gather returned _ { Session.run returned _ or check_folder failed _ }
+  claim before Signals.exit_with_signal(_) { Session.run returned _ }
+  claim before Inherited.find() { Session.gather never called }
+  claim before Session.run(running) {
+    not running.is_holding_any()
+      or drafts.Draft.create(folder, _, _) returned _
+      or drafts.Draft.create(folder, _, _) failed io.Error { reason: :full, .. }
+  }
+
+  claim before Session.run(running) {
+    any Session.gather returned gathered { identical(gathered.0, running) }
+  }
+
+  claim before io.write_stdout(printed) { last report.text returned text and printed == text.bytes }
+  claim before report.text(outcomes) {
+    every outcome in outcomes { is_earned(outcome) }
+  }
+
+  // Each file that was found has one row, and no other file has any.
+  claim before report.text(outcomes) {
+    last search.everywhere returned found and every file: deleted.DeletedFile {
+      outcomes.count(outcome => outcome.subject == :file(file))
+        == found.files.count(each => each == file)
+    }
+  }
+
+  // No copy is made of a file from outside the path.
+  claim before rescue.Rescue.new(file, _, _, _) {
+    last resolve(path) returned resolved and resolved.has(file.path)
+  }
+
+  // The exit code is only 0 if each file's copy was completed, and none was obscured.
+  claim if succeeds and result == 0 {
+    last search.everywhere returned found
+      and found.obscured.is_empty()
+      and every file in found.files { is_finished(file) }
+  }
+
   inherited = find_inherited()
   scope = resolve(path)
   var (session, found) = Session.gather(scope, folder, inherited.count) catch e {
@@ -290,6 +329,8 @@ fn main() -> u8 {
   // A rescue that fails never exits with 0.
   claim every save returned code { result == code }
   claim if save failed _ { result != 0 }
+  claim every recover returned code { result == code }
+  claim if recover failed _ { result != 0 }
 
   // We can't tell who was able to reach a file before it was deleted.
   system.private_file_modes()

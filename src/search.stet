@@ -141,6 +141,11 @@ pub spec fn is_among(files: [DeletedFile], identity: Identity) -> Bool {
   any file in files { file.status.identity == identity }
 }
 
+// Whether a look at some process has come upon this file, under a name in the scope.
+pub spec fn was_seen(identity: Identity) -> Bool {
+  any files_of returned seen { is_among(seen, identity) }
+}
+
 pub spec fn times_in(files: [DeletedFile], identity: Identity) -> Int {
   files.count(file => file.status.identity == identity)
 }

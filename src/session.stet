@@ -63,6 +63,12 @@ pub spec fn is_earned(outcome: Outcome) -> Bool {
   }
 }
 
+spec fn is_hold_on(identity: Identity, descriptor: Int) -> Bool {
+  any DeletedFile.hold(file, _) returned held {
+    file.status.identity == identity and held.number == descriptor
+  }
+}
+
 spec fn Session.has_only_misses(self) -> Bool {
   every outcome in @outcomes { outcome.verdict is :not_rescued(_) }
 }
@@ -145,6 +151,37 @@ pub fn Session.gather(
   folder: Path,
   descriptors_in_use: Size = 0,
 ) -> (Session, Findings) {
+  claim if succeeds {
+    last search.everywhere(searched, _) returned found
+      and searched == scope
+      and identical(found, result.1)
+  }
+
+  // Each file that was found gets one job or one reported miss, and no other file gets either.
+  claim if succeeds {
+    every file: DeletedFile {
+      result.0.entries_for(:file(file)) == result.1.files.count(each => each == file)
+    }
+  }
+
+  claim if succeeds { result.0.has_only_misses() }
+  claim if succeeds and result.1.obscured.first() is some(each) {
+    result.0.entries_for(:obscured(each)) > 0
+  }
+
+  // Every hold that was taken is kept, and each job has the hold on its own file.
+  claim if succeeds {
+    every DeletedFile.hold(_, _) returned held {
+      any job in result.0.jobs { job.rescue.original.number == held.number }
+    }
+  }
+
+  claim if succeeds {
+    every job in result.0.jobs {
+      is_hold_on(job.rescue.file.status.identity, job.rescue.original.number)
+    }
+  }
+
   capacity = max_jobs(descriptors_in_use)
   var held = Map<Identity, File>(), failures = Map<Identity, linux.Error>()
   found = search.everywhere(scope, (file, process) => {
@@ -158,8 +195,34 @@ pub fn Session.gather(
     true
   })
 
+  prove every identity, original in held { is_hold_on(identity, original.number) }
+  prove every DeletedFile.hold(file, _) returned original {
+    held.has(file.status.identity) and held[file.status.identity].number == original.number
+  }
+
+  prove every DeletedFile.hold(file, _) returned _ { search.was_seen(file.status.identity) }
+  prove every DeletedFile.hold(file, _) returned _ {
+    search.is_among(found.files, file.status.identity)
+  }
+
   var session = Session.new(folder)
-  for file in found.files {
+  for at, file in found.files {
+    invariant every identity, original in held { is_hold_on(identity, original.number) }
+    invariant every job in session.jobs {
+      is_hold_on(job.rescue.file.status.identity, job.rescue.original.number)
+    }
+
+    invariant every DeletedFile.hold(each, _) returned original {
+      (any job in session.jobs { job.rescue.original.number == original.number })
+        or (held.has(each.status.identity)
+          and held[each.status.identity].number == original.number
+          and search.is_among(found.files[at..], each.status.identity))
+    }
+
+    invariant every other: DeletedFile {
+      session.entries_for(:file(other)) == found.files[..at].count(each => each == other)
+    }
+
     original = held.swap_remove(file.status.identity) else {
       failure = failures.get(file.status.identity)
       session.miss(file, if failure is some(error) { why_not_held(error) } else { too_many_files })
