@@ -1,6 +1,10 @@
 # Notes
 
 ## Open questions about the spec
+- **Should `recover link link` put a tree back if the link is dangling?** It doesn't. FOLDER is taken
+  as `save` takes it, so it can't lead through a dangling link, or have `..` after a removed name,
+  and the tool exits with 2 at once. Otherwise whoever made the link would choose where folders are
+  made. Give the link's target as FOLDER.
 - **If out/logs is a link and out/logs-2 is a folder already, does `recover` use that?** No, it
   counts as taken, so that rescued files aren't mixed with strangers. A second run makes logs-3.
 - **Where does a folder's number go if its name has a dot?** At the end, as in conf.d-2, since a
@@ -105,4 +109,3 @@
   its files' names with .before-cut.partial.
 - A new folder counts as 4 KiB against the reserve.
 - At a stop, a file with no copy, whose folder can't be made for any reason, goes directly in FOLDER.
-- FOLDER is taken as `save` takes it, so unlike PATH it can't be a dangling link.

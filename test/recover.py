@@ -41,6 +41,16 @@ def test_a_tree_is_put_back_where_it_was():
     assert {os.stat(folder).st_mode & 0o777 for folder, _, _ in os.walk("data")} == {0o700}
 
 
+def test_a_dangling_link_will_do_for_the_path_but_not_for_the_folder():
+    deleted("releases/7/db/app.db", b"rows", os.O_RDONLY)
+    shutil.rmtree("releases")
+    os.symlink("releases/7", "current")
+    assert "can't save in current" in run("recover", "current", "current", code=2).stderr
+    assert os.listdir(".") == ["current"]
+    run("recover", "current", "releases/7")
+    assert files_in("current") == {"current/db/app.db": b"rows"}
+
+
 def test_a_link_is_not_followed_whenever_it_is_planted():
     odd = os.fsdecode(b"\n\xff" + b"n" * 253)
     logs = [deleted("site/logs/a.log", b"a"), deleted(f"site/{odd}/b.log", b"b")]
