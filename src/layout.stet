@@ -65,8 +65,18 @@ pub fn Layout.make_added(edit self, reserve: Offset?) {
 
 pub fn Layout.top_place(edit self) -> Place { Place { folder: copy @top, reserved: @at([]).inner } }
 
+spec fn is_within(top: Path, folder: Path) -> Bool {
+  identical(folder, top)
+    or any inside(above, _) returned below { identical(above, top) and identical(below, folder) }
+}
+
 // Checks each folder on the route, and makes those that are missing.
 pub fn Layout.place(edit self, route: [u8], reserve: Offset?) -> Place {
+  // Whatever the route is called, no folder is made or chosen but the top and those inside it.
+  claim before io.make_folders(made) { is_within((old self).top, made) }
+  claim if succeeds { is_within(@top, result.folder) }
+  claim identical(@top, old @top)
+
   if @is_in_top(route) { return @top_place() }
   @check_length(route, route)
   device = room.device_of(@top) else fail io.error(@top, :missing)
@@ -77,7 +87,7 @@ pub fn Layout.place(edit self, route: [u8], reserve: Offset?) -> Place {
   }
 
   @check_length(route, reached)  // A number may have made it longer.
-  Place { folder: @path(reached), reserved: @at(route).inner }
+  Place { folder: inside(@top, reached), reserved: @at(route).inner }
 }
 
 pub fn Layout.is_in_top(edit self, route: [u8]) -> Bool {
@@ -86,7 +96,7 @@ pub fn Layout.is_in_top(edit self, route: [u8]) -> Bool {
 
 // Otherwise a file with a long name would lose it, or be parted from those with shorter ones.
 fn Layout.check_length(edit self, route: [u8], reached: [u8]) {
-  folder = @path(reached)
+  folder = inside(@top, reached)
   longest: Path = "{folder}/{"x".repeat(@at(route).longest_name)}"
   if system.raw_name_bytes(longest.encoded()).size > max_path_bytes {
     fail io.error(folder, :invalid)
@@ -121,7 +131,7 @@ fn Layout.enter(
 ) -> List<u8> {
   route = join(parent, name)
   var reached = join(above, @at(route).numbered else name)
-  found = io.stat_no_follow(@path(reached))
+  found = io.stat_no_follow(inside(@top, reached))
   is_usable = found is some(stat) and stat.kind is :folder and stat.device == device
   if not is_usable {
     @at(route).is_durable = false
@@ -137,7 +147,7 @@ fn Layout.enter(
 
   // After a failure the folder may be there, with a name that a power cut would lose.
   if not @at(route).is_durable {
-    io.make_folders(@path(reached))
+    io.make_folders(inside(@top, reached))
     @at(route).is_durable = true
   }
 
@@ -149,7 +159,7 @@ fn Layout.free_name(edit self, parent: [u8], above: [u8], name: [u8]) -> List<u8
   loop {
     numbered = names.numbered_folder(name, number)
     if not @at(parent).inner.has(numbered)
-        and io.stat_no_follow(@path(join(above, numbered))) is none {
+        and io.stat_no_follow(inside(@top, join(above, numbered))) is none {
       return numbered
     }
 
@@ -158,6 +168,10 @@ fn Layout.free_name(edit self, parent: [u8], above: [u8], name: [u8]) -> List<u8
 }
 
 // Even a link that's planted after our look can't lead such a path out of the top.
-fn Layout.path(self, below: [u8]) -> Path {
-  @top.inside(system.decode_file_name(below)) else fail io.error(@top, :invalid)
+fn inside(top: Path, below: [u8]) -> Path {
+  claim if succeeds {
+    top.inside(system.decode_file_name(below)) is some(path) and identical(path, result)
+  }
+
+  top.inside(system.decode_file_name(below)) else fail io.error(top, :invalid)
 }
