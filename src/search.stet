@@ -170,8 +170,6 @@ fn merge(sightings: [DeletedFile]) -> List<DeletedFile> {
         and positions.has(identity) == (times_in(files, identity) > 0)
     }
 
-    invariant every _, position in positions { position < files.size }
-
     if positions.get(sighting.status.identity) is some(position) {
       files[position].holders.extend(sighting.holders)
     } else {

@@ -195,6 +195,7 @@ pub fn Session.gather(
     true
   })
 
+  // The map has just the holds that were taken, and each is of a file that the loop will come to.
   prove every identity, original in held { is_hold_on(identity, original.number) }
   prove every DeletedFile.hold(file, _) returned original {
     held.has(file.status.identity) and held[file.status.identity].number == original.number
@@ -373,6 +374,7 @@ fn Session.take_turns(edit self) {
         or is_finished(earlier.rescue.file)
     }
 
+    // Each job is either back in the session, as itself or its outcome, or still to take its turn.
     invariant every subject: Subject {
       @entries_for(subject) + jobs_for(subject, (old @jobs)[at..])
         == (old self).entries_for(subject)
