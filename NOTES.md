@@ -102,7 +102,8 @@
   is reported, and makes the exit code 1.
 - A folder whose name is taken by anything but a folder on FOLDER's file system gets the first number
   that's neither taken nor wanted by another folder. No copy takes a name that a folder wants.
-- A file's folders are checked before each of its turns, and made or numbered again if need be.
+- A file's folders are checked before each of its turns, and made or numbered again if need be. A
+  folder keeps its number for the run, even if its own name comes free.
 - A folder that can't be made or used because of its name, its path's length or its rights is given
   up for the rest of the run, provided that FOLDER itself works. Its unfinished copies start again
   in FOLDER, and a .partial that was in it stays. A path is too long if it leaves no room for one of
