@@ -170,6 +170,7 @@ pub fn Session.gather(
   }
 
   // Every hold that was taken is kept, and each job has the hold on its own file.
+  claim if fails { DeletedFile.hold never called }
   claim if succeeds {
     every DeletedFile.hold(_, _) returned held {
       any job in result.0.jobs { job.rescue.original.number == held.number }
