@@ -1,14 +1,10 @@
 # Notes
 
 ## Open questions about the spec
-- **Should `recover link link` put a tree back if the link is dangling?** It doesn't. FOLDER is taken
-  as `save` takes it, so it can't lead through a dangling link, or have `..` after a removed name,
-  and the tool exits with 2 at once. Otherwise whoever made the link would choose where folders are
-  made. Give the link's target as FOLDER.
-- **If out/logs is a link and out/logs-2 is a folder already, does `recover` use that?** No, it
-  counts as taken, so that rescued files aren't mixed with strangers. A second run makes logs-3.
-- **Where does a folder's number go if its name has a dot?** At the end, as in conf.d-2, since a
-  folder has no extension.
+- **Can one existing file stand for two deleted ones that had the same name and the same bytes?** It
+  doesn't. By the ticket's words both would match it, but rule 3 and SPEC.md keep namesakes separate.
+  So a file that one row gives is just a taken name for the rest of that run. They get log and log-2,
+  and a second run finds one in each.
 
 ## Rules that must always hold
 1. A copy that is called complete is my file, byte for byte, as it was after its writers closed it.
@@ -26,6 +22,8 @@
 10. `recover` rescues no file from outside PATH.
 11. Apart from making FOLDER, nothing is made or changed outside it, whatever the files were named
     and whatever links it contains.
+12. A file that differs from mine by even one byte, or in length, is never reported as already there.
+13. Looking at what's already in the folder never changes it, and never makes the rescue fail.
 
 ## Other rules
 - Only writers delay the end. A reader doesn't.
@@ -81,13 +79,31 @@
   Once none is left, the tool says so.
 - If the rename of a complete copy can't be synced, it's taken back and tried again. If the disk
   refuses that too, or fails halfway through a rename by hard link, a spare copy is left under a
-  finished name that the report doesn't mention.
+  finished name. The report only mentions it if the next turn finds it already there.
 - A file whose own name ended in .partial keeps that ending when it's complete.
 - A stop syncs each unfinished copy and its name. A copy that's gone is reported as not rescued.
 - A later run never resumes an earlier run's .partial copy.
 - SIGHUP is ignored, and so is a closed standard error.
 
+### What's already there
+- A deleted file is already there if the folder where its copy would go has a regular file with the
+  same bytes, under its name or a numbered one. They're tried in order, up to the one that a new copy
+  would get, and the first match is used. It's `complete`, and gets no new copy.
+- Anything else is just a taken name, including a link and a file that can't be read.
+- That's only settled once the writers have closed it, by rule 1. Until then it's copied as usual,
+  and the .partial copy is removed if a match is found. A copy from before a cut is still kept.
+- The match and its name are synced before the hold ends. If that fails, it's just a taken name for
+  the rest of the run.
+- A match keeps its access time too, if we own it or are root.
+- A match whose name ends in .partial could be a copy that's still being made. So it only counts if
+  the kernel says that nobody has it open for writing.
+- If the disk refuses a file's name, the names that are tried are `rescued` and its numbered ones.
+- The last pass at a stop doesn't look for a match. Two runs that copy a file at the same time may
+  each leave a copy.
+
 ### `find` and `recover`
+- FOLDER is taken as `save` takes it, so it can't lead through a dangling link, or have `..` after a
+  removed name. `recover link link` exits with 2 if the link is dangling, so give its target as FOLDER.
 - They search every other process once, lowest first. `recover` takes hold of a process's files
   before it looks at the next. A file that's deleted later isn't found.
 - A file matches if its old path is PATH or below it, by whole names. An unknown one matches only /.
@@ -102,6 +118,8 @@
   is reported, and makes the exit code 1.
 - A folder whose name is taken by anything but a folder on FOLDER's file system gets the first number
   that's neither taken nor wanted by another folder. No copy takes a name that a folder wants.
+- A numbered name is taken even by a folder. If out/logs is a link, a second run makes logs-3.
+- A folder's number goes at the end of its name, as in conf.d-2.
 - A file's folders are checked before each of its turns, and made or numbered again if need be. A
   folder keeps its number for the run, even if its own name comes free.
 - A folder that can't be made or used because of its name, its path's length or its rights is given
