@@ -60,6 +60,15 @@ static StetOutcome linux_is_writable_link(Bytes path, StetOutcome ok(bool result
   return ok((info.st_mode & S_IWUSR) != 0);
 }
 
+static int open_for(Access access, const char *path) {
+  if (access != Access_look) return open(path, (access == Access_read_write ? O_RDWR : O_RDONLY) | O_CLOEXEC);
+
+  // Only the file's owner and root may use O_NOATIME.
+  int flags = O_RDONLY | O_NONBLOCK | O_CLOEXEC;
+  int descriptor = open(path, flags | O_NOATIME);
+  return descriptor < 0 && errno == EPERM ? open(path, flags) : descriptor;
+}
+
 // O_PATH pins the file without opening it, so its identity can be checked first. The file is then
 // opened afresh, and shares no position or flags with the program that's writing it.
 static StetOutcome linux_open(Bytes path, Identity expected, Access access, StetOutcome ok(int64_t result)) {
@@ -72,7 +81,7 @@ static StetOutcome linux_open(Bytes path, Identity expected, Access access, Stet
     if ((int64_t)info.st_dev == expected.device && (int64_t)info.st_ino == expected.inode && S_ISREG(info.st_mode)) {
       char link[64];
       snprintf(link, sizeof link, "/proc/self/fd/%d", pinned);
-      descriptor = open(link, (access == Access_read_write ? O_RDWR : O_RDONLY) | O_CLOEXEC);
+      descriptor = open_for(access, link);
     } else {
       errno = ENOENT;
     }
@@ -129,6 +138,10 @@ static StetOutcome linux_next_data(int64_t descriptor, int64_t at, StetOutcome o
 static StetOutcome linux_punch_hole(int64_t descriptor, int64_t at, int64_t count, StetOutcome ok(bool result)) {
   if (fallocate(descriptor, FALLOC_FL_PUNCH_HOLE | FALLOC_FL_KEEP_SIZE, at, count) == 0) return ok(true);
   return errno == EOPNOTSUPP || errno == ENOSYS ? ok(false) : fail_with_errno(errno);
+}
+
+static StetOutcome linux_sync(int64_t descriptor, StetOutcome ok(void)) {
+  return fsync(descriptor) == 0 ? ok() : fail_with_errno(errno);
 }
 
 // These refuse a lease for reasons of their own, with the same error as when there's a writer.

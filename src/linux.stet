@@ -44,7 +44,9 @@ pub const not_link = Error { number: 22 }
 // Whether the process or the file isn't there any more: ENOENT, ESRCH or ESTALE.
 pub fn Error.is_gone(self) -> Bool { @number is 2 | 3 | 116 }
 
-pub type Access = read_only | read_write
+// `look` only reads too. It also leaves the access time alone if we may ask for that, and fails
+// sooner than wait for someone else's lease.
+pub type Access = read_only | read_write | look
 
 // A descriptor of our own, which is closed when this is dropped.
 pub unique type File { pub readonly number: Int } cleanup Linux.close(number)
@@ -96,6 +98,9 @@ pub port Linux {
 
   // Turns a range into a hole, and keeps the file's size. Returns false if the disk can't do that.
   punch_hole(descriptor: Int, at: Offset, count: Size) -> Bool fails Error
+
+  // Makes the file's bytes durable, whoever wrote them.
+  sync(descriptor: Int) fails Error
 
   // Asks the kernel whether anyone has the file open for writing. That covers processes that we
   // can't see, but it only tells the file's owner and root, and only on a local disk.

@@ -41,7 +41,7 @@ pub table Slot | number: Int {
   put_aside    | 10
 }
 
-type Opened = deleted(inode: Int) | on_disk(io.File)
+type Opened = deleted(inode: Int) | on_disk(io.File, Access)
 
 pub shared type FakeLinux {
   pub files: Map<Int, FakeFile> = Map(),   // by inode
@@ -194,7 +194,7 @@ fn FakeLinux.bytes_in(self, descriptor: Int, at: Offset, count: Size) -> List<u8
       contents = @files[inode].contents
       copy contents[min(at, contents.size)..].first_items(count)
     }
-    :on_disk(file) => {
+    :on_disk(file, _) => {
       file.read_exact(at, (file.size() - at).clamp(0, count)) else panic("it shrank")
     } catch _ {
       fail disk_error
@@ -227,11 +227,11 @@ pub FakeLinux is Linux {
 
   fn has_writer(edit self, descriptor: Int) -> Bool? {
     @tick()
-    :deleted(inode) = @opened[descriptor] else panic("it isn't an original")
-    if @tells_of_writers {
-      @links.any((_, link) => link.inode == inode and link.can_write)
-    } else {
-      none
+    if not @tells_of_writers { return none }
+    match @opened[descriptor] {
+      :deleted(inode) => @links.any((_, link) => link.inode == inode and link.can_write)
+      :on_disk(file, _) =>
+        @opened.any((_, each) => each is :on_disk(draft, :read_write) and draft.name == file.name)
     }
   }
 
@@ -246,8 +246,9 @@ pub FakeLinux is Linux {
     }
 
     name = system.any_path(system.decode_file_name(path))
-    :ok(handle) = Disk.open(:path(name), :write, :default) else fail disk_error
-    @add_descriptor(:on_disk(io.File.of(handle, name.display())))
+    mode: system.OpenMode = if access is :read_write { :write } else { :read }
+    :ok(handle) = Disk.open(:path(name), mode, :default) else fail disk_error
+    @add_descriptor(:on_disk(io.File.of(handle, name.display()), access))
   }
 
   fn close(edit self, descriptor: Int) {
@@ -265,7 +266,7 @@ pub FakeLinux is Linux {
     @may_fail("status")
     match @opened[descriptor] {
       :deleted(inode) => @status_of(inode)
-      :on_disk(file) => {
+      :on_disk(file, _) => {
         stat = file.stat() catch _ { fail disk_error }
         identity = Identity { device: stat.device, inode: stat.inode }
         Status { identity, is_regular: true, links: 1, size: stat.size, stored: stat.size }
@@ -297,11 +298,18 @@ pub FakeLinux is Linux {
 
   fn punch_hole(edit self, descriptor: Int, at: Offset, count: Size) -> Bool fails linux.Error {
     @may_fail("punch_hole")
-    :on_disk(file) = @opened[descriptor] else panic("a hole was punched in the original")
+    :on_disk(file, :read_write) = @opened[descriptor] else panic("it isn't a draft")
     if not @can_punch_holes { return false }
     zeros = List.filled(@bytes_in(descriptor, at, count).size, u8(0))
     file.write_at(at, zeros) catch _ { fail disk_error }
     true
+  }
+
+  fn sync(edit self, descriptor: Int) fails linux.Error {
+    @tick()
+    @may_fail("sync")
+    :on_disk(file, _) = @opened[descriptor] else panic("the original was synced")
+    :done = Disk.sync(file.handle, true) else fail disk_error
   }
 }
 

@@ -1,0 +1,44 @@
+// Finds a file in the rescue folder that has an original's bytes already.
+
+must only panic explicitly
+
+import io
+import system
+import ./compare
+import ./linux { File, Identity, Linux }
+
+// Lasts for a whole run. `ruled_out` has the paths that are just taken names, whatever their bytes.
+pub type Existing { ruled_out: Set<Text> = Set() }
+
+pub fn Existing.new() -> Existing { Existing {} }
+
+pub fn Existing.rule_out(edit self, path: Path) { _ = @ruled_out.add(path.display()) }
+
+// Whether the file at `path` can stand in for a copy. We let go of the original on the strength of
+// this, so the file is made as durable as a copy would be.
+fn Existing.is_match(edit self, original: File, path: Path) -> Bool {
+  if @ruled_out.has(path.display()) { return false }
+  stat = io.stat_no_follow(path) else return false
+  if stat.kind is not :file or stat.size != Linux.status(original.number).size { return false }
+
+  identity = Identity { device: stat.device, inode: stat.inode }
+  found = File.open(system.raw_name_bytes(path.display()), identity, :look)
+  if may_be_draft(path, found) or not compare.are_identical(original, found) { return false }
+
+  {
+    Linux.sync(found.number)
+    io.sync_parent(path)
+  } catch _ {
+    // A second sync would succeed, even if the bytes never reach the disk.
+    @rule_out(path)
+    return false
+  }
+
+  // All that takes a while, so someone may have moved or changed it meanwhile.
+  io.stat_no_follow(path) == stat
+}
+
+// The finished name of a.partial is also that of a's draft, which this run or another has open.
+fn may_be_draft(path: Path, found: File) -> Bool {
+  path.display().ends_with(".partial") and Linux.has_writer(found.number) != false
+}
