@@ -77,6 +77,25 @@ fn open_again(writer: io.File, path: Path) -> linux.File {
   linux.File.open(system.raw_name_bytes(path.display()), identity, :read_write)
 }
 
+// The finished names that come before the one that a new copy would get, numbered from 1.
+pub type Earlier { folder: Path, names: Names, pub readonly end: Size }
+
+pub fn Earlier.path(self, attempt: Int) -> Path { inside(@folder, @names.finished(attempt)) }
+
+// A draft that's in place has chosen its name already, and keeps it unless that has been taken.
+pub fn Earlier.of(folder: Path, names: Names, draft: Draft?) -> Earlier {
+  if draft is some(own) and own.is_in_place() {
+    var end = own.attempt
+    if is_taken(folder, own.names, own.names.finished(end)) {
+      end = free_attempt_after(end, folder, own.names, :rescue)
+    }
+
+    return Earlier { folder, names: own.names, end }
+  }
+
+  Earlier { folder, names, end: free_attempt_after(0, folder, names, :rescue) }
+}
+
 // Finds the end of the numbers that are in use by doubling and then halving, since a program that
 // leaks its rotated logs can have thousands of files with one name.
 fn free_attempt_after(start: Size, folder: Path, names: Names, purpose: Purpose) -> Size {

@@ -4,8 +4,11 @@ must only panic explicitly
 
 import io
 import system
+import tasks
 import ./compare
+import ./drafts { Draft, Earlier }
 import ./linux { File, Identity, Linux }
+import ./names { Names }
 
 // Lasts for a whole run. `ruled_out` has the paths that are just taken names, whatever their bytes.
 pub type Existing { ruled_out: Set<Text> = Set() }
@@ -13,6 +16,25 @@ pub type Existing { ruled_out: Set<Text> = Set() }
 pub fn Existing.new() -> Existing { Existing {} }
 
 pub fn Existing.rule_out(edit self, path: Path) { _ = @ruled_out.add(path.display()) }
+
+// Returns the first match among the names that a new copy would pass over. Whatever can't be looked
+// at is no match, and the worst that comes of that is a copy that wasn't needed.
+pub fn Existing.find(
+  edit self,
+  original: File,
+  folder: Path,
+  names: Names,
+  draft: Draft?,
+) -> Path? {
+  earlier = Earlier.of(folder, names, draft) catch _ { return none }
+  for attempt in 1..earlier.end {
+    if tasks.is_canceled() { break }
+    path = earlier.path(attempt)
+    if @is_match(original, path) catch _ { false } { return path }
+  }
+
+  none
+}
 
 // Whether the file at `path` can stand in for a copy. We let go of the original on the strength of
 // this, so the file is made as durable as a copy would be.

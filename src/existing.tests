@@ -63,3 +63,60 @@ test "a .partial file only matches if the kernel says that it's no open draft" {
   expect not matches("", draft.path())
   expect matches("", "out/closed.partial") == Linux.tells_of_writers
 }
+
+// What's under each of take.wav's first few names.
+type Entry = nothing | same | other | unreadable | link | unfinished
+
+fn take_names() -> Names { Names.of("take.wav") }
+
+fn name_at(index: Int) -> Text {
+  if index == 0 { "out/take.wav" } else { "out/take-{index + 1}.wav" }
+}
+
+fn put(entry: Entry, index: Int) {
+  path = system.any_path(name_at(index))
+  match entry {
+    :nothing => {}
+    :same => io.save(path, "sound")
+    :other => io.save(path, "sounD")
+    :unreadable => {
+      io.save(path, "sound")
+      file_details.chmod(path, 0)
+    }
+    :link => file_details.make_symlink("target", path)
+    :unfinished => io.save("{path}.partial", "sound")
+  }
+}
+
+// The `later` entries arrive once there's a draft.
+test "the first match is found, of those before the name that a new copy gets" (
+  entries: [Entry; 7],
+  later: [Bool; 7],
+  has_draft: Bool,
+) {
+  Fs.files["out/target"] = copy "sound".bytes
+  for index, entry in entries {
+    if not later[index] { put(entry, index) }
+  }
+
+  var draft: Draft? = if has_draft { Draft.create("out", take_names()) } else { none }
+  for index, entry in entries {
+    if later[index] and entry is not :unfinished { put(entry, index) }
+  }
+
+  var existing = Existing.new()
+  found = existing.find(held_file(10, "sound"), "out", take_names(), draft)
+  made = (draft.take() else Draft.create("out", take_names())).publish().display()
+  number =
+    List.filled_by(20, index => name_at(index)).find(made) else panic("there are fewer files")
+  passed_over = entries.first_items(number)
+  expect found?.display() == passed_over.find(:same).map(index => name_at(index))
+}
+
+test "a path that's ruled out is passed over" {
+  for index in 0..2 { Fs.files[name_at(index)] = copy "sound".bytes }
+  var existing = Existing.new()
+  existing.rule_out("out/take.wav")
+  expect existing.find(held_file(10, "sound"), "out", take_names(), none)?.display()
+    == "out/take-2.wav"
+}
