@@ -5,6 +5,7 @@ import sim
 import system { FakeDisk, FakeLog }
 import unix { FakeProcess }
 import ./deleted
+import ./existing { Existing }
 import ./linux { Linux }
 import ./machine { FakeLinux, Step, close_deleted, open_deleted }
 import ./processes
@@ -245,16 +246,18 @@ test "whatever has failed, the copy is kept once the trouble is over" {
   record(sound(8000))
   process = processes.find(42) else panic("it's running")
   file = deleted.group(process.glance().deleted)[0]
-  var rescue = Rescue.new(file, file.hold(process), "out", [42]), survey = Survey.new()
-  _ = rescue.advance(edit survey, none)
+  var rescue = Rescue.new(file, file.hold(process), "out", [42])
+  var survey = Survey.new()
+  var existing = Existing.new()
+  _ = rescue.advance(edit survey, edit existing, none)
   watched = io.open("out/take.wav.partial")
   record(sound(44, 1))
   simulate(
     () => for _ in 0..2 {
-      _ = rescue.advance(edit survey, none) catch _ {}
+      _ = rescue.advance(edit survey, edit existing, none) catch _ {}
     }
   )
-  _ = rescue.advance(edit survey, none)
+  _ = rescue.advance(edit survey, edit existing, none)
 
   left = watched.read_all()
   Disk.restart(Sim.below(9))

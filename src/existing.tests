@@ -1,10 +1,14 @@
 import file_details
-import system { FakeDisk }
+import system { FakeDisk, FakeLog }
+import unix { FakeProcess }
 import ./drafts { Draft }
-import ./machine { Contents, FakeLinux, held_file }
+import ./machine { Contents, FakeLinux, close_deleted, held_file, open_deleted }
 import ./names { Names }
+import ./recordings { Ending, record, rescue_during, said, share_disk, sound, wait }
 
-with Fs, Disk, FileInfo, FileControl = FakeDisk.new(), Linux = FakeLinux.new()
+with Fs, Disk, FileInfo, FileControl = FakeDisk.new(), Linux = FakeLinux.new(), Log = FakeLog.new()
+
+with unix.Process = FakeProcess.new()
 
 fn matches(contents: [u8], path: Path) -> Bool {
   var existing = Existing.new()
@@ -119,4 +123,94 @@ test "a path that's ruled out is passed over" {
   existing.rule_out("out/take.wav")
   expect existing.find(held_file(10, "sound"), "out", take_names(), none)?.display()
     == "out/take-2.wav"
+}
+
+const complete = Ending { lines: ["3 complete out/take.wav /take.wav"], code: 0 }
+
+// Process 42 has take.wav open, and out/take.wav has the same bytes.
+fn record_again(can_write: Bool) {
+  record(sound(8000))
+  Linux.links["/proc/42/fd/3"].can_write = can_write
+  io.save("out/take.wav", sound(8000))
+}
+
+fn close_and_wait() {
+  close_deleted(42, 3)
+  wait()
+}
+
+test "a file that's already there is complete, and needs no room" {
+  record_again(can_write: false)
+  share_disk(10)
+  Fs.free_bytes = 0
+  expect rescue_during(() => {}) == complete and io.list_names("out") == ["take.wav"]
+  expect Log.lines
+    == ["rescue: fd 3: holding /take.wav", "rescue: fd 3: already there, in out/take.wav"]
+}
+
+test "one that has a writer is copied until that closes it, and then its draft is removed" {
+  record_again(can_write: true)
+  Fs.free_bytes = each(5000, 1_000_000)
+  ending = rescue_during(() => {
+    expect Linux.is_held(10) and Fs.files.has("out/take-2.wav.partial")
+    close_and_wait()
+  })
+
+  expect ending == complete and io.list_names("out") == ["take.wav"]
+  expect said("already there").size == 1
+}
+
+test "if the writer changes it first, it gets its own copy" {
+  record_again(can_write: true)
+  ending = rescue_during(() => {
+    Linux.files[10].contents[7999] = 0
+    close_and_wait()
+  })
+
+  expect ending.lines == ["3 complete out/take-2.wav /take.wav"] and said("already").is_empty()
+  expect Fs.files["out/take-2.wav"] == Linux.files[10].contents
+}
+
+test "a writer that turns up during the comparison is waited for" {
+  record_again(can_write: false)
+  for answer in [false, true] { Linux.has_writer.answer_next(answer) }
+  expect rescue_during(() => {}) == complete and said("will be done again").size == 1
+}
+
+test "a copy is still kept if the original is cut to something that's already there" {
+  record(sound(8000))
+  io.save("out/take.wav", sound(44))
+  ending = rescue_during(() => {
+    record(sound(44))
+    close_and_wait()
+  })
+
+  expect ending.lines
+    == complete.lines
+      + ["fd 3: kept 8000 bytes from before it was cut, in out/take.wav.before-cut.partial"]
+  expect io.list_names("out") == ["take.wav", "take.wav.before-cut.partial"]
+  expect Fs.files["out/take.wav.before-cut.partial"] == sound(8000)
+}
+
+test "a file with a bad block isn't already there until that can be read" {
+  record_again(can_write: false)
+  Linux.files[10].bad_blocks = [1]
+  ending = rescue_during(() => {
+    expect Linux.is_held(10)
+    Linux.files[10].bad_blocks = []
+    wait()
+  })
+
+  expect ending == complete and io.list_names("out") == ["take.wav"]
+}
+
+test "two files with the same name and bytes stay separate, and a second run makes nothing" {
+  record_again(can_write: false)
+  if each(true, false) { io.remove("out/take.wav") }
+  open_deleted(42, 4, 11, "/take.wav", can_write: false)
+  Linux.files[11].contents = sound(8000)
+  for _ in 0..2 {
+    expect rescue_during(() => {}).lines == complete.lines + ["4 complete out/take-2.wav /take.wav"]
+    expect io.list_names("out") == ["take-2.wav", "take.wav"]
+  }
 }

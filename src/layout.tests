@@ -243,7 +243,7 @@ test "a stop puts a copy in the top sooner than lose it" {
   expect Fs.files["out/x.partial"] == "a/x".bytes
 }
 
-const max_disk_calls = 130
+const max_disk_calls = 140
 
 test "whichever call fails, each copy ends in its own folder, and survives a power cut" {
   write_site(["a/b/x", "a/y"])

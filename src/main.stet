@@ -11,6 +11,7 @@ import ./cuts
 import ./deleted
 import ./display
 import ./drafts
+import ./existing
 import ./inherited { Inherited }
 import ./linux { Linux }
 import ./mirror
@@ -37,18 +38,26 @@ claim never uses files except [
   Linux,
 ]
 
-// The only file that's ever removed is a draft that has just been created, or has been kept under
-// another name.
+// The only file that's ever removed is a draft that has just been created, has been kept under
+// another name, or isn't needed since its original is already there.
 claim never uses Disk.unlink except [
   drafts.Draft.create,
   drafts.try_folder,
   drafts.Draft.remove_name,
 ]
 
-claim never uses drafts.Draft.remove_name except [cuts.keep_duplicate, drafts.Draft.successor]
+claim never uses drafts.Draft.remove_name except [
+  cuts.keep_duplicate,
+  drafts.Draft.successor,
+  rescue.Rescue.settle_for,
+]
 
-// Only the read-only hold and a new draft are opened through the C code.
-claim never uses Linux.open except [deleted.DeletedFile.hold, drafts.Draft.create]
+// Only the read-only hold, a new draft and a file that's looked at are opened through the C code.
+claim never uses Linux.open except [
+  deleted.DeletedFile.hold,
+  drafts.Draft.create,
+  existing.Existing.is_match,
+]
 
 // No descriptor is closed behind its owner's back, but for those that the tool was started with.
 claim never uses Linux.disable except [Inherited.give_up]

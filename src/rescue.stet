@@ -7,6 +7,7 @@ import ./compare
 import ./cuts
 import ./deleted { DeletedFile }
 import ./drafts { Draft, Kept, Place }
+import ./existing { Existing }
 import ./linux { File, Linux, Offset }
 import ./mirror { Cut }
 import ./names { Names }
@@ -36,6 +37,11 @@ pub type Progress =
   | damaged                // There's no writer, but some blocks can't be read.
   | still_changing
   | complete(Path)
+  | already_there(Path)  // This is complete too, but the file isn't one that we made.
+
+pub fn Progress.finished_path(self) -> Path? {
+  if self is :complete(path) | :already_there(path) { path } else { none }
+}
 
 // `known_writers` are the processes that could write the file when it was found. They count even if
 // we never get another look at them.
@@ -87,7 +93,12 @@ pub fn Rescue.look_for_cut(edit self) {
 }
 
 // Takes a turn. If that finds a cut, it keeps the copy and starts the turn again.
-pub fn Rescue.advance(edit self, edit survey: Survey, reserve: Offset?) -> Progress {
+pub fn Rescue.advance(
+  edit self,
+  edit survey: Survey,
+  edit existing: Existing,
+  reserve: Offset?,
+) -> Progress {
   // Every write leaves the reserve, even one that's made for keeping a copy.
   claim before Draft.write(_, _, _, least) { least == reserve }
 
@@ -100,7 +111,7 @@ pub fn Rescue.advance(edit self, edit survey: Survey, reserve: Offset?) -> Progr
 
   loop {
     @settle_cut(reserve)
-    return @take_turn(edit survey, reserve) catch Cut(cut) {
+    return @take_turn(edit survey, edit existing, reserve) catch Cut(cut) {
       @cut = cut
       continue
     }
@@ -109,7 +120,12 @@ pub fn Rescue.advance(edit self, edit survey: Survey, reserve: Offset?) -> Progr
 
 // Follows the file while it has a writer, and tries to finish once it has none. After a failure,
 // it's safe to take another turn.
-fn Rescue.take_turn(edit self, edit survey: Survey, reserve: Offset?) -> Progress {
+fn Rescue.take_turn(
+  edit self,
+  edit survey: Survey,
+  edit existing: Existing,
+  reserve: Offset?,
+) -> Progress {
   proved require @cut is none
 
   // The final comparison only begins once no writer can be found.
@@ -171,26 +187,40 @@ fn Rescue.take_turn(edit self, edit survey: Survey, reserve: Offset?) -> Progres
   @known_writers =
     survey.writers_of(@file, @original, @known_writers, must_search: not @has_searched)
   @has_searched = true
-  @prepare_draft()
-  edit draft = @draft else panic("the draft has just been prepared")
-
-  if not @known_writers.is_empty() or writers.has_writer_now(@file, @original) {
-    follow(@original, draft, edit @skipped, reserve, edit @sweep)
-    return :written_by(@known_writers)
-  }
+  is_written = not @known_writers.is_empty() or writers.has_writer_now(@file, @original)
 
   // A block may never come back, so the whole file isn't read again on each turn until it does.
-  if not @skipped.is_empty() {
+  if is_written or not @skipped.is_empty() {
+    @prepare_draft()
+    draft = @draft else panic("the draft has just been prepared")
     follow(@original, draft, edit @skipped, reserve, edit @sweep)
+    if is_written { return :written_by(@known_writers) }
+    if not @skipped.is_empty() { return :damaged }
   }
 
-  if @skipped.is_empty() { mirror.mend_all(@original, draft, edit @skipped, reserve) }
+  // This comes before a draft is made, so that it needs no room.
+  if existing.find(@original, @folder, @names, @draft) is some(path) { return @settle_for(path) }
+
+  @prepare_draft()
+  edit draft = @draft else panic("the draft has just been prepared")
+  mirror.mend_all(@original, draft, edit @skipped, reserve)
   if not @skipped.is_empty() { return :damaged }
 
   draft.sync()
   if not compare.are_identical(@original, draft.file) { return :still_changing }
   if writers.has_writer_now(@file, @original) { return :still_changing }
   :complete(draft.publish())
+}
+
+// Ends the rescue with a file that has just matched the original, in place of a copy.
+fn Rescue.settle_for(self, path: Path) -> Progress {
+  if writers.has_writer_now(@file, @original) { return :still_changing }
+  if @draft is some(draft) {
+    _ = mirror.size_to_follow(@original, draft)  // It may be all that's left of what was cut off.
+    if draft.is_in_place() { draft.remove_name() }
+  }
+
+  :already_there(path)
 }
 
 // Brings the draft up to date one last time, when the rescue is stopped before it can finish.

@@ -18,8 +18,8 @@ fn start(contents: [u8]) -> Rescue {
 }
 
 fn Rescue.turn(edit self) -> Progress {
-  var survey = Survey.new()
-  @advance(edit survey, none)
+  var survey = Survey.new(), existing = Existing.new()
+  @advance(edit survey, edit existing, none)
 }
 
 test "a recording is followed, and is complete once it's closed" {

@@ -9,6 +9,7 @@ import unix
 import ./deleted { DeletedFile }
 import ./display
 import ./drafts { NoRoom }
+import ./existing { Existing }
 import ./layout { Layout, is_refusal }
 import ./linux { File, Identity, Offset }
 import ./names { Names }
@@ -27,10 +28,16 @@ const too_many_files = "too many files at once. Choose it in another run"
 // `last_news` and `last_damage` are kept so that the same thing isn't said on every turn.
 type Job { rescue: Rescue, route: List<u8> = [], last_news: Text = "", last_damage: Damage? = none }
 
-pub type Session { jobs: List<Job> = [], outcomes: List<Outcome> = [], room: Room, layout: Layout }
+pub type Session {
+  jobs: List<Job> = [],
+  outcomes: List<Outcome> = [],
+  room: Room,
+  layout: Layout,
+  existing: Existing,
+}
 
 fn Session.new(folder: Path) -> Session {
-  Session { room: Room.new(folder), layout: Layout.new(folder) }
+  Session { room: Room.new(folder), layout: Layout.new(folder), existing: Existing.new() }
 }
 
 // How many jobs and outcomes are about this subject.
@@ -382,7 +389,8 @@ fn Session.take_turns(edit self) {
     }
 
     var job = each
-    if job.take_turn(edit survey, edit @room, edit @layout, reserve) is some(path) {
+    if job.take_turn(edit survey, edit @room, edit @layout, edit @existing, reserve) is some(path) {
+      @existing.rule_out(path)  // Two files stay separate, even with the same name and bytes.
       @outcomes.push(job.outcome(:complete(path)))
     } else {
       @jobs.push(job)
@@ -436,10 +444,11 @@ fn Job.take_turn(
   edit survey: Survey,
   edit room: Room,
   edit layout: Layout,
+  edit existing: Existing,
   reserve: Offset?,
 ) -> Path? {
   if tasks.is_canceled() { return none }
-  progress = @advance(edit survey, edit layout, reserve) catch e {
+  progress = @advance(edit survey, edit layout, edit existing, reserve) catch e {
     if tasks.is_canceled() { return none }
     @tell_of_damage()
     if e is NoRoom(_) {
@@ -453,10 +462,16 @@ fn Job.take_turn(
 
   @tell_of_damage()
   @tell(news_of(progress))
-  if progress is :complete(path) { path } else { none }
+  progress.finished_path()
 }
 
-fn Job.advance(edit self, edit survey: Survey, edit layout: Layout, reserve: Offset?) -> Progress {
+fn Job.advance(
+  edit self,
+  edit survey: Survey,
+  edit layout: Layout,
+  edit existing: Existing,
+  reserve: Offset?,
+) -> Progress {
   var has_failed = false
   loop {
     {
@@ -466,7 +481,7 @@ fn Job.advance(edit self, edit survey: Survey, edit layout: Layout, reserve: Off
       }
 
       @rescue.assign(place)
-      return @rescue.advance(edit survey, reserve)
+      return @rescue.advance(edit survey, edit existing, reserve)
     } catch io.Error(e) {
       layout.handle_failure(e, @route, has_failed)
       has_failed = true
@@ -495,6 +510,7 @@ fn news_of(progress: Progress) -> Text {
     :damaged => "copied but for the skipped blocks, and waiting until those can be read"
     :still_changing => "the final comparison didn't settle it, so it will be done again"
     :complete(path) => "complete, in {path.display()}"
+    :already_there(path) => "already there, in {path.display()}"
   }
 }
 

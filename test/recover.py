@@ -123,7 +123,11 @@ def test_two_at_once_into_one_folder():
         for log in logs:
             os.close(log)
         assert len(first.finish()) == len(second.finish()) == 20
-    assert files_in("out") == {f"out/{number}/deep/{name}": b"%d" % number for number in range(20) for name in ["log", "log-2"]}
+
+    # The one that's to make log-2 doesn't, if the other has finished log by the time that it looks.
+    news = read(first.log) + read(second.log)
+    names = lambda number: ["log"] if b"already there, in out/%d/deep/log\n" % number in news else ["log", "log-2"]
+    assert files_in("out") == {f"out/{number}/deep/{name}": b"%d" % number for number in range(20) for name in names(number)}
 
 
 def limit_like_an_ordinary_user():

@@ -180,8 +180,13 @@ def test_two_rescues_at_once_into_one_folder():
         first.wait_for("waiting")
         second.wait_for("waiting")
         os.close(log)
-        assert sorted(first.finish() + second.finish()) == [f"{log} complete out/log log", f"{log} complete out/log-2 log"]
-    assert read("out/log") == read("out/log-2") == b"text"
+        rows = sorted(first.finish() + second.finish())
+
+    # The one that's to make out/log-2 doesn't, if the other has finished by the time that it looks.
+    was_there = b"already there, in out/log\n" in read(first.log) + read(second.log)
+    names = ["log", "log"] if was_there else ["log", "log-2"]
+    assert rows == [f"{log} complete out/{name} log" for name in names]
+    assert {name: read(f"out/{name}") for name in os.listdir("out")} == dict.fromkeys(names, b"text")
 
 
 def test_what_is_refused_at_the_start():
