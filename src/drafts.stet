@@ -142,6 +142,10 @@ pub fn Draft.assign(edit self, place: Place) {
 pub fn Draft.path(self) -> Path { inside(@folder, @names.unfinished(@attempt)) }
 pub fn Draft.size(self) -> Offset { Linux.status(@file.number).size }
 
+pub fn Draft.has_other_name_than(self, names: Names) -> Bool {
+  @names.finished(1) != names.finished(1)
+}
+
 // False if someone has removed, moved or replaced the draft.
 pub fn Draft.is_in_place(self) -> Bool { @is_at(@path()) }
 

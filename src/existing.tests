@@ -214,3 +214,12 @@ test "two files with the same name and bytes stay separate, and a second run mak
     expect io.list_names("out") == ["take-2.wav", "take.wav"]
   }
 }
+
+test "a file whose name the disk refuses is found under the plain one" {
+  record(sound(8000))
+  Linux.links["/proc/42/fd/3"].can_write = false
+  io.save("out/rescued", sound(8000))
+  Disk.open.answer_next(:failed(:invalid))
+  expect rescue_during(() => {}).lines == ["3 complete out/rescued /take.wav"]
+  expect io.list_names("out") == ["rescued"]
+}

@@ -199,9 +199,19 @@ fn Rescue.take_turn(
   }
 
   // This comes before a draft is made, so that it needs no room.
-  if existing.find(@original, @folder, @names, @draft) is some(path) { return @settle_for(path) }
+  var found = existing.find(@original, @folder, @names, @draft)
+  if found is none {
+    @prepare_draft()
 
-  @prepare_draft()
+    // Only making a draft shows that the disk refuses the file's name, and so what a copy is
+    // called.
+    if @draft?.has_other_name_than(@names) == true {
+      found = existing.find(@original, @folder, @names, @draft)
+    }
+  }
+
+  if found is some(path) { return @settle_for(path) }
+
   edit draft = @draft else panic("the draft has just been prepared")
   mirror.mend_all(@original, draft, edit @skipped, reserve)
   if not @skipped.is_empty() { return :damaged }
