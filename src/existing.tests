@@ -4,7 +4,9 @@ import unix { FakeProcess }
 import ./drafts { Draft }
 import ./machine { Contents, FakeLinux, close_deleted, held_file, open_deleted }
 import ./names { Names }
+import ./processes
 import ./recordings { Ending, record, rescue_during, said, share_disk, sound, wait }
+import ./session { Session }
 
 with Fs, Disk, FileInfo, FileControl = FakeDisk.new(), Linux = FakeLinux.new(), Log = FakeLog.new()
 
@@ -222,4 +224,33 @@ test "a file whose name the disk refuses is found under the plain one" {
   Disk.open.answer_next(:failed(:invalid))
   expect rescue_during(() => {}).lines == ["3 complete out/rescued /take.wav"]
   expect io.list_names("out") == ["rescued"]
+}
+
+const max_calls = 60
+
+test "whichever call fails, the rescue ends with a durable copy, and changes nothing that was there" {
+  record_again(can_write: false)
+  io.save("out/take.wav", sound(7999) + [0])
+  io.save("out/take-2.wav", sound(8000))
+  before = (io.stat("out/take.wav"), io.stat("out/take-2.wav"))
+  (is_disk, failing) = (each(true, false), each(0..=max_calls))
+  process = processes.find(42) else panic("it's running")
+  var session = Session.hold(process, process.glance(), [], "out")
+  if is_disk {
+    Fs.failing_calls = [failing]
+  } else {
+    Linux.failing_call = Linux.calls_tried + failing
+  }
+
+  :complete(path) = session.run()[0].verdict else panic("nothing stopped it")
+  if failing == max_calls {
+    expect said("already there").size == 1 and not (is_disk and Fs.failing_calls.is_empty())
+  }
+
+  Fs.failing_calls = []
+  Disk.restart(0)
+  expect path.display() is "out/take-2.wav" | "out/take-3.wav"
+    and Fs.files[path.display()] == sound(8000)
+  expect (io.stat("out/take.wav"), io.stat("out/take-2.wav")) == before
+  expect io.list_names("out").size == if path.display() == "out/take-2.wav" { 2 } else { 3 }
 }

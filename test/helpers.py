@@ -43,6 +43,10 @@ def read(name):
         return None
 
 
+def files_in(top):
+    return {f"{folder}/{name}": read(f"{folder}/{name}") for folder, _, names in os.walk(top) for name in names}
+
+
 def stored_zeros(name):
     """Returns where a file has a 4 KiB block of zeros that isn't a hole."""
     with open(name, "rb") as file:

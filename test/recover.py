@@ -7,11 +7,7 @@ import resource
 import shutil
 import signal
 import subprocess
-from helpers import PROGRAM, Holder, Recovering, deleted, read, run, run_all
-
-
-def files_in(top):
-    return {f"{folder}/{name}": read(f"{folder}/{name}") for folder, _, names in os.walk(top) for name in names}
+from helpers import PROGRAM, Holder, Recovering, deleted, files_in, read, run, run_all
 
 
 def test_a_removed_tree_is_laid_out_as_it_was():

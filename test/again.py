@@ -1,0 +1,153 @@
+#!/usr/bin/env python3
+"""Rescues real deleted files that may be in the folder already."""
+import ctypes
+import fcntl
+import os
+import random
+import resource
+import signal
+import time
+from helpers import ME, Recovering, Saving, deleted, files_in, read, run, run_all, table
+
+SOUND = bytes(random.choices(range(1, 256), k=8000))
+OTHER = SOUND[:-1] + bytes([SOUND[-1] % 255 + 1])
+
+
+def put(files):
+    for name, contents in files.items():
+        os.makedirs(os.path.dirname(name), exist_ok=True)
+        with open(name, "wb") as file:
+            file.write(contents)
+
+
+def expect_saved(take, news, copy, **options):
+    """Runs `save`, which has to say just this of take.wav."""
+    with Saving(ME, os.path.dirname(copy), take, **options) as saving:
+        assert saving.finish() == [f"{take} complete {copy} take.wav"]
+    assert read(saving.log).decode().splitlines()[1:] == [f"rescue: fd {take}: {news}, in {copy}"]
+
+
+def test_a_second_recover_makes_nothing():
+    database = deleted("site/db/app.db", SOUND, os.O_RDONLY)
+    for news in ["complete", "already there"]:
+        done = run("recover", "site", "out")
+        assert table(done.stdout) == [f"{ME}:{database} complete out/db/app.db site/db/app.db"]
+        assert done.stderr.endswith(f"pid {ME} fd {database}: {news}, in out/db/app.db\n")
+        assert files_in("out") == {"out/db/app.db": SOUND}
+
+
+def test_a_match_is_left_as_it_is():
+    take = deleted("take.wav", SOUND, os.O_RDONLY)
+    put({"out/take.wav": SOUND})
+    os.chmod("out/take.wav", 0o444)
+    os.utime("out/take.wav", (time.time() - 365 * 24 * 3600,) * 2)
+    before = os.stat("out/take.wav")
+    expect_saved(take, "already there", "out/take.wav")
+    assert os.stat("out/take.wav") == before and os.listdir("out") == ["take.wav"]
+
+
+def test_a_file_that_differs_by_a_byte_is_just_a_taken_name():
+    take = deleted("take.wav", SOUND, os.O_RDONLY)
+    for out, theirs in enumerate([OTHER, SOUND + b"x", SOUND + b"\0", SOUND[:-1]]):
+        put({f"{out}/take.wav": theirs})
+        expect_saved(take, "complete", f"{out}/take-2.wav")
+        expect_saved(take, "already there", f"{out}/take-2.wav")
+        assert files_in(str(out)) == {f"{out}/take.wav": theirs, f"{out}/take-2.wav": SOUND}
+
+
+def test_no_name_is_tried_after_the_one_that_is_free():
+    take = deleted("take.wav", SOUND, os.O_RDONLY)
+    there = {"out/take.wav": OTHER, "out/take-3.wav": SOUND}
+    put(there)
+    expect_saved(take, "complete", "out/take-2.wav")
+    assert files_in("out") == {**there, "out/take-2.wav": SOUND}
+
+    put({"out/take-2.wav": OTHER})
+    expect_saved(take, "already there", "out/take-3.wav")
+    assert files_in("out") == {**there, "out/take-2.wav": OTHER}
+
+
+def test_a_link_or_a_pipe_is_just_a_taken_name():
+    take = deleted("take.wav", SOUND, os.O_RDONLY)
+    put({"linked/target": SOUND})
+    os.symlink("target", "linked/take.wav")
+    os.mkdir("piped")
+    os.mkfifo("piped/take.wav")
+    for out in ["linked", "piped"]:
+        expect_saved(take, "complete", f"{out}/take-2.wav")
+        assert read(f"{out}/take-2.wav") == SOUND
+
+
+def obey_modes():
+    """Makes root as bound by a file's mode as anyone else."""
+    drop_capability, override_modes, read_anything = 24, 1, 2
+    for capability in [override_modes, read_anything]:
+        ctypes.CDLL(None).prctl(drop_capability, capability, 0, 0, 0)
+
+
+def test_so_is_a_file_that_cannot_be_read():
+    take = deleted("take.wav", SOUND, os.O_RDONLY)
+    put({"out/take.wav": SOUND})
+    os.chmod("out/take.wav", 0)
+    expect_saved(take, "complete", "out/take-2.wav", preexec_fn=obey_modes)
+
+
+def test_or_cannot_be_read_without_waiting_for_a_lease():
+    take = deleted("take.wav", SOUND, os.O_RDONLY)
+    put({"out/take.wav": SOUND})
+    signal.signal(signal.SIGIO, signal.SIG_IGN)
+    fcntl.fcntl(os.open("out/take.wav", os.O_RDWR), fcntl.F_SETLEASE, fcntl.F_WRLCK)
+    expect_saved(take, "complete", "out/take-2.wav")
+
+
+def test_only_its_own_names_in_its_own_folder_count():
+    first, second = deleted("site/a/x.log", SOUND, os.O_RDONLY), deleted("site/b/y.log", OTHER, os.O_RDONLY)
+    there = {"out/a/x.log": SOUND, "out/b/z.log": OTHER, "out/y.log": OTHER}
+    put(there)
+    done = run("recover", "site", "out")
+    assert table(done.stdout) == [f"{ME}:{first} complete out/a/x.log site/a/x.log", f"{ME}:{second} complete out/b/y.log site/b/y.log"]
+    assert f"fd {first}: already there, in out/a/x.log\n" in done.stderr and done.stderr.count("already there") == 1
+    assert files_in("out") == {**there, "out/b/y.log": OTHER}
+
+
+def test_a_large_file_that_was_put_back_needs_no_room():
+    image = random.randbytes(64 << 20)
+    base = deleted("vm/base.img", image, os.O_RDONLY)
+    put({"vm/base.img": image})
+
+    # A limit on what it may write stands in for a disk with 1 MiB free.
+    with Recovering("vm", "vm", preexec_fn=lambda: resource.setrlimit(resource.RLIMIT_FSIZE, (1 << 20,) * 2)) as saving:
+        assert saving.finish() == [f"{ME}:{base} complete vm/base.img vm/base.img"]
+    assert b"already there" in read(saving.log) and os.listdir("vm") == ["base.img"]
+    os.unlink("vm/base.img")
+
+
+def test_a_run_that_ends_after_another_removes_its_draft():
+    take = deleted("take.wav", SOUND)
+    with Saving(ME, "out") as first:
+        first.wait_for("waiting")
+        with Saving(ME, "out") as second:
+            second.wait_for("waiting")
+            second.process.send_signal(signal.SIGSTOP)
+            os.waitpid(second.process.pid, os.WUNTRACED)
+            os.close(take)
+            assert first.finish() == [f"{take} complete out/take.wav take.wav"]
+            assert sorted(os.listdir("out")) == ["take-2.wav.partial", "take.wav"]
+            second.process.send_signal(signal.SIGCONT)
+            assert second.finish() == [f"{take} complete out/take.wav take.wav"]
+    assert files_in("out") == {"out/take.wav": SOUND}
+
+
+def test_a_draft_is_not_taken_for_a_file_whose_name_ends_in_partial():
+    take, _ = deleted("take", SOUND), deleted("take.partial", SOUND, os.O_RDONLY)
+    with Saving(ME, "out") as saving:
+        saving.wait_for("complete")
+        os.close(take)
+        saving.finish()
+    assert files_in("out") == {"out/take": SOUND, "out/take-2.partial": SOUND}
+
+    put({"again/take.partial": SOUND})
+    assert "already there, in again/take.partial" in run("save", ME, "again").stderr
+
+
+run_all(globals(), alone=True)
