@@ -10,12 +10,32 @@ import ./drafts { Draft, Earlier }
 import ./linux { File, Identity, Linux }
 import ./names { Names }
 
-// Lasts for a whole run. `ruled_out` has the paths that are just taken names, whatever their bytes.
-pub type Existing { ruled_out: Set<Text> = Set() }
+// Lasts for a whole run. Its keys are paths.
+pub type Existing {
+  ruled_out: Set<Text> = Set(),  // These are just taken names, whatever their bytes.
+  seen: Map<Text, Glimpse> = Map(),
+}
+
+// Enough of a file to tell it from most others. Thousands of rotated logs may have one name, and
+// each would otherwise open every file that an earlier rescue left.
+data Glimpse { size: Int, start: List<u8>? = none }
+
+const glimpse_bytes = 256
+
+fn Glimpse.of(file: File) -> Glimpse {
+  Glimpse { size: Linux.status(file.number).size, start: Linux.read(file.number, 0, glimpse_bytes) }
+}
+
+fn Glimpse.differs_from(self, whole: Glimpse) -> Bool {
+  @size != whole.size or (@start is not none and @start != whole.start)
+}
 
 pub fn Existing.new() -> Existing { Existing {} }
 
 pub fn Existing.rule_out(edit self, path: Path) { _ = @ruled_out.add(path.display()) }
+
+// What was seen is only relied on for one round of turns, since the files may change.
+pub fn Existing.look_afresh(edit self) { @seen.clear() }
 
 // Returns the first match among the names that a new copy would pass over. Whatever can't be looked
 // at is no match, and the worst that comes of that is a copy that wasn't needed.
@@ -27,9 +47,12 @@ pub fn Existing.find(
   draft: Draft?,
 ) -> Path? {
   earlier = Earlier.of(folder, names, draft) catch _ { return none }
+  if earlier.end == 1 { return none }
+  mine = Glimpse.of(original) catch _ { return none }
   for attempt in 1..earlier.end {
     if tasks.is_canceled() { break }
     path = earlier.path(attempt)
+    if @seen.get(path.display()) is some(theirs) and theirs.differs_from(mine) { continue }
     if @is_match(original, path) catch _ { false } { return path }
   }
 
@@ -41,10 +64,12 @@ pub fn Existing.find(
 fn Existing.is_match(edit self, original: File, path: Path) -> Bool {
   if @ruled_out.has(path.display()) { return false }
   stat = io.stat_no_follow(path) else return false
+  @seen[path.display()] = Glimpse { size: stat.size }
   if stat.kind is not :file or stat.size != Linux.status(original.number).size { return false }
 
   identity = Identity { device: stat.device, inode: stat.inode }
   found = File.open(system.raw_name_bytes(path.display()), identity, :look)
+  @seen[path.display()] = Glimpse.of(found)
   if may_be_draft(path, found) or not compare.are_identical(original, found) { return false }
 
   {

@@ -254,3 +254,28 @@ test "whichever call fails, the rescue ends with a durable copy, and changes not
   expect (io.stat("out/take.wav"), io.stat("out/take-2.wav")) == before
   expect io.list_names("out").size == if path.display() == "out/take-2.wav" { 2 } else { 3 }
 }
+
+test "namesakes don't each open every file that's there, and each still finds its own" {
+  io.make_folders("out")
+  for index in 0..20 {
+    io.save(system.any_path(name_at(index)), sound(300 + index % 2, seed: 19 - index))
+    open_deleted(42, 40 + index, 40 + index, "/take.wav", can_write: false)
+    Linux.files[40 + index].contents = sound(301 - index % 2, seed: index)
+  }
+
+  expect rescue_during(() => {}).lines
+    == List.filled_by(20, index => "{40 + index} complete {name_at(19 - index)} /take.wav")
+  expect Linux.open.calls.count(call => call.args.access is :look) <= 40
+}
+
+test "a file that differed on one turn is looked at again on the next" {
+  record_again(can_write: false)
+  io.save("out/take.wav", "other")
+  Fs.free_bytes = 0
+  ending = rescue_during(() => {
+    Fs.files["out/take.wav"] = sound(8000)
+    wait()
+  })
+
+  expect ending == complete and io.list_names("out") == ["take.wav"]
+}

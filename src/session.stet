@@ -375,6 +375,7 @@ fn Session.take_turns(edit self) {
   var survey = Survey.new()
   reserve = reserve_for(@jobs, edit @room, edit survey)
   @layout.make_added(reserve)
+  @existing.look_afresh()
   jobs = replace(edit @jobs, [])
   for at, each in take jobs {
     invariant every earlier in (old @jobs)[..at] {

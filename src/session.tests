@@ -161,7 +161,7 @@ test "a power cut at any point leaves no wrong copy under a finished name" {
 }
 
 const max_disk_calls = 80
-const max_linux_calls = 50
+const max_linux_calls = 60
 
 test "the next test reaches every call that a rescue makes" {
   var session = two_recordings()
