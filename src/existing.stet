@@ -46,6 +46,18 @@ pub fn Existing.find(
   names: Names,
   draft: Draft?,
 ) -> Path? {
+  // Looking never changes anything, and never makes the rescue fail.
+  claim never fails
+  claim never uses files except [files.read, io.sync_parent, Linux]
+  claim never uses Linux.punch_hole
+  claim before Linux.open(_, _, access) { access is :look }
+
+  claim if result is some(path) {
+    last Existing.is_match(_, compared, tried) returned true
+      and compared.number == original.number
+      and identical(tried, path)
+  }
+
   earlier = Earlier.of(folder, names, draft) catch _ { return none }
   if earlier.end == 1 { return none }
   mine = Glimpse.of(original) catch _ { return none }
@@ -62,6 +74,19 @@ pub fn Existing.find(
 // Whether the file at `path` can stand in for a copy. We let go of the original on the strength of
 // this, so the file is made as durable as a copy would be.
 fn Existing.is_match(edit self, original: File, path: Path) -> Bool {
+  // It's only a match if the file that was opened at this path compared equal, and was synced.
+  claim if succeeds and result {
+    last Linux.open(name, _, _) returned opened
+      and name == system.raw_name_bytes(path.display())
+      and last compare.are_identical(first, second) returned true
+      and first.number == original.number
+      and second.number == opened
+      and Linux.sync(opened) returned _
+      and io.sync_parent(path) returned _
+  }
+
+  claim if succeeds and result { not (old @ruled_out).has(path.display()) }
+
   if @ruled_out.has(path.display()) { return false }
   stat = io.stat_no_follow(path) else return false
   @seen[path.display()] = Glimpse { size: stat.size }

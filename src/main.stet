@@ -224,7 +224,7 @@ fn save(pid: Pid, folder: Path, chosen: [Int]) -> u8 {
   }
 
   // What's printed is the report. It has one row for each chosen file, and only says "complete" of
-  // a copy that a turn has published.
+  // a copy that a turn has published or found already there.
   claim before io.write_stdout(printed) { last report.text returned text and printed == text.bytes }
   claim before report.text(outcomes) {
     every outcome in outcomes { is_earned(outcome) }

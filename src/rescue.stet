@@ -103,9 +103,9 @@ pub fn Rescue.advance(
   claim before Draft.write(_, _, _, least) { least == reserve }
 
   claim @file == old @file and @original.number == old @original.number
-  claim if succeeds and result is :complete(path) {
-    any Rescue.take_turn(rescue, _, _) returned :complete(published) {
-      rescue.file == @file and identical(published, path)
+  claim if succeeds {
+    any Rescue.take_turn(rescue) returned progress {
+      rescue.file == @file and identical(progress, result)
     }
   }
 
@@ -128,7 +128,7 @@ fn Rescue.take_turn(
 ) -> Progress {
   proved require @cut is none
 
-  // The final comparison only begins once no writer can be found.
+  // A comparison, with the draft or an existing file, only begins once no writer can be found.
   claim before compare.are_identical(_, _) {
     last Survey.writers_of returned found
       and found.is_empty()
@@ -151,33 +151,34 @@ fn Rescue.take_turn(
   // A draft only gets its finished name if it's the one that has just matched the original, it has
   // been synced, and there's still no writer.
   claim before Draft.publish(published) {
-    any compare.are_identical(first, second) returned true {
-      first.number == (old self).original.number and second.number == published.file.number
-    }
+    last compare.are_identical(first, second) returned true
+      and first.number == (old self).original.number
+      and second.number == published.file.number
       and any Draft.sync(synced) returned _ { synced.file.number == published.file.number }
+      and after Draft.sync(_) returned _ { compare.are_identical returned true }
       and after compare.are_identical(_, _) returned _ { writers.has_writer_now returned false }
   }
 
-  // The draft isn't changed after that sync or that comparison.
-  claim before Draft.write(_, _, _, _) {
-    not Draft.sync called and not compare.are_identical called
-  }
-
-  claim before Draft.clear(_, _, _, _) {
-    not Draft.sync called and not compare.are_identical called
-  }
-
-  claim before Draft.resize(_, _) { not Draft.sync called and not compare.are_identical called }
-  claim before Draft.restart_if_lost(_) {
-    not Draft.sync called and not compare.are_identical called
-  }
+  // The draft isn't changed after that sync, which comes before that comparison.
+  claim before Draft.write(_, _, _, _) { not Draft.sync called }
+  claim before Draft.clear(_, _, _, _) { not Draft.sync called }
+  claim before Draft.resize(_, _) { not Draft.sync called }
+  claim before Draft.restart_if_lost(_) { not Draft.sync called }
 
   // The file that's called complete is the one that was published.
   claim if succeeds and result is :complete(path) {
     last Draft.publish returned published and identical(published, path)
   }
 
-  claim if succeeds and result is :complete(_) { @skipped.is_empty() }
+  // A file is only already there if it has just matched the original, and there's still no writer.
+  claim if succeeds and result is :already_there(path) {
+    last Existing.find(_, original) returned some(found)
+      and original.number == @original.number
+      and identical(found, path)
+      and after Existing.find returned some(_) { writers.has_writer_now returned false }
+  }
+
+  claim if succeeds and result.finished_path() is not none { @skipped.is_empty() }
 
   claim before Draft.write(_, _, _, least) { least == reserve }
 
@@ -224,6 +225,12 @@ fn Rescue.take_turn(
 
 // Ends the rescue with a file that has just matched the original, in place of a copy.
 fn Rescue.settle_for(self, path: Path) -> Progress {
+  // A draft that has to be kept from before a cut is never removed instead.
+  claim before Draft.remove_name(removed) {
+    last Draft.must_keep_before(asked, _) returned false
+      and asked.file.number == removed.file.number
+  }
+
   if writers.has_writer_now(@file, @original) { return :still_changing }
   if @draft is some(draft) {
     _ = mirror.size_to_follow(@original, draft)  // It may be all that's left of what was cut off.

@@ -56,16 +56,21 @@ spec fn Session.holds(self, file: DeletedFile, held: Int) -> Bool {
   }
 }
 
-// Whether a turn has completed this file's copy.
+// Whether a turn has completed this file's copy, or found it already there.
 pub spec fn is_finished(file: DeletedFile) -> Bool {
-  any Rescue.take_turn(rescue, _) returned :complete(_) { rescue.file == file }
+  any Rescue.take_turn(rescue, _) returned progress {
+    rescue.file == file and progress is :complete(_) | :already_there(_)
+  }
 }
 
 // False if the outcome says "complete" without a turn that completed its file, at its path.
 pub spec fn is_earned(outcome: Outcome) -> Bool {
   if outcome.verdict is :complete(path) {
-    any Rescue.take_turn(rescue, _) returned :complete(published) {
-      outcome.subject is :file(file) and file == rescue.file and identical(published, path)
+    any Rescue.take_turn(rescue, _) returned progress {
+      outcome.subject is :file(file)
+        and file == rescue.file
+        and progress is :complete(finished) | :already_there(finished)
+        and identical(finished, path)
     }
   }
 }
@@ -327,7 +332,8 @@ pub fn Session.run(edit self) -> List<Outcome> {
     result.count(outcome => outcome.subject == subject) == (old self).entries_for(subject)
   }
 
-  // An outcome only says "complete" if a turn has published that file's copy, at that path.
+  // An outcome only says "complete" if a turn has published or found that file's copy, at that
+  // path.
   claim if (old self).has_only_misses() {
     every outcome in result { is_earned(outcome) }
   }
