@@ -90,7 +90,8 @@ fn Existing.is_match(edit self, original: File, path: Path) -> Bool {
   if @ruled_out.has(path.display()) { return false }
   stat = io.stat_no_follow(path) else return false
   @seen[path.display()] = Glimpse { size: stat.size }
-  if stat.kind is not :file or stat.size != Linux.status(original.number).size { return false }
+  status = Linux.status(original.number)
+  if stat.kind is not :file or stat.size != status.size { return false }
 
   identity = Identity { device: stat.device, inode: stat.inode }
   found = File.open(system.raw_name_bytes(path.display()), identity, :look)
@@ -106,8 +107,8 @@ fn Existing.is_match(edit self, original: File, path: Path) -> Bool {
     return false
   }
 
-  // All that takes a while, so someone may have moved or changed it meanwhile.
-  io.stat_no_follow(path) == stat
+  // All that takes a while, so someone may have moved or changed either file meanwhile.
+  io.stat_no_follow(path) == stat and Linux.status(original.number).is_unchanged_from(status)
 }
 
 // The finished name of a.partial is also that of a's draft, which this run or another has open.

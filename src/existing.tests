@@ -2,7 +2,7 @@ import file_details
 import system { FakeDisk, FakeLog }
 import unix { FakeProcess }
 import ./drafts { Draft }
-import ./machine { Contents, FakeLinux, close_deleted, held_file, open_deleted }
+import ./machine { Contents, FakeLinux, Step, close_deleted, held_file, open_deleted }
 import ./names { Names }
 import ./processes
 import ./recordings { Ending, record, rescue_during, said, share_disk, sound, wait }
@@ -60,6 +60,14 @@ test "a file that was replaced or removed during the comparison is no match" {
   }
 
   expect not matches("sound", "out/take.wav")
+}
+
+test "nor is one whose original changes at any point, even during the sync" {
+  Fs.files["out/take.wav"] = copy "sound".bytes
+  original = held_file(10, "sound")
+  Linux.steps = [Step { wait: each(0..20), inode: 10, action: :write(:start, 'S') }]
+  var existing = Existing.new()
+  expect existing.is_match(original, "out/take.wav") == not Linux.steps.is_empty()
 }
 
 test "a .partial file only matches if the kernel says that it's no open draft" {
