@@ -91,7 +91,8 @@
   would get, and the first match is used. It's `complete`, and gets no new copy.
 - Anything else is just a taken name, including a link and a file that can't be read.
 - That's only settled once the writers have closed it, by rule 1. Until then it's copied as usual,
-  and the .partial copy is removed if a match is found. A copy from before a cut is still kept.
+  and the .partial copy is removed if a match is found, unless the disk refuses that. A copy from
+  before a cut is still kept.
 - The match and its name are synced before the hold ends. If that fails, it's just a taken name for
   the rest of the run.
 - A match keeps its access time too, if we own it or are root.
