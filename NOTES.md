@@ -1,10 +1,7 @@
 # Notes
 
 ## Open questions about the spec
-- **Can one existing file stand for two deleted ones that had the same name and the same bytes?** It
-  doesn't. By the ticket's words both would match it, but rule 3 and SPEC.md keep namesakes separate.
-  So a file that one row gives is just a taken name for the rest of that run. They get log and log-2,
-  and a second run finds one in each.
+None.
 
 ## Rules that must always hold
 1. A copy that is called complete is my file, byte for byte, as it was after its writers closed it.
@@ -90,6 +87,8 @@
   same bytes, under its name or a numbered one. They're tried in order, up to the one that a new copy
   would get, and the first match is used. It's `complete`, and gets no new copy.
 - Anything else is just a taken name, including a link and a file that can't be read.
+- A file that one row gives is just a taken name for the rest of that run. So two deleted files with
+  the same name and bytes get log and log-2, and a second run finds one in each.
 - That's only settled once the writers have closed it, by rule 1. Until then it's copied as usual,
   and the .partial copy is removed if a match is found, unless the disk refuses that. A copy from
   before a cut is still kept.
