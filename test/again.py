@@ -150,4 +150,23 @@ def test_a_draft_is_not_taken_for_a_file_whose_name_ends_in_partial():
     assert "already there, in again/take.partial" in run("save", ME, "again").stderr
 
 
+def test_a_numbered_copy_leaves_another_file_its_own_name():
+    for site, second in [("site", OTHER), ("twins", SOUND)]:
+        data, data_2 = deleted(f"{site}/data", SOUND, os.O_RDONLY), deleted(f"{site}/data-2", second, os.O_RDONLY)
+        put({f"{site}/data": b"new"})
+        for matches in [0, 2]:
+            done = run("recover", site, site)
+            assert table(done.stdout) == [f"{ME}:{data} complete {site}/data-3 {site}/data", f"{ME}:{data_2} complete {site}/data-2 {site}/data-2"]
+            assert done.stderr.count("already there") == matches
+            assert files_in(site) == {f"{site}/data": b"new", f"{site}/data-2": second, f"{site}/data-3": SOUND}
+
+
+def test_but_only_if_that_file_is_being_rescued():
+    first, second, third = [deleted(name, SOUND[at:], os.O_RDONLY) for at, name in enumerate(["log", "log", "log-2"])]
+    run("save", ME, "all")
+    assert files_in("all") == {"all/log": SOUND, "all/log-3": SOUND[1:], "all/log-2": SOUND[2:]}
+    run("save", ME, "two", first, second)
+    assert files_in("two") == {"two/log": SOUND, "two/log-2": SOUND[1:]}
+
+
 run_all(globals(), alone=True)
