@@ -270,3 +270,46 @@ test "new folders leave the reserve too" {
   expect copies_after(() => { expect io.list_names("out").is_empty() }) == ["out/a/x"]
   expect said("leaving room").size == 1 and said("trying again").is_empty()
 }
+
+table Wanted | text: Str {
+  plain      | "a"
+  second     | "a-2"
+  third      | "a-3"
+  fourth     | "a-4"
+  twice      | "a-2-2"
+}
+
+type Wants = List<(Bool, Wanted, Bool)> where 1 <= it.size <= 7
+
+// Each file is in a folder or not, and has a writer or not. Only names that some file wants are
+// taken at the start, since the search for a free number may jump over a gap among the others.
+test "a file gets its own name if that's free, or else the first number that's no file's own" (
+  files: Wants,
+  taken: Set<Wanted>,
+) {
+  paths =
+    files.map(((is_inner, wanted, _)) => "{if is_inner { "d/" } else { "" }}{wanted.text}").sorted()
+  write_site(paths.map(path => path[..]))
+  for at, (_, _, can_write) in files { Linux.links["/proc/41/fd/{40 + at}"].can_write = can_write }
+
+  var in_use = taken.map(wanted => "{wanted.text}").filter(name => paths.has(name))
+  for name in in_use { io.save("out/{name}", "theirs") }
+  var expected = List<Text>()
+  for path in paths {
+    var name = copy path, number = 1
+    while in_use.has(name) or (number > 1 and paths.has(name)) {
+      number += 1
+      name = "{path}-{number}"
+    }
+
+    in_use.push(name)
+    expected.push("out/{name}")
+  }
+
+  for _ in 0..2 {
+    expect copies() == expected
+    write_site(paths.map(path => path[..]))
+  }
+
+  expect said("already there").size == paths.size
+}
