@@ -1,7 +1,8 @@
 # Notes
 
 ## Open questions about the spec
-None.
+- **Should a numbered *folder* pass over a file's own name too?** It doesn't, since rule 14 speaks of
+  copies. If out/logs is a link, the folder gets logs-2, and a file named logs-2 gets logs-2-2.
 
 ## Rules that must always hold
 1. A copy that is called complete is my file, byte for byte, as it was after its writers closed it.
@@ -21,6 +22,7 @@ None.
     and whatever links it contains.
 12. A file that differs from mine by even one byte, or in length, is never reported as already there.
 13. Looking at what's already in the folder never changes it, and never makes the rescue fail.
+14. No file loses its own name to another file's numbered copy in the same run.
 
 ## Other rules
 - Only writers delay the end. A reader doesn't.
@@ -57,6 +59,8 @@ None.
 - Copies and new folders are private to the user. The original's mode, owner and times aren't kept.
 - A name is shortened to fit 255 bytes with its suffix. One that's unknown, or that the disk
   refuses, becomes `rescued`.
+- A number is passed over if the copy's name, with or without .partial, would be the own name of
+  another file that the run is rescuing into that folder. That name isn't tried as already there.
 - If a .partial copy is removed or moved during a rescue, or its sync fails, it's started again.
 - A copy is kept before it follows a cut to less than half its length, if it's longer than every one
   already kept for that file. Until that works it stays as it is, even if the original grows again.
@@ -126,5 +130,7 @@ None.
   up for the rest of the run, provided that FOLDER itself works. Its unfinished copies start again
   in FOLDER, and a .partial that was in it stays. A path is too long if it leaves no room for one of
   its files' names with .before-cut.partial.
+- A file that's sent to FOLDER only has its name kept for it there once its folder is given up. That's
+  before any copy is made if the folder can't be made, but may be later if it can't be used.
 - A new folder counts as 4 KiB against the reserve.
 - At a stop, a file with no copy, whose folder can't be made for any reason, goes directly in FOLDER.

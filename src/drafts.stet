@@ -25,8 +25,8 @@ pub type Draft {
 // A copy from before its original was cut.
 pub data Kept { path: Path, size: Offset }
 
-// Where a copy goes, and the names that it has to leave for the folders there.
-pub data Place { folder: Path, reserved: Reserved }
+// Where a copy goes, and the names that it has to leave for others there.
+pub data Place { folder: Path, reserved: Frozen<Reserved> }
 
 type Purpose = rescue | keeping
 
@@ -80,12 +80,15 @@ fn open_again(writer: io.File, path: Path) -> linux.File {
 // The finished names that come before the one that a new copy would get, numbered from 1.
 pub type Earlier { folder: Path, names: Names, pub readonly end: Size }
 
-pub fn Earlier.path(self, attempt: Int) -> Path { inside(@folder, @names.finished(attempt)) }
+// Returns none if that name is another file's own.
+pub fn Earlier.path(self, attempt: Int) -> Path? {
+  if @names.must_pass_over(attempt) { none } else { inside(@folder, @names.finished(attempt)) }
+}
 
 // A draft that's in place has chosen its name already, and keeps it unless that has been taken.
 pub fn Earlier.of(folder: Path, names: Names, draft: Draft?) -> Earlier {
   if draft is some(own) and own.is_in_place() {
-    var end = own.attempt
+    var end = own.first_choice()
     if is_taken(folder, own.names, own.names.finished(end)) {
       end = free_attempt_after(end, folder, own.names, :rescue)
     }
@@ -109,7 +112,13 @@ fn free_attempt_after(start: Size, folder: Path, names: Names, purpose: Purpose)
     if is_in_use(folder, names, middle, purpose) { used = middle } else { free = middle }
   }
 
-  free
+  if purpose is :keeping { free } else { allowed_from(free, names) }
+}
+
+fn allowed_from(start: Size, names: Names) -> Size {
+  var attempt = start
+  while names.must_pass_over(attempt) { attempt = advance(attempt, 1) }
+  attempt
 }
 
 // With no limit, a few dozen well-chosen names would make the number overflow.
@@ -121,16 +130,18 @@ fn advance(attempt: Size, stride: Int) -> Size {
   Size.of(attempt + stride) else panic("no folder has a trillion files")
 }
 
-fn is_in_use(folder: Path, names: Names, attempt: Int, purpose: Purpose) -> Bool {
+// A number that's passed over goes by the next that isn't, so that it leads the search past no gap.
+fn is_in_use(folder: Path, names: Names, attempt: Size, purpose: Purpose) -> Bool {
   if purpose is :keeping { return is_taken(folder, names, names.kept(attempt)) }
-  is_taken(folder, names, names.finished(attempt))
-    or is_taken(folder, names, names.unfinished(attempt))
+  allowed = allowed_from(attempt, names)
+  is_taken(folder, names, names.finished(allowed))
+    or is_taken(folder, names, names.unfinished(allowed))
 }
 
 fn inside(folder: Path, name: [u8]) -> Path { "{folder}/{system.decode_file_name(name)}" }
 
 fn is_taken(folder: Path, names: Names, name: [u8]) -> Bool {
-  names.reserved.has(name) or io.stat_no_follow(inside(folder, name)) is not none
+  names.reserved.folders.has(name) or io.stat_no_follow(inside(folder, name)) is not none
 }
 
 // Nothing is moved. If the draft isn't there, it counts as lost, and is started again there.
@@ -234,6 +245,12 @@ pub fn Draft.sync_with_name(edit self) {
   io.sync_parent(@path())
 }
 
+// Its own number, unless the file that has that name has since been sent to this folder.
+fn Draft.first_choice(self) -> Size {
+  if not @names.must_pass_over(@attempt) { return @attempt }
+  free_attempt_after(@attempt, @folder, @names, :rescue)
+}
+
 // Gives the draft its finished name, or a later one if something has taken that meanwhile.
 pub fn Draft.publish(self) -> Path {
   proved require not @is_kept
@@ -249,7 +266,7 @@ pub fn Draft.publish(self) -> Path {
   claim before io.rename_new(_, _, _) { Draft.is_in_place returned true }
 
   if not @is_in_place() { fail @writer.error(:missing) }
-  var attempt = @attempt
+  var attempt = @first_choice()
   loop {
     finished = inside(@folder, @names.finished(attempt))
     tasks.uncanceled(forever, () => io.rename_new(@path(), finished)) catch e {

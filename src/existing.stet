@@ -63,7 +63,7 @@ pub fn Existing.find(
   mine = Glimpse.of(original) catch _ { return none }
   for attempt in 1..earlier.end {
     if tasks.is_canceled() { break }
-    path = earlier.path(attempt)
+    path = earlier.path(attempt) else continue
     if @seen.get(path.display()) is some(theirs) and theirs.differs_from(mine) { continue }
     if @is_match(original, path) catch _ { false } { return path }
   }

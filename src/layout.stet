@@ -15,9 +15,9 @@ import ./room
 const max_path_bytes = 4095
 
 type Folder {
-  numbered: List<u8>? = none,          // the name that it has instead, if its own was taken
-  inner: Reserved = Frozen.of(Set()),  // the names that the folders in it want, or have been given
-  longest_name: Size = 0,              // of those that its files may need
+  numbered: List<u8>? = none,  // the name that it has instead, if its own was taken
+  inner: Frozen<Reserved> = Frozen.of(Reserved {}),
+  longest_name: Size = 0,  // of those that its files may need
   is_durable: Bool = false,
   is_given_up: Bool = false,  // If so, its files go in the top. Its folders may still work.
 }
@@ -32,6 +32,7 @@ pub fn Layout.new(take top: Path) -> Layout { Layout { top } }
 
 // Every file has to be added before any folder is made. This doesn't touch the disk.
 pub fn Layout.add(edit self, route: [u8], file: Names) {
+  _ = @at(route).inner.edit_value(inner => inner.files.add(file.finished(1)))
   if route.is_empty() { return }
   @untried.add(route)
   edit folder = @at(route)
@@ -48,18 +49,30 @@ fn Layout.at(edit self, route: [u8]) -> edit Folder {
 }
 
 fn Layout.reserve_name(edit self, parent: [u8], name: [u8]) {
-  _ = @at(parent).inner.edit_value(inner => inner.add(name))
+  _ = @at(parent).inner.edit_value(inner => inner.folders.add(name))
 }
 
 fn join(route: [u8], name: [u8]) -> List<u8> {
   if route.is_empty() { copy name } else { concat([route, "/", name]) }
 }
 
-// This comes before any copy is made, so that none takes a number that a folder will need. After a
-// failure, that folder is tried again when one of its files asks for its place.
+// This comes before any copy is made, so that none takes a number that a folder will need, or the
+// name of a file that's sent to the top. After any other failure, that folder is tried again when
+// one of its files asks for its place.
 pub fn Layout.make_added(edit self, reserve: Offset?) {
   for route in replace(edit @untried, Set()) {
-    _ = @place(route, reserve) catch _ { continue }
+    @make_or_give_up(route, reserve) catch _ { continue }
+  }
+}
+
+fn Layout.make_or_give_up(edit self, route: [u8], reserve: Offset?) {
+  for is_repeated in [false, true] {
+    _ = @place(route, reserve) catch io.Error(e) {
+      @handle_failure(e, route, is_repeated)
+      continue
+    }
+
+    return
   }
 }
 
@@ -118,6 +131,8 @@ pub fn Layout.handle_failure(edit self, error: io.Error, route: [u8], is_repeate
   // Trouble with the top itself is waited out, and mustn't flatten the tree.
   @try_top()
   @at(route).is_given_up = true
+  arriving = @at(route).inner
+  @at([]).inner.edit_value(inner => inner.files.add_all(arriving.files))
 }
 
 // Goes one level down from `parent`, which is really at `above`, and returns where that leads.
@@ -158,7 +173,7 @@ fn Layout.free_name(edit self, parent: [u8], above: [u8], name: [u8]) -> List<u8
   var number = 2
   loop {
     numbered = names.numbered_folder(name, number)
-    if not @at(parent).inner.has(numbered)
+    if not @at(parent).inner.folders.has(numbered)
         and io.stat_no_follow(inside(@top, join(above, numbered))) is none {
       return numbered
     }

@@ -58,6 +58,10 @@ test laid_out {
   "a/x a"                          => "out/a-2 out/a/x"
   "a a.partial/x"                  => "out/a-2 out/a.partial/x"
   "a/b/c/x a/b/c/x"                => "out/a/b/c/x out/a/b/c/x-2"
+  "a a a-2"                        => "out/a out/a-3 out/a-2"
+  "a a a a-4"                      => "out/a out/a-2 out/a-3 out/a-4"
+  "a a a-2.partial"                => "out/a out/a-3 out/a-2.partial"
+  "a a d/a-2"                      => "out/a out/a-2 out/d/a-2"
 }
 
 type Squatter = file | link_out | link_in | dangling_link | mount
@@ -188,6 +192,29 @@ test "so does one whose path is too long for any one of its files" {
   long = "y".repeat(80)
   write_site(["{deep}x", "{deep}{long}"])
   expect copies() == ["out/x", "out/{long}"] and io.list_names("out").size == 2
+}
+
+test "a file that's sent to the top keeps its own name there" {
+  write_site(["a", "a", "z/new/a-2"])
+  io.make_folders("out/z")
+  file_details.chmod("out/z", 0o500)
+  expect copies() == ["out/a", "out/a-3", "out/a-2"]
+}
+
+test "if it's only sent later, a draft that has that number isn't finished under it" {
+  write_site(["a", "a", "z/a-2"])
+  expect copies_after(() => {
+    file_details.chmod("out/z", 0)
+    wait()
+  }) == ["out/a", "out/a-3", "out/a-2-2"]
+}
+
+test "a kept copy's number may be another file's own name" {
+  write_site(["a", "a-2"])
+  io.save("out/a.before-cut.partial", "mine")
+  Linux.files[40].contents.extend(sound(100))
+  _ = copies_after(() => Linux.files[40].contents.truncate(1))
+  expect Fs.files["out/a-2.before-cut.partial"] == concat(["a", sound(100)])
 }
 
 test "trouble with the top itself is waited out" {

@@ -145,6 +145,7 @@ pub fn Session.hold(
     }
 
     known_writers: List<Pid> = if file.can_write { [process.pid] } else { [] }
+    session.layout.add([], Names.of(file.path))
     session.jobs.push(Job { rescue: Rescue.new(file, original, folder, known_writers) })
   }
 
