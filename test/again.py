@@ -2,12 +2,15 @@
 """Rescues real deleted files that may be in the folder already."""
 import ctypes
 import fcntl
+import itertools
+import mmap
 import os
 import random
 import resource
 import signal
+import subprocess
 import time
-from helpers import ME, Recovering, Saving, deleted, files_in, read, run, run_all, table
+from helpers import ME, PROGRAM, Holder, Recovering, Saving, deleted, files_in, read, run, run_all, table
 
 SOUND = bytes(random.choices(range(1, 256), k=8000))
 OTHER = SOUND[:-1] + bytes([SOUND[-1] % 255 + 1])
@@ -167,6 +170,56 @@ def test_but_only_if_that_file_is_being_rescued():
     assert files_in("all") == {"all/log": SOUND, "all/log-3": SOUND[1:], "all/log-2": SOUND[2:]}
     run("save", ME, "two", first, second)
     assert files_in("two") == {"two/log": SOUND, "two/log-2": SOUND[1:]}
+
+
+def without_leases():
+    """Keeps the kernel from telling root of the writers of someone else's file."""
+    drop_capability, lease = 24, 28
+    ctypes.CDLL(None).prctl(drop_capability, lease, 0, 0, 0)
+
+
+def expect_recovered(site, database, copy, can_ask_kernel):
+    """Runs `recover` on a site whose app.db has been put back, which has to end with this copy."""
+    if not can_ask_kernel and os.geteuid() == 0:
+        os.chown(f"{site}/app.db", 12345, -1)
+    with Recovering(site, site, preexec_fn=None if can_ask_kernel else without_leases) as saving:
+        assert saving.finish() == [f"{ME}:{database} complete {site}/{copy} {site}/app.db"]
+    assert (b"already there" in read(saving.log)) == (copy == "app.db")
+    assert files_in(site) == {f"{site}/app.db": SOUND, f"{site}/{copy}": SOUND}
+
+
+def test_a_file_that_is_open_for_writing_is_just_a_taken_name():
+    for site, (can_ask_kernel, flags) in enumerate(itertools.product([True, False], [os.O_WRONLY, os.O_RDWR, os.O_RDONLY])):
+        database = deleted(f"{site}/app.db", SOUND, os.O_RDONLY)
+        put({f"{site}/app.db": SOUND})
+        os.link(f"{site}/app.db", f"other-name-{site}")
+        with Holder(os.open(f"other-name-{site}", flags)):
+            expect_recovered(str(site), database, "app.db" if flags == os.O_RDONLY else "app-2.db", can_ask_kernel)
+
+
+def test_so_is_one_that_only_has_a_mapping_that_can_write():
+    libc, size = ctypes.CDLL(None), ctypes.c_size_t(8000)
+    libc.mmap.restype = ctypes.c_void_p
+    mappings = [(os.O_RDWR, mmap.PROT_READ | mmap.PROT_WRITE), (os.O_RDWR, mmap.PROT_READ), (os.O_RDONLY, mmap.PROT_READ)]
+    for site, (can_ask_kernel, (flags, rights)) in enumerate(itertools.product([True, False], mappings)):
+        database = deleted(f"{site}/app.db", SOUND, os.O_RDONLY)
+        put({f"{site}/app.db": SOUND})
+        live = os.open(f"{site}/app.db", flags)
+        address = ctypes.c_void_p(libc.mmap(None, size, rights, mmap.MAP_SHARED, live, ctypes.c_int64(0)))
+        os.close(live)
+        expect_recovered(str(site), database, "app.db" if flags == os.O_RDONLY else "app-2.db", can_ask_kernel)
+        libc.munmap(address, size)
+
+
+def test_so_is_the_file_that_its_own_output_goes_to():
+    for site, limit in [("site", None), ("theirs", without_leases)]:
+        log = deleted(f"{site}/run.log", b"", os.O_RDONLY)
+        put({f"{site}/run.log": b""})
+        if limit and os.geteuid() == 0:
+            os.chown(f"{site}/run.log", 12345, -1)
+        subprocess.run(["sh", "-c", f'exec "$0" recover {site} {site} > {site}/run.log', PROGRAM], preexec_fn=limit, check=True, timeout=60)
+        assert table(read(f"{site}/run.log").decode()) == [f"{ME}:{log} complete {site}/run-2.log {site}/run.log"]
+        assert read(f"{site}/run-2.log") == b""
 
 
 run_all(globals(), alone=True)
