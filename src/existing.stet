@@ -71,6 +71,10 @@ pub fn Existing.find(
   none
 }
 
+spec fn knows_of_no_writer(descriptor: Int) -> Bool {
+  last Linux.has_writer(asked) returned answer and asked == descriptor and answer != true
+}
+
 // Whether the file at `path` can stand in for a copy. We let go of the original on the strength of
 // this, so the file is made as durable as a copy would be.
 fn Existing.is_match(edit self, original: File, path: Path) -> Bool {
@@ -83,6 +87,13 @@ fn Existing.is_match(edit self, original: File, path: Path) -> Bool {
       and second.number == opened
       and Linux.sync(opened) returned _
       and io.sync_parent(path) returned _
+  }
+
+  // The kernel is asked about that file's writers before the comparison, and again at the end.
+  claim before compare.are_identical(_, compared) { knows_of_no_writer(compared.number) }
+  claim if succeeds and result {
+    last Linux.open returned opened
+      and after io.sync_parent(_) returned _ { knows_of_no_writer(opened) }
   }
 
   claim if succeeds and result { not (old @ruled_out).has(path.display()) }

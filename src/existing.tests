@@ -2,7 +2,9 @@ import file_details
 import system { FakeDisk, FakeLog }
 import unix { FakeProcess }
 import ./drafts { Draft }
-import ./machine { Contents, FakeLinux, Step, close_deleted, held_file, open_deleted }
+import ./machine {
+  Contents, FakeLinux, Step, close_deleted, held_file, map_named, open_deleted, open_named,
+}
 import ./names { Names }
 import ./processes
 import ./recordings { Ending, record, rescue_during, said, share_disk, sound, wait }
@@ -76,6 +78,44 @@ test "a .partial file only matches if the kernel says that it's no open draft" {
   draft = Draft.create("out", Names.of("open"))
   expect not matches("", draft.path())
   expect matches("", "out/closed.partial") == Linux.tells_of_writers
+}
+
+// How another process has a file. `rights` are its mapping's, if it has no descriptor.
+table Use               | can_write: Bool | rights: Str {
+  reading               | false           | ""
+  writing               | true            | ""
+  mapped_to_read        | false           | "r--s"
+  mapped_privately      | false           | "rw-p"
+  mapped_to_write       | true            | "rw-s"
+  mapped_between_writes | true            | "r--s"
+}
+
+data User { use: Use, has_other_file: Bool, is_hidden: Bool }
+
+// 4242 is the tool itself.
+test "an equal file matches just if no process is known to be able to change it" (
+  users: [User?; 3],
+  kernel_tells: Bool,
+) {
+  Linux.tells_of_writers = kernel_tells
+  for name in ["take.wav", "other"] { Fs.files["out/{name}"] = copy "sound".bytes }
+  var is_written = false
+  for at, pid in [7, 57, 4242] {
+    user = users[at] else continue
+    path: Path = if user.has_other_file { "out/other" } else { "out/take.wav" }
+    if user.use.rights == "" {
+      open_named(pid, path, user.use.can_write)
+    } else {
+      map_named(pid, path, user.use.can_write, user.use.rights)
+    }
+
+    if user.is_hidden { Fs.denied.push("/proc/{pid}/fd") }
+    if user.use.can_write and not user.has_other_file and (kernel_tells or not user.is_hidden) {
+      is_written = true
+    }
+  }
+
+  expect matches("sound", "out/take.wav") == not is_written
 }
 
 // What's under each of take.wav's first few names.

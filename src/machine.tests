@@ -10,7 +10,8 @@ with Fs, Disk, FileInfo, FileControl = FakeDisk.new(), Linux = FakeLinux.new()
 
 const deleted_device = 2049
 
-pub data FakeLink { target: Text, inode: Int, can_write: Bool }
+// One that leads to a file on the FakeDisk has that file's identity in `named`.
+pub data FakeLink { target: Text, inode: Int, can_write: Bool, named: Identity? = none }
 
 // A read fails if it touches one of the `bad_blocks`, which are numbered in steps of 4 KiB.
 pub data FakeFile {
@@ -63,11 +64,15 @@ pub fn FakeLinux.new() -> FakeLinux { FakeLinux {} }
 
 pub fn identity(inode: Int) -> Identity { Identity { device: deleted_device, inode } }
 
+fn start_process(pid: Int) {
+  Fs.files["/proc/{pid}/stat"] = copy "{pid} (a) Z) S 1".bytes
+  Fs.files["/proc/{pid}/maps"] = []
+}
+
 // Gives a process a descriptor for a deleted file, which is empty if it's new.
 pub fn open_deleted(pid: Int, number: Int, inode: Int, path: Str, can_write: Bool = true) {
   link = "/proc/{pid}/fd/{number}"
-  Fs.files["/proc/{pid}/stat"] = copy "{pid} (a) Z) S 1".bytes
-  Fs.files["/proc/{pid}/maps"] = []
+  start_process(pid)
   Fs.files[link] = []
   Linux.links[link] = FakeLink { target: "{path} (deleted)", inode, can_write }
   if not Linux.files.has(inode) { Linux.files[inode] = FakeFile { contents: [] } }
@@ -80,6 +85,31 @@ pub fn map_deleted(inode: Int, rights: Str) {
   line = "00003000-00004000 {rights}s 00000000 08:01 {inode}     {target}\n"
   Fs.files["/proc/42/maps"] = copy line.bytes
   Linux.links["/proc/42/map_files/3000-4000"] = FakeLink { target, inode, can_write: true }
+}
+
+fn identity_of(stat: io.Stat) -> Identity { Identity { device: stat.device, inode: stat.inode } }
+
+fn named_link(path: Path, can_write: Bool) -> FakeLink {
+  named = identity_of(io.stat(path) else panic("it's there"))
+  FakeLink { target: "/here/{path.display()}", inode: 0, can_write, named }
+}
+
+// Gives a process descriptor 3 for a file that's on the disk.
+pub fn open_named(pid: Int, path: Path, can_write: Bool) {
+  start_process(pid)
+  Fs.files["/proc/{pid}/fd/3"] = []
+  Linux.links["/proc/{pid}/fd/3"] = named_link(path, can_write)
+}
+
+// Or just a mapping of it, with `rights` such as "r--s". It shows another device, as on Btrfs.
+pub fn map_named(pid: Int, path: Path, can_write: Bool, rights: Str) {
+  start_process(pid)
+  Fs.files["/proc/{pid}/fd/0"] = []
+  link = named_link(path, can_write)
+  inode = link.named?.inode else panic("it's named")
+  line = "00003000-00004000 {rights} 00000000 00:2f {inode}     {link.target}\n"
+  Fs.files["/proc/{pid}/maps"] = copy line.bytes
+  Linux.links["/proc/{pid}/map_files/3000-4000"] = link
 }
 
 // Starts the tool with a descriptor that can write one of those files.
@@ -230,8 +260,13 @@ pub FakeLinux is Linux {
     if not @tells_of_writers { return none }
     match @opened[descriptor] {
       :deleted(inode) => @links.any((_, link) => link.inode == inode and link.can_write)
-      :on_disk(file, _) =>
-        @opened.any((_, each) => each is :on_disk(draft, :read_write) and draft.name == file.name)
+      :on_disk(file, _) => {
+        named = identity_of(file.stat() catch _ { return none })
+        @links.any((_, link) => link.named == named and link.can_write)
+          or @opened.any(
+            (_, each) => each is :on_disk(draft, :read_write) and draft.name == file.name
+          )
+      }
     }
   }
 
@@ -268,8 +303,13 @@ pub FakeLinux is Linux {
       :deleted(inode) => @status_of(inode)
       :on_disk(file, _) => {
         stat = file.stat() catch _ { fail disk_error }
-        identity = Identity { device: stat.device, inode: stat.inode }
-        Status { identity, is_regular: true, links: 1, size: stat.size, stored: stat.size }
+        Status {
+          identity: identity_of(stat),
+          is_regular: true,
+          links: 1,
+          size: stat.size,
+          stored: stat.size,
+        }
       }
     }
   }
