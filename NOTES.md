@@ -23,6 +23,7 @@
 12. A file that differs from mine by even one byte, or in length, is never reported as already there.
 13. Looking at what's already in the folder never changes it, and never makes the rescue fail.
 14. No file loses its own name to another file's numbered copy in the same run.
+15. A file that a known writer can still change is never reported as already there.
 
 ## Other rules
 - Only writers delay the end. A reader doesn't.
@@ -91,6 +92,8 @@
   same bytes, under its name or a numbered one. They're tried in order, up to the one that a new copy
   would get, and the first match is used. It's `complete`, and gets no new copy.
 - Anything else is just a taken name, including a link and a file that can't be read.
+- So is a file that has a writer just before or after it's compared, and that writer isn't waited
+  for. Its writers are found as an original's are, and the tool's own output counts as one.
 - A file that one row gives is just a taken name for the rest of that run. So two deleted files with
   the same name and bytes get log and log-2, and a second run finds one in each.
 - That's only settled once the writers have closed it, by rule 1. Until then it's copied as usual,

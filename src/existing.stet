@@ -9,11 +9,15 @@ import ./compare
 import ./drafts { Draft, Earlier }
 import ./linux { File, Identity, Linux }
 import ./names { Names }
+import ./processes { Pid }
+import ./writers { Survey }
 
 // Lasts for a whole run. Its keys are paths.
 pub type Existing {
   ruled_out: Set<Text> = Set(),  // These are just taken names, whatever their bytes.
   seen: Map<Text, Glimpse> = Map(),
+  survey: Survey,
+  known_writers: Map<Text, List<Pid>> = Map(),
 }
 
 // Enough of a file to tell it from most others. Thousands of rotated logs may have one name, and
@@ -30,12 +34,15 @@ fn Glimpse.differs_from(self, whole: Glimpse) -> Bool {
   @size != whole.size or (@start is not none and @start != whole.start)
 }
 
-pub fn Existing.new() -> Existing { Existing {} }
+pub fn Existing.new() -> Existing { Existing { survey: Survey.new(:all) } }
 
 pub fn Existing.rule_out(edit self, path: Path) { _ = @ruled_out.add(path.display()) }
 
 // What was seen is only relied on for one round of turns, since the files may change.
-pub fn Existing.look_afresh(edit self) { @seen.clear() }
+pub fn Existing.look_afresh(edit self) {
+  @seen.clear()
+  @survey = Survey.new(:all)
+}
 
 // Returns the first match among the names that a new copy would pass over. Whatever can't be looked
 // at is no match, and the worst that comes of that is a copy that wasn't needed.
@@ -72,7 +79,12 @@ pub fn Existing.find(
 }
 
 spec fn knows_of_no_writer(descriptor: Int) -> Bool {
-  last Linux.has_writer(asked) returned answer and asked == descriptor and answer != true
+  last Linux.has_writer(asked) returned answer
+    and asked == descriptor
+    and answer != true
+    and last Survey.writers_of_named(_, sought) returned found
+    and sought.number == descriptor
+    and found.is_empty()
 }
 
 // Whether the file at `path` can stand in for a copy. We let go of the original on the strength of
@@ -89,7 +101,7 @@ fn Existing.is_match(edit self, original: File, path: Path) -> Bool {
       and io.sync_parent(path) returned _
   }
 
-  // The kernel is asked about that file's writers before the comparison, and again at the end.
+  // That file's writers are looked for before the comparison, and again at the end.
   claim before compare.are_identical(_, compared) { knows_of_no_writer(compared.number) }
   claim if succeeds and result {
     last Linux.open returned opened
@@ -107,7 +119,8 @@ fn Existing.is_match(edit self, original: File, path: Path) -> Bool {
   identity = Identity { device: stat.device, inode: stat.inode }
   found = File.open(system.raw_name_bytes(path.display()), identity, :look)
   @seen[path.display()] = Glimpse.of(found)
-  if may_be_draft(path, found) or not compare.are_identical(original, found) { return false }
+  if may_be_draft(path, found) or @has_writer(path, found) { return false }
+  if not compare.are_identical(original, found) { return false }
 
   {
     Linux.sync(found.number)
@@ -118,8 +131,18 @@ fn Existing.is_match(edit self, original: File, path: Path) -> Bool {
     return false
   }
 
-  // All that takes a while, so someone may have moved or changed either file meanwhile.
-  io.stat_no_follow(path) == stat and Linux.status(original.number).is_unchanged_from(status)
+  // All that takes a while, so someone may have opened, moved or changed either file meanwhile. If
+  // the kernel won't tell of a new writer, only a new survey can.
+  if Linux.has_writer(found.number) is none { @survey = Survey.new(:all) }
+  not @has_writer(path, found)
+    and io.stat_no_follow(path) == stat
+    and Linux.status(original.number).is_unchanged_from(status)
+}
+
+fn Existing.has_writer(edit self, path: Path, found: File) -> Bool {
+  edit known = @known_writers.get_or_insert(path.display(), [])
+  known = @survey.writers_of_named(found, known)
+  not known.is_empty() or Linux.has_writer(found.number) == true
 }
 
 // The finished name of a.partial is also that of a's draft, which this run or another has open.

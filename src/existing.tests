@@ -118,6 +118,41 @@ test "an equal file matches just if no process is known to be able to change it"
   expect matches("sound", "out/take.wav") == not is_written
 }
 
+test "a writer that comes or goes while the two are compared and synced counts too" {
+  Linux.tells_of_writers = each(true, false)
+  Fs.files["out/take.wav"] = copy "sound".bytes
+  original = held_file(10, "sound")
+  is_coming = each(true, false)
+  open_named(57, "out/take.wav", can_write: not is_coming)
+  var existing = Existing.new()
+  is_match = tasks.cancel_when(
+    () => existing.is_match(original, "out/take.wav"),
+    () => {
+      while Linux.next_data.calls.is_empty() and tasks.sleep(100us) is :woke {}
+      Linux.links["/proc/57/fd/3"].can_write = is_coming
+      _ = tasks.sleep(1h)
+    },
+  )
+
+  expect not is_match
+}
+
+test "one that was seen counts while it's hidden, until it exits" {
+  Linux.tells_of_writers = false
+  Fs.files["out/take.wav"] = copy "sound".bytes
+  original = held_file(10, "sound")
+  open_named(57, "out/take.wav", can_write: true)
+  var existing = Existing.new()
+  for _ in 0..2 {
+    expect not existing.is_match(original, "out/take.wav")
+    Fs.denied = ["/proc/57/fd"]
+    existing.look_afresh()
+  }
+
+  Fs.files["/proc/57/stat"] = copy "57 (a) Z 1".bytes
+  expect existing.is_match(original, "out/take.wav")
+}
+
 // What's under each of take.wav's first few names.
 type Entry = nothing | same | other | unreadable | link | unfinished
 
@@ -223,7 +258,9 @@ test "if the writer changes it first, it gets its own copy" {
 
 test "a writer that turns up during the comparison is waited for" {
   record_again(can_write: false)
-  for answer in [false, true] { Linux.has_writer.answer_next(answer) }
+
+  // The kernel is asked about the original, three times about the match, and the original again.
+  for answer in [false, false, false, false, true] { Linux.has_writer.answer_next(answer) }
   expect rescue_during(() => {}) == complete and said("will be done again").size == 1
 }
 

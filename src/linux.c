@@ -9,6 +9,7 @@
 #include <stdlib.h>
 #include <string.h>
 #include <sys/stat.h>
+#include <sys/sysmacros.h>
 #include <sys/vfs.h>
 #include <unistd.h>
 #include "stet.h"
@@ -58,6 +59,12 @@ static StetOutcome linux_is_writable_link(Bytes path, StetOutcome ok(bool result
   struct stat info;
   if (lstat(c_string(path), &info) != 0) return fail_with_errno(errno);
   return ok((info.st_mode & S_IWUSR) != 0);
+}
+
+static StetOutcome linux_identity_at(Bytes path, StetOutcome ok(Identity result)) {
+  struct statx info;
+  if (statx(AT_FDCWD, c_string(path), AT_STATX_DONT_SYNC, STATX_INO, &info) != 0) return fail_with_errno(errno);
+  return ok((Identity){.device = makedev(info.stx_dev_major, info.stx_dev_minor), .inode = info.stx_ino});
 }
 
 static int open_for(Access access, const char *path) {

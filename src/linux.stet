@@ -76,6 +76,10 @@ pub port Linux {
   is_writable_link(path: [u8]) readonly -> Bool fails Error
     require not path.has(0)
 
+  // Of the file that `path` leads to. It doesn't ask a network disk's server, which may be dead.
+  identity_at(path: [u8]) readonly -> Identity fails Error
+    require not path.has(0)
+
   // Never opens any file but the expected one, since just opening a pipe or a device has effects.
   open(path: [u8], expected: Identity, access: Access) -> Int fails Error
     require not path.has(0)

@@ -255,6 +255,13 @@ pub FakeLinux is Linux {
     @link(path).can_write
   }
 
+  fn identity_at(edit self, path: [u8]) -> Identity fails linux.Error {
+    @tick()
+    @may_fail("identity_at")
+    link = @link(path)
+    link.named else @status_of(link.inode).identity
+  }
+
   fn has_writer(edit self, descriptor: Int) -> Bool? {
     @tick()
     if not @tells_of_writers { return none }
@@ -283,7 +290,14 @@ pub FakeLinux is Linux {
     name = system.any_path(system.decode_file_name(path))
     mode: system.OpenMode = if access is :read_write { :write } else { :read }
     :ok(handle) = Disk.open(:path(name), mode, :default) else fail disk_error
-    @add_descriptor(:on_disk(io.File.of(handle, name.display()), access))
+    descriptor = @add_descriptor(:on_disk(io.File.of(handle, name.display()), access))
+    @links["/proc/self/fd/{descriptor}"] = FakeLink {
+      target: "/here/{name.display()}",
+      inode: 0,
+      can_write: false,
+    }
+
+    descriptor
   }
 
   fn close(edit self, descriptor: Int) {

@@ -1,4 +1,4 @@
-// Reads from /proc which deleted files a process has open or mapped.
+// Reads from /proc which files a process has open or mapped.
 
 must only panic explicitly
 
@@ -18,7 +18,14 @@ pub data Opening { number: Int, path: List<u8>, status: Status, can_write: Bool 
 pub data Unreadable { number: Int, error: linux.Error }
 pub data Descriptors { deleted: List<Opening> = [], unreadable: List<Unreadable> = [] }
 
-// A shared mapping of a deleted file, through which a process may be able to change it even with no
+// Which files are looked for. Those that have names are far more, so they're left out if they can
+// be.
+pub type Files = deleted | all
+
+// The files that a process has open for writing. It `is_whole` if every descriptor was looked at.
+pub data Writable { files: Set<Identity> = Set(), is_whole: Bool = true }
+
+// A shared mapping of a file, through which a process may be able to change it even with no
 // descriptor. `can_write` is none if we can't tell.
 pub data Mapping { identity: Identity, path: List<u8>, can_write: Bool? }
 
@@ -138,6 +145,37 @@ fn Process.deleted_opening(self, number: Int) -> Opening? {
   Opening { number, path, status, can_write: Linux.is_writable_link(link) }
 }
 
+// Unless it `is_thorough`, a descriptor that's on the move may be missed.
+pub fn Process.writable(self, among: Files, is_thorough: Bool) -> Writable {
+  if among is :deleted {
+    // These include a file that has been given a name since it was deleted.
+    descriptors = if is_thorough { @look_thoroughly() } else { @glance() }
+    openings = descriptors.deleted.filter(opening => opening.can_write)
+    return Writable {
+      files: Set.of(openings.map(opening => opening.status.identity)),
+      is_whole: descriptors.unreadable.is_empty(),
+    }
+  }
+
+  var found = Writable {}, numbers = @descriptor_numbers()
+  if is_thorough {
+    for _ in 0..extra_looks {
+      numbers.append(List.filled_by(low_numbers, number => number))
+    }
+  }
+
+  for number in numbers {
+    link = @descriptor_path(number)
+    {
+      if Linux.is_writable_link(link) { found.files.add(Linux.identity_at(link)) }
+    } catch e {
+      if not e.is_gone() { found.is_whole = false }
+    }
+  }
+
+  found
+}
+
 // The name that the file at a descriptor had, if it has been deleted.
 pub fn Process.former_path(self, number: Int) -> List<u8>? {
   former_path_at(@descriptor_path(number))
@@ -163,14 +201,15 @@ fn former_path(target: [u8]) -> [u8]? {
   if target.starts_with("/memfd:") { none } else { target.strip_suffix(" (deleted)") }
 }
 
-pub fn Process.shared_mappings(self) -> List<Mapping> {
-  io.read("/proc/{@entry}/maps").split('\n').filter_map(line => @shared_mapping(line))
+pub fn Process.shared_mappings(self, among: Files) -> List<Mapping> {
+  io.read("/proc/{@entry}/maps").split('\n').filter_map(line => @shared_mapping(line, among))
 }
 
 // Reads a line such as "7f00-7f10 rw-s 00000000 fd:01 1234     /home/ann/take.wav (deleted)".
-fn Process.shared_mapping(self, line: [u8]) -> Mapping? {
+fn Process.shared_mapping(self, line: [u8], among: Files) -> Mapping? {
   (head, some(rest)) = line.cut('/') else return none
-  path = try former_path(line[line.size - rest.size - 1..])
+  shown = line[line.size - rest.size - 1..]
+  path = former_path(shown) else if among is :all { shown } else { return none }
   [addresses, [_, write, _, 's'], _, device, inode] = head.words().list() else return none
   (major, some(minor)) = device.cut(':') else return none
   identity = Identity {

@@ -128,9 +128,7 @@ fn files_of(process: Process, descriptors: Descriptors, scope: Scope) -> List<De
 
 // If this look fails, it's left to the rescue's first search for writers.
 fn written_by(process: Process) -> Set<Identity> {
-  descriptors = process.glance() catch _ { return Set() }
-  writable = descriptors.deleted.filter(opening => opening.can_write)
-  Set.of(writable.map(opening => opening.status.identity))
+  process.writable(:deleted, is_thorough: false).files catch _ { Set() }
 }
 
 pub spec fn are_in(scope: Scope, files: [DeletedFile]) -> Bool {

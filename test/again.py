@@ -201,13 +201,17 @@ def test_so_is_one_that_only_has_a_mapping_that_can_write():
     libc, size = ctypes.CDLL(None), ctypes.c_size_t(8000)
     libc.mmap.restype = ctypes.c_void_p
     mappings = [(os.O_RDWR, mmap.PROT_READ | mmap.PROT_WRITE), (os.O_RDWR, mmap.PROT_READ), (os.O_RDONLY, mmap.PROT_READ)]
+    addresses = []
     for site, (can_ask_kernel, (flags, rights)) in enumerate(itertools.product([True, False], mappings)):
         database = deleted(f"{site}/app.db", SOUND, os.O_RDONLY)
         put({f"{site}/app.db": SOUND})
         live = os.open(f"{site}/app.db", flags)
-        address = ctypes.c_void_p(libc.mmap(None, size, rights, mmap.MAP_SHARED, live, ctypes.c_int64(0)))
+        addresses.append(ctypes.c_void_p(libc.mmap(None, size, rights, mmap.MAP_SHARED, live, ctypes.c_int64(0))))
         os.close(live)
         expect_recovered(str(site), database, "app.db" if flags == os.O_RDONLY else "app-2.db", can_ask_kernel)
+
+    # Not sooner, since /proc/PID/map_files can go on showing an earlier mapping's mode at one address.
+    for address in addresses:
         libc.munmap(address, size)
 
 
