@@ -2,7 +2,7 @@
 // the copies are on the FakeDisk.
 
 import io
-import sim
+import sim { Sim }
 import system { FakeDisk }
 import ./linux { Access, Identity, Linux, Offset, Status }
 
@@ -20,6 +20,7 @@ pub data FakeFile {
   links: Int = 0,
   device: Int = deleted_device,
   bad_blocks: List<Int> = [],
+  leased_until: Int = 0,  // in the simulator's milliseconds
 }
 
 // What a writer does. A write through a mapping leaves the file's times as they were.
@@ -284,6 +285,8 @@ pub FakeLinux is Linux {
       if access is not :read_only { panic("the original was opened for writing") }
       link = @link(path)
       if @status_of(link.inode).identity != expected { fail linux.gone }
+      wait = @files[link.inode].leased_until - Sim.now()
+      if wait > 0 { Sim.delay(wait) }
       return @open_link(link)
     }
 
