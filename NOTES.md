@@ -53,6 +53,9 @@
 - A descriptor that was chosen but can't be rescued is reported, and the others go ahead. That
   includes a file that the user may not read, and those beyond a third of the descriptors that the
   hard limit on open files leaves free.
+- A file that another program has a write lease on is held at once, and opened on the first turn after
+  the lease has ended. Linux ends it within 45 s, by default. A stop doesn't wait for that, and
+  reports the file as not rescued.
 - Growth is copied twice a second. Older parts are gone over 32 MiB at a time after a change, and
   1 MiB at a time otherwise, so a .partial copy of a large file can be behind in places.
 - Any 4 KiB block of zeros becomes a hole in the copy, even if the original stored it. On a disk that

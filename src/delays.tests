@@ -6,7 +6,7 @@ import tasks
 import unix { FakeProcess }
 import ./linux { Linux }
 import ./machine { FakeLinux, open_deleted }
-import ./recordings { Ending, recover_during, rescue_during, sound, wait }
+import ./recordings { record, recover_during, rescue_during, said, sound }
 
 with Fs, Disk, FileInfo, FileControl = FakeDisk.new(), Linux = FakeLinux.new(), Log = FakeLog.new()
 
@@ -51,5 +51,20 @@ fn check_leases(leases: [Lease]) {
     }
 
     _ = tasks.sleep(10s)
+  }
+}
+
+test "a stop doesn't wait for a lease, but copies a file whose lease has just ended" {
+  record(sound(100))
+  Linux.files[10].leased_until = 45_000
+  has_ended = each(true, false)
+  ending = rescue_during(() => if has_ended { Linux.files[10].leased_until = 0 })
+  expect said("give up its lease").size == 1
+  if has_ended {
+    expect ending.lines == ["3 unfinished out/take.wav.partial /take.wav"]
+    expect copy_of("take.wav") == sound(100)
+  } else {
+    expect ending.lines == ["3 not rescued - /take.wav"] and copy_of("take.wav") is none
+    expect said("still has a lease").size == 1
   }
 }

@@ -67,13 +67,22 @@ static StetOutcome linux_identity_at(Bytes path, StetOutcome ok(Identity result)
   return ok((Identity){.device = makedev(info.stx_dev_major, info.stx_dev_minor), .inode = info.stx_ino});
 }
 
-static int open_for(Access access, const char *path) {
-  if (access != Access_look) return open(path, (access == Access_read_write ? O_RDWR : O_RDONLY) | O_CLOEXEC);
+// With O_NONBLOCK, the owner of a lease is still asked to give it up, but isn't waited for.
+static int open_pinned(int pinned, Access access) {
+  char link[64];
+  snprintf(link, sizeof link, "/proc/self/fd/%d", pinned);
+  if (access == Access_read_write) return open(link, O_RDWR | O_CLOEXEC);
+
+  int flags = O_RDONLY | O_NONBLOCK | O_CLOEXEC;
+  if (access == Access_read_only) {
+    int descriptor = open(link, flags);
+    if (descriptor >= 0) fcntl(descriptor, F_SETFL, 0);
+    return descriptor;
+  }
 
   // Only the file's owner and root may use O_NOATIME.
-  int flags = O_RDONLY | O_NONBLOCK | O_CLOEXEC;
-  int descriptor = open(path, flags | O_NOATIME);
-  return descriptor < 0 && errno == EPERM ? open(path, flags) : descriptor;
+  int descriptor = open(link, flags | O_NOATIME);
+  return descriptor < 0 && errno == EPERM ? open(link, flags) : descriptor;
 }
 
 // O_PATH pins the file without opening it, so its identity can be checked first. The file is then
@@ -86,9 +95,8 @@ static StetOutcome linux_open(Bytes path, Identity expected, Access access, Stet
   int descriptor = -1;
   if (fstat(pinned, &info) == 0) {
     if ((int64_t)info.st_dev == expected.device && (int64_t)info.st_ino == expected.inode && S_ISREG(info.st_mode)) {
-      char link[64];
-      snprintf(link, sizeof link, "/proc/self/fd/%d", pinned);
-      descriptor = open_for(access, link);
+      descriptor = open_pinned(pinned, access);
+      if (descriptor < 0 && errno == EWOULDBLOCK && access == Access_read_only) return ok(pinned);
     } else {
       errno = ENOENT;
     }
@@ -97,6 +105,17 @@ static StetOutcome linux_open(Bytes path, Identity expected, Access access, Stet
   int failure = errno;
   close(pinned);
   return descriptor < 0 ? fail_with_errno(failure) : ok(descriptor);
+}
+
+// The pin is replaced in one step, so the file is held throughout, and by the same number.
+static StetOutcome linux_make_readable(int64_t descriptor, StetOutcome ok(bool result)) {
+  if (!(fcntl(descriptor, F_GETFL) & O_PATH)) return ok(true);
+  int opened = open_pinned(descriptor, Access_read_only);
+  if (opened < 0) return errno == EWOULDBLOCK ? ok(false) : fail_with_errno(errno);
+
+  int failure = dup3(opened, descriptor, O_CLOEXEC) < 0 ? errno : 0;
+  close(opened);
+  return failure ? fail_with_errno(failure) : ok(true);
 }
 
 static void linux_close(int64_t descriptor) { close(descriptor); }

@@ -44,8 +44,9 @@ pub const not_link = Error { number: 22 }
 // Whether the process or the file isn't there any more: ENOENT, ESRCH or ESTALE.
 pub fn Error.is_gone(self) -> Bool { @number is 2 | 3 | 116 }
 
-// `look` only reads too. It also leaves the access time alone if we may ask for that, and fails
-// sooner than wait for someone else's lease.
+// `read_only` doesn't wait for someone else's lease. Its descriptor then keeps the file alive, but
+// can't read until `make_readable` says so. `look` only reads too. It also leaves the access time
+// alone if we may ask for that, and fails if there's such a lease.
 pub type Access = read_only | read_write | look
 
 // A descriptor of our own, which is closed when this is dropped.
@@ -83,6 +84,9 @@ pub port Linux {
   // Never opens any file but the expected one, since just opening a pipe or a device has effects.
   open(path: [u8], expected: Identity, access: Access) -> Int fails Error
     require not path.has(0)
+
+  // Returns false while someone else's lease still keeps a `read_only` descriptor from reading.
+  make_readable(descriptor: Int) -> Bool fails Error
 
   close(descriptor: Int)
 

@@ -58,6 +58,7 @@ pub shared type FakeLinux {
   pub calls_tried: Int = 0,       // counts the calls that can fail
   pub failing_call: Int? = none,  // the call that finds `calls_tried` at this fails
   opened: Map<Int, Opened> = Map(),
+  unreadable: Set<Int> = Set(),  // the descriptors that were opened during a lease
   last_descriptor: Int = 99,
 }
 
@@ -219,7 +220,12 @@ fn FakeLinux.may_fail(edit self, call: Str) fails linux.Error {
   if is_due or sim.should_fail(call) { fail disk_error }
 }
 
+fn FakeLinux.is_leased(self, descriptor: Int) -> Bool {
+  @opened[descriptor] is :deleted(inode) and Sim.now() < @files[inode].leased_until
+}
+
 fn FakeLinux.bytes_in(self, descriptor: Int, at: Offset, count: Size) -> List<u8> {
+  if @unreadable.has(descriptor) { panic("it's only a pin") }
   match @opened[descriptor] {
     :deleted(inode) => {
       contents = @files[inode].contents
@@ -265,7 +271,7 @@ pub FakeLinux is Linux {
 
   fn has_writer(edit self, descriptor: Int) -> Bool? {
     @tick()
-    if not @tells_of_writers { return none }
+    if not @tells_of_writers or @unreadable.has(descriptor) { return none }
     match @opened[descriptor] {
       :deleted(inode) => @links.any((_, link) => link.inode == inode and link.can_write)
       :on_disk(file, _) => {
@@ -285,9 +291,9 @@ pub FakeLinux is Linux {
       if access is not :read_only { panic("the original was opened for writing") }
       link = @link(path)
       if @status_of(link.inode).identity != expected { fail linux.gone }
-      wait = @files[link.inode].leased_until - Sim.now()
-      if wait > 0 { Sim.delay(wait) }
-      return @open_link(link)
+      descriptor = @open_link(link)
+      if @is_leased(descriptor) { @unreadable.add(descriptor) }
+      return descriptor
     }
 
     name = system.any_path(system.decode_file_name(path))
@@ -301,6 +307,12 @@ pub FakeLinux is Linux {
     }
 
     descriptor
+  }
+
+  fn make_readable(edit self, descriptor: Int) -> Bool fails linux.Error {
+    @may_fail("make_readable")
+    if not @unreadable.has(descriptor) { return true }
+    not @is_leased(descriptor) and @unreadable.swap_remove(descriptor)
   }
 
   fn close(edit self, descriptor: Int) {

@@ -33,6 +33,7 @@ pub type Rescue {
   claim if @draft is some(draft) and draft.is_kept { @cut is not none }
 
 pub type Progress =
+  | leased                 // It's held, but can't be read until someone gives up their lease.
   | written_by(List<Pid>)  // The list is empty if the writer is one that we can't see.
   | damaged                // There's no writer, but some blocks can't be read.
   | still_changing
@@ -185,6 +186,7 @@ fn Rescue.take_turn(
   // However the turn ends, the rescue still has the same hold on the same file.
   claim @file == old @file and @original.number == old @original.number
 
+  if not Linux.make_readable(@original.number) { return :leased }
   @known_writers =
     survey.writers_of(@file, @original, @known_writers, must_search: not @has_searched)
   @has_searched = true
@@ -240,6 +242,12 @@ fn Rescue.settle_for(self, path: Path) -> Progress {
   :already_there(path)
 }
 
+pub data StillLeased {}
+
+pub StillLeased is Shown {
+  fn text(self) -> LogLine { "another program still has a lease on it" }
+}
+
 // Brings the draft up to date one last time, when the rescue is stopped before it can finish.
 pub fn Rescue.salvage(edit self) {
   @make_last_pass() catch e {
@@ -252,6 +260,7 @@ pub fn Rescue.salvage(edit self) {
 }
 
 fn Rescue.make_last_pass(edit self) {
+  if not Linux.make_readable(@original.number) { fail StillLeased {} }
   loop {
     // There's no next turn, and after a failed sync only a second try can save the bytes.
     @settle_cut(none) catch _ { @settle_cut(none) }

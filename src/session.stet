@@ -513,6 +513,7 @@ fn Job.salvage(edit self, edit layout: Layout) {
 
 fn news_of(progress: Progress) -> Text {
   match progress {
+    :leased => "waiting for another program to give up its lease, before it can be read"
     :written_by([]) => "copied so far, and waiting for a writer that can't be seen from here"
     :written_by(pids) => "copied so far, and waiting for process {display.numbers(pids.map(pid => Int(pid)))} to close it"
     :damaged => "copied but for the skipped blocks, and waiting until those can be read"
