@@ -1,15 +1,23 @@
 #!/usr/bin/env python3
 """What mustn't keep a file from being held and followed."""
 import contextlib
+import fcntl
 import os
+import pty
 import random
+import resource
+import select
 import signal
 import subprocess
 import sys
-from helpers import Holder, Recovering, Saving, deleted, files_in, read, run_all, wait_until
+from helpers import ME, PROGRAM, Holder, Recovering, Saving, deleted, files_in, read, run_all, table, wait_until
 
 SOUND = bytes(random.choices(range(1, 256), k=8000))
 OTHER = bytes(random.choices(range(1, 256), k=8000))
+MORE = bytes(random.choices(range(1, 256), k=80_000))
+APPEND = os.O_WRONLY | os.O_APPEND
+
+resource.setrlimit(resource.RLIMIT_NOFILE, (resource.getrlimit(resource.RLIMIT_NOFILE)[1],) * 2)
 
 # Takes a write lease, and gives it up or closes the file when it's asked to.
 LEASER = """
@@ -65,6 +73,75 @@ def test_a_leased_file_is_held_while_it_is_waited_for():
     with leasing(deleted("a.doc", SOUND), when_asked="close") as leaser, Saving(leaser.pid, "closed") as saving:
         saving.finish()
     assert read("killed/a.doc") == read("closed/a.doc") == SOUND
+
+
+@contextlib.contextmanager
+def recovering_into_full_pipe(is_blocking=True):
+    """Gives the tool, and a function that at last reads its standard error to the end."""
+    reader, writer = os.pipe()
+    filler = os.write(writer, b"." * fcntl.fcntl(writer, fcntl.F_GETPIPE_SZ))
+    os.set_blocking(writer, is_blocking)
+    with subprocess.Popen([PROGRAM, "recover", "site", "out"], stdout=subprocess.PIPE, stderr=writer, text=True) as tool, open(reader) as pipe:
+        try:
+            os.close(writer)
+            yield tool, lambda: [line for line in pipe.read()[filler:].splitlines() if "look at" not in line]
+        finally:
+            tool.kill()
+
+
+def test_nothing_waits_for_a_pager():
+    logs = [deleted(f"site/{number:04}.log", SOUND, APPEND) for number in range(1000)]
+    with recovering_into_full_pipe() as (tool, read_lines):
+        wait_until(lambda: read("out/0999.log.partial") == SOUND, "all are copied", seconds=30)
+        os.ftruncate(logs[0], 0)
+        for log in logs:
+            os.close(log)
+        wait_until(lambda: read("out/0999.log") == SOUND, "all are complete")
+        lines = read_lines()
+        assert [row.split()[1] for row in table(tool.stdout.read())[:1000]] == ["complete"] * 1000 and tool.wait() == 0
+    assert read("out/0000.log.before-cut.partial") == SOUND
+    assert lines[:1000] == [f"rescue: pid {ME} fd {log}: holding {os.getcwd()}/site/{number:04}.log" for number, log in enumerate(logs)]
+    assert sorted(lines[-1000:]) == sorted(f"rescue: pid {ME} fd {log}: complete, in out/{number:04}.log" for number, log in enumerate(logs))
+
+
+def test_nor_does_the_last_pass():
+    log = deleted("site/a.log", SOUND, APPEND)
+    for is_blocking in [True, False]:
+        os.ftruncate(log, 8000)
+        with recovering_into_full_pipe(is_blocking) as (tool, read_lines):
+            wait_until(lambda: read("out/a.log.partial") == SOUND, "it's copied", seconds=10)
+            pause(tool)
+            os.write(log, MORE)
+            tool.terminate()
+            tool.send_signal(signal.SIGCONT)
+            wait_until(lambda: read("out/a.log.partial") == SOUND + MORE, "the last pass is made", seconds=10)
+            lines = read_lines()
+            assert "holding" in lines[0] and "stopping" in lines[-1], lines
+            assert table(tool.stdout.read()) == [f"{ME}:{log} unfinished out/a.log.partial site/a.log"] and tool.wait() == -signal.SIGTERM
+        os.unlink("out/a.log.partial")
+
+
+def test_nothing_waits_for_a_paused_terminal():
+    first, second = deleted("site/a.log", SOUND, APPEND), deleted("site/b.log", SOUND, APPEND)
+    keyboard, terminal = pty.openpty()
+    with subprocess.Popen([PROGRAM, "recover", "site", "out"], stdout=terminal, stderr=terminal) as tool:
+        try:
+            shown = b""
+            while shown.count(b"holding") < 2:
+                shown += os.read(keyboard, 4096)
+            os.write(keyboard, b"\x13")
+            wait_until(lambda: not select.select([], [terminal], [], 0)[1], "the terminal is paused")
+            os.close(first)
+            wait_until(lambda: read("out/a.log") == SOUND, "the first is complete", seconds=10)
+            os.write(second, MORE)
+            wait_until(lambda: read("out/b.log.partial") == SOUND + MORE, "the second is followed", seconds=10)
+            os.ftruncate(second, 0)
+            os.close(second)
+            os.write(keyboard, b"\x11")
+            assert tool.wait(60) == 0
+        finally:
+            tool.kill()
+    assert files_in("out") == {"out/a.log": SOUND, "out/b.log": b"", "out/b.log.before-cut.partial": SOUND + MORE}
 
 
 run_all(globals(), alone=True)
