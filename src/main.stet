@@ -208,6 +208,11 @@ fn save(pid: Pid, folder: Path, chosen: [Int]) -> u8 {
   claim after Session.hold returned _ { Session.run returned _ or check_folder failed _ }
   claim before Signals.exit_with_signal(_) { Session.run returned _ }
 
+  // Until then, it makes no print that could stand still until someone reads it.
+  claim never uses Log
+  claim never uses Stdout except [io.write_stdout]
+  claim before io.write_stdout(_) { Session.run returned _ }
+
   // The descriptors that are given up were ours before any hold was, so none of them is one.
   claim before Inherited.find() { Session.hold never called }
 
@@ -281,6 +286,9 @@ fn recover(path: Str, folder: Path) -> u8 {
   // These are as for `save`.
   claim after Session.gather returned _ { Session.run returned _ or check_folder failed _ }
   claim before Signals.exit_with_signal(_) { Session.run returned _ }
+  claim never uses Log
+  claim never uses Stdout except [io.write_stdout]
+  claim before io.write_stdout(_) { Session.run returned _ }
   claim before Inherited.find() { Session.gather never called }
   claim before Session.run(running) {
     not running.is_holding_any()
