@@ -89,6 +89,8 @@
 - A stop syncs each unfinished copy and its name. A copy that's gone is reported as not rescued.
 - A later run never resumes an earlier run's .partial copy.
 - SIGHUP is ignored, and so is a closed standard error.
+- Progress lines that aren't being read are kept in memory, however many. The report and the exit
+  wait until they've all been written, even after a stop. A second Ctrl-C loses them.
 
 ### What's already there
 - A deleted file is already there if the folder where its copy would go has a regular file with the

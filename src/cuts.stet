@@ -5,6 +5,7 @@ must only panic explicitly
 import ./drafts { Draft }
 import ./linux { Offset }
 import ./mirror
+import ./news { News }
 import ./skips { Skips }
 
 // Returns the draft that was kept. After a failure `draft` still has its bytes, and it's safe to
@@ -37,7 +38,7 @@ fn keep_duplicate(edit draft: Draft, reserve: Offset?) {
 
   // The kernel may have dropped what it couldn't write before we read it back.
   if draft.has_failed_sync and duplicate.kept.last() is some(kept) {
-    Log.line("rescue: {kept.path.display()} may have gaps, since the disk failed while saving it")
+    News.say("rescue: {kept.path.display()} may have gaps, since the disk failed while saving it")
   }
 }
 

@@ -2,20 +2,20 @@
 
 import io
 import sim
-import system { FakeDisk, FakeLog }
+import system { FakeDisk }
 import unix { FakeProcess }
 import ./deleted
 import ./existing { Existing }
 import ./linux { Linux }
 import ./machine { FakeLinux, Step, close_deleted, open_deleted }
+import ./news { Backlog, News }
 import ./processes
 import ./recordings { record, rescue_during, said, sound, wait }
 import ./rescue { Rescue }
 import ./writers { Survey }
 
-with Fs, Disk, FileInfo, FileControl = FakeDisk.new(), Linux = FakeLinux.new(), Log = FakeLog.new()
-
-with unix.Process = FakeProcess.new()
+with Fs, Disk, FileInfo, FileControl = FakeDisk.new(), Linux = FakeLinux.new()
+with unix.Process = FakeProcess.new(), News = Backlog.new()
 
 const partial = "out/take.wav.partial"
 const first_kept = "out/take.wav.before-cut.partial"

@@ -1,16 +1,16 @@
 // What mustn't keep a file from being held and followed.
 
 import sim { Sim }
-import system { FakeDisk, FakeLog }
+import system { FakeDisk }
 import tasks
 import unix { FakeProcess }
 import ./linux { Linux }
 import ./machine { FakeLinux, open_deleted }
+import ./news { Backlog, News }
 import ./recordings { record, recover_during, rescue_during, said, sound }
 
-with Fs, Disk, FileInfo, FileControl = FakeDisk.new(), Linux = FakeLinux.new(), Log = FakeLog.new()
-
-with unix.Process = FakeProcess.new()
+with Fs, Disk, FileInfo, FileControl = FakeDisk.new(), Linux = FakeLinux.new()
+with unix.Process = FakeProcess.new(), News = Backlog.new()
 
 fn close_all() {
   Linux.links.retain((link, _) => not link.starts_with("/proc/42/"))

@@ -1,18 +1,18 @@
 import file_details
-import system { FakeDisk, FakeLog }
+import system { FakeDisk }
 import unix { FakeProcess }
 import ./drafts { Draft }
 import ./machine {
   Contents, FakeLinux, Step, close_deleted, held_file, map_named, open_deleted, open_named,
 }
 import ./names { Names }
+import ./news { Backlog, News }
 import ./processes
 import ./recordings { Ending, record, rescue_during, said, share_disk, sound, wait }
 import ./session { Session }
 
-with Fs, Disk, FileInfo, FileControl = FakeDisk.new(), Linux = FakeLinux.new(), Log = FakeLog.new()
-
-with unix.Process = FakeProcess.new()
+with Fs, Disk, FileInfo, FileControl = FakeDisk.new(), Linux = FakeLinux.new()
+with unix.Process = FakeProcess.new(), News = Backlog.new()
 
 fn matches(contents: [u8], path: Path) -> Bool {
   var existing = Existing.new()
@@ -229,7 +229,7 @@ test "a file that's already there is complete, and needs no room" {
   share_disk(10)
   Fs.free_bytes = 0
   expect rescue_during(() => {}) == complete and io.list_names("out") == ["take.wav"]
-  expect Log.lines
+  expect News.lines
     == ["rescue: fd 3: holding /take.wav", "rescue: fd 3: already there, in out/take.wav"]
 }
 

@@ -1,17 +1,17 @@
 // Where the copies of a removed tree go, from the search to the report.
 
 import file_details
-import system { FakeDisk, FakeLog }
+import system { FakeDisk }
 import unix { FakeProcess }
 import ./linux { Linux }
 import ./machine { FakeLinux, open_deleted }
+import ./news { Backlog, News }
 import ./recordings { Ending, recover_during, said, share_disk, sound, wait }
 import ./scope { Scope }
 import ./session { Session }
 
-with Fs, Disk, FileInfo, FileControl = FakeDisk.new(), Linux = FakeLinux.new(), Log = FakeLog.new()
-
-with unix.Process = FakeProcess.new()
+with Fs, Disk, FileInfo, FileControl = FakeDisk.new(), Linux = FakeLinux.new()
+with unix.Process = FakeProcess.new(), News = Backlog.new()
 
 // Process 41 is writing these files below /site. Each holds its own name, and its descriptor and
 // inode are numbered from 40.

@@ -1,9 +1,11 @@
 // The C side of linux.stet.
-// cc: -D_GNU_SOURCE -D_FILE_OFFSET_BITS=64
+// cc: -D_GNU_SOURCE -D_FILE_OFFSET_BITS=64 -pthread
 #include <errno.h>
 #include <fcntl.h>
 #include <limits.h>
 #include <linux/magic.h>
+#include <poll.h>
+#include <pthread.h>
 #include <signal.h>
 #include <stdio.h>
 #include <stdlib.h>
@@ -11,6 +13,7 @@
 #include <sys/stat.h>
 #include <sys/sysmacros.h>
 #include <sys/vfs.h>
+#include <time.h>
 #include <unistd.h>
 #include "stet.h"
 
@@ -32,6 +35,31 @@ static Status status_from(const struct stat *info) {
       .stored = info->st_blocks * 512,
       .changed = {.seconds = info->st_ctim.tv_sec, .nanos = info->st_ctim.tv_nsec},
   };
+}
+
+// An errand is its thread, or minus its errno if it had to be run here for want of one. `work`
+// returns that errno, or 0. The thread takes no signals, such as SIGPIPE or SIGTTOU.
+static int64_t start_errand(void *work(void *), void *argument) {
+  sigset_t all, before;
+  sigfillset(&all);
+  pthread_sigmask(SIG_SETMASK, &all, &before);
+  pthread_t thread;
+  int failure = pthread_create(&thread, NULL, work, argument);
+  pthread_sigmask(SIG_SETMASK, &before, NULL);
+  return failure ? -(intptr_t)work(argument) : (int64_t)thread;
+}
+
+static StetOutcome linux_has_ended(int64_t errand, Duration patience, StetOutcome ok(bool result)) {
+  void *failure = (void *)(intptr_t)-errand;
+  if (errand > 0) {
+    struct timespec until;
+    clock_gettime(CLOCK_REALTIME, &until);
+    int64_t nanos = until.tv_nsec + patience * 1000;
+    until = (struct timespec){.tv_sec = until.tv_sec + nanos / 1000000000, .tv_nsec = nanos % 1000000000};
+    if (pthread_timedjoin_np((pthread_t)errand, &failure, &until) != 0) return ok(false);
+  }
+
+  return failure ? fail_with_errno((intptr_t)failure) : ok(true);
 }
 
 static StetOutcome linux_current_folder(StetOutcome ok(BytesOrNone result)) {
@@ -168,6 +196,27 @@ static StetOutcome linux_punch_hole(int64_t descriptor, int64_t at, int64_t coun
 
 static StetOutcome linux_sync(int64_t descriptor, StetOutcome ok(void)) {
   return fsync(descriptor) == 0 ? ok() : fail_with_errno(errno);
+}
+
+// Another program may have made the stream nonblocking.
+static void print_line(const char *line, size_t size) {
+  while (size > 0) {
+    ssize_t written = write(STDERR_FILENO, line, size);
+    if (written > 0) line += written, size -= written;
+    else if (written < 0 && errno == EAGAIN) poll(&(struct pollfd){.fd = STDERR_FILENO, .events = POLLOUT}, 1, -1);
+    else if (written == 0 || errno != EINTR) return;
+  }
+}
+
+static void *print_lines(void *lines) {
+  for (char *line = lines, *end; (end = strchr(line, '\n')); line = end + 1) print_line(line, end + 1 - line);
+  free(lines);
+  return NULL;
+}
+
+static int64_t linux_start_printing(Text lines) {
+  char *own = strndup(lines.data, lines.size);
+  return own ? start_errand(print_lines, own) : 0;
 }
 
 // These refuse a lease for reasons of their own, with the same error as when there's a writer.

@@ -1,6 +1,7 @@
 // The system calls that std doesn't have. linux.c answers the port, and makes no decisions.
 
 import system
+import tasks
 import unix
 
 // What tells one file from another. It can't be reused while anyone has the file open.
@@ -60,6 +61,20 @@ pub fn File.open(path: [u8], expected: Identity, access: Access) -> File {
 // Keeps to the file that `path` leads to now, without opening it.
 pub fn File.pin(path: [u8]) -> File { File { number: Linux.pin(path) } }
 
+// An errand is a call that's made on another thread, so that other tasks can run. An operation with
+// `within` would do that too, but it panics under a limit on file size or open files, which would
+// end every hold.
+pub fn wait_for(errand: Int) {
+  claim if succeeds { last Linux.has_ended(errand) returned true }
+
+  if Linux.has_ended(errand, 2ms) { return }  // Most are quick.
+  tasks.uncanceled(forever, () => {
+    while not Linux.has_ended(errand, 0ms) {
+      if tasks.sleep(10ms) is :canceled { fail io_error }
+    }
+  })
+}
+
 pub port Linux {
   // Returns none if it has been removed.
   current_folder() readonly -> List<u8>? fails Error
@@ -109,6 +124,14 @@ pub port Linux {
 
   // Makes the file's bytes durable, whoever wrote them.
   sync(descriptor: Int) fails Error
+
+  // Starts an errand that writes these lines to standard error, each in one piece. It never fails,
+  // since there's nowhere to report that.
+  start_printing(lines: Str) -> Int
+
+  // Waits for an errand for up to `patience`, and no task runs meanwhile. Once this has returned
+  // true or failed, the errand is gone.
+  has_ended(errand: Int, patience: Duration) -> Bool fails Error
 
   // Asks the kernel whether anyone has the file open for writing. That covers processes that we
   // can't see, but it only tells the file's owner and root, and only on a local disk.

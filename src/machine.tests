@@ -54,6 +54,8 @@ pub shared type FakeLinux {
   pub swaps: List<Swap> = [],
   pub tells_of_writers: Bool = true,
   pub can_punch_holes: Bool = true,
+  pub output_paused_until: Int = 0,
+  pub printed_errors: List<Text> = [],
   pub bytes_read: Int = 0,
   pub calls_tried: Int = 0,       // counts the calls that can fail
   pub failing_call: Int? = none,  // the call that finds `calls_tried` at this fails
@@ -372,6 +374,16 @@ pub FakeLinux is Linux {
     zeros = List.filled(@bytes_in(descriptor, at, count).size, u8(0))
     file.write_at(at, zeros) catch _ { fail disk_error }
     true
+  }
+
+  // An errand is the time at which it ends.
+  fn start_printing(edit self, lines: Str) -> Int {
+    for line in lines.lines() { @printed_errors.push(line) }
+    @output_paused_until
+  }
+
+  fn has_ended(self, errand: Int, _patience: Duration) -> Bool fails linux.Error {
+    Sim.now() >= errand
   }
 
   fn sync(edit self, descriptor: Int) fails linux.Error {

@@ -15,6 +15,7 @@ import ./existing
 import ./inherited { Inherited }
 import ./linux { Linux }
 import ./mirror
+import ./news
 import ./processes { Descriptors, Pid, Process }
 import ./report { Outcome }
 import ./rescue
@@ -160,6 +161,7 @@ fn find(path: Str) -> u8 {
   scope = resolve(path)
   found = search.everywhere(scope, (_, _) => true) catch e { fail cannot_search(e) }
   found.say_hidden()
+  news.print_backlog()
   for each in found.obscured {
     Log.line("rescue: can't look at descriptor {each.number} of process {each.pid}: {each.error}")
   }
@@ -199,7 +201,7 @@ fn run_to_end(edit session: Session, folder: Path) -> (List<Outcome>, unix.Signa
 
   // A lost terminal is no reason to let go of the files.
   sockets.ignore_signals([:hup], () => {
-    sockets.until_signal([:int, :term], forever, () => session.run())
+    sockets.until_signal([:int, :term], forever, () => news.print_during(() => session.run()))
   })
 }
 
@@ -359,6 +361,7 @@ fn main() -> u8 {
     :list(pid) => list(pid)
     :save(pid, folder, chosen) => save(pid, folder.path(), chosen.map(number => Int(number)))
   } catch e {
+    news.print_backlog()
     match e {
       CannotStart(why) => io.report(2, "rescue: {system.unquoted_line(why.message)}")
       io.Error(error) => io.report(3, "rescue: the output was lost: {error.reason}")

@@ -42,6 +42,29 @@ test "a writer is waited for, and a hangup doesn't end that" {
   expect code == 0
 }
 
+test "a rescue goes on to its end while its lines aren't read, and they all come out later" {
+  recording(can_write: true)
+  Linux.output_paused_until = 60_000
+  is_by_path = each(true, false)
+  (code, _) = tasks.all(
+    () => if is_by_path { recover("/", "out") } else { save(42, "out", []) },
+    () => {
+      _ = tasks.sleep(5s)
+      close_deleted(42, 3)
+      _ = tasks.sleep(2s)
+      expect Fs.files["out/take.wav"] == "sound".bytes and not Linux.is_held(10) and printed() == ""
+    },
+  )
+
+  label = if is_by_path { "rescue: pid 42 fd 3" } else { "rescue: fd 3" }
+  expect code == 0
+    and Linux.printed_errors == [
+      "{label}: holding /take.wav",
+      "{label}: copied so far, and waiting for process 42 to close it",
+      "{label}: complete, in out/take.wav",
+    ]
+}
+
 test "a disk that's too full for the folder at the start doesn't end the hold" {
   recording(can_write: false)
   Fs.mkdir_above.answer_next(:failed(:full))
@@ -53,14 +76,14 @@ test "nor does one that's too full for a file" {
   io.make_folders("out")
   Disk.open.answer_next(:failed(:full))
   expect save(42, "out", []) == 0 and Fs.files["out/take.wav"] == "sound".bytes
-  expect not Log.lines.any(line => line.contains("trying again"))
+  expect not Linux.printed_errors.any(line => line.contains("trying again"))
 }
 
 test "any other trouble with the folder does, before anything is promised" {
   recording(can_write: true)
   Fs.denied = ["out"]
   expect save(42, "out", []) fails CannotStart { .. }
-  expect Log.lines.is_empty() and printed() == ""
+  expect Log.lines.is_empty() and Linux.printed_errors.is_empty() and printed() == ""
 }
 
 // Two rescues that each kept the other's file open would wait for each other for ever.
@@ -93,7 +116,7 @@ test "find shows three of a file's holders, and counts the rest and the hidden p
     "41:3,57:5,60:3,+2   0 B      0 B  /w/site/take.wav",
   ]
 
-  expect Log.lines == ["rescue: couldn't look at 2 processes, but root can"]
+  expect Linux.printed_errors == ["rescue: couldn't look at 2 processes, but root can"]
 }
 
 test "find exits with 1 if a matching descriptor can't be looked at" {
@@ -107,7 +130,7 @@ test "a process that recover can't look at is mentioned, and doesn't change the 
   open_deleted(43, 3, 11, "/other")
   Fs.denied = ["/proc/43/fd"]
   expect recover("/", "out") == 0 and Fs.files["out/take.wav"] == "sound".bytes
-  expect Log.lines[0] == "rescue: couldn't look at 1 process, but root can"
+  expect Linux.printed_errors[0] == "rescue: couldn't look at 1 process, but root can"
   expect printed().lines()
     == ["HOLDERS  RESULT    COPY          WAS", "42:3     complete  out/take.wav  /take.wav"]
 }

@@ -1,19 +1,19 @@
 // Helpers for tests that run a whole session, and read what it says and leaves.
 
 import io
-import system { FakeDisk, FakeLog }
+import system { FakeDisk }
 import tasks
 import unix { FakeProcess }
 import ./linux { Linux }
 import ./machine { FakeLinux, open_deleted }
+import ./news { Backlog, News }
 import ./processes
 import ./report
 import ./scope { Scope }
 import ./session { Session }
 
-with Fs, Disk, FileInfo, FileControl = FakeDisk.new(), Linux = FakeLinux.new(), Log = FakeLog.new()
-
-with unix.Process = FakeProcess.new()
+with Fs, Disk, FileInfo, FileControl = FakeDisk.new(), Linux = FakeLinux.new()
+with unix.Process = FakeProcess.new(), News = Backlog.new()
 
 // Bytes that aren't zeros, and differ from block to block and from seed to seed.
 pub fn sound(size: Size, seed: Size = 0) -> List<u8> {
@@ -69,4 +69,4 @@ fn run_during<E>(edit session: Session, writer: fn() fails E) -> Ending {
   Ending { lines, code: report.exit_code(outcomes) }
 }
 
-pub fn said(words: Str) -> List<Text> { Log.lines.filter(line => line.contains(words)) }
+pub fn said(words: Str) -> List<Text> { News.lines.filter(line => line.contains(words)) }

@@ -7,6 +7,7 @@ import system
 import unix { FileInfo }
 import ./display
 import ./linux { Offset }
+import ./news { News }
 import ./pieces { block_size }
 
 const max_reserve = 1 << 30
@@ -53,14 +54,14 @@ pub fn Room.reserve(self) -> Offset? { min(max_reserve, (try @free_at_start) / 2
 pub fn Room.say_same_disk(edit self) {
   if replace(edit @has_said_same_disk, true) { return }
   free = if free_space(@folder) is some(bytes) { display.size(bytes) } else { "an unknown amount" }
-  Log.line(
+  News.say(
     "rescue: the folder is on the same disk as a file that's being written, with {system.unquoted_line(free)} free"
   )
 }
 
 pub fn Room.say_leaving_room(edit self) {
   if replace(edit @has_said_leaving_room, true) { return }
-  Log.line(
+  News.say(
     "rescue: leaving room for the writer. Copying goes on once there's more space, or it has closed its file"
   )
 }

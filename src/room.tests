@@ -1,12 +1,12 @@
-import system { FakeDisk, FakeLog }
+import system { FakeDisk }
 import unix { DiskSpace, FakeProcess }
 import ./linux { Linux }
 import ./machine { FakeLinux, close_deleted, open_deleted }
+import ./news { Backlog, News }
 import ./recordings { record, rescue_during, said, share_disk, sound, wait }
 
-with Fs, Disk, FileInfo, FileControl = FakeDisk.new(), Linux = FakeLinux.new(), Log = FakeLog.new()
-
-with unix.Process = FakeProcess.new()
+with Fs, Disk, FileInfo, FileControl = FakeDisk.new(), Linux = FakeLinux.new()
+with unix.Process = FakeProcess.new(), News = Backlog.new()
 
 const kib = 1024
 const partial = "out/take.wav.partial"
@@ -42,7 +42,7 @@ test "copying waits at the reserve, and ends once the writer has closed the file
   })
 
   expect ending.code == 0 and Fs.files["out/take.wav"] == sound(800 * kib)
-  expect Log.lines == [
+  expect News.lines == [
     "rescue: fd 3: holding /take.wav",
     "rescue: the folder is on the same disk as a file that's being written, with 1000.0 KiB free",
     "rescue: leaving room for the writer. Copying goes on once there's more space, or it has closed its file",

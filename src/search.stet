@@ -5,6 +5,7 @@ must only panic explicitly
 import system
 import ./deleted { DeletedFile, Holder }
 import ./linux { Identity }
+import ./news { News }
 import ./processes { Descriptors, Pid, Process }
 import ./scope { Scope }
 
@@ -182,5 +183,5 @@ fn merge(sightings: [DeletedFile]) -> List<DeletedFile> {
 pub fn Findings.say_hidden(self) {
   if @hidden.is_empty() { return }
   count = @hidden.size.with_noun("process", "processes")
-  Log.line("rescue: couldn't look at {system.unquoted_line(count)}, but root can")
+  News.say("rescue: couldn't look at {system.unquoted_line(count)}, but root can")
 }

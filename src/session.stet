@@ -11,8 +11,9 @@ import ./display
 import ./drafts { NoRoom }
 import ./existing { Existing }
 import ./layout { Layout, is_refusal }
-import ./linux { File, Identity, Offset }
+import ./linux { File, Identity, Linux, Offset }
 import ./names { Names }
+import ./news { News }
 import ./processes { Descriptors, Pid, Process }
 import ./report { Outcome, Subject }
 import ./rescue { Progress, Rescue }
@@ -328,6 +329,9 @@ pub fn Session.run(edit self) -> List<Outcome> {
   claim never fails
   claim @jobs.is_empty() or last wait_for_next_turn returned false
 
+  // It never waits for its progress lines to be read.
+  claim never uses Linux.start_printing
+
   // Each job and each miss gives exactly one outcome.
   claim every subject: Subject {
     result.count(outcome => outcome.subject == subject) == (old self).entries_for(subject)
@@ -433,7 +437,7 @@ fn Session.stop(edit self) {
       or any earlier in old @outcomes { identical(earlier, outcome) }
   }
 
-  Log.line("rescue: stopping, after one last pass. Press Ctrl-C again to quit at once")
+  News.say("rescue: stopping, after one last pass. Press Ctrl-C again to quit at once")
   for at, edit job in @jobs {
     invariant every subject: Subject {
       @outcomes.count(outcome => outcome.subject == subject) + jobs_for(subject, (old @jobs)[at..])
@@ -552,7 +556,7 @@ fn Job.tell_of_damage(edit self) {
 }
 
 fn say(subject: Subject, news: Str) {
-  Log.line("rescue: {system.unquoted_line("{subject.label()}: {news}")}")
+  News.say("rescue: {system.unquoted_line("{subject.label()}: {news}")}")
 }
 
 fn Job.outcome(self, take verdict: report.Verdict) -> Outcome {

@@ -1,13 +1,13 @@
 import io
 import sim
-import system { FakeDisk, FakeLog }
+import system { FakeDisk }
 import unix { FakeProcess }
 import ./linux { Linux }
 import ./machine { FakeLinux, Step, close_deleted, open_deleted }
+import ./news { Backlog, News }
 
-with Fs, Disk, FileInfo, FileControl = FakeDisk.new(), Linux = FakeLinux.new(), Log = FakeLog.new()
-
-with unix.Process = FakeProcess.new()
+with Fs, Disk, FileInfo, FileControl = FakeDisk.new(), Linux = FakeLinux.new()
+with unix.Process = FakeProcess.new(), News = Backlog.new()
 
 const first_text = "first ".repeat(1000)
 const second_text = "second ".repeat(1000)
@@ -63,7 +63,7 @@ test "one file's end doesn't wait for another's, and a stop is reported" {
     == ["3,5 unfinished out/take-2.wav.partial /take.wav", "4 complete out/take-3.wav /take.wav"]
 
   expect report.exit_code(outcomes) == 1 and not Linux.is_held(11)
-  expect Log.lines == [
+  expect News.lines == [
     "rescue: fd 3,5: holding /take.wav",
     "rescue: fd 4: holding /take.wav",
     "rescue: fd 3,5: copied so far, and waiting for process 42 to close it",
@@ -86,7 +86,7 @@ test "a file that can't be held is reported, and the others are still rescued" {
   close_all()
   expect rows(session.run())
     == ["3,5 not rescued - /take.wav", "4 complete out/take-2.wav /take.wav"]
-  expect Log.lines[0] == "rescue: fd 3,5: can't be rescued: permission denied"
+  expect News.lines[0] == "rescue: fd 3,5: can't be rescued: permission denied"
 }
 
 test "a descriptor that can't be looked at is reported once, if it was asked for" {
@@ -328,7 +328,7 @@ test "if none does, it's reported once, for the reason that says most" {
   Linux.open.answer_next(linux.gone)
   var session = gather_site()
   expect session.run().size == 1 and not io.exists("out")
-  expect Log.lines == ["rescue: pid 41 fd 40: can't be rescued: {news}"]
+  expect News.lines == ["rescue: pid 41 fd 40: can't be rescued: {news}"]
 }
 
 test "what the search can't hold or look at has its row among the others" {
@@ -341,7 +341,7 @@ test "what the search can't hold or look at has its row among the others" {
   var session = gather_site()
   expect rows(session.run())
     == ["60:3 not rescued - /site/a", "41:3 not rescued - /site/b", "57:3 complete out/c /site/c"]
-  expect Log.lines[0].contains("pid 60 fd 3: can't be rescued: too many files")
+  expect News.lines[0].contains("pid 60 fd 3: can't be rescued: too many files")
 }
 
 test "every holder that can write is waited for, even if it's hidden before the first turn" {

@@ -1,12 +1,12 @@
-import system { FakeDisk, FakeLog }
+import system { FakeDisk }
 import unix { FakeProcess }
 import ./linux { Linux }
 import ./machine { FakeLinux, close_deleted }
+import ./news { Backlog, News }
 import ./recordings { record, rescue_during, said, sound, wait }
 
-with Fs, Disk, FileInfo, FileControl = FakeDisk.new(), Linux = FakeLinux.new(), Log = FakeLog.new()
-
-with unix.Process = FakeProcess.new()
+with Fs, Disk, FileInfo, FileControl = FakeDisk.new(), Linux = FakeLinux.new()
+with unix.Process = FakeProcess.new(), News = Backlog.new()
 
 type Start = Int where 0 <= it <= 20
 type Tries = List<Bool> where it.size <= 12

@@ -1,0 +1,69 @@
+// The progress lines. A rescue only adds them to a backlog, and another task prints them, so that
+// a pager or a paused terminal holds up nothing else.
+
+must only panic explicitly
+
+import tasks
+import ./linux { Linux }
+
+pub port News {
+  say(line: LogLine)
+  take_lines() -> List<Text>
+
+  // Tells the task that's printing that there will be no more.
+  close()
+  is_closed() readonly -> Bool
+}
+
+default News = Backlog.new()
+
+pub shared type Backlog { pub readonly lines: List<Text> = [], has_closed: Bool = false }
+
+pub fn Backlog.new() -> Backlog { Backlog {} }
+
+const changed = tasks.Notify.new()
+
+pub Backlog is News {
+  fn say(edit self, line: LogLine) {
+    @lines.push("{line}")
+    changed.wake_all()
+  }
+
+  fn take_lines(edit self) -> List<Text> { replace(edit @lines, []) }
+
+  fn close(edit self) {
+    @has_closed = true
+    changed.wake_all()
+  }
+
+  fn is_closed(self) -> Bool { @has_closed }
+}
+
+// Prints what's said while `work` runs, and returns once it has all been taken, even after a
+// cancel.
+pub fn print_during<R>(work: fn() -> R) -> R {
+  tasks.all(
+    () => {
+      result = work()
+      News.close()
+      result
+    },
+    () => tasks.uncanceled(
+      forever,
+      () => loop {
+        print_backlog()
+        if News.is_closed() { return }
+        _ = changed.wait()
+      },
+    ),
+  ).0
+}
+
+// Waits until the backlog is empty.
+pub fn print_backlog() {
+  loop {
+    lines = News.take_lines()
+    if lines.is_empty() { return }
+    linux.wait_for(Linux.start_printing(lines.join("\n") + "\n")) catch _ {}
+  }
+}
