@@ -10,6 +10,7 @@ import select
 import signal
 import subprocess
 import sys
+import time
 from helpers import ME, PROGRAM, Holder, Recovering, Saving, deleted, files_in, read, run_all, table, wait_until
 
 SOUND = bytes(random.choices(range(1, 256), k=8000))
@@ -28,6 +29,40 @@ fcntl.fcntl(file, fcntl.F_SETLEASE, fcntl.F_WRLCK)
 print(flush=True)
 sys.stdin.read()
 """
+
+# With this preloaded, a file of 8 MiB takes as long to read, sync and free as a far larger one.
+SHIM = r"""
+#define _GNU_SOURCE
+#include <dlfcn.h>
+#include <fcntl.h>
+#include <sys/stat.h>
+#include <unistd.h>
+
+static int is_large(int descriptor, int must_be_deleted) {
+  struct stat info;
+  if (fcntl(descriptor, F_GETFL) & O_PATH || fstat(descriptor, &info)) return 0;
+  return info.st_size >= 8 << 20 && !(must_be_deleted && info.st_nlink);
+}
+
+ssize_t pread64(int descriptor, void *bytes, size_t count, off64_t at) {
+  if (is_large(descriptor, 1)) usleep(40000);
+  return ((ssize_t (*)(int, void *, size_t, off64_t))dlsym(RTLD_NEXT, "pread64"))(descriptor, bytes, count, at);
+}
+
+int fsync(int descriptor) {
+  if (is_large(descriptor, 0)) usleep(2500000);
+  return ((int (*)(int))dlsym(RTLD_NEXT, "fsync"))(descriptor);
+}
+
+int close(int descriptor) {
+  if (is_large(descriptor, 1)) usleep(2500000);
+  return ((int (*)(int))dlsym(RTLD_NEXT, "close"))(descriptor);
+}
+"""
+
+subprocess.run(["cc", "-shared", "-fPIC", "-o", "shim.so", "-xc", "-", "-ldl"], input=SHIM, text=True, check=True)
+SLOWED = {**os.environ, "LD_PRELOAD": os.path.abspath("shim.so")}
+IMAGE = random.randbytes(8 << 20)
 
 
 @contextlib.contextmanager
@@ -142,6 +177,42 @@ def test_nothing_waits_for_a_paused_terminal():
         finally:
             tool.kill()
     assert files_in("out") == {"out/a.log": SOUND, "out/b.log": b"", "out/b.log.before-cut.partial": SOUND + MORE}
+
+
+def test_a_log_is_kept_if_it_is_cut_beside_a_large_file():
+    deleted("site/b.img", IMAGE, os.O_RDONLY)
+    logs = [deleted(f"site/{name}.log", SOUND, APPEND) for name in "ac"]
+    with Recovering("site", "out", env=SLOWED) as saving:
+        wait_until(lambda: read(saving.log).count(b"holding") == 3, "all are held")
+        time.sleep(0.3)
+        for log in logs:
+            os.write(log, MORE)
+        time.sleep(2)
+        for log in logs:
+            os.ftruncate(log, 0)
+            os.close(log)
+        assert [row.split()[1] for row in saving.finish()[:3]] == ["complete"] * 3
+    kept = {f"out/{name}.log.before-cut.partial": SOUND + MORE for name in "ac"}
+    assert files_in("out") == {"out/a.log": b"", "out/b.img": IMAGE, "out/c.log": b"", **kept}
+
+
+def test_a_log_is_followed_at_every_stage_of_a_large_file():
+    deleted("site/b.img", IMAGE, os.O_RDONLY)
+    for news in [b"complete, in out/b.img", b"already there, in out/b.img"]:
+        log = deleted("site/c.log", SOUND, APPEND)
+        with Recovering("site", "out", env=SLOWED) as saving:
+            saving.wait_for("holding")
+
+            # The last two are for the time when the large file is let go.
+            lines_to_go = 2
+            while lines_to_go:
+                lines_to_go -= news in read(saving.log)
+                os.write(log, b"line\n")
+                wait_until(lambda: len(read("out/c.log.partial") or b"") == os.fstat(log).st_size, "the log is followed", seconds=2)
+            os.close(log)
+            saving.finish()
+        assert read("out/b.img") == IMAGE
+        os.unlink("out/c.log")
 
 
 run_all(globals(), alone=True)
