@@ -1,11 +1,12 @@
 // What mustn't keep a file from being held and followed.
 
+import io
 import sim { Sim }
 import system { FakeDisk }
 import tasks
 import unix { FakeProcess }
 import ./linux { Linux }
-import ./machine { FakeLinux, open_deleted }
+import ./machine { FakeLinux, close_deleted, open_deleted }
 import ./news { Backlog, News }
 import ./recordings { record, recover_during, rescue_during, said, sound }
 
@@ -66,5 +67,53 @@ test "a stop doesn't wait for a lease, but copies a file whose lease has just en
   } else {
     expect ending.lines == ["3 not rescued - /take.wav"] and copy_of("take.wav") is none
     expect said("still has a lease").size == 1
+  }
+}
+
+// What there is to do for a large file.
+type Work = copy_it | find_it_there | follow_it | follow_a_cut
+
+const large = sound(1_500_000)
+
+// Each pass over one of these takes over a second.
+fn open_large(number: Int, work: Work) {
+  open_deleted(42, number, number, "/site/{number}", can_write: work is :follow_it | :follow_a_cut)
+  Linux.files[number].contents = large
+  Linux.files[number].ms_per_read = 90
+  if work is :find_it_there { io.save("out/{number}", large) }
+}
+
+test "a log is followed within a second, whatever is being done for the files on either side" (
+  before: Work?,
+  after: Work?,
+) {
+  set_time_limit(120s)
+  io.make_folders("out")
+  others = [(40, before), (42, after)]
+  for (number, work) in others {
+    if work is some(some_work) { open_large(number, some_work) }
+  }
+
+  open_deleted(42, 41, 41, "/site/41")
+  ending = rescue_during(() => {
+    for step in 0..20 {
+      for (number, work) in others {
+        if step == 6 and work == :follow_a_cut { Linux.files[number].contents.truncate(700_000) }
+        if step == 10 { close_deleted(42, number) }
+      }
+
+      Linux.files[41].contents.push('.')
+      _ = tasks.sleep(1s)
+      expect copy_of("41") == Linux.files[41].contents
+      expect Sim.now() < 3500 + 1200 * step + 500
+    }
+
+    close_all()
+    _ = tasks.sleep(2s)
+  })
+
+  expect ending.code == 0
+  for (number, work) in others {
+    if work is not none { expect copy_of("{number}") == Linux.files[number].contents }
   }
 }

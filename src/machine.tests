@@ -20,6 +20,7 @@ pub data FakeFile {
   links: Int = 0,
   device: Int = deleted_device,
   bad_blocks: List<Int> = [],
+  ms_per_read: Int = 0,
   leased_until: Int = 0,  // in the simulator's milliseconds
 }
 
@@ -350,6 +351,7 @@ pub FakeLinux is Linux {
     @may_fail("read")
     bytes = @bytes_in(descriptor, at, count)
     if @opened[descriptor] is :deleted(inode) {
+      if @files[inode].ms_per_read > 0 { Sim.delay(@files[inode].ms_per_read) }
       for block in @files[inode].bad_blocks {
         if max(at, block * 4096) < min(at + bytes.size, (block + 1) * 4096) { fail disk_error }
       }
