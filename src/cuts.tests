@@ -5,17 +5,20 @@ import sim
 import system { FakeDisk }
 import unix { FakeProcess }
 import ./deleted
-import ./existing { Existing }
+import ./existing { Existing, Looks }
+import ./lending
 import ./linux { Linux }
 import ./machine { FakeLinux, Step, close_deleted, open_deleted }
 import ./news { Backlog, News }
 import ./processes
 import ./recordings { record, rescue_during, said, sound, wait }
 import ./rescue { Rescue }
-import ./writers { Survey }
+import ./writers { Survey, Surveys }
 
 with Fs, Disk, FileInfo, FileControl = FakeDisk.new(), Linux = FakeLinux.new()
 with unix.Process = FakeProcess.new(), News = Backlog.new()
+
+with Surveys = lending.new(Survey.new()), Looks = lending.new(Existing.new())
 
 const partial = "out/take.wav.partial"
 const first_kept = "out/take.wav.before-cut.partial"
@@ -247,17 +250,15 @@ test "whatever has failed, the copy is kept once the trouble is over" {
   process = processes.find(42) else panic("it's running")
   file = deleted.group(process.glance().deleted)[0]
   var rescue = Rescue.new(file, file.hold(process), "out", [42])
-  var survey = Survey.new()
-  var existing = Existing.new()
-  _ = rescue.advance(edit survey, edit existing, none)
+  _ = rescue.advance(none)
   watched = io.open("out/take.wav.partial")
   record(sound(44, 1))
   simulate(
     () => for _ in 0..2 {
-      _ = rescue.advance(edit survey, edit existing, none) catch _ {}
+      _ = rescue.advance(none) catch _ {}
     }
   )
-  _ = rescue.advance(edit survey, edit existing, none)
+  _ = rescue.advance(none)
 
   left = watched.read_all()
   Disk.restart(Sim.below(9))

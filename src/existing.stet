@@ -7,6 +7,7 @@ import system
 import tasks
 import ./compare
 import ./drafts { Draft, Earlier }
+import ./lending { Lender }
 import ./linux { File, Identity, Linux }
 import ./names { Names }
 import ./processes { Pid }
@@ -36,23 +37,39 @@ fn Glimpse.differs_from(self, whole: Glimpse) -> Bool {
 
 pub fn Existing.new() -> Existing { Existing { survey: Survey.new(:all) } }
 
-pub fn Existing.rule_out(edit self, path: Path) { _ = @ruled_out.add(path.display()) }
+pub shared port Looks = Lender<Existing>
+
+pub fn rule_out(path: Path) {
+  _ = lending.borrow(Looks, existing => existing.ruled_out.add(path.display()))
+}
+
+fn is_ruled_out(path: Path) -> Bool {
+  lending.borrow(Looks, existing => existing.ruled_out.has(path.display()))
+}
+
+fn note(path: Path, glimpse: Glimpse) {
+  lending.borrow(Looks, existing => existing.seen[path.display()] = glimpse)
+}
+
+fn was_seen_to_differ(path: Path, mine: Glimpse) -> Bool {
+  lending.borrow(Looks, existing => {
+    existing.seen.get(path.display()) is some(theirs) and theirs.differs_from(mine)
+  })
+}
 
 // What was seen is only relied on for one round of turns, since the files may change.
-pub fn Existing.look_afresh(edit self) {
-  @seen.clear()
-  @survey = Survey.new(:all)
+pub fn look_afresh() {
+  lending.borrow(Looks, existing => existing.seen.clear())
+  look_afresh_for_writers()
+}
+
+fn look_afresh_for_writers() {
+  lending.borrow(Looks, existing => existing.survey = Survey.new(:all))
 }
 
 // Returns the first match among the names that a new copy would pass over. Whatever can't be looked
 // at is no match, and the worst that comes of that is a copy that wasn't needed.
-pub fn Existing.find(
-  edit self,
-  original: File,
-  folder: Path,
-  names: Names,
-  draft: Draft?,
-) -> Path? {
+pub fn find(original: File, folder: Path, names: Names, draft: Draft?) -> Path? {
   // Looking never changes anything, and never makes the rescue fail.
   claim never fails
   claim never uses files except [files.read, io.sync_parent, Linux]
@@ -60,7 +77,7 @@ pub fn Existing.find(
   claim before Linux.open(_, _, access) { access is :look }
 
   claim if result is some(path) {
-    last Existing.is_match(_, compared, tried) returned true
+    last is_match(compared, tried) returned true
       and compared.number == original.number
       and identical(tried, path)
   }
@@ -71,8 +88,8 @@ pub fn Existing.find(
   for attempt in 1..earlier.end {
     if tasks.is_canceled() { break }
     path = earlier.path(attempt) else continue
-    if @seen.get(path.display()) is some(theirs) and theirs.differs_from(mine) { continue }
-    if @is_match(original, path) catch _ { false } { return path }
+    if was_seen_to_differ(path, mine) { continue }
+    if is_match(original, path) catch _ { false } { return path }
   }
 
   none
@@ -89,7 +106,7 @@ spec fn knows_of_no_writer(descriptor: Int) -> Bool {
 
 // Whether the file at `path` can stand in for a copy. We let go of the original on the strength of
 // this, so the file is made as durable as a copy would be.
-fn Existing.is_match(edit self, original: File, path: Path) -> Bool {
+fn is_match(original: File, path: Path) -> Bool {
   // It's only a match if the file that was opened at this path compared equal, and was synced.
   claim if succeeds and result {
     last Linux.open(name, _, _) returned opened
@@ -108,18 +125,20 @@ fn Existing.is_match(edit self, original: File, path: Path) -> Bool {
       and after io.sync_parent(_) returned _ { knows_of_no_writer(opened) }
   }
 
-  claim if succeeds and result { not (old @ruled_out).has(path.display()) }
+  claim if succeeds and result {
+    last is_ruled_out(asked) returned false and identical(asked, path)
+  }
 
-  if @ruled_out.has(path.display()) { return false }
+  if is_ruled_out(path) { return false }
   stat = io.stat_no_follow(path) else return false
-  @seen[path.display()] = Glimpse { size: stat.size }
+  note(path, Glimpse { size: stat.size })
   status = Linux.status(original.number)
   if stat.kind is not :file or stat.size != status.size { return false }
 
   identity = Identity { device: stat.device, inode: stat.inode }
   found = File.open(system.raw_name_bytes(path.display()), identity, :look)
-  @seen[path.display()] = Glimpse.of(found)
-  if may_be_draft(path, found) or @has_writer(path, found) { return false }
+  note(path, Glimpse.of(found))
+  if may_be_draft(path, found) or has_writer(path, found) { return false }
   if not compare.are_identical(original, found) { return false }
 
   {
@@ -127,22 +146,26 @@ fn Existing.is_match(edit self, original: File, path: Path) -> Bool {
     io.sync_parent(path)
   } catch _ {
     // A second sync would succeed, even if the bytes never reach the disk.
-    @rule_out(path)
+    rule_out(path)
     return false
   }
 
   // All that takes a while, so someone may have opened, moved or changed either file meanwhile. If
   // the kernel won't tell of a new writer, only a new survey can.
-  if Linux.has_writer(found.number) is none { @survey = Survey.new(:all) }
-  not @has_writer(path, found)
+  if Linux.has_writer(found.number) is none { look_afresh_for_writers() }
+  not has_writer(path, found)
     and io.stat_no_follow(path) == stat
     and Linux.status(original.number).is_unchanged_from(status)
 }
 
-fn Existing.has_writer(edit self, path: Path, found: File) -> Bool {
-  edit known = @known_writers.get_or_insert(path.display(), [])
-  known = @survey.writers_of_named(found, known)
-  not known.is_empty() or Linux.has_writer(found.number) == true
+fn has_writer(path: Path, found: File) -> Bool {
+  is_seen = lending.borrow(Looks, existing => {
+    edit known = existing.known_writers.get_or_insert(path.display(), [])
+    known = existing.survey.writers_of_named(found, known)
+    not known.is_empty()
+  })
+
+  is_seen or Linux.has_writer(found.number) == true
 }
 
 // The finished name of a.partial is also that of a's draft, which this run or another has open.

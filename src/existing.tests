@@ -14,10 +14,9 @@ import ./session { Session }
 with Fs, Disk, FileInfo, FileControl = FakeDisk.new(), Linux = FakeLinux.new()
 with unix.Process = FakeProcess.new(), News = Backlog.new()
 
-fn matches(contents: [u8], path: Path) -> Bool {
-  var existing = Existing.new()
-  existing.is_match(held_file(10, contents), path)
-}
+with Looks = lending.new(Existing.new())
+
+fn matches(contents: [u8], path: Path) -> Bool { is_match(held_file(10, contents), path) }
 
 test "a file matches just if it has the same bytes" (mine: Contents, theirs: Contents) {
   Fs.files["out/mine"] = mine.bytes()
@@ -46,9 +45,8 @@ test "one whose sync has failed is never tried again" {
   io.make_folders("out")
   io.save("out/take.wav", "sound", durable: false)
   original = held_file(10, "sound")
-  var existing = Existing.new()
   Fs.failing_changes = [each(0, 1)]
-  for _ in 0..2 { expect not existing.is_match(original, "out/take.wav") }
+  for _ in 0..2 { expect not is_match(original, "out/take.wav") }
 }
 
 test "a file that was replaced or removed during the comparison is no match" {
@@ -68,8 +66,7 @@ test "nor is one whose original changes at any point, even during the sync" {
   Fs.files["out/take.wav"] = copy "sound".bytes
   original = held_file(10, "sound")
   Linux.steps = [Step { wait: each(0..20), inode: 10, action: :write(:start, 'S') }]
-  var existing = Existing.new()
-  expect existing.is_match(original, "out/take.wav") == not Linux.steps.is_empty()
+  expect is_match(original, "out/take.wav") == not Linux.steps.is_empty()
 }
 
 test "a .partial file only matches if the kernel says that it's no open draft" {
@@ -124,9 +121,8 @@ test "a writer that comes or goes while the two are compared and synced counts t
   original = held_file(10, "sound")
   is_coming = each(true, false)
   open_named(57, "out/take.wav", can_write: not is_coming)
-  var existing = Existing.new()
-  is_match = tasks.cancel_when(
-    () => existing.is_match(original, "out/take.wav"),
+  has_matched = tasks.cancel_when(
+    () => is_match(original, "out/take.wav"),
     () => {
       while Linux.next_data.calls.is_empty() and tasks.sleep(100us) is :woke {}
       Linux.links["/proc/57/fd/3"].can_write = is_coming
@@ -134,7 +130,7 @@ test "a writer that comes or goes while the two are compared and synced counts t
     },
   )
 
-  expect not is_match
+  expect not has_matched
 }
 
 test "one that was seen counts while it's hidden, until it exits" {
@@ -142,15 +138,14 @@ test "one that was seen counts while it's hidden, until it exits" {
   Fs.files["out/take.wav"] = copy "sound".bytes
   original = held_file(10, "sound")
   open_named(57, "out/take.wav", can_write: true)
-  var existing = Existing.new()
   for _ in 0..2 {
-    expect not existing.is_match(original, "out/take.wav")
+    expect not is_match(original, "out/take.wav")
     Fs.denied = ["/proc/57/fd"]
-    existing.look_afresh()
+    look_afresh()
   }
 
   Fs.files["/proc/57/stat"] = copy "57 (a) Z 1".bytes
-  expect existing.is_match(original, "out/take.wav")
+  expect is_match(original, "out/take.wav")
 }
 
 // What's under each of take.wav's first few names.
@@ -193,8 +188,7 @@ test "the first match is found, of those before the name that a new copy gets" (
     if later[index] and entry is not :unfinished { put(entry, index) }
   }
 
-  var existing = Existing.new()
-  found = existing.find(held_file(10, "sound"), "out", take_names(), draft)
+  found = find(held_file(10, "sound"), "out", take_names(), draft)
   made = (draft.take() else Draft.create("out", take_names())).publish().display()
   number =
     List.filled_by(20, index => name_at(index)).find(made) else panic("there are fewer files")
@@ -204,10 +198,8 @@ test "the first match is found, of those before the name that a new copy gets" (
 
 test "a path that's ruled out is passed over" {
   for index in 0..2 { Fs.files[name_at(index)] = copy "sound".bytes }
-  var existing = Existing.new()
-  existing.rule_out("out/take.wav")
-  expect existing.find(held_file(10, "sound"), "out", take_names(), none)?.display()
-    == "out/take-2.wav"
+  rule_out("out/take.wav")
+  expect find(held_file(10, "sound"), "out", take_names(), none)?.display() == "out/take-2.wav"
 }
 
 const complete = Ending { lines: ["3 complete out/take.wav /take.wav"], code: 0 }

@@ -57,7 +57,7 @@ claim never uses drafts.Draft.remove_name except [
 claim never uses Linux.open except [
   deleted.DeletedFile.hold,
   drafts.Draft.create,
-  existing.Existing.is_match,
+  existing.is_match,
 ]
 
 // No descriptor is closed behind its owner's back, but for those that the tool was started with.

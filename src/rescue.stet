@@ -7,14 +7,15 @@ import ./compare
 import ./cuts
 import ./deleted { DeletedFile }
 import ./drafts { Draft, Kept, Place }
-import ./existing { Existing }
+import ./existing
+import ./lending
 import ./linux { File, Linux, Offset }
 import ./mirror { Cut }
 import ./names { Names }
 import ./processes { Pid }
 import ./skips { Skips }
 import ./sweep { Sweep }
-import ./writers { Survey }
+import ./writers { Survey, Surveys }
 
 // Dropping a Rescue lets go of the original. The draft comes later than the hold, and is made again
 // on any turn that finds it missing, so that a full disk at the start loses nothing.
@@ -79,8 +80,14 @@ pub fn Rescue.can_see_draft(self) -> Bool {
 }
 
 // If we can't look, there may well be one.
-pub fn Rescue.has_writer(self, edit survey: Survey) -> Bool {
-  found = survey.writers_of(@file, @original, @known_writers) catch _ { return true }
+pub fn Rescue.has_writer(self) -> Bool {
+  found = lending.borrow(
+    Surveys,
+    survey => survey.writers_of(@file, @original, @known_writers),
+  ) catch _ {
+    return true
+  }
+
   not found.is_empty() or Linux.has_writer(@original.number) == true
 }
 
@@ -94,12 +101,7 @@ pub fn Rescue.look_for_cut(edit self) {
 }
 
 // Takes a turn. If that finds a cut, it keeps the copy and starts the turn again.
-pub fn Rescue.advance(
-  edit self,
-  edit survey: Survey,
-  edit existing: Existing,
-  reserve: Offset?,
-) -> Progress {
+pub fn Rescue.advance(edit self, reserve: Offset?) -> Progress {
   // Every write leaves the reserve, even one that's made for keeping a copy.
   claim before Draft.write(_, _, _, least) { least == reserve }
 
@@ -112,7 +114,7 @@ pub fn Rescue.advance(
 
   loop {
     @settle_cut(reserve)
-    return @take_turn(edit survey, edit existing, reserve) catch Cut(cut) {
+    return @take_turn(reserve) catch Cut(cut) {
       @cut = cut
       continue
     }
@@ -121,12 +123,7 @@ pub fn Rescue.advance(
 
 // Follows the file while it has a writer, and tries to finish once it has none. After a failure,
 // it's safe to take another turn.
-fn Rescue.take_turn(
-  edit self,
-  edit survey: Survey,
-  edit existing: Existing,
-  reserve: Offset?,
-) -> Progress {
+fn Rescue.take_turn(edit self, reserve: Offset?) -> Progress {
   proved require @cut is none
 
   // A comparison, with the draft or an existing file, only begins once no writer can be found.
@@ -173,10 +170,10 @@ fn Rescue.take_turn(
 
   // A file is only already there if it has just matched the original, and there's still no writer.
   claim if succeeds and result is :already_there(path) {
-    last Existing.find(_, original) returned some(found)
+    last existing.find(original) returned some(found)
       and original.number == @original.number
       and identical(found, path)
-      and after Existing.find returned some(_) { writers.has_writer_now returned false }
+      and after existing.find returned some(_) { writers.has_writer_now returned false }
   }
 
   claim if succeeds and result.finished_path() is not none { @skipped.is_empty() }
@@ -187,8 +184,10 @@ fn Rescue.take_turn(
   claim @file == old @file and @original.number == old @original.number
 
   if not Linux.make_readable(@original.number) { return :leased }
-  @known_writers =
+  @known_writers = lending.borrow(Surveys, survey => {
     survey.writers_of(@file, @original, @known_writers, must_search: not @has_searched)
+  })
+
   @has_searched = true
   is_written = not @known_writers.is_empty() or writers.has_writer_now(@file, @original)
 

@@ -1,10 +1,13 @@
 import io
 import system { FakeDisk }
+import ./existing { Existing, Looks }
 import ./machine {
   Contents, Edit, FakeLinux, Step, Swap, Swaps, close_deleted, map_deleted, open_deleted,
 }
 
 with Fs, Disk, FileInfo, FileControl = FakeDisk.new(), Linux = FakeLinux.new()
+
+with Surveys = lending.new(Survey.new()), Looks = lending.new(Existing.new())
 
 const partial = "out/take.wav.partial"
 
@@ -18,8 +21,8 @@ fn start(contents: [u8]) -> Rescue {
 }
 
 fn Rescue.turn(edit self) -> Progress {
-  var survey = Survey.new(), existing = Existing.new()
-  @advance(edit survey, edit existing, none)
+  writers.look_afresh()
+  @advance(none)
 }
 
 test "a recording is followed, and is complete once it's closed" {

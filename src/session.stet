@@ -9,8 +9,9 @@ import unix
 import ./deleted { DeletedFile }
 import ./display
 import ./drafts { NoRoom }
-import ./existing { Existing }
+import ./existing { Existing, Looks }
 import ./layout { Layout, is_refusal }
+import ./lending
 import ./linux { File, Identity, Linux, Offset }
 import ./names { Names }
 import ./news { News }
@@ -21,7 +22,7 @@ import ./room { Room }
 import ./scope { Scope }
 import ./search { Findings }
 import ./skips { Damage }
-import ./writers { Survey }
+import ./writers { Survey, Surveys }
 
 const pause = 500ms
 const too_many_files = "too many files at once. Choose it in another run"
@@ -29,16 +30,10 @@ const too_many_files = "too many files at once. Choose it in another run"
 // `last_news` and `last_damage` are kept so that the same thing isn't said on every turn.
 type Job { rescue: Rescue, route: List<u8> = [], last_news: Text = "", last_damage: Damage? = none }
 
-pub type Session {
-  jobs: List<Job> = [],
-  outcomes: List<Outcome> = [],
-  room: Room,
-  layout: Layout,
-  existing: Existing,
-}
+pub type Session { jobs: List<Job> = [], outcomes: List<Outcome> = [], room: Room, layout: Layout }
 
 fn Session.new(folder: Path) -> Session {
-  Session { room: Room.new(folder), layout: Layout.new(folder), existing: Existing.new() }
+  Session { room: Room.new(folder), layout: Layout.new(folder) }
 }
 
 // How many jobs and outcomes are about this subject.
@@ -351,18 +346,20 @@ pub fn Session.run(edit self) -> List<Outcome> {
 
   for edit job in @jobs { job.tell("holding {display.path(job.rescue.file.path)}") }
 
-  @take_turns()
-  while not @jobs.is_empty() and wait_for_next_turn() {
-    invariant every job in old @jobs {
-      @holds(job.rescue.file, job.rescue.original.number) or is_finished(job.rescue.file)
-    }
-
-    invariant every subject: Subject { @entries_for(subject) == (old self).entries_for(subject) }
-    invariant if (old self).has_only_misses() {
-      every outcome in @outcomes { is_earned(outcome) }
-    }
-
+  with Surveys = lending.new(Survey.new()), Looks = lending.new(Existing.new()) {
     @take_turns()
+    while not @jobs.is_empty() and wait_for_next_turn() {
+      invariant every job in old @jobs {
+        @holds(job.rescue.file, job.rescue.original.number) or is_finished(job.rescue.file)
+      }
+
+      invariant every subject: Subject { @entries_for(subject) == (old self).entries_for(subject) }
+      invariant if (old self).has_only_misses() {
+        every outcome in @outcomes { is_earned(outcome) }
+      }
+
+      @take_turns()
+    }
   }
 
   if not @jobs.is_empty() { @stop() }
@@ -383,10 +380,10 @@ fn Session.take_turns(edit self) {
     is_earned(outcome) or any earlier in old @outcomes { identical(earlier, outcome) }
   }
 
-  var survey = Survey.new()
-  reserve = reserve_for(@jobs, edit @room, edit survey)
+  writers.look_afresh()
+  reserve = reserve_for(@jobs, edit @room)
   @layout.make_added(reserve)
-  @existing.look_afresh()
+  existing.look_afresh()
   jobs = replace(edit @jobs, [])
   for at, each in take jobs {
     invariant every earlier in (old @jobs)[..at] {
@@ -401,8 +398,8 @@ fn Session.take_turns(edit self) {
     }
 
     var job = each
-    if job.take_turn(edit survey, edit @room, edit @layout, edit @existing, reserve) is some(path) {
-      @existing.rule_out(path)  // Two files stay separate, even with the same name and bytes.
+    if job.take_turn(edit @room, edit @layout, reserve) is some(path) {
+      existing.rule_out(path)  // Two files stay separate, even with the same name and bytes.
       @outcomes.push(job.outcome(:complete(path)))
     } else {
       @jobs.push(job)
@@ -411,12 +408,11 @@ fn Session.take_turns(edit self) {
 }
 
 // One file's writer needs room from every copy, so this is settled before any job takes its turn.
-fn reserve_for(jobs: [Job], edit room: Room, edit survey: Survey) -> Offset? {
+fn reserve_for(jobs: [Job], edit room: Room) -> Offset? {
   if jobs.is_empty() { return none }  // A look would make the folder.
   room.look()
   for job in jobs {
-    if job.rescue.file.status.identity.device == room.device
-        and job.rescue.has_writer(edit survey) {
+    if job.rescue.file.status.identity.device == room.device and job.rescue.has_writer() {
       room.say_same_disk()
       return room.reserve()
     }
@@ -451,16 +447,9 @@ fn Session.stop(edit self) {
 
 // Returns the copy's path once it's complete. No failure ends a job, since our hold may be all
 // that's keeping the file alive, and the user may yet free some space.
-fn Job.take_turn(
-  edit self,
-  edit survey: Survey,
-  edit room: Room,
-  edit layout: Layout,
-  edit existing: Existing,
-  reserve: Offset?,
-) -> Path? {
+fn Job.take_turn(edit self, edit room: Room, edit layout: Layout, reserve: Offset?) -> Path? {
   if tasks.is_canceled() { return none }
-  progress = @advance(edit survey, edit layout, edit existing, reserve) catch e {
+  progress = @advance(edit layout, reserve) catch e {
     if tasks.is_canceled() { return none }
     @tell_of_damage()
     if e is NoRoom(_) {
@@ -477,13 +466,7 @@ fn Job.take_turn(
   progress.finished_path()
 }
 
-fn Job.advance(
-  edit self,
-  edit survey: Survey,
-  edit layout: Layout,
-  edit existing: Existing,
-  reserve: Offset?,
-) -> Progress {
+fn Job.advance(edit self, edit layout: Layout, reserve: Offset?) -> Progress {
   var has_failed = false
   loop {
     {
@@ -493,7 +476,7 @@ fn Job.advance(
       }
 
       @rescue.assign(place)
-      return @rescue.advance(edit survey, edit existing, reserve)
+      return @rescue.advance(reserve)
     } catch io.Error(e) {
       layout.handle_failure(e, @route, has_failed)
       has_failed = true

@@ -9,6 +9,8 @@ import ./news { Backlog, News }
 with Fs, Disk, FileInfo, FileControl = FakeDisk.new(), Linux = FakeLinux.new()
 with unix.Process = FakeProcess.new(), News = Backlog.new()
 
+with Surveys = lending.new(Survey.new()), Looks = lending.new(Existing.new())
+
 const first_text = "first ".repeat(1000)
 const second_text = "second ".repeat(1000)
 

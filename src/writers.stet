@@ -6,6 +6,7 @@ must only panic explicitly
 
 import tasks
 import ./deleted { DeletedFile }
+import ./lending { Lender }
 import ./linux { File, Identity, Linux }
 import ./processes { Files, Mapping, Pid, Writable }
 
@@ -43,6 +44,11 @@ fn reach_of(pid: Pid, among: Files, is_thorough: Bool) -> Reach {
 pub type Survey { among: Files, reaches: Map<Pid, Reach> = Map(), everyone: List<Pid>? = none }
 
 pub fn Survey.new(among: Files = :deleted) -> Survey { Survey { among } }
+
+// The survey of deleted files for this round of turns.
+pub shared port Surveys = Lender<Survey>
+
+pub fn look_afresh() { lending.borrow(Surveys, survey => survey = Survey.new()) }
 
 // Returns some of the file's writers, if any can be found. `known` is the last answer, and the
 // whole machine is only searched once those have all closed the file, unless it `must_search`.
