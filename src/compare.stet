@@ -4,6 +4,7 @@ must only panic explicitly
 
 import ./linux { File, Linux, Offset, holds }
 import ./pieces
+import ./turns
 
 // False if the files differ, or if either was seen to change during the comparison.
 pub fn are_identical(first: File, second: File) -> Bool {
@@ -32,6 +33,7 @@ pub fn are_identical(first: File, second: File) -> Bool {
     bytes = Linux.read(first.number, piece.at, piece.size)
     if bytes != Linux.read(second.number, piece.at, piece.size) { return false }
     at = piece.at + piece.size
+    if at < first_before.size { turns.give_way() }
   }
 
   Linux.status(first.number).is_unchanged_from(first_before)

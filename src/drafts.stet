@@ -9,6 +9,7 @@ import tasks
 import ./linux { Identity, Linux, Offset }
 import ./names { Names, Reserved }
 import ./pieces { block_size }
+import ./turns
 
 // `writer` and `file` are the same file. The second is for the calls that std doesn't have.
 pub type Draft {
@@ -233,7 +234,8 @@ pub fn Draft.sync(edit self) {
   claim if fails { @has_failed_sync }
 
   // Ctrl-C mustn't look like a failing disk.
-  tasks.uncanceled(forever, () => @writer.sync()) catch e {
+  size = @size() catch _ { max_size }
+  turns.step_aside(size, () => tasks.uncanceled(forever, () => @writer.sync())) catch e {
     @has_failed_sync = true
     fail e
   }

@@ -37,34 +37,38 @@ fn Glimpse.differs_from(self, whole: Glimpse) -> Bool {
 
 pub fn Existing.new() -> Existing { Existing { survey: Survey.new(:all) } }
 
-pub shared port Looks = Lender<Existing>
+pub shared port Looks = Lender<Existing> { lend, give_back }
+
+fn with_existing<R, E>(work: fn(edit Existing) -> R fails E) -> R {
+  lending.borrow(Looks.lend(), existing => Looks.give_back(existing), work)
+}
 
 pub fn rule_out(path: Path) {
-  _ = lending.borrow(Looks, existing => existing.ruled_out.add(path.display()))
+  _ = with_existing(existing => existing.ruled_out.add(path.display()))
 }
 
 fn is_ruled_out(path: Path) -> Bool {
-  lending.borrow(Looks, existing => existing.ruled_out.has(path.display()))
+  with_existing(existing => existing.ruled_out.has(path.display()))
 }
 
 fn note(path: Path, glimpse: Glimpse) {
-  lending.borrow(Looks, existing => existing.seen[path.display()] = glimpse)
+  with_existing(existing => existing.seen[path.display()] = glimpse)
 }
 
 fn was_seen_to_differ(path: Path, mine: Glimpse) -> Bool {
-  lending.borrow(Looks, existing => {
+  with_existing(existing => {
     existing.seen.get(path.display()) is some(theirs) and theirs.differs_from(mine)
   })
 }
 
 // What was seen is only relied on for one round of turns, since the files may change.
 pub fn look_afresh() {
-  lending.borrow(Looks, existing => existing.seen.clear())
+  with_existing(existing => existing.seen.clear())
   look_afresh_for_writers()
 }
 
 fn look_afresh_for_writers() {
-  lending.borrow(Looks, existing => existing.survey = Survey.new(:all))
+  with_existing(existing => existing.survey = Survey.new(:all))
 }
 
 // Returns the first match among the names that a new copy would pass over. Whatever can't be looked
@@ -150,16 +154,18 @@ fn is_match(original: File, path: Path) -> Bool {
     return false
   }
 
-  // All that takes a while, so someone may have opened, moved or changed either file meanwhile. If
-  // the kernel won't tell of a new writer, only a new survey can.
+  // All that takes a while, so someone may have opened, moved or changed either file meanwhile, or
+  // a namesake may have matched it. If the kernel won't tell of a new writer, only a new survey
+  // can.
   if Linux.has_writer(found.number) is none { look_afresh_for_writers() }
   not has_writer(path, found)
+    and not is_ruled_out(path)
     and io.stat_no_follow(path) == stat
     and Linux.status(original.number).is_unchanged_from(status)
 }
 
 fn has_writer(path: Path, found: File) -> Bool {
-  is_seen = lending.borrow(Looks, existing => {
+  is_seen = with_existing(existing => {
     edit known = existing.known_writers.get_or_insert(path.display(), [])
     known = existing.survey.writers_of_named(found, known)
     not known.is_empty()

@@ -3,20 +3,30 @@
 
 must only panic explicitly
 
-pub port type Lender<T: Owned> { value: T? }
+import ./turns { Floor }
+
+pub type Lender<T: Owned> { value: T? }
 
 pub fn new<T: Owned>(take value: T) -> Lender<T> { Lender { value } }
 
-internal fn Lender.lend(edit self) -> T? { @value.take() }
-internal fn Lender.give_back(edit self, take value: T) { @value = value }
+pub fn Lender.lend(edit self) -> T? { @value.take() }
+pub fn Lender.give_back(edit self, take value: T) { @value = value }
 
-pub fn borrow<T: Owned, R, E>(lender: port Lender<T>, work: fn(edit T) -> R fails E) -> R {
-  var value = lender.lend() else panic("only one task has a turn at a time")
+// Calls `work` with what was `lent`, and gives that back however it ends.
+pub fn borrow<T: Owned, R, E>(
+  take lent: T?,
+  give_back: fn(take T),
+  work: fn(edit T) -> R fails E,
+) -> R {
+  // No other task gets a turn meanwhile.
+  claim never uses Floor
+
+  var value = take lent else panic("only one task has a turn at a time")
   result = work(edit value) catch e {
-    lender.give_back(value)
+    give_back(value)
     fail e
   }
 
-  lender.give_back(value)
+  give_back(value)
   result
 }

@@ -8,6 +8,7 @@ import ./drafts { Draft }
 import ./linux { File, Linux, Offset }
 import ./pieces { Piece, block_size }
 import ./skips { Run, Skips }
+import ./turns
 
 // Whether a write begins at the edge of a 4 KiB block, and puts more than zeros in each block.
 pub spec fn spares_holes(at: Int, bytes: [u8]) -> Bool {
@@ -109,6 +110,7 @@ pub fn mend(
     skipped.update(at, piece.at + piece.size, failed)
     at = piece.at + piece.size
     count += 1
+    if at < end { turns.give_way() }
   }
 
   at

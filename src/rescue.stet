@@ -8,14 +8,13 @@ import ./cuts
 import ./deleted { DeletedFile }
 import ./drafts { Draft, Kept, Place }
 import ./existing
-import ./lending
 import ./linux { File, Linux, Offset }
 import ./mirror { Cut }
 import ./names { Names }
 import ./processes { Pid }
 import ./skips { Skips }
 import ./sweep { Sweep }
-import ./writers { Survey, Surveys }
+import ./writers { Survey }
 
 // Dropping a Rescue lets go of the original. The draft comes later than the hold, and is made again
 // on any turn that finds it missing, so that a full disk at the start loses nothing.
@@ -81,9 +80,8 @@ pub fn Rescue.can_see_draft(self) -> Bool {
 
 // If we can't look, there may well be one.
 pub fn Rescue.has_writer(self) -> Bool {
-  found = lending.borrow(
-    Surveys,
-    survey => survey.writers_of(@file, @original, @known_writers),
+  found = writers.with_survey(
+    survey => survey.writers_of(@file, @original, @known_writers)
   ) catch _ {
     return true
   }
@@ -184,7 +182,7 @@ fn Rescue.take_turn(edit self, reserve: Offset?) -> Progress {
   claim @file == old @file and @original.number == old @original.number
 
   if not Linux.make_readable(@original.number) { return :leased }
-  @known_writers = lending.borrow(Surveys, survey => {
+  @known_writers = writers.with_survey(survey => {
     survey.writers_of(@file, @original, @known_writers, must_search: not @has_searched)
   })
 

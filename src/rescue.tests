@@ -4,10 +4,11 @@ import ./existing { Existing, Looks }
 import ./machine {
   Contents, Edit, FakeLinux, Step, Swap, Swaps, close_deleted, map_deleted, open_deleted,
 }
+import ./lending
 
 with Fs, Disk, FileInfo, FileControl = FakeDisk.new(), Linux = FakeLinux.new()
 
-with Surveys = lending.new(Survey.new()), Looks = lending.new(Existing.new())
+with writers.Surveys = lending.new(Survey.new()), Looks = lending.new(Existing.new())
 
 const partial = "out/take.wav.partial"
 

@@ -6,7 +6,7 @@ import io
 import system
 import unix { FileInfo }
 import ./display
-import ./linux { Offset }
+import ./linux { Identity, Offset }
 import ./news { News }
 import ./pieces { block_size }
 
@@ -15,7 +15,8 @@ const max_reserve = 1 << 30
 pub type Room {
   folder: Path,
   pub readonly device: Int? = none,
-  free_at_start: Offset? = none,  // from the first look that could tell
+  free_at_start: Offset? = none,   // from the first look that could tell
+  written: Set<Identity> = Set(),  // the held files on that device that have writers
   has_said_same_disk: Bool = false,
   has_said_leaving_room: Bool = false,
 }
@@ -48,10 +49,21 @@ pub fn fits_folder(top: Path, reserve: Offset?) -> Bool {
   free - block_size >= least
 }
 
+pub fn Room.note(edit self, file: Identity, is_written_here: Bool) {
+  if is_written_here {
+    @written.add(file)
+    @say_same_disk()
+  } else {
+    @written.swap_remove(file)
+  }
+}
+
+pub fn Room.is_shared_with_writer(self) -> Bool { not @written.is_empty() }
+
 // What has to stay free while the disk is shared with a writer.
 pub fn Room.reserve(self) -> Offset? { min(max_reserve, (try @free_at_start) / 2) }
 
-pub fn Room.say_same_disk(edit self) {
+fn Room.say_same_disk(edit self) {
   if replace(edit @has_said_same_disk, true) { return }
   free = if free_space(@folder) is some(bytes) { display.size(bytes) } else { "an unknown amount" }
   News.say(

@@ -11,7 +11,7 @@ import ./display
 import ./drafts { NoRoom }
 import ./existing { Existing, Looks }
 import ./layout { Layout, is_refusal }
-import ./lending
+import ./lending { Lender }
 import ./linux { File, Identity, Linux, Offset }
 import ./names { Names }
 import ./news { News }
@@ -22,6 +22,7 @@ import ./room { Room }
 import ./scope { Scope }
 import ./search { Findings }
 import ./skips { Damage }
+import ./turns { Floor, Queues }
 import ./writers { Survey, Surveys }
 
 const pause = 500ms
@@ -30,10 +31,26 @@ const too_many_files = "too many files at once. Choose it in another run"
 // `last_news` and `last_damage` are kept so that the same thing isn't said on every turn.
 type Job { rescue: Rescue, route: List<u8> = [], last_news: Text = "", last_damage: Damage? = none }
 
-pub type Session { jobs: List<Job> = [], outcomes: List<Outcome> = [], room: Room, layout: Layout }
+pub type Session { jobs: List<Job> = [], outcomes: List<Outcome> = [], common: Common }
+
+// What the jobs' tasks share.
+type Common { room: Room, layout: Layout, has_said_stopping: Bool = false }
+
+shared port Commons = Lender<Common> { lend, give_back }
+
+fn with_common<R, E>(work: fn(edit Common) -> R fails E) -> R {
+  lending.borrow(Commons.lend(), common => Commons.give_back(common), work)
+}
+
+fn Common.reserve(self) -> Offset? {
+  if @room.is_shared_with_writer() { @room.reserve() } else { none }
+}
+
+// What one task works on.
+type Seat { job: Job?, outcome: Outcome }
 
 fn Session.new(folder: Path) -> Session {
-  Session { room: Room.new(folder), layout: Layout.new(folder) }
+  Session { common: Common { room: Room.new(folder), layout: Layout.new(folder) } }
 }
 
 // How many jobs and outcomes are about this subject.
@@ -141,7 +158,7 @@ pub fn Session.hold(
     }
 
     known_writers: List<Pid> = if file.can_write { [process.pid] } else { [] }
-    session.layout.add([], Names.of(file.path))
+    session.common.layout.add([], Names.of(file.path))
     session.jobs.push(Job { rescue: Rescue.new(file, original, folder, known_writers) })
   }
 
@@ -242,7 +259,7 @@ pub fn Session.gather(
 
     known_writers = file.holders.filter(holder => holder.can_write).map(holder => holder.pid)
     route = scope.route_to(file.path)
-    session.layout.add(route, Names.of(file.path))
+    session.common.layout.add(route, Names.of(file.path))
     session.jobs.push(Job { rescue: Rescue.new(file, original, folder, known_writers), route })
   }
 
@@ -322,7 +339,7 @@ pub fn Session.run(edit self) -> List<Outcome> {
 
   // While any file is still held, nothing but a cancel ends the run. No failure does.
   claim never fails
-  claim @jobs.is_empty() or last wait_for_next_turn returned false
+  claim @jobs.is_empty() or is_stopping returned true
 
   // It never waits for its progress lines to be read.
   claim never uses Linux.start_printing
@@ -346,114 +363,95 @@ pub fn Session.run(edit self) -> List<Outcome> {
 
   for edit job in @jobs { job.tell("holding {display.path(job.rescue.file.path)}") }
 
-  with Surveys = lending.new(Survey.new()), Looks = lending.new(Existing.new()) {
-    @take_turns()
-    while not @jobs.is_empty() and wait_for_next_turn() {
-      invariant every job in old @jobs {
-        @holds(job.rescue.file, job.rescue.original.number) or is_finished(job.rescue.file)
-      }
+  var seats = List<Seat>()
+  for job in take replace(edit @jobs, []) {
+    seats.push(Seat { outcome: job.outcome(no_copy()), job })
+  }
 
-      invariant every subject: Subject { @entries_for(subject) == (old self).entries_for(subject) }
-      invariant if (old self).has_only_misses() {
-        every outcome in @outcomes { is_earned(outcome) }
-      }
-
-      @take_turns()
+  with Floor = Queues.new(seats.size),
+      Commons = lending.new(@common),
+      Surveys = lending.new(Survey.new()),
+      Looks = lending.new(Existing.new()) {
+    if not seats.is_empty() {
+      tasks.cancel_when(() => tasks.each(edit seats, (at, seat) => seat.run(at)), call_rounds)
     }
   }
 
-  if not @jobs.is_empty() { @stop() }
+  for seat in take seats {
+    Seat { job, outcome } = take seat
+    @outcomes.push(outcome)
+    if take job is some(stopped) { @jobs.push(stopped) }
+  }
+
   @outcomes.sorted_by(outcome => outcome.rank())
 }
 
-// Returns false if the user has asked us to stop.
-fn wait_for_next_turn() -> Bool { tasks.sleep(pause) is :woke }
+// Calls each file whose last turn is over to take another, until the task is canceled.
+fn call_rounds() {
+  loop {
+    turns.take_floor(turns.caller)
+    writers.look_afresh()
+    existing.look_afresh()
+    with_common(common => common.room.look())
+    Floor.call_resting()
 
-// A job whose copy is complete is dropped at once, so that the original's space is freed.
-fn Session.take_turns(edit self) {
-  claim every job in old @jobs {
-    @holds(job.rescue.file, job.rescue.original.number) or is_finished(job.rescue.file)
+    // One file's writer needs room from every copy, so all are asked before any takes its turn.
+    turns.let_others_step()
+    with_common(common => common.layout.make_added(common.reserve()))
+
+    // The pause begins once each of those turns has ended or given way.
+    turns.let_others_step()
+    _ = Floor.leave()
+    if tasks.sleep(pause) is not :woke { break }
   }
 
-  claim every subject: Subject { @entries_for(subject) == (old self).entries_for(subject) }
-  claim every outcome in @outcomes {
-    is_earned(outcome) or any earlier in old @outcomes { identical(earlier, outcome) }
-  }
+  Floor.dismiss()
+}
 
-  writers.look_afresh()
-  reserve = reserve_for(@jobs, edit @room)
-  @layout.make_added(reserve)
-  existing.look_afresh()
-  jobs = replace(edit @jobs, [])
-  for at, each in take jobs {
-    invariant every earlier in (old @jobs)[..at] {
-      @holds(earlier.rescue.file, earlier.rescue.original.number)
-        or is_finished(earlier.rescue.file)
-    }
+fn is_stopping() -> Bool { tasks.is_canceled() }
 
-    // Each job is either back in the session, as itself or its outcome, or still to take its turn.
-    invariant every subject: Subject {
-      @entries_for(subject) + jobs_for(subject, (old @jobs)[at..])
-        == (old self).entries_for(subject)
-    }
+// A job whose copy is complete is dropped at once, so that the original's space is freed. One
+// that's stopped is still held, until the session is dropped.
+fn Seat.run(edit self, position: Int) {
+  edit job = @job else return
+  @outcome = job.run(position)
+  if @outcome.verdict is :complete(_) { @job = none }
+  _ = Floor.leave()
+}
 
-    var job = each
-    if job.take_turn(edit @room, edit @layout, reserve) is some(path) {
+// Takes a turn in each round, and still has the floor when it returns.
+fn Job.run(edit self, position: Int) -> Outcome {
+  loop {
+    turns.wait_for_floor(position)
+    if is_stopping() { return @outcome(@stop()) }
+    @note_writer()
+    turns.let_others_step()
+    if @take_turn() is some(path) {
       existing.rule_out(path)  // Two files stay separate, even with the same name and bytes.
-      @outcomes.push(job.outcome(:complete(path)))
-    } else {
-      @jobs.push(job)
+      with_common(common => common.room.note(@rescue.file.status.identity, false))
+      return @outcome(:complete(path))
     }
+
+    Floor.rest()
   }
 }
 
-// One file's writer needs room from every copy, so this is settled before any job takes its turn.
-fn reserve_for(jobs: [Job], edit room: Room) -> Offset? {
-  if jobs.is_empty() { return none }  // A look would make the folder.
-  room.look()
-  for job in jobs {
-    if job.rescue.file.status.identity.device == room.device and job.rescue.has_writer() {
-      room.say_same_disk()
-      return room.reserve()
-    }
-  }
-
-  none
-}
-
-// Gives each job an outcome. The files are still held, until the session is dropped.
-fn Session.stop(edit self) {
-  claim every job in old @jobs { @holds(job.rescue.file, job.rescue.original.number) }
-  claim every subject: Subject {
-    @outcomes.count(outcome => outcome.subject == subject) == (old self).entries_for(subject)
-  }
-
-  claim every outcome in @outcomes {
-    outcome.verdict is not :complete(_)
-      or any earlier in old @outcomes { identical(earlier, outcome) }
-  }
-
-  News.say("rescue: stopping, after one last pass. Press Ctrl-C again to quit at once")
-  for at, edit job in @jobs {
-    invariant every subject: Subject {
-      @outcomes.count(outcome => outcome.subject == subject) + jobs_for(subject, (old @jobs)[at..])
-        == (old self).entries_for(subject)
-    }
-
-    verdict = job.stop(edit @layout)
-    @outcomes.push(job.outcome(verdict))
-  }
+fn Job.note_writer(self) {
+  identity = @rescue.file.status.identity
+  with_common(common => {
+    common.room.note(identity, identity.device == common.room.device and @rescue.has_writer())
+  })
 }
 
 // Returns the copy's path once it's complete. No failure ends a job, since our hold may be all
 // that's keeping the file alive, and the user may yet free some space.
-fn Job.take_turn(edit self, edit room: Room, edit layout: Layout, reserve: Offset?) -> Path? {
+fn Job.take_turn(edit self) -> Path? {
   if tasks.is_canceled() { return none }
-  progress = @advance(edit layout, reserve) catch e {
+  progress = @advance() catch e {
     if tasks.is_canceled() { return none }
     @tell_of_damage()
     if e is NoRoom(_) {
-      room.say_leaving_room()
+      with_common(common => common.room.say_leaving_room())
     } else {
       @tell("{e}. Still holding it, and trying again. Root can read it as {@rescue.held_path()}")
     }
@@ -466,11 +464,16 @@ fn Job.take_turn(edit self, edit room: Room, edit layout: Layout, reserve: Offse
   progress.finished_path()
 }
 
-fn Job.advance(edit self, edit layout: Layout, reserve: Offset?) -> Progress {
+fn with_layout<R, E>(work: fn(edit Layout) -> R fails E) -> R {
+  with_common(common => work(edit common.layout))
+}
+
+fn Job.advance(edit self) -> Progress {
+  reserve = with_common(common => common.reserve())
   var has_failed = false
   loop {
     {
-      place = layout.place(@route, reserve) catch e {
+      place = with_layout(layout => layout.place(@route, reserve)) catch e {
         @rescue.look_for_cut()
         fail e
       }
@@ -478,22 +481,27 @@ fn Job.advance(edit self, edit layout: Layout, reserve: Offset?) -> Progress {
       @rescue.assign(place)
       return @rescue.advance(reserve)
     } catch io.Error(e) {
-      layout.handle_failure(e, @route, has_failed)
+      with_layout(layout => layout.handle_failure(e, @route, has_failed))
       has_failed = true
     }
   }
 }
 
 // There's no next turn, and a copy that's directly in the rescue folder is better than none.
-fn Job.salvage(edit self, edit layout: Layout) {
-  @rescue.assign(layout.place(@route, none)) catch _ {
-    if @rescue.draft_path() is none { @rescue.assign(layout.top_place()) }
-  }
+fn Job.salvage(edit self) {
+  with_layout(layout => {
+    @rescue.assign(layout.place(@route, none)) catch _ {
+      if @rescue.draft_path() is none { @rescue.assign(layout.top_place()) }
+    }
+  })
 
   @rescue.salvage() catch io.Error(e) {
-    if layout.is_in_top(@route) or (not is_refusal(e) and @rescue.can_see_draft()) { fail e }
-    layout.try_top()
-    @rescue.assign(layout.top_place())
+    with_layout(layout => {
+      if layout.is_in_top(@route) or (not is_refusal(e) and @rescue.can_see_draft()) { fail e }
+      layout.try_top()
+      @rescue.assign(layout.top_place())
+    })
+
     @rescue.salvage()
   }
 }
@@ -510,16 +518,20 @@ fn news_of(progress: Progress) -> Text {
   }
 }
 
-fn Job.stop(edit self, edit layout: Layout) -> report.Verdict {
-  tasks.uncanceled(forever, () => @salvage(edit layout)) catch e {
-    @tell("the last pass failed: {e}")
+fn no_copy() -> report.Verdict { :not_rescued("there's no copy") }
+
+fn Job.stop(edit self) -> report.Verdict {
+  if not with_common(common => replace(edit common.has_said_stopping, true)) {
+    News.say("rescue: stopping, after one last pass. Press Ctrl-C again to quit at once")
   }
+
+  tasks.uncanceled(forever, () => @salvage()) catch e { @tell("the last pass failed: {e}") }
 
   @tell_of_damage()
   if tasks.uncanceled(forever, () => @rescue.draft_path()) is some(path) {
     :unfinished(path)
   } else {
-    :not_rescued("there's no copy")
+    no_copy()
   }
 }
 

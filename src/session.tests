@@ -9,8 +9,6 @@ import ./news { Backlog, News }
 with Fs, Disk, FileInfo, FileControl = FakeDisk.new(), Linux = FakeLinux.new()
 with unix.Process = FakeProcess.new(), News = Backlog.new()
 
-with Surveys = lending.new(Survey.new()), Looks = lending.new(Existing.new())
-
 const first_text = "first ".repeat(1000)
 const second_text = "second ".repeat(1000)
 
@@ -206,13 +204,25 @@ test "whatever the disk does, a copy that's called complete is" {
   expect is_folder_honest()
 }
 
+// Each turn begins with this call. One may last a day, if a call is lost.
+fn wait_for_turns(count: Int) {
+  var step = 100ms
+  while Linux.make_readable.calls.size <= count and tasks.sleep(step) is :woke { step = step * 2 }
+}
+
 test "whatever has failed, the copy is completed once the trouble is over" {
   var session = two_recordings([4])
   close_all()
-  simulate(() => for _ in 0..3 { session.take_turns() })
-  expect is_folder_honest()
+  (outcomes, _) = tasks.race(
+    () => session.run(),
+    () => {
+      simulate(() => wait_for_turns(3))
+      expect is_folder_honest()
+      _ = tasks.sleep(1m)
+    },
+  )
 
-  [outcome] = session.run_a_while() else panic("one file was chosen")
+  [outcome] = outcomes else panic("one file was chosen")
   Disk.restart(Sim.below(9))
   expect outcome.verdict is :complete(path) and Fs.files[path.display()] == second_text.bytes
   expect is_folder_honest()
@@ -228,8 +238,8 @@ test "a writer that was seen in the listing is waited for, even if it's hidden f
 test "whatever fails, a file that's still being written stays held, and isn't called complete" {
   Linux.tells_of_writers = false
   var session = two_recordings([4])
-  simulate(() => session.take_turns())
-  expect Linux.is_held(11) and session.outcomes.is_empty()
+  outcomes = simulate(() => tasks.race(() => session.run(), () => wait_for_turns(1)).0)
+  expect Linux.is_held(11) and outcomes[0].verdict is not :complete(_)
   expect not Fs.files.has("out/take-2.wav")
 }
 
