@@ -89,6 +89,7 @@ test "a log is followed within a second, whatever is being done for the files on
 ) {
   set_time_limit(120s)
   io.make_folders("out")
+  Linux.ms_per_sync = 2000
   others = [(40, before), (42, after)]
   for (number, work) in others {
     if work is some(some_work) { open_large(number, some_work) }

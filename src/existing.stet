@@ -11,6 +11,7 @@ import ./lending { Lender }
 import ./linux { File, Identity, Linux }
 import ./names { Names }
 import ./processes { Pid }
+import ./turns
 import ./writers { Survey }
 
 // Lasts for a whole run. Its keys are paths.
@@ -118,7 +119,7 @@ fn is_match(original: File, path: Path) -> Bool {
       and last compare.are_identical(first, second) returned true
       and first.number == original.number
       and second.number == opened
-      and Linux.sync(opened) returned _
+      and any File.sync(synced) returned _ { synced.number == opened }
       and io.sync_parent(path) returned _
   }
 
@@ -146,7 +147,7 @@ fn is_match(original: File, path: Path) -> Bool {
   if not compare.are_identical(original, found) { return false }
 
   {
-    Linux.sync(found.number)
+    turns.step_aside(status.size, () => found.sync())
     io.sync_parent(path)
   } catch _ {
     // A second sync would succeed, even if the bytes never reach the disk.

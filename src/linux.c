@@ -146,7 +146,23 @@ static StetOutcome linux_make_readable(int64_t descriptor, StetOutcome ok(bool r
   return failure ? fail_with_errno(failure) : ok(true);
 }
 
-static void linux_close(int64_t descriptor) { close(descriptor); }
+static void *close_file(void *descriptor) {
+  close((intptr_t)descriptor);
+  return NULL;
+}
+
+static void linux_close(int64_t descriptor) {
+  enum { max_quick_bytes = 1 << 20 };
+  struct stat info;
+  bool is_pin = fcntl(descriptor, F_GETFL) & O_PATH;
+  if (is_pin || fstat(descriptor, &info) != 0 || info.st_nlink > 0 || info.st_blocks * 512 <= max_quick_bytes) {
+    close(descriptor);
+    return;
+  }
+
+  int64_t errand = start_errand(close_file, (void *)(intptr_t)descriptor);
+  if (errand > 0) pthread_detach((pthread_t)errand);
+}
 
 // If there's no descriptor to spare, closing this one first makes one.
 static void linux_disable(int64_t descriptor) {
@@ -194,9 +210,9 @@ static StetOutcome linux_punch_hole(int64_t descriptor, int64_t at, int64_t coun
   return errno == EOPNOTSUPP || errno == ENOSYS ? ok(false) : fail_with_errno(errno);
 }
 
-static StetOutcome linux_sync(int64_t descriptor, StetOutcome ok(void)) {
-  return fsync(descriptor) == 0 ? ok() : fail_with_errno(errno);
-}
+static void *sync_file(void *descriptor) { return (void *)(intptr_t)(fsync((intptr_t)descriptor) == 0 ? 0 : errno); }
+
+static int64_t linux_start_sync(int64_t descriptor) { return start_errand(sync_file, (void *)(intptr_t)descriptor); }
 
 // Another program may have made the stream nonblocking.
 static void print_line(const char *line, size_t size) {

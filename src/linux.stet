@@ -61,6 +61,14 @@ pub fn File.open(path: [u8], expected: Identity, access: Access) -> File {
 // Keeps to the file that `path` leads to now, without opening it.
 pub fn File.pin(path: [u8]) -> File { File { number: Linux.pin(path) } }
 
+pub fn File.sync(self) {
+  claim if succeeds {
+    last Linux.start_sync(@number) returned errand and last Linux.has_ended(errand) returned true
+  }
+
+  wait_for(Linux.start_sync(@number))
+}
+
 // An errand is a call that's made on another thread, so that other tasks can run. An operation with
 // `within` would do that too, but it panics under a limit on file size or open files, which would
 // end every hold.
@@ -103,6 +111,7 @@ pub port Linux {
   // Returns false while someone else's lease still keeps a `read_only` descriptor from reading.
   make_readable(descriptor: Int) -> Bool fails Error
 
+  // If that may free a large file, which can take seconds, it's done on another thread.
   close(descriptor: Int)
 
   // Closes a descriptor that we were started with. Its number stays taken, so that what's meant for
@@ -122,8 +131,8 @@ pub port Linux {
   // Turns a range into a hole, and keeps the file's size. Returns false if the disk can't do that.
   punch_hole(descriptor: Int, at: Offset, count: Size) -> Bool fails Error
 
-  // Makes the file's bytes durable, whoever wrote them.
-  sync(descriptor: Int) fails Error
+  // Starts an errand that makes the file's bytes durable, whoever wrote them.
+  start_sync(descriptor: Int) -> Int
 
   // Starts an errand that writes these lines to standard error, each in one piece. It never fails,
   // since there's nowhere to report that.

@@ -56,6 +56,7 @@ pub shared type FakeLinux {
   pub tells_of_writers: Bool = true,
   pub can_punch_holes: Bool = true,
   pub output_paused_until: Int = 0,
+  pub ms_per_sync: Int = 0,  // of a file that's already there
   pub printed_errors: List<Text> = [],
   pub bytes_read: Int = 0,
   pub calls_tried: Int = 0,       // counts the calls that can fail
@@ -378,21 +379,22 @@ pub FakeLinux is Linux {
     true
   }
 
-  // An errand is the time at which it ends.
+  // An errand is the time at which it ends, or -1 if it fails.
   fn start_printing(edit self, lines: Str) -> Int {
     for line in lines.lines() { @printed_errors.push(line) }
     @output_paused_until
   }
 
-  fn has_ended(self, errand: Int, _patience: Duration) -> Bool fails linux.Error {
-    Sim.now() >= errand
+  fn start_sync(edit self, descriptor: Int) -> Int {
+    @tick()
+    @may_fail("sync") catch _ { return -1 }
+    :on_disk(file, _) = @opened[descriptor] else panic("the original was synced")
+    if Disk.sync(file.handle, true) is :done { Sim.now() + @ms_per_sync } else { -1 }
   }
 
-  fn sync(edit self, descriptor: Int) fails linux.Error {
-    @tick()
-    @may_fail("sync")
-    :on_disk(file, _) = @opened[descriptor] else panic("the original was synced")
-    :done = Disk.sync(file.handle, true) else fail disk_error
+  fn has_ended(self, errand: Int, _patience: Duration) -> Bool fails linux.Error {
+    if errand < 0 { fail disk_error }
+    Sim.now() >= errand
   }
 }
 
