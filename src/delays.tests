@@ -118,3 +118,48 @@ test "a log is followed within a second, whatever is being done for the files on
     if work is not none { expect copy_of("{number}") == Linux.files[number].contents }
   }
 }
+
+test "large files don't share out a disk that has room for only one of them" {
+  for number in [40, 41] { open_large(number, :copy_it) }
+  open_deleted(42, 42, 42, "/site/42", can_write: false)
+  Linux.files[40].ms_per_read = 150
+  Fs.free_bytes = 2_000_000
+  ending = rescue_during(() => {
+    expect Fs.files.has("out/42") and not Fs.files.has("out/40")
+    _ = tasks.sleep(5s)
+  })
+
+  expect ending.lines == [
+    "40 complete out/40 /site/40",
+    "41 unfinished out/41.partial /site/41",
+    "42 complete out/42 /site/42",
+  ]
+}
+
+test "namesakes that are compared side by side don't both match one file" {
+  io.make_folders("out")
+  io.save("out/log", large[..400_000])
+  for number in [40, 41] {
+    open_deleted(42, number, number, "/log", can_write: false)
+    Linux.files[number].contents = large[..400_000]
+    Linux.files[number].ms_per_read = 90
+  }
+
+  expect rescue_during(() => { _ = tasks.sleep(5s) }).lines
+    == ["40 complete out/log /log", "41 complete out/log-2 /log"]
+}
+
+test "at a stop, a log's last pass doesn't wait for a large file's" {
+  open_large(40, each(:copy_it, :follow_it))
+  Linux.files[40].ms_per_read = 400
+  open_deleted(42, 41, 41, "/site/41")
+  _ = tasks.all(
+    () => rescue_during(() => Linux.files[41].contents = sound(100)),
+    () => {
+      _ = tasks.sleep(4s)
+      expect said("stopping").size == 1 and copy_of("41") == sound(100) and copy_of("40") != large
+    },
+  )
+
+  expect copy_of("40") == large
+}

@@ -423,10 +423,10 @@ fn Seat.run(edit self, position: Int) {
 fn Job.run(edit self, position: Int) -> Outcome {
   loop {
     turns.wait_for_floor(position)
-    if is_stopping() { return @outcome(@stop()) }
+    if is_stopping() { return @outcome(turns.in_lane(@must_queue(), () => @stop())) }
     @note_writer()
     turns.let_others_step()
-    if @take_turn() is some(path) {
+    if turns.in_lane(@must_queue(), () => @take_turn()) is some(path) {
       existing.rule_out(path)  // Two files stay separate, even with the same name and bytes.
       with_common(common => common.room.note(@rescue.file.status.identity, false))
       return @outcome(:complete(path))
@@ -434,6 +434,13 @@ fn Job.run(edit self, position: Int) -> Outcome {
 
     Floor.rest()
   }
+}
+
+// Large files with no writer go one at a time, since side by side they could fill a disk with none
+// complete. They aren't changing, so they lose nothing by the wait.
+fn Job.must_queue(self) -> Bool {
+  status = Linux.status(@rescue.original.number) catch _ { return false }
+  status.size > turns.max_small_size and not @rescue.has_writer()
 }
 
 fn Job.note_writer(self) {

@@ -15,7 +15,17 @@ pub const max_small_size = 1 << 20
 // A file's task goes by its position, and the one that calls the rounds by this.
 pub const caller = -1
 
-pub shared port Floor = Queues { join, leave, is_held_by, is_overdue, rest, call_resting, dismiss }
+pub shared port Floor = Queues {
+  join,
+  leave,
+  is_held_by,
+  is_overdue,
+  rest,
+  call_resting,
+  dismiss,
+  enter_lane,
+  leave_lane,
+}
 
 pub type Queues {
   holder: Int? = none,
@@ -24,6 +34,7 @@ pub type Queues {
   resuming: Deque<Int> = Deque(),  // the turns that have given way
   resting: List<Int>,              // the files that are waiting for the next round
   is_dismissed: Bool = false,      // If so, there are no more rounds to wait for.
+  lane: Deque<Int> = Deque(),      // The first is in the lane, and the rest are waiting for it.
 }
 
 // With this, code that's called outside a session never has to give way.
@@ -68,6 +79,17 @@ fn Queues.dismiss(edit self) {
   @call_resting()
 }
 
+// Returns the holder if it has to wait, and has therefore lost the floor.
+fn Queues.enter_lane(edit self) -> Int? {
+  @lane.push_back(try @holder)
+  if @lane.size > 1 { @leave() } else { none }
+}
+
+fn Queues.leave_lane(edit self) {
+  _ = @lane.pop_front()
+  if @lane.first() is some(task) { @join(task, true) }
+}
+
 // Even a task that's canceled waits, since it still has its last pass to make.
 pub fn wait_for_floor(task: Int) {
   _ = tasks.uncanceled(
@@ -101,6 +123,14 @@ pub fn step_aside<E>(size: Int, wait: fn() fails E) {
   }
 
   resume(holder)
+}
+
+// Runs `work` once all earlier work in the lane has ended, if it `must_queue`.
+pub fn in_lane<R>(must_queue: Bool, work: fn() -> R) -> R {
+  if must_queue and Floor.enter_lane() is some(task) { wait_for_floor(task) }
+  result = work()
+  if must_queue { Floor.leave_lane() }
+  result
 }
 
 fn resume(holder: Int?) {
