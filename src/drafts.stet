@@ -218,11 +218,24 @@ pub fn Draft.clear(self, at: Offset, count: Size, reserve: Offset?) {
   }
 }
 
-pub fn Draft.resize(self, size: Offset) {
+// Freeing gigabytes takes seconds, so that's done about `step` bytes at a time.
+pub fn Draft.resize(self, size: Offset, step: Int = 1 << 26) {
   proved require not @is_kept
+  require step > 0
+  claim before io.File.resize(_, reached) { reached >= size }
 
   if size > max_size { fail @writer.error(:too_large) }
-  if @size() != size { @writer.resize(size) }
+  status = Linux.status(@file.number)
+  var excess = min(status.size, max_size) - size
+  var steps = min(excess, status.stored) / step
+  while steps > 1 and excess > 0 {
+    excess -= excess / steps
+    steps -= 1
+    @writer.resize(size + excess)
+    turns.give_way()
+  }
+
+  if status.size != size { @writer.resize(size) }
 }
 
 pub fn Draft.sync(edit self) {

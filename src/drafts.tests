@@ -141,3 +141,10 @@ test "a kept name that the disk refuses is replaced by a plain one, but the resc
   expect text_of("out/rescued.before-cut.partial") == "new"
   expect draft.successor().path().display() == "out/take.wav.partial"
 }
+
+test "a long cut is made in steps" {
+  draft = draft_of("0123456789".repeat(10))
+  draft.resize(55, step: 10)
+  expect Disk.resize.calls.size == 4
+    and text_of("out/take.wav.partial") == "0123456789".repeat(10)[..55]
+}
