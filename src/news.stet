@@ -8,6 +8,7 @@ import ./linux { Linux }
 
 pub port News {
   say(line: LogLine)
+  has_lines() readonly -> Bool
   take_lines() -> List<Text>
 
   // Tells the task that's printing that there will be no more.
@@ -21,6 +22,8 @@ pub shared type Backlog { pub readonly lines: List<Text> = [], has_closed: Bool 
 
 pub fn Backlog.new() -> Backlog { Backlog {} }
 
+// Each batch of lines takes a thread, so they're left to gather for this long.
+const pause = 20ms
 const changed = tasks.Notify.new()
 
 pub Backlog is News {
@@ -29,6 +32,7 @@ pub Backlog is News {
     changed.wake_all()
   }
 
+  fn has_lines(self) -> Bool { not @lines.is_empty() }
   fn take_lines(edit self) -> List<Text> { replace(edit @lines, []) }
 
   fn close(edit self) {
@@ -48,22 +52,22 @@ pub fn print_during<R>(work: fn() -> R) -> R {
       News.close()
       result
     },
-    () => tasks.uncanceled(
-      forever,
-      () => loop {
-        print_backlog()
-        if News.is_closed() { return }
-        _ = changed.wait()
-      },
-    ),
+    () => tasks.uncanceled(forever, print_until_closed),
   ).0
 }
 
-// Waits until the backlog is empty.
-pub fn print_backlog() {
-  loop {
-    lines = News.take_lines()
-    if lines.is_empty() { return }
-    linux.wait_for(Linux.start_printing(lines.join("\n") + "\n")) catch _ {}
+fn print_until_closed() {
+  while changed.wait_until(forever, () => News.has_lines() or News.is_closed()) {
+    is_last = News.is_closed()
+    print_backlog()
+    if is_last { return }
+    _ = changed.wait_until(pause, () => News.is_closed())
   }
+}
+
+// Waits until the lines that have been said so far are written.
+pub fn print_backlog() {
+  lines = News.take_lines()
+  if lines.is_empty() { return }
+  linux.wait_for(Linux.start_printing(lines.join("\n") + "\n")) catch _ {}
 }
