@@ -163,3 +163,22 @@ test "at a stop, a log's last pass doesn't wait for a large file's" {
 
   expect copy_of("40") == large
 }
+
+test "in whatever order the tasks run, each file gets its copy, and a stop reaches them all" {
+  io.make_folders("out")
+  for number in [40, 41, 42] {
+    open_deleted(42, number, number, "/log", can_write: number == 42)
+    Linux.files[number].contents = large[number..140_000]
+    Linux.files[number].ms_per_read = 10
+  }
+
+  expect simulate(only: [], () => rescue_during(() => {})).lines == [
+    "40 complete out/log /log",
+    "41 complete out/log-2 /log",
+    "42 unfinished out/log-3.partial /log",
+  ]
+
+  for number, name in ["log", "log-2", "log-3"] {
+    expect copy_of(name) == large[40 + number..140_000]
+  }
+}

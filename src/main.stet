@@ -80,14 +80,14 @@ claim before drafts.Draft.resize(draft, size) inside mirror.catch_up, mirror.men
 
 // A file is only ever created under a name that ends in .partial. That `inside` keeps the name as
 // it is, when it joins it to the folder, is only tested.
-claim before io.create_new(path, _) {
+claim before io.create_new(path, _) inside drafts.Draft.create {
   last drafts.inside(_, name) returned joined
     and identical(joined, path)
     and name.ends_with(".partial")
 }
 
 // A block of zeros is never written as data, unless the disk has just refused to make it a hole.
-claim before io.File.write_at(_, at, bytes) {
+claim before io.File.write_at(_, at, bytes) inside session.Job.run {
   mirror.spares_holes(at, bytes) or last Linux.punch_hole returned false
 }
 

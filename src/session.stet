@@ -8,7 +8,7 @@ import tasks
 import unix
 import ./deleted { DeletedFile }
 import ./display
-import ./drafts { NoRoom }
+import ./drafts { Kept, NoRoom }
 import ./existing { Existing, Looks }
 import ./layout { Layout, is_refusal }
 import ./lending { Lender }
@@ -16,7 +16,7 @@ import ./linux { File, Identity, Linux, Offset }
 import ./names { Names }
 import ./news { News }
 import ./processes { Descriptors, Pid, Process }
-import ./report { Outcome, Subject }
+import ./report { Outcome, Subject, Verdict }
 import ./rescue { Progress, Rescue }
 import ./room { Room }
 import ./scope { Scope }
@@ -46,8 +46,10 @@ fn Common.reserve(self) -> Offset? {
   if @room.is_shared_with_writer() { @room.reserve() } else { none }
 }
 
-// What one task works on.
-type Seat { job: Job?, outcome: Outcome }
+// What one task works on, and what came of it.
+type Seat { job: Job?, verdict: Verdict = no_copy(), kept: List<Kept> = [] }
+
+fn no_copy() -> Verdict { :not_rescued("there's no copy") }
 
 fn Session.new(folder: Path) -> Session {
   Session { common: Common { room: Room.new(folder), layout: Layout.new(folder) } }
@@ -66,6 +68,22 @@ spec fn jobs_for(subject: Subject, jobs: [Job]) -> Int {
 spec fn Session.holds(self, file: DeletedFile, held: Int) -> Bool {
   any job in @jobs {
     job.rescue.file == file and job.rescue.original.number == held
+  }
+}
+
+spec fn Seat.holds(self, file: DeletedFile, held: Int) -> Bool {
+  @job is some(job) and job.rescue.file == file and job.rescue.original.number == held
+}
+
+// Whether its file is finished, or is still held after a stop.
+spec fn Seat.has_ended(self, earlier: Seat) -> Bool {
+  if earlier.job is some(job) {
+    is_earned(Outcome { subject: :file(job.rescue.file), verdict: @verdict })
+      and if @job is none {
+        is_finished(job.rescue.file)
+      } else {
+        @holds(job.rescue.file, job.rescue.original.number) and is_stopping returned true
+      }
   }
 }
 
@@ -361,29 +379,60 @@ pub fn Session.run(edit self) -> List<Outcome> {
     }
   }
 
-  for edit job in @jobs { job.tell("holding {display.path(job.rescue.file.path)}") }
-
-  var seats = List<Seat>()
-  for job in take replace(edit @jobs, []) {
-    seats.push(Seat { outcome: job.outcome(no_copy()), job })
-  }
-
-  with Floor = Queues.new(seats.size),
-      Commons = lending.new(@common),
-      Surveys = lending.new(Survey.new()),
-      Looks = lending.new(Existing.new()) {
-    if not seats.is_empty() {
-      tasks.cancel_when(() => tasks.each(edit seats, (at, seat) => seat.run(at)), call_rounds)
+  files = @jobs.map(job => job.rescue.file)
+  var seats = take_seats(replace(edit @jobs, []))
+  run_side_by_side(edit seats, @common)
+  for at, seat in take seats {
+    invariant every job in (old @jobs)[..at] {
+      @holds(job.rescue.file, job.rescue.original.number) or is_finished(job.rescue.file)
     }
-  }
 
-  for seat in take seats {
-    Seat { job, outcome } = take seat
-    @outcomes.push(outcome)
+    invariant every subject: Subject {
+      @outcomes.count(outcome => outcome.subject == subject) + jobs_for(subject, (old @jobs)[at..])
+        == (old self).entries_for(subject)
+    }
+
+    invariant if (old self).has_only_misses() {
+      every outcome in @outcomes { is_earned(outcome) }
+    }
+
+    invariant @jobs.is_empty() or is_stopping returned true
+
+    Seat { job, verdict, kept } = take seat
+    @outcomes.push(Outcome { subject: :file(files[at]), verdict, kept })
     if take job is some(stopped) { @jobs.push(stopped) }
   }
 
   @outcomes.sorted_by(outcome => outcome.rank())
+}
+
+fn take_seats(take jobs: List<Job>) -> List<Seat> {
+  claim result.size == (old jobs).size
+  claim every at, job in old jobs {
+    result[at].holds(job.rescue.file, job.rescue.original.number)
+  }
+
+  var seats = List<Seat>()
+  for each in take jobs {
+    var job = each
+    job.tell("holding {display.path(job.rescue.file.path)}")
+    seats.push(Seat { job })
+  }
+
+  seats
+}
+
+// Gives each seat a task, and returns when they've all ended.
+fn run_side_by_side(edit seats: [Seat], common: Common) {
+  claim every at, earlier in old seats { seats[at].has_ended(earlier) }
+
+  if seats.is_empty() { return }  // A round would make the folder.
+  with Floor = Queues.new(seats.size),
+      Commons = lending.new(common),
+      Surveys = lending.new(Survey.new()),
+      Looks = lending.new(Existing.new()) {
+    tasks.cancel_when(() => tasks.each(edit seats, (at, seat) => seat.run(at)), call_rounds)
+  }
 }
 
 // Calls each file whose last turn is over to take another, until the task is canceled.
@@ -413,23 +462,30 @@ fn is_stopping() -> Bool { tasks.is_canceled() }
 // A job whose copy is complete is dropped at once, so that the original's space is freed. One
 // that's stopped is still held, until the session is dropped.
 fn Seat.run(edit self, position: Int) {
+  claim @has_ended(old self)
+
   edit job = @job else return
-  @outcome = job.run(position)
-  if @outcome.verdict is :complete(_) { @job = none }
+  @verdict = job.run(position)
+  @kept = job.rescue.kept()
+  if @verdict is :complete(_) { @job = none }
   _ = Floor.leave()
 }
 
 // Takes a turn in each round, and still has the floor when it returns.
-fn Job.run(edit self, position: Int) -> Outcome {
+fn Job.run(edit self, position: Int) -> Verdict {
+  claim @rescue.file == old @rescue.file and @rescue.original.number == old @rescue.original.number
+  claim is_earned(Outcome { subject: :file(@rescue.file), verdict: result })
+  claim result is :complete(_) or is_stopping returned true
+
   loop {
     turns.wait_for_floor(position)
-    if is_stopping() { return @outcome(turns.in_lane(@must_queue(), () => @stop())) }
+    if is_stopping() { return turns.in_lane(@must_queue(), () => @stop()) }
     @note_writer()
     turns.let_others_step()
     if turns.in_lane(@must_queue(), () => @take_turn()) is some(path) {
       existing.rule_out(path)  // Two files stay separate, even with the same name and bytes.
       with_common(common => common.room.note(@rescue.file.status.identity, false))
-      return @outcome(:complete(path))
+      return :complete(path)
     }
 
     Floor.rest()
@@ -525,9 +581,7 @@ fn news_of(progress: Progress) -> Text {
   }
 }
 
-fn no_copy() -> report.Verdict { :not_rescued("there's no copy") }
-
-fn Job.stop(edit self) -> report.Verdict {
+fn Job.stop(edit self) -> Verdict {
   if not with_common(common => replace(edit common.has_said_stopping, true)) {
     News.say("rescue: stopping, after one last pass. Press Ctrl-C again to quit at once")
   }
@@ -559,8 +613,4 @@ fn Job.tell_of_damage(edit self) {
 
 fn say(subject: Subject, news: Str) {
   News.say("rescue: {system.unquoted_line("{subject.label()}: {news}")}")
-}
-
-fn Job.outcome(self, take verdict: report.Verdict) -> Outcome {
-  Outcome { subject: :file(@rescue.file), verdict, kept: @rescue.kept() }
 }
