@@ -24,6 +24,8 @@
 13. Looking at what's already in the folder never changes it, and never makes the rescue fail.
 14. No file loses its own name to another file's numbered copy in the same run.
 15. A file that a known writer can still change is never reported as already there.
+16. Neither another file's size or lease, nor output that I haven't read, keeps my file from being
+    held and followed.
 
 ## Other rules
 - Only writers delay the end. A reader doesn't.
@@ -58,6 +60,11 @@
   reports the file as not rescued.
 - Growth is copied twice a second. Older parts are gone over 32 MiB at a time after a change, and
   1 MiB at a time otherwise, so a .partial copy of a large file can be behind in places.
+- Files take their turns in order, but one that's still going after 5 ms lets the others go on between
+  its pieces of 128 KiB. So larger files may finish, and namesakes be numbered, out of order. So may
+  a file that had a lease.
+- Files over 1 MiB that have no writer are finished one at a time, so that they don't share out a disk
+  that's too small for them all. That goes for their last passes too. No other file waits for them.
 - Any 4 KiB block of zeros becomes a hole in the copy, even if the original stored it. On a disk that
   can't punch holes, a block that was copied and later turns to zeros keeps its space.
 - Copies and new folders are private to the user. The original's mode, owner and times aren't kept.
