@@ -1,8 +1,8 @@
 # Notes
 
 ## Open questions about the spec
-- **Should a numbered *folder* pass over a file's own name too?** It doesn't, since rule 14 speaks of
-  copies. If out/logs is a link, the folder gets logs-2, and a file named logs-2 gets logs-2-2.
+- **Should a numbered *folder* pass over a file's own name too?** It doesn't, since rule 14 speaks
+  of copies. If out/logs is a link, the folder gets logs-2, and a file named logs-2 gets logs-2-2.
 
 ## Rules that must always hold
 1. A copy that is called complete is my file, byte for byte, as it was after its writers closed it.
@@ -55,16 +55,17 @@
 - A descriptor that was chosen but can't be rescued is reported, and the others go ahead. That
   includes a file that the user may not read, and those beyond a third of the descriptors that the
   hard limit on open files leaves free.
-- A file that another program has a write lease on is held at once, and opened on the first turn after
-  the lease has ended. Linux ends it within 45 s, by default. A stop doesn't wait for that, and
-  reports the file as not rescued.
+- A file that another program has a write lease on is held at once, and opened on the first turn
+  after the lease has ended. Linux ends it within 45 s, by default. A stop doesn't wait for that,
+  and reports the file as not rescued.
 - Growth is copied twice a second. Older parts are gone over 32 MiB at a time after a change, and
   1 MiB at a time otherwise, so a .partial copy of a large file can be behind in places.
-- Files take their turns in order, but one that's still going after 5 ms lets the others go on between
-  its pieces of 128 KiB. So larger files may finish, and namesakes be numbered, out of order. So may
-  a file that had a lease.
-- Files over 1 MiB that have no writer are finished one at a time, so that they don't share out a disk
-  that's too small for them all. That goes for their last passes too. No other file waits for them.
+- Files take their turns in order, but one that's still going after 5 ms lets the others go on
+  between its pieces of 128 KiB. So larger files may finish, and namesakes be numbered, out of
+  order. So may a file that had a lease.
+- Files over 1 MiB that have no writer are finished one at a time, so that they don't share out a
+  disk that's too small for them all. That goes for their last passes too. No other file waits for
+  them.
 - Any 4 KiB block of zeros becomes a hole in the copy, even if the original stored it. On a disk that
   can't punch holes, a block that was copied and later turns to zeros keeps its space.
 - Copies and new folders are private to the user. The original's mode, owner and times aren't kept.
@@ -145,7 +146,7 @@
   up for the rest of the run, provided that FOLDER itself works. Its unfinished copies start again
   in FOLDER, and a .partial that was in it stays. A path is too long if it leaves no room for one of
   its files' names with .before-cut.partial.
-- A file that's sent to FOLDER only has its name kept for it there once its folder is given up. That's
-  before any copy is made if the folder can't be made, but may be later if it can't be used.
+- A file that's sent to FOLDER only has its name kept for it there once its folder is given up.
+  That's before any copy is made if the folder can't be made, but may be later if it can't be used.
 - A new folder counts as 4 KiB against the reserve.
 - At a stop, a file with no copy, whose folder can't be made for any reason, goes directly in FOLDER.

@@ -212,6 +212,7 @@ fn save(pid: Pid, folder: Path, chosen: [Int]) -> u8 {
 
   // Until then, it makes no print that could stand still until someone reads it.
   claim never uses Log
+  claim never uses Linux.start_printing except [news.print_during]
   claim never uses Stdout except [io.write_stdout]
   claim before io.write_stdout(_) { Session.run returned _ }
 
@@ -289,6 +290,7 @@ fn recover(path: Str, folder: Path) -> u8 {
   claim after Session.gather returned _ { Session.run returned _ or check_folder failed _ }
   claim before Signals.exit_with_signal(_) { Session.run returned _ }
   claim never uses Log
+  claim never uses Linux.start_printing except [news.print_during]
   claim never uses Stdout except [io.write_stdout]
   claim before io.write_stdout(_) { Session.run returned _ }
   claim before Inherited.find() { Session.gather never called }

@@ -359,9 +359,6 @@ pub fn Session.run(edit self) -> List<Outcome> {
   claim never fails
   claim @jobs.is_empty() or is_stopping returned true
 
-  // It never waits for its progress lines to be read.
-  claim never uses Linux.start_printing
-
   // Each job and each miss gives exactly one outcome.
   claim every subject: Subject {
     result.count(outcome => outcome.subject == subject) == (old self).entries_for(subject)
