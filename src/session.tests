@@ -204,10 +204,10 @@ test "whatever the disk does, a copy that's called complete is" {
   expect is_folder_honest()
 }
 
-// Each turn begins with this call. One may last a day, if a call is lost.
-fn wait_for_turns(count: Int) {
+// A turn may last a day, if a call is lost.
+fn wait_until(is_done: fn() -> Bool) {
   var step = 100ms
-  while Linux.make_readable.calls.size <= count and tasks.sleep(step) is :woke { step = step * 2 }
+  while not is_done() and tasks.sleep(step) is :woke { step = step * 2 }
 }
 
 test "whatever has failed, the copy is completed once the trouble is over" {
@@ -216,7 +216,8 @@ test "whatever has failed, the copy is completed once the trouble is over" {
   (outcomes, _) = tasks.race(
     () => session.run(),
     () => {
-      simulate(() => wait_for_turns(3))
+      // Each turn begins with this call.
+      simulate(() => wait_until(() => Linux.make_readable.calls.size > 3))
       expect is_folder_honest()
       _ = tasks.sleep(1m)
     },
@@ -238,7 +239,10 @@ test "a writer that was seen in the listing is waited for, even if it's hidden f
 test "whatever fails, a file that's still being written stays held, and isn't called complete" {
   Linux.tells_of_writers = false
   var session = two_recordings([4])
-  outcomes = simulate(() => tasks.race(() => session.run(), () => wait_for_turns(1)).0)
+
+  // It says "holding", and then something at the end of its first turn.
+  (outcomes, _) =
+    tasks.race(() => session.run(), () => simulate(() => wait_until(() => News.lines.size > 1)))
   expect Linux.is_held(11) and outcomes[0].verdict is not :complete(_)
   expect not Fs.files.has("out/take-2.wav")
 }
