@@ -109,7 +109,7 @@
   for. Its writers are found as an original's are, and the tool's own output counts as one.
 - A file that one row gives is just a taken name for the rest of that run. So two deleted files with
   the same name and bytes get log and log-2, and a second run finds one in each.
-- That's only settled once the writers have closed it, by rule 1. Until then it's copied as usual,
+- A match is only settled once the original has no writer, by rule 1. Until then it's copied as usual,
   and the .partial copy is removed if a match is found, unless the disk refuses that. A copy from
   before a cut is still kept.
 - The match and its name are synced before the hold ends. If that fails, it's just a taken name for
