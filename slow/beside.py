@@ -22,9 +22,9 @@ def large(name):
 def follow_log_during(what, work):
     """Runs `recover` and `work`, and adds to a log whenever its copy has caught up."""
     log, worst = deleted("site/c.log", b"", os.O_WRONLY | os.O_APPEND), 0
-    with Recovering("site", "out") as saving:
-        saving.wait_for("holding")
-        worker = threading.Thread(target=work, args=[saving])
+    with Recovering("site", "out") as recovering:
+        recovering.wait_for("holding")
+        worker = threading.Thread(target=work, args=[recovering])
         worker.start()
         lines_to_go = 4
         while lines_to_go:
@@ -34,7 +34,7 @@ def follow_log_during(what, work):
             wait_until(lambda: len(read("out/c.log.partial") or b"") == os.fstat(log).st_size, "the log is followed")
             worst = max(worst, time.monotonic() - start)
         os.close(log)
-        assert saving.finish()[0].split()[1:3] == ["complete", "out/b.img"]
+        assert recovering.finish()[0].split()[1:3] == ["complete", "out/b.img"]
     os.unlink("out/c.log")
     print(f"{what}: at most {worst:.2f} s behind")
     assert worst < 1
@@ -44,20 +44,20 @@ def test_one_that_is_copied_and_then_already_there():
     image = large("site/b.img")
     reader = os.open(f"/proc/self/fd/{image}", os.O_RDONLY)
     os.close(image)
-    follow_log_during("copied", lambda saving: saving.wait_for("complete"))
-    follow_log_during("already there", lambda saving: (os.close(reader), saving.wait_for("already there")))
+    follow_log_during("copied", lambda recovering: recovering.wait_for("complete"))
+    follow_log_during("already there", lambda recovering: (os.close(reader), recovering.wait_for("already there")))
     os.unlink("out/b.img")
 
 
 def test_one_that_is_followed_and_cut():
     image = large("site/b.img")
 
-    def work(saving):
+    def work(recovering):
         for size in [4 * GIB, 2 * GIB, GIB - 1]:
             os.ftruncate(image, size)
             wait_until(lambda: [each.stat().st_size for each in os.scandir("out") if each.name == "b.img.partial"] == [size], "it's followed")
         os.close(image)
-        saving.wait_for("complete")
+        recovering.wait_for("complete")
 
     follow_log_during("followed and cut", work)
     for name in ["out/b.img", "out/b.img.before-cut.partial"]:

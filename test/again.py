@@ -1,6 +1,5 @@
 #!/usr/bin/env python3
 """Rescues real deleted files that may be in the folder already."""
-import ctypes
 import fcntl
 import itertools
 import mmap
@@ -10,9 +9,10 @@ import resource
 import signal
 import subprocess
 import time
-from helpers import ME, PROGRAM, Holder, Recovering, Saving, deleted, files_in, read, run, run_all, table
+from helpers import CAP_DAC_OVERRIDE, CAP_DAC_READ_SEARCH, CAP_LEASE, ME, PROGRAM, Holder, Mapping, Recovering, Saving
+from helpers import deleted, drop_capabilities, files_in, paused, read, run, run_all, sound, table
 
-SOUND = bytes(random.choices(range(1, 256), k=8000))
+SOUND = sound()
 OTHER = SOUND[:-1] + bytes([SOUND[-1] % 255 + 1])
 
 
@@ -83,9 +83,7 @@ def test_a_link_or_a_pipe_is_just_a_taken_name():
 
 def obey_modes():
     """Makes root as bound by a file's mode as anyone else."""
-    drop_capability, override_modes, read_anything = 24, 1, 2
-    for capability in [override_modes, read_anything]:
-        ctypes.CDLL(None).prctl(drop_capability, capability, 0, 0, 0)
+    drop_capabilities(CAP_DAC_OVERRIDE, CAP_DAC_READ_SEARCH)
 
 
 def test_so_is_a_file_that_cannot_be_read():
@@ -119,9 +117,9 @@ def test_a_large_file_that_was_put_back_needs_no_room():
     put({"vm/base.img": image})
 
     # A limit on what it may write stands in for a disk with 1 MiB free.
-    with Recovering("vm", "vm", preexec_fn=lambda: resource.setrlimit(resource.RLIMIT_FSIZE, (1 << 20,) * 2)) as saving:
-        assert saving.finish() == [f"{ME}:{base} complete vm/base.img vm/base.img"]
-    assert b"already there" in read(saving.log) and os.listdir("vm") == ["base.img"]
+    with Recovering("vm", "vm", preexec_fn=lambda: resource.setrlimit(resource.RLIMIT_FSIZE, (1 << 20,) * 2)) as recovering:
+        assert recovering.finish() == [f"{ME}:{base} complete vm/base.img vm/base.img"]
+    assert b"already there" in read(recovering.log) and os.listdir("vm") == ["base.img"]
     os.unlink("vm/base.img")
 
 
@@ -131,12 +129,10 @@ def test_a_run_that_ends_after_another_removes_its_draft():
         first.wait_for("waiting")
         with Saving(ME, "out") as second:
             second.wait_for("waiting")
-            second.process.send_signal(signal.SIGSTOP)
-            os.waitpid(second.process.pid, os.WUNTRACED)
-            os.close(take)
-            assert first.finish() == [f"{take} complete out/take.wav take.wav"]
-            assert sorted(os.listdir("out")) == ["take-2.wav.partial", "take.wav"]
-            second.process.send_signal(signal.SIGCONT)
+            with paused(second.process):
+                os.close(take)
+                assert first.finish() == [f"{take} complete out/take.wav take.wav"]
+                assert sorted(os.listdir("out")) == ["take-2.wav.partial", "take.wav"]
             assert second.finish() == [f"{take} complete out/take.wav take.wav"]
     assert files_in("out") == {"out/take.wav": SOUND}
 
@@ -174,17 +170,16 @@ def test_but_only_if_that_file_is_being_rescued():
 
 def without_leases():
     """Keeps the kernel from telling root of the writers of someone else's file."""
-    drop_capability, lease = 24, 28
-    ctypes.CDLL(None).prctl(drop_capability, lease, 0, 0, 0)
+    drop_capabilities(CAP_LEASE)
 
 
 def expect_recovered(site, database, copy, can_ask_kernel):
     """Runs `recover` on a site whose app.db has been put back, which has to end with this copy."""
     if not can_ask_kernel and os.geteuid() == 0:
         os.chown(f"{site}/app.db", 12345, -1)
-    with Recovering(site, site, preexec_fn=None if can_ask_kernel else without_leases) as saving:
-        assert saving.finish() == [f"{ME}:{database} complete {site}/{copy} {site}/app.db"]
-    assert (b"already there" in read(saving.log)) == (copy == "app.db")
+    with Recovering(site, site, preexec_fn=None if can_ask_kernel else without_leases) as recovering:
+        assert recovering.finish() == [f"{ME}:{database} complete {site}/{copy} {site}/app.db"]
+    assert (b"already there" in read(recovering.log)) == (copy == "app.db")
     assert files_in(site) == {f"{site}/app.db": SOUND, f"{site}/{copy}": SOUND}
 
 
@@ -198,21 +193,17 @@ def test_a_file_that_is_open_for_writing_is_just_a_taken_name():
 
 
 def test_so_is_one_that_only_has_a_mapping_that_can_write():
-    libc, size = ctypes.CDLL(None), ctypes.c_size_t(8000)
-    libc.mmap.restype = ctypes.c_void_p
-    mappings = [(os.O_RDWR, mmap.PROT_READ | mmap.PROT_WRITE), (os.O_RDWR, mmap.PROT_READ), (os.O_RDONLY, mmap.PROT_READ)]
-    addresses = []
-    for site, (can_ask_kernel, (flags, rights)) in enumerate(itertools.product([True, False], mappings)):
+    kinds = [(os.O_RDWR, mmap.PROT_READ | mmap.PROT_WRITE), (os.O_RDWR, mmap.PROT_READ), (os.O_RDONLY, mmap.PROT_READ)]
+    mappings = []
+    for site, (can_ask_kernel, (flags, rights)) in enumerate(itertools.product([True, False], kinds)):
         database = deleted(f"{site}/app.db", SOUND, os.O_RDONLY)
         put({f"{site}/app.db": SOUND})
-        live = os.open(f"{site}/app.db", flags)
-        addresses.append(ctypes.c_void_p(libc.mmap(None, size, rights, mmap.MAP_SHARED, live, ctypes.c_int64(0))))
-        os.close(live)
+        mappings.append(Mapping(os.open(f"{site}/app.db", flags), 8000, rights))
         expect_recovered(str(site), database, "app.db" if flags == os.O_RDONLY else "app-2.db", can_ask_kernel)
 
     # Not sooner, since /proc/PID/map_files can go on showing an earlier mapping's mode at one address.
-    for address in addresses:
-        libc.munmap(address, size)
+    for mapping in mappings:
+        mapping.close()
 
 
 def test_so_is_the_file_that_its_own_output_goes_to():

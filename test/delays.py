@@ -11,11 +11,11 @@ import signal
 import subprocess
 import sys
 import time
-from helpers import ME, PROGRAM, Holder, Recovering, Saving, deleted, files_in, read, run_all, table, wait_until
+from helpers import ME, PROGRAM, Holder, Recovering, Saving, deleted, files_in, pause, paused, preloading, read, run_all, sound, table, wait_until
 
-SOUND = bytes(random.choices(range(1, 256), k=8000))
-OTHER = bytes(random.choices(range(1, 256), k=8000))
-MORE = bytes(random.choices(range(1, 256), k=80_000))
+SOUND = sound()
+OTHER = sound()
+MORE = sound(80_000)
 APPEND = os.O_WRONLY | os.O_APPEND
 
 resource.setrlimit(resource.RLIMIT_NOFILE, (resource.getrlimit(resource.RLIMIT_NOFILE)[1],) * 2)
@@ -60,8 +60,7 @@ int close(int descriptor) {
 }
 """
 
-subprocess.run(["cc", "-shared", "-fPIC", "-o", "shim.so", "-xc", "-", "-ldl"], input=SHIM, text=True, check=True)
-SLOWED = {**os.environ, "LD_PRELOAD": os.path.abspath("shim.so")}
+SLOWED = preloading(SHIM)
 IMAGE = random.randbytes(8 << 20)
 
 
@@ -77,23 +76,18 @@ def leasing(descriptor, when_asked="unlock"):
             leaser.kill()
 
 
-def pause(process):
-    process.send_signal(signal.SIGSTOP)
-    os.waitpid(process.pid, os.WUNTRACED)
-
-
 def test_a_paused_lease_delays_no_other_file():
     document, log = deleted("site/a.doc", SOUND), deleted("site/c.log", OTHER)
     with leasing(document) as leaser, Holder(log) as writer:
         pause(leaser)
-        with Recovering("site", "out") as saving:
-            wait_until(lambda: read(saving.log).count(b"holding") == 2, "both are held", seconds=10)
+        with Recovering("site", "out") as recovering:
+            wait_until(lambda: read(recovering.log).count(b"holding") == 2, "both are held", seconds=10)
             writer.exit()
             wait_until(lambda: read("out/c.log") == OTHER, "the log is complete", seconds=10)
             leaser.send_signal(signal.SIGCONT)
-            saving.wait_for(f"waiting for process {leaser.pid} ")
+            recovering.wait_for(f"waiting for process {leaser.pid} ")
             leaser.stdin.close()
-            assert saving.finish() == [f"{leaser.pid}:{document} complete out/a.doc site/a.doc", f"{writer.pid}:{log} complete out/c.log site/c.log"]
+            assert recovering.finish() == [f"{leaser.pid}:{document} complete out/a.doc site/a.doc", f"{writer.pid}:{log} complete out/c.log site/c.log"]
     assert files_in("out") == {"out/a.doc": SOUND, "out/c.log": OTHER}
 
 
@@ -145,10 +139,9 @@ def test_nor_does_the_last_pass():
         os.ftruncate(log, 8000)
         with recovering_into_full_pipe(is_blocking) as (tool, read_lines):
             wait_until(lambda: read("out/a.log.partial") == SOUND, "it's copied", seconds=10)
-            pause(tool)
-            os.write(log, MORE)
-            tool.terminate()
-            tool.send_signal(signal.SIGCONT)
+            with paused(tool):
+                os.write(log, MORE)
+                tool.terminate()
             wait_until(lambda: read("out/a.log.partial") == SOUND + MORE, "the last pass is made", seconds=10)
             lines = read_lines()
             assert "holding" in lines[0] and "stopping" in lines[-1], lines
@@ -182,8 +175,8 @@ def test_nothing_waits_for_a_paused_terminal():
 def test_a_log_is_kept_if_it_is_cut_beside_a_large_file():
     deleted("site/b.img", IMAGE, os.O_RDONLY)
     logs = [deleted(f"site/{name}.log", SOUND, APPEND) for name in "ac"]
-    with Recovering("site", "out", env=SLOWED) as saving:
-        wait_until(lambda: read(saving.log).count(b"holding") == 3, "all are held")
+    with Recovering("site", "out", env=SLOWED) as recovering:
+        wait_until(lambda: read(recovering.log).count(b"holding") == 3, "all are held")
         time.sleep(0.3)
         for log in logs:
             os.write(log, MORE)
@@ -191,7 +184,7 @@ def test_a_log_is_kept_if_it_is_cut_beside_a_large_file():
         for log in logs:
             os.ftruncate(log, 0)
             os.close(log)
-        assert [row.split()[1] for row in saving.finish()[:3]] == ["complete"] * 3
+        assert [row.split()[1] for row in recovering.finish()[:3]] == ["complete"] * 3
     kept = {f"out/{name}.log.before-cut.partial": SOUND + MORE for name in "ac"}
     assert files_in("out") == {"out/a.log": b"", "out/b.img": IMAGE, "out/c.log": b"", **kept}
 
@@ -200,17 +193,17 @@ def test_a_log_is_followed_at_every_stage_of_a_large_file():
     deleted("site/b.img", IMAGE, os.O_RDONLY)
     for news in [b"complete, in out/b.img", b"already there, in out/b.img"]:
         log = deleted("site/c.log", SOUND, APPEND)
-        with Recovering("site", "out", env=SLOWED) as saving:
-            saving.wait_for("holding")
+        with Recovering("site", "out", env=SLOWED) as recovering:
+            recovering.wait_for("holding")
 
             # The last two are for the time when the large file is let go.
             lines_to_go = 2
             while lines_to_go:
-                lines_to_go -= news in read(saving.log)
+                lines_to_go -= news in read(recovering.log)
                 os.write(log, b"line\n")
                 wait_until(lambda: len(read("out/c.log.partial") or b"") == os.fstat(log).st_size, "the log is followed", seconds=2)
             os.close(log)
-            saving.finish()
+            recovering.finish()
         assert read("out/b.img") == IMAGE
         os.unlink("out/c.log")
 

@@ -1,13 +1,21 @@
 """What the scripts share. Each runs in an empty folder, and plays the writing program itself."""
 import contextlib
+import ctypes
 import fcntl
+import mmap
 import os
+import random
+import signal
 import subprocess
 import tempfile
 import time
 
 PROGRAM = os.environ["PROGRAM"]
 ME = os.getpid()
+LIBC = ctypes.CDLL(None)
+LIBC.mmap.restype = ctypes.c_void_p
+
+CAP_DAC_OVERRIDE, CAP_DAC_READ_SEARCH, CAP_SYS_PTRACE, CAP_LEASE = 1, 2, 19, 28
 
 
 def run(*arguments, code=0):
@@ -25,6 +33,11 @@ def deleted(name, contents=b"", flags=os.O_RDWR):
     descriptor = os.open(name, flags)
     os.unlink(name)
     return descriptor
+
+
+def sound(size=8000):
+    """Returns random bytes that aren't zeros."""
+    return bytes(random.choices(range(1, 256), k=size))
 
 
 def wait_until(condition, what, seconds=60):
@@ -61,6 +74,50 @@ def table(text):
     return [" ".join(line.split()) for line in text.replace(os.getcwd() + "/", "").splitlines()[1:]]
 
 
+def preloading(source):
+    """Builds a library from C source, and returns an environment that preloads it."""
+    subprocess.run(["cc", "-shared", "-fPIC", "-o", "shim.so", "-xc", "-", "-ldl"], input=source, text=True, check=True)
+    return {**os.environ, "LD_PRELOAD": os.path.abspath("shim.so")}
+
+
+def drop_capabilities(*capabilities):
+    """Takes these from the program that this process is about to run, for use in a `preexec_fn`."""
+    drop_from_bounding_set = 24
+    for capability in capabilities:
+        LIBC.prctl(drop_from_bounding_set, capability, 0, 0, 0)
+
+
+def pause(process):
+    """Returns once a child process has stopped."""
+    process.send_signal(signal.SIGSTOP)
+    os.waitpid(process.pid, os.WUNTRACED)
+
+
+@contextlib.contextmanager
+def paused(process):
+    pause(process)
+    yield
+    process.send_signal(signal.SIGCONT)
+
+
+class Mapping:
+    """A shared mapping that takes the place of a descriptor. Python's own mmap would keep one."""
+
+    def __init__(self, descriptor, size, rights):
+        self.size = ctypes.c_size_t(size)
+        self.address = ctypes.c_void_p(LIBC.mmap(None, self.size, rights, mmap.MAP_SHARED, descriptor, ctypes.c_int64(0)))
+        os.close(descriptor)
+
+    def protect(self, rights):
+        assert LIBC.mprotect(self.address, self.size, rights) == 0
+
+    def write(self, at, contents):
+        ctypes.memmove(self.address.value + at, contents, len(contents))
+
+    def close(self):
+        LIBC.munmap(self.address, self.size)
+
+
 @contextlib.contextmanager
 def busy_shell(setup, command):
     """Gives the process number of a shell that has run `setup`, and now repeats `command`."""
@@ -90,10 +147,8 @@ class Holder(subprocess.Popen):
         self.wait()
 
 
-class Saving:
-    """A run of `save` in the background, for use in a `with`."""
-
-    subcommand = "save"
+class Running:
+    """A run of a subclass's `subcommand` in the background, for use in a `with`."""
 
     def __init__(self, *arguments, **options):
         with tempfile.NamedTemporaryFile(dir=".", delete=False) as log:
@@ -118,7 +173,11 @@ class Saving:
         return table(report)
 
 
-class Recovering(Saving):
+class Saving(Running):
+    subcommand = "save"
+
+
+class Recovering(Running):
     subcommand = "recover"
 
 

@@ -1,24 +1,22 @@
 #!/usr/bin/env python3
 """Rescues real deleted files by where they were."""
 import contextlib
-import ctypes
 import os
 import resource
 import shutil
-import signal
 import subprocess
-from helpers import PROGRAM, Holder, Recovering, deleted, files_in, read, run, run_all
+from helpers import CAP_SYS_PTRACE, PROGRAM, Holder, Recovering, deleted, drop_capabilities, files_in, paused, read, run, run_all
 
 
 def test_a_removed_tree_is_laid_out_as_it_was():
     log, database, other = deleted("site/logs/app.log", b"log"), deleted("site/db/app.log", b"db"), deleted("site2/x")
     shutil.rmtree("site")
     shutil.rmtree("site2")
-    with Holder(log) as first, Holder(database) as second, Holder(other), Recovering("site", "out") as saving:
-        saving.wait_for("holding")
+    with Holder(log) as first, Holder(database) as second, Holder(other), Recovering("site", "out") as recovering:
+        recovering.wait_for("holding")
         first.exit()
         second.exit()
-        assert saving.finish() == [
+        assert recovering.finish() == [
             f"{second.pid}:{database} complete out/db/app.log site/db/app.log",
             f"{first.pid}:{log} complete out/logs/app.log site/logs/app.log",
         ]
@@ -53,16 +51,14 @@ def test_a_link_is_not_followed_whenever_it_is_planted():
     os.mkdir("out")
     os.mkdir("elsewhere")
     os.symlink("../elsewhere", f"out/{odd}")
-    with Recovering("site", "out") as saving:
-        saving.wait_for(f"fd {logs[0]}: copied so far")
-        saving.process.send_signal(signal.SIGSTOP)
-        os.waitpid(saving.process.pid, os.WUNTRACED)
-        shutil.rmtree("out/logs")
-        os.symlink("../elsewhere", "out/logs")
-        saving.process.send_signal(signal.SIGCONT)
+    with Recovering("site", "out") as recovering:
+        recovering.wait_for(f"fd {logs[0]}: copied so far")
+        with paused(recovering.process):
+            shutil.rmtree("out/logs")
+            os.symlink("../elsewhere", "out/logs")
         for log in logs:
             os.close(log)
-        saving.finish()
+        recovering.finish()
     assert files_in("out") == {"out/logs-2/a.log": b"a", f"out/{odd[:-2]}-2/b.log": b"b"}
     assert os.listdir("elsewhere") == []
 
@@ -73,18 +69,18 @@ def test_a_file_with_many_holders_is_rescued_once():
     readers = [os.open(f"/proc/self/fd/{take}", os.O_RDONLY) for _ in range(3)]
     with Holder(take, again) as a, Holder(appending) as b, Holder(readers[0]) as c, Holder(readers[1]) as d, Holder(readers[2]) as e:
         holders = sorted(zip([each.pid for each in (a, b, c, d, e)], [take, appending, *readers]))
-        with Recovering("site", "out") as saving:
-            saving.wait_for("holding")
+        with Recovering("site", "out") as recovering:
+            recovering.wait_for("holding")
             a.exit()
-            saving.wait_for(f"waiting for process {b.pid} ")
+            recovering.wait_for(f"waiting for process {b.pid} ")
             assert os.listdir("out") == ["take.wav.partial"]
             with open(f"/proc/{b.pid}/fd/{appending}", "ab") as file:
                 file.write(b" last")
             b.exit()
             shown = ",".join(f"{pid}:{number}" for pid, number in holders[:3])
-            assert saving.finish() == [f"{shown},+2 complete out/take.wav site/take.wav"]
+            assert recovering.finish() == [f"{shown},+2 complete out/take.wav site/take.wav"]
     assert read("out/take.wav") == b"first last"
-    assert read(saving.log).count(b"holding") == 1 and b"pid %d fd %d: holding" % holders[0] in read(saving.log)
+    assert read(recovering.log).count(b"holding") == 1 and b"pid %d fd %d: holding" % holders[0] in read(recovering.log)
 
 
 def test_paths_near_the_limit():
@@ -128,8 +124,7 @@ def test_two_at_once_into_one_folder():
 
 def limit_like_an_ordinary_user():
     """Without CAP_SYS_PTRACE, even root can't look at a process that has it, as we then do."""
-    drop_capability, sys_ptrace = 24, 19
-    ctypes.CDLL(None).prctl(drop_capability, sys_ptrace, 0, 0, 0)
+    drop_capabilities(CAP_SYS_PTRACE)
     resource.setrlimit(resource.RLIMIT_NOFILE, (1024, 1024))
 
 
@@ -140,12 +135,12 @@ def test_many_processes_and_some_that_are_hidden():
         for own in names:
             descriptors = [deleted(f"site/{name}", name.encode()) for name in own]
             holders.append(stack.enter_context(Holder(*descriptors, preexec_fn=limit_like_an_ordinary_user)))
-        with Recovering("site", "out", preexec_fn=limit_like_an_ordinary_user) as saving:
-            saving.wait_for("holding")
+        with Recovering("site", "out", preexec_fn=limit_like_an_ordinary_user) as recovering:
+            recovering.wait_for("holding")
             for holder in holders:
                 holder.exit()
-            assert [row.split()[1] for row in saving.finish()] == ["complete"] * 300
-    assert read(saving.log).count(b"couldn't look at") == 1
+            assert [row.split()[1] for row in recovering.finish()] == ["complete"] * 300
+    assert read(recovering.log).count(b"couldn't look at") == 1
     assert files_in("out") == {f"out/{name}": name.encode() for own in names for name in own}
 
 

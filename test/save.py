@@ -3,10 +3,9 @@
 import ctypes
 import mmap
 import os
-import signal
 import socket
 import subprocess
-from helpers import ME, PROGRAM, Saving, deleted, read, run, run_all, stored_zeros, table, wait_until
+from helpers import LIBC, ME, PROGRAM, Mapping, Saving, deleted, paused, read, run, run_all, stored_zeros, table, wait_until
 
 
 def test_a_recording_is_followed_to_its_end():
@@ -60,7 +59,7 @@ def test_holes_stay_empty():
     with Saving(ME, "out") as saving:
         saving.wait_for("waiting")
         punch_and_keep_size = 3
-        assert ctypes.CDLL(None).fallocate(image, punch_and_keep_size, ctypes.c_int64(4096), ctypes.c_int64(4 << 20)) == 0
+        assert LIBC.fallocate(image, punch_and_keep_size, ctypes.c_int64(4096), ctypes.c_int64(4 << 20)) == 0
         os.close(image)
         saving.finish()
     with open("out/image", "rb") as copy:
@@ -78,11 +77,10 @@ def test_a_file_that_is_cut_and_becomes_all_hole():
             saving.wait_for("waiting")
 
             # The tool sees just the new size, and not the empty file in between.
-            saving.process.send_signal(signal.SIGSTOP)
-            os.ftruncate(image, 0)
-            os.ftruncate(image, 5000)
-            os.close(image)
-            saving.process.send_signal(signal.SIGCONT)
+            with paused(saving.process):
+                os.ftruncate(image, 0)
+                os.ftruncate(image, 5000)
+                os.close(image)
             saving.finish()
         assert read(f"{number}/image") == bytes(5000) and stored_zeros(f"{number}/image") == []
 
@@ -105,16 +103,11 @@ def test_a_child_that_goes_on_writing():
 def test_a_writer_that_only_has_a_mapping():
     descriptor = deleted("table", b"." * 8192)
     reader = os.open(f"/proc/self/fd/{descriptor}", os.O_RDONLY)
-
-    # Python's own mmap would keep a descriptor.
-    libc = ctypes.CDLL(None)
-    libc.mmap.restype = ctypes.c_void_p
-    address = libc.mmap(None, ctypes.c_size_t(8192), mmap.PROT_READ | mmap.PROT_WRITE, mmap.MAP_SHARED, descriptor, ctypes.c_int64(0))
-    os.close(descriptor)
+    mapping = Mapping(descriptor, 8192, mmap.PROT_READ | mmap.PROT_WRITE)
     with Saving(ME, "out", reader) as saving:
         saving.wait_for(f"waiting for process {ME}")
-        ctypes.memmove(address + 8188, b"last", 4)
-        libc.munmap(ctypes.c_void_p(address), ctypes.c_size_t(8192))
+        mapping.write(8188, b"last")
+        mapping.close()
         saving.finish()
     assert read("out/table") == b"." * 8188 + b"last"
 
@@ -122,17 +115,14 @@ def test_a_writer_that_only_has_a_mapping():
 def test_a_mapping_that_is_read_only_between_writes():
     descriptor = deleted("table", b"." * 4096)
     reader = os.open(f"/proc/self/fd/{descriptor}", os.O_RDONLY)
-    libc, size = ctypes.CDLL(None), ctypes.c_size_t(4096)
-    libc.mmap.restype = ctypes.c_void_p
-    address = ctypes.c_void_p(libc.mmap(None, size, mmap.PROT_READ, mmap.MAP_SHARED, descriptor, ctypes.c_int64(0)))
-    os.close(descriptor)
+    mapping = Mapping(descriptor, 4096, mmap.PROT_READ)
 
     # A reader's mapping looks just the same in /proc/PID/maps, and isn't waited for.
     with mmap.mmap(reader, 4096, prot=mmap.PROT_READ), Saving(ME, "out", reader) as saving:
         saving.wait_for(f"waiting for process {ME}")
-        assert libc.mprotect(address, size, mmap.PROT_READ | mmap.PROT_WRITE) == 0
-        ctypes.memmove(address, b"last", 4)
-        libc.munmap(address, size)
+        mapping.protect(mmap.PROT_READ | mmap.PROT_WRITE)
+        mapping.write(0, b"last")
+        mapping.close()
         saving.finish()
     assert read("out/table") == b"last" + b"." * 4092
 

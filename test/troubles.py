@@ -3,8 +3,7 @@
 import os
 import re
 import signal
-import subprocess
-from helpers import ME, Saving, deleted, read, run_all, stored_zeros
+from helpers import ME, Saving, deleted, preloading, read, run_all, stored_zeros
 
 # With this preloaded, a deleted file's second block fails while there's a file named "bad".
 SHIM = r"""
@@ -25,8 +24,7 @@ ssize_t pread64(int descriptor, void *bytes, size_t count, off64_t at) {
 }
 """
 
-subprocess.run(["cc", "-shared", "-fPIC", "-o", "shim.so", "-xc", "-", "-ldl"], input=SHIM, text=True, check=True)
-TROUBLED = {**os.environ, "LD_PRELOAD": os.path.abspath("shim.so")}
+TROUBLED = preloading(SHIM)
 
 
 def test_a_writer_that_empties_its_file():
