@@ -7,7 +7,7 @@ import threading
 import time
 
 sys.path.insert(0, os.path.join(os.path.dirname(os.path.abspath(__file__)), "../test"))
-from helpers import Recovering, deleted, read, run_all, wait_until
+from helpers import APPEND, Recovering, deleted, read, run_all, wait_until
 
 GIB = 1 << 30
 
@@ -21,7 +21,7 @@ def large(name):
 
 def follow_log_during(what, work):
     """Runs `recover` and `work`, and adds to a log whenever its copy has caught up."""
-    log, worst = deleted("site/c.log", b"", os.O_WRONLY | os.O_APPEND), 0
+    log, worst = deleted("site/c.log", b"", APPEND), 0
     with Recovering("site", "out") as recovering:
         recovering.wait_for("holding")
         worker = threading.Thread(target=work, args=[recovering])

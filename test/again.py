@@ -9,7 +9,7 @@ import resource
 import signal
 import subprocess
 import time
-from helpers import CAP_DAC_OVERRIDE, CAP_DAC_READ_SEARCH, CAP_LEASE, ME, PROGRAM, Holder, Mapping, Recovering, Saving
+from helpers import APPEND, CAP_DAC_OVERRIDE, CAP_DAC_READ_SEARCH, CAP_LEASE, ME, PROGRAM, Holder, Mapping, Recovering, Saving
 from helpers import deleted, drop_capabilities, files_in, paused, read, run, run_all, sound, table
 
 SOUND = sound()
@@ -137,6 +137,18 @@ def test_a_run_that_ends_after_another_removes_its_draft():
     assert files_in("out") == {"out/take.wav": SOUND}
 
 
+def test_a_stop_does_not_look_for_a_match():
+    log = deleted("site/a.log", SOUND, APPEND)
+    put({"out/a.log": SOUND})
+    before = os.stat("out/a.log")
+    with Recovering("site", "out") as recovering:
+        recovering.wait_for("copied so far")
+        recovering.process.terminate()
+        assert recovering.finish(code=-signal.SIGTERM) == [f"{ME}:{log} unfinished out/a-2.log.partial site/a.log"]
+    assert os.stat("out/a.log") == before
+    assert files_in("out") == {"out/a.log": SOUND, "out/a-2.log.partial": SOUND}
+
+
 def test_a_draft_is_not_taken_for_a_file_whose_name_ends_in_partial():
     take, _ = deleted("take", SOUND), deleted("take.partial", SOUND, os.O_RDONLY)
     with Saving(ME, "out") as saving:
@@ -190,6 +202,16 @@ def test_a_file_that_is_open_for_writing_is_just_a_taken_name():
         os.link(f"{site}/app.db", f"other-name-{site}")
         with Holder(os.open(f"other-name-{site}", flags)):
             expect_recovered(str(site), database, "app.db" if flags == os.O_RDONLY else "app-2.db", can_ask_kernel)
+
+
+def test_a_file_is_a_match_again_once_its_writer_has_closed_it():
+    deleted("site/app.db", SOUND, os.O_RDONLY)
+    put({"site/app.db": SOUND})
+    with Holder(os.open("site/app.db", os.O_WRONLY)):
+        for news in ["complete", "already there"]:
+            assert run("recover", "site", "site").stderr.endswith(f"{news}, in site/app-2.db\n")
+    assert run("recover", "site", "site").stderr.endswith("already there, in site/app.db\n")
+    assert files_in("site") == {"site/app.db": SOUND, "site/app-2.db": SOUND}
 
 
 def test_so_is_one_that_only_has_a_mapping_that_can_write():

@@ -11,12 +11,12 @@ import signal
 import subprocess
 import sys
 import time
-from helpers import ME, PROGRAM, Holder, Recovering, Saving, deleted, files_in, pause, paused, preloading, read, run_all, sound, table, wait_until
+from helpers import APPEND, ME, PROGRAM, Holder, Recovering, Saving
+from helpers import deleted, files_in, heed_ctrl_c, pause, paused, preloading, read, run_all, sound, table, wait_until
 
 SOUND = sound()
 OTHER = sound()
 MORE = sound(80_000)
-APPEND = os.O_WRONLY | os.O_APPEND
 
 resource.setrlimit(resource.RLIMIT_NOFILE, (resource.getrlimit(resource.RLIMIT_NOFILE)[1],) * 2)
 
@@ -104,13 +104,28 @@ def test_a_leased_file_is_held_while_it_is_waited_for():
     assert read("killed/a.doc") == read("closed/a.doc") == SOUND
 
 
+def test_a_stop_does_not_wait_for_a_paused_lease():
+    document, log = deleted("site/a.doc", SOUND), deleted("site/c.log", OTHER, os.O_RDONLY)
+    with leasing(document) as leaser, Holder(log) as reader, paused(leaser), Recovering("site", "out") as recovering:
+        recovering.wait_for("complete")
+        time.sleep(2)
+        recovering.process.terminate()
+        recovering.process.wait(10)
+        assert recovering.finish(code=-signal.SIGTERM) == [
+            f"{leaser.pid}:{document} not rescued - site/a.doc",
+            f"{reader.pid}:{log} complete out/c.log site/c.log",
+        ]
+    assert f"pid {leaser.pid} fd {document}: the last pass failed: another program still has a lease" in read(recovering.log).decode()
+    assert files_in("out") == {"out/c.log": OTHER}
+
+
 @contextlib.contextmanager
 def recovering_into_full_pipe(is_blocking=True):
     """Gives the tool, and a function that at last reads its standard error to the end."""
     reader, writer = os.pipe()
     filler = os.write(writer, b"." * fcntl.fcntl(writer, fcntl.F_GETPIPE_SZ))
     os.set_blocking(writer, is_blocking)
-    with subprocess.Popen([PROGRAM, "recover", "site", "out"], stdout=subprocess.PIPE, stderr=writer, text=True) as tool, open(reader) as pipe:
+    with subprocess.Popen([PROGRAM, "recover", "site", "out"], stdout=subprocess.PIPE, stderr=writer, text=True, preexec_fn=heed_ctrl_c) as tool, open(reader) as pipe:
         try:
             os.close(writer)
             yield tool, lambda: [line for line in pipe.read()[filler:].splitlines() if "look at" not in line]
@@ -147,6 +162,20 @@ def test_nor_does_the_last_pass():
             assert "holding" in lines[0] and "stopping" in lines[-1], lines
             assert table(tool.stdout.read()) == [f"{ME}:{log} unfinished out/a.log.partial site/a.log"] and tool.wait() == -signal.SIGTERM
         os.unlink("out/a.log.partial")
+
+
+def test_a_second_ctrl_c_ends_the_wait_for_a_pager():
+    log = deleted("site/a.log", SOUND, APPEND)
+    with recovering_into_full_pipe() as (tool, _):
+        wait_until(lambda: read("out/a.log.partial") == SOUND, "it's copied", seconds=10)
+        os.write(log, MORE[:100])
+        tool.send_signal(signal.SIGINT)
+        wait_until(lambda: read("out/a.log.partial") == SOUND + MORE[:100], "the last pass is made", seconds=10)
+        time.sleep(1.5)
+        assert tool.poll() is None
+        tool.send_signal(signal.SIGINT)
+        assert tool.wait(10) == -signal.SIGINT and tool.stdout.read() == ""
+    assert files_in("out") == {"out/a.log.partial": SOUND + MORE[:100]}
 
 
 def test_nothing_waits_for_a_paused_terminal():

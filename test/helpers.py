@@ -12,6 +12,7 @@ import time
 
 PROGRAM = os.environ["PROGRAM"]
 ME = os.getpid()
+APPEND = os.O_WRONLY | os.O_APPEND
 LIBC = ctypes.CDLL(None)
 LIBC.mmap.restype = ctypes.c_void_p
 
@@ -85,6 +86,11 @@ def drop_capabilities(*capabilities):
     drop_from_bounding_set = 24
     for capability in capabilities:
         LIBC.prctl(drop_from_bounding_set, capability, 0, 0, 0)
+
+
+def heed_ctrl_c():
+    """For a `preexec_fn`, since a script that's run in the background passes on an ignored SIGINT."""
+    signal.signal(signal.SIGINT, signal.SIG_DFL)
 
 
 def pause(process):

@@ -5,7 +5,7 @@ import os
 import resource
 import shutil
 import subprocess
-from helpers import CAP_SYS_PTRACE, PROGRAM, Holder, Recovering, deleted, drop_capabilities, files_in, paused, read, run, run_all
+from helpers import CAP_SYS_PTRACE, PROGRAM, Holder, Recovering, deleted, drop_capabilities, files_in, paused, read, run, run_all, sound
 
 
 def test_a_removed_tree_is_laid_out_as_it_was():
@@ -96,6 +96,15 @@ def test_nothing_is_made_if_nothing_matches():
     deleted("site/log")
     assert run("recover", "sit", "none", code=2).stderr.endswith(f"found no deleted files open at or below {os.getcwd()}/sit\n")
     assert os.listdir(".") == ["site"]
+
+
+def test_a_lost_report_leaves_the_copy_complete():
+    contents = sound()
+    deleted("site/a.log", contents, os.O_RDONLY)
+    with open("/dev/full", "w") as full:
+        done = subprocess.run([PROGRAM, "recover", "site", "out"], stdout=full, stderr=subprocess.PIPE, text=True, timeout=60)
+    assert done.returncode == 3 and "complete, in out/a.log" in done.stderr and "the output was lost" in done.stderr, done
+    assert files_in("out") == {"out/a.log": contents}
 
 
 def test_a_folder_that_is_reached_by_a_link_inside_the_path():

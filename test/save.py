@@ -5,7 +5,7 @@ import mmap
 import os
 import socket
 import subprocess
-from helpers import LIBC, ME, PROGRAM, Mapping, Saving, deleted, paused, read, run, run_all, stored_zeros, table, wait_until
+from helpers import APPEND, LIBC, ME, PROGRAM, Mapping, Saving, deleted, paused, read, run, run_all, stored_zeros, table, wait_until
 
 
 def test_a_recording_is_followed_to_its_end():
@@ -86,7 +86,7 @@ def test_a_file_that_is_cut_and_becomes_all_hole():
 
 
 def test_a_child_that_goes_on_writing():
-    log = deleted("log", b"parent ", os.O_WRONLY | os.O_APPEND)
+    log = deleted("log", b"parent ", APPEND)
     with Saving(ME, "out") as saving:
         saving.wait_for(f"waiting for process {ME}")
         with subprocess.Popen(["cat"], stdin=subprocess.PIPE, stdout=log) as child:
@@ -128,7 +128,7 @@ def test_a_mapping_that_is_read_only_between_writes():
 
 
 def test_a_writer_that_is_in_no_process():
-    descriptor = deleted("log", b"sent ", os.O_WRONLY | os.O_APPEND)
+    descriptor = deleted("log", b"sent ", APPEND)
     sender, receiver = socket.socketpair()
     with sender, receiver, Saving(ME, "out") as saving:
         saving.wait_for(f"waiting for process {ME}")

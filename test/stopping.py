@@ -4,14 +4,14 @@ import os
 import resource
 import signal
 import subprocess
-from helpers import ME, PROGRAM, Saving, deleted, read, run, run_all, table, wait_until
+from helpers import APPEND, ME, PROGRAM, Saving, deleted, files_in, heed_ctrl_c, read, run, run_all, sound, table, wait_until
 
 
 def test_a_stop_keeps_all_that_was_written_but_does_not_call_it_complete():
     for stop in [signal.SIGINT, signal.SIGTERM]:
         done = deleted("done", b"whole", os.O_RDONLY)
         log = deleted("log", b"first")
-        with Saving(ME, stop.name, done, log, preexec_fn=lambda: signal.signal(signal.SIGINT, signal.SIG_DFL)) as saving:
+        with Saving(ME, stop.name, done, log, preexec_fn=heed_ctrl_c) as saving:
             saving.wait_for("waiting")
             os.pwrite(log, b"First and last", 0)
             saving.process.send_signal(stop)
@@ -20,6 +20,17 @@ def test_a_stop_keeps_all_that_was_written_but_does_not_call_it_complete():
                 f"{log} unfinished {stop.name}/log.partial log",
             ]
         assert read(f"{stop.name}/log.partial") == b"First and last"
+
+
+def test_unfinished_namesakes_leave_another_file_its_own_name():
+    copies = {f"out/{name}.partial": sound() for name in ["log", "log-3", "log-2"]}
+    names = ["log", "log", "log-2"]
+    logs = [deleted(name, contents, APPEND) for name, contents in zip(names, copies.values())]
+    with Saving(ME, "out") as saving:
+        saving.wait_for(f"fd {logs[2]}: copied so far")
+        saving.process.terminate()
+        assert saving.finish(code=-signal.SIGTERM) == [f"{log} unfinished {copy} {name}" for log, copy, name in zip(logs, copies, names)]
+    assert files_in("out") == copies
 
 
 def test_a_lost_terminal_does_not_end_it():
