@@ -4,13 +4,11 @@ import io
 import sim
 import system { FakeDisk }
 import unix { FakeProcess }
-import ./deleted
 import ./existing { Existing, Looks }
 import ./lending
 import ./linux { Linux }
-import ./machine { FakeLinux, Step, close_deleted, open_deleted }
+import ./machine { FakeLinux, Step, close_deleted, hold_first_file, open_deleted }
 import ./news { Backlog, News }
-import ./processes
 import ./recordings { record, rescue_during, said, sound, wait }
 import ./rescue { Rescue }
 import ./writers { Survey, Surveys }
@@ -247,9 +245,8 @@ test "a power cut while a copy is being kept loses nothing that was synced" {
 
 test "whatever has failed, the copy is kept once the trouble is over" {
   record(sound(8000))
-  process = processes.find(42) else panic("it's running")
-  file = deleted.group(process.glance().deleted)[0]
-  var rescue = Rescue.new(file, file.hold(process), "out", [42])
+  (file, held) = hold_first_file()
+  var rescue = Rescue.new(file, held, "out", [42])
   _ = rescue.advance(none)
   watched = io.open("out/take.wav.partial")
   record(sound(44, 1))

@@ -6,16 +6,12 @@ import system { FakeDisk }
 import tasks
 import unix { FakeProcess }
 import ./linux { Linux }
-import ./machine { FakeLinux, close_deleted, open_deleted }
+import ./machine { FakeLinux, close_all, close_deleted, open_deleted }
 import ./news { Backlog, News }
 import ./recordings { record, recover_during, rescue_during, said, sound }
 
 with Fs, Disk, FileInfo, FileControl = FakeDisk.new(), Linux = FakeLinux.new()
 with unix.Process = FakeProcess.new(), News = Backlog.new()
-
-fn close_all() {
-  Linux.links.retain((link, _) => not link.starts_with("/proc/42/"))
-}
 
 fn copy_of(name: Str) -> List<u8>? {
   Fs.files.get("out/{name}") else Fs.files.get("out/{name}.partial")
@@ -44,7 +40,7 @@ test "each file is copied as soon as it can be read, whichever others have lease
 }
 
 fn check_leases(leases: [Lease]) {
-  close_all()
+  close_all(42)
   for passed in 0..=4 {
     expect Sim.now() < passed * 10_000 + 4000
     for at, lease in leases {
@@ -109,7 +105,7 @@ test "a log is followed within a second, whatever is being done for the files on
       expect Sim.now() < 3500 + 1200 * step + 500
     }
 
-    close_all()
+    close_all(42)
     _ = tasks.sleep(2s)
   })
 

@@ -1,6 +1,6 @@
 import system { FakeDisk }
 import ./linux { Linux }
-import ./machine { FakeLinux, Swaps, close_deleted, open_deleted }
+import ./machine { FakeLinux, Swaps, close_deleted, listed_files, open_deleted, process_42 }
 
 with Fs, Disk, FileInfo, FileControl = FakeDisk.new(), Linux = FakeLinux.new()
 
@@ -53,8 +53,7 @@ test "a file can be written if any one of its descriptors can" {
 
 test "a hold is on the listed file, or on none" {
   for number in [3, 4, 5] { open_deleted(42, number, 10, "/take.wav") }
-  process = processes.find(42) else panic("it's running")
-  file = group(process.descriptors().deleted)[0]
+  (process, file) = (process_42(), listed_files()[0])
 
   close_deleted(42, 3)
   open_deleted(42, 4, 11, "/take.wav")
@@ -71,8 +70,7 @@ test "a hold is on the listed file, or on none" {
 // A closed file's descriptor and inode number may both go to the next file that's made.
 test "whatever is at the descriptor by then, it's held just if it's what was listed" {
   open_deleted(42, 3, 10, "/a/part-1")
-  process = processes.find(42) else panic("it's running")
-  file = group(process.descriptors().deleted)[0]
+  (process, file) = (process_42(), listed_files()[0])
 
   (inode, path, links) = (each(10, 11), each("/a/part-1", "/a/part-2", "/b/part-1"), each(0, 1))
   open_deleted(42, 3, inode, path)
@@ -92,7 +90,7 @@ test "a file that stays open is found and held, however its descriptor moves" (
 ) {
   open_deleted(42, 1, 10, "/log")
   open_deleted(42, 3, 11, "/scratch")
-  process = processes.find(42) else panic("it's running")
+  process = process_42()
   Linux.swaps = while_listing
   files = group(process.descriptors().deleted)
   expect files.map(file => file.status.identity.inode).sorted() == [10, 11]

@@ -7,9 +7,7 @@ import ./machine {
 }
 import ./names { Names }
 import ./news { Backlog, News }
-import ./processes
-import ./recordings { Ending, record, rescue_during, said, share_disk, sound, wait }
-import ./session { Session }
+import ./recordings { Ending, hold_files, record, rescue_during, said, share_disk, sound, wait }
 
 with Fs, Disk, FileInfo, FileControl = FakeDisk.new(), Linux = FakeLinux.new()
 with unix.Process = FakeProcess.new(), News = Backlog.new()
@@ -311,8 +309,7 @@ test "whichever call fails, the rescue ends with a durable copy, and changes not
   io.save("out/take-2.wav", sound(8000))
   before = (io.stat("out/take.wav"), io.stat("out/take-2.wav"))
   (is_disk, failing) = (each(true, false), each(0..=max_calls))
-  process = processes.find(42) else panic("it's running")
-  var session = Session.hold(process, process.glance(), [], "out")
+  var session = hold_files()
   if is_disk {
     Fs.failing_calls = [failing]
   } else {

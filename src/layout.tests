@@ -4,11 +4,9 @@ import file_details
 import system { FakeDisk }
 import unix { FakeProcess }
 import ./linux { Linux }
-import ./machine { FakeLinux, open_deleted }
+import ./machine { FakeLinux, close_all, open_deleted }
 import ./news { Backlog, News }
-import ./recordings { Ending, recover_during, said, share_disk, sound, wait }
-import ./scope { Scope }
-import ./session { Session }
+import ./recordings { gather_site, recover_during, said, share_disk, sound, wait }
 
 with Fs, Disk, FileInfo, FileControl = FakeDisk.new(), Linux = FakeLinux.new()
 with unix.Process = FakeProcess.new(), News = Backlog.new()
@@ -24,15 +22,11 @@ fn write_site(paths: [Str]) {
   }
 }
 
-fn close_site() {
-  Linux.links.retain((link, _) => not link.starts_with("/proc/41/"))
-}
-
 // Lets `trouble` happen before the files are closed. Returns the paths of the complete copies.
 fn copies_after<E>(trouble: fn() fails E) -> List<Text> {
   ending = recover_during(() => {
     trouble()
-    close_site()
+    close_all(41)
     wait()
   })
 
@@ -276,7 +270,7 @@ test "whichever call fails, each copy ends in its own folder, and survives a pow
   write_site(["a/b/x", "a/y"])
   for _, edit link in Linux.links { link.can_write = false }
   squat(:file, "out/a")
-  var session = Session.gather(Scope { path: copy "/site".bytes }, "out").0
+  var session = gather_site()
   failing = each(0..=max_disk_calls)
   Fs.failing_calls = [failing]
   outcomes = session.run()

@@ -4,7 +4,9 @@
 import io
 import sim { Sim }
 import system { FakeDisk }
+import ./deleted { DeletedFile }
 import ./linux { Access, Identity, Linux, Offset, Status }
+import ./processes { Process }
 
 with Fs, Disk, FileInfo, FileControl = FakeDisk.new(), Linux = FakeLinux.new()
 
@@ -132,6 +134,22 @@ pub fn link_to(target: Str, at: Str) {
 
 pub fn close_deleted(pid: Int, number: Int) {
   _ = Linux.links.swap_remove("/proc/{pid}/fd/{number}")
+}
+
+pub fn close_all(pid: Int) {
+  Linux.links.retain((link, _) => not link.starts_with("/proc/{pid}/"))
+}
+
+// Most tests give their files to this one.
+pub fn process_42() -> Process { processes.find(42) else panic("it's running") }
+
+// The deleted files that it has open, as the tool lists them.
+pub fn listed_files() -> List<DeletedFile> { deleted.group(process_42().descriptors().deleted) }
+
+// Takes hold of the first of those.
+pub fn hold_first_file() -> (DeletedFile, linux.File) {
+  file = listed_files()[0]
+  (file, file.hold(process_42()))
 }
 
 // Makes a deleted file with these contents, and opens it as the tool would.

@@ -1,5 +1,5 @@
 import system { FakeDisk }
-import ./machine { FakeLinux, Swaps, open_deleted }
+import ./machine { FakeLinux, Swaps, open_deleted, process_42 }
 
 with Fs, Disk, FileInfo, FileControl = FakeDisk.new(), Linux = FakeLinux.new()
 
@@ -7,7 +7,7 @@ with Fs, Disk, FileInfo, FileControl = FakeDisk.new(), Linux = FakeLinux.new()
 fn shell() -> Process {
   open_deleted(42, 1, 10, "/10")
   open_deleted(42, 3, 11, "/11")
-  find(42) else panic("it's running")
+  process_42()
 }
 
 test "however descriptors move, a file is only ever found under its own name" (swaps: Swaps) {

@@ -5,10 +5,9 @@ import system { FakeDisk }
 import tasks
 import unix { FakeProcess }
 import ./linux { Linux }
-import ./machine { FakeLinux, open_deleted }
+import ./machine { FakeLinux, open_deleted, process_42 }
 import ./news { Backlog, News }
-import ./processes
-import ./report
+import ./report { Outcome }
 import ./scope { Scope }
 import ./session { Session }
 
@@ -40,33 +39,47 @@ pub fn share_disk(inode: Int) {
 // Lets the tool take a few turns.
 pub fn wait() { _ = tasks.sleep(2s) }
 
-// `lines` are those of the report below its heading, with single spaces.
+// Takes hold of process 42's files, as `save` does, for the folder out.
+pub fn hold_files(chosen: [Int] = []) -> Session {
+  process = process_42()
+  Session.hold(process, process.glance(), chosen, "out")
+}
+
+// The same, for all the files below /site, as `recover` does.
+pub fn gather_site() -> Session { Session.gather(Scope { path: copy "/site".bytes }, "out").0 }
+
+// Runs the session, lets `writer` act once `delay` has passed, and then presses Ctrl-C.
+pub fn stop_after<E>(
+  edit session: Session,
+  delay: Duration,
+  writer: fn() fails E,
+) -> List<Outcome> {
+  tasks.race(
+    () => session.run(),
+    () => {
+      _ = tasks.sleep(delay)
+      writer()
+    },
+  ).0
+}
+
+// The lines of the report below its heading, with single spaces.
+pub fn rows(outcomes: [Outcome]) -> List<Text> {
+  report.text(outcomes).lines()[1..].map(line => line.words().list().join(" "))
+}
+
 pub data Ending { lines: List<Text>, code: u8 }
 
 // Rescues process 42's files while `writer` runs, and stops at once if it's not done by then.
-pub fn rescue_during<E>(writer: fn() fails E) -> Ending {
-  process = processes.find(42) else panic("it's running")
-  var session = Session.hold(process, process.glance(), [], "out")
-  run_during(edit session, writer)
-}
+pub fn rescue_during<E>(writer: fn() fails E) -> Ending { run_during(hold_files(), writer) }
 
 // The same, for all the files below /site.
-pub fn recover_during<E>(writer: fn() fails E) -> Ending {
-  var session = Session.gather(Scope { path: copy "/site".bytes }, "out").0
-  run_during(edit session, writer)
-}
+pub fn recover_during<E>(writer: fn() fails E) -> Ending { run_during(gather_site(), writer) }
 
-fn run_during<E>(edit session: Session, writer: fn() fails E) -> Ending {
-  (outcomes, _) = tasks.race(
-    () => session.run(),
-    () => {
-      _ = tasks.sleep(2s + 250ms)  // so that the writer acts between two turns
-      writer()
-    },
-  )
-
-  lines = report.text(outcomes).lines()[1..].map(line => line.words().list().join(" "))
-  Ending { lines, code: report.exit_code(outcomes) }
+fn run_during<E>(take session: Session, writer: fn() fails E) -> Ending {
+  var running = session
+  outcomes = stop_after(edit running, 2s + 250ms, writer)  // That's between two turns.
+  Ending { lines: rows(outcomes), code: report.exit_code(outcomes) }
 }
 
 pub fn said(words: Str) -> List<Text> { News.lines.filter(line => line.contains(words)) }

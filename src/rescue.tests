@@ -2,7 +2,8 @@ import io
 import system { FakeDisk }
 import ./existing { Existing, Looks }
 import ./machine {
-  Contents, Edit, FakeLinux, Step, Swap, Swaps, close_deleted, map_deleted, open_deleted,
+  Contents, Edit, FakeLinux, Step, Swap, Swaps, close_deleted, hold_first_file, map_deleted,
+  open_deleted,
 }
 import ./lending
 
@@ -16,9 +17,8 @@ const partial = "out/take.wav.partial"
 fn start(contents: [u8]) -> Rescue {
   open_deleted(42, 3, 10, "/take.wav")
   Linux.files[10].contents = contents
-  process = processes.find(42) else panic("it's running")
-  file = deleted.group(process.descriptors().deleted)[0]
-  Rescue.new(file, file.hold(process), "out", [42])
+  (file, held) = hold_first_file()
+  Rescue.new(file, held, "out", [42])
 }
 
 fn Rescue.turn(edit self) -> Progress {

@@ -3,8 +3,9 @@ import sim
 import system { FakeDisk }
 import unix { FakeProcess }
 import ./linux { Linux }
-import ./machine { FakeLinux, Step, close_deleted, open_deleted }
+import ./machine { FakeLinux, Step, close_all, open_deleted, process_42 }
 import ./news { Backlog, News }
+import ./recordings { gather_site, hold_files, rows, stop_after }
 
 with Fs, Disk, FileInfo, FileControl = FakeDisk.new(), Linux = FakeLinux.new()
 with unix.Process = FakeProcess.new(), News = Backlog.new()
@@ -21,21 +22,12 @@ fn two_recordings(chosen: [Int] = []) -> Session {
   open_deleted(42, 5, 10, "/take.wav")
   Linux.files[10].contents = copy first_text.bytes
   Linux.files[11].contents = copy second_text.bytes
-  process = processes.find(42) else panic("it's running")
-  Session.hold(process, process.glance(), chosen, "out")
-}
-
-fn close_all() {
-  for number in [3, 4, 5] { close_deleted(42, number) }
+  hold_files(chosen)
 }
 
 // Runs until the end, or presses Ctrl-C after a minute.
 fn Session.run_a_while(edit self) -> List<Outcome> {
-  tasks.race(() => @run(), () => tasks.sleep(1m)).0
-}
-
-fn rows(outcomes: [Outcome]) -> List<Text> {
-  report.text(outcomes).lines()[1..].map(line => line.words().list().join(" "))
+  stop_after(edit self, 1m, () => {})
 }
 
 fn expect_complete_copies_are_right(outcomes: [Outcome]) {
@@ -75,7 +67,7 @@ test "one file's end doesn't wait for another's, and a stop is reported" {
 
 test "choosing both descriptors of one file gives one rescue" {
   var session = two_recordings([5, 3, 9, 9])
-  close_all()
+  close_all(42)
   expect rows(session.run()) == ["3,5 complete out/take-2.wav /take.wav", "9 not rescued - -"]
 }
 
@@ -83,7 +75,7 @@ test "a file that can't be held is reported, and the others are still rescued" {
   Linux.open.answer_next(linux.Error { number: 13 })
   Linux.open.answer_next(linux.gone)
   var session = two_recordings()
-  close_all()
+  close_all(42)
   expect rows(session.run())
     == ["3,5 not rescued - /take.wav", "4 complete out/take-2.wav /take.wav"]
   expect News.lines[0] == "rescue: fd 3,5: can't be rescued: permission denied"
@@ -95,7 +87,7 @@ test "a descriptor that can't be looked at is reported once, if it was asked for
   }
 
   Linux.pin.answer_next(linux.Error { number: 5 })
-  process = processes.find(42) else panic("it's running")
+  process = process_42()
   chosen: List<Int> = each([], [3, 4, 3], [4])
   var session = Session.hold(process, process.descriptors(), chosen, "out")
   missed: List<Text> = if chosen == [4] { [] } else { ["3 not rescued - -"] }
@@ -106,14 +98,14 @@ test "files beyond a third of the limit on open files are reported, and not held
   unix.Process.resource_limit.answer_next(:ok(32 + 3, 1000))
   var session = two_recordings()
   expect Linux.is_held(10) and not Linux.is_held(11)
-  close_all()
+  close_all(42)
   expect rows(session.run())
     == ["3,5 complete out/take-2.wav /take.wav", "4 not rescued - /take.wav"]
 }
 
 test "files are held through a full disk, long after their writer has gone" {
   var session = two_recordings()
-  close_all()
+  close_all(42)
   Fs.free_bytes = each(0, 5000)
   (outcomes, _) = tasks.all(
     () => session.run(),
@@ -132,7 +124,7 @@ const max_changes = 20
 
 test "the next two tests reach every change that a rescue makes" {
   var session = two_recordings()
-  close_all()
+  close_all(42)
   before = Fs.changes_tried
   _ = session.run()
   expect Fs.changes_tried - before < max_changes
@@ -140,7 +132,7 @@ test "the next two tests reach every change that a rescue makes" {
 
 test "after any one failure of the disk, the copies are completed, and survive a power cut" {
   var session = two_recordings()
-  close_all()
+  close_all(42)
   Fs.failing_changes = [each(0..max_changes)]
   outcomes = session.run_a_while()
   expect report.exit_code(outcomes) == 0
@@ -152,7 +144,7 @@ test "after any one failure of the disk, the copies are completed, and survive a
 
 test "a power cut at any point leaves no wrong copy under a finished name" {
   var session = two_recordings()
-  close_all()
+  close_all(42)
   Disk.power_loss_after = each(0..max_changes)
   outcomes = session.run_a_while()
   Disk.restart(each(0..6))
@@ -165,7 +157,7 @@ const max_linux_calls = 60
 
 test "the next test reaches every call that a rescue makes" {
   var session = two_recordings()
-  close_all()
+  close_all(42)
   Fs.failing_calls = [max_disk_calls - 1]
   before = Linux.calls_tried
   _ = session.run()
@@ -174,7 +166,7 @@ test "the next test reaches every call that a rescue makes" {
 
 test "whichever call fails, even one that only looks, both copies are completed" {
   var session = two_recordings()
-  close_all()
+  close_all(42)
   if each(true, false) {
     Fs.failing_calls = [each(0..max_disk_calls)]
   } else {
@@ -197,7 +189,7 @@ test "whichever call fails, even one that only looks, both copies are completed"
 // either side of this one.
 test "whatever the disk does, a copy that's called complete is" {
   var session = two_recordings()
-  close_all()
+  close_all(42)
   outcomes = simulate(except: [:error], () => session.run_a_while())
   Disk.restart(Sim.below(9))
   expect_complete_copies_are_right(outcomes)
@@ -212,7 +204,7 @@ fn wait_until(is_done: fn() -> Bool) {
 
 test "whatever has failed, the copy is completed once the trouble is over" {
   var session = two_recordings([4])
-  close_all()
+  close_all(42)
   (outcomes, _) = tasks.race(
     () => session.run(),
     () => {
@@ -247,20 +239,12 @@ test "whatever fails, a file that's still being written stays held, and isn't ca
   expect not Fs.files.has("out/take-2.wav")
 }
 
-// Runs for a minute, and then lets `trouble` happen just before Ctrl-C.
-fn Session.stop_after<E>(edit self, trouble: fn() fails E) -> List<Outcome> {
-  tasks.race(
-    () => @run(),
-    () => {
-      _ = tasks.sleep(1m + 100ms)
-      trouble()
-    },
-  ).0
-}
+// This is long enough for the copy to be made, and ends between two turns.
+const a_while = 1m + 100ms
 
 test "a stop doesn't report a copy that has been removed, and can't be made again" {
   var session = two_recordings([4])
-  outcomes = session.stop_after(() => {
+  outcomes = stop_after(edit session, a_while, () => {
     io.remove_tree("out")
     io.save("out", "a file")
   })
@@ -273,7 +257,7 @@ type Mishap = nothing | removed | replaced | folder_moved
 test "whatever has become of the copy, a stop calls it unfinished just if it's there" {
   var session = two_recordings([4])
   partial = "out/take-2.wav.partial"
-  outcomes = session.stop_after(() => {
+  outcomes = stop_after(edit session, a_while, () => {
     match each(Mishap.all) {
       :nothing => {}
       :removed => io.remove("out/take-2.wav.partial")
@@ -295,7 +279,7 @@ test "whatever has become of the copy, a stop calls it unfinished just if it's t
 test "an unfinished copy survives a power cut after the stop, even if the last pass failed" {
   set_time_limit(120s)
   var session = two_recordings([4])
-  outcomes = session.stop_after(() => {
+  outcomes = stop_after(edit session, a_while, () => {
     growth = "more".repeat(each(0, 5000))
     Linux.files[11].contents.extend(growth)
     if each(false, true) { Fs.free_bytes = 0 }
@@ -308,8 +292,6 @@ test "an unfinished copy survives a power cut after the stop, even if the last p
   Disk.restart(each(0..3))
   expect Fs.files.get("out/take-2.wav.partial") == left
 }
-
-fn gather_site() -> Session { Session.gather(Scope { path: copy "/site".bytes }, "out").0 }
 
 // Looking at one process takes about 1,000 calls.
 test "a file is held before the next process is looked at" {

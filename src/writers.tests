@@ -1,14 +1,12 @@
 import system { FakeDisk }
-import ./machine { FakeLinux, close_deleted, map_deleted, open_deleted }
+import ./machine { FakeLinux, close_deleted, hold_first_file, map_deleted, open_deleted }
 
 with Fs, Disk, FileInfo, FileControl = FakeDisk.new(), Linux = FakeLinux.new()
 
 // Process 42 only reads the file.
 fn recording() -> (DeletedFile, File) {
   open_deleted(42, 3, 10, "/a\nb.wav", can_write: false)
-  process = processes.find(42) else panic("it's running")
-  file = deleted.group(process.descriptors().deleted)[0]
-  (file, file.hold(process))
+  hold_first_file()
 }
 
 fn writers_of(file: DeletedFile, held: File, known: [Pid] = []) -> List<Pid> {
