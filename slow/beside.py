@@ -40,7 +40,7 @@ def follow_log_during(what, work):
     assert worst < 1
 
 
-def test_one_that_is_copied_and_then_already_there():
+def test_a_log_is_followed_beside_a_file_that_is_copied_and_then_already_there():
     image = large("site/b.img")
     reader = os.open(f"/proc/self/fd/{image}", os.O_RDONLY)
     os.close(image)
@@ -49,7 +49,7 @@ def test_one_that_is_copied_and_then_already_there():
     os.unlink("out/b.img")
 
 
-def test_one_that_is_followed_and_cut():
+def test_a_log_is_followed_beside_a_file_that_is_followed_and_cut():
     image = large("site/b.img")
 
     def work(recovering):

@@ -52,7 +52,7 @@ test "a cut to half keeps nothing" {
   expect ending.lines == [complete_row] and io.list_names("out") == ["take.wav"]
 }
 
-test "a cut to just under half does" {
+test "a cut to just under half keeps the copy" {
   (before, after) = each((1_000_000, 499_999), (8001, 4000), (1, 0))
   record(sound(before))
   ending = rescue_during(() => end_with(sound(after)))
@@ -90,7 +90,7 @@ test "a cut that's found at a stop is kept too, under a name that's free" {
   expect Fs.files[partial] == sound(44, 1)
 }
 
-test "the rescue keeps its name, whichever others have come or gone" {
+test "a rescue keeps its name after a cut, whichever other names have come or gone" {
   record(sound(8000))
   io.save("out/take.wav", "mine")
   ending = rescue_during(() => {
@@ -102,7 +102,7 @@ test "the rescue keeps its name, whichever others have come or gone" {
     == ["3 unfinished out/take-2.wav.partial /take.wav", line_for(8000, first_kept)]
 }
 
-test "the lines are in the order of the rows, and one file's copies don't count for another" {
+test "kept copies are listed in the order of the rows, and one file's don't count for another" {
   record(sound(8000))
   for number in [4, 5] { open_deleted(42, number, 11, "/take.wav") }
   Linux.files[11].contents = sound(9000)
@@ -215,7 +215,7 @@ test "whichever call fails, the copy is kept once, and the rescue ends as it wou
 
 const max_changes = 20
 
-test "so it is at a stop, after any one failure of the disk" {
+test "a copy is kept at a stop, after any one failure of the disk" {
   record(sound(8000))
   ending = rescue_during(() => {
     record(sound(44, 1))

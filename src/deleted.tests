@@ -68,7 +68,7 @@ test "a hold is on the listed file, or on none" {
 }
 
 // A closed file's descriptor and inode number may both go to the next file that's made.
-test "whatever is at the descriptor by then, it's held just if it's what was listed" {
+test "the file at a descriptor is held just if it's still the one that was listed" {
   open_deleted(42, 3, 10, "/a/part-1")
   (process, file) = (process_42(), listed_files()[0])
 

@@ -19,7 +19,7 @@ test "a draft is marked as unfinished until it's published" {
   expect Fs.files.keys() == ["out/take.wav"] and text_of("out/take.wav") == "new"
 }
 
-test "so is the draft of a file with any name" (was: List<u8>, padding: u8, is_second: Bool) {
+test "any file's draft is marked as unfinished" (was: List<u8>, padding: u8, is_second: Bool) {
   names = Names.of(concat([was.filter(byte => byte != 0), "x".repeat(Int(padding))]))
   if is_second { _ = Draft.create("out", names) }
   _ = Draft.create("out", names)

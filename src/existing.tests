@@ -23,7 +23,7 @@ test "a file matches just if it has the same bytes" (mine: Contents, theirs: Con
   expect matches(mine.bytes(), "out/theirs") == (mine.bytes() == theirs.bytes())
 }
 
-test "a link, a folder or a missing file doesn't, and isn't opened" {
+test "a link, a folder or a missing file is no match, and isn't opened" {
   Fs.files["out/target"] = copy "target".bytes
   file_details.make_symlink("target", "out/link")
   io.make_folders("out/folder")
@@ -39,7 +39,7 @@ test "a match that nobody had synced survives a power cut" {
   expect Fs.files["out/take.wav"] == "sound".bytes
 }
 
-test "one whose sync has failed is never tried again" {
+test "a match whose sync has failed is never tried again" {
   io.make_folders("out")
   io.save("out/take.wav", "sound", durable: false)
   original = held_file(10, "sound")
@@ -60,7 +60,7 @@ test "a file that was replaced or removed during the comparison is no match" {
   expect not matches("sound", "out/take.wav")
 }
 
-test "nor is one whose original changes at any point, even during the sync" {
+test "a file is no match if the original changes at any point, even during the sync" {
   Fs.files["out/take.wav"] = copy "sound".bytes
   original = held_file(10, "sound")
   Linux.steps = [Step { wait: each(0..20), inode: 10, action: :write(:start, 'S') }]
@@ -113,7 +113,7 @@ test "an equal file matches just if no process is known to be able to change it"
   expect matches("sound", "out/take.wav") == not is_written
 }
 
-test "a writer that comes or goes while the two are compared and synced counts too" {
+test "a file is no match if a writer comes or goes while it's compared and synced" {
   Linux.tells_of_writers = each(true, false)
   Fs.files["out/take.wav"] = copy "sound".bytes
   original = held_file(10, "sound")
@@ -131,7 +131,7 @@ test "a writer that comes or goes while the two are compared and synced counts t
   expect not has_matched
 }
 
-test "one that was seen counts while it's hidden, until it exits" {
+test "an existing file's known writer counts while it's hidden, until it exits" {
   Linux.tells_of_writers = false
   Fs.files["out/take.wav"] = copy "sound".bytes
   original = held_file(10, "sound")
@@ -223,7 +223,7 @@ test "a file that's already there is complete, and needs no room" {
     == ["rescue: fd 3: holding /take.wav", "rescue: fd 3: already there, in out/take.wav"]
 }
 
-test "one that has a writer is copied until that closes it, and then its draft is removed" {
+test "a file that's already there is copied until its writer closes it, and then the draft goes" {
   record_again(can_write: true)
   Fs.free_bytes = each(5000, 1_000_000)
   ending = rescue_during(() => {
@@ -235,7 +235,7 @@ test "one that has a writer is copied until that closes it, and then its draft i
   expect said("already there").size == 1
 }
 
-test "if the writer changes it first, it gets its own copy" {
+test "a file that was already there gets its own copy if its writer changes it" {
   record_again(can_write: true)
   ending = rescue_during(() => {
     Linux.files[10].contents[7999] = 0
@@ -246,7 +246,7 @@ test "if the writer changes it first, it gets its own copy" {
   expect Fs.files["out/take-2.wav"] == Linux.files[10].contents
 }
 
-test "a writer that turns up during the comparison is waited for" {
+test "a writer that turns up during the comparison with a match is waited for" {
   record_again(can_write: false)
 
   // The kernel is asked about the original, three times about the match, and the original again.

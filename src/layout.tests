@@ -85,7 +85,7 @@ test "a folder whose name is taken gets a number that no other folder wants" {
   expect io.list_names("elsewhere").is_empty() and Fs.files["out/db/app.log"] == "old".bytes
 }
 
-test "a number that's taken is passed over, even by a folder" {
+test "a folder passes over a number that's taken, even by another folder" {
   write_site(["conf.d/x"])
   squat(:file, "out/conf.d")
   io.make_folders("out/conf.d-2")
@@ -99,7 +99,7 @@ test "a folder that's removed during the rescue is made again" {
     == ["out/a-2", "out/a/x"]
 }
 
-test "one that's replaced gets a number, and what was moved out is left as it was" {
+test "a folder that's replaced gets a number, and what was moved out is left as it was" {
   write_site(["a/x", "a/y"])
   Linux.files[40].contents = copy "a/".bytes
   expect copies_after(() => {
@@ -165,7 +165,7 @@ test "a folder that we may not write sends its files to the top, but not those o
     and said("trying again").is_empty()
 }
 
-test "so does one that loses its rights during the rescue, and a cut is still kept" {
+test "a folder that loses its rights sends its files to the top, and a cut is still kept" {
   write_site(["a/x"])
   Linux.files[40].contents.extend(sound(100))
   expect copies_after(() => {
@@ -176,12 +176,12 @@ test "so does one that loses its rights during the rescue, and a cut is still ke
   expect Fs.files["out/x.before-cut.partial"] == concat(["a/x", sound(100)])
 }
 
-test "so does one whose name the disk refuses" {
+test "a folder whose name the disk refuses sends its files to the top" {
   write_site(["{"n".repeat(256)}/b/x"])
   expect copies() == ["out/x"]
 }
 
-test "so does one whose path is too long for any one of its files" {
+test "a folder whose path is too long for any one of its files sends them all to the top" {
   deep = "{"d".repeat(199)}/".repeat(20)
   long = "y".repeat(80)
   write_site(["{deep}x", "{deep}{long}"])
@@ -195,7 +195,7 @@ test "a file that's sent to the top keeps its own name there" {
   expect copies() == ["out/a", "out/a-3", "out/a-2"]
 }
 
-test "if it's only sent later, a draft that has that number isn't finished under it" {
+test "a numbered draft isn't finished under the own name of a file that's sent to the top later" {
   write_site(["a", "a", "z/a-2"])
   expect copies_after(() => {
     file_details.chmod("out/z", 0)
@@ -222,7 +222,7 @@ test "trouble with the top itself is waited out" {
   expect said("trying again").size == 1
 }
 
-test "so is a disk that's too full for a folder, whose name no file takes meanwhile" {
+test "a disk that's too full for a folder is waited out, and no file takes that name meanwhile" {
   write_site(["a", "a/x"])
   Linux.links["/proc/41/fd/40"].can_write = false
 
@@ -284,7 +284,7 @@ test "whichever call fails, each copy ends in its own folder, and survives a pow
   }
 }
 
-test "new folders leave the reserve too" {
+test "new folders leave the reserve" {
   write_site(["a/x"])
   share_disk(40)
   Fs.free_bytes = 8000

@@ -22,7 +22,7 @@ test "a complete copy is reported, and the exit code is 0" {
   expect printed() == "FD  RESULT    COPY          WAS\n3   complete  out/take.wav  /take.wav\n"
 }
 
-test "one miss beside a complete copy makes it 1" {
+test "one miss beside a complete copy makes the exit code 1" {
   recording(can_write: false)
   expect save(42, "out", [3, 9]) == 1 and Fs.files["out/take.wav"] == "sound".bytes
 }
@@ -71,7 +71,7 @@ test "a disk that's too full for the folder at the start doesn't end the hold" {
   expect save(42, "out", []) == 0 and Fs.files["out/take.wav"] == "sound".bytes
 }
 
-test "nor does one that's too full for a file" {
+test "a disk that's too full for a file at the start doesn't end the hold" {
   recording(can_write: false)
   io.make_folders("out")
   Disk.open.answer_next(:failed(:full))
@@ -79,7 +79,7 @@ test "nor does one that's too full for a file" {
   expect not Linux.printed_errors.any(line => line.contains("trying again"))
 }
 
-test "any other trouble with the folder does, before anything is promised" {
+test "a folder that can't be used at the start ends the hold, before anything is promised" {
   recording(can_write: true)
   Fs.denied = ["out"]
   expect save(42, "out", []) fails CannotStart { .. }
@@ -87,7 +87,7 @@ test "any other trouble with the folder does, before anything is promised" {
 }
 
 // Two rescues that each kept the other's file open would wait for each other for ever.
-test "whatever it was started with, it's no writer, unless that's where its own output goes" {
+test "the tool is no writer of a file that it inherits, unless its own output goes there" {
   recording(can_write: true)
   open_deleted(42, 4, 11, "/unchosen")
   (number, inode) = (each(0, 1, 2, 3, 50), each(10, 11))

@@ -85,14 +85,14 @@ test "a writer whose descriptor has moved since its /proc folder was read is wai
   expect rescue.turn() is :written_by([42])
 }
 
-test "so is one that has given its file a name, as is done after O_TMPFILE" {
+test "a writer that has given its file a name, as is done after O_TMPFILE, is waited for" {
   Linux.tells_of_writers = false
   var rescue = start("head")
   Linux.files[10].links = 1
   expect rescue.turn() is :written_by([42])
 }
 
-test "so is one that only has a mapping, and keeps that read-only between its writes" {
+test "a writer that only has a mapping, which is read-only between its writes, is waited for" {
   Linux.tells_of_writers = false
   var rescue = start("head")
   map_deleted(10, "r--")

@@ -64,7 +64,7 @@ test "nothing is said or reserved for an original on another disk" {
   expect said("same disk").is_empty() and said("leaving room").is_empty()
 }
 
-test "nor for one that has no writer" {
+test "nothing is said or reserved for an original that has no writer" {
   record_on_a_small_disk()
   Linux.links["/proc/42/fd/3"].can_write = false
   expect rescue_during(() => {}).code == 0
@@ -126,7 +126,7 @@ test "there's no reserve if the free space can't be learned" {
   expect said("same disk").size == 1 and said("leaving room").is_empty()
 }
 
-test "or can't be learned any more" {
+test "there's no reserve once the free space can't be learned any more" {
   record_on_a_small_disk()
   for _ in 0..7 { Disk.free_space.answer_next(:failed(:unsupported)) }
   _ = rescue_during(() => { expect Fs.files[partial] == sound(800 * kib) })

@@ -62,7 +62,7 @@ test "a process is hidden if its descriptors can't be listed, or their links can
   expect found.hidden.keys() == [41, 57] and found.files.size == 1 and found.obscured.is_empty()
 }
 
-test "one that exits during the look isn't" {
+test "a process that exits during the look isn't counted as hidden" {
   open_deleted(41, 3, 10, "/site/log")
   Fs.read.answer_next(:failed(:other))
   Fs.files["/proc/41/stat"] = copy "41 (a) Z 1".bytes

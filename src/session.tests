@@ -122,7 +122,7 @@ test "files are held through a full disk, long after their writer has gone" {
 
 const max_changes = 20
 
-test "the next two tests reach every change that a rescue makes" {
+test "a rescue makes fewer than max_changes changes, so failing each of those tries them all" {
   var session = two_recordings()
   close_all(42)
   before = Fs.changes_tried
@@ -155,7 +155,7 @@ test "a power cut at any point leaves no wrong copy under a finished name" {
 const max_disk_calls = 80
 const max_linux_calls = 60
 
-test "the next test reaches every call that a rescue makes" {
+test "a rescue stays within max_disk_calls and max_linux_calls, so failing each tries them all" {
   var session = two_recordings()
   close_all(42)
   Fs.failing_calls = [max_disk_calls - 1]
@@ -187,7 +187,7 @@ test "whichever call fails, even one that only looks, both copies are completed"
 
 // A simulation only tries all of its faults if it's short. So errors are left to the tests on
 // either side of this one.
-test "whatever the disk does, a copy that's called complete is" {
+test "whatever the disk does, a copy that's called complete has the right bytes" {
   var session = two_recordings()
   close_all(42)
   outcomes = simulate(except: [:error], () => session.run_a_while())
@@ -318,7 +318,7 @@ test "if a file can't be held through one process, another serves" {
   expect rows(session.run()) == [row]
 }
 
-test "if none does, it's reported once, for the reason that says most" {
+test "a file that can't be held through any process is reported once, for the reason that says most" {
   for pid in [41, 57] { open_deleted(pid, 40, 10, "/site/log") }
   (error, news) = each((linux.gone, "it was closed too soon"), (linux.denied, "permission denied"))
 

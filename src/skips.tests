@@ -46,7 +46,7 @@ test "a block that can't be read is a hole, in a copy that stays unfinished" {
   expect Fs.files[partial] == sound(4096) + List.filled(4096, u8(0)) + sound(20_480)[8192..]
 }
 
-test "the copy is complete once the block can be read" {
+test "a copy is complete once its skipped block can be read" {
   record(sound(20_480))
   Linux.files[10].bad_blocks = [1]
   ending = rescue_during(() => {

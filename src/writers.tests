@@ -65,7 +65,7 @@ test "a known writer that becomes hidden still counts, until it exits" {
   expect writers_of(file, held, [44]) == []
 }
 
-test "or until the kernel says that there's no writer" {
+test "a known writer that's hidden counts until the kernel says that there's none" {
   (file, held) = recording()
   open_deleted(44, 7, 10, "/a\nb.wav")
   Fs.denied = ["/proc/44/fd"]

@@ -86,14 +86,14 @@ def obey_modes():
     drop_capabilities(CAP_DAC_OVERRIDE, CAP_DAC_READ_SEARCH)
 
 
-def test_so_is_a_file_that_cannot_be_read():
+def test_a_file_that_cannot_be_read_is_just_a_taken_name():
     take = deleted("take.wav", SOUND, os.O_RDONLY)
     put({"out/take.wav": SOUND})
     os.chmod("out/take.wav", 0)
     expect_saved(take, "complete", "out/take-2.wav", preexec_fn=obey_modes)
 
 
-def test_or_cannot_be_read_without_waiting_for_a_lease():
+def test_a_leased_file_is_just_a_taken_name():
     take = deleted("take.wav", SOUND, os.O_RDONLY)
     put({"out/take.wav": SOUND})
     signal.signal(signal.SIGIO, signal.SIG_IGN)
@@ -101,7 +101,7 @@ def test_or_cannot_be_read_without_waiting_for_a_lease():
     expect_saved(take, "complete", "out/take-2.wav")
 
 
-def test_only_its_own_names_in_its_own_folder_count():
+def test_a_match_is_only_sought_under_the_files_own_names_in_its_own_folder():
     first, second = deleted("site/a/x.log", SOUND, os.O_RDONLY), deleted("site/b/y.log", OTHER, os.O_RDONLY)
     there = {"out/a/x.log": SOUND, "out/b/z.log": OTHER, "out/y.log": OTHER}
     put(there)
@@ -172,7 +172,7 @@ def test_a_numbered_copy_leaves_another_file_its_own_name():
             assert files_in(site) == {f"{site}/data": b"new", f"{site}/data-2": second, f"{site}/data-3": SOUND}
 
 
-def test_but_only_if_that_file_is_being_rescued():
+def test_a_name_is_only_kept_for_a_file_that_is_being_rescued():
     first, second, third = [deleted(name, SOUND[at:], os.O_RDONLY) for at, name in enumerate(["log", "log", "log-2"])]
     run("save", ME, "all")
     assert files_in("all") == {"all/log": SOUND, "all/log-3": SOUND[1:], "all/log-2": SOUND[2:]}
@@ -214,7 +214,7 @@ def test_a_file_is_a_match_again_once_its_writer_has_closed_it():
     assert files_in("site") == {"site/app.db": SOUND, "site/app-2.db": SOUND}
 
 
-def test_so_is_one_that_only_has_a_mapping_that_can_write():
+def test_a_file_with_a_mapping_that_can_write_is_just_a_taken_name():
     kinds = [(os.O_RDWR, mmap.PROT_READ | mmap.PROT_WRITE), (os.O_RDWR, mmap.PROT_READ), (os.O_RDONLY, mmap.PROT_READ)]
     mappings = []
     for site, (can_ask_kernel, (flags, rights)) in enumerate(itertools.product([True, False], kinds)):
@@ -228,7 +228,7 @@ def test_so_is_one_that_only_has_a_mapping_that_can_write():
         mapping.close()
 
 
-def test_so_is_the_file_that_its_own_output_goes_to():
+def test_the_file_that_the_tools_output_goes_to_is_just_a_taken_name():
     for site, limit in [("site", None), ("theirs", without_leases)]:
         log = deleted(f"{site}/run.log", b"", os.O_RDONLY)
         put({f"{site}/run.log": b""})

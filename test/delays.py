@@ -148,7 +148,7 @@ def test_nothing_waits_for_a_pager():
     assert sorted(lines[-1000:]) == sorted(f"rescue: pid {ME} fd {log}: complete, in out/{number:04}.log" for number, log in enumerate(logs))
 
 
-def test_nor_does_the_last_pass():
+def test_the_last_pass_does_not_wait_for_a_pager():
     log = deleted("site/a.log", SOUND, APPEND)
     for is_blocking in [True, False]:
         os.ftruncate(log, 8000)

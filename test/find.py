@@ -9,7 +9,7 @@ def rows(path):
     return table(run("find", path).stdout)
 
 
-def test_however_the_path_is_spelled():
+def test_files_are_found_however_the_path_is_spelled():
     top = os.getcwd()
     log, database, other = deleted("site/logs/app.log"), deleted("site/db/app.log"), deleted("site2/x")
     shutil.rmtree("site")

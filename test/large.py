@@ -71,7 +71,7 @@ def test_whatever_it_is_started_with_it_can_finish_all_that_it_holds():
         assert sorted(copies) == sorted(f"{count}/{name}" for name in os.listdir(str(count)))
 
 
-def test_descriptors_that_it_is_started_with_leave_fewer():
+def test_inherited_descriptors_leave_room_for_fewer_holds():
     for _ in range(40):
         deleted("log", b"text", os.O_RDONLY)
     inherited = [os.open("/dev/null", os.O_RDONLY) for _ in range(100)]
