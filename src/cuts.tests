@@ -4,19 +4,19 @@ import io
 import sim
 import system { FakeDisk }
 import unix { FakeProcess }
-import ./existing { Existing, Looks }
-import ./lending
+import ./existing { Existing }
+import ./lending { Lent }
 import ./linux { Linux }
 import ./machine { FakeLinux, Step, close_deleted, hold_first_file, open_deleted }
 import ./news { Backlog, News }
 import ./recordings { record, rescue_during, said, sound, wait }
 import ./rescue { Rescue }
-import ./writers { Survey, Surveys }
+import ./writers { Survey }
 
 with Fs, Disk, FileInfo, FileControl = FakeDisk.new(), Linux = FakeLinux.new()
 with unix.Process = FakeProcess.new(), News = Backlog.new()
 
-with Surveys = lending.new(Survey.new()), Looks = lending.new(Existing.new())
+with Lent = lending.new(Survey.new()), Lent = lending.new(Existing.new())
 
 const partial = "out/take.wav.partial"
 const first_kept = "out/take.wav.before-cut.partial"

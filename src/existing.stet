@@ -14,7 +14,7 @@ import ./processes { Pid }
 import ./turns
 import ./writers { Survey }
 
-// Lasts for a whole run. Its keys are paths.
+// What a run has learned of the files that are in the folder already. Its keys are their paths.
 pub type Existing {
   ruled_out: Set<Text> = Set(),  // These are just taken names, whatever their bytes.
   seen: Map<Text, Glimpse> = Map(),
@@ -38,38 +38,32 @@ fn Glimpse.differs_from(self, whole: Glimpse) -> Bool {
 
 pub fn Existing.new() -> Existing { Existing { survey: Survey.new(:all) } }
 
-pub shared port Looks = Lender<Existing> { lend, give_back }
-
-fn with_existing<R, E>(work: fn(edit Existing) -> R fails E) -> R {
-  lending.borrow(Looks.lend(), existing => Looks.give_back(existing), work)
-}
-
 pub fn rule_out(path: Path) {
-  _ = with_existing(existing => existing.ruled_out.add(path.display()))
+  _ = Lender<Existing>.borrow(existing => existing.ruled_out.add(path.display()))
 }
 
 fn is_ruled_out(path: Path) -> Bool {
-  with_existing(existing => existing.ruled_out.has(path.display()))
+  Lender<Existing>.borrow(existing => existing.ruled_out.has(path.display()))
 }
 
 fn note(path: Path, glimpse: Glimpse) {
-  with_existing(existing => existing.seen[path.display()] = glimpse)
+  Lender<Existing>.borrow(existing => existing.seen[path.display()] = glimpse)
 }
 
 fn was_seen_to_differ(path: Path, mine: Glimpse) -> Bool {
-  with_existing(existing => {
+  Lender<Existing>.borrow(existing => {
     existing.seen.get(path.display()) is some(theirs) and theirs.differs_from(mine)
   })
 }
 
 // What was seen is only relied on for one round of turns, since the files may change.
 pub fn look_afresh() {
-  with_existing(existing => existing.seen.clear())
+  Lender<Existing>.borrow(existing => existing.seen.clear())
   look_afresh_for_writers()
 }
 
 fn look_afresh_for_writers() {
-  with_existing(existing => existing.survey = Survey.new(:all))
+  Lender<Existing>.borrow(existing => existing.survey = Survey.new(:all))
 }
 
 // Returns the first match among the names that a new copy would pass over. Whatever can't be looked
@@ -166,7 +160,7 @@ fn is_match(original: File, path: Path) -> Bool {
 }
 
 fn has_writer(path: Path, found: File) -> Bool {
-  is_seen = with_existing(existing => {
+  is_seen = Lender<Existing>.borrow(existing => {
     edit known = existing.known_writers.get_or_insert(path.display(), [])
     known = existing.survey.writers_of_named(found, known)
     not known.is_empty()

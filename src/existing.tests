@@ -12,7 +12,7 @@ import ./recordings { Ending, hold_files, record, rescue_during, said, share_dis
 with Fs, Disk, FileInfo, FileControl = FakeDisk.new(), Linux = FakeLinux.new()
 with unix.Process = FakeProcess.new(), News = Backlog.new()
 
-with Looks = lending.new(Existing.new())
+with lending.Lent = lending.new(Existing.new())
 
 fn matches(contents: [u8], path: Path) -> Bool { is_match(held_file(10, contents), path) }
 

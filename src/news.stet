@@ -8,6 +8,7 @@ import ./linux { Linux }
 
 pub port News {
   say(line: LogLine)
+  say_once(line: LogLine)
   has_lines() readonly -> Bool
   take_lines() -> List<Text>
 
@@ -18,7 +19,11 @@ pub port News {
 
 default News = Backlog.new()
 
-pub shared type Backlog { pub readonly lines: List<Text> = [], has_closed: Bool = false }
+pub shared type Backlog {
+  pub readonly lines: List<Text> = [],
+  said_once: Set<Text> = Set(),
+  has_closed: Bool = false,
+}
 
 pub fn Backlog.new() -> Backlog { Backlog {} }
 
@@ -30,6 +35,10 @@ pub Backlog is News {
   fn say(edit self, line: LogLine) {
     @lines.push("{line}")
     changed.wake_all()
+  }
+
+  fn say_once(edit self, line: LogLine) {
+    if @said_once.add("{line}") { @say(line) }
   }
 
   fn has_lines(self) -> Bool { not @lines.is_empty() }

@@ -8,6 +8,7 @@ import ./cuts
 import ./deleted { DeletedFile }
 import ./drafts { Draft, Kept, Place }
 import ./existing
+import ./lending { Lender }
 import ./linux { File, Linux, Offset }
 import ./mirror { Cut }
 import ./names { Names }
@@ -80,7 +81,7 @@ pub fn Rescue.can_see_draft(self) -> Bool {
 
 // If we can't look, there may well be one.
 pub fn Rescue.has_writer(self) -> Bool {
-  found = writers.with_survey(
+  found = Lender<Survey>.borrow(
     survey => survey.writers_of(@file, @original, @known_writers)
   ) catch _ {
     return true
@@ -182,7 +183,7 @@ fn Rescue.take_turn(edit self, reserve: Offset?) -> Progress {
   claim @file == old @file and @original.number == old @original.number
 
   if not Linux.make_readable(@original.number) { return :leased }
-  @known_writers = writers.with_survey(survey => {
+  @known_writers = Lender<Survey>.borrow(survey => {
     survey.writers_of(@file, @original, @known_writers, must_search: not @has_searched)
   })
 

@@ -1,15 +1,15 @@
 import io
 import system { FakeDisk }
-import ./existing { Existing, Looks }
+import ./existing { Existing }
 import ./machine {
   Contents, Edit, FakeLinux, Step, Swap, Swaps, close_deleted, hold_first_file, map_deleted,
   open_deleted,
 }
-import ./lending
+import ./lending { Lent }
 
 with Fs, Disk, FileInfo, FileControl = FakeDisk.new(), Linux = FakeLinux.new()
 
-with writers.Surveys = lending.new(Survey.new()), Looks = lending.new(Existing.new())
+with Lent = lending.new(Survey.new()), Lent = lending.new(Existing.new())
 
 const partial = "out/take.wav.partial"
 

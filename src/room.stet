@@ -6,6 +6,7 @@ import io
 import system
 import unix { FileInfo }
 import ./display
+import ./lending { Lender }
 import ./linux { Identity, Offset }
 import ./news { News }
 import ./pieces { block_size }
@@ -18,7 +19,6 @@ pub type Room {
   free_at_start: Offset? = none,   // from the first look that could tell
   written: Set<Identity> = Set(),  // the held files on that device that have writers
   has_said_same_disk: Bool = false,
-  has_said_leaving_room: Bool = false,
 }
 
 pub fn Room.new(take folder: Path) -> Room { Room { folder } }
@@ -58,22 +58,18 @@ pub fn Room.note(edit self, file: Identity, is_written_here: Bool) {
   }
 }
 
-pub fn Room.is_shared_with_writer(self) -> Bool { not @written.is_empty() }
-
 // What has to stay free while the disk is shared with a writer.
-pub fn Room.reserve(self) -> Offset? { min(max_reserve, (try @free_at_start) / 2) }
+fn Room.reserve(self) -> Offset? { min(max_reserve, (try @free_at_start) / 2) }
+
+// The reserve, if it applies just now.
+pub fn current_reserve() -> Offset? {
+  Lender<Room>.borrow(room => if room.written.is_empty() { none } else { room.reserve() })
+}
 
 fn Room.say_same_disk(edit self) {
   if replace(edit @has_said_same_disk, true) { return }
   free = if free_space(@folder) is some(bytes) { display.size(bytes) } else { "an unknown amount" }
   News.say(
     "rescue: the folder is on the same disk as a file that's being written, with {system.unquoted_line(free)} free"
-  )
-}
-
-pub fn Room.say_leaving_room(edit self) {
-  if replace(edit @has_said_leaving_room, true) { return }
-  News.say(
-    "rescue: leaving room for the writer. Copying goes on once there's more space, or it has closed its file"
   )
 }

@@ -9,9 +9,9 @@ import unix
 import ./deleted { DeletedFile }
 import ./display
 import ./drafts { Kept, NoRoom }
-import ./existing { Existing, Looks }
+import ./existing { Existing }
 import ./layout { Layout, is_refusal }
-import ./lending { Lender }
+import ./lending { Lender, Lent }
 import ./linux { File, Identity, Linux, Offset }
 import ./names { Names }
 import ./news { News }
@@ -23,7 +23,7 @@ import ./scope { Scope }
 import ./search { Findings }
 import ./skips { Damage }
 import ./turns { Floor, Queues }
-import ./writers { Survey, Surveys }
+import ./writers { Survey }
 
 const pause = 500ms
 const too_many_files = "too many files at once. Choose it in another run"
@@ -31,20 +31,7 @@ const too_many_files = "too many files at once. Choose it in another run"
 // `last_news` and `last_damage` are kept so that the same thing isn't said on every turn.
 type Job { rescue: Rescue, route: List<u8> = [], last_news: Text = "", last_damage: Damage? = none }
 
-pub type Session { jobs: List<Job> = [], outcomes: List<Outcome> = [], common: Common }
-
-// What the jobs' tasks share.
-type Common { room: Room, layout: Layout, has_said_stopping: Bool = false }
-
-shared port Commons = Lender<Common> { lend, give_back }
-
-fn with_common<R, E>(work: fn(edit Common) -> R fails E) -> R {
-  lending.borrow(Commons.lend(), common => Commons.give_back(common), work)
-}
-
-fn Common.reserve(self) -> Offset? {
-  if @room.is_shared_with_writer() { @room.reserve() } else { none }
-}
+pub type Session { jobs: List<Job> = [], outcomes: List<Outcome> = [], room: Room, layout: Layout }
 
 // What one task works on, and what came of it.
 type Seat { job: Job?, verdict: Verdict = no_copy(), kept: List<Kept> = [] }
@@ -52,7 +39,7 @@ type Seat { job: Job?, verdict: Verdict = no_copy(), kept: List<Kept> = [] }
 fn no_copy() -> Verdict { :not_rescued("there's no copy") }
 
 fn Session.new(folder: Path) -> Session {
-  Session { common: Common { room: Room.new(folder), layout: Layout.new(folder) } }
+  Session { room: Room.new(folder), layout: Layout.new(folder) }
 }
 
 // How many jobs and outcomes are about this subject.
@@ -176,7 +163,7 @@ pub fn Session.hold(
     }
 
     known_writers: List<Pid> = if file.can_write { [process.pid] } else { [] }
-    session.common.layout.add([], Names.of(file.path))
+    session.layout.add([], Names.of(file.path))
     session.jobs.push(Job { rescue: Rescue.new(file, original, folder, known_writers) })
   }
 
@@ -277,7 +264,7 @@ pub fn Session.gather(
 
     known_writers = file.holders.filter(holder => holder.can_write).map(holder => holder.pid)
     route = scope.route_to(file.path)
-    session.common.layout.add(route, Names.of(file.path))
+    session.layout.add(route, Names.of(file.path))
     session.jobs.push(Job { rescue: Rescue.new(file, original, folder, known_writers), route })
   }
 
@@ -378,7 +365,7 @@ pub fn Session.run(edit self) -> List<Outcome> {
 
   files = @jobs.map(job => job.rescue.file)
   var seats = take_seats(replace(edit @jobs, []))
-  run_side_by_side(edit seats, @common)
+  run_side_by_side(edit seats, @room, @layout)
   for at, seat in take seats {
     invariant every job in (old @jobs)[..at] {
       @holds(job.rescue.file, job.rescue.original.number) or is_finished(job.rescue.file)
@@ -420,14 +407,15 @@ fn take_seats(take jobs: List<Job>) -> List<Seat> {
 }
 
 // Gives each seat a task, and returns when they've all ended.
-fn run_side_by_side(edit seats: [Seat], common: Common) {
+fn run_side_by_side(edit seats: [Seat], room: Room, layout: Layout) {
   claim every at, earlier in old seats { seats[at].has_ended(earlier) }
 
   if seats.is_empty() { return }  // A round would make the folder.
   with Floor = Queues.new(seats.size),
-      Commons = lending.new(common),
-      Surveys = lending.new(Survey.new()),
-      Looks = lending.new(Existing.new()) {
+      Lent = lending.new(room),
+      Lent = lending.new(layout),
+      Lent = lending.new(Survey.new()),
+      Lent = lending.new(Existing.new()) {
     tasks.cancel_when(() => tasks.each(edit seats, (at, seat) => seat.run(at)), call_rounds)
   }
 }
@@ -438,12 +426,12 @@ fn call_rounds() {
     turns.take_floor(turns.caller)
     writers.look_afresh()
     existing.look_afresh()
-    with_common(common => common.room.look())
+    Lender<Room>.borrow(room => room.look())
     Floor.call_resting()
 
     // One file's writer needs room from every copy, so all are asked before any takes its turn.
     turns.let_others_step()
-    with_common(common => common.layout.make_added(common.reserve()))
+    Lender<Layout>.borrow(layout => layout.make_added(room.current_reserve()))
 
     // The pause begins once each of those turns has ended or given way.
     turns.let_others_step()
@@ -481,7 +469,7 @@ fn Job.run(edit self, position: Int) -> Verdict {
     turns.let_others_step()
     if turns.in_lane(@must_queue(), () => @take_turn()) is some(path) {
       existing.rule_out(path)  // Two files stay separate, even with the same name and bytes.
-      with_common(common => common.room.note(@rescue.file.status.identity, false))
+      Lender<Room>.borrow(room => room.note(@rescue.file.status.identity, false))
       return :complete(path)
     }
 
@@ -498,8 +486,8 @@ fn Job.must_queue(self) -> Bool {
 
 fn Job.note_writer(self) {
   identity = @rescue.file.status.identity
-  with_common(common => {
-    common.room.note(identity, identity.device == common.room.device and @rescue.has_writer())
+  Lender<Room>.borrow(room => {
+    room.note(identity, identity.device == room.device and @rescue.has_writer())
   })
 }
 
@@ -511,7 +499,9 @@ fn Job.take_turn(edit self) -> Path? {
     if tasks.is_canceled() { return none }
     @tell_of_damage()
     if e is NoRoom(_) {
-      with_common(common => common.room.say_leaving_room())
+      News.say_once(
+        "rescue: leaving room for the writer. Copying goes on once there's more space, or it has closed its file"
+      )
     } else {
       @tell("{e}. Still holding it, and trying again. Root can read it as {@rescue.held_path()}")
     }
@@ -524,16 +514,12 @@ fn Job.take_turn(edit self) -> Path? {
   progress.finished_path()
 }
 
-fn with_layout<R, E>(work: fn(edit Layout) -> R fails E) -> R {
-  with_common(common => work(edit common.layout))
-}
-
 fn Job.advance(edit self) -> Progress {
-  reserve = with_common(common => common.reserve())
+  reserve = room.current_reserve()
   var has_failed = false
   loop {
     {
-      place = with_layout(layout => layout.place(@route, reserve)) catch e {
+      place = Lender<Layout>.borrow(layout => layout.place(@route, reserve)) catch e {
         @rescue.look_for_cut()
         fail e
       }
@@ -541,7 +527,7 @@ fn Job.advance(edit self) -> Progress {
       @rescue.assign(place)
       return @rescue.advance(reserve)
     } catch io.Error(e) {
-      with_layout(layout => layout.handle_failure(e, @route, has_failed))
+      Lender<Layout>.borrow(layout => layout.handle_failure(e, @route, has_failed))
       has_failed = true
     }
   }
@@ -549,14 +535,14 @@ fn Job.advance(edit self) -> Progress {
 
 // There's no next turn, and a copy that's directly in the rescue folder is better than none.
 fn Job.salvage(edit self) {
-  with_layout(layout => {
+  Lender<Layout>.borrow(layout => {
     @rescue.assign(layout.place(@route, none)) catch _ {
       if @rescue.draft_path() is none { @rescue.assign(layout.top_place()) }
     }
   })
 
   @rescue.salvage() catch io.Error(e) {
-    with_layout(layout => {
+    Lender<Layout>.borrow(layout => {
       if layout.is_in_top(@route) or (not is_refusal(e) and @rescue.can_see_draft()) { fail e }
       layout.try_top()
       @rescue.assign(layout.top_place())
@@ -579,10 +565,7 @@ fn news_of(progress: Progress) -> Text {
 }
 
 fn Job.stop(edit self) -> Verdict {
-  if not with_common(common => replace(edit common.has_said_stopping, true)) {
-    News.say("rescue: stopping, after one last pass. Press Ctrl-C again to quit at once")
-  }
-
+  News.say_once("rescue: stopping, after one last pass. Press Ctrl-C again to quit at once")
   tasks.uncanceled(forever, () => @salvage()) catch e { @tell("the last pass failed: {e}") }
 
   @tell_of_damage()

@@ -45,14 +45,7 @@ pub type Survey { among: Files, reaches: Map<Pid, Reach> = Map(), everyone: List
 
 pub fn Survey.new(among: Files = :deleted) -> Survey { Survey { among } }
 
-// The survey of deleted files for this round of turns.
-pub shared port Surveys = Lender<Survey> { lend, give_back }
-
-pub fn with_survey<R, E>(work: fn(edit Survey) -> R fails E) -> R {
-  lending.borrow(Surveys.lend(), survey => Surveys.give_back(survey), work)
-}
-
-pub fn look_afresh() { with_survey(survey => survey = Survey.new()) }
+pub fn look_afresh() { Lender<Survey>.borrow(survey => survey = Survey.new()) }
 
 // Returns some of the file's writers, if any can be found. `known` is the last answer, and the
 // whole machine is only searched once those have all closed the file, unless it `must_search`.
