@@ -246,7 +246,7 @@ test "a power cut while a copy is being kept loses nothing that was synced" {
 test "whatever has failed, the copy is kept once the trouble is over" {
   record(sound(8000))
   (file, held) = hold_first_file()
-  var rescue = Rescue.new(file, held, "out", [42])
+  var rescue = Rescue.new(file, held, "out")
   _ = rescue.advance(none)
   watched = io.open("out/take.wav.partial")
   record(sound(44, 1))

@@ -5,21 +5,23 @@ must only panic explicitly
 import ./linux { Identity, Linux, Status }
 import ./processes { Opening, Pid, Process }
 
-// `numbers` are the descriptors that the process has for it, and `can_write` is whether any of them
-// can. A file only has `holders` if it was found by its path, and "the process" is then the first.
-pub data DeletedFile {
-  path: List<u8>,
-  status: Status,
-  numbers: List<Int>,
-  can_write: Bool,
-  holders: List<Holder> = [],
+// `holders` are the processes that it was found in, lowest first.
+pub data DeletedFile { path: List<u8>, status: Status, holders: List<Holder> }
+  where holders.size > 0
+
+// A process's descriptors for a file, lowest first, and whether it can write that file.
+pub data Holder { pid: Pid, numbers: List<Int>, can_write: Bool } where numbers.size > 0
+
+// Its first holder's descriptors.
+pub fn DeletedFile.numbers(self) -> [Int] { @holders[0].numbers }
+
+pub fn DeletedFile.writing_holders(self) -> List<Pid> {
+  @holders.filter(holder => holder.can_write).map(holder => holder.pid)
 }
 
-// A process that has a file open, and its lowest descriptor for it.
-pub data Holder { pid: Pid, number: Int, can_write: Bool }
-
-// Files are told apart by their identity, and never by their name.
-pub fn group(openings: [Opening]) -> List<DeletedFile> {
+// The files that one process's descriptors stand for, each with that process as its holder. Files
+// are told apart by their identity, and never by their name.
+pub fn group(pid: Pid, openings: [Opening]) -> List<DeletedFile> {
   // No file is rescued twice.
   claim every first in 0..result.size, second in 0..first {
     result[first].status.identity != result[second].status.identity
@@ -28,12 +30,12 @@ pub fn group(openings: [Opening]) -> List<DeletedFile> {
   // No file is left out, or taken for a namesake.
   claim every opening in openings {
     any file in result {
-      file.status.identity == opening.status.identity and file.numbers.has(opening.number)
+      file.status.identity == opening.status.identity and file.numbers().has(opening.number)
     }
   }
 
   // An entry has all of its own file's descriptors, in order, and no other file's.
-  claim every file in result { file.numbers == numbers_of(file.status.identity, openings) }
+  claim every file in result { file.numbers() == numbers_of(file.status.identity, openings) }
 
   // Its path and its status are that file's too.
   claim every file in result {
@@ -43,7 +45,7 @@ pub fn group(openings: [Opening]) -> List<DeletedFile> {
   var files = List<DeletedFile>(), positions = Map<Identity, Size>()
   for at, opening in openings {
     invariant every file in files {
-      file.numbers == numbers_of(file.status.identity, openings[..at])
+      file.numbers() == numbers_of(file.status.identity, openings[..at])
     }
 
     invariant every earlier in openings[..at] { positions.has(earlier.status.identity) }
@@ -57,16 +59,13 @@ pub fn group(openings: [Opening]) -> List<DeletedFile> {
     }
 
     if positions.get(opening.status.identity) is some(position) {
-      files[position].numbers.push(opening.number)
-      if opening.can_write { files[position].can_write = true }
+      edit holder = files[position].holders[0]
+      holder.numbers.push(opening.number)
+      if opening.can_write { holder.can_write = true }
     } else {
       positions[opening.status.identity] = files.size
-      files.push(DeletedFile {
-        path: opening.path,
-        status: opening.status,
-        numbers: [opening.number],
-        can_write: opening.can_write,
-      })
+      holder = Holder { pid, numbers: [opening.number], can_write: opening.can_write }
+      files.push(DeletedFile { path: opening.path, status: opening.status, holders: [holder] })
     }
   }
 
@@ -77,15 +76,15 @@ spec fn numbers_of(identity: Identity, openings: [Opening]) -> [Int] {
   openings.filter(opening => opening.status.identity == identity).map(opening => opening.number)
 }
 
-// Opens the file, which keeps it alive whatever the process does next. Any of its descriptors may
-// have been closed or reused since they were listed, so each is tried in turn.
+// Opens the file through `process`, its first holder, which keeps it alive whatever that does next.
+// Any of its descriptors may have been closed or reused since they were listed, so each is tried.
 pub fn DeletedFile.hold(self, process: Process) -> linux.File {
   claim before Linux.open(_, expected, access) {
     expected == @status.identity and access is :read_only
   }
 
   var failure = linux.gone
-  for number in @numbers {
+  for number in @numbers() {
     held = @open(process.descriptor_path(number)) catch e {
       if not e.is_gone() { failure = e }
       continue
@@ -95,7 +94,7 @@ pub fn DeletedFile.hold(self, process: Process) -> linux.File {
   }
 
   // It may only have moved. A real error would just come up again, and other files are waiting.
-  if failure.is_gone() and @numbers.any(number => number < processes.low_numbers) {
+  if failure.is_gone() and @numbers().any(number => number < processes.low_numbers) {
     if @chase(process) is some(held) { return held }
   }
 

@@ -19,23 +19,23 @@ fn opening(number: Int, path: Str, device: Int, inode: Int) -> Opening {
 }
 
 test "descriptors are grouped by file, whatever its name" {
-  files = group([
+  files = group(42, [
     opening(3, "/take.wav", 1, 10),
     opening(4, "/take.wav", 1, 11),
     opening(5, "/other-name.wav", 1, 10),
     opening(6, "/take.wav", 2, 10),
   ])
 
-  expect files.map(file => file.numbers) == [[3, 5], [4], [6]]
+  expect files.map(file => file.numbers()) == [[3, 5], [4], [6]]
 }
 
 test "two descriptors share a rescue just when they share a file" (ids: List<(Small, Small)>) {
   var openings = List<Opening>()
   for number, (device, inode) in ids { openings.push(opening(number, "/same", device, inode)) }
-  files = group(openings)
+  files = group(42, openings)
   for first in 0..ids.size {
     for second in 0..ids.size {
-      together = files.count(file => file.numbers.has(first) and file.numbers.has(second))
+      together = files.count(file => file.numbers().has(first) and file.numbers().has(second))
       expect together == if ids[first] == ids[second] { 1 } else { 0 }
     }
   }
@@ -48,7 +48,7 @@ test "a file can be written if any one of its descriptors can" {
     opening(5, "/a", 1, 11),
   ]
   openings[each(0, 1)].can_write = true
-  expect group(openings).map(file => file.can_write) == [true, false]
+  expect group(42, openings).map(file => file.writing_holders()) == [[42], []]
 }
 
 test "a hold is on the listed file, or on none" {
@@ -92,7 +92,7 @@ test "a file that stays open is found and held, however its descriptor moves" (
   open_deleted(42, 3, 11, "/scratch")
   process = process_42()
   Linux.swaps = while_listing
-  files = group(process.descriptors().deleted)
+  files = listed_files()
   expect files.map(file => file.status.identity.inode).sorted() == [10, 11]
 
   Linux.swaps = while_holding

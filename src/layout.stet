@@ -23,7 +23,7 @@ type Folder {
 }
 
 pub type Layout {
-  top: Path,
+  pub readonly top: Path,
   folders: Map<List<u8>, Folder> = Map(),
   untried: Set<List<u8>> = Set(),
 }

@@ -144,7 +144,7 @@ pub fn close_all(pid: Int) {
 pub fn process_42() -> Process { processes.find(42) else panic("it's running") }
 
 // The deleted files that it has open, as the tool lists them.
-pub fn listed_files() -> List<DeletedFile> { deleted.group(process_42().descriptors().deleted) }
+pub fn listed_files() -> List<DeletedFile> { deleted.group(42, process_42().descriptors().deleted) }
 
 // Takes hold of the first of those.
 pub fn hold_first_file() -> (DeletedFile, linux.File) {

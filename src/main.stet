@@ -127,11 +127,11 @@ fn list(pid: Pid) -> u8 {
     Log.line("rescue: can't look at descriptor {each.number}: {each.error}")
   }
 
-  files = deleted.group(descriptors.deleted)
+  files = deleted.group(pid, descriptors.deleted)
   if files.is_empty() {
     Log.line("rescue: found no deleted files open in process {pid}")
   } else {
-    io.write_stdout(display.listing(files))
+    io.write_stdout(display.listing(files, :one_process))
   }
 
   if descriptors.unreadable.is_empty() { 0 } else { 1 }
@@ -169,7 +169,7 @@ fn find(path: Str) -> u8 {
   if found.files.is_empty() {
     Log.line("rescue: {system.unquoted_line(nothing_in(scope))}")
   } else {
-    io.write_stdout(display.listing(found.files, "HOLDERS"))
+    io.write_stdout(display.listing(found.files, :all_processes))
   }
 
   if found.obscured.is_empty() { 0 } else { 1 }
@@ -234,12 +234,12 @@ fn save(pid: Pid, folder: Path, chosen: [Int]) -> u8 {
   // What's printed is the report. It has one row for each chosen file, and only says "complete" of
   // a copy that a turn has published or found already there.
   claim before io.write_stdout(printed) { last report.text returned text and printed == text.bytes }
-  claim before report.text(outcomes) {
+  claim before report.text(outcomes, _) {
     every outcome in outcomes { is_earned(outcome) }
   }
 
-  claim before report.text(outcomes) {
-    last inspect(pid) returned found and every file in deleted.group(found.1.deleted) {
+  claim before report.text(outcomes, _) {
+    last inspect(pid) returned found and every file in deleted.group(found.0.pid, found.1.deleted) {
       outcomes.count(outcome => outcome.subject == :file(file))
         == if is_wanted(file, chosen) { 1 } else { 0 }
     }
@@ -247,7 +247,7 @@ fn save(pid: Pid, folder: Path, chosen: [Int]) -> u8 {
 
   // The exit code is only 0 if every chosen file's copy was completed.
   claim if succeeds and result == 0 {
-    last inspect(pid) returned found and every file in deleted.group(found.1.deleted) {
+    last inspect(pid) returned found and every file in deleted.group(found.0.pid, found.1.deleted) {
       if is_wanted(file, chosen) { is_finished(file) }
     }
   }
@@ -268,7 +268,7 @@ fn save(pid: Pid, folder: Path, chosen: [Int]) -> u8 {
     fail CannotStart { message: "found no deleted files open in process {pid}" }
   }
 
-  prove every file in deleted.group(descriptors.deleted) {
+  prove every file in deleted.group(process.pid, descriptors.deleted) {
     if is_wanted(file, chosen) {
       any outcome in outcomes { outcome.subject == :file(file) }
     }
@@ -280,7 +280,7 @@ fn save(pid: Pid, folder: Path, chosen: [Int]) -> u8 {
     outcomes.count(outcome => outcome.subject == :descriptor(each.number)) > 0
   }
 
-  io.write_stdout(report.text(outcomes))
+  io.write_stdout(report.text(outcomes, session.view))
   if signal is some(received) { Signals.exit_with_signal(received) }
   report.exit_code(outcomes)
 }
@@ -305,12 +305,12 @@ fn recover(path: Str, folder: Path) -> u8 {
   }
 
   claim before io.write_stdout(printed) { last report.text returned text and printed == text.bytes }
-  claim before report.text(outcomes) {
+  claim before report.text(outcomes, _) {
     every outcome in outcomes { is_earned(outcome) }
   }
 
   // Each file that was found has one row, and no other file has any.
-  claim before report.text(outcomes) {
+  claim before report.text(outcomes, _) {
     last search.everywhere returned found and every file: deleted.DeletedFile {
       outcomes.count(outcome => outcome.subject == :file(file))
         == found.files.count(each => each == file)
@@ -318,7 +318,7 @@ fn recover(path: Str, folder: Path) -> u8 {
   }
 
   // No copy is made of a file from outside the path.
-  claim before rescue.Rescue.new(file, _, _, _) {
+  claim before rescue.Rescue.new(file, _, _) {
     last resolve(path) returned resolved and resolved.has(file.path)
   }
 
@@ -341,7 +341,7 @@ fn recover(path: Str, folder: Path) -> u8 {
   (outcomes, signal) = run_to_end(edit session, folder)
   if outcomes.is_empty() { fail CannotStart { message: nothing_in(scope) } }
 
-  io.write_stdout(report.text(outcomes, "HOLDERS"))
+  io.write_stdout(report.text(outcomes, session.view))
   if signal is some(received) { Signals.exit_with_signal(received) }
   report.exit_code(outcomes)
 }

@@ -4,6 +4,7 @@ import io
 import system { FakeDisk }
 import tasks
 import unix { FakeProcess }
+import ./display { View }
 import ./linux { Linux }
 import ./machine { FakeLinux, open_deleted, process_42 }
 import ./news { Backlog, News }
@@ -64,8 +65,8 @@ pub fn stop_after<E>(
 }
 
 // The lines of the report below its heading, with single spaces.
-pub fn rows(outcomes: [Outcome]) -> List<Text> {
-  report.text(outcomes).lines()[1..].map(line => line.words().list().join(" "))
+pub fn rows(outcomes: [Outcome], view: View = :one_process) -> List<Text> {
+  report.text(outcomes, view).lines()[1..].map(line => line.words().list().join(" "))
 }
 
 pub data Ending { lines: List<Text>, code: u8 }
@@ -79,7 +80,7 @@ pub fn recover_during<E>(writer: fn() fails E) -> Ending { run_during(gather_sit
 fn run_during<E>(take session: Session, writer: fn() fails E) -> Ending {
   var running = session
   outcomes = stop_after(edit running, 2s + 250ms, writer)  // That's between two turns.
-  Ending { lines: rows(outcomes), code: report.exit_code(outcomes) }
+  Ending { lines: rows(outcomes, running.view), code: report.exit_code(outcomes) }
 }
 
 pub fn said(words: Str) -> List<Text> { News.lines.filter(line => line.contains(words)) }

@@ -5,7 +5,7 @@ must only panic explicitly
 import printf
 import unicode
 import ./deleted { DeletedFile }
-import ./display
+import ./display { View }
 import ./drafts { Kept }
 import ./search { Obscured }
 
@@ -20,59 +20,50 @@ pub fn Outcome.missed(take subject: Subject, reason: Str) -> Outcome {
   Outcome { subject, verdict: :not_rescued(reason) }
 }
 
-pub fn Outcome.numbers(self) -> List<Int> {
-  match @subject {
-    :file(file) => file.numbers
-    :descriptor(number) => [number]
-    :obscured(each) => [each.number]
-  }
-}
-
-// The old path, the first holder and its descriptor, if it was found by its path.
-fn Subject.origin(self) -> (List<u8>, Int, Int)? {
+// What the rows are sorted by: descriptors, or else the old path, first holder and its descriptor.
+pub fn Subject.rank(self, view: View) -> (List<u8>, List<Int>) {
   match self {
-    :file(file) => file.holders.first().map(first => (copy file.path, Int(first.pid), first.number))
-    :descriptor(_) => none
-    :obscured(each) => (each.path, each.pid, each.number)
+    :file(file) if view is :one_process => ([], file.numbers())
+    :file(file) => (file.path, [file.holders[0].pid, file.numbers()[0]])
+    :descriptor(number) => ([], [number])
+    :obscured(each) => (each.path, [each.pid, each.number])
   }
-}
-
-// What the rows are sorted by.
-pub fn Outcome.rank(self) -> (List<u8>, List<Int>) {
-  (path, pid, number) = @subject.origin() else return ([], @numbers())
-  (path, [pid, number])
 }
 
 // How a line about it begins.
-pub fn Subject.label(self) -> Text {
-  (_, pid, number) = @origin() else return "fd {@held_by()}"
-  "pid {pid} fd {number}"
+pub fn Subject.label(self, view: View) -> Text {
+  match self {
+    :file(file) if view is :one_process => "fd {display.numbers(file.numbers())}"
+    :file(file) => "pid {file.holders[0].pid} fd {file.numbers()[0]}"
+    :descriptor(number) => "fd {number}"
+    :obscured(each) => "pid {each.pid} fd {each.number}"
+  }
 }
 
-fn Subject.held_by(self) -> Text {
+fn Subject.held_by(self, view: View) -> Text {
   match self {
-    :file(file) => display.held_by(file)
+    :file(file) => view.held_by(file)
     :descriptor(number) => "{number}"
     :obscured(each) => "{each.pid}:{each.number}"
   }
 }
 
-pub fn text(outcomes: [Outcome], first_column: Str = "FD") -> Text {
+pub fn text(outcomes: [Outcome], view: View) -> Text {
   // Below the heading, the table has each outcome's row and nothing else.
   claim last unicode.format_table(rows, _) returned table_text
-    and result == table_text + kept_lines(outcomes)
+    and result == table_text + kept_lines(outcomes, view)
     and rows.size == outcomes.size + 1
-    and every at, outcome in outcomes { rows[at + 1] == row(outcome) }
+    and every at, outcome in outcomes { rows[at + 1] == row(outcome, view) }
 
-  var rows: List<List<Text>> = [[first_column, "RESULT", "COPY", "WAS"]]
-  for outcome in outcomes { rows.push(row(outcome)) }
-  unicode.format_table(rows, []) + kept_lines(outcomes)
+  var rows: List<List<Text>> = [[view.heading, "RESULT", "COPY", "WAS"]]
+  for outcome in outcomes { rows.push(row(outcome, view)) }
+  unicode.format_table(rows, []) + kept_lines(outcomes, view)
 }
 
-fn kept_lines(outcomes: [Outcome]) -> Text {
+fn kept_lines(outcomes: [Outcome], view: View) -> Text {
   var lines = ""
   for outcome in outcomes {
-    label = outcome.subject.label()
+    label = outcome.subject.label(view)
     for kept in outcome.kept {
       place = printf.replace_control_chars(kept.path.display())
       lines.add("{label}: kept {kept.size} bytes from before it was cut, in {place}\n")
@@ -82,7 +73,7 @@ fn kept_lines(outcomes: [Outcome]) -> Text {
   lines
 }
 
-fn row(outcome: Outcome) -> List<Text> {
+fn row(outcome: Outcome, view: View) -> List<Text> {
   // A row says "complete" just when its verdict does, and then gives that verdict's path.
   claim result.size == 4 and (result[1] == "complete") == (outcome.verdict is :complete(_))
   claim if outcome.verdict is :complete(path) { result[2] == path.display() }
@@ -99,7 +90,7 @@ fn row(outcome: Outcome) -> List<Text> {
     :obscured(each) => display.path(each.path)
   }
 
-  [outcome.subject.held_by(), word, place, was]
+  [outcome.subject.held_by(view), word, place, was]
 }
 
 pub fn exit_code(outcomes: [Outcome]) -> u8 {

@@ -45,14 +45,9 @@ pub fn Progress.finished_path(self) -> Path? {
   if self is :complete(path) | :already_there(path) { path } else { none }
 }
 
-// `known_writers` are the processes that could write the file when it was found. They count even if
-// we never get another look at them.
-pub fn Rescue.new(
-  take file: DeletedFile,
-  take original: File,
-  take folder: Path,
-  take known_writers: List<Pid>,
-) -> Rescue {
+pub fn Rescue.new(take file: DeletedFile, take original: File, take folder: Path) -> Rescue {
+  // These count even if we never get another look at them.
+  known_writers = file.writing_holders()
   names = Names.of(file.path)
   Rescue { file, original, folder, names, known_writers, sweep: Sweep.new(), skipped: Skips.new() }
 }

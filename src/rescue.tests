@@ -18,7 +18,7 @@ fn start(contents: [u8]) -> Rescue {
   open_deleted(42, 3, 10, "/take.wav")
   Linux.files[10].contents = contents
   (file, held) = hold_first_file()
-  Rescue.new(file, held, "out", [42])
+  Rescue.new(file, held, "out")
 }
 
 fn Rescue.turn(edit self) -> Progress {

@@ -3,7 +3,7 @@
 must only panic explicitly
 
 import system
-import ./deleted { DeletedFile, Holder }
+import ./deleted { DeletedFile }
 import ./linux { Identity }
 import ./news { News }
 import ./processes { Descriptors, Pid, Process }
@@ -118,13 +118,12 @@ fn files_of(process: Process, descriptors: Descriptors, scope: Scope) -> List<De
   // What it only reads by one name, it may be writing by another that's outside the scope.
   is_reading = matching.any(opening => not opening.can_write)
   writable = if is_reading { written_by(process) } else { Set<Identity>() }
-  deleted.group(matching).map(file => {
-    can_write = file.can_write or writable.has(file.status.identity)
-    DeletedFile {
-      ..file,
-      holders: [Holder { pid: process.pid, number: file.numbers[0], can_write }],
-    }
-  })
+  var files = deleted.group(process.pid, matching)
+  for edit file in files {
+    if writable.has(file.status.identity) { file.holders[0].can_write = true }
+  }
+
+  files
 }
 
 // If this look fails, it's left to the rescue's first search for writers.

@@ -35,7 +35,10 @@ test "each file is found once, under its first holder's name" (
   }
 
   found = search_site().files.map(file => {
-    (file.path.utf8_lossy(), file.holders.map(each => (Int(each.pid), each.number, each.can_write)))
+    (
+      file.path.utf8_lossy(),
+      file.holders.map(each => (Int(each.pid), each.numbers[0], each.can_write)),
+    )
   })
 
   expect found == expected.sorted()

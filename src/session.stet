@@ -7,7 +7,7 @@ import system
 import tasks
 import unix
 import ./deleted { DeletedFile }
-import ./display
+import ./display { View }
 import ./drafts { Kept, NoRoom }
 import ./existing { Existing }
 import ./layout { Layout, is_refusal }
@@ -15,7 +15,7 @@ import ./lending { Lender, Lent }
 import ./linux { File, Identity, Linux, Offset }
 import ./names { Names }
 import ./news { News }
-import ./processes { Descriptors, Pid, Process }
+import ./processes { Descriptors, Process }
 import ./report { Outcome, Subject, Verdict }
 import ./rescue { Progress, Rescue }
 import ./room { Room }
@@ -29,17 +29,29 @@ const pause = 500ms
 const too_many_files = "too many files at once. Choose it in another run"
 
 // `last_news` and `last_damage` are kept so that the same thing isn't said on every turn.
-type Job { rescue: Rescue, route: List<u8> = [], last_news: Text = "", last_damage: Damage? = none }
+type Job {
+  rescue: Rescue,
+  label: Text,
+  route: List<u8> = [],
+  last_news: Text = "",
+  last_damage: Damage? = none,
+}
 
-pub type Session { jobs: List<Job> = [], outcomes: List<Outcome> = [], room: Room, layout: Layout }
+pub type Session {
+  pub readonly view: View,
+  jobs: List<Job> = [],
+  outcomes: List<Outcome> = [],
+  room: Room,
+  layout: Layout,
+}
 
 // What one task works on, and what came of it.
 type Seat { job: Job?, verdict: Verdict = no_copy(), kept: List<Kept> = [] }
 
 fn no_copy() -> Verdict { :not_rescued("there's no copy") }
 
-fn Session.new(folder: Path) -> Session {
-  Session { room: Room.new(folder), layout: Layout.new(folder) }
+fn Session.new(folder: Path, view: View) -> Session {
+  Session { view, room: Room.new(folder), layout: Layout.new(folder) }
 }
 
 // How many jobs and outcomes are about this subject.
@@ -104,7 +116,7 @@ spec fn Session.has_only_misses(self) -> Bool {
 }
 
 pub spec fn is_wanted(file: DeletedFile, chosen: [Int]) -> Bool {
-  chosen.is_empty() or any number in chosen { file.numbers.has(number) }
+  chosen.is_empty() or any number in chosen { file.numbers().has(number) }
 }
 
 // Takes hold of the files that have one of the `chosen` descriptors, or of all if none is chosen.
@@ -118,7 +130,7 @@ pub fn Session.hold(
 ) -> Session {
   // Each chosen file gets exactly one job or one reported miss, and no other file gets either.
   claim every file: DeletedFile {
-    is_listed = deleted.group(descriptors.deleted).has(file)
+    is_listed = deleted.group(process.pid, descriptors.deleted).has(file)
     result.entries_for(:file(file)) == if is_listed and is_wanted(file, chosen) { 1 } else { 0 }
   }
 
@@ -142,16 +154,16 @@ pub fn Session.hold(
 
   claim result.has_only_misses()
 
-  var session = Session.new(folder)
+  var session = Session.new(folder, :one_process)
   capacity = max_jobs(descriptors_in_use)
-  files = deleted.group(descriptors.deleted)
+  files = deleted.group(process.pid, descriptors.deleted)
   for at, file in files {
     invariant every other: DeletedFile {
       session.entries_for(:file(other))
         == if files[..at].has(other) and is_wanted(other, chosen) { 1 } else { 0 }
     }
 
-    if not chosen.is_empty() and not file.numbers.any(number => chosen.has(number)) { continue }
+    if not chosen.is_empty() and not file.numbers().any(number => chosen.has(number)) { continue }
     if capacity is some(most) and session.jobs.size >= most {
       session.miss(file, too_many_files)
       continue
@@ -162,9 +174,7 @@ pub fn Session.hold(
       continue
     }
 
-    known_writers: List<Pid> = if file.can_write { [process.pid] } else { [] }
-    session.layout.add([], Names.of(file.path))
-    session.jobs.push(Job { rescue: Rescue.new(file, original, folder, known_writers) })
+    session.add_job(file, original, [])
   }
 
   session.outcomes.append(lone_descriptors(descriptors, chosen))
@@ -238,7 +248,7 @@ pub fn Session.gather(
     search.is_among(found.files, file.status.identity)
   }
 
-  var session = Session.new(folder)
+  var session = Session.new(folder, :all_processes)
   for at, file in found.files {
     invariant every identity, original in held { is_hold_on(identity, original.number) }
     invariant every job in session.jobs {
@@ -262,10 +272,7 @@ pub fn Session.gather(
       continue
     }
 
-    known_writers = file.holders.filter(holder => holder.can_write).map(holder => holder.pid)
-    route = scope.route_to(file.path)
-    session.layout.add(route, Names.of(file.path))
-    session.jobs.push(Job { rescue: Rescue.new(file, original, folder, known_writers), route })
+    session.add_job(file, original, scope.route_to(file.path))
   }
 
   for each in found.obscured {
@@ -324,6 +331,13 @@ fn max_jobs(in_use: Size) -> Int? {
   (max(limit, reserved) - reserved) / 3
 }
 
+// `route` is the folder that its copy belongs in, below the rescue folder.
+fn Session.add_job(edit self, file: DeletedFile, take original: File, take route: List<u8>) {
+  @layout.add(route, Names.of(file.path))
+  label = Subject.file(file).label(@view)
+  @jobs.push(Job { rescue: Rescue.new(file, original, @layout.top), label, route })
+}
+
 fn Session.miss(edit self, file: DeletedFile, reason: Str) {
   @outcomes.push(Outcome.missed(:file(file), reason))
 }
@@ -359,7 +373,7 @@ pub fn Session.run(edit self) -> List<Outcome> {
 
   for outcome in @outcomes {
     if outcome.verdict is :not_rescued(reason) {
-      say(outcome.subject, "can't be rescued: {reason}")
+      say(outcome.subject.label(@view), "can't be rescued: {reason}")
     }
   }
 
@@ -387,7 +401,7 @@ pub fn Session.run(edit self) -> List<Outcome> {
     if take job is some(stopped) { @jobs.push(stopped) }
   }
 
-  @outcomes.sorted_by(outcome => outcome.rank())
+  @outcomes.sorted_by(outcome => outcome.subject.rank(@view))
 }
 
 fn take_seats(take jobs: List<Job>) -> List<Seat> {
@@ -577,7 +591,7 @@ fn Job.stop(edit self) -> Verdict {
 }
 
 fn Job.tell(edit self, news: Str) {
-  if news != @last_news { say(:file(@rescue.file), news) }
+  if news != @last_news { say(@label, news) }
   @last_news = news
 }
 
@@ -585,12 +599,12 @@ fn Job.tell_of_damage(edit self) {
   damage = @rescue.skipped.damage()
   if damage == @last_damage { return }
   @last_damage = damage
-  say(:file(@rescue.file), match damage {
+  say(@label, match damage {
     some(found) => "{found.bytes} bytes can't be read, from offset {found.first}"
     none => "no block is skipped any more"
   })
 }
 
-fn say(subject: Subject, news: Str) {
-  News.say("rescue: {system.unquoted_line("{subject.label()}: {news}")}")
+fn say(label: Str, news: Str) {
+  News.say("rescue: {system.unquoted_line("{label}: {news}")}")
 }

@@ -31,7 +31,7 @@ fn Session.run_a_while(edit self) -> List<Outcome> {
 }
 
 fn expect_complete_copies_are_right(outcomes: [Outcome]) {
-  expect outcomes.map(outcome => outcome.numbers()) == [[3, 5], [4]]
+  expect outcomes.map(outcome => outcome.subject.label(:one_process)) == ["fd 3,5", "fd 4"]
   for index, text in [first_text, second_text] {
     if outcomes[index].verdict is :complete(path) { expect Fs.files[path.display()] == text.bytes }
   }
@@ -300,7 +300,7 @@ test "a file is held before the next process is looked at" {
   Linux.steps = [Step { wait: 1200, inode: 10, action: :close }]
   var session = gather_site()
   expect Linux.steps.is_empty() and not Linux.is_held(11)
-  expect rows(session.run()) == ["41:3 complete out/log /site/log"]
+  expect rows(session.run(), :all_processes) == ["41:3 complete out/log /site/log"]
 }
 
 test "if a file can't be held through one process, another serves" {
@@ -315,7 +315,7 @@ test "if a file can't be held through one process, another serves" {
     "41:40,57:40 complete out/first /site/first"
   }
 
-  expect rows(session.run()) == [row]
+  expect rows(session.run(), :all_processes) == [row]
 }
 
 test "a file that can't be held through any process is reported once, for the reason that says most" {
@@ -337,7 +337,7 @@ test "what the search can't hold or look at has its row among the others" {
 
   Linux.pin.answer_next(linux.io_error)
   var session = gather_site()
-  expect rows(session.run())
+  expect rows(session.run(), :all_processes)
     == ["60:3 not rescued - /site/a", "41:3 not rescued - /site/b", "57:3 complete out/c /site/c"]
   expect News.lines[0].contains("pid 60 fd 3: can't be rescued: too many files")
 }
@@ -348,5 +348,6 @@ test "every holder that can write is waited for, even if it's hidden before the 
   open_deleted(57, 5, 10, "/site/log")
   var session = gather_site()
   Fs.denied = ["/proc/57/fd"]
-  expect rows(session.run_a_while()) == ["41:3,57:5 unfinished out/log.partial /site/log"]
+  expect rows(session.run_a_while(), :all_processes)
+    == ["41:3,57:5 unfinished out/log.partial /site/log"]
 }
