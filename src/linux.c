@@ -151,8 +151,7 @@ static void *close_file(void *descriptor) {
   return NULL;
 }
 
-static void linux_close(int64_t descriptor) {
-  enum { max_quick_bytes = 1 << 20 };
+static void linux_close(int64_t descriptor, int64_t max_quick_bytes) {
   struct stat info;
   bool is_pin = fcntl(descriptor, F_GETFL) & O_PATH;
   if (is_pin || fstat(descriptor, &info) != 0 || info.st_nlink > 0 || info.st_blocks * 512 <= max_quick_bytes) {

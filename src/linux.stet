@@ -1,4 +1,5 @@
-// The system calls that std doesn't have. linux.c answers the port, and makes no decisions.
+// The system calls that std doesn't have. linux.c answers the port. It chooses which calls to make
+// and on which thread, as each operation's comment says, but it's given any limit that it goes by.
 
 import system
 import tasks
@@ -50,8 +51,11 @@ pub fn Error.is_gone(self) -> Bool { @number is 2 | 3 | 116 }
 // alone if we may ask for that, and fails if there's such a lease.
 pub type Access = read_only | read_write | look
 
+// A larger file than this may take long to sync, to finish or to free.
+pub const max_small_size = 1 << 20
+
 // A descriptor of our own, which is closed when this is dropped.
-pub unique type File { pub readonly number: Int } cleanup Linux.close(number)
+pub unique type File { pub readonly number: Int } cleanup Linux.close(number, max_small_size)
 
 // Fails as if the file were gone when `path` has come to lead to another one.
 pub fn File.open(path: [u8], expected: Identity, access: Access) -> File {
@@ -111,8 +115,8 @@ pub port Linux {
   // Returns false while someone else's lease still keeps a `read_only` descriptor from reading.
   make_readable(descriptor: Int) -> Bool fails Error
 
-  // If that may free a large file, which can take seconds, it's done on another thread.
-  close(descriptor: Int)
+  // If that may free more than `max_quick_bytes`, it's done on another thread.
+  close(descriptor: Int, max_quick_bytes: Int)
 
   // Closes a descriptor that we were started with. Its number stays taken, so that what's meant for
   // a standard stream can't reach a copy, and reading or writing it fails.

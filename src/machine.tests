@@ -337,7 +337,7 @@ pub FakeLinux is Linux {
     not @is_leased(descriptor) and @unreadable.swap_remove(descriptor)
   }
 
-  fn close(edit self, descriptor: Int) {
+  fn close(edit self, descriptor: Int, _max_quick_bytes: Int) {
     _ = @opened.swap_remove(descriptor) else panic("it was closed twice")
     _ = @links.swap_remove("/proc/self/fd/{descriptor}")
   }

@@ -495,7 +495,7 @@ fn Job.run(edit self, position: Int) -> Verdict {
 // complete. They aren't changing, so they lose nothing by the wait.
 fn Job.must_queue(self) -> Bool {
   status = Linux.status(@rescue.original.number) catch _ { return false }
-  status.size > turns.max_small_size and not @rescue.has_writer()
+  status.size > linux.max_small_size and not @rescue.has_writer()
 }
 
 fn Job.note_writer(self) {

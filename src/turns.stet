@@ -5,12 +5,10 @@
 must only panic explicitly
 
 import tasks
+import ./linux { max_small_size }
 
 // How long a turn keeps the floor once another is waiting for it.
 const slice = 5ms
-
-// A larger file than this may take long to sync or to finish.
-pub const max_small_size = 1 << 20
 
 // A file's task goes by its position, and the one that calls the rounds by this.
 pub const caller = -1
