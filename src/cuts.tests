@@ -11,12 +11,12 @@ import ./machine { FakeLinux, Step, close_deleted, hold_first_file, open_deleted
 import ./news { Backlog, News }
 import ./recordings { record, rescue_during, said, sound, wait }
 import ./rescue { Rescue }
-import ./writers { Survey }
+import ./writers { Surveys }
 
 with Fs, Disk, FileInfo, FileControl = FakeDisk.new(), Linux = FakeLinux.new()
 with unix.Process = FakeProcess.new(), News = Backlog.new()
 
-with Lent = lending.new(Survey.new()), Lent = lending.new(Existing.new())
+with Lent = lending.new(Surveys.new()), Lent = lending.new(Existing.new())
 
 const partial = "out/take.wav.partial"
 const first_kept = "out/take.wav.before-cut.partial"

@@ -10,16 +10,14 @@ import ./drafts { Draft, Earlier }
 import ./lending { Lender }
 import ./linux { File, Identity, Linux }
 import ./names { Names }
-import ./processes { Pid }
 import ./turns
-import ./writers { Survey }
+import ./writers { Sought, Watch }
 
 // What a run has learned of the files that are in the folder already. Its keys are their paths.
 pub type Existing {
   ruled_out: Set<Text> = Set(),  // These are just taken names, whatever their bytes.
   seen: Map<Text, Glimpse> = Map(),
-  survey: Survey,
-  known_writers: Map<Text, List<Pid>> = Map(),
+  watches: Map<Text, Watch> = Map(),
 }
 
 // Enough of a file to tell it from most others. Thousands of rotated logs may have one name, and
@@ -36,7 +34,11 @@ fn Glimpse.differs_from(self, whole: Glimpse) -> Bool {
   @size != whole.size or (@start is not none and @start != whole.start)
 }
 
-pub fn Existing.new() -> Existing { Existing { survey: Survey.new(:all) } }
+pub fn Existing.new() -> Existing { Existing {} }
+
+fn Existing.watch_at(edit self, path: Path) -> edit Watch {
+  @watches.get_or_insert_by(path.display(), () => Watch.new())
+}
 
 pub fn rule_out(path: Path) {
   _ = Lender<Existing>.borrow(existing => existing.ruled_out.add(path.display()))
@@ -57,14 +59,7 @@ fn was_seen_to_differ(path: Path, mine: Glimpse) -> Bool {
 }
 
 // What was seen is only relied on for one round of turns, since the files may change.
-pub fn look_afresh() {
-  Lender<Existing>.borrow(existing => existing.seen.clear())
-  look_afresh_for_writers()
-}
-
-fn look_afresh_for_writers() {
-  Lender<Existing>.borrow(existing => existing.survey = Survey.new(:all))
-}
+pub fn look_afresh() { Lender<Existing>.borrow(existing => existing.seen.clear()) }
 
 // Returns the first match among the names that a new copy would pass over. Whatever can't be looked
 // at is no match, and the worst that comes of that is a copy that wasn't needed.
@@ -98,8 +93,9 @@ spec fn knows_of_no_writer(descriptor: Int) -> Bool {
   last Linux.has_writer(asked) returned answer
     and asked == descriptor
     and answer != true
-    and last Survey.writers_of_named(_, sought) returned found
-    and sought.number == descriptor
+    and last writers.Survey.writers_of(_, sought) returned found
+    and sought.among is :all
+    and sought.descriptor == descriptor
     and found.is_empty()
 }
 
@@ -137,7 +133,7 @@ fn is_match(original: File, path: Path) -> Bool {
   identity = Identity { device: stat.device, inode: stat.inode }
   found = File.open(system.raw_name_bytes(path.display()), identity, :look)
   note(path, Glimpse.of(found))
-  if may_be_draft(path, found) or has_writer(path, found) { return false }
+  if may_be_draft(path, found) or had_writer_lately(path, found) { return false }
   if not compare.are_identical(original, found) { return false }
 
   {
@@ -150,23 +146,18 @@ fn is_match(original: File, path: Path) -> Bool {
   }
 
   // All that takes a while, so someone may have opened, moved or changed either file meanwhile, or
-  // a namesake may have matched it. If the kernel won't tell of a new writer, only a new survey
-  // can.
-  if Linux.has_writer(found.number) is none { look_afresh_for_writers() }
-  not has_writer(path, found)
+  // a namesake may have matched it.
+  writers.look_afresh_at_named(found)
+  not had_writer_lately(path, found)
     and not is_ruled_out(path)
     and io.stat_no_follow(path) == stat
     and Linux.status(original.number).is_unchanged_from(status)
 }
 
-fn has_writer(path: Path, found: File) -> Bool {
-  is_seen = Lender<Existing>.borrow(existing => {
-    edit known = existing.known_writers.get_or_insert(path.display(), [])
-    known = existing.survey.writers_of_named(found, known)
-    not known.is_empty()
-  })
-
-  is_seen or Linux.has_writer(found.number) == true
+fn had_writer_lately(path: Path, found: File) -> Bool {
+  Lender<Existing>.borrow(
+    existing => existing.watch_at(path).had_writer_lately(Sought.named(found))
+  )
 }
 
 // The finished name of a.partial is also that of a's draft, which this run or another has open.

@@ -12,7 +12,7 @@ import ./recordings { Ending, hold_files, record, rescue_during, said, share_dis
 with Fs, Disk, FileInfo, FileControl = FakeDisk.new(), Linux = FakeLinux.new()
 with unix.Process = FakeProcess.new(), News = Backlog.new()
 
-with lending.Lent = lending.new(Existing.new())
+with lending.Lent = lending.new(Existing.new()), lending.Lent = lending.new(writers.Surveys.new())
 
 fn matches(contents: [u8], path: Path) -> Bool { is_match(held_file(10, contents), path) }
 
@@ -140,6 +140,7 @@ test "an existing file's known writer counts while it's hidden, until it exits" 
     expect not is_match(original, "out/take.wav")
     Fs.denied = ["/proc/57/fd"]
     look_afresh()
+    writers.look_afresh()
   }
 
   Fs.files["/proc/57/stat"] = copy "57 (a) Z 1".bytes

@@ -145,18 +145,19 @@ fn Process.deleted_opening(self, number: Int) -> Opening? {
   Opening { number, path, status, can_write: Linux.is_writable_link(link) }
 }
 
-// Unless it `is_thorough`, a descriptor that's on the move may be missed.
-pub fn Process.writable(self, among: Files, is_thorough: Bool) -> Writable {
-  if among is :deleted {
-    // These include a file that has been given a name since it was deleted.
-    descriptors = if is_thorough { @look_thoroughly() } else { @glance() }
-    openings = descriptors.deleted.filter(opening => opening.can_write)
-    return Writable {
-      files: Set.of(openings.map(opening => opening.status.identity)),
-      is_whole: descriptors.unreadable.is_empty(),
-    }
+// The deleted files that it can write, including any that has been given a name since. Unless it
+// `is_thorough`, a descriptor that's on the move may be missed.
+pub fn Process.writable_deleted_files(self, is_thorough: Bool) -> Writable {
+  descriptors = if is_thorough { @look_thoroughly() } else { @glance() }
+  openings = descriptors.deleted.filter(opening => opening.can_write)
+  Writable {
+    files: Set.of(openings.map(opening => opening.status.identity)),
+    is_whole: descriptors.unreadable.is_empty(),
   }
+}
 
+// All the files that it can write, with or without a name. `is_thorough` is as above.
+pub fn Process.writable_files(self, is_thorough: Bool) -> Writable {
   var found = Writable {}, numbers = @descriptor_numbers()
   if is_thorough {
     for _ in 0..extra_looks {

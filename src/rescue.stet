@@ -8,14 +8,13 @@ import ./cuts
 import ./deleted { DeletedFile }
 import ./drafts { Draft, Kept, Place }
 import ./existing
-import ./lending { Lender }
 import ./linux { File, Linux, Offset }
 import ./mirror { Cut }
 import ./names { Names }
 import ./processes { Pid }
 import ./skips { Skips }
 import ./sweep { Sweep }
-import ./writers { Survey }
+import ./writers { Sought, Watch }
 
 // Dropping a Rescue lets go of the original. The draft comes later than the hold, and is made again
 // on any turn that finds it missing, so that a full disk at the start loses nothing.
@@ -26,8 +25,7 @@ pub type Rescue {
   names: Names,
   draft: Draft? = none,
   cut: Cut? = none,  // one that was found, and that the draft has yet to be kept and replaced for
-  known_writers: List<Pid>,
-  has_searched: Bool = false,  // whether the whole machine has been searched for writers yet
+  watch: Watch,
   sweep: Sweep,
   pub readonly skipped: Skips,
 }
@@ -46,10 +44,9 @@ pub fn Progress.finished_path(self) -> Path? {
 }
 
 pub fn Rescue.new(take file: DeletedFile, take original: File, take folder: Path) -> Rescue {
-  // These count even if we never get another look at them.
-  known_writers = file.writing_holders()
+  watch = Watch.new(file.writing_holders())
   names = Names.of(file.path)
-  Rescue { file, original, folder, names, known_writers, sweep: Sweep.new(), skipped: Skips.new() }
+  Rescue { file, original, folder, names, watch, sweep: Sweep.new(), skipped: Skips.new() }
 }
 
 // Says where the copy belongs from now on.
@@ -74,15 +71,19 @@ pub fn Rescue.can_see_draft(self) -> Bool {
   draft.is_in_place() catch _ { false }
 }
 
-// If we can't look, there may well be one.
-pub fn Rescue.has_writer(self) -> Bool {
-  found = Lender<Survey>.borrow(
-    survey => survey.writers_of(@file, @original, @known_writers)
-  ) catch _ {
-    return true
-  }
+fn Rescue.sought(self) -> Sought { Sought.original(@file, @original) }
 
-  not found.is_empty() or Linux.has_writer(@original.number) == true
+spec fn Rescue.is_original(self, file: Sought) -> Bool {
+  file.among is :deleted
+    and file.identity == @file.status.identity
+    and file.path == @file.path
+    and file.descriptor == @original.number
+}
+
+// If we can't look, there may well be one. Only a turn changes which writers are known.
+pub fn Rescue.had_writer_lately(self) -> Bool {
+  var watch = copy @watch
+  watch.had_writer_lately(@sought()) catch _ { true }
 }
 
 pub fn Rescue.kept(self) -> List<Kept> { @draft?.kept else [] }
@@ -122,22 +123,21 @@ fn Rescue.take_turn(edit self, reserve: Offset?) -> Progress {
 
   // A comparison, with the draft or an existing file, only begins once no writer can be found.
   claim before compare.are_identical(_, _) {
-    last Survey.writers_of returned found
+    last Watch.update returned found
       and found.is_empty()
-      and last writers.has_writer_now returned false
+      and last Watch.has_writer_now returned false
   }
 
-  // It's this file's writers that are looked for, and those that were known aren't forgotten.
-  claim before Survey.writers_of(_, file, held, _, _) {
-    file == (old self).file and held.number == (old self).original.number
+  // Of deleted files, it's this one's writers that are looked for, and those that were known aren't
+  // forgotten.
+  claim before writers.Survey.writers_of(_, file, _, _) {
+    file.among is :all or (old self).is_original(file)
   }
 
-  claim before writers.has_writer_now(file, held) {
-    file == (old self).file and held.number == (old self).original.number
-  }
-
-  claim before Survey.writers_of(_, _, _, known, _) {
-    Survey.writers_of called or known == (old self).known_writers
+  claim before Watch.update(_, file) { (old self).is_original(file) }
+  claim before Watch.has_writer_now(_, file) { (old self).is_original(file) }
+  claim before writers.Survey.writers_of(_, _, known, _) {
+    writers.Survey.writers_of called or known == (old self).watch.known
   }
 
   // A draft only gets its finished name if it's the one that has just matched the original, it has
@@ -148,7 +148,7 @@ fn Rescue.take_turn(edit self, reserve: Offset?) -> Progress {
       and second.number == published.file.number
       and any Draft.sync(synced) returned _ { synced.file.number == published.file.number }
       and after Draft.sync(_) returned _ { compare.are_identical returned true }
-      and after compare.are_identical(_, _) returned _ { writers.has_writer_now returned false }
+      and after compare.are_identical(_, _) returned _ { Watch.has_writer_now returned false }
   }
 
   // The draft isn't changed after that sync, which comes before that comparison.
@@ -167,7 +167,7 @@ fn Rescue.take_turn(edit self, reserve: Offset?) -> Progress {
     last existing.find(original) returned some(found)
       and original.number == @original.number
       and identical(found, path)
-      and after existing.find returned some(_) { writers.has_writer_now returned false }
+      and after existing.find returned some(_) { Watch.has_writer_now returned false }
   }
 
   claim if succeeds and result.finished_path() is not none { @skipped.is_empty() }
@@ -178,19 +178,15 @@ fn Rescue.take_turn(edit self, reserve: Offset?) -> Progress {
   claim @file == old @file and @original.number == old @original.number
 
   if not Linux.make_readable(@original.number) { return :leased }
-  @known_writers = Lender<Survey>.borrow(survey => {
-    survey.writers_of(@file, @original, @known_writers, must_search: not @has_searched)
-  })
-
-  @has_searched = true
-  is_written = not @known_writers.is_empty() or writers.has_writer_now(@file, @original)
+  known = @watch.update(@sought())
+  is_written = @watch.has_writer_now(@sought())
 
   // A block may never come back, so the whole file isn't read again on each turn until it does.
   if is_written or not @skipped.is_empty() {
     @prepare_draft()
     draft = @draft else panic("the draft has just been prepared")
     follow(@original, draft, edit @skipped, reserve, edit @sweep)
-    if is_written { return :written_by(@known_writers) }
+    if is_written { return :written_by(known) }
     if not @skipped.is_empty() { return :damaged }
   }
 
@@ -214,7 +210,7 @@ fn Rescue.take_turn(edit self, reserve: Offset?) -> Progress {
 
   draft.sync()
   if not compare.are_identical(@original, draft.file) { return :still_changing }
-  if writers.has_writer_now(@file, @original) { return :still_changing }
+  if @watch.has_writer_now(Sought.original(@file, @original)) { return :still_changing }
   :complete(draft.publish())
 }
 
@@ -226,7 +222,7 @@ fn Rescue.settle_for(self, path: Path) -> Progress {
       and asked.file.number == removed.file.number
   }
 
-  if writers.has_writer_now(@file, @original) { return :still_changing }
+  if @watch.has_writer_now(@sought()) { return :still_changing }
   if @draft is some(draft) {
     _ = mirror.size_to_follow(@original, draft)  // It may be all that's left of what was cut off.
     if draft.is_in_place() { draft.remove_name() }

@@ -9,7 +9,7 @@ import ./lending { Lent }
 
 with Fs, Disk, FileInfo, FileControl = FakeDisk.new(), Linux = FakeLinux.new()
 
-with Lent = lending.new(Survey.new()), Lent = lending.new(Existing.new())
+with Lent = lending.new(writers.Surveys.new()), Lent = lending.new(Existing.new())
 
 const partial = "out/take.wav.partial"
 

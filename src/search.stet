@@ -128,7 +128,7 @@ fn files_of(process: Process, descriptors: Descriptors, scope: Scope) -> List<De
 
 // If this look fails, it's left to the rescue's first search for writers.
 fn written_by(process: Process) -> Set<Identity> {
-  process.writable(:deleted, is_thorough: false).files catch _ { Set() }
+  process.writable_deleted_files(is_thorough: false).files catch _ { Set() }
 }
 
 pub spec fn are_in(scope: Scope, files: [DeletedFile]) -> Bool {

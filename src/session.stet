@@ -23,7 +23,7 @@ import ./scope { Scope }
 import ./search { Findings }
 import ./skips { Damage }
 import ./turns { Floor, Queues }
-import ./writers { Survey }
+import ./writers { Surveys }
 
 const pause = 500ms
 const too_many_files = "too many files at once. Choose it in another run"
@@ -428,7 +428,7 @@ fn run_side_by_side(edit seats: [Seat], room: Room, layout: Layout) {
   with Floor = Queues.new(seats.size),
       Lent = lending.new(room),
       Lent = lending.new(layout),
-      Lent = lending.new(Survey.new()),
+      Lent = lending.new(Surveys.new()),
       Lent = lending.new(Existing.new()) {
     tasks.cancel_when(() => tasks.each(edit seats, (at, seat) => seat.run(at)), call_rounds)
   }
@@ -495,13 +495,13 @@ fn Job.run(edit self, position: Int) -> Verdict {
 // complete. They aren't changing, so they lose nothing by the wait.
 fn Job.must_queue(self) -> Bool {
   status = Linux.status(@rescue.original.number) catch _ { return false }
-  status.size > linux.max_small_size and not @rescue.has_writer()
+  status.size > linux.max_small_size and not @rescue.had_writer_lately()
 }
 
 fn Job.note_writer(self) {
   identity = @rescue.file.status.identity
   Lender<Room>.borrow(room => {
-    room.note(identity, identity.device == room.device and @rescue.has_writer())
+    room.note(identity, identity.device == room.device and @rescue.had_writer_lately())
   })
 }
 

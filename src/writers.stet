@@ -1,6 +1,11 @@
 // Finds out who can still change a file. There are two witnesses, and each sees what the other
-// misses. /proc names the processes that we may look at, and the kernel may say if there's any
-// writer at all.
+// misses. A survey of /proc names the processes that we may look at, and the kernel may say if
+// there's any writer at all. A survey is slow, so all the files share one for a whole round.
+//
+// There are two questions to ask of a file's Watch. They differ when the kernel won't say:
+// - `had_writer_lately` then goes by the round's survey. It's cheap, but misses a writer that has
+//   come since. Use it where that does no harm, or where you'll ask again.
+// - `has_writer_now` then makes a survey of its own. Use it to decide that an original is final.
 
 must only panic explicitly
 
@@ -10,8 +15,82 @@ import ./lending { Lender }
 import ./linux { File, Identity, Linux }
 import ./processes { Files, Mapping, Pid, Writable }
 
-// How /proc shows a file.
-data Sought { identity: Identity, path: [u8] }
+// A file that we have open at `descriptor`, and how /proc shows it.
+pub type Sought {
+  pub readonly among: Files,
+  pub readonly identity: Identity,
+  pub readonly path: List<u8>,
+  pub readonly descriptor: Int,
+}
+
+pub fn Sought.original(file: DeletedFile, held: File) -> Sought {
+  identity = file.status.identity
+  Sought { among: :deleted, identity, path: file.path, descriptor: held.number }
+}
+
+pub fn Sought.named(file: File) -> Sought {
+  path = Linux.read_link("/proc/self/fd/{file.number}") else []
+  identity = Linux.status(file.number).identity
+  Sought { among: :all, identity, path, descriptor: file.number }
+}
+
+// Remembers one file's writers, since those that were seen still count if they become hidden.
+pub type Watch { pub readonly known: List<Pid>, has_searched: Bool = false }
+
+pub fn Watch.new(take known: List<Pid> = []) -> Watch { Watch { known } }
+
+// Returns the known writers, by the round's survey. The first time, that's all that can be seen.
+pub fn Watch.update(edit self, file: Sought) -> List<Pid> {
+  claim if succeeds {
+    last Survey.writers_of(_, sought) returned found and sought == file and result == found
+  }
+
+  @known = ask_survey(file, @known, must_search: not @has_searched)
+  @has_searched = true
+  @known
+}
+
+pub fn Watch.had_writer_lately(edit self, file: Sought) -> Bool {
+  @known = ask_survey(file, @known, must_search: false)
+  not @known.is_empty() or Linux.has_writer(file.descriptor) == true
+}
+
+// A known writer counts until `update` has let it off.
+pub fn Watch.has_writer_now(self, file: Sought) -> Bool {
+  // The answer is only no if the kernel says so, or if it won't say and a new survey finds nobody.
+  claim if succeeds and not result {
+    Linux.has_writer(file.descriptor) returned false
+      or (Linux.has_writer(file.descriptor) returned none
+        and last Survey.writers_of returned found
+        and found.is_empty())
+  }
+
+  if not @known.is_empty() { return true }
+  if Linux.has_writer(file.descriptor) is some(answer) { return answer }
+  var survey = Survey {}
+  not survey.writers_of(file, [], must_search: false).is_empty()
+}
+
+// The round's surveys. The one of all files is far slower, and only made for files that have names.
+pub type Surveys { of_deleted: Survey = Survey {}, of_all: Survey = Survey {} }
+
+pub fn Surveys.new() -> Surveys { Surveys {} }
+
+pub fn look_afresh() { Lender<Surveys>.borrow(surveys => surveys = Surveys.new()) }
+
+// Makes the next `had_writer_lately` about a named file up to date, with a new survey if need be.
+pub fn look_afresh_at_named(file: File) {
+  if Linux.has_writer(file.number) is none {
+    Lender<Surveys>.borrow(surveys => surveys.of_all = Survey {})
+  }
+}
+
+fn ask_survey(file: Sought, known: [Pid], must_search: Bool) -> List<Pid> {
+  Lender<Surveys>.borrow(surveys => {
+    edit survey = if file.among is :deleted { surveys.of_deleted } else { surveys.of_all }
+    survey.writers_of(file, known, must_search)
+  })
+}
 
 // The files that one process can write, as far as we were allowed to see.
 // Unless it `is_thorough`, a descriptor that was on the move may have been missed.
@@ -33,7 +112,11 @@ fn is_of(mapping: Mapping, file: Sought) -> Bool {
 fn reach_of(pid: Pid, among: Files, is_thorough: Bool) -> Reach {
   {
     process = processes.find(pid) else return Reach { is_thorough }
-    open = process.writable(among, is_thorough)
+    open = match among {
+      :deleted => process.writable_deleted_files(is_thorough)
+      :all => process.writable_files(is_thorough)
+    }
+
     Reach { open, mapped: process.shared_mappings(among), is_thorough }
   } catch e {
     Reach { open: Writable { is_whole: e.reason is :missing }, is_thorough }
@@ -41,34 +124,14 @@ fn reach_of(pid: Pid, among: Files, is_thorough: Bool) -> Reach {
 }
 
 // One look at the machine. Each process is read at most twice, however many files are asked about.
-pub type Survey { among: Files, reaches: Map<Pid, Reach> = Map(), everyone: List<Pid>? = none }
-
-pub fn Survey.new(among: Files = :deleted) -> Survey { Survey { among } }
-
-pub fn look_afresh() { Lender<Survey>.borrow(survey => survey = Survey.new()) }
+type Survey { reaches: Map<Pid, Reach> = Map(), everyone: List<Pid>? = none }
 
 // Returns some of the file's writers, if any can be found. `known` is the last answer, and the
 // whole machine is only searched once those have all closed the file, unless it `must_search`.
-pub fn Survey.writers_of(
-  edit self,
-  file: DeletedFile,
-  held: File,
-  known: [Pid],
-  must_search: Bool = false,
-) -> List<Pid> {
-  @find(Sought { identity: file.status.identity, path: file.path }, held, known, must_search)
-}
-
-// The same for a file that has a name, which takes a survey of all files.
-pub fn Survey.writers_of_named(edit self, file: File, known: [Pid]) -> List<Pid> {
-  path = Linux.read_link("/proc/self/fd/{file.number}") else []
-  @find(Sought { identity: Linux.status(file.number).identity, path }, file, known, false)
-}
-
-fn Survey.find(edit self, file: Sought, held: File, known: [Pid], must_search: Bool) -> List<Pid> {
+fn Survey.writers_of(edit self, file: Sought, known: [Pid], must_search: Bool) -> List<Pid> {
   // After Ctrl-C every read would fail, and that mustn't look like processes that are hidden.
   tasks.uncanceled(forever, () => {
-    remaining = known.filter(pid => @is_still_writing(pid, file, held))
+    remaining = known.filter(pid => @is_still_writing(pid, file))
     if not remaining.is_empty() and not must_search { return remaining }
 
     everyone = @everyone else processes.all()
@@ -79,32 +142,20 @@ fn Survey.find(edit self, file: Sought, held: File, known: [Pid], must_search: B
 
 // A known writer is only let off on the kernel's word, or after a thorough look. So one that we can
 // no longer look at counts until the kernel says that there's none.
-fn Survey.is_still_writing(edit self, pid: Pid, file: Sought, held: File) -> Bool {
+fn Survey.is_still_writing(edit self, pid: Pid, file: Sought) -> Bool {
   if @can_write(pid, file) == true { return true }
-  if Linux.has_writer(held.number) == false { return false }
+  if Linux.has_writer(file.descriptor) == false { return false }
   if @reaches.get(pid)?.is_thorough != true {
-    @reaches[pid] = reach_of(pid, @among, is_thorough: true)
+    @reaches[pid] = reach_of(pid, file.among, is_thorough: true)
   }
 
   @can_write(pid, file) else true
 }
 
 fn Survey.can_write(edit self, pid: Pid, file: Sought) -> Bool? {
-  if not @reaches.has(pid) { @reaches[pid] = reach_of(pid, @among, is_thorough: false) }
-  @reaches[pid].has(file)
-}
-
-// Asks again at this moment, about a file in which a survey has found no writer.
-pub fn has_writer_now(file: DeletedFile, held: File) -> Bool {
-  // The answer is only no if the kernel says so, or if it won't say and a new survey finds nobody.
-  claim if succeeds and not result {
-    Linux.has_writer(held.number) returned false
-      or (Linux.has_writer(held.number) returned none
-        and last Survey.writers_of returned found
-        and found.is_empty())
+  if not @reaches.has(pid) {
+    @reaches[pid] = reach_of(pid, file.among, is_thorough: false)
   }
 
-  if Linux.has_writer(held.number) is some(answer) { return answer }
-  var survey = Survey.new()
-  not survey.writers_of(file, held, []).is_empty()
+  @reaches[pid].has(file)
 }

@@ -10,8 +10,8 @@ fn recording() -> (DeletedFile, File) {
 }
 
 fn writers_of(file: DeletedFile, held: File, known: [Pid] = []) -> List<Pid> {
-  var survey = Survey.new()
-  survey.writers_of(file, held, known)
+  var survey = Survey {}
+  survey.writers_of(Sought.original(file, held), known, must_search: false)
 }
 
 test "a writer is found in any process, and a reader or a namesake's writer isn't one" {
@@ -77,9 +77,9 @@ test "a known writer that's hidden counts until the kernel says that there's non
 test "the kernel tells of a writer that /proc hides, and /proc of one that the kernel won't" {
   (file, held) = recording()
   Linux.tells_of_writers = each(true, false)
-  expect not has_writer_now(file, held)
+  expect not Watch.new().has_writer_now(Sought.original(file, held))
 
   open_deleted(44, 7, 10, "/a\nb.wav")
   if Linux.tells_of_writers { Fs.denied = ["/proc/44/fd"] }
-  expect has_writer_now(file, held)
+  expect Watch.new().has_writer_now(Sought.original(file, held))
 }
