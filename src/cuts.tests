@@ -4,13 +4,13 @@ import io
 import sim
 import system { FakeDisk }
 import unix { FakeProcess }
+import ./copies { out, rescue_of_first_file }
 import ./existing { Existing }
 import ./lending { Lent }
 import ./linux { Linux }
-import ./machine { FakeLinux, Step, close_deleted, hold_first_file, open_deleted }
+import ./machine { FakeLinux, Step, close_deleted, open_deleted }
 import ./news { Backlog, News }
 import ./recordings { record, rescue_during, said, sound, wait }
-import ./rescue { Rescue }
 import ./writers { Surveys }
 
 with Fs, Disk, FileInfo, FileControl = FakeDisk.new(), Linux = FakeLinux.new()
@@ -245,17 +245,16 @@ test "a power cut while a copy is being kept loses nothing that was synced" {
 
 test "whatever has failed, the copy is kept once the trouble is over" {
   record(sound(8000))
-  (file, held) = hold_first_file()
-  var rescue = Rescue.new(file, held, "out")
-  _ = rescue.advance(none)
+  var rescue = rescue_of_first_file()
+  _ = rescue.advance(out(), none)
   watched = io.open("out/take.wav.partial")
   record(sound(44, 1))
   simulate(
     () => for _ in 0..2 {
-      _ = rescue.advance(none) catch _ {}
+      _ = rescue.advance(out(), none) catch _ {}
     }
   )
-  _ = rescue.advance(none)
+  _ = rescue.advance(out(), none)
 
   left = watched.read_all()
   Disk.restart(Sim.below(9))

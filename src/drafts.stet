@@ -1,5 +1,6 @@
 // A copy in the rescue folder, from its creation until it gets its finished name. This is the only
-// module that changes files, and it only writes to those that it has just created.
+// module that creates, writes, renames or removes files, and it only writes to those that it has
+// just created. Folders are made here too, and by layout.stet and room.stet.
 
 must only panic explicitly
 
@@ -7,15 +8,15 @@ import io
 import system
 import tasks
 import ./linux { Identity, Linux, Offset }
-import ./names { Names, Reserved }
+import ./names { Names }
+import ./numbering { Numbering, Place }
 import ./pieces { block_size }
 import ./turns
 
 // `writer` and `file` are the same file. The second is for the calls that std doesn't have.
 pub type Draft {
-  folder: Path,
-  names: Names,
-  attempt: Size,
+  pub readonly numbering: Numbering,
+  pub readonly attempt: Size,
   writer: io.File,
   pub readonly file: linux.File,
   pub readonly has_failed_sync: Bool = false,
@@ -26,42 +27,37 @@ pub type Draft {
 // A copy from before its original was cut.
 pub data Kept { path: Path, size: Offset }
 
-// Where a copy goes, and the names that it has to leave for others there.
-pub data Place { folder: Path, reserved: Frozen<Reserved> }
-
-type Purpose = rescue | keeping
-
-// Makes an empty draft, with one of `names` that's free in both its forms. A rescue that has
-// an `attempt` already stays with that, if it can.
-pub fn Draft.create(folder: Path, names: Names, attempt: Size? = none) -> Draft {
+// Makes an empty draft, with a name that's free in both its forms. A rescue that has an `attempt`
+// already stays with that, if it can.
+pub fn Draft.create(numbering: Numbering, attempt: Size? = none) -> Draft {
   claim if succeeds { not result.is_kept }
 
-  io.make_folders(folder)
-  if attempt is some(own) and create_at(folder, names, own) is some(draft) { return draft }
+  io.make_folders(numbering.place.folder)
+  if attempt is some(own) and create_at(numbering, own) is some(draft) { return draft }
 
   // Some disks refuse names that others allow, as FAT does one with a colon.
-  create_named(folder, names) catch io.Error { reason: :invalid, .. } {
-    create_named(folder, names.as_plain())
+  create_free(numbering) catch io.Error { reason: :invalid, .. } {
+    create_free(numbering.as_plain())
   }
 }
 
 // Makes a draft and removes it again. A folder's rights don't tell whether that will work.
 pub fn try_folder(folder: Path) {
-  draft = Draft.create(folder, Names.plain())
+  draft = Draft.create(Numbering { place: Place { folder }, names: Names.plain() })
   _ = Disk.unlink(draft.writer.handle)
 }
 
-fn create_named(folder: Path, names: Names) -> Draft {
+fn create_free(numbering: Numbering) -> Draft {
   var attempt: Size = 0
   loop {
-    attempt = free_attempt_after(attempt, folder, names, :rescue)
-    if create_at(folder, names, attempt) is some(draft) { return draft }
+    attempt = numbering.free_after(attempt)
+    if create_at(numbering, attempt) is some(draft) { return draft }
   }
 }
 
 // Returns none if the name is taken.
-fn create_at(folder: Path, names: Names, attempt: Size) -> Draft? {
-  path = inside(folder, names.unfinished(attempt))
+fn create_at(numbering: Numbering, attempt: Size) -> Draft? {
+  path = numbering.unfinished(attempt)
   writer = io.create_new(path, none) catch io.Error { reason: :exists, .. } { return none }
   file = open_again(writer, path) catch e {
     // Otherwise every retry would leave another empty file. This only removes our own.
@@ -69,7 +65,7 @@ fn create_at(folder: Path, names: Names, attempt: Size) -> Draft? {
     fail e
   }
 
-  Draft { folder, names, attempt, writer, file }
+  Draft { numbering, attempt, writer, file }
 }
 
 fn open_again(writer: io.File, path: Path) -> linux.File {
@@ -78,84 +74,15 @@ fn open_again(writer: io.File, path: Path) -> linux.File {
   linux.File.open(system.raw_name_bytes(path.display()), identity, :read_write)
 }
 
-// The finished names that come before the one that a new copy would get, numbered from 1.
-pub type Earlier { folder: Path, names: Names, pub readonly end: Size }
+// Says where the copy belongs from now on. Nothing is moved, so if the draft isn't there, it counts
+// as lost, and is started again there.
+pub fn Draft.assign(edit self, place: Place) { @numbering.place = place }
 
-// Returns none if that name is another file's own.
-pub fn Earlier.path(self, attempt: Int) -> Path? {
-  if @names.must_pass_over(attempt) { none } else { inside(@folder, @names.finished(attempt)) }
-}
-
-// A draft that's in place has chosen its name already, and keeps it unless that has been taken.
-pub fn Earlier.of(folder: Path, names: Names, draft: Draft?) -> Earlier {
-  if draft is some(own) and own.is_in_place() {
-    var end = own.first_choice()
-    if is_taken(folder, own.names, own.names.finished(end)) {
-      end = free_attempt_after(end, folder, own.names, :rescue)
-    }
-
-    return Earlier { folder, names: own.names, end }
-  }
-
-  Earlier { folder, names, end: free_attempt_after(0, folder, names, :rescue) }
-}
-
-// Finds the end of the numbers that are in use by doubling and then halving, since a program that
-// leaks its rotated logs can have thousands of files with one name.
-fn free_attempt_after(start: Size, folder: Path, names: Names, purpose: Purpose) -> Size {
-  var used = start, free = advance(start, 1)
-  while is_in_use(folder, names, free, purpose) {
-    (used, free) = (free, advance(free, min(free - start, max_stride)))
-  }
-
-  while free - used > 1 {
-    middle = used + (free - used) / 2
-    if is_in_use(folder, names, middle, purpose) { used = middle } else { free = middle }
-  }
-
-  if purpose is :keeping { free } else { allowed_from(free, names) }
-}
-
-fn allowed_from(start: Size, names: Names) -> Size {
-  var attempt = start
-  while names.must_pass_over(attempt) { attempt = advance(attempt, 1) }
-  attempt
-}
-
-// With no limit, a few dozen well-chosen names would make the number overflow.
-const max_stride = 1 << 16
-
-fn advance(attempt: Size, stride: Int) -> Size {
-  require 0 < stride <= max_stride
-
-  Size.of(attempt + stride) else panic("no folder has a trillion files")
-}
-
-// A number that's passed over goes by the next that isn't, so that it leads the search past no gap.
-fn is_in_use(folder: Path, names: Names, attempt: Size, purpose: Purpose) -> Bool {
-  if purpose is :keeping { return is_taken(folder, names, names.kept(attempt)) }
-  allowed = allowed_from(attempt, names)
-  is_taken(folder, names, names.finished(allowed))
-    or is_taken(folder, names, names.unfinished(allowed))
-}
-
-fn inside(folder: Path, name: [u8]) -> Path { "{folder}/{system.decode_file_name(name)}" }
-
-fn is_taken(folder: Path, names: Names, name: [u8]) -> Bool {
-  names.reserved.folders.has(name) or io.stat_no_follow(inside(folder, name)) is not none
-}
-
-// Nothing is moved. If the draft isn't there, it counts as lost, and is started again there.
-pub fn Draft.assign(edit self, place: Place) {
-  @folder = place.folder
-  @names.reserved = place.reserved
-}
-
-pub fn Draft.path(self) -> Path { inside(@folder, @names.unfinished(@attempt)) }
+pub fn Draft.path(self) -> Path { @numbering.unfinished(@attempt) }
 pub fn Draft.size(self) -> Offset { Linux.status(@file.number).size }
 
 pub fn Draft.has_other_name_than(self, names: Names) -> Bool {
-  @names.finished(1) != names.finished(1)
+  @numbering.names.finished(1) != names.finished(1)
 }
 
 // False if someone has removed, moved or replaced the draft.
@@ -171,7 +98,7 @@ pub fn Draft.restart_if_lost(edit self) {
   proved require not @is_kept
 
   if not @is_in_place() {
-    self = Draft { ..Draft.create(@folder, @names), kept: copy @kept }
+    self = Draft { ..Draft.create(@numbering), kept: copy @kept }
   } else if @has_failed_sync {
     @writer = match Disk.truncate_and_reopen(@writer.handle, 0) {
       :ok(handle) => io.File.of(handle, @writer.name)
@@ -260,12 +187,6 @@ pub fn Draft.sync_with_name(edit self) {
   io.sync_parent(@path())
 }
 
-// Its own number, unless the file that has that name has since been sent to this folder.
-fn Draft.first_choice(self) -> Size {
-  if not @names.must_pass_over(@attempt) { return @attempt }
-  free_attempt_after(@attempt, @folder, @names, :rescue)
-}
-
 // Gives the draft its finished name, or a later one if something has taken that meanwhile.
 pub fn Draft.publish(self) -> Path {
   proved require not @is_kept
@@ -281,16 +202,16 @@ pub fn Draft.publish(self) -> Path {
   claim before io.rename_new(_, _, _) { Draft.is_in_place returned true }
 
   if not @is_in_place() { fail @writer.error(:missing) }
-  var attempt = @first_choice()
+  var attempt = @numbering.first_choice(@attempt)
   loop {
-    finished = inside(@folder, @names.finished(attempt))
+    finished = @numbering.finished(attempt)
     tasks.uncanceled(forever, () => io.rename_new(@path(), finished)) catch e {
       if e.reason is not :exists {
         @take_back(finished)
         fail e
       }
 
-      attempt = free_attempt_after(attempt, @folder, @names, :rescue)
+      attempt = @numbering.free_after(attempt)
       continue
     }
 
@@ -327,7 +248,9 @@ pub fn Draft.keep(edit self) {
   size = @size()
   @sync()
   path = tasks.uncanceled(forever, () => {
-    @move_aside(@names) catch io.Error { reason: :invalid, .. } { @move_aside(@names.as_plain()) }
+    @move_aside(@numbering) catch io.Error { reason: :invalid, .. } {
+      @move_aside(@numbering.as_plain())
+    }
   })
 
   @kept.push(Kept { path, size })
@@ -335,10 +258,10 @@ pub fn Draft.keep(edit self) {
 }
 
 // Syncing the new name is left to `successor`, so that a failure of that needs no taking back.
-fn Draft.move_aside(self, names: Names) -> Path {
+fn Draft.move_aside(self, numbering: Numbering) -> Path {
   // A kept copy never looks like a finished one.
   claim before io.rename_new(_, to, _) {
-    last inside(_, name) returned joined
+    last Numbering.path_of(_, name) returned joined
       and identical(joined, to)
       and name.ends_with(".before-cut.partial")
   }
@@ -346,8 +269,8 @@ fn Draft.move_aside(self, names: Names) -> Path {
   if not @is_in_place() { fail @writer.error(:missing) }
   var attempt: Size = 0
   loop {
-    attempt = free_attempt_after(attempt, @folder, names, :keeping)
-    (from, to) = (@path(), inside(@folder, names.kept(attempt)))
+    attempt = numbering.free_to_keep_after(attempt)
+    (from, to) = (@path(), numbering.kept(attempt))
     io.rename_new(from, to, durable: false) catch e {
       if @is_at(to) { return to }
       if e.reason is :exists { continue }
@@ -361,7 +284,7 @@ fn Draft.move_aside(self, names: Names) -> Path {
 // Whether a sync and a rename can no longer make its bytes safe.
 pub fn Draft.is_lost(self) -> Bool { @has_failed_sync or not @is_in_place() }
 
-pub fn Draft.namesake(self) -> Draft { Draft.create(@folder, @names) }
+pub fn Draft.namesake(self) -> Draft { Draft.create(@numbering) }
 
 pub fn Draft.mark_kept_as(edit self, duplicate: Draft) {
   proved require duplicate.is_kept
@@ -375,10 +298,10 @@ pub fn Draft.remove_name(self) { _ = Disk.unlink(@writer.handle) }
 
 // Makes the empty draft that takes the place of one that has been kept.
 pub fn Draft.successor(self) -> Draft {
-  io.make_folders(@folder)
+  io.make_folders(@numbering.place.folder)
   io.sync_parent(@path())
 
   // It's still here if a duplicate was kept, or a rename by hard link stopped halfway.
   if @is_in_place() { @remove_name() }
-  Draft { ..Draft.create(@folder, @names, @attempt), kept: @kept }
+  Draft { ..Draft.create(@numbering, @attempt), kept: @kept }
 }

@@ -1,11 +1,12 @@
 import file_details
 import system { FakeDisk }
+import ./copies { in_out }
 import ./machine { FakeLinux }
 
 with Fs, Disk, FileInfo, FileControl = FakeDisk.new(), Linux = FakeLinux.new()
 
 fn draft_of(text: Str) -> Draft {
-  draft = Draft.create("out", Names.of("/home/take.wav"))
+  draft = Draft.create(in_out("/home/take.wav"))
   draft.write(0, text)
   draft
 }
@@ -20,9 +21,9 @@ test "a draft is marked as unfinished until it's published" {
 }
 
 test "any file's draft is marked as unfinished" (was: List<u8>, padding: u8, is_second: Bool) {
-  names = Names.of(concat([was.filter(byte => byte != 0), "x".repeat(Int(padding))]))
-  if is_second { _ = Draft.create("out", names) }
-  _ = Draft.create("out", names)
+  numbering = in_out(concat([was.filter(byte => byte != 0), "x".repeat(Int(padding))]))
+  if is_second { _ = Draft.create(numbering) }
+  _ = Draft.create(numbering)
   expect Fs.files.size == if is_second { 2 } else { 1 }
   expect Fs.files.all((path, _) => path.starts_with("out/") and path.ends_with(".partial"))
 }

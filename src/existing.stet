@@ -6,10 +6,10 @@ import io
 import system
 import tasks
 import ./compare
-import ./drafts { Draft, Earlier }
+import ./drafts { Draft }
 import ./lending { Lender }
 import ./linux { File, Identity, Linux }
-import ./names { Names }
+import ./numbering { Earlier, Numbering }
 import ./turns
 import ./writers { Sought, Watch }
 
@@ -63,7 +63,7 @@ pub fn look_afresh() { Lender<Existing>.borrow(existing => existing.seen.clear()
 
 // Returns the first match among the names that a new copy would pass over. Whatever can't be looked
 // at is no match, and the worst that comes of that is a copy that wasn't needed.
-pub fn find(original: File, folder: Path, names: Names, draft: Draft?) -> Path? {
+pub fn find(original: File, numbering: Numbering, draft: Draft?) -> Path? {
   // Looking never changes anything, and never makes the rescue fail.
   claim never fails
   claim never uses files except [files.read, io.sync_parent, Linux]
@@ -76,17 +76,22 @@ pub fn find(original: File, folder: Path, names: Names, draft: Draft?) -> Path? 
       and identical(tried, path)
   }
 
-  earlier = Earlier.of(folder, names, draft) catch _ { return none }
-  if earlier.end == 1 { return none }
+  var earlier = earlier_names(numbering, draft) catch _ { return none }
+  if earlier.is_empty() { return none }
   mine = Glimpse.of(original) catch _ { return none }
-  for attempt in 1..earlier.end {
+  while earlier.next() is some(path) {
     if tasks.is_canceled() { break }
-    path = earlier.path(attempt) else continue
     if was_seen_to_differ(path, mine) { continue }
     if is_match(original, path) catch _ { false } { return path }
   }
 
   none
+}
+
+// A draft that's in place has chosen its name already.
+fn earlier_names(numbering: Numbering, draft: Draft?) -> Earlier {
+  if draft is some(own) and own.is_in_place() { return own.numbering.earlier(own.attempt) }
+  numbering.earlier(none)
 }
 
 spec fn knows_of_no_writer(descriptor: Int) -> Bool {

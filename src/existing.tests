@@ -1,11 +1,11 @@
 import file_details
 import system { FakeDisk }
 import unix { FakeProcess }
+import ./copies { in_out }
 import ./drafts { Draft }
 import ./machine {
   Contents, FakeLinux, Step, close_deleted, held_file, map_named, open_deleted, open_named,
 }
-import ./names { Names }
 import ./news { Backlog, News }
 import ./recordings { Ending, hold_files, record, rescue_during, said, share_disk, sound, wait }
 
@@ -70,7 +70,7 @@ test "a file is no match if the original changes at any point, even during the s
 test "a .partial file only matches if the kernel says that it's no open draft" {
   Linux.tells_of_writers = each(true, false)
   Fs.files["out/closed.partial"] = []
-  draft = Draft.create("out", Names.of("open"))
+  draft = Draft.create(in_out("open"))
   expect not matches("", draft.path())
   expect matches("", "out/closed.partial") == Linux.tells_of_writers
 }
@@ -150,8 +150,6 @@ test "an existing file's known writer counts while it's hidden, until it exits" 
 // What's under each of take.wav's first few names.
 type Entry = nothing | same | other | unreadable | link | unfinished
 
-fn take_names() -> Names { Names.of("take.wav") }
-
 fn name_at(index: Int) -> Text {
   if index == 0 { "out/take.wav" } else { "out/take-{index + 1}.wav" }
 }
@@ -182,13 +180,13 @@ test "the first match is found, of those before the name that a new copy gets" (
     if not later[index] { put(entry, index) }
   }
 
-  var draft: Draft? = if has_draft { Draft.create("out", take_names()) } else { none }
+  var draft: Draft? = if has_draft { Draft.create(in_out("take.wav")) } else { none }
   for index, entry in entries {
     if later[index] and entry is not :unfinished { put(entry, index) }
   }
 
-  found = find(held_file(10, "sound"), "out", take_names(), draft)
-  made = (draft.take() else Draft.create("out", take_names())).publish().display()
+  found = find(held_file(10, "sound"), in_out("take.wav"), draft)
+  made = (draft.take() else Draft.create(in_out("take.wav"))).publish().display()
   number =
     List.filled_by(20, index => name_at(index)).find(made) else panic("there are fewer files")
   passed_over = entries.first_items(number)
@@ -198,7 +196,7 @@ test "the first match is found, of those before the name that a new copy gets" (
 test "a path that's ruled out is passed over" {
   for index in 0..2 { Fs.files[name_at(index)] = copy "sound".bytes }
   rule_out("out/take.wav")
-  expect find(held_file(10, "sound"), "out", take_names(), none)?.display() == "out/take-2.wav"
+  expect find(held_file(10, "sound"), in_out("take.wav"), none)?.display() == "out/take-2.wav"
 }
 
 const complete = Ending { lines: ["3 complete out/take.wav /take.wav"], code: 0 }

@@ -6,9 +6,10 @@ must only panic explicitly
 
 import io
 import system
-import ./drafts { NoRoom, Place }
+import ./drafts { NoRoom }
 import ./linux { Offset }
-import ./names { Names, Reserved }
+import ./names { Names }
+import ./numbering { Place, Reserved }
 import ./room
 
 // Linux's limit on a path, in bytes.
@@ -23,7 +24,7 @@ type Folder {
 }
 
 pub type Layout {
-  pub readonly top: Path,
+  top: Path,
   folders: Map<List<u8>, Folder> = Map(),
   untried: Set<List<u8>> = Set(),
 }
@@ -92,7 +93,7 @@ pub fn Layout.place(edit self, route: [u8], reserve: Offset?) -> Place {
 
   if @is_in_top(route) { return @top_place() }
   @check_length(route, route)
-  device = room.device_of(@top) else fail io.error(@top, :missing)
+  device = room.ensure_folder(@top) else fail io.error(@top, :missing)
   var wanted = List<u8>(), reached = List<u8>()
   for name in route.split('/') {
     reached = @enter(wanted, reached, name, device, reserve)

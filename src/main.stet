@@ -16,6 +16,7 @@ import ./inherited { Inherited }
 import ./linux { Linux }
 import ./mirror
 import ./news
+import ./numbering
 import ./processes { Descriptors, Pid, Process }
 import ./report { Outcome }
 import ./rescue
@@ -78,10 +79,10 @@ claim before drafts.Draft.resize(draft, size) inside mirror.catch_up, mirror.men
   }
 }
 
-// A file is only ever created under a name that ends in .partial. That `inside` keeps the name as
+// A file is only ever created under a name that ends in .partial. That `path_of` keeps the name as
 // it is, when it joins it to the folder, is only tested.
 claim before io.create_new(path, _) inside drafts.Draft.create {
-  last drafts.inside(_, name) returned joined
+  last numbering.Numbering.path_of(_, name) returned joined
     and identical(joined, path)
     and name.ends_with(".partial")
 }
@@ -189,6 +190,14 @@ fn check_folder(folder: Path) {
   }
 }
 
+// Whether a draft has really been made in the folder, or the disk was too full for one.
+spec fn was_tried(folder: Path) -> Bool {
+  (any drafts.Draft.create(tried) returned _ { identical(tried.place.folder, folder) })
+    or any drafts.Draft.create(tried) failed io.Error { reason: :full, .. } {
+      identical(tried.place.folder, folder)
+    }
+}
+
 fn find_inherited() -> Inherited {
   Inherited.find() catch e {
     fail CannotStart { message: "can't look at its own descriptors: {e.reason}" }
@@ -220,11 +229,7 @@ fn save(pid: Pid, folder: Path, chosen: [Int]) -> u8 {
   claim before Inherited.find() { Session.hold never called }
 
   // Nothing is promised until a draft has really been made in the folder, unless the disk is full.
-  claim before Session.run(running) {
-    not running.is_holding_any()
-      or drafts.Draft.create(folder, _, _) returned _
-      or drafts.Draft.create(folder, _, _) failed io.Error { reason: :full, .. }
-  }
+  claim before Session.run(running) { not running.is_holding_any() or was_tried(folder) }
 
   // The session that's run has all the holds that were taken.
   claim before Session.run(running) {
@@ -294,11 +299,7 @@ fn recover(path: Str, folder: Path) -> u8 {
   claim never uses Stdout except [io.write_stdout]
   claim before io.write_stdout(_) { Session.run returned _ }
   claim before Inherited.find() { Session.gather never called }
-  claim before Session.run(running) {
-    not running.is_holding_any()
-      or drafts.Draft.create(folder, _, _) returned _
-      or drafts.Draft.create(folder, _, _) failed io.Error { reason: :full, .. }
-  }
+  claim before Session.run(running) { not running.is_holding_any() or was_tried(folder) }
 
   claim before Session.run(running) {
     any Session.gather returned gathered { identical(gathered.0, running) }
@@ -318,7 +319,7 @@ fn recover(path: Str, folder: Path) -> u8 {
   }
 
   // No copy is made of a file from outside the path.
-  claim before rescue.Rescue.new(file, _, _) {
+  claim before rescue.Rescue.new(file, _) {
     last resolve(path) returned resolved and resolved.has(file.path)
   }
 

@@ -1,11 +1,11 @@
 import system { FakeDisk }
+import ./copies { in_out }
 import ./machine { Contents, FakeLinux, held_file }
-import ./names { Names }
 import ./pieces { piece_size }
 
 with Fs, Disk, FileInfo, FileControl = FakeDisk.new(), Linux = FakeLinux.new()
 
-fn new_draft() -> Draft { Draft.create("out", Names.plain()) }
+fn new_draft() -> Draft { Draft.create(in_out("rescued")) }
 fn copied() -> List<u8> { Fs.files["out/rescued.partial"] }
 
 // Each letter is a block that's full of it, and a dot is a block of zeros.

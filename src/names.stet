@@ -1,4 +1,4 @@
-// Chooses the names of copies.
+// Spells the names of copies. numbering.stet chooses among them.
 
 must only panic explicitly
 
@@ -11,19 +11,9 @@ const kept_suffix = ".before-cut.partial"
 // A longer ending than this is just a part of the name that happens to follow a dot.
 const max_extension_bytes = 16
 
-// The names in one folder that are spoken for, even while nothing is there.
-pub data Reserved {
-  folders: Set<List<u8>> = Set(),  // those that its folders want, or have been given
-  files: Set<List<u8>> = Set(),    // the own names of the files that are being rescued into it
-}
-
 // The names that one copy may take: take.wav, then take-2.wav, and so on. Each leaves room for the
 // suffix that marks a copy as unfinished.
-pub type Names {
-  stem: List<u8>,
-  extension: List<u8>,
-  pub reserved: Frozen<Reserved> = Frozen.of(Reserved {}),
-} where extension.size <= max_extension_bytes
+pub type Names { stem: List<u8>, extension: List<u8> } where extension.size <= max_extension_bytes
 
 // `path` is where the file was before it was deleted.
 pub fn Names.of(path: [u8]) -> Names {
@@ -39,20 +29,12 @@ pub fn Names.of(path: [u8]) -> Names {
 // For a file whose own name is unknown, or can't be used on the rescue folder's disk.
 pub fn Names.plain() -> Names { Names { stem: copy "rescued".bytes, extension: [] } }
 
-pub fn Names.as_plain(self) -> Names { Names { ..Names.plain(), reserved: @reserved } }
-
 // A folder has no extension, and needs no room for a suffix.
 pub fn numbered_folder(name: [u8], number: Int) -> List<u8> {
   Names { stem: name, extension: [] }.numbered(number, 0)
 }
 
 pub fn Names.finished(self, attempt: Int) -> List<u8> { @numbered(attempt, unfinished_suffix.size) }
-
-// Whether a copy with this number would take a file's own name, before or after it's finished.
-pub fn Names.must_pass_over(self, attempt: Int) -> Bool {
-  attempt > 1
-    and (@reserved.files.has(@finished(attempt)) or @reserved.files.has(@unfinished(attempt)))
-}
 
 fn Names.numbered(self, attempt: Int, suffix_bytes: Size) -> List<u8> {
   require suffix_bytes <= kept_suffix.size

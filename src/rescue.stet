@@ -6,11 +6,12 @@ import unix
 import ./compare
 import ./cuts
 import ./deleted { DeletedFile }
-import ./drafts { Draft, Kept, Place }
+import ./drafts { Draft, Kept }
 import ./existing
 import ./linux { File, Linux, Offset }
 import ./mirror { Cut }
 import ./names { Names }
+import ./numbering { Numbering, Place }
 import ./processes { Pid }
 import ./skips { Skips }
 import ./sweep { Sweep }
@@ -21,8 +22,6 @@ import ./writers { Sought, Watch }
 pub type Rescue {
   pub readonly file: DeletedFile,
   pub readonly original: File,
-  folder: Path,
-  names: Names,
   draft: Draft? = none,
   cut: Cut? = none,  // one that was found, and that the draft has yet to be kept and replaced for
   watch: Watch,
@@ -43,27 +42,25 @@ pub fn Progress.finished_path(self) -> Path? {
   if self is :complete(path) | :already_there(path) { path } else { none }
 }
 
-pub fn Rescue.new(take file: DeletedFile, take original: File, take folder: Path) -> Rescue {
+pub fn Rescue.new(take file: DeletedFile, take original: File) -> Rescue {
   watch = Watch.new(file.writing_holders())
-  names = Names.of(file.path)
-  Rescue { file, original, folder, names, watch, sweep: Sweep.new(), skipped: Skips.new() }
+  Rescue { file, original, watch, sweep: Sweep.new(), skipped: Skips.new() }
 }
 
-// Says where the copy belongs from now on.
-pub fn Rescue.assign(edit self, place: Place) {
-  @folder = place.folder
-  @names.reserved = place.reserved
+// Sends any draft to `place`, and returns the names for a new one there.
+fn Rescue.go_to(edit self, place: Place) -> Numbering {
   if edit @draft is some(draft) { draft.assign(place) }
+  Numbering { place, names: Names.of(@file.path) }
 }
 
 // Where root can read the original while we hold it. The runtime hides /proc/self from other users.
 pub fn Rescue.held_path(self) -> Text { "/proc/{unix.Process.pid()}/fd/{@original.number}" }
 
 // Returns none if there's no draft at its path any more. If we can't look, it may well be there.
-pub fn Rescue.draft_path(self) -> Path? {
+pub fn Rescue.surviving_draft(self) -> read Draft? {
   draft = try @draft
   is_there = draft.is_in_place() catch e { e.reason is not :not_folder }
-  if is_there { draft.path() } else { none }
+  if is_there { draft } else { none }
 }
 
 pub fn Rescue.can_see_draft(self) -> Bool {
@@ -96,7 +93,7 @@ pub fn Rescue.look_for_cut(edit self) {
 }
 
 // Takes a turn. If that finds a cut, it keeps the copy and starts the turn again.
-pub fn Rescue.advance(edit self, reserve: Offset?) -> Progress {
+pub fn Rescue.advance(edit self, place: Place, reserve: Offset?) -> Progress {
   // Every write leaves the reserve, even one that's made for keeping a copy.
   claim before Draft.write(_, _, _, least) { least == reserve }
 
@@ -107,9 +104,10 @@ pub fn Rescue.advance(edit self, reserve: Offset?) -> Progress {
     }
   }
 
+  numbering = @go_to(place)
   loop {
     @settle_cut(reserve)
-    return @take_turn(reserve) catch Cut(cut) {
+    return @take_turn(numbering, reserve) catch Cut(cut) {
       @cut = cut
       continue
     }
@@ -118,7 +116,7 @@ pub fn Rescue.advance(edit self, reserve: Offset?) -> Progress {
 
 // Follows the file while it has a writer, and tries to finish once it has none. After a failure,
 // it's safe to take another turn.
-fn Rescue.take_turn(edit self, reserve: Offset?) -> Progress {
+fn Rescue.take_turn(edit self, numbering: Numbering, reserve: Offset?) -> Progress {
   proved require @cut is none
 
   // A comparison, with the draft or an existing file, only begins once no writer can be found.
@@ -183,7 +181,7 @@ fn Rescue.take_turn(edit self, reserve: Offset?) -> Progress {
 
   // A block may never come back, so the whole file isn't read again on each turn until it does.
   if is_written or not @skipped.is_empty() {
-    @prepare_draft()
+    @prepare_draft(numbering)
     draft = @draft else panic("the draft has just been prepared")
     follow(@original, draft, edit @skipped, reserve, edit @sweep)
     if is_written { return :written_by(known) }
@@ -191,14 +189,14 @@ fn Rescue.take_turn(edit self, reserve: Offset?) -> Progress {
   }
 
   // This comes before a draft is made, so that it needs no room.
-  var found = existing.find(@original, @folder, @names, @draft)
+  var found = existing.find(@original, numbering, @draft)
   if found is none {
-    @prepare_draft()
+    @prepare_draft(numbering)
 
     // Only making a draft shows that the disk refuses the file's name, and so what a copy is
     // called.
-    if @draft?.has_other_name_than(@names) == true {
-      found = existing.find(@original, @folder, @names, @draft)
+    if @draft?.has_other_name_than(numbering.names) == true {
+      found = existing.find(@original, numbering, @draft)
     }
   }
 
@@ -238,8 +236,8 @@ pub StillLeased is Shown {
 }
 
 // Brings the draft up to date one last time, when the rescue is stopped before it can finish.
-pub fn Rescue.salvage(edit self) {
-  @make_last_pass() catch e {
+pub fn Rescue.salvage(edit self, place: Place) {
+  @make_last_pass(@go_to(place)) catch e {
     // What was copied before may be all that's left of the file.
     @sync_draft()
     fail e
@@ -248,13 +246,13 @@ pub fn Rescue.salvage(edit self) {
   @sync_draft()
 }
 
-fn Rescue.make_last_pass(edit self) {
+fn Rescue.make_last_pass(edit self, numbering: Numbering) {
   if not Linux.make_readable(@original.number) { fail StillLeased {} }
   loop {
     // There's no next turn, and after a failed sync only a second try can save the bytes.
     @settle_cut(none) catch _ { @settle_cut(none) }
     {
-      @prepare_draft()
+      @prepare_draft(numbering)
       draft = @draft else panic("the draft has just been prepared")
       mirror.mend_all(@original, draft, edit @skipped, none)
       return
@@ -280,14 +278,14 @@ fn Rescue.settle_cut(edit self, reserve: Offset?) {
   cuts.carry_over(earlier, draft, cut.size, reserve)
 }
 
-fn Rescue.prepare_draft(edit self) {
+fn Rescue.prepare_draft(edit self, numbering: Numbering) {
   proved require @cut is none
 
   if edit @draft is some(draft) {
     _ = mirror.size_to_follow(@original, draft)  // Starting again would lose what was cut off.
     draft.restart_if_lost()
   } else {
-    @draft = Draft.create(@folder, @names)
+    @draft = Draft.create(numbering)
   }
 }
 

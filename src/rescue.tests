@@ -1,9 +1,9 @@
 import io
 import system { FakeDisk }
+import ./copies { out, rescue_of_first_file }
 import ./existing { Existing }
 import ./machine {
-  Contents, Edit, FakeLinux, Step, Swap, Swaps, close_deleted, hold_first_file, map_deleted,
-  open_deleted,
+  Contents, Edit, FakeLinux, Step, Swap, Swaps, close_deleted, map_deleted, open_deleted,
 }
 import ./lending { Lent }
 
@@ -17,13 +17,12 @@ const partial = "out/take.wav.partial"
 fn start(contents: [u8]) -> Rescue {
   open_deleted(42, 3, 10, "/take.wav")
   Linux.files[10].contents = contents
-  (file, held) = hold_first_file()
-  Rescue.new(file, held, "out")
+  rescue_of_first_file()
 }
 
 fn Rescue.turn(edit self) -> Progress {
   writers.look_afresh()
-  @advance(none)
+  @advance(out(), none)
 }
 
 test "a recording is followed, and is complete once it's closed" {

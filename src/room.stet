@@ -25,12 +25,13 @@ pub fn Room.new(take folder: Path) -> Room { Room { folder } }
 
 // If the folder can't be looked at just now, it's taken to be where it was.
 pub fn Room.look(edit self) {
-  @device = (device_of(@folder) catch _ { none }) else @device
+  @device = (ensure_folder(@folder) catch _ { none }) else @device
   if @free_at_start is none { @free_at_start = free_space(@folder) }
 }
 
-// A missing folder is made here, or the turn that made it would copy with no reserve.
-pub fn device_of(folder: Path) -> Int? {
+// Makes the folder if it's missing, and returns its device. If that were left to a turn, the turn
+// would copy with no reserve.
+pub fn ensure_folder(folder: Path) -> Int? {
   if io.stat(folder) is some(found) { return found.device }
   io.make_folders(folder)
   io.stat(folder)?.device

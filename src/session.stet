@@ -88,7 +88,7 @@ spec fn Seat.has_ended(self, earlier: Seat) -> Bool {
 
 // Whether a turn has completed this file's copy, or found it already there.
 pub spec fn is_finished(file: DeletedFile) -> Bool {
-  any Rescue.take_turn(rescue, _) returned progress {
+  any Rescue.take_turn(rescue) returned progress {
     rescue.file == file and progress is :complete(_) | :already_there(_)
   }
 }
@@ -96,7 +96,7 @@ pub spec fn is_finished(file: DeletedFile) -> Bool {
 // False if the outcome says "complete" without a turn that completed its file, at its path.
 pub spec fn is_earned(outcome: Outcome) -> Bool {
   if outcome.verdict is :complete(path) {
-    any Rescue.take_turn(rescue, _) returned progress {
+    any Rescue.take_turn(rescue) returned progress {
       outcome.subject is :file(file)
         and file == rescue.file
         and progress is :complete(finished) | :already_there(finished)
@@ -335,7 +335,7 @@ fn max_jobs(in_use: Size) -> Int? {
 fn Session.add_job(edit self, file: DeletedFile, take original: File, take route: List<u8>) {
   @layout.add(route, Names.of(file.path))
   label = Subject.file(file).label(@view)
-  @jobs.push(Job { rescue: Rescue.new(file, original, @layout.top), label, route })
+  @jobs.push(Job { rescue: Rescue.new(file, original), label, route })
 }
 
 fn Session.miss(edit self, file: DeletedFile, reason: Str) {
@@ -538,8 +538,7 @@ fn Job.advance(edit self) -> Progress {
         fail e
       }
 
-      @rescue.assign(place)
-      return @rescue.advance(reserve)
+      return @rescue.advance(place, reserve)
     } catch io.Error(e) {
       Lender<Layout>.borrow(layout => layout.handle_failure(e, @route, has_failed))
       has_failed = true
@@ -549,20 +548,20 @@ fn Job.advance(edit self) -> Progress {
 
 // There's no next turn, and a copy that's directly in the rescue folder is better than none.
 fn Job.salvage(edit self) {
-  Lender<Layout>.borrow(layout => {
-    @rescue.assign(layout.place(@route, none)) catch _ {
-      if @rescue.draft_path() is none { @rescue.assign(layout.top_place()) }
+  place = Lender<Layout>.borrow(layout => {
+    layout.place(@route, none) catch _ {
+      @rescue.surviving_draft()?.numbering.place else layout.top_place()
     }
   })
 
-  @rescue.salvage() catch io.Error(e) {
-    Lender<Layout>.borrow(layout => {
+  @rescue.salvage(place) catch io.Error(e) {
+    top = Lender<Layout>.borrow(layout => {
       if layout.is_in_top(@route) or (not is_refusal(e) and @rescue.can_see_draft()) { fail e }
       layout.try_top()
-      @rescue.assign(layout.top_place())
+      layout.top_place()
     })
 
-    @rescue.salvage()
+    @rescue.salvage(top)
   }
 }
 
@@ -583,7 +582,7 @@ fn Job.stop(edit self) -> Verdict {
   tasks.uncanceled(forever, () => @salvage()) catch e { @tell("the last pass failed: {e}") }
 
   @tell_of_damage()
-  if tasks.uncanceled(forever, () => @rescue.draft_path()) is some(path) {
+  if tasks.uncanceled(forever, () => @rescue.surviving_draft()?.path()) is some(path) {
     :unfinished(path)
   } else {
     no_copy()
