@@ -4,7 +4,7 @@ must only panic explicitly
 
 import ./drafts { Draft }
 import ./linux { Offset }
-import ./mirror
+import ./mirror { Mirror }
 import ./news { News }
 import ./skips { Skips }
 
@@ -26,7 +26,7 @@ fn keep_duplicate(edit draft: Draft, reserve: Offset?) {
   var duplicate = draft.namesake()
   {
     var unread = Skips.new()
-    mirror.mend_all(draft.file, duplicate, edit unread, reserve)
+    Mirror(draft.file, duplicate, reserve).mend_all(edit unread)
     if not unread.is_empty() { fail linux.io_error }
     duplicate.keep()
   } catch e {
@@ -47,5 +47,5 @@ pub fn carry_over(earlier: Draft, draft: Draft, size: Offset, reserve: Offset?) 
   proved require not draft.is_kept
 
   var unread = Skips.new()
-  _ = mirror.mend(earlier.file, draft, edit unread, reserve, 0, size)
+  _ = Mirror(earlier.file, draft, reserve).mend(edit unread, 0, size)
 }

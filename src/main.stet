@@ -72,7 +72,8 @@ claim never uses Linux.punch_hole except [drafts.Draft.clear]
 claim never uses Disk.truncate_and_reopen except [drafts.Draft.restart_if_lost]
 
 // A draft is never cut to under half of its length, unless a copy that's as long has been kept.
-claim before drafts.Draft.resize(draft, size) inside mirror.catch_up, mirror.mend_all {
+claim before drafts.Draft.resize(draft, size) inside mirror.Mirror.catch_up,
+    mirror.Mirror.mend_all {
   any drafts.Draft.size(measured) returned had {
     measured.file.number == draft.file.number
       and (2 * size >= had or any earlier in draft.kept { earlier.size >= had })

@@ -8,6 +8,7 @@ import ./drafts { Draft }
 import ./linux { File, Linux, Offset }
 import ./pieces { Piece, block_size }
 import ./skips { Run, Skips }
+import ./sweep { Sweep }
 import ./turns
 
 // Whether a write begins at the edge of a 4 KiB block, and puts more than zeros in each block.
@@ -35,78 +36,88 @@ pub fn size_to_follow(original: File, draft: Draft) -> Offset {
   size
 }
 
-// Copies what the original has gained at its end, or cuts off what it has lost.
-pub fn catch_up(original: File, draft: Draft, edit skipped: Skips, reserve: Offset?) {
+// An original, the draft that's to follow it, and the free space that each write has to leave.
+// A pass's `skipped` is the record of the blocks that can't be read, which outlasts the Mirror.
+pub type Mirror { original: read File, draft: read Draft, reserve: Offset? }
+  claim not @draft.is_kept
+
+pub fn Mirror.new(original: File, draft: Draft, reserve: Offset?) -> Mirror {
   proved require not draft.is_kept
 
-  size = size_to_follow(original, draft)
-  copied = draft.size()
-  if copied < size {
-    _ = mend(original, draft, edit skipped, reserve, pieces.block_start(copied), size)
-  }
+  Mirror { original, draft, reserve }
+}
 
-  set_size(original, draft, edit skipped, reserve, size)
+fn Mirror.size_to_follow(self) -> Offset { size_to_follow(@original, @draft) }
+
+// Copies any growth, tries the skipped blocks again, and goes over the sweep's next stretch.
+pub fn Mirror.follow(self, edit skipped: Skips, edit sweep: Sweep) {
+  @catch_up(edit skipped)
+  @retry(edit skipped)
+  stretch = sweep.plan(Linux.status(@original.number))
+  size = @draft.size()
+  reached = @mend(edit skipped, min(sweep.at, size), size, stretch)
+  sweep.move_to(reached, size)
+}
+
+// Copies what the original has gained at its end, or cuts off what it has lost.
+fn Mirror.catch_up(self, edit skipped: Skips) {
+  size = @size_to_follow()
+  copied = @draft.size()
+  if copied < size { _ = @mend(edit skipped, pieces.block_start(copied), size) }
+
+  @set_size(edit skipped, size)
 }
 
 // Goes over the whole file.
-pub fn mend_all(original: File, draft: Draft, edit skipped: Skips, reserve: Offset?) {
-  proved require not draft.is_kept
-
-  size = size_to_follow(original, draft)
-  _ = mend(original, draft, edit skipped, reserve, 0, size)
-  set_size(original, draft, edit skipped, reserve, size)
+pub fn Mirror.mend_all(self, edit skipped: Skips) {
+  size = @size_to_follow()
+  _ = @mend(edit skipped, 0, size)
+  @set_size(edit skipped, size)
 }
 
 // Tries the skipped blocks again.
-pub fn retry(original: File, draft: Draft, edit skipped: Skips, reserve: Offset?) {
-  proved require not draft.is_kept
-
+fn Mirror.retry(self, edit skipped: Skips) {
   for run in copy skipped.runs {
-    _ = mend(original, draft, edit skipped, reserve, pieces.block_start(run.from), run.to)
+    _ = @mend(edit skipped, pieces.block_start(run.from), run.to)
   }
 }
 
-fn set_size(original: File, draft: Draft, edit skipped: Skips, reserve: Offset?, reached: Offset) {
-  proved require not draft.is_kept
-
+fn Mirror.set_size(self, edit skipped: Skips, reached: Offset) {
   // The original may have been cut during the pass.
-  size = min(reached, size_to_follow(original, draft))
+  size = min(reached, @size_to_follow())
 
   // A cut that leaves only zeros in a block doesn't free it, and no later pass would find a
   // difference there. So that block is cleared first.
   start = pieces.block_start(size)
-  if start < size < draft.size() {
-    block = Linux.read(draft.file.number, start, block_size)
+  if start < size < @draft.size() {
+    block = Linux.read(@draft.file.number, start, block_size)
     kept = block.first_items(size - start)
-    if is_zeros(kept) and not is_zeros(block) { draft.clear(start, kept.size, reserve) }
+    if is_zeros(kept) and not is_zeros(block) { @draft.clear(start, kept.size, @reserve) }
   }
 
-  draft.resize(size)
+  @draft.resize(size)
   skipped.update(size, Int.max_value(), [])
 }
 
 // Rewrites the blocks that differ between `from` and `end`, and returns where it stopped.
-pub fn mend(
-  original: File,
-  draft: Draft,
+pub fn Mirror.mend(
+  self,
   edit skipped: Skips,
-  reserve: Offset?,
   from: Offset,
   end: Offset,
   max_pieces: Int? = none,
 ) -> Offset {
-  proved require not draft.is_kept
   proved require from >= end or from % block_size == 0
   claim if succeeds { result >= end or result % block_size == 0 }
 
   var at = from, count = 0
   while count != max_pieces {
-    piece = pieces.next(original, draft.file, at, end) else {
+    piece = pieces.next(@original, @draft.file, at, end) else {
       skipped.update(at, end, [])
       return end
     }
 
-    failed = mend_piece(original, draft, piece, reserve)
+    failed = @mend_piece(piece)
     skipped.update(at, piece.at + piece.size, failed)
     at = piece.at + piece.size
     count += 1
@@ -117,34 +128,33 @@ pub fn mend(
 }
 
 // Returns the blocks that it had to skip.
-fn mend_piece(original: File, draft: Draft, piece: Piece, reserve: Offset?) -> List<Run> {
-  proved require not draft.is_kept
+fn Mirror.mend_piece(self, piece: Piece) -> List<Run> {
   proved require piece.at % block_size == 0 and piece.at + piece.size <= Int.max_value()
   claim before io.File.write_at(_, at, bytes) {
     spares_holes(at, bytes) or last Linux.punch_hole returned false
   }
 
   var failed = List<Run>()
-  wanted = Linux.read(original.number, piece.at, piece.size) catch e {
+  wanted = Linux.read(@original.number, piece.at, piece.size) catch e {
     if e != linux.io_error { fail e }
-    read_by_blocks(original, draft, piece, edit failed)
+    @read_by_blocks(piece, edit failed)
   }
 
-  var found = Linux.read(draft.file.number, piece.at, wanted.size)
+  var found = Linux.read(@draft.file.number, piece.at, wanted.size)
 
   // The draft will be lengthened with a hole.
   found.grow_to(wanted.size, 0)
   needed = patches(wanted, found)
 
   // What was written after a cut mustn't get into the copy that's to be kept.
-  if not needed.is_empty() { _ = size_to_follow(original, draft) }
+  if not needed.is_empty() { _ = @size_to_follow() }
   for patch in needed {
     match patch.kind {
       :data => {
         proof patch_spares_holes(patch, wanted, piece.at)
-        draft.write(piece.at + patch.from, wanted[patch.from..patch.to], reserve)
+        @draft.write(piece.at + patch.from, wanted[patch.from..patch.to], @reserve)
       }
-      :hole => draft.clear(piece.at + patch.from, patch.to - patch.from, reserve)
+      :hole => @draft.clear(piece.at + patch.from, patch.to - patch.from, @reserve)
     }
   }
 
@@ -152,17 +162,17 @@ fn mend_piece(original: File, draft: Draft, piece: Piece, reserve: Offset?) -> L
 }
 
 // A block that can't be read is given as the draft has it, so that it's left as it is.
-fn read_by_blocks(original: File, draft: Draft, piece: Piece, edit failed: List<Run>) -> List<u8> {
+fn Mirror.read_by_blocks(self, piece: Piece, edit failed: List<Run>) -> List<u8> {
   proved require piece.at + piece.size <= Int.max_value()
   claim if succeeds { result.size <= piece.size }
 
   var bytes = List<u8>()
   while bytes.size < piece.size {
     (at, count) = (piece.at + bytes.size, min(block_size, piece.size - bytes.size))
-    block = Linux.read(original.number, at, count) catch e {
+    block = Linux.read(@original.number, at, count) catch e {
       if e != linux.io_error { fail e }
       failed.push(Run { from: at, to: at + count })
-      var copied = Linux.read(draft.file.number, at, count)
+      var copied = Linux.read(@draft.file.number, at, count)
       copied.grow_to(count, 0)
       copied
     }

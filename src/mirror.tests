@@ -30,12 +30,12 @@ test "one pass turns any draft into the original" (
   var skipped = Skips.new()
   original = held_file(10, before.bytes())
   var draft = new_draft()
-  catch_up(original, draft, edit skipped, none)
+  Mirror(original, draft, none).catch_up(edit skipped)
   expect copied() == before.bytes()
 
   Linux.files[10].contents = after.bytes()
   if 2 * after.size.at < before.size.at {
-    expect mend_all(original, draft, edit skipped, none) fails Cut { .. }
+    expect Mirror(original, draft, none).mend_all(edit skipped) fails Cut { .. }
     expect copied() == before.bytes()
 
     // Once a copy of that length has been kept, the next one follows the cut.
@@ -44,14 +44,14 @@ test "one pass turns any draft into the original" (
     draft.write(0, before.bytes())
   }
 
-  mend_all(original, draft, edit skipped, none)
+  Mirror(original, draft, none).mend_all(edit skipped)
   expect copied() == after.bytes()
 }
 
 test "holes are neither read nor written" {
   var skipped = Skips.new()
   original = held_file(10, blocks("{".".repeat(100)}a{".".repeat(100)}"))
-  catch_up(original, new_draft(), edit skipped, none)
+  Mirror(original, new_draft(), none).catch_up(edit skipped)
   expect Linux.bytes_read == piece_size
   expect Disk.write_at.calls.map(call => (call.args.at, call.args.data.size))
     == [(100 * block_size, block_size)]
@@ -65,11 +65,11 @@ test "a last block that's cut down to zeros is freed, all of it" {
   var skipped = Skips.new()
   original = held_file(10, contents)
   draft = new_draft()
-  catch_up(original, draft, edit skipped, none)
+  Mirror(original, draft, none).catch_up(edit skipped)
 
   Linux.files[10].contents = copy blocks("a.")[..block_size + 1000]
-  if each(true, false) { catch_up(original, draft, edit skipped, none) }
-  mend_all(original, draft, edit skipped, none)
+  if each(true, false) { Mirror(original, draft, none).catch_up(edit skipped) }
+  Mirror(original, draft, none).mend_all(edit skipped)
   expect copied() == Linux.files[10].contents
   expect Linux.punch_hole.calls.map(call => (call.args.at, call.args.count))
     == [(block_size, block_size)]
@@ -79,11 +79,11 @@ test "growth is copied without reading the start again" {
   var skipped = Skips.new()
   original = held_file(10, blocks("a".repeat(40)))
   draft = new_draft()
-  catch_up(original, draft, edit skipped, none)
+  Mirror(original, draft, none).catch_up(edit skipped)
 
   Linux.files[10].contents.extend("more")
   Linux.bytes_read = 0
-  catch_up(original, draft, edit skipped, none)
+  Mirror(original, draft, none).catch_up(edit skipped)
   expect Linux.bytes_read == 4 and copied() == Linux.files[10].contents
 }
 
@@ -91,9 +91,9 @@ test "a limited pass says where to go on" {
   var skipped = Skips.new()
   original = held_file(10, blocks("a".repeat(40)))
   draft = new_draft()
-  expect mend(original, draft, edit skipped, none, 0, 40 * block_size, 1) == piece_size
+  expect Mirror(original, draft, none).mend(edit skipped, 0, 40 * block_size, 1) == piece_size
   expect copied().size == piece_size
-  expect mend(original, draft, edit skipped, none, piece_size, 40 * block_size, 5)
+  expect Mirror(original, draft, none).mend(edit skipped, piece_size, 40 * block_size, 5)
     == 40 * block_size
 }
 
@@ -101,11 +101,11 @@ test "only an input/output error in the original makes it skip a block" {
   var skipped = Skips.new()
   original = held_file(10, blocks("a"))
   Linux.read.answer_next(linux.Error { number: 12 })
-  expect mend_all(original, new_draft(), edit skipped, none) fails linux.Error { number: 12 }
+  expect Mirror(original, new_draft(), none).mend_all(edit skipped) fails linux.Error { number: 12 }
 
   Linux.read.answer_next(blocks("a"))
   Linux.read.answer_next(linux.Error { number: 5 })
-  expect mend_all(original, new_draft(), edit skipped, none) fails linux.Error { number: 5 }
+  expect Mirror(original, new_draft(), none).mend_all(edit skipped) fails linux.Error { number: 5 }
   expect skipped.is_empty()
 }
 
@@ -114,10 +114,10 @@ test "a skipped block that becomes a hole has nothing left to read" {
   original = held_file(10, blocks(".a."))
   draft = new_draft()
   Linux.files[10].bad_blocks = [1]
-  catch_up(original, draft, edit skipped, none)
+  Mirror(original, draft, none).catch_up(edit skipped)
   expect skipped.runs == [Run { from: 4096, to: 8192 }]
 
   Linux.files[10].contents = blocks("...")
-  retry(original, draft, edit skipped, none)
+  Mirror(original, draft, none).retry(edit skipped)
   expect skipped.is_empty()
 }

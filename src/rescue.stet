@@ -9,7 +9,7 @@ import ./deleted { DeletedFile }
 import ./drafts { Draft, Kept }
 import ./existing
 import ./linux { File, Linux, Offset }
-import ./mirror { Cut }
+import ./mirror { Cut, Mirror }
 import ./names { Names }
 import ./numbering { Numbering, Place }
 import ./processes { Pid }
@@ -183,7 +183,7 @@ fn Rescue.take_turn(edit self, numbering: Numbering, reserve: Offset?) -> Progre
   if is_written or not @skipped.is_empty() {
     @prepare_draft(numbering)
     draft = @draft else panic("the draft has just been prepared")
-    follow(@original, draft, edit @skipped, reserve, edit @sweep)
+    Mirror(@original, draft, reserve).follow(edit @skipped, edit @sweep)
     if is_written { return :written_by(known) }
     if not @skipped.is_empty() { return :damaged }
   }
@@ -203,7 +203,7 @@ fn Rescue.take_turn(edit self, numbering: Numbering, reserve: Offset?) -> Progre
   if found is some(path) { return @settle_for(path) }
 
   edit draft = @draft else panic("the draft has just been prepared")
-  mirror.mend_all(@original, draft, edit @skipped, reserve)
+  Mirror(@original, draft, reserve).mend_all(edit @skipped)
   if not @skipped.is_empty() { return :damaged }
 
   draft.sync()
@@ -254,7 +254,7 @@ fn Rescue.make_last_pass(edit self, numbering: Numbering) {
     {
       @prepare_draft(numbering)
       draft = @draft else panic("the draft has just been prepared")
-      mirror.mend_all(@original, draft, edit @skipped, none)
+      Mirror(@original, draft, none).mend_all(edit @skipped)
       return
     } catch Cut(cut) {
       @cut = cut
@@ -287,15 +287,4 @@ fn Rescue.prepare_draft(edit self, numbering: Numbering) {
   } else {
     @draft = Draft.create(numbering)
   }
-}
-
-fn follow(original: File, draft: Draft, edit skipped: Skips, reserve: Offset?, edit sweep: Sweep) {
-  proved require not draft.is_kept
-
-  mirror.catch_up(original, draft, edit skipped, reserve)
-  mirror.retry(original, draft, edit skipped, reserve)
-  stretch = sweep.plan(Linux.status(original.number))
-  size = draft.size()
-  reached = mirror.mend(original, draft, edit skipped, reserve, min(sweep.at, size), size, stretch)
-  sweep.move_to(reached, size)
 }
