@@ -246,15 +246,15 @@ test "a power cut while a copy is being kept loses nothing that was synced" {
 test "whatever has failed, the copy is kept once the trouble is over" {
   record(sound(8000))
   var rescue = rescue_of_first_file()
-  _ = rescue.advance(out(), none)
+  _ = rescue.copy_into(out(), none)
   watched = io.open("out/take.wav.partial")
   record(sound(44, 1))
   simulate(
     () => for _ in 0..2 {
-      _ = rescue.advance(out(), none) catch _ {}
+      _ = rescue.copy_into(out(), none) catch _ {}
     }
   )
-  _ = rescue.advance(out(), none)
+  _ = rescue.copy_into(out(), none)
 
   left = watched.read_all()
   Disk.restart(Sim.below(9))

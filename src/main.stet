@@ -64,8 +64,8 @@ claim never uses Linux.open except [
 // No descriptor is closed behind its owner's back, but for those that the tool was started with.
 claim never uses Linux.disable except [Inherited.give_up]
 
-// A file's bytes are only changed by these four methods, which take_turn may not call once it has
-// synced or compared the draft. Each requires a draft that hasn't been kept.
+// A file's bytes are only changed by these four methods, which follow_or_finish may not call once
+// it has synced or compared the draft. Each requires a draft that hasn't been kept.
 claim never uses io.File.write_at except [drafts.Draft.write]
 claim never uses io.File.resize except [drafts.Draft.resize]
 claim never uses Linux.punch_hole except [drafts.Draft.clear]
@@ -93,10 +93,10 @@ claim before io.File.write_at(_, at, bytes) inside session.Job.run {
   mirror.spares_holes(at, bytes) or last Linux.punch_hole returned false
 }
 
-// There's no way to a finished name but through the checks in take_turn. move_aside claims that
-// the names that it gives end in .before-cut.partial.
+// There's no way to a finished name but through the checks in follow_or_finish. move_aside claims
+// that the names that it gives end in .before-cut.partial.
 claim never uses io.rename_new except [drafts.Draft.publish, drafts.Draft.move_aside]
-claim never uses drafts.Draft.publish except [rescue.Rescue.take_turn]
+claim never uses drafts.Draft.publish except [rescue.Rescue.follow_or_finish]
 
 // Recovers files that were deleted while a program still has them open.
 type Command =

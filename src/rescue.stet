@@ -2,6 +2,7 @@
 
 must only panic explicitly
 
+import io
 import unix
 import ./compare
 import ./cuts
@@ -92,14 +93,14 @@ pub fn Rescue.look_for_cut(edit self) {
   }
 }
 
-// Takes a turn. If that finds a cut, it keeps the copy and starts the turn again.
-pub fn Rescue.advance(edit self, place: Place, reserve: Offset?) -> Progress {
+// Does a turn's copying. If that finds a cut, it keeps the copy and starts again.
+pub fn Rescue.copy_into(edit self, place: Place, reserve: Offset?) -> Progress {
   // Every write leaves the reserve, even one that's made for keeping a copy.
   claim before Draft.write(_, _, _, least) { least == reserve }
 
   claim @file == old @file and @original.number == old @original.number
   claim if succeeds {
-    any Rescue.take_turn(rescue) returned progress {
+    any Rescue.follow_or_finish(rescue) returned progress {
       rescue.file == @file and identical(progress, result)
     }
   }
@@ -107,7 +108,7 @@ pub fn Rescue.advance(edit self, place: Place, reserve: Offset?) -> Progress {
   numbering = @go_to(place)
   loop {
     @settle_cut(reserve)
-    return @take_turn(numbering, reserve) catch Cut(cut) {
+    return @follow_or_finish(numbering, reserve) catch Cut(cut) {
       @cut = cut
       continue
     }
@@ -116,7 +117,7 @@ pub fn Rescue.advance(edit self, place: Place, reserve: Offset?) -> Progress {
 
 // Follows the file while it has a writer, and tries to finish once it has none. After a failure,
 // it's safe to take another turn.
-fn Rescue.take_turn(edit self, numbering: Numbering, reserve: Offset?) -> Progress {
+fn Rescue.follow_or_finish(edit self, numbering: Numbering, reserve: Offset?) -> Progress {
   proved require @cut is none
 
   // A comparison, with the draft or an existing file, only begins once no writer can be found.
@@ -181,34 +182,48 @@ fn Rescue.take_turn(edit self, numbering: Numbering, reserve: Offset?) -> Progre
 
   // A block may never come back, so the whole file isn't read again on each turn until it does.
   if is_written or not @skipped.is_empty() {
-    @prepare_draft(numbering)
-    draft = @draft else panic("the draft has just been prepared")
-    Mirror(@original, draft, reserve).follow(edit @skipped, edit @sweep)
+    @follow(numbering, reserve)
     if is_written { return :written_by(known) }
     if not @skipped.is_empty() { return :damaged }
   }
 
-  // This comes before a draft is made, so that it needs no room.
-  var found = existing.find(@original, numbering, @draft)
-  if found is none {
-    @prepare_draft(numbering)
+  @finish(numbering, reserve)
+}
 
-    // Only making a draft shows that the disk refuses the file's name, and so what a copy is
-    // called.
-    if @draft?.has_other_name_than(numbering.names) == true {
-      found = existing.find(@original, numbering, @draft)
-    }
+fn Rescue.follow(edit self, numbering: Numbering, reserve: Offset?) {
+  proved require @cut is none
+
+  edit draft = @ready_draft(numbering)
+  Mirror(@original, draft, reserve).follow(edit @skipped, edit @sweep)
+}
+
+// Ends the rescue with a file that's already there, or else with a copy. The look comes before a
+// draft is made, so that it needs no room. But only making one shows that the disk refuses the
+// file's name, and then it all starts again with the plain name.
+fn Rescue.finish(edit self, own: Numbering, reserve: Offset?) -> Progress {
+  proved require @cut is none
+
+  var numbering = own
+  loop {
+    if existing.find(@original, numbering, @draft) is some(path) { return @settle_for(path) }
+    if @finish_draft(numbering, reserve) is some(progress) { return progress }
+    numbering = own.as_plain()
   }
+}
 
-  if found is some(path) { return @settle_for(path) }
+// Makes the last pass and the comparison. Returns none if the draft has had to take another name.
+fn Rescue.finish_draft(edit self, numbering: Numbering, reserve: Offset?) -> Progress? {
+  proved require @cut is none
 
-  edit draft = @draft else panic("the draft has just been prepared")
+  sought = @sought()
+  edit draft = @ready_draft(numbering)
+  if draft.has_other_name_than(numbering.names) { return none }
   Mirror(@original, draft, reserve).mend_all(edit @skipped)
   if not @skipped.is_empty() { return :damaged }
 
   draft.sync()
   if not compare.are_identical(@original, draft.file) { return :still_changing }
-  if @watch.has_writer_now(Sought.original(@file, @original)) { return :still_changing }
+  if @watch.has_writer_now(sought) { return :still_changing }
   :complete(draft.publish())
 }
 
@@ -252,8 +267,7 @@ fn Rescue.make_last_pass(edit self, numbering: Numbering) {
     // There's no next turn, and after a failed sync only a second try can save the bytes.
     @settle_cut(none) catch _ { @settle_cut(none) }
     {
-      @prepare_draft(numbering)
-      draft = @draft else panic("the draft has just been prepared")
+      edit draft = @ready_draft(numbering)
       Mirror(@original, draft, none).mend_all(edit @skipped)
       return
     } catch Cut(cut) {
@@ -278,13 +292,15 @@ fn Rescue.settle_cut(edit self, reserve: Offset?) {
   cuts.carry_over(earlier, draft, cut.size, reserve)
 }
 
-fn Rescue.prepare_draft(edit self, numbering: Numbering) {
-  proved require @cut is none
-
+// The draft, which is made first if there's none, or started again if it's lost.
+fn Rescue.ready_draft(edit self, numbering: Numbering) -> edit Draft
+    fails Cut | io.Error | linux.Error {
   if edit @draft is some(draft) {
     _ = mirror.size_to_follow(@original, draft)  // Starting again would lose what was cut off.
     draft.restart_if_lost()
   } else {
     @draft = Draft.create(numbering)
   }
+
+  @draft else panic("both branches leave a draft")
 }

@@ -22,7 +22,7 @@ fn start(contents: [u8]) -> Rescue {
 
 fn Rescue.turn(edit self) -> Progress {
   writers.look_afresh()
-  @advance(out(), none)
+  @copy_into(out(), none)
 }
 
 test "a recording is followed, and is complete once it's closed" {

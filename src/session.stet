@@ -88,7 +88,7 @@ spec fn Seat.has_ended(self, earlier: Seat) -> Bool {
 
 // Whether a turn has completed this file's copy, or found it already there.
 pub spec fn is_finished(file: DeletedFile) -> Bool {
-  any Rescue.take_turn(rescue) returned progress {
+  any Rescue.follow_or_finish(rescue) returned progress {
     rescue.file == file and progress is :complete(_) | :already_there(_)
   }
 }
@@ -96,7 +96,7 @@ pub spec fn is_finished(file: DeletedFile) -> Bool {
 // False if the outcome says "complete" without a turn that completed its file, at its path.
 pub spec fn is_earned(outcome: Outcome) -> Bool {
   if outcome.verdict is :complete(path) {
-    any Rescue.take_turn(rescue) returned progress {
+    any Rescue.follow_or_finish(rescue) returned progress {
       outcome.subject is :file(file)
         and file == rescue.file
         and progress is :complete(finished) | :already_there(finished)
@@ -538,7 +538,7 @@ fn Job.advance(edit self) -> Progress {
         fail e
       }
 
-      return @rescue.advance(place, reserve)
+      return @rescue.copy_into(place, reserve)
     } catch io.Error(e) {
       Lender<Layout>.borrow(layout => layout.handle_failure(e, @route, has_failed))
       has_failed = true
