@@ -3,12 +3,10 @@
 must only panic explicitly
 
 import io
-import system
 import unix { FileInfo }
-import ./display
 import ./lending { Lender }
 import ./linux { Identity, Offset }
-import ./news { News }
+import ./narrator
 import ./pieces { block_size }
 
 const max_reserve = 1 << 30
@@ -53,7 +51,7 @@ pub fn fits_folder(top: Path, reserve: Offset?) -> Bool {
 pub fn Room.note(edit self, file: Identity, is_written_here: Bool) {
   if is_written_here {
     @written.add(file)
-    @say_same_disk()
+    if not replace(edit @has_said_same_disk, true) { narrator.say_same_disk(free_space(@folder)) }
   } else {
     @written.swap_remove(file)
   }
@@ -65,12 +63,4 @@ fn Room.reserve(self) -> Offset? { min(max_reserve, (try @free_at_start) / 2) }
 // The reserve, if it applies just now.
 pub fn current_reserve() -> Offset? {
   Lender<Room>.borrow(room => if room.written.is_empty() { none } else { room.reserve() })
-}
-
-fn Room.say_same_disk(edit self) {
-  if replace(edit @has_said_same_disk, true) { return }
-  free = if free_space(@folder) is some(bytes) { display.size(bytes) } else { "an unknown amount" }
-  News.say(
-    "rescue: the folder is on the same disk as a file that's being written, with {system.unquoted_line(free)} free"
-  )
 }

@@ -3,7 +3,6 @@
 must only panic explicitly
 
 import io
-import system
 import tasks
 import unix
 import ./deleted { DeletedFile }
@@ -14,28 +13,21 @@ import ./layout { Layout, is_refusal }
 import ./lending { Lender, Lent }
 import ./linux { File, Identity, Linux, Offset }
 import ./names { Names }
-import ./news { News }
+import ./narrator { Narrator }
 import ./processes { Descriptors, Process }
 import ./report { Outcome, Subject, Verdict }
 import ./rescue { Progress, Rescue }
 import ./room { Room }
 import ./scope { Scope }
 import ./search { Findings }
-import ./skips { Damage }
 import ./turns { Floor, Queues }
 import ./writers { Surveys }
 
 const pause = 500ms
 const too_many_files = "too many files at once. Choose it in another run"
 
-// `last_news` and `last_damage` are kept so that the same thing isn't said on every turn.
-type Job {
-  rescue: Rescue,
-  label: Text,
-  route: List<u8> = [],
-  last_news: Text = "",
-  last_damage: Damage? = none,
-}
+// `route` is the folder that its copy belongs in, below the rescue folder.
+type Job { rescue: Rescue, route: List<u8>, narrator: Narrator }
 
 pub type Session {
   pub readonly view: View,
@@ -331,11 +323,10 @@ fn max_jobs(in_use: Size) -> Int? {
   (max(limit, reserved) - reserved) / 3
 }
 
-// `route` is the folder that its copy belongs in, below the rescue folder.
 fn Session.add_job(edit self, file: DeletedFile, take original: File, take route: List<u8>) {
   @layout.add(route, Names.of(file.path))
   label = Subject.file(file).label(@view)
-  @jobs.push(Job { rescue: Rescue.new(file, original), label, route })
+  @jobs.push(Job { rescue: Rescue.new(file, original), route, narrator: Narrator(label) })
 }
 
 fn Session.miss(edit self, file: DeletedFile, reason: Str) {
@@ -373,7 +364,7 @@ pub fn Session.run(edit self) -> List<Outcome> {
 
   for outcome in @outcomes {
     if outcome.verdict is :not_rescued(reason) {
-      say(outcome.subject.label(@view), "can't be rescued: {reason}")
+      narrator.say_missed(outcome.subject.label(@view), reason)
     }
   }
 
@@ -413,7 +404,7 @@ fn take_seats(take jobs: List<Job>) -> List<Seat> {
   var seats = List<Seat>()
   for each in take jobs {
     var job = each
-    job.tell("holding {display.path(job.rescue.file.path)}")
+    job.narrator.say_holding(job.rescue.file)
     seats.push(Seat { job })
   }
 
@@ -511,20 +502,18 @@ fn Job.take_turn(edit self) -> Path? {
   if tasks.is_canceled() { return none }
   progress = @advance() catch e {
     if tasks.is_canceled() { return none }
-    @tell_of_damage()
+    @narrator.say_damage(@rescue.skipped.damage())
     if e is NoRoom(_) {
-      News.say_once(
-        "rescue: leaving room for the writer. Copying goes on once there's more space, or it has closed its file"
-      )
+      narrator.say_leaving_room()
     } else {
-      @tell("{e}. Still holding it, and trying again. Root can read it as {@rescue.held_path()}")
+      @narrator.say_trying_again("{e}", @rescue.held_path())
     }
 
     return none
   }
 
-  @tell_of_damage()
-  @tell(news_of(progress))
+  @narrator.say_damage(@rescue.skipped.damage())
+  @narrator.say_progress(progress)
   progress.finished_path()
 }
 
@@ -565,45 +554,14 @@ fn Job.salvage(edit self) {
   }
 }
 
-fn news_of(progress: Progress) -> Text {
-  match progress {
-    :leased => "waiting for another program to give up its lease, before it can be read"
-    :written_by([]) => "copied so far, and waiting for a writer that can't be seen from here"
-    :written_by(pids) => "copied so far, and waiting for process {display.numbers(pids.map(pid => Int(pid)))} to close it"
-    :damaged => "copied but for the skipped blocks, and waiting until those can be read"
-    :still_changing => "the final comparison didn't settle it, so it will be done again"
-    :complete(path) => "complete, in {path.display()}"
-    :already_there(path) => "already there, in {path.display()}"
-  }
-}
-
 fn Job.stop(edit self) -> Verdict {
-  News.say_once("rescue: stopping, after one last pass. Press Ctrl-C again to quit at once")
-  tasks.uncanceled(forever, () => @salvage()) catch e { @tell("the last pass failed: {e}") }
+  narrator.say_stopping()
+  tasks.uncanceled(forever, () => @salvage()) catch e { @narrator.say_last_pass_failed("{e}") }
 
-  @tell_of_damage()
+  @narrator.say_damage(@rescue.skipped.damage())
   if tasks.uncanceled(forever, () => @rescue.surviving_draft()?.path()) is some(path) {
     :unfinished(path)
   } else {
     no_copy()
   }
-}
-
-fn Job.tell(edit self, news: Str) {
-  if news != @last_news { say(@label, news) }
-  @last_news = news
-}
-
-fn Job.tell_of_damage(edit self) {
-  damage = @rescue.skipped.damage()
-  if damage == @last_damage { return }
-  @last_damage = damage
-  say(@label, match damage {
-    some(found) => "{found.bytes} bytes can't be read, from offset {found.first}"
-    none => "no block is skipped any more"
-  })
-}
-
-fn say(label: Str, news: Str) {
-  News.say("rescue: {system.unquoted_line("{label}: {news}")}")
 }
