@@ -7,6 +7,7 @@ must only panic explicitly
 import io
 import system
 import ./drafts { NoRoom }
+import ./lending { Lender }
 import ./linux { Offset }
 import ./names { Names }
 import ./numbering { Place, Reserved }
@@ -60,20 +61,31 @@ fn join(route: [u8], name: [u8]) -> List<u8> {
 // This comes before any copy is made, so that none takes a number that a folder will need, or the
 // name of a file that's sent to the top. After any other failure, that folder is tried again when
 // one of its files asks for its place.
-pub fn Layout.make_added(edit self, reserve: Offset?) {
-  for route in replace(edit @untried, Set()) {
-    @make_or_give_up(route, reserve) catch _ { continue }
+pub fn make_added(reserve: Offset?) {
+  for route in Lender<Layout>.borrow(layout => replace(edit layout.untried, Set())) {
+    _ = with_second_try(route, () => place_of(route, reserve)) catch _ { continue }
   }
 }
 
-fn Layout.make_or_give_up(edit self, route: [u8], reserve: Offset?) {
-  for is_repeated in [false, true] {
-    _ = @place(route, reserve) catch io.Error(e) {
-      @handle_failure(e, route, is_repeated)
+pub fn place_of(route: [u8], reserve: Offset?) -> Place {
+  Lender<Layout>.borrow(layout => layout.place(route, reserve))
+}
+
+// Runs `work`, which asks for a route's place and may use it. A first refusal may only mean that a
+// link has just been planted, which `place` will go round, so `work` gets a second try. If that's
+// refused too, the folder is given up, and `work` runs once more to get the top instead.
+pub fn with_second_try<R, E>(route: [u8], work: fn() -> R fails io.Error | E) -> R {
+  var was_refused = false
+  loop {
+    return work() catch io.Error(e) {
+      Lender<Layout>.borrow(layout => {
+        if layout.is_in_top(route) or not is_refusal(e) { fail e }
+        if was_refused { layout.give_up(route) }
+      })
+
+      was_refused = true
       continue
     }
-
-    return
   }
 }
 
@@ -122,13 +134,7 @@ pub fn is_refusal(error: io.Error) -> Bool { error.reason is :denied | :invalid 
 
 pub fn Layout.try_top(self) { drafts.try_folder(@top) }
 
-// Deals with a failure to make or use a route's folder. It returns if that's worth another try at
-// once, and otherwise fails. The first refusal may only mean that a link has just been planted,
-// which `place` will go round, so the folder is given up at the second.
-pub fn Layout.handle_failure(edit self, error: io.Error, route: [u8], is_repeated: Bool) {
-  if @is_in_top(route) or not is_refusal(error) { fail error }
-  if not is_repeated { return }
-
+fn Layout.give_up(edit self, route: [u8]) {
   // Trouble with the top itself is waited out, and mustn't flatten the tree.
   @try_top()
   @at(route).is_given_up = true

@@ -436,7 +436,7 @@ fn call_rounds() {
 
     // One file's writer needs room from every copy, so all are asked before any takes its turn.
     turns.let_others_step()
-    Lender<Layout>.borrow(layout => layout.make_added(room.current_reserve()))
+    layout.make_added(room.current_reserve())
 
     // The pause begins once each of those turns has ended or given way.
     turns.let_others_step()
@@ -500,7 +500,7 @@ fn Job.note_writer(self) {
 // that's keeping the file alive, and the user may yet free some space.
 fn Job.take_turn(edit self) -> Path? {
   if tasks.is_canceled() { return none }
-  progress = @advance() catch e {
+  progress = @copy_into_its_folder() catch e {
     if tasks.is_canceled() { return none }
     @narrator.say_damage(@rescue.skipped.damage())
     if e is NoRoom(_) {
@@ -517,22 +517,16 @@ fn Job.take_turn(edit self) -> Path? {
   progress.finished_path()
 }
 
-fn Job.advance(edit self) -> Progress {
+fn Job.copy_into_its_folder(edit self) -> Progress {
   reserve = room.current_reserve()
-  var has_failed = false
-  loop {
-    {
-      place = Lender<Layout>.borrow(layout => layout.place(@route, reserve)) catch e {
-        @rescue.look_for_cut()
-        fail e
-      }
-
-      return @rescue.copy_into(place, reserve)
-    } catch io.Error(e) {
-      Lender<Layout>.borrow(layout => layout.handle_failure(e, @route, has_failed))
-      has_failed = true
+  layout.with_second_try(@route, () => {
+    place = layout.place_of(@route, reserve) catch e {
+      @rescue.look_for_cut()
+      fail e
     }
-  }
+
+    @rescue.copy_into(place, reserve)
+  })
 }
 
 // There's no next turn, and a copy that's directly in the rescue folder is better than none.
