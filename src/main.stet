@@ -13,6 +13,7 @@ import ./display
 import ./drafts
 import ./existing
 import ./inherited { Inherited }
+import ./jobs { is_earned, is_finished }
 import ./linux { Linux }
 import ./mirror
 import ./news
@@ -20,9 +21,10 @@ import ./numbering
 import ./processes { Descriptors, Pid, Process }
 import ./report { Outcome }
 import ./rescue
+import ./rounds
 import ./scope { Scope, Unresolved }
 import ./search
-import ./session { Session, is_earned, is_finished, is_wanted }
+import ./session { Session, is_wanted }
 
 // Nothing is overwritten. Files are only changed by these calls, each of which makes a new name,
 // acts on a draft that's open already, or just syncs.
@@ -89,7 +91,7 @@ claim before io.create_new(path, _) inside drafts.Draft.create {
 }
 
 // A block of zeros is never written as data, unless the disk has just refused to make it a hole.
-claim before io.File.write_at(_, at, bytes) inside session.Job.run {
+claim before io.File.write_at(_, at, bytes) inside rounds.take_turns {
   mirror.spares_holes(at, bytes) or last Linux.punch_hole returned false
 }
 

@@ -2,32 +2,23 @@
 
 must only panic explicitly
 
-import io
-import tasks
 import unix
 import ./deleted { DeletedFile }
 import ./display { View }
-import ./drafts { Kept, NoRoom }
-import ./existing { Existing }
-import ./layout { Layout, is_refusal }
-import ./lending { Lender, Lent }
-import ./linux { File, Identity, Linux, Offset }
+import ./jobs { Job, is_earned, is_finished }
+import ./layout { Layout }
+import ./linux { File, Identity }
 import ./names { Names }
-import ./narrator { Narrator }
+import ./narrator
 import ./processes { Descriptors, Process }
-import ./report { Outcome, Subject, Verdict }
-import ./rescue { Progress, Rescue }
+import ./report { Outcome, Subject }
+import ./rescue { Rescue }
 import ./room { Room }
+import ./rounds { Seat }
 import ./scope { Scope }
 import ./search { Findings }
-import ./turns { Floor, Queues }
-import ./writers { Surveys }
 
-const pause = 500ms
 const too_many_files = "too many files at once. Choose it in another run"
-
-// `route` is the folder that its copy belongs in, below the rescue folder.
-type Job { rescue: Rescue, route: List<u8>, narrator: Narrator }
 
 pub type Session {
   pub readonly view: View,
@@ -36,11 +27,6 @@ pub type Session {
   room: Room,
   layout: Layout,
 }
-
-// What one task works on, and what came of it.
-type Seat { job: Job?, verdict: Verdict = no_copy(), kept: List<Kept> = [] }
-
-fn no_copy() -> Verdict { :not_rescued("there's no copy") }
 
 fn Session.new(folder: Path, view: View) -> Session {
   Session { view, room: Room.new(folder), layout: Layout.new(folder) }
@@ -59,41 +45,6 @@ spec fn jobs_for(subject: Subject, jobs: [Job]) -> Int {
 spec fn Session.holds(self, file: DeletedFile, held: Int) -> Bool {
   any job in @jobs {
     job.rescue.file == file and job.rescue.original.number == held
-  }
-}
-
-spec fn Seat.holds(self, file: DeletedFile, held: Int) -> Bool {
-  @job is some(job) and job.rescue.file == file and job.rescue.original.number == held
-}
-
-// Whether its file is finished, or is still held after a stop.
-spec fn Seat.has_ended(self, earlier: Seat) -> Bool {
-  if earlier.job is some(job) {
-    is_earned(Outcome { subject: :file(job.rescue.file), verdict: @verdict })
-      and if @job is none {
-        is_finished(job.rescue.file)
-      } else {
-        @holds(job.rescue.file, job.rescue.original.number) and is_stopping returned true
-      }
-  }
-}
-
-// Whether a turn has completed this file's copy, or found it already there.
-pub spec fn is_finished(file: DeletedFile) -> Bool {
-  any Rescue.follow_or_finish(rescue) returned progress {
-    rescue.file == file and progress is :complete(_) | :already_there(_)
-  }
-}
-
-// False if the outcome says "complete" without a turn that completed its file, at its path.
-pub spec fn is_earned(outcome: Outcome) -> Bool {
-  if outcome.verdict is :complete(path) {
-    any Rescue.follow_or_finish(rescue) returned progress {
-      outcome.subject is :file(file)
-        and file == rescue.file
-        and progress is :complete(finished) | :already_there(finished)
-        and identical(finished, path)
-    }
   }
 }
 
@@ -326,7 +277,7 @@ fn max_jobs(in_use: Size) -> Int? {
 fn Session.add_job(edit self, file: DeletedFile, take original: File, take route: List<u8>) {
   @layout.add(route, Names.of(file.path))
   label = Subject.file(file).label(@view)
-  @jobs.push(Job { rescue: Rescue.new(file, original), route, narrator: Narrator(label) })
+  @jobs.push(Job(Rescue.new(file, original), route, label))
 }
 
 fn Session.miss(edit self, file: DeletedFile, reason: Str) {
@@ -349,7 +300,7 @@ pub fn Session.run(edit self) -> List<Outcome> {
 
   // While any file is still held, nothing but a cancel ends the run. No failure does.
   claim never fails
-  claim @jobs.is_empty() or is_stopping returned true
+  claim @jobs.is_empty() or rounds.is_stopping returned true
 
   // Each job and each miss gives exactly one outcome.
   claim every subject: Subject {
@@ -369,8 +320,8 @@ pub fn Session.run(edit self) -> List<Outcome> {
   }
 
   files = @jobs.map(job => job.rescue.file)
-  var seats = take_seats(replace(edit @jobs, []))
-  run_side_by_side(edit seats, @room, @layout)
+  var seats = rounds.take_seats(replace(edit @jobs, []))
+  rounds.run_side_by_side(edit seats, @room, @layout)
   for at, seat in take seats {
     invariant every job in (old @jobs)[..at] {
       @holds(job.rescue.file, job.rescue.original.number) or is_finished(job.rescue.file)
@@ -385,7 +336,7 @@ pub fn Session.run(edit self) -> List<Outcome> {
       every outcome in @outcomes { is_earned(outcome) }
     }
 
-    invariant @jobs.is_empty() or is_stopping returned true
+    invariant @jobs.is_empty() or rounds.is_stopping returned true
 
     Seat { job, verdict, kept } = take seat
     @outcomes.push(Outcome { subject: :file(files[at]), verdict, kept })
@@ -393,169 +344,4 @@ pub fn Session.run(edit self) -> List<Outcome> {
   }
 
   @outcomes.sorted_by(outcome => outcome.subject.rank(@view))
-}
-
-fn take_seats(take jobs: List<Job>) -> List<Seat> {
-  claim result.size == (old jobs).size
-  claim every at, job in old jobs {
-    result[at].holds(job.rescue.file, job.rescue.original.number)
-  }
-
-  var seats = List<Seat>()
-  for each in take jobs {
-    var job = each
-    job.narrator.say_holding(job.rescue.file)
-    seats.push(Seat { job })
-  }
-
-  seats
-}
-
-// Gives each seat a task, and returns when they've all ended.
-fn run_side_by_side(edit seats: [Seat], room: Room, layout: Layout) {
-  claim every at, earlier in old seats { seats[at].has_ended(earlier) }
-
-  if seats.is_empty() { return }  // A round would make the folder.
-  with Floor = Queues.new(seats.size),
-      Lent = lending.new(room),
-      Lent = lending.new(layout),
-      Lent = lending.new(Surveys.new()),
-      Lent = lending.new(Existing.new()) {
-    tasks.cancel_when(() => tasks.each(edit seats, (at, seat) => seat.run(at)), call_rounds)
-  }
-}
-
-// Calls each file whose last turn is over to take another, until the task is canceled.
-fn call_rounds() {
-  loop {
-    turns.take_floor(turns.caller)
-    writers.look_afresh()
-    existing.look_afresh()
-    Lender<Room>.borrow(room => room.look())
-    Floor.call_resting()
-
-    // One file's writer needs room from every copy, so all are asked before any takes its turn.
-    turns.let_others_step()
-    layout.make_added(room.current_reserve())
-
-    // The pause begins once each of those turns has ended or given way.
-    turns.let_others_step()
-    _ = Floor.leave()
-    if tasks.sleep(pause) is not :woke { break }
-  }
-
-  Floor.dismiss()
-}
-
-fn is_stopping() -> Bool { tasks.is_canceled() }
-
-// A job whose copy is complete is dropped at once, so that the original's space is freed. One
-// that's stopped is still held, until the session is dropped.
-fn Seat.run(edit self, position: Int) {
-  claim @has_ended(old self)
-
-  edit job = @job else return
-  @verdict = job.run(position)
-  @kept = job.rescue.kept()
-  if @verdict is :complete(_) { @job = none }
-  _ = Floor.leave()
-}
-
-// Takes a turn in each round, and still has the floor when it returns.
-fn Job.run(edit self, position: Int) -> Verdict {
-  claim @rescue.file == old @rescue.file and @rescue.original.number == old @rescue.original.number
-  claim is_earned(Outcome { subject: :file(@rescue.file), verdict: result })
-  claim result is :complete(_) or is_stopping returned true
-
-  loop {
-    turns.wait_for_floor(position)
-    if is_stopping() { return turns.in_lane(@must_queue(), () => @stop()) }
-    @note_writer()
-    turns.let_others_step()
-    if turns.in_lane(@must_queue(), () => @take_turn()) is some(path) {
-      existing.rule_out(path)  // Two files stay separate, even with the same name and bytes.
-      Lender<Room>.borrow(room => room.note(@rescue.file.status.identity, false))
-      return :complete(path)
-    }
-
-    Floor.rest()
-  }
-}
-
-// Large files with no writer go one at a time, since side by side they could fill a disk with none
-// complete. They aren't changing, so they lose nothing by the wait.
-fn Job.must_queue(self) -> Bool {
-  status = Linux.status(@rescue.original.number) catch _ { return false }
-  status.size > linux.max_small_size and not @rescue.had_writer_lately()
-}
-
-fn Job.note_writer(self) {
-  identity = @rescue.file.status.identity
-  Lender<Room>.borrow(room => {
-    room.note(identity, identity.device == room.device and @rescue.had_writer_lately())
-  })
-}
-
-// Returns the copy's path once it's complete. No failure ends a job, since our hold may be all
-// that's keeping the file alive, and the user may yet free some space.
-fn Job.take_turn(edit self) -> Path? {
-  if tasks.is_canceled() { return none }
-  progress = @copy_into_its_folder() catch e {
-    if tasks.is_canceled() { return none }
-    @narrator.say_damage(@rescue.skipped.damage())
-    if e is NoRoom(_) {
-      narrator.say_leaving_room()
-    } else {
-      @narrator.say_trying_again("{e}", @rescue.held_path())
-    }
-
-    return none
-  }
-
-  @narrator.say_damage(@rescue.skipped.damage())
-  @narrator.say_progress(progress)
-  progress.finished_path()
-}
-
-fn Job.copy_into_its_folder(edit self) -> Progress {
-  reserve = room.current_reserve()
-  layout.with_second_try(@route, () => {
-    place = layout.place_of(@route, reserve) catch e {
-      @rescue.look_for_cut()
-      fail e
-    }
-
-    @rescue.copy_into(place, reserve)
-  })
-}
-
-// There's no next turn, and a copy that's directly in the rescue folder is better than none.
-fn Job.salvage(edit self) {
-  place = Lender<Layout>.borrow(layout => {
-    layout.place(@route, none) catch _ {
-      @rescue.surviving_draft()?.numbering.place else layout.top_place()
-    }
-  })
-
-  @rescue.salvage(place) catch io.Error(e) {
-    top = Lender<Layout>.borrow(layout => {
-      if layout.is_in_top(@route) or (not is_refusal(e) and @rescue.can_see_draft()) { fail e }
-      layout.try_top()
-      layout.top_place()
-    })
-
-    @rescue.salvage(top)
-  }
-}
-
-fn Job.stop(edit self) -> Verdict {
-  narrator.say_stopping()
-  tasks.uncanceled(forever, () => @salvage()) catch e { @narrator.say_last_pass_failed("{e}") }
-
-  @narrator.say_damage(@rescue.skipped.damage())
-  if tasks.uncanceled(forever, () => @rescue.surviving_draft()?.path()) is some(path) {
-    :unfinished(path)
-  } else {
-    no_copy()
-  }
 }

@@ -1,6 +1,7 @@
 import io
 import sim
 import system { FakeDisk }
+import tasks
 import unix { FakeProcess }
 import ./linux { Linux }
 import ./machine { FakeLinux, Step, close_all, open_deleted, process_42 }

@@ -1,6 +1,6 @@
-// Decides which file's task goes on. Only the one that has the floor does, so small files are dealt
-// with one at a time, and in order. A turn that goes on for long gives way, and takes what time the
-// others leave.
+// Keeps the queues for the floor and the lane, which rounds.stet explains. Only the task that has
+// the floor goes on, so small files are dealt with one at a time, and in order. A turn that goes on
+// for long gives way, and takes what time the others leave.
 
 must only panic explicitly
 
@@ -101,8 +101,8 @@ pub fn take_floor(task: Int) {
   wait_for_floor(task)
 }
 
-// Lets each file that has been called take one step.
-pub fn let_others_step() {
+// Gives up the floor, and returns with it once each task that's queued as fresh has had it.
+pub fn go_to_back() {
   if Floor.leave() is some(task) { take_floor(task) }
 }
 
