@@ -19,7 +19,6 @@ import ./report { Outcome, Verdict }
 import ./rescue { Progress, Rescue }
 import ./room { Room }
 
-// `route` is the folder that its copy belongs in, below the rescue folder.
 pub type Job { pub readonly rescue: Rescue, route: List<u8>, narrator: Narrator }
 
 pub fn Job.new(take rescue: Rescue, take route: List<u8>, take label: Text) -> Job {

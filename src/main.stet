@@ -12,6 +12,7 @@ import ./deleted
 import ./display
 import ./drafts
 import ./existing
+import ./holds { is_wanted }
 import ./inherited { Inherited }
 import ./jobs { is_earned, is_finished }
 import ./linux { Linux }
@@ -24,7 +25,7 @@ import ./rescue
 import ./rounds
 import ./scope { Scope, Unresolved }
 import ./search
-import ./session { Session, is_wanted }
+import ./session { Session }
 
 // Nothing is overwritten. Files are only changed by these calls, each of which makes a new name,
 // acts on a draft that's open already, or just syncs.
@@ -219,7 +220,7 @@ fn run_to_end(edit session: Session, folder: Path) -> (List<Outcome>, unix.Signa
 
 fn save(pid: Pid, folder: Path, chosen: [Int]) -> u8 {
   // Once the files are held, only a bad folder keeps the rescue from running to its end.
-  claim after Session.hold returned _ { Session.run returned _ or check_folder failed _ }
+  claim after holds.from_process returned _ { Session.run returned _ or check_folder failed _ }
   claim before Signals.exit_with_signal(_) { Session.run returned _ }
 
   // Until then, it makes no print that could stand still until someone reads it.
@@ -229,14 +230,14 @@ fn save(pid: Pid, folder: Path, chosen: [Int]) -> u8 {
   claim before io.write_stdout(_) { Session.run returned _ }
 
   // The descriptors that are given up were ours before any hold was, so none of them is one.
-  claim before Inherited.find() { Session.hold never called }
+  claim before Inherited.find() { holds.from_process never called }
 
   // Nothing is promised until a draft has really been made in the folder, unless the disk is full.
   claim before Session.run(running) { not running.is_holding_any() or was_tried(folder) }
 
   // The session that's run has all the holds that were taken.
   claim before Session.run(running) {
-    any Session.hold returned held { identical(held, running) }
+    any holds.from_process returned held { identical(held, running) }
   }
 
   // What's printed is the report. It has one row for each chosen file, and only says "complete" of
@@ -269,7 +270,7 @@ fn save(pid: Pid, folder: Path, chosen: [Int]) -> u8 {
 
   inherited = find_inherited()
   (process, descriptors) = inspect(pid)
-  var session = Session.hold(process, descriptors, chosen, folder, inherited.count)
+  var session = holds.from_process(process, descriptors, chosen, folder, inherited.count)
   inherited.give_up(session)
   (outcomes, signal) = run_to_end(edit session, folder)
   if outcomes.is_empty() {
@@ -295,17 +296,17 @@ fn save(pid: Pid, folder: Path, chosen: [Int]) -> u8 {
 
 fn recover(path: Str, folder: Path) -> u8 {
   // These are as for `save`.
-  claim after Session.gather returned _ { Session.run returned _ or check_folder failed _ }
+  claim after holds.from_search returned _ { Session.run returned _ or check_folder failed _ }
   claim before Signals.exit_with_signal(_) { Session.run returned _ }
   claim never uses Log
   claim never uses Linux.start_printing except [news.print_during]
   claim never uses Stdout except [io.write_stdout]
   claim before io.write_stdout(_) { Session.run returned _ }
-  claim before Inherited.find() { Session.gather never called }
+  claim before Inherited.find() { holds.from_search never called }
   claim before Session.run(running) { not running.is_holding_any() or was_tried(folder) }
 
   claim before Session.run(running) {
-    any Session.gather returned gathered { identical(gathered.0, running) }
+    any holds.from_search returned gathered { identical(gathered.0, running) }
   }
 
   claim before io.write_stdout(printed) { last report.text returned text and printed == text.bytes }
@@ -335,7 +336,7 @@ fn recover(path: Str, folder: Path) -> u8 {
 
   inherited = find_inherited()
   scope = resolve(path)
-  var (session, found) = Session.gather(scope, folder, inherited.count) catch e {
+  var (session, found) = holds.from_search(scope, folder, inherited.count) catch e {
     fail cannot_search(e)
   }
 

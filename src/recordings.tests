@@ -5,6 +5,7 @@ import system { FakeDisk }
 import tasks
 import unix { FakeProcess }
 import ./display { View }
+import ./holds
 import ./linux { Linux }
 import ./machine { FakeLinux, open_deleted, process_42 }
 import ./news { Backlog, News }
@@ -43,11 +44,13 @@ pub fn wait() { _ = tasks.sleep(2s) }
 // Takes hold of process 42's files, as `save` does, for the folder out.
 pub fn hold_files(chosen: [Int] = []) -> Session {
   process = process_42()
-  Session.hold(process, process.glance(), chosen, "out")
+  holds.from_process(process, process.glance(), chosen, "out")
 }
 
 // The same, for all the files below /site, as `recover` does.
-pub fn gather_site() -> Session { Session.gather(Scope { path: copy "/site".bytes }, "out").0 }
+pub fn gather_site() -> Session {
+  holds.from_search(Scope { path: copy "/site".bytes }, "out").0
+}
 
 // Runs the session, lets `writer` act once `delay` has passed, and then presses Ctrl-C.
 pub fn stop_after<E>(

@@ -3,6 +3,7 @@ import sim
 import system { FakeDisk }
 import tasks
 import unix { FakeProcess }
+import ./holds
 import ./linux { Linux }
 import ./machine { FakeLinux, Step, close_all, open_deleted, process_42 }
 import ./news { Backlog, News }
@@ -90,7 +91,7 @@ test "a descriptor that can't be looked at is reported once, if it was asked for
   Linux.pin.answer_next(linux.Error { number: 5 })
   process = process_42()
   chosen: List<Int> = each([], [3, 4, 3], [4])
-  var session = Session.hold(process, process.descriptors(), chosen, "out")
+  var session = holds.from_process(process, process.descriptors(), chosen, "out")
   missed: List<Text> = if chosen == [4] { [] } else { ["3 not rescued - -"] }
   expect rows(session.run()) == missed + ["4 complete out/take.wav /take.wav"]
 }
