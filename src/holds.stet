@@ -128,30 +128,8 @@ pub fn from_search(
     }
   }
 
-  capacity = max_jobs(descriptors_in_use)
   var held = Map<Identity, File>(), failures = Map<Identity, linux.Error>()
-  found = search.everywhere(scope, (file, process) => {
-    identity = file.status.identity
-    if held.has(identity) or (capacity is some(most) and held.size >= most) { return true }
-    held[identity] = file.hold(process) catch e {
-      if not e.is_gone() or not failures.has(identity) { failures[identity] = e }
-      return not e.is_gone()
-    }
-
-    true
-  })
-
-  // The map has just the holds that were taken, and each is of a file that the loop will come to.
-  prove every identity, original in held { is_hold_on(identity, original.number) }
-  prove every DeletedFile.hold(file, _) returned original {
-    held.has(file.status.identity) and held[file.status.identity].number == original.number
-  }
-
-  prove every DeletedFile.hold(file, _) returned _ { search.was_seen(file.status.identity) }
-  prove every DeletedFile.hold(file, _) returned _ {
-    search.is_among(found.files, file.status.identity)
-  }
-
+  found = search_and_hold(scope, max_jobs(descriptors_in_use), edit held, edit failures)
   var session = Session.new(folder, :all_processes)
   for at, file in found.files {
     invariant every identity, original in held { is_hold_on(identity, original.number) }
@@ -185,6 +163,42 @@ pub fn from_search(
   for each in found.obscured { session.miss(:obscured(each), "{each.error}") }
 
   (session, found)
+}
+
+// Puts each file in `held` if there's the capacity for it, or else any error in `failures`.
+fn search_and_hold(
+  scope: Scope,
+  capacity: Int?,
+  edit held: Map<Identity, File>,
+  edit failures: Map<Identity, linux.Error>,
+) -> Findings {
+  proved require held.is_empty()
+
+  // The map has just the holds that were taken, and each is of a file that was found.
+  claim every identity, original in held { is_hold_on(identity, original.number) }
+  claim every DeletedFile.hold(file, _) returned original {
+    held.has(file.status.identity) and held[file.status.identity].number == original.number
+  }
+
+  claim if succeeds {
+    every DeletedFile.hold(file, _) returned _ {
+      search.is_among(result.files, file.status.identity)
+    }
+  }
+
+  found = search.everywhere(scope, (file, process) => {
+    identity = file.status.identity
+    if held.has(identity) or (capacity is some(most) and held.size >= most) { return true }
+    held[identity] = file.hold(process) catch e {
+      if not e.is_gone() or not failures.has(identity) { failures[identity] = e }
+      return not e.is_gone()
+    }
+
+    true
+  })
+
+  prove every DeletedFile.hold(file, _) returned _ { search.was_seen(file.status.identity) }
+  found
 }
 
 // Reports the descriptors that were asked for, but that lead to no deleted file.

@@ -201,7 +201,9 @@ fn Rescue.follow(edit self, numbering: Numbering, reserve: Offset?) {
 // draft is made, so that it needs no room. But only making one shows that the disk refuses the
 // file's name, and then it all starts again with the plain name.
 fn Rescue.finish(edit self, own: Numbering, reserve: Offset?) -> Progress {
-  proved require @cut is none
+  proved require @cut is none and @skipped.is_empty()
+  claim if succeeds and result.finished_path() is not none { @skipped.is_empty() }
+  claim @file == old @file and @original.number == old @original.number
 
   var numbering = own
   loop {
