@@ -222,7 +222,7 @@ test "a file that's already there is complete, and needs no room" {
     == ["rescue: fd 3: holding /take.wav", "rescue: fd 3: already there, in out/take.wav"]
 }
 
-test "a file that's already there is copied until its writer closes it, and then the draft goes" {
+test "a file that's already there is copied until it's closed, and then the draft goes" {
   record_again(can_write: true)
   Fs.free_bytes = each(5000, 1_000_000)
   ending = rescue_during(() => {

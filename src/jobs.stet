@@ -19,6 +19,7 @@ import ./report { Outcome, Verdict }
 import ./rescue { Progress, Rescue }
 import ./room { Room }
 
+// `route` says which folder its copy belongs in, as layout.stet explains.
 pub type Job { pub readonly rescue: Rescue, route: List<u8>, narrator: Narrator }
 
 pub fn Job.new(take rescue: Rescue, take route: List<u8>, take label: Text) -> Job {

@@ -4,7 +4,8 @@
 //
 // There are two questions to ask of a file's Watch. They differ when the kernel won't say:
 // - `had_writer_lately` then goes by the round's survey. It's cheap, but misses a writer that has
-//   come since. Use it where that does no harm, or where you'll ask again.
+//   come since. Use it where that does no harm. For a last word on a file that has a name, call
+//   `look_afresh_at_named` first, since the next file can share that survey.
 // - `has_writer_now` then makes a survey of its own. Use it to decide that an original is final.
 
 must only panic explicitly
