@@ -19,7 +19,8 @@
 10. `recover` rescues no file from outside PATH.
 11. Apart from making FOLDER, nothing is made or changed outside it, whatever the files were named
     and whatever links it contains.
-12. A file that differs from mine by even one byte, or in length, is never reported as already there.
+12. A file that differs from mine by even one byte, or in length, is never reported as already
+    there.
 13. Looking at what's already in the folder never changes it, and never makes the rescue fail.
 14. No file loses its own name to another file's numbered copy in the same run. The exception is a
     file that's sent to FOLDER late, when its own folder turns out to be unusable. Its name is only
@@ -35,8 +36,8 @@
   memory from `memfd_create`.
 - Descriptors below 32 are looked at many times, so a file is found while a shell moves it among
   them, and a number that two files take turns at is listed for both. Others are looked at once.
-- `find` and `recover` search every other process once, lowest first, and `recover` holds a process's
-  files before it looks at the next.
+- `find` and `recover` search every other process once, lowest first, and `recover` holds a
+  process's files before it looks at the next.
 - A file matches if its old path is PATH or below it, by whole names. One whose old path is unknown,
   as it is from 4,086 bytes up, matches only /, and is otherwise passed over silently.
 - In PATH, links are followed, even dangling ones, and a loop of them exits with 2. A name that's
@@ -65,13 +66,14 @@
 - Growth is copied twice a second. Older parts are gone over 32 MiB at a time after a change, and
   1 MiB at a time otherwise, so a .partial copy of a large file can be behind in places.
 - Files take their turns in order, but one that's still going after 5 ms lets the others go on
-  between its pieces of 128 KiB. So larger or leased files may finish, and be numbered, out of order.
+  between its pieces of 128 KiB. So larger or leased files may finish, and be numbered, out of
+  order.
 - Every file still waits for each single read or write, for the sync of a folder or of a file of up
   to 1 MiB, and for a search of /proc. So a slow disk, or very many files, can put it behind.
 - Files over 1 MiB that have no writer are finished one at a time, even at a stop, so that they
   don't share out a disk that's too small for them all. No other file waits for them.
-- Any 4 KiB block of zeros becomes a hole in the copy, even if the original stored it. On a disk that
-  can't punch holes, a block that was copied and later turns to zeros keeps its space.
+- Any 4 KiB block of zeros becomes a hole in the copy, even if the original stored it. On a disk
+  that can't punch holes, a block that was copied and later turns to zeros keeps its space.
 - A 4 KiB block that gives an input/output error is skipped, and tried on each turn. Meanwhile it
   keeps what was copied earlier. The tool says how many bytes can't be read, and when none is left.
 - If a .partial copy is removed or moved, or its sync fails, it's started again. A later run never
@@ -124,7 +126,8 @@
 ### Folders
 - FOLDER can't lead through a dangling link, or have `..` after a removed name. So if a link is
   dangling, `recover link link` exits with 2, and FOLDER has to be its target.
-- A file's folders are checked before each of its turns, and made or numbered again if need be.
+- A file's folders are checked before each of its turns. Existing ones are used, and the others are
+  made or numbered, again if need be.
 - A folder whose name is taken by anything but a folder on FOLDER's file system gets a number at its
   end, as in conf.d-2, and keeps it for the run. That's the first that's neither taken, even by a
   folder, nor wanted by another folder. So a second run makes conf.d-3, with new copies in it.
@@ -134,11 +137,12 @@
   up for the run, provided that FOLDER itself works. Its unfinished copies start again in FOLDER,
   and a .partial that was in it stays. A path is too long if it leaves no room for one of its files'
   names with .before-cut.partial.
-- At a stop, a file with no copy, whose folder can't be made for any reason, goes directly in FOLDER.
+- At a stop, a file with no copy, whose folder can't be made for any reason, goes directly in
+  FOLDER.
 
 ### Output and stopping
-- HOLDERS gives each holder's lowest descriptor, and counts the holders after the third. Its rows are
-  in byte order of old path, and then by first holder. `list` and `save` give all of the one
+- HOLDERS gives each holder's lowest descriptor, and counts the holders after the third. Its rows
+  are in byte order of old path, and then by first holder. `list` and `save` give all of the one
   process's descriptors instead, under FD.
 - A process counts under "couldn't look at" if any of its links can't be read, but not if /proc
   doesn't list it, as under hidepid.
