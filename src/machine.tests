@@ -146,10 +146,12 @@ pub fn process_42() -> Process { processes.find(42) else panic("it's running") }
 // The deleted files that it has open, as the tool lists them.
 pub fn listed_files() -> List<DeletedFile> { deleted.group(42, process_42().descriptors().deleted) }
 
-// Takes hold of the first of those.
+// Takes hold of the first of those. It only glances, since a simulation that follows a thorough
+// look would be too long to have all of its faults tried.
 pub fn hold_first_file() -> (DeletedFile, linux.File) {
-  file = listed_files()[0]
-  (file, file.hold(process_42()))
+  process = process_42()
+  file = deleted.group(42, process.glance().deleted)[0]
+  (file, file.hold(process))
 }
 
 // Makes a deleted file with these contents, and opens it as the tool would.
